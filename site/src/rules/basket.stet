@@ -1,3 +1,5 @@
+import ./point { Point }
+
 // The eleven baskets, each named for the sticker that it pays.
 //
 // Places on the board are in its own units: x runs right from the center line, and y runs up from
@@ -15,3 +17,5 @@ pub table Basket | label: Str | x: F64 | y: F64 | radius: F64 {
   sun            | "Sun"      | 168.0  | 102.0  | 52.0
   apple          | "Apple"    | 0.0    | 84.0   | 58.0
 }
+
+pub fn Basket.center(self) -> Point { Point { x: @x, y: @y } }
