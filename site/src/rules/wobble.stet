@@ -1,0 +1,85 @@
+// How a hand spoils an aim. A wobble is a list of fifty slips, all equally likely, so the odds of
+// any aim can be counted exactly, and drawn as fifty dots.
+import math { pi }
+import ./basket { Basket }
+import ./flight { Throw, highest_speed, lowest_speed, widest_line }
+import ./prices { Prices }
+
+pub const slip_count = 50
+
+pub type Line = Int where -widest_line <= it <= widest_line
+pub type Speed = Int where lowest_speed <= it <= highest_speed
+
+// What a child means to throw.
+pub data Aim { line: Line, speed: Speed }
+
+// Which of the slips a ball gets. This is the only chance in the game.
+pub type Luck = Int where 0 <= it < slip_count
+
+// The spread is the standard deviation of a slip, in steps of line or speed.
+pub table Wobble | label: Str  | spread: F64 {
+  sharp          | "sharp"     | 2.6
+  steady         | "steady"    | 3.3
+  fair           | "fair"      | 4.0
+  shaky          | "shaky"     | 5.0
+  wild           | "wild"      | 6.2
+  anywhere       | "very wild" | 7.6
+}
+
+data Slip { line: i8, speed: i8 }
+
+const slips: List<List<Slip>> = Wobble.all.map(wobble => {
+  List.filled_by(slip_count, luck => slip(wobble.spread, luck))
+})
+
+// The slips wind outward like a sunflower's seeds, and thin out as a bell curve does. They come in
+// opposite pairs, so that no hand pulls to one side.
+fn slip(spread: F64, luck: Int) -> Slip {
+  pair = F64(luck / 2)
+  share_inside = (pair + 0.5) / F64(slip_count / 2)
+  distance = spread * (-2.0 * (1.0 - share_inside).ln()).sqrt()
+  angle = pair * pi * (3.0 - 5.0.sqrt()) / 2.0
+  reach = if luck % 2 == 0 { distance } else { -distance }
+  Slip { line: nearest_step(reach * angle.cos()), speed: nearest_step(reach * angle.sin()) }
+}
+
+fn nearest_step(steps: F64) -> i8 { i8(steps.round().to_int() else panic("a slip is finite")) }
+
+// Of the aims that there are, the one that's nearest to this line and speed.
+pub fn Aim.nearest(line: Int, speed: Int) -> Aim {
+  Aim {
+    line: line.clamp(-widest_line, widest_line),
+    speed: speed.clamp(lowest_speed, highest_speed),
+  }
+}
+
+// The throw that a perfect hand would make.
+pub fn Aim.exactly(self) -> Throw { Throw { line: @line, speed: @speed } }
+
+pub fn Wobble.throw(self, aim: Aim, luck: Luck) -> Throw {
+  error = slips[Int(self)][luck]
+  Throw { line: aim.line + error.line, speed: aim.speed + error.speed }
+}
+
+// Every throw that could come of an aim.
+pub fn Wobble.throws(self, aim: Aim) -> List<Throw> {
+  List.filled_by(slip_count, luck => @throw(aim, luck))
+}
+
+// The chance that an aim ends in this basket, or in none.
+pub fn Wobble.percent_chance(self, aim: Aim, ending: Basket?) -> Int {
+  @throws(aim).count(throw => throw.ending() == ending) * 100 / slip_count
+}
+
+// What an aim would win if it were rolled once with each slip. That's fifty times its expected
+// winnings, and is a whole number, so two aims can be compared exactly.
+pub fn Wobble.worth(self, aim: Aim, prices: Prices) -> Int {
+  claim result == range_list(0, slip_count).sum(luck => prices.payout(@throw(aim, luck).ending()))
+
+  var stickers = 0
+  for luck in 0..slip_count { stickers += prices.payout(@throw(aim, luck).ending()) }
+  stickers
+}
+
+// Turns a worth into the stickers that one roll wins on average.
+pub fn on_average(worth: Int) -> F64 { F64(worth) / F64(slip_count) }
