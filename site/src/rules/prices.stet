@@ -56,6 +56,19 @@ pub fn Prices.hit(edit self, basket: Basket) {
   @amounts[Int(third)] += share(moved, 2)
 }
 
+// The prices once a ball has ended in a basket, or in none.
+pub fn Prices.after(self, ending: Basket?) -> Prices {
+  claim if ending is some(basket) {
+    result.of(basket) == @of(basket) - @of(basket) / 2
+  } else {
+    result == self
+  }
+
+  var after = copy self
+  if ending is some(basket) { after.hit(basket) }
+  after
+}
+
 fn share(moved: Int, place: Int) -> Int {
   moved / sharers + (if place < moved % sharers { 1 } else { 0 })
 }

@@ -1,0 +1,29 @@
+// A ball that has left a child's hand. Everything about it is settled at that moment.
+import ./basket { Basket }
+import ./children { Seat }
+import ./flight { Throw }
+import ./prices { Prices }
+import ./wobble { Aim, Luck, Wobble }
+
+// How long each part of a ball's journey takes, in milliseconds.
+pub const roll_time = 750
+pub const air_time = 850
+pub const bounce_time = 330
+pub const drop_time = 160
+
+// The prices are those that were on show at the release.
+pub data Ball { seat: Seat, wobble: Wobble, aim: Aim, luck: Luck, prices: Prices, released_at: Int }
+
+pub fn Ball.throw(self) -> Throw { @wobble.throw(@aim, @luck) }
+
+pub fn Ball.ending(self) -> Basket? { @throw().ending() }
+
+pub fn Ball.stickers(self) -> Int {
+  claim if @ending() is some(basket) { result == @prices.of(basket) } else { result == 0 }
+
+  @prices.payout(@ending())
+}
+
+pub fn Ball.lands_at(self) -> Int {
+  @released_at + roll_time + air_time + @throw().fly().rims.size * bounce_time + drop_time
+}

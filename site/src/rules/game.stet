@@ -1,0 +1,144 @@
+// A game of nine rounds, in each of which every child rolls one ball. The rivals roll at set times
+// and the player at any time, so several balls can be on their way at once.
+import ./ball { Ball }
+import ./children { Child, Lineup, Seat, player, rival_seats, seat_count }
+import ./prices { Prices }
+import ./strategy { best_aim, is_best }
+import ./wobble { Aim, Luck }
+
+pub const round_count = 9
+
+// When the first, second and third rival roll, in milliseconds from the start of a round. The
+// second sees what the first did, and the third goes while the second's ball is in the air.
+const release_times = [2400, 4800, 6000]
+
+pub type Hand = holding | rolled(Ball) | empty
+
+// Times are in milliseconds. `landed` has the balls in the order that they came to rest.
+pub type Game {
+  pub readonly lineup: Lineup,
+  pub readonly prices: Prices = Prices(),
+  pub readonly hands: [Hand; 4] = [:holding, :holding, :holding, :holding],
+  pub readonly landed: List<Ball> = [],
+  pub readonly round: Int = 1,
+  pub readonly clock: Int = 0,
+  round_began: Int = 0,
+}
+  claim 1 <= @round <= round_count
+  claim every seat: Seat {
+    if @hands[seat] is :rolled(ball) { ball.seat == seat }
+  }
+
+  // Everyone gets exactly one ball in each round.
+  claim every seat: Seat {
+    @landed.count(ball => ball.seat == seat) == @round - 1 + Int(@hands[seat] is :empty)
+  }
+
+pub fn Game.new(lineup: Lineup) -> Game { Game { lineup } }
+
+pub fn Game.child(self, seat: Seat) -> Child { @lineup.children[seat] }
+
+pub fn Game.score(self, seat: Seat) -> Int {
+  @landed.sum(ball => if ball.seat == seat { ball.stickers() } else { 0 })
+}
+
+// The player rolls the first ball of a game, and nothing happens until then.
+pub fn Game.has_started(self) -> Bool { @round > 1 or @hands[player] is not :holding }
+
+pub fn Game.is_over(self) -> Bool { @round == round_count and @is_round_done() }
+
+fn Game.is_round_done(self) -> Bool { @hands.all(hand => hand is :empty) }
+
+// Does nothing unless the player is holding a ball.
+pub fn Game.roll_for_player(edit self, aim: Aim, luck: Luck) {
+  claim if old @hands[player] is :holding {
+    @hands[player] is :rolled(ball) and ball.aim == aim and ball.prices == old @prices
+  } else {
+    identical(self, old self)
+  }
+
+  claim @prices == old @prices and @landed == old @landed
+
+  if @hands[player] is :holding { @release(player, aim, luck) }
+}
+
+// Lets a rival roll, if one's time has come.
+pub fn Game.roll_for_rival(edit self, luck: Luck) {
+  // Whatever the luck, the aim is the best one for that rival's wobble at the prices on show.
+  claim every seat: Seat {
+    if @hands[seat] != old @hands[seat] {
+      seat != player
+        and old @hands[seat] is :holding
+        and @hands[seat] is :rolled(ball)
+        and ball.prices == old @prices
+        and ball.wobble == @child(seat).wobble
+        and ball.aim == best_aim(ball.wobble, ball.prices)
+        and is_best(ball.aim, ball.wobble, ball.prices)
+    }
+  }
+
+  claim @prices == old @prices and @landed == old @landed
+
+  seat = rival_seats.first_where(rival => @time_to_roll(rival) == 0) else return
+  @release(seat, best_aim(@child(seat).wobble, @prices), luck)
+}
+
+// How long it is until a rival rolls, if they have a ball. They take turns at going first.
+pub fn Game.time_to_roll(self, seat: Seat) -> Int? {
+  if @hands[seat] is not :holding { return none }
+  turn = (try rival_seats.find(seat) + 2 * (@round - 1)) % 3
+  max(0, @round_began + release_times[turn] - @clock)
+}
+
+fn Game.release(edit self, seat: Seat, aim: Aim, luck: Luck) {
+  require @hands[seat] is :holding
+
+  wobble = @child(seat).wobble
+  @hands[seat] = :rolled(Ball { seat, wobble, aim, luck, prices: @prices, released_at: @clock })
+}
+
+// Lets time pass. Returns the ball that came to rest, if one did. When two are due, the later waits
+// for the next call.
+pub fn Game.advance(edit self, milliseconds: Size) -> Ball? {
+  // A ball is paid for just as it was released, whatever has happened to the prices since.
+  claim if result is some(ball) { old @hands[ball.seat] == :rolled(ball) }
+  claim every seat: Seat {
+    @score(seat)
+      == (old self).score(seat)
+        + (if result is some(ball) and ball.seat == seat { ball.stickers() } else { 0 })
+  }
+
+  // Nothing happens to a ball that's still on its way.
+  claim every seat: Seat {
+    if old @hands[seat] is :rolled(ball) { result == ball or @hands[seat] == :rolled(ball) }
+  }
+
+  // Prices move at every hit, and at no other time.
+  claim @prices == (old @prices).after(result?.ending())
+
+  if not @has_started() { return none }
+  @clock += milliseconds
+  ball = @next_to_land() else return none
+  if ball.lands_at() > @clock { return none }
+  @land(ball)
+  ball
+}
+
+pub fn Game.balls_on_their_way(self) -> List<Ball> {
+  @hands.filter_map(hand => if hand is :rolled(ball) { ball } else { none })
+}
+
+fn Game.next_to_land(self) -> Ball? { @balls_on_their_way().min_by(ball => ball.lands_at()) }
+
+fn Game.land(edit self, ball: Ball) {
+  require @hands[ball.seat] == :rolled(ball)
+
+  @prices = @prices.after(ball.ending())
+  @hands[ball.seat] = :empty
+  @landed.push(ball)
+  if @is_round_done() and @round < round_count {
+    @round += 1
+    @round_began = @clock
+    @hands = [:holding, :holding, :holding, :holding]
+  }
+}

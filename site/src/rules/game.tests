@@ -1,0 +1,110 @@
+import ./basket { Basket }
+import ./helpers { at_apple, at_nothing, at_star, pass }
+
+fn rolling_seats(game: Game) -> List<Seat> { game.balls_on_their_way().map(ball => ball.seat) }
+
+test "nobody rolls until the player has" {
+  var game = Game(:classmates)
+  pass(edit game, 60_000)
+  expect game == Game(:classmates)
+}
+
+test "a hit pays the price, and then halves it" {
+  var game = Game(:classmates)
+  game.roll_for_player(at_apple, 0)
+  pass(edit game, 1750)
+  expect game.score(player) == 0 and game.prices.of(:apple) == 10
+  pass(edit game, 10)
+  expect game.score(player) == 10 and game.prices.of(:apple) == 5
+}
+
+test "a miss pays nothing and moves nothing" {
+  var game = Game(:classmates)
+  game.roll_for_player(at_nothing, 0)
+  pass(edit game, 2000)
+  expect game.landed.size == 1 and game.score(player) == 0 and game.prices == Prices()
+}
+
+test "a ball earns the price at its release, though another lands there first" {
+  var game = Game(:classmates)
+  game.roll_for_player(at_nothing, 0)
+  pass(edit game, 6000)
+
+  // Theo and Juno are both on their way, and Mina has taken the Star's 20.
+  expect rolling_seats(game) == [2, 3] and game.score(0) == 20
+  pass(edit game, 3000)
+  while game.time_to_roll(2) is not none { pass(edit game, 10) }
+
+  // Theo goes first in the second round, and the player follows him into the same basket.
+  [theos] = game.balls_on_their_way() else panic("only Theo has rolled")
+  basket = theos.ending() else panic("Theo hits with so small a slip")
+  price = game.prices.of(basket)
+  pass(edit game, 500)
+  game.roll_for_player(theos.aim, 0)
+  pass(edit game, 1300)
+  expect game.prices.of(basket) == (price + 1) / 2 and game.score(player) == 0
+  pass(edit game, 500)
+  expect game.score(player) == price and game.prices.of(basket) == (price + 3) / 4
+}
+
+test "the player has one ball in a round" {
+  var game = Game(:classmates)
+  game.roll_for_player(at_apple, 0)
+  game.roll_for_player(at_star, 0)
+  pass(edit game, 2000)
+  game.roll_for_player(at_star, 0)
+  pass(edit game, 2000)
+  expect game.score(player) == 10
+}
+
+test "a round waits for the player, however long they take" {
+  var game = Game(:classmates)
+  game.roll_for_player(at_apple, 0)
+  pass(edit game, 100_000)
+  expect game.round == 2 and game.landed.size == 7 and game.hands[player] is :holding
+}
+
+test "the rivals take turns at going first" {
+  var game = Game(:classmates)
+  while game.round < 5 {
+    game.roll_for_player(at_nothing, 0)
+    pass(edit game, 10)
+  }
+
+  order = game.landed.map(ball => ball.seat).filter(seat => seat != player)
+  expect order == [0, 2, 3, 2, 3, 0, 3, 0, 2, 0, 2, 3]
+}
+
+test "every lineup has the player in the player's seat, and rivals of three different wobbles" {
+  for lineup in Lineup.all {
+    expect lineup.children[player] == :you
+    expect Set.of(rival_seats.map(seat => lineup.children[seat].wobble)).size == 3
+  }
+}
+
+data Turn { delay: u8, aim: Aim, luck: Luck }
+
+// The test keeps its own books: it notes the prices when it sees a ball leave, and pays from those.
+test "a whole game pays what was on show" (lineup: Lineup, turns: [Turn; 9]) {
+  set_time_limit(120s)
+  var game = Game(lineup)
+  var shown = List.filled(seat_count, Prices()), scores = [0; 4], frame = 0
+  while not game.is_over() {
+    frame += 1
+    turn = turns[game.round - 1]
+    for seat in 0..seat_count {
+      if game.hands[seat] is :holding { shown[seat] = game.prices }
+    }
+
+    if frame % (Int(turn.delay) + 1) == 0 { game.roll_for_player(turn.aim, turn.luck) }
+    game.roll_for_rival((turn.luck + frame) % 50)
+    if game.advance(100) is some(ball) and ball.throw().fly().basket is some(basket) {
+      scores[ball.seat] += shown[ball.seat].of(basket)
+    }
+
+    expect Basket.all.sum(basket => game.prices.of(basket)) == 200
+  }
+
+  expect game.landed.size == 36
+  for seat in 0..seat_count { expect game.score(seat) == scores[seat] }
+}

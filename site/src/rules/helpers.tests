@@ -1,0 +1,14 @@
+import ./game { Game }
+import ./wobble { Aim }
+
+pub const at_apple = Aim { line: 0, speed: 34 }
+pub const at_star = Aim { line: 0, speed: 74 }
+pub const at_nothing = Aim { line: -50, speed: 100 }
+
+// Runs the game in steps of 10 ms. The rivals get the smallest slip there is.
+pub fn pass(edit game: Game, milliseconds: Int) {
+  for _ in 0..milliseconds / 10 {
+    _ = game.advance(10)
+    game.roll_for_rival(0)
+  }
+}
