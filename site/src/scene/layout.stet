@@ -1,0 +1,25 @@
+// Where things are in the picture, whose y runs down from the top.
+import ../rules/basket { Basket }
+import ../rules/children { Seat }
+import ../rules/point { Point }
+
+pub const width = 700.0
+pub const height = 830.0
+
+// The board leans away, so it looks a little shorter than it is.
+pub const lean = 0.9
+const board_origin = Point { x: width / 2.0, y: 526.0 }
+
+pub const ramp_lip = 596.0
+const ramp_foot = 700.0
+
+pub fn on_screen(place: Point) -> Point {
+  Point { x: board_origin.x + place.x, y: board_origin.y - place.y * lean }
+}
+
+pub fn mouth_of(basket: Basket) -> Point { on_screen(basket.center()) }
+
+// Where a child's ball rests before it's rolled.
+pub fn starting_spot(seat: Seat) -> Point { Point { x: 125.0 + F64(seat) * 150.0, y: ramp_foot } }
+
+pub fn moved_to(place: Point) -> Text { "translate({place.x.to_fixed(1)} {place.y.to_fixed(1)})" }
