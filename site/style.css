@@ -27,6 +27,12 @@ html { background: #1c1533; }
 .of-sun { --color: #ffb13d; }
 .of-apple { --color: #ff6464; }
 
+/* So does each seat. The second is the player's. */
+.seat-0 { --color: #ff8f9c; }
+.seat-1 { --color: var(--gold); }
+.seat-2 { --color: #74c7ff; }
+.seat-3 { --color: #9be38a; }
+
 /* The stage is as large as the window's height allows, with a column on either side. */
 .fair {
   --stage-width: clamp(26rem, (100dvh - 2rem) * 700 / 830, 52rem);
@@ -39,6 +45,8 @@ html { background: #1c1533; }
   padding: 1rem;
   background: radial-gradient(120% 90% at 50% 0, #45285e, #1c1533 65%);
 }
+
+.panel { display: grid; gap: 0.75rem; padding: 1rem; border: 1px solid #ffffff1c; border-radius: 14px; background: #ffffff0d; }
 
 h1 { margin: 0; font-size: 1.5rem; line-height: 1.05; color: var(--cream); }
 h1 em { display: block; font-size: 1.55em; font-style: normal; color: var(--gold); text-shadow: 0 3px 0 #a3282c; }

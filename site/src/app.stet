@@ -1,3 +1,4 @@
+import ./panels/controls { Controls }
 import ./scene/alley { Alley }
 
 view Page() {
@@ -6,5 +7,6 @@ view Page() {
       <h1>"The " <em>"Falling Prices"</em> " Alley"</h1>
     </header>
     <div class="stage"><Alley/></div>
+    <section class="panel" aria-label="Your roll"><Controls/></section>
   </main>
 }

@@ -128,6 +128,11 @@ pub fn Game.balls_on_their_way(self) -> List<Ball> {
   @hands.filter_map(hand => if hand is :rolled(ball) { ball } else { none })
 }
 
+// The balls that came to rest within so many milliseconds.
+pub fn Game.lately_landed(self, within: Int) -> List<Ball> {
+  @landed[max(0, @landed.size - seat_count)..].filter(ball => @clock - ball.lands_at() < within)
+}
+
 fn Game.next_to_land(self) -> Ball? { @balls_on_their_way().min_by(ball => ball.lands_at()) }
 
 fn Game.land(edit self, ball: Ball) {

@@ -27,7 +27,7 @@ pub view Ramp() {
       <stop offset="0.75" stop-color="#e2b072"/>
     </linearGradient>
   </defs>
-  <rect class="tent" y={ramp_lip - 10.0} width={width} height="260"/>
+  <rect class="tent" y={ramp_lip - 4.0} width={width} height="260"/>
   <path fill="url(#boards)" d="M 130 586 H 570 L 690 744 H 10 Z"/>
   for plank in 1..10 {
     <path class="seam" d="M {130 + plank * 44} 586 L {10 + plank * 68} 744"/>

@@ -10,8 +10,8 @@ pub const height = 830.0
 pub const lean = 0.9
 const board_origin = Point { x: width / 2.0, y: 526.0 }
 
-pub const ramp_lip = 596.0
-const ramp_foot = 700.0
+pub const ramp_lip = 590.0
+const ramp_foot = 692.0
 
 pub fn on_screen(place: Point) -> Point {
   Point { x: board_origin.x + place.x, y: board_origin.y - place.y * lean }
@@ -21,5 +21,10 @@ pub fn mouth_of(basket: Basket) -> Point { on_screen(basket.center()) }
 
 // Where a child's ball rests before it's rolled.
 pub fn starting_spot(seat: Seat) -> Point { Point { x: 125.0 + F64(seat) * 150.0, y: ramp_foot } }
+
+// Where a ball that's rolled from a seat toward a place in the picture leaves the ramp.
+pub fn takeoff(seat: Seat, goal: Point) -> Point {
+  Point { x: starting_spot(seat).toward(goal, 0.45).x.clamp(150.0, 550.0), y: ramp_lip }
+}
 
 pub fn moved_to(place: Point) -> Text { "translate({place.x.to_fixed(1)} {place.y.to_fixed(1)})" }

@@ -1,0 +1,23 @@
+// Steps and readings that the page's tests share.
+import test_tabs { BrowserTab, css, open_tab }
+
+// A low frame rate keeps a whole game cheap.
+pub fn open_alley() -> BrowserTab {
+  tab = open_tab("/")
+  tab.set_frame_rate(10)
+  tab
+}
+
+pub fn roll_at(tab: BrowserTab, line: Int, speed: Int) {
+  tab.type("Line", "{line}")
+  tab.type("Speed", "{speed}")
+  tab.click("Roll")
+}
+
+pub fn numbers(tab: BrowserTab, selector: Str) -> List<Int> {
+  tab.texts(css(selector)).map(text => text.to_int() else panic("{text} isn't a number"))
+}
+
+// The prices from the Crown to the Apple, and the scores from left to right.
+pub fn tags(tab: BrowserTab) -> List<Int> { numbers(tab, ".tag text") }
+pub fn shirts(tab: BrowserTab) -> List<Int> { numbers(tab, ".kid .score") }

@@ -1,0 +1,51 @@
+// The sliders for line and speed, and the button that rolls.
+import ../rules/flight { highest_speed, lowest_speed, widest_line }
+import ../session
+
+fn describe_line(line: Int) -> Text {
+  if line == 0 { "center" } else if line < 0 { "{-line} left" } else { "{line} right" }
+}
+
+pub view Controls() {
+  live aim = session.aim
+
+  <div class="controls">
+    <Slider
+      label="Line"
+      low={-widest_line}
+      high={widest_line}
+      setting={@aim.line}
+      words={describe_line(@aim.line)}
+      on.slide={session.set_aim(value, session.aim.speed)}
+    />
+    <Slider
+      label="Speed"
+      low={lowest_speed}
+      high={highest_speed}
+      setting={@aim.speed}
+      words="{@aim.speed}"
+      on.slide={session.set_aim(session.aim.line, value)}
+    />
+
+    // A disabled button would lose the keyboard's focus after every roll.
+    <button class="primary" aria-disabled={not session.can_roll} on.click={session.roll()}>
+      "Roll"
+    </button>
+  </div>
+}
+
+view Slider(label: Str, low: Int, high: Int, setting: Int, words: Str, on.slide: Int) {
+  <label>
+    <span>{label}</span>
+    <input
+      type="range"
+      aria-label={label}
+      aria-valuetext={words}
+      min={low}
+      max={high}
+      value={setting}
+      on.input={on.slide(value)}
+    />
+    <span class="setting">{words}</span>
+  </label>
+}

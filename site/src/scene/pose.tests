@@ -1,0 +1,25 @@
+import ../rules/children { Seat }
+import ../rules/prices { Prices }
+import ../rules/wobble { Aim, Luck, Wobble }
+
+test "a ball goes from the hand to where it's scored without a jump" (
+  seat: Seat,
+  wobble: Wobble,
+  aim: Aim,
+  luck: Luck,
+) {
+  ball = Ball { seat, wobble, aim, luck, prices: Prices(), released_at: 500 }
+  var last = starting_spot(seat)
+  for clock in 500..ball.lands_at() + 1400 by 10 {
+    pose = pose_at(ball, clock)
+    place = pose.ground - Point { y: pose.height }
+    expect (place - last).length() < 18.0
+    last = place
+  }
+
+  if ball.ending() is some(basket) {
+    expect (last - mouth_of(basket)).length() < 0.001
+  } else {
+    expect last.y > 600.0
+  }
+}

@@ -1,0 +1,40 @@
+// The game that's being played, and the player's aim. This is the only place where luck is drawn.
+import ./rules/children { player }
+import ./rules/game { Game }
+import ./rules/wobble { Aim, Luck, slip_count }
+
+// How long the picture goes on moving after a ball has landed, in milliseconds.
+pub const afterglow = 1400
+
+// A hidden tab gets no frames, so a long gap between two counts as this many milliseconds.
+const longest_frame = 100
+
+pub var game = Game(:classmates)
+pub var aim = Aim { line: 0, speed: 74 }
+
+// The game changes on every frame, and these change far less often.
+pub live prices = @game.prices
+pub live lineup = @game.lineup
+pub live can_roll = @game.hands[player] is :holding
+
+pub live is_finished = @game.is_over() and @game.lately_landed(afterglow).is_empty()
+
+task keep_time {
+  run while @game.has_started() and not @is_finished
+
+  var last_frame = whole_milliseconds(await Window.next_frame())
+  loop {
+    now = whole_milliseconds(await Window.next_frame())
+    _ = @game.advance((now - last_frame).clamp(0, longest_frame))
+    @game.roll_for_rival(draw_luck())
+    last_frame = now
+  }
+}
+
+fn whole_milliseconds(time: F64) -> Int { time.round().to_int_clamped() }
+
+fn draw_luck() -> Luck { Random.below(slip_count) }
+
+pub fn set_aim(line: Int, speed: Int) { @aim = Aim.nearest(line, speed) }
+
+pub fn roll() { @game.roll_for_player(@aim, draw_luck()) }
