@@ -71,6 +71,14 @@ pub fn Wobble.percent_chance(self, aim: Aim, ending: Basket?) -> Int {
   @throws(aim).count(throw => throw.ending() == ending) * 100 / slip_count
 }
 
+// The baskets that an aim might end in, likeliest first, each with its chance in percent.
+pub fn Wobble.chances(self, aim: Aim) -> List<(Basket, Int)> {
+  Basket.all
+    .map(basket => (basket, @percent_chance(aim, basket)))
+    .filter(((_, percent)) => percent > 0)
+    .sorted_by(((_, percent)) => -percent)
+}
+
 // What an aim would win if it were rolled once with each slip. That's fifty times its expected
 // winnings, and is a whole number, so two aims can be compared exactly.
 pub fn Wobble.worth(self, aim: Aim, prices: Prices) -> Int {

@@ -5,6 +5,7 @@ import ./baskets { Baskets, PriceTags }
 import ./booth { Awning, Backdrop, Ramp }
 import ./kids { Kids }
 import ./layout { height, width }
+import ./sights { PlayerSight, RivalSights }
 
 pub view Alley() {
   live balls = session.game.balls_on_their_way() + session.game.lately_landed(session.afterglow)
@@ -15,6 +16,10 @@ pub view Alley() {
     <Baskets/>
     <Ramp/>
     <Awning/>
+    if not session.game.is_over() {
+      <RivalSights/>
+      <PlayerSight aim={session.aim} is_ready={session.can_roll}/>
+    }
     <PriceTags prices={session.prices}/>
     <Balls balls={@balls} clock={session.game.clock} are_falling={false}/>
     <Kids game={session.game}/>

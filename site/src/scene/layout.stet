@@ -24,7 +24,8 @@ pub fn starting_spot(seat: Seat) -> Point { Point { x: 125.0 + F64(seat) * 150.0
 
 // Where a ball that's rolled from a seat toward a place in the picture leaves the ramp.
 pub fn takeoff(seat: Seat, goal: Point) -> Point {
-  Point { x: starting_spot(seat).toward(goal, 0.45).x.clamp(150.0, 550.0), y: ramp_lip }
+  crossing = starting_spot(seat).toward(goal, (ramp_foot - ramp_lip) / (ramp_foot - goal.y))
+  Point { x: crossing.x.clamp(150.0, 550.0), y: ramp_lip }
 }
 
 pub fn moved_to(place: Point) -> Text { "translate({place.x.to_fixed(1)} {place.y.to_fixed(1)})" }

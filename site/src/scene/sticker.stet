@@ -22,3 +22,8 @@ pub view Emblem(basket: Basket, size: F64) {
     <Icon name={drawing(basket)} width="24" height="24"/>
   </g>
 }
+
+// A round sticker, to go in a line of text.
+pub view Sticker(basket: Basket) {
+  <span class="sticker of-{basket.name}"><Icon name={drawing(basket)}/></span>
+}

@@ -1,0 +1,92 @@
+// Where each child is aiming, and how much they wobble.
+import ../rules/children { Child, Seat, player, rival_seats }
+import ../rules/flight { step }
+import ../rules/point { Point }
+import ../rules/strategy { best_aim }
+import ../rules/wobble { Aim }
+import ../session
+import ./layout { lean, moved_to, on_screen, starting_spot, takeoff }
+
+fn target_of(aim: Aim) -> Point { on_screen(aim.exactly().touchdown()) }
+
+// There's a dot wherever the ball could come down, in the color of the basket that it would end in.
+pub view PlayerSight(aim: Aim, is_ready: Bool) {
+  <g class="sight seat-{player}" class.resting={not is_ready}>
+    if is_ready { <Arrow aim={aim}/> }
+    for luck, throw in Child.you.wobble.throws(aim) key luck {
+      place = on_screen(throw.touchdown())
+      <circle class="dot of-{throw.ending()?.name else "none"}" cx={place.x} cy={place.y} r="3"/>
+    }
+    <g transform={moved_to(target_of(aim))}>
+      <path class="cross" d="M -13 0 h 8 M 5 0 h 8 M 0 -13 v 8 M 0 5 v 8"/>
+    </g>
+  </g>
+}
+
+// The arrow points along the line, and grows with the speed. Its tremble is only for show: the slip
+// is drawn at the release, so it can't be timed.
+view Arrow(aim: Aim) {
+  start = starting_spot(player)
+  heading = takeoff(player, target_of(aim)) - start
+  degrees = heading.x.atan2(-heading.y).to_degrees()
+  tip = -30 - aim.speed * 3 / 4
+
+  <g class="heading" transform="{moved_to(start)} rotate({degrees.to_fixed(1)})">
+    <path class="arrow" d="M -5 -20 V {tip + 16} h -9 L 0 {tip - 4} L 14 {tip + 16} h -9 V -20 Z"/>
+  </g>
+}
+
+pub view RivalSights() {
+  for seat in rival_seats { <RivalSight seat={seat}/> }
+}
+
+// A rival with a ball follows the best bargain. Once it's rolled, the ring stays where it was sent.
+view RivalSight(seat: Seat) {
+  live child = session.lineup.children[seat]
+  live plan = best_aim(@child.wobble, session.prices)
+
+  match session.game.hands[seat] {
+    :holding => {
+      <Ring seat={seat} child={@child} aim={@plan}/>
+      <Countdown seat={seat}/>
+    }
+    :rolled(ball) => <Ring seat={seat} child={@child} aim={ball.aim} class="sent"/>
+    :empty => {}
+  }
+}
+
+// A circle of this many spreads holds about half of a wobble's slips.
+const ring_spreads = 1.18
+
+view Ring(seat: Seat, child: Child, aim: Aim, ...g) {
+  live target = target_of(aim)
+  live radius = child.wobble.spread * ring_spreads * step
+
+  // Each seat's badge has a side of its own, since rivals often want the same basket.
+  live angle = (F64(seat) * 52.0 - 170.0).to_radians()
+  live badge = Point { x: @angle.cos(), y: @angle.sin() * lean } * (@radius + 8.0)
+
+  <g class="rival seat-{seat}" style.translate="{@target.x}px {@target.y}px" ...>
+    <ellipse class="ring" rx={@radius} ry={@radius * lean}/>
+    <g class="badge" transform={moved_to(@badge)}>
+      <circle r="12"/>
+      <text y="5.5">{child.label.first_bytes(1)}</text>
+    </g>
+  </g>
+}
+
+// A ring closes around a rival's ball over the last moments before it's rolled.
+const countdown_time = 2000
+
+view Countdown(seat: Seat) {
+  time_left = session.game.time_to_roll(seat) else return
+
+  if time_left >= countdown_time { return }
+  <circle
+    class="countdown seat-{seat}"
+    transform="{moved_to(starting_spot(seat))} rotate(-90)"
+    r="25"
+    pathLength={countdown_time}
+    stroke-dasharray="{countdown_time - time_left} {countdown_time}"
+  />
+}
