@@ -21,3 +21,7 @@ pub fn numbers(tab: BrowserTab, selector: Str) -> List<Int> {
 // The prices from the Crown to the Apple, and the scores from left to right.
 pub fn tags(tab: BrowserTab) -> List<Int> { numbers(tab, ".tag text") }
 pub fn shirts(tab: BrowserTab) -> List<Int> { numbers(tab, ".kid .score") }
+
+pub fn aim(tab: BrowserTab) -> List<Text> { tab.texts(css(".setting")) }
+
+pub fn is_holding_ball(tab: BrowserTab) -> Bool { tab.count(css(".kid.seat-1 .ready")) == 1 }

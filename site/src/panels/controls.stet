@@ -34,6 +34,7 @@ pub view Controls() {
   </div>
 }
 
+// A slider that has the focus keeps the arrow keys for itself.
 view Slider(label: Str, low: Int, high: Int, setting: Int, words: Str, on.slide: Int) {
   <label>
     <span>{label}</span>
@@ -45,6 +46,7 @@ view Slider(label: Str, low: Int, high: Int, setting: Int, words: Str, on.slide:
       max={high}
       value={setting}
       on.input={on.slide(value)}
+      on.keydown={if event.key.starts_with("Arrow") { event.stop_propagation() }}
     />
     <span class="setting">{words}</span>
   </label>

@@ -29,6 +29,13 @@ pub fn Throw.touchdown(self) -> Point {
   Point { x: F64(@line) * step, y: F64(@speed - lowest_speed) * step }
 }
 
+// The throw that comes down nearest to a place.
+pub fn Throw.at(place: Point) -> Throw {
+  Throw { line: whole_steps(place.x), speed: lowest_speed + whole_steps(place.y) }
+}
+
+fn whole_steps(distance: F64) -> Int { (distance / step).round().to_int_clamped(-1000, 1000) }
+
 pub fn Throw.fly(self) -> Flight {
   var rims = List<Point>(), place = @touchdown(), strength = first_bounce
   for _ in 0..most_bounces {

@@ -50,6 +50,12 @@ test "every basket can lose a near miss to a neighbor" {
   expect losers.size == 11
 }
 
+test "pointing at where a throw comes down gives that throw" {
+  for throw in all_throws() {
+    expect Throw.at(throw.touchdown() + Point { x: 2.9, y: -2.9 }) == throw
+  }
+}
+
 test "the ending that's paid for is the one that the ball is seen to fly to" {
   for throw in all_throws() { expect throw.ending() == throw.fly().basket }
 }

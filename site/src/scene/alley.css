@@ -1,1 +1,2 @@
-#alley { display: block; width: 100%; border-radius: 14px; box-shadow: 0 18px 50px #0008; user-select: none; }
+#alley { display: block; width: 100%; border-radius: 14px; box-shadow: 0 18px 50px #0008; user-select: none; touch-action: none; }
+.loaded { cursor: crosshair; }

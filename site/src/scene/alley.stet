@@ -1,16 +1,43 @@
 // The whole picture, from back to front.
+import ../rules/flight { Throw }
+import ../rules/point { Point }
 import ../session
 import ./balls { Balls }
 import ./baskets { Baskets, PriceTags }
 import ./booth { Awning, Backdrop, Ramp }
 import ./kids { Kids }
-import ./layout { height, width }
+import ./layout { height, on_board, width }
 import ./sights { PlayerSight, RivalSights }
+
+// Returns false, and leaves the aim alone, if the pointer isn't on the board.
+fn aim_at(event: PointerEvent) -> Bool {
+  place = on_board(Point { x: event.x, y: event.y } * (width / event.width)) else return false
+  throw = Throw.at(place)
+  session.set_aim(throw.line, throw.speed)
+  true
+}
 
 pub view Alley() {
   live balls = session.game.balls_on_their_way() + session.game.lately_landed(session.afterglow)
 
-  <svg id="alley" viewBox="0 0 {width} {height}" role="img" aria-label="The alley">
+  // A mouse rolls if it's both pressed and let go on the board. A finger hides the dots, so it only
+  // aims.
+  var is_pressed = false
+
+  <svg
+    id="alley"
+    viewBox="0 0 {width} {height}"
+    role="img"
+    aria-label="The alley"
+    class.loaded={session.can_roll}
+    on.pointermove={_ = aim_at(event)}
+    on.pointerdown={@is_pressed = aim_at(event) and event.button == 0 and not event.touch}
+    on.pointerup={
+      if @is_pressed and aim_at(event) { session.roll() }
+      @is_pressed = false
+    }
+    on.pointercancel={@is_pressed = false}
+  >
     <Backdrop/>
     <Balls balls={@balls} clock={session.game.clock} are_falling={true}/>
     <Baskets/>

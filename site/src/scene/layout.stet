@@ -17,6 +17,12 @@ pub fn on_screen(place: Point) -> Point {
   Point { x: board_origin.x + place.x, y: board_origin.y - place.y * lean }
 }
 
+// The place on the board that's drawn at a point of the picture, unless something else is there.
+pub fn on_board(point: Point) -> Point? {
+  if not (26.0 <= point.x <= 674.0 and 60.0 <= point.y <= 552.0) { return none }
+  Point { x: point.x - board_origin.x, y: (board_origin.y - point.y) / lean }
+}
+
 pub fn mouth_of(basket: Basket) -> Point { on_screen(basket.center()) }
 
 // Where a child's ball rests before it's rolled.

@@ -24,7 +24,7 @@ pub fn pose_at(ball: Ball, clock: Int) -> Pose {
     return flying(lip, touchdown, part(age - roll_time, air_time))
   }
 
-  on_board(ball.throw().fly(), age - roll_time - air_time)
+  arriving(ball.throw().fly(), age - roll_time - air_time)
 }
 
 fn rolling(from: Point, to: Point, along: F64) -> Pose {
@@ -40,7 +40,7 @@ fn flying(from: Point, to: Point, along: F64) -> Pose {
   }
 }
 
-fn on_board(flight: Flight, age: Int) -> Pose {
+fn arriving(flight: Flight, age: Int) -> Pose {
   bounce = age / bounce_time
   if bounce >= flight.rims.size {
     return dropping(flight, age - flight.rims.size * bounce_time)

@@ -1,0 +1,32 @@
+// Playing from the keyboard.
+import widgets/shortcuts { Command }
+import ./session
+
+pub type Move = left | right | faster | slower | roll
+
+pub const commands: List<Command<Move>> = [
+  Command { id: :left, label: "Line to the left", keys: "left" },
+  Command { id: :right, label: "Line to the right", keys: "right" },
+  Command { id: :faster, label: "More speed", keys: "up" },
+  Command { id: :slower, label: "Less speed", keys: "down" },
+  Command { id: :roll, label: "Roll", keys: "space" },
+]
+
+// The arrows take longer steps than the sliders do, to cross the board in time.
+const stride = 2
+
+var listener = shortcuts.Listener()
+
+pub fn press(event: KeyEvent) {
+  move = @listener.press(event, commands) else return
+  (line, speed) = (session.aim.line, session.aim.speed)
+  match move {
+    :left => session.set_aim(line - stride, speed)
+    :right => session.set_aim(line + stride, speed)
+    :faster => session.set_aim(line, speed + stride)
+    :slower => session.set_aim(line, speed - stride)
+
+    // A key that's still held from the last round mustn't throw away this round's ball.
+    :roll => if not event.repeat { session.roll() }
+  }
+}

@@ -1,0 +1,48 @@
+import test_tabs { css, open_blank_tab, wait }
+import ../helpers { aim, is_holding_ball, open_alley, shirts }
+
+with test_tabs
+
+const picture = css("#alley")
+
+test "pointing at a basket aims at it, and a click rolls" {
+  tab = open_alley()
+  tab.point_at(picture, 266.0, 326.0)
+  expect aim(tab) == ["14 left", "57"] and is_holding_ball(tab)
+  tab.point_at(picture, 350.0, 450.0)
+  tab.pointer_down()
+  tab.pointer_up()
+  expect aim(tab) == ["center", "34"]
+  wait(2500ms)
+  expect shirts(tab)[1] == 10
+}
+
+test "a press that's dragged off the board, or begins off it, rolls nothing" {
+  tab = open_alley()
+  tab.point_at(picture, 434.0, 326.0)
+  tab.pointer_down()
+  tab.point_at(picture, 434.0, 700.0)
+  tab.pointer_up()
+  expect aim(tab) == ["14 right", "57"] and is_holding_ball(tab)
+
+  tab.pointer_down()
+  tab.point_at(picture, 350.0, 450.0)
+  tab.pointer_up()
+  expect is_holding_ball(tab)
+}
+
+test "the other mouse button rolls nothing" {
+  tab = open_alley()
+  tab.right_click(picture)
+  expect aim(tab) == ["center", "41"] and is_holding_ball(tab)
+}
+
+test "a finger aims, and leaves the rolling to the button" {
+  tab = open_blank_tab()
+  tab.add_touch_screen()
+  tab.visit("/")
+  tab.tap(picture)
+  expect aim(tab) == ["center", "41"] and is_holding_ball(tab)
+  tab.tap("Roll")
+  expect not is_holding_ball(tab)
+}
