@@ -46,6 +46,8 @@ html { background: #1c1533; }
   background: radial-gradient(120% 90% at 50% 0, #45285e, #1c1533 65%);
 }
 
+.column { display: grid; gap: 0.9rem; }
+.panel h2 { margin: 0; font: 700 0.78rem var(--font-sans); letter-spacing: 0.09em; text-transform: uppercase; color: var(--muted-foreground); }
 .panel { display: grid; gap: 0.75rem; padding: 1rem; border: 1px solid #ffffff1c; border-radius: 14px; background: #ffffff0d; }
 
 h1 { margin: 0; font-size: 1.5rem; line-height: 1.05; color: var(--cream); }

@@ -1,6 +1,7 @@
 // The game that's being played, and the player's aim. This is the only place where luck is drawn.
 import ./rules/children { player }
 import ./rules/game { Game }
+import ./rules/history { replay }
 import ./rules/wobble { Aim, Luck, slip_count }
 
 // How long the picture goes on moving after a ball has landed, in milliseconds.
@@ -14,7 +15,9 @@ pub var aim = Aim { line: 0, speed: 74 }
 
 // The game changes on every frame, and these change far less often.
 pub live prices = @game.prices
+pub live landed = @game.landed
 pub live lineup = @game.lineup
+pub live landings = replay(@landed)
 pub live can_roll = @game.hands[player] is :holding
 
 pub live is_finished = @game.is_over() and @game.lately_landed(afterglow).is_empty()

@@ -8,4 +8,3 @@
 ul { display: grid; grid-template-columns: 1fr 1fr; align-content: start; gap: 0.3rem 0.5rem; min-height: 5.4em; margin: 0; padding: 0; list-style: none; }
 li { display: flex; align-items: center; gap: 0.4rem; white-space: nowrap; font-variant-numeric: tabular-nums; }
 .miss { color: var(--muted-foreground); }
-.miss::before { content: ""; width: 1.6em; height: 1.6em; border: 1px solid #ffffff60; border-radius: 50%; background: #0b1620; }

@@ -23,12 +23,14 @@ pub view Odds(aim: Aim, prices: Prices) {
     <ul aria-label="Chances">
       for (basket, percent) in @chances key basket {
         <li>
-          <Sticker basket={basket}/>
+          <Sticker ending={basket}/>
           "{percent}% for {prices.of(basket)}"
           <span class="sr-only">" in the {basket.label}"</span>
         </li>
       }
-      if @miss_percent > 0 { <li class="miss">"{@miss_percent}% miss"</li> }
+      if @miss_percent > 0 {
+        <li class="miss"><Sticker ending={none}/>"{@miss_percent}% miss"</li>
+      }
     </ul>
   </div>
 }

@@ -1,5 +1,5 @@
 import ./basket { Basket }
-import ./helpers { at_apple, at_nothing, at_star, pass }
+import ./samples { at_apple, at_nothing, at_star, pass }
 
 fn rolling_seats(game: Game) -> List<Seat> { game.balls_on_their_way().map(ball => ball.seat) }
 

@@ -7,6 +7,7 @@ import ./baskets { Baskets, PriceTags }
 import ./booth { Awning, Backdrop, Ramp }
 import ./kids { Kids }
 import ./layout { height, on_board, width }
+import ./payouts { Payouts }
 import ./sights { PlayerSight, RivalSights }
 
 // Returns false, and leaves the aim alone, if the pointer isn't on the board.
@@ -49,6 +50,7 @@ pub view Alley() {
     }
     <PriceTags prices={session.prices}/>
     <Balls balls={@balls} clock={session.game.clock} are_falling={false}/>
+    <Payouts landings={session.landings} clock={session.game.clock}/>
     <Kids game={session.game}/>
   </svg>
 }

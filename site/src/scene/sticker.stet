@@ -23,7 +23,11 @@ pub view Emblem(basket: Basket, size: F64) {
   </g>
 }
 
-// A round sticker, to go in a line of text.
-pub view Sticker(basket: Basket) {
-  <span class="sticker of-{basket.name}"><Icon name={drawing(basket)}/></span>
+// A round sticker to go in a line of text, or a blank one for a miss.
+pub view Sticker(ending: Basket?) {
+  if ending is some(basket) {
+    <span class="sticker of-{basket.name}"><Icon name={drawing(basket)}/></span>
+  } else {
+    <span class="sticker blank"></span>
+  }
 }

@@ -1,4 +1,6 @@
+import ./ball { Ball }
 import ./game { Game }
+import ./prices { Prices }
 import ./wobble { Aim }
 
 pub const at_apple = Aim { line: 0, speed: 34 }
@@ -11,4 +13,9 @@ pub fn pass(edit game: Game, milliseconds: Int) {
     _ = game.advance(10)
     game.roll_for_rival(0)
   }
+}
+
+// The player's ball, with the smallest slip there is.
+pub fn ball_at(aim: Aim, prices: Prices = Prices()) -> Ball {
+  Ball { seat: 1, wobble: :fair, aim, luck: 0, prices, released_at: 0 }
 }

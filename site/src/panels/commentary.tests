@@ -1,0 +1,31 @@
+import test_tabs { css, wait }
+import ../helpers { open_alley, roll_at }
+import ../rules/history { replay }
+import ../rules/samples { at_apple, at_star, ball_at }
+import ../rules/wobble { Aim }
+
+test "a ball that was beaten to its basket says what it was paid, and why" {
+  landings = replay([ball_at(at_star), ball_at(at_star)])
+  expect headline("Mina", landings[1]) == "Mina won 20 in the Star"
+  expect detail(landings[1]) == "Rolled at 20, before it went to 10. It drops to 5."
+}
+
+test "a bounce is mentioned, and so is a price that's at its lowest" {
+  expect detail(replay([ball_at(Aim { line: 8, speed: 34 })])[0]) == "In off a rim. It drops to 5."
+  landings = replay(List.filled(5, ball_at(at_apple)))
+  expect detail(landings[4]).ends_with("It can't drop any lower.")
+}
+
+test "the newest of the last four balls comes first" with test_tabs {
+  tab = open_alley()
+  expect tab.has_text(css(".commentary"), "Nobody has rolled yet")
+  roll_at(tab, -50, 100)
+  wait(2500ms)
+  expect tab.texts(css(".line strong")) == ["You missed"]
+  expect tab.texts(css(".line small")) == ["No price moves."]
+  wait(7s)
+  roll_at(tab, -50, 100)
+  wait(2s)
+  names = tab.texts(css(".line strong")).map(line => "{line.cut(' ').0}")
+  expect names == ["You", "Juno", "Theo", "Mina"]
+}

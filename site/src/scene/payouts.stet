@@ -1,0 +1,52 @@
+// What a landing sets off: the winnings float up, and stickers fly to the baskets that gain.
+import ../rules/basket { Basket }
+import ../rules/history { Landing }
+import ../rules/point { Point }
+import ../session { afterglow }
+import ./baskets { tag_of }
+import ./layout { mouth_of, moved_to, on_screen }
+import ./pose { arc, part }
+
+// How long a sticker takes to reach its new basket, and how long a whole stream takes to set out.
+const travel_time = 600
+const stream_time = 450
+
+pub view Payouts(landings: [Landing], clock: Int) {
+  for i, landing in landings key i {
+    age = clock - landing.ball.lands_at()
+    if age < afterglow { <Payout landing={landing} age={age}/> }
+  }
+}
+
+view Payout(landing: Landing, age: Int) {
+  live ball = landing.ball
+  live gains = landing.gains()
+
+  if @ball.ending() is some(basket) {
+    for (other, gain) in @gains key other {
+      <Stream from={basket} to={other} count={gain} age={age}/>
+      <g transform={moved_to(tag_of(other) + Point { x: -30.0, y: 7.0 })}>
+        <text class="gain">"+{gain}"</text>
+      </g>
+    }
+    <g class="seat-{@ball.seat}" transform={moved_to(mouth_of(basket))}>
+      <circle class="burst" r={basket.radius}/>
+      <text class="winnings">"+{@ball.stickers()}"</text>
+    </g>
+  } else {
+    <g class="seat-{@ball.seat}" transform={moved_to(on_screen(@ball.throw().fly().end))}>
+      <text class="winnings missed">"miss"</text>
+    </g>
+  }
+}
+
+// There's one dot for each sticker that moves.
+view Stream(from: Basket, to: Basket, count: Int, age: Int) {
+  for sticker in 0..count {
+    along = part(age - sticker * stream_time / count, travel_time)
+    if 0.0 < along < 1.0 {
+      place = tag_of(from).toward(tag_of(to), along) - Point { y: arc(along) * 50.0 }
+      <circle class="moving of-{from.name}" cx={place.x} cy={place.y} r="6"/>
+    }
+  }
+}
