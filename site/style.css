@@ -12,6 +12,18 @@
   --font-heading: "Cooper Black", "Rockwell", Georgia, serif;
 }
 
+/* The fair is at dusk, so the look's grays give way to purples. */
+.dark {
+  --background: #1c1533;
+  --card: #291f47;
+  --popover: #291f47;
+  --muted: #33285a;
+  --secondary: #3b2f66;
+  --accent: #4a3c7d;
+  --border: #ffffff22;
+  --muted-foreground: #c3b9da;
+}
+
 html { background: #1c1533; }
 
 /* Each basket has a color, which is used wherever the basket is named. */
@@ -35,23 +47,56 @@ html { background: #1c1533; }
 
 /* The stage is as large as the window's height allows, with a column on either side. */
 .fair {
-  --stage-width: clamp(26rem, (100dvh - 2rem) * 700 / 830, 52rem);
+  --stage-width: clamp(22rem, (100dvh - 2rem) * 700 / 830, 56rem);
   display: grid;
-  grid-template-columns: minmax(15rem, 20rem) minmax(0, var(--stage-width)) minmax(15rem, 20rem);
+  grid-template:
+    "masthead stage playing" auto
+    "scoring stage playing" 1fr
+    / minmax(17rem, 20rem) minmax(0, var(--stage-width)) minmax(17rem, 20rem);
   justify-content: center;
   align-items: start;
-  gap: 1.25rem;
+  gap: 0.9rem 1.25rem;
   min-height: 100dvh;
   padding: 1rem;
   background: radial-gradient(120% 90% at 50% 0, #45285e, #1c1533 65%);
 }
+.fair > header { grid-area: masthead; display: grid; gap: 0.6rem; }
+.stage { grid-area: stage; position: relative; container-type: inline-size; }
+.playing { grid-area: playing; }
+.scoring { grid-area: scoring; }
+
+h1 { margin: 0; font-size: 1.3rem; line-height: 1.05; color: var(--cream); }
+h1 em { font-size: 1.45em; font-style: normal; color: var(--gold); text-shadow: 0 2px 0 #a3282c; white-space: nowrap; }
+.fair > header p { margin: 0; line-height: 1.35; color: var(--muted-foreground); }
+.tools { display: flex; flex-wrap: wrap; gap: 0.4rem; }
 
 .column { display: grid; gap: 0.9rem; }
+.panel { display: grid; gap: 0.75rem; padding: 0.9rem; border: 1px solid #ffffff1c; border-radius: 14px; background: #ffffff0d; }
 .panel h2 { margin: 0; font: 700 0.78rem var(--font-sans); letter-spacing: 0.09em; text-transform: uppercase; color: var(--muted-foreground); }
-.panel { display: grid; gap: 0.75rem; padding: 1rem; border: 1px solid #ffffff1c; border-radius: 14px; background: #ffffff0d; }
 
-h1 { margin: 0; font-size: 1.5rem; line-height: 1.05; color: var(--cream); }
-h1 em { display: block; font-size: 1.55em; font-style: normal; color: var(--gold); text-shadow: 0 3px 0 #a3282c; }
+@media (width < 70rem) {
+  .fair {
+    grid-template:
+      "stage masthead" auto
+      "stage playing" auto
+      "stage scoring" 1fr
+      / minmax(0, var(--stage-width)) minmax(17rem, 20rem);
+  }
+  .stage { position: sticky; top: 1rem; }
+}
+
+@media (width < 40rem), (width < 70rem) and (orientation: portrait) {
+  .fair {
+    grid-template: "masthead" "stage" "playing" "scoring" 1fr / minmax(0, max(20rem, (100dvh - 16rem) * 700 / 830));
+    gap: 0.5rem;
+    padding: 0.5rem;
+  }
+  .fair > header { display: flex; flex-wrap: wrap; justify-content: space-between; align-items: center; gap: 0.4rem; }
+  .fair > header p { display: none; }
+  .stage { position: relative; top: 0; }
+  .column { gap: 0.5rem; }
+  h1 { font-size: 1rem; }
+}
 
 @media (prefers-reduced-motion: reduce) {
   *, ::before, ::after { animation: none !important; transition: none !important; }

@@ -1,17 +1,43 @@
+import icons { Icon }
+import widgets/dialog
 import ./keys
 import ./panels/commentary { Commentary }
 import ./panels/controls { Controls }
+import ./panels/lineups { Lineups }
 import ./panels/odds { Odds }
+import ./panels/prompt { Prompt }
+import ./panels/scoreboard { Scoreboard }
+import ./rules/children { Lineup }
 import ./scene/alley { Alley }
 import ./session
 
+action start_over(lineup: Lineup) {
+  skip if running
+
+  if await may_leave_game() { session.start(lineup) }
+  return_to_game()
+}
+
+fn may_leave_game() -> Bool {
+  if not session.game.has_started() or session.game.is_over() { return true }
+  session.pause()
+  await dialog.confirm("Leave this game?", accept: "Start a new game", decline: "Keep playing")
+}
+
+// With the focus on Roll, the next Space rolls, and doesn't press the last button again.
+fn return_to_game() {
+  session.resume()
+  Window.focus("roll")
+}
+
 view Page() {
   <main class="fair dark" on.keydown={keys.press(event)}>
-    <header>
-      <h1>"The " <em>"Falling Prices"</em> " Alley"</h1>
-    </header>
-    <div class="stage"><Alley/></div>
-    <div class="column">
+    <Masthead/>
+    <div class="stage">
+      <Alley/>
+      <Prompt game={session.game}/>
+    </div>
+    <div class="column playing">
       <section class="panel" aria-label="Your roll">
         <Controls/>
         <Odds aim={session.aim} prices={session.prices}/>
@@ -21,5 +47,27 @@ view Page() {
         <Commentary landings={session.landings} lineup={session.lineup}/>
       </section>
     </div>
+    <div class="column scoring" on.keydown={keys.keep_space(event)}>
+      <section class="panel" aria-label="Scores">
+        <Lineups chosen={session.lineup} on.choose={start_over(value)}/>
+        <Scoreboard rows={session.ranking} lineup={session.lineup}/>
+      </section>
+    </div>
+    <dialog.ConfirmDialog/>
   </main>
+}
+
+view Masthead() {
+  <header on.keydown={keys.keep_space(event)}>
+    <h1>"The " <em>"Falling Prices"</em> " Alley"</h1>
+    <p>
+      "Every hit halves a prize, so the best basket keeps moving. Win the most stickers with nine balls."
+    </p>
+    <div class="tools">
+      <button class="small" on.click={start_over(session.lineup)}>
+        <Icon name={icons.rotate_ccw}/>
+        "New game"
+      </button>
+    </div>
+  </header>
 }

@@ -1,5 +1,5 @@
 import test_tabs { css, wait }
-import ./helpers { open_alley, roll_at, shirts, tags }
+import ./helpers { is_holding_ball, open_alley, roll_at, shirts, tags }
 
 with test_tabs
 
@@ -46,4 +46,70 @@ test "a game stands still in a hidden tab" {
   expect shirts(tab) == [0, 0, 0, 0]
   wait(1500ms)
   expect shirts(tab) == [0, 10, 0, 0]
+}
+
+test "the sign says whose ball it is" {
+  tab = open_alley()
+  expect tab.texts(css(".prompt")) == ["You go first. Aim at a basket, and roll!"]
+  roll_at(tab, 0, 34)
+  expect tab.texts(css(".prompt")) == ["Round 1 of 9 · Your prices are locked in"]
+  wait(3s)
+  expect tab.texts(css(".prompt")) == ["Round 1 of 9 · Watch where the stickers go"]
+  wait(1m)
+  expect tab.texts(css(".prompt")) == ["Round 2 of 9 · Roll when you like"]
+}
+
+test "the scoreboard puts the leader first, and shows each ball in its basket's color" {
+  tab = open_alley()
+  roll_at(tab, 0, 34)
+  wait(2500ms)
+  expect tab.texts(css(".who")) == ["You", "Mina", "Theo", "Juno"]
+  expect tab.texts(css(".hand")) == ["fair aim", "fair aim", "shaky aim", "wild aim"]
+  expect tab.texts(css(".total")) == ["10", "0", "0", "0"]
+  expect tab.texts(css(".scoreboard .seat-1 .rolled.of-apple")) == ["10"]
+}
+
+test "rivals can be changed freely before the first roll" {
+  tab = open_alley()
+  tab.press_in("Big kids", "space")
+  expect tab.texts(css(".kid .name")) == ["Kofi", "You", "Zara", "Ines"]
+  expect tab.attribute("Big kids", "aria-pressed") == "true" and is_holding_ball(tab)
+  tab.press("space")
+  expect not is_holding_ball(tab)
+}
+
+test "leaving a game asks first, and the game waits for the answer" {
+  tab = open_alley()
+  roll_at(tab, 0, 34)
+  tab.click("Little ones")
+  wait(20s)
+  tab.click("Keep playing")
+  expect shirts(tab) == [0, 0, 0, 0] and tab.is_focused("Roll")
+  wait(2500ms)
+  expect shirts(tab) == [0, 10, 0, 0] and tab.texts(css(".kid .name"))[0] == "Mina"
+}
+
+test "a new game forgets the old one, and the balls that were in the air" {
+  tab = open_alley()
+  roll_at(tab, 0, 34)
+  wait(3s)
+  tab.click("New game")
+  tab.click("Start a new game")
+  wait(10s)
+  expect shirts(tab) == [0, 0, 0, 0] and tags(tab) == opening_prices
+  expect tab.count(css(".ball")) == 4 and tab.count(css(".rolled, .line")) == 0
+  roll_at(tab, 0, 34)
+  wait(2500ms)
+  expect shirts(tab) == [0, 10, 0, 0]
+}
+
+test "the page fits a phone, with the picture and the Roll button on its first screen" {
+  tab = open_alley()
+  for (width, height) in [(360, 740), (820, 1100), (1024, 700)] {
+    tab.resize(width, height)
+    expect not tab.overflows_horizontally(css("html"))
+    for part in [tab.bounding_box("Roll"), tab.bounding_box(css("#alley"))] {
+      expect part.y + part.height <= F64(height)
+    }
+  }
 }

@@ -30,3 +30,8 @@ pub fn press(event: KeyEvent) {
     :roll => if not event.repeat { session.roll() }
   }
 }
+
+// For a part of the page that has buttons, where Space should press the one that has the focus.
+pub fn keep_space(event: KeyEvent) {
+  if event.key == " " { event.stop_propagation() }
+}

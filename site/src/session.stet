@@ -1,7 +1,8 @@
 // The game that's being played, and the player's aim. This is the only place where luck is drawn.
-import ./rules/children { player }
+import ./rules/children { Lineup, player }
 import ./rules/game { Game }
 import ./rules/history { replay }
+import ./rules/standings { rank }
 import ./rules/wobble { Aim, Luck, slip_count }
 
 // How long the picture goes on moving after a ball has landed, in milliseconds.
@@ -12,18 +13,20 @@ const longest_frame = 100
 
 pub var game = Game(:classmates)
 pub var aim = Aim { line: 0, speed: 74 }
+var is_paused = false
 
 // The game changes on every frame, and these change far less often.
 pub live prices = @game.prices
 pub live landed = @game.landed
 pub live lineup = @game.lineup
 pub live landings = replay(@landed)
+pub live ranking = rank(@landed)
 pub live can_roll = @game.hands[player] is :holding
 
 pub live is_finished = @game.is_over() and @game.lately_landed(afterglow).is_empty()
 
 task keep_time {
-  run while @game.has_started() and not @is_finished
+  run while @game.has_started() and not @is_finished and not @is_paused
 
   var last_frame = whole_milliseconds(await Window.next_frame())
   loop {
@@ -41,3 +44,9 @@ fn draw_luck() -> Luck { Random.below(slip_count) }
 pub fn set_aim(line: Int, speed: Int) { @aim = Aim.nearest(line, speed) }
 
 pub fn roll() { @game.roll_for_player(@aim, draw_luck()) }
+
+pub fn start(lineup: Lineup) { @game = Game(lineup) }
+
+pub fn pause() { @is_paused = true }
+
+pub fn resume() { @is_paused = false }

@@ -28,7 +28,12 @@ pub view Controls() {
     />
 
     // A disabled button would lose the keyboard's focus after every roll.
-    <button class="primary" aria-disabled={not session.can_roll} on.click={session.roll()}>
+    <button
+      id="roll"
+      class="primary"
+      aria-disabled={not session.can_roll}
+      on.click={session.roll()}
+    >
       "Roll"
     </button>
   </div>

@@ -3,6 +3,7 @@
 import ./ball { Ball }
 import ./children { Child, Lineup, Seat, player, rival_seats, seat_count }
 import ./prices { Prices }
+import ./standings
 import ./strategy { best_aim, is_best }
 import ./wobble { Aim, Luck }
 
@@ -38,9 +39,7 @@ pub fn Game.new(lineup: Lineup) -> Game { Game { lineup } }
 
 pub fn Game.child(self, seat: Seat) -> Child { @lineup.children[seat] }
 
-pub fn Game.score(self, seat: Seat) -> Int {
-  @landed.sum(ball => if ball.seat == seat { ball.stickers() } else { 0 })
-}
+pub fn Game.score(self, seat: Seat) -> Int { standings.score(@landed, seat) }
 
 // The player rolls the first ball of a game, and nothing happens until then.
 pub fn Game.has_started(self) -> Bool { @round > 1 or @hands[player] is not :holding }

@@ -1,0 +1,18 @@
+/* The sign is sized by the stage, so that it stays over the gutter however large the picture is. */
+.prompt {
+  position: absolute;
+  top: 68%;
+  left: 50%;
+  translate: -50% -50%;
+  margin: 0;
+  padding: 0.15em 0.9em;
+  border-radius: 2em;
+  font-size: max(2.6cqw, 0.72rem);
+  font-weight: 700;
+  white-space: nowrap;
+  color: #b9c6d4;
+  background: #0b1620;
+  pointer-events: none;
+  transition: background-color 200ms, color 200ms;
+}
+.urging { color: var(--ink); background: var(--gold); }

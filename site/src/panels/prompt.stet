@@ -1,0 +1,19 @@
+// A sign between the board and the ramp, which says what the player can do now.
+import ../rules/children { player }
+import ../rules/game { Game, round_count }
+
+fn prompt(game: Game) -> Text {
+  if game.is_over() { return "That was the last ball" }
+  if not game.has_started() { return "You go first. Aim at a basket, and roll!" }
+  news = match game.hands[player] {
+    :holding => "Roll when you like"
+    :rolled(_) => "Your prices are locked in"
+    :empty => "Watch where the stickers go"
+  }
+
+  "Round {game.round} of {round_count} · {news}"
+}
+
+pub view Prompt(game: Game) {
+  <p class="prompt" role="status" class.urging={game.hands[player] is :holding}>{prompt(game)}</p>
+}
