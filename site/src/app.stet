@@ -5,9 +5,11 @@ import ./panels/commentary { Commentary }
 import ./panels/controls { Controls }
 import ./panels/lineups { Lineups }
 import ./panels/odds { Odds }
+import ./panels/price_chart { PriceChart }
 import ./panels/prompt { Prompt }
 import ./panels/scoreboard { Scoreboard }
 import ./rules/children { Lineup }
+import ./rules/prices { total }
 import ./scene/alley { Alley }
 import ./session
 
@@ -51,6 +53,10 @@ view Page() {
       <section class="panel" aria-label="Scores">
         <Lineups chosen={session.lineup} on.choose={start_over(value)}/>
         <Scoreboard rows={session.ranking} lineup={session.lineup}/>
+      </section>
+      <section class="panel">
+        <h2>"Always {total} stickers"</h2>
+        <PriceChart landings={session.landings}/>
       </section>
     </div>
     <dialog.ConfirmDialog/>
