@@ -7,6 +7,7 @@ import ./panels/lineups { Lineups }
 import ./panels/odds { Odds }
 import ./panels/price_chart { PriceChart }
 import ./panels/prompt { Prompt }
+import ./panels/results { Results }
 import ./panels/scoreboard { Scoreboard }
 import ./rules/children { Lineup }
 import ./rules/prices { total }
@@ -59,6 +60,14 @@ view Page() {
         <PriceChart landings={session.landings}/>
       </section>
     </div>
+    if session.shows_results {
+      <Results
+        rows={session.ranking}
+        lineup={session.lineup}
+        on.close={session.close_results()}
+        on.replay={start_over(session.lineup)}
+      />
+    }
     <dialog.ConfirmDialog/>
   </main>
 }

@@ -1,5 +1,5 @@
 // Steps and readings that the page's tests share.
-import test_tabs { BrowserTab, css, open_tab }
+import test_tabs { BrowserTab, css, open_tab, wait }
 
 // A low frame rate keeps a whole game cheap.
 pub fn open_alley() -> BrowserTab {
@@ -25,3 +25,11 @@ pub fn shirts(tab: BrowserTab) -> List<Int> { numbers(tab, ".kid .score") }
 pub fn aim(tab: BrowserTab) -> List<Text> { tab.texts(css(".setting")) }
 
 pub fn is_holding_ball(tab: BrowserTab) -> Bool { tab.count(css(".kid.seat-1 .ready")) == 1 }
+
+// Rolls every ball that's left with the same aim, and waits for the results.
+pub fn play_out(tab: BrowserTab, line: Int, speed: Int) {
+  while not tab.is_visible("Play again") {
+    if is_holding_ball(tab) { roll_at(tab, line, speed) }
+    wait(2s)
+  }
+}

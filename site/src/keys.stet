@@ -27,7 +27,7 @@ pub fn press(event: KeyEvent) {
     :slower => session.set_aim(line, speed - stride)
 
     // A key that's still held from the last round mustn't throw away this round's ball.
-    :roll => if not event.repeat { session.roll() }
+    :roll => if not event.repeat { session.press_main_button() }
   }
 }
 

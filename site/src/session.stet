@@ -14,6 +14,7 @@ const longest_frame = 100
 pub var game = Game(:classmates)
 pub var aim = Aim { line: 0, speed: 74 }
 var is_paused = false
+var has_closed_results = false
 
 // The game changes on every frame, and these change far less often.
 pub live prices = @game.prices
@@ -24,6 +25,7 @@ pub live ranking = rank(@landed)
 pub live can_roll = @game.hands[player] is :holding
 
 pub live is_finished = @game.is_over() and @game.lately_landed(afterglow).is_empty()
+pub live shows_results = @is_finished and not @has_closed_results
 
 task keep_time {
   run while @game.has_started() and not @is_finished and not @is_paused
@@ -45,7 +47,17 @@ pub fn set_aim(line: Int, speed: Int) { @aim = Aim.nearest(line, speed) }
 
 pub fn roll() { @game.roll_for_player(@aim, draw_luck()) }
 
-pub fn start(lineup: Lineup) { @game = Game(lineup) }
+// The button that rolls, and its key, bring back the results once there are no more balls.
+pub fn press_main_button() {
+  if @is_finished { @has_closed_results = false } else { roll() }
+}
+
+pub fn close_results() { @has_closed_results = true }
+
+pub fn start(lineup: Lineup) {
+  @game = Game(lineup)
+  @has_closed_results = false
+}
 
 pub fn pause() { @is_paused = true }
 

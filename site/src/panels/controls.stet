@@ -31,10 +31,10 @@ pub view Controls() {
     <button
       id="roll"
       class="primary"
-      aria-disabled={not session.can_roll}
-      on.click={session.roll()}
+      aria-disabled={not session.can_roll and not session.is_finished}
+      on.click={session.press_main_button()}
     >
-      "Roll"
+      if session.is_finished { "See the results" } else { "Roll" }
     </button>
   </div>
 }

@@ -8,4 +8,4 @@
   color: var(--ink);
   background: var(--color);
 }
-.blank { border: 1px solid #ffffff60; background: #0b1620; }
+.blank { border: 1px solid #ffffff60; background: #0b162055; }

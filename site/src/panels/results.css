@@ -1,0 +1,12 @@
+.results { width: min(30rem, 100vw - 1rem); }
+h2 { font: 800 2.4rem/1.1 var(--font-heading); text-align: center; color: var(--gold); text-shadow: 0 3px 0 #a3282c; outline: none; }
+
+.album { display: grid; grid-template-columns: repeat(9, 1fr); padding: 0.7rem 0.4rem 0.4rem; border-radius: 10px; color: var(--ink); background: var(--cream); rotate: -1deg; }
+.album div { display: grid; justify-items: center; font-size: min(1.5rem, 4.6vw); }
+.album div:nth-child(odd) { rotate: -7deg; }
+.album div:nth-child(even) { rotate: 5deg; }
+.album small { font-size: 0.85rem; font-weight: 800; color: inherit; }
+
+.summary { text-align: center; color: var(--foreground); }
+.summary strong { color: var(--gold); }
+.child { color: var(--color); }

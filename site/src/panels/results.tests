@@ -1,0 +1,45 @@
+import test_tabs { BrowserTab, css, wait }
+import ../helpers { is_holding_ball, numbers, open_alley, play_out, shirts, tags }
+
+with test_tabs
+
+fn cells(tab: BrowserTab, column: Int) -> List<Int> {
+  numbers(tab, ".results tbody td:nth-child({column})")
+}
+
+test "the results of a whole game agree with its 36 balls" {
+  set_time_limit(120s)
+  tab = open_alley()
+  play_out(tab, 0, 74)
+  scores = List.filled_by(4, seat => numbers(tab, ".scoreboard .seat-{seat} .rolled").sum())
+  expect tab.count(css(".scoreboard .rolled")) == 36 and tags(tab).sum() == 200
+  expect shirts(tab) == scores
+  expect numbers(tab, ".album small") == numbers(tab, ".scoreboard .seat-1 .rolled")
+  expect tab.texts(css(".summary strong"))[0] == "{scores[1]} stickers"
+
+  names = ["Mina", "You", "Theo", "Juno"]
+  order = List.filled_by(4, seat => seat).sorted_by(seat => -scores[seat])
+  expect tab.texts(css(".child")) == List.filled_by(4, i => "{i + 1}. {names[order[i]]}")
+  expect tab.texts(css(".results h2")) == ["{names[order[0]]} wins"]
+  expect cells(tab, 2) == order.map(seat => scores[seat])
+  for i in 0..4 {
+    expect cells(tab, 2)[i] == cells(tab, 3)[i] + cells(tab, 4)[i]
+  }
+}
+
+test "a player who aims at nothing comes last, and can close the results, reopen them and go again" {
+  set_time_limit(120s)
+  tab = open_alley()
+  play_out(tab, -50, 100)
+  expect tab.texts(css(".summary strong")) == ["0 stickers", "0%"]
+  expect tab.texts(css(".results tbody tr:last-child td")) == ["4. You", "0", "0", "0"]
+
+  tab.press("space")
+  tab.click("Back to the alley")
+  expect not tab.is_visible("Play again") and tab.is_visible("That was the last ball")
+  tab.press("space")
+  tab.click("Play again")
+  wait(5s)
+  expect shirts(tab) == [0, 0, 0, 0] and is_holding_ball(tab) and not tab.is_visible("Play again")
+  play_out(tab, -50, 100)
+}

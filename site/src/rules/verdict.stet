@@ -1,0 +1,30 @@
+// What to make of a finished game: who won, and how much of it was luck.
+import ./ball { Ball }
+import ./children { Lineup, player }
+import ./standings { Standing }
+import ./strategy { best_aim }
+import ./wobble { on_average }
+
+pub fn headline(rows: [Standing], lineup: Lineup) -> Text {
+  winners = rows.filter(row => row.place == 1)
+  rivals = winners.filter(row => row.seat != player).map(row => lineup.children[row.seat].label)
+  if rivals.is_empty() { return "You win!" }
+  if rivals.size < winners.size { return "You tie with {rivals.join(" and ")}!" }
+  if rivals.size == 1 { "{rivals[0]} wins" } else { "{rivals.join(" and ")} tie for first" }
+}
+
+fn worth_as_aimed(balls: [Ball]) -> Int {
+  balls.sum(ball => ball.wobble.worth(ball.aim, ball.prices))
+}
+
+// What these balls would win on average as they were aimed, to the nearest sticker.
+pub fn expected_stickers(balls: [Ball]) -> Int {
+  on_average(worth_as_aimed(balls)).round().to_int_clamped()
+}
+
+// How the aims compare with the best that there were at the same moments, as a percentage. It's
+// rounded down, so that 100 means that none could have been better.
+pub fn judgment(balls: [Ball]) -> Int {
+  best = balls.sum(ball => ball.wobble.worth(best_aim(ball.wobble, ball.prices), ball.prices))
+  if best == 0 { 100 } else { worth_as_aimed(balls) * 100 / best }
+}
