@@ -9,6 +9,7 @@ import ./panels/price_chart { PriceChart }
 import ./panels/prompt { Prompt }
 import ./panels/results { Results }
 import ./panels/scoreboard { Scoreboard }
+import ./records
 import ./rules/children { Lineup }
 import ./rules/prices { total }
 import ./scene/alley { Alley }
@@ -54,6 +55,7 @@ view Page() {
       <section class="panel" aria-label="Scores">
         <Lineups chosen={session.lineup} on.choose={start_over(value)}/>
         <Scoreboard rows={session.ranking} lineup={session.lineup}/>
+        <records.Summary lineup={session.lineup}/>
       </section>
       <section class="panel">
         <h2>"Always {total} stickers"</h2>

@@ -1,8 +1,9 @@
 // The game that's being played, and the player's aim. This is the only place where luck is drawn.
+import ./records
 import ./rules/children { Lineup, player }
 import ./rules/game { Game }
 import ./rules/history { replay }
-import ./rules/standings { rank }
+import ./rules/standings { rank, standing }
 import ./rules/wobble { Aim, Luck, slip_count }
 
 // How long the picture goes on moving after a ball has landed, in milliseconds.
@@ -33,10 +34,18 @@ task keep_time {
   var last_frame = whole_milliseconds(await Window.next_frame())
   loop {
     now = whole_milliseconds(await Window.next_frame())
-    _ = @game.advance((now - last_frame).clamp(0, longest_frame))
-    @game.roll_for_rival(draw_luck())
+    play_for((now - last_frame).clamp(0, longest_frame))
     last_frame = now
   }
+}
+
+fn play_for(milliseconds: Size) {
+  has_landed = @game.advance(milliseconds) is not none
+  if has_landed and @game.is_over() {
+    records.add_game(@game.lineup, standing(@game.landed, player))
+  }
+
+  @game.roll_for_rival(draw_luck())
 }
 
 fn whole_milliseconds(time: F64) -> Int { time.round().to_int_clamped() }

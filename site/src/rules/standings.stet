@@ -15,7 +15,7 @@ pub fn rank(landed: [Ball]) -> List<Standing> {
   rows
 }
 
-fn standing(landed: [Ball], seat: Seat) -> Standing {
+pub fn standing(landed: [Ball], seat: Seat) -> Standing {
   stickers = score(landed, seat)
   var place = 1
   for other in 0..seat_count {

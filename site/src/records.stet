@@ -1,0 +1,26 @@
+// How the player has done against each set of rivals, which is kept in the browser.
+import storage
+import ./rules/children { Lineup }
+import ./rules/record { Record }
+import ./rules/standings { Standing }
+
+// The keys are the lineups' names.
+live saved = storage.slot("records", Map<Text, Record>())
+
+fn against(lineup: Lineup) -> Record { @saved.value.get(lineup.name) else Record {} }
+
+pub fn add_game(lineup: Lineup, yours: Standing) {
+  @saved.change(records => records.get_or_insert(lineup.name, Record {}).add(yours))
+}
+
+pub view Summary(lineup: Lineup) {
+  live tally = against(lineup)
+
+  <small class="record muted">
+    if @tally.played == 0 {
+      "You haven't finished a game against them yet."
+    } else {
+      "You've won {@tally.won} of {@tally.played.with_noun("game", "games")}. Your best is {@tally.best}."
+    }
+  </small>
+}

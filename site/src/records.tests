@@ -1,0 +1,45 @@
+import test_tabs { css, wait }
+import ./helpers { open_alley, play_out, roll_at, shirts }
+
+with test_tabs
+
+const no_games = "You haven't finished a game against them yet."
+
+test "a finished game is counted once, for its own rivals, and outlasts a reload" {
+  set_time_limit(120s)
+  tab = open_alley()
+  play_out(tab, 0, 34)
+  score = shirts(tab)[1]
+  tab.click("Back to the alley")
+  tab.click("See the results")
+  tab.reload()
+  expect tab.texts(css(".record")) == ["You've won 0 of 1 game. Your best is {score}."]
+  tab.click("Big kids")
+  expect tab.texts(css(".record")) == [no_games]
+}
+
+test "a worse game doesn't replace the best, and another tab's games are kept" {
+  set_time_limit(120s)
+  tab = open_alley()
+  roll_at(tab, -50, 100)
+  tab.store(:local, "records", `{"classmates":{"played":3,"won":2,"best":250}}`)
+  play_out(tab, -50, 100)
+  tab.click("Back to the alley")
+  expect tab.texts(css(".record")) == ["You've won 2 of 4 games. Your best is 250."]
+}
+
+test "a game that's left isn't counted" {
+  tab = open_alley()
+  roll_at(tab, 0, 34)
+  wait(3s)
+  tab.click("New game")
+  tab.click("Start a new game")
+  expect tab.texts(css(".record")) == [no_games]
+}
+
+test "the game still opens if what was saved can't be read" {
+  tab = open_alley()
+  tab.store(:local, "records", "nonsense")
+  tab.reload()
+  expect tab.texts(css(".record")) == [no_games]
+}

@@ -1,0 +1,21 @@
+// How the player has done against one set of rivals.
+import json { Json }
+import ./standings { Standing }
+
+pub data Record { played: Int = 0, won: Int = 0, best: Int = 0 }
+pub Record is Json
+
+// A shared first place counts as a win.
+pub fn Record.add(edit self, yours: Standing) {
+  @played += 1
+  if yours.place == 1 { @won += 1 }
+  @best = max(@best, yours.stickers)
+}
+
+test "only a first place is a win, and the best score needn't be a winning one" {
+  var record = Record {}
+  record.add(Standing { seat: 1, place: 2, stickers: 210, balls: [] })
+  record.add(Standing { seat: 1, place: 1, stickers: 180, balls: [] })
+  record.add(Standing { seat: 1, place: 4, stickers: 90, balls: [] })
+  expect record == Record { played: 3, won: 1, best: 210 }
+}
