@@ -95,7 +95,10 @@ h1 em { font-size: 1.45em; font-style: normal; color: var(--gold); text-shadow: 
   .fair > header p { display: none; }
   .stage { position: relative; top: 0; }
   .column { gap: 0.5rem; }
-  h1 { font-size: 1rem; }
+  h1 { font-size: 0.9rem; }
+
+  /* The buttons shrink to their icons, and keep their words for a screen reader. */
+  .tools span { position: absolute; width: 1px; overflow: hidden; clip-path: inset(50%); }
 }
 
 @media (prefers-reduced-motion: reduce) {

@@ -3,6 +3,7 @@ import widgets/dialog
 import ./keys
 import ./panels/commentary { Commentary }
 import ./panels/controls { Controls }
+import ./panels/help { Help }
 import ./panels/lineups { Lineups }
 import ./panels/odds { Odds }
 import ./panels/price_chart { PriceChart }
@@ -15,6 +16,8 @@ import ./rules/prices { total }
 import ./scene/alley { Alley }
 import ./session
 
+var shows_help = false
+
 action start_over(lineup: Lineup) {
   skip if running
 
@@ -26,6 +29,16 @@ fn may_leave_game() -> Bool {
   if not session.game.has_started() or session.game.is_over() { return true }
   session.pause()
   await dialog.confirm("Leave this game?", accept: "Start a new game", decline: "Keep playing")
+}
+
+fn open_help() {
+  @shows_help = true
+  session.pause()
+}
+
+fn close_help() {
+  @shows_help = false
+  return_to_game()
 }
 
 // With the focus on Roll, the next Space rolls, and doesn't press the last button again.
@@ -70,6 +83,7 @@ view Page() {
         on.replay={start_over(session.lineup)}
       />
     }
+    if @shows_help { <Help on.close={close_help()}/> }
     <dialog.ConfirmDialog/>
   </main>
 }
@@ -83,7 +97,11 @@ view Masthead() {
     <div class="tools">
       <button class="small" on.click={start_over(session.lineup)}>
         <Icon name={icons.rotate_ccw}/>
-        "New game"
+        <span>"New game"</span>
+      </button>
+      <button class="small" on.click={open_help()}>
+        <Icon name={icons.circle_question_mark}/>
+        <span>"How to play"</span>
       </button>
     </div>
   </header>

@@ -113,3 +113,19 @@ test "the page fits a phone, with the picture and the Roll button on its first s
     }
   }
 }
+
+test "the game waits while the help is open, and Space doesn't roll behind it" {
+  tab = open_alley()
+  tab.click("How to play")
+  tab.press("space")
+  tab.click("Got it")
+  expect is_holding_ball(tab)
+
+  tab.press("space")
+  tab.click("How to play")
+  wait(20s)
+  tab.press("escape")
+  expect shirts(tab) == [0, 0, 0, 0] and not tab.is_visible("Got it")
+  wait(2500ms)
+  expect tab.count(css(".line")) == 1
+}
