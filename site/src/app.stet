@@ -15,6 +15,7 @@ import ./rules/children { Lineup }
 import ./rules/prices { total }
 import ./scene/alley { Alley }
 import ./session
+import ./sound
 
 var shows_help = false
 
@@ -103,6 +104,7 @@ view Masthead() {
         <Icon name={icons.circle_question_mark}/>
         <span>"How to play"</span>
       </button>
+      <sound.Switch/>
     </div>
   </header>
 }

@@ -1,10 +1,11 @@
 // Steps and readings that the page's tests share.
 import test_tabs { BrowserTab, css, open_tab, wait }
 
-// A low frame rate keeps a whole game cheap.
+// A low frame rate keeps a whole game cheap, and so does silence, since sound needs a real browser.
 pub fn open_alley() -> BrowserTab {
   tab = open_tab("/")
   tab.set_frame_rate(10)
+  tab.store(:local, "sound", "false")
   tab
 }
 

@@ -1,10 +1,12 @@
 // The game that's being played, and the player's aim. This is the only place where luck is drawn.
+import ./cues { cues_between }
 import ./records
 import ./rules/children { Lineup, player }
 import ./rules/game { Game }
 import ./rules/history { replay }
 import ./rules/standings { rank, standing }
 import ./rules/wobble { Aim, Luck, slip_count }
+import ./sound
 
 // How long the picture goes on moving after a ball has landed, in milliseconds.
 pub const afterglow = 1400
@@ -40,12 +42,19 @@ task keep_time {
 }
 
 fn play_for(milliseconds: Size) {
+  make_sounds(@game.clock, @game.clock + milliseconds)
   has_landed = @game.advance(milliseconds) is not none
   if has_landed and @game.is_over() {
     records.add_game(@game.lineup, standing(@game.landed, player))
   }
 
   @game.roll_for_rival(draw_luck())
+}
+
+fn make_sounds(from: Int, to: Int) {
+  for ball in @game.balls_in_sight(afterglow) {
+    for cue in cues_between(ball, from, to) { sound.play(cue, ball.seat == player) }
+  }
 }
 
 fn whole_milliseconds(time: F64) -> Int { time.round().to_int_clamped() }

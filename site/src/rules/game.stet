@@ -132,6 +132,11 @@ pub fn Game.lately_landed(self, within: Int) -> List<Ball> {
   @landed[max(0, @landed.size - seat_count)..].filter(ball => @clock - ball.lands_at() < within)
 }
 
+// The balls that are on their way, and those that came to rest within so many milliseconds.
+pub fn Game.balls_in_sight(self, within: Int) -> List<Ball> {
+  @balls_on_their_way() + @lately_landed(within)
+}
+
 fn Game.next_to_land(self) -> Ball? { @balls_on_their_way().min_by(ball => ball.lands_at()) }
 
 fn Game.land(edit self, ball: Ball) {

@@ -19,7 +19,7 @@ fn aim_at(event: PointerEvent) -> Bool {
 }
 
 pub view Alley() {
-  live balls = session.game.balls_on_their_way() + session.game.lately_landed(session.afterglow)
+  live balls = session.game.balls_in_sight(session.afterglow)
 
   // A mouse rolls if it's both pressed and let go on the board. A finger hides the dots, so it only
   // aims.
