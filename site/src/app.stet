@@ -53,7 +53,7 @@ view Page() {
     <Masthead/>
     <div class="stage">
       <Alley/>
-      <Prompt game={session.game}/>
+      <Prompt/>
     </div>
     <div class="column playing">
       <section class="panel" aria-label="Your roll">

@@ -129,3 +129,13 @@ test "the game waits while the help is open, and Space doesn't roll behind it" {
   wait(2500ms)
   expect tab.count(css(".line")) == 1
 }
+
+test "no run of clicks and keys breaks the page, or the total of its prices" {
+  set_time_limit(120s)
+  tab = open_alley()
+  for _ in 0..15 {
+    tab.run_random_steps(6)
+    wait(2s)
+    expect tags(tab).sum() == 200
+  }
+}

@@ -6,10 +6,10 @@ with test_tabs
 test "the arrows aim, and Space rolls" {
   tab = open_alley()
   for key in ["left", "left", "left", "right", "up"] { tab.press(key) }
-  expect aim(tab) == ["4 left", "76"]
-  for _ in 0..2 { tab.press("right") }
-  for _ in 0..21 { tab.press("down") }
-  expect aim(tab) == ["center", "34"]
+  expect aim(tab) == ["10 right", "59"]
+  for _ in 0..5 { tab.press("left") }
+  for _ in 0..12 { tab.press("down") }
+  expect aim(tab) == ["center", "35"]
   tab.press("space")
   wait(2500ms)
   expect shirts(tab)[1] == 10
@@ -28,7 +28,7 @@ test "the aim stops at the edge of the board" {
 test "an arrow key on a slider doesn't also move the other setting" {
   tab = open_alley()
   tab.press_in("Speed", "right")
-  expect aim(tab)[0] == "center"
+  expect aim(tab)[0] == "14 right"
 }
 
 test "pressing Space again, or holding it down, rolls no more balls" {

@@ -18,7 +18,7 @@ pub view Summary(lineup: Lineup) {
 
   <small class="record muted">
     if @tally.played == 0 {
-      "You haven't finished a game against them yet."
+      "No games against them yet."
     } else {
       "You've won {@tally.won} of {@tally.played.with_noun("game", "games")}. Your best is {@tally.best}."
     }

@@ -3,7 +3,7 @@ import ./helpers { open_alley, play_out, roll_at, shirts }
 
 with test_tabs
 
-const no_games = "You haven't finished a game against them yet."
+const no_games = "No games against them yet."
 
 test "a finished game is counted once, for its own rivals, and outlasts a reload" {
   set_time_limit(120s)

@@ -15,7 +15,7 @@ pub const afterglow = 1400
 const longest_frame = 100
 
 pub var game = Game(:classmates)
-pub var aim = Aim { line: 0, speed: 74 }
+pub var aim = Aim { line: 14, speed: 57 }
 var is_paused = false
 var has_closed_results = false
 

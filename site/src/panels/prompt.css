@@ -11,7 +11,6 @@
   font-weight: 700;
   white-space: nowrap;
   color: #b9c6d4;
-  background: #0b1620;
   pointer-events: none;
   transition: background-color 200ms, color 200ms;
 }

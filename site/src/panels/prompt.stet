@@ -1,6 +1,7 @@
 // A sign between the board and the ramp, which says what the player can do now.
 import ../rules/children { player }
 import ../rules/game { Game, round_count }
+import ../session
 
 fn prompt(game: Game) -> Text {
   if game.is_over() { return "That was the last ball" }
@@ -14,6 +15,6 @@ fn prompt(game: Game) -> Text {
   "Round {game.round} of {round_count} · {news}"
 }
 
-pub view Prompt(game: Game) {
-  <p class="prompt" role="status" class.urging={game.hands[player] is :holding}>{prompt(game)}</p>
+pub view Prompt() {
+  <p class="prompt" role="status" class.urging={session.can_roll}>{prompt(session.game)}</p>
 }

@@ -9,4 +9,5 @@ h2 { font: 800 2.4rem/1.1 var(--font-heading); text-align: center; color: var(--
 
 .summary { text-align: center; color: var(--foreground); }
 .summary strong { color: var(--gold); }
+.results :global(:is(th, td)) { min-width: 0; padding-inline: 0.3rem; }
 .child { color: var(--color); }

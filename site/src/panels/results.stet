@@ -52,9 +52,9 @@ pub view Results(rows: List<Standing>, lineup: Lineup, on.close, on.replay) {
 view Table(results: List<Result>) {
   live columns = [
     column("name", "Child", sortable: false),
-    column("stickers", "Stickers", numeric: true),
-    column("expected", "Expected", numeric: true),
-    column("luck", "Luck", numeric: true),
+    column("stickers", "Stickers", sortable: false, numeric: true),
+    column("expected", "Expected", sortable: false, numeric: true),
+    column("luck", "Luck", sortable: false, numeric: true),
   ]
   live table = data_table.table(results, result => result.name, @columns)
 

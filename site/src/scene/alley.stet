@@ -48,9 +48,9 @@ pub view Alley() {
       <RivalSights/>
       <PlayerSight aim={session.aim} is_ready={session.can_roll}/>
     }
+    <Payouts landings={session.landings} clock={session.game.clock}/>
     <PriceTags prices={session.prices}/>
     <Balls balls={@balls} clock={session.game.clock} are_falling={false}/>
-    <Payouts landings={session.landings} clock={session.game.clock}/>
     <Kids game={session.game}/>
   </svg>
 }

@@ -19,16 +19,23 @@ test "pointing at a basket aims at it, and a click rolls" {
 
 test "a press that's dragged off the board, or begins off it, rolls nothing" {
   tab = open_alley()
-  tab.point_at(picture, 434.0, 326.0)
+  tab.point_at(picture, 266.0, 326.0)
   tab.pointer_down()
-  tab.point_at(picture, 434.0, 700.0)
+  tab.point_at(picture, 266.0, 700.0)
   tab.pointer_up()
-  expect aim(tab) == ["14 right", "57"] and is_holding_ball(tab)
+  expect aim(tab) == ["14 left", "57"] and is_holding_ball(tab)
 
   tab.pointer_down()
   tab.point_at(picture, 350.0, 450.0)
   tab.pointer_up()
   expect is_holding_ball(tab)
+}
+
+test "the sliders follow the mouse, even one that has the focus" {
+  tab = open_alley()
+  tab.type("Line", "40")
+  tab.point_at(picture, 182.0, 434.0)
+  expect tab.value("Line") == "-28" and tab.value("Speed") == "37"
 }
 
 test "the other mouse button rolls nothing" {

@@ -31,7 +31,7 @@ view Payout(landing: Landing, age: Int) {
     }
     <g class="seat-{@ball.seat}" transform={moved_to(mouth_of(basket))}>
       <circle class="burst" r={basket.radius}/>
-      <text class="winnings">"+{@ball.stickers()}"</text>
+      <text class="winnings" y="12">"+{@ball.stickers()}"</text>
     </g>
   } else {
     <g class="seat-{@ball.seat}" transform={moved_to(on_screen(@ball.throw().fly().end))}>

@@ -24,9 +24,7 @@ test "the dots, the chances and the average all tell the same story" {
 test "the dots are centered on the aim, and the arrow points toward it" {
   tab = open_alley()
 
-  // The Heart's mouth is drawn at 350 + 84 across, and 526 - 0.9 * 222 down.
-  tab.type("Line", "14")
-  tab.type("Speed", "57")
+  // The aim begins on the Heart, whose mouth is drawn at 350 + 84 across, and 526 - 0.9 * 222 down.
   (first, second) = (".dot:nth-of-type(1)", ".dot:nth-of-type(2)")
   expect (number(tab, first, "cx") + number(tab, second, "cx")).is_near(2.0 * 434.0, 0.01)
   expect (number(tab, first, "cy") + number(tab, second, "cy")).is_near(2.0 * 326.2, 0.01)
