@@ -1,5 +1,7 @@
 import test_tabs { css, wait }
-import ./helpers { is_holding_ball, open_alley, roll_at, shirts, tags }
+import ./helpers { is_holding_ball, numbers, open_alley, roll_at, shirts, tags }
+import ./rules/basket { Basket }
+import ./rules/flight { Throw }
 
 with test_tabs
 
@@ -33,6 +35,29 @@ test "a miss pays nothing and moves no price" {
   roll_at(tab, -50, 100)
   wait(2500ms)
   expect shirts(tab) == [0, 0, 0, 0] and tags(tab) == opening_prices
+}
+
+test "a ball earns what the tag showed at its release, though the tag changes on the way" {
+  set_time_limit(120s)
+  tab = open_alley()
+  var times_beaten = 0
+  for round in 1..=9 {
+    while not is_holding_ball(tab) { wait(200ms) }
+
+    // By now the first rival's ball is in the air, and often bound for the dearest basket.
+    wait(3500ms)
+    shown = tags(tab)
+    dearest = Basket.all.max_by(basket => shown[Int(basket)]) else panic("there are baskets")
+    throw = Throw.at(dearest.center())
+    roll_at(tab, throw.line, throw.speed)
+    wait(3s)
+    slot = ".scoreboard .seat-1 .rolled:nth-child({round})"
+    ending = Basket.all.first_where(basket => tab.count(css("{slot}.of-{basket.name}")) == 1)
+    expect numbers(tab, slot) == [ending.map(basket => shown[Int(basket)]) else 0]
+    if tab.texts(css(".line.seat-1 small"))[0].contains("Rolled at") { times_beaten += 1 }
+  }
+
+  expect times_beaten > 0
 }
 
 test "a game stands still in a hidden tab" {

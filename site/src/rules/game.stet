@@ -51,11 +51,12 @@ fn Game.is_round_done(self) -> Bool { @hands.all(hand => hand is :empty) }
 // Does nothing unless the player is holding a ball.
 pub fn Game.roll_for_player(edit self, aim: Aim, luck: Luck) {
   claim if old @hands[player] is :holding {
-    @hands[player] is :rolled(ball) and ball.aim == aim and ball.prices == old @prices
+    @has_just_rolled(player, aim, luck)
   } else {
     identical(self, old self)
   }
 
+  claim every seat in rival_seats { @hands[seat] == old @hands[seat] }
   claim @prices == old @prices and @landed == old @landed
 
   if @hands[player] is :holding { @release(player, aim, luck) }
@@ -66,16 +67,15 @@ pub fn Game.roll_for_rival(edit self, luck: Luck) {
   // Whatever the luck, the aim is the best one for that rival's wobble at the prices on show.
   claim every seat: Seat {
     if @hands[seat] != old @hands[seat] {
+      aim = best_aim(@child(seat).wobble, @prices)
       seat != player
         and old @hands[seat] is :holding
-        and @hands[seat] is :rolled(ball)
-        and ball.prices == old @prices
-        and ball.wobble == @child(seat).wobble
-        and ball.aim == best_aim(ball.wobble, ball.prices)
-        and is_best(ball.aim, ball.wobble, ball.prices)
+        and @has_just_rolled(seat, aim, luck)
+        and is_best(aim, @child(seat).wobble, @prices)
     }
   }
 
+  claim if rival_seats.any(seat => (old self).time_to_roll(seat) == 0) { @hands != old @hands }
   claim @prices == old @prices and @landed == old @landed
 
   seat = rival_seats.first_where(rival => @time_to_roll(rival) == 0) else return
@@ -85,8 +85,16 @@ pub fn Game.roll_for_rival(edit self, luck: Luck) {
 // How long it is until a rival rolls, if they have a ball. They take turns at going first.
 pub fn Game.time_to_roll(self, seat: Seat) -> Int? {
   if @hands[seat] is not :holding { return none }
-  turn = (try rival_seats.find(seat) + 2 * (@round - 1)) % 3
+  rival = try rival_seats.find(seat)
+  turn = (rival - (@round - 1)).floor_mod(rival_seats.size)
   max(0, @round_began + release_times[turn] - @clock)
+}
+
+// The child's ball has this aim and luck, their own wobble, and the prices that are on show.
+spec fn Game.has_just_rolled(self, seat: Seat, aim: Aim, luck: Luck) -> Bool {
+  @hands[seat] is :rolled(ball)
+    and (ball.aim, ball.luck, ball.wobble) == (aim, luck, @child(seat).wobble)
+    and ball.prices == @prices
 }
 
 fn Game.release(edit self, seat: Seat, aim: Aim, luck: Luck) {

@@ -4,7 +4,7 @@ import ./basket { Basket }
 pub const total = 200
 
 // How many baskets share what a hit takes away.
-pub const sharers = 3
+const sharers = 3
 
 // The queue runs from the basket that has gone longest without a hit to the one that was hit last.
 pub type Prices { amounts: [Int; 11], pub readonly queue: List<Basket> }
@@ -37,11 +37,7 @@ pub fn Prices.is_rising(self, basket: Basket) -> Bool { @queue[..sharers].has(ba
 // Half of the basket's price, rounded down, goes to the three others that have been missed for
 // longest. They share it evenly, and any odd stickers go to those that have waited longer.
 pub fn Prices.hit(edit self, basket: Basket) {
-  claim @of(basket) == old @of(basket) - old @of(basket) / 2
-  claim is_moved_to_back(old @queue, basket, @queue)
-  claim every place in 0..sharers {
-    @of(@queue[place]) == (old self).of(@queue[place]) + share(old @of(basket) / 2, place)
-  }
+  claim is_hit(old self, basket, self)
 
   // Nobody's target gets cheaper unless it's hit, and only the longest missed get dearer.
   claim every other: Basket { other == basket or @of(other) >= (old self).of(other) }
@@ -58,11 +54,7 @@ pub fn Prices.hit(edit self, basket: Basket) {
 
 // The prices once a ball has ended in a basket, or in none.
 pub fn Prices.after(self, ending: Basket?) -> Prices {
-  claim if ending is some(basket) {
-    result.of(basket) == @of(basket) - @of(basket) / 2
-  } else {
-    result == self
-  }
+  claim if ending is some(basket) { is_hit(self, basket, result) } else { result == self }
 
   var after = copy self
   if ending is some(basket) { after.hit(basket) }
@@ -77,6 +69,17 @@ fn move_to_back(edit queue: List<Basket>, basket: Basket) {
   place = queue.find(basket) else panic("every basket is in the queue")
   _ = queue.remove(place)
   queue.push(basket)
+}
+
+// The rule for a hit. The gains are what dealing the stickers out one at a time would give.
+spec fn is_hit(before: Prices, basket: Basket, after: Prices) -> Bool {
+  moved = before.of(basket) / 2
+  after.of(basket) == before.of(basket) - moved
+    and is_moved_to_back(before.queue, basket, after.queue)
+    and every place in 0..10 {
+      gain = after.of(after.queue[place]) - before.of(after.queue[place])
+      gain == if place < 3 { (moved + 2 - place) / 3 } else { 0 }
+    }
 }
 
 spec fn is_moved_to_back(before: [Basket], basket: Basket, after: [Basket]) -> Bool {
