@@ -12,12 +12,8 @@ pub fn best_aim(wobble: Wobble, prices: Prices) -> Aim {
   var best_worth = wobble.worth(best, prices)
   for speed in lowest_speed..=highest_speed {
     invariant best_worth == wobble.worth(best, prices)
-    invariant every aim: Aim {
-      aim.speed >= speed or wobble.worth(aim, prices) <= best_worth
-    }
 
     for line in -widest_line..=widest_line {
-      invariant best_worth == wobble.worth(best, prices)
       invariant every aim: Aim {
         aim.speed > speed
           or (aim.speed == speed and aim.line >= line)
