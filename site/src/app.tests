@@ -13,6 +13,16 @@ test "the alley opens with eleven prices, and marks the three that are next to r
   expect tab.texts(css(".tag:has(.rising) text")) == ["30", "24", "24"]
 }
 
+test "each tag hangs just under its own basket" {
+  tab = open_alley()
+  for basket in Basket.all {
+    rim = tab.bounding_box(css(".basket.of-{basket.name} .rim"))
+    tag = tab.bounding_box(css(".tag[data-basket={basket.name}] rect"))
+    expect (tag.x + tag.width / 2.0).is_near(rim.x + rim.width / 2.0, 1.0)
+    expect tag.y < rim.y + rim.height < tag.y + tag.height
+  }
+}
+
 test "the rivals wait for the player's first roll" {
   tab = open_alley()
   wait(20s)
@@ -54,6 +64,10 @@ test "a ball earns what the tag showed at its release, though the tag changes on
     slot = ".scoreboard .seat-1 .rolled:nth-child({round})"
     ending = Basket.all.first_where(basket => tab.count(css("{slot}.of-{basket.name}")) == 1)
     expect numbers(tab, slot) == [ending.map(basket => shown[Int(basket)]) else 0]
+    if ending is some(basket) {
+      expect tab.texts(css(".seat-1 > .winnings")) == ["+{shown[Int(basket)]}"]
+    }
+
     if tab.texts(css(".line.seat-1 small"))[0].contains("Rolled at") { times_beaten += 1 }
   }
 

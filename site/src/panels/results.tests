@@ -1,5 +1,5 @@
 import test_tabs { BrowserTab, css, wait }
-import ../helpers { is_holding_ball, numbers, open_alley, play_out, shirts, tags }
+import ../helpers { is_holding_ball, numbers, open_alley, play_out, roll_at, shirts, tags }
 
 with test_tabs
 
@@ -25,6 +25,25 @@ test "the results of a whole game agree with its 36 balls" {
   for i in 0..4 {
     expect cells(tab, 2)[i] == cells(tab, 3)[i] + cells(tab, 4)[i]
   }
+}
+
+test "the same aim sometimes hits and sometimes misses, and was expected to win what the odds said" {
+  set_time_limit(120s)
+  tab = open_alley()
+  var promised = 0.0
+  for _ in 0..9 {
+    while not is_holding_ball(tab) { wait(1s) }
+    roll_at(tab, 0, 74)
+    promised += tab.texts(css(".worth strong"))[0].to_float() else panic("the odds are a number")
+  }
+
+  play_out(tab, 0, 74)
+  expect 0 < tab.count(css(".album .blank")) < 9
+
+  // Nine figures were rounded to a tenth, and their sum to a whole sticker.
+  [expected] =
+    numbers(tab, ".results tr:has(.seat-1) td:nth-child(3)") else panic("one row is yours")
+  expect F64(expected).is_near(promised, 0.95)
 }
 
 test "the results fit a small phone" {

@@ -14,6 +14,7 @@ pub fn best_aim(wobble: Wobble, prices: Prices) -> Aim {
     invariant best_worth == wobble.worth(best, prices)
 
     for line in -widest_line..=widest_line {
+      // None of the aims that have been tried so far beats the best.
       invariant every aim: Aim {
         aim.speed > speed
           or (aim.speed == speed and aim.line >= line)

@@ -46,6 +46,13 @@ test "the average follows the prices" {
     == "{2 * tab.count(css(".dot.of-apple"))}% for 5 in the Apple"
 }
 
+test "a rival's ring is as wide as their wobble" {
+  tab = open_alley()
+  for (seat, radius) in [(0, 28.3), (2, 35.4), (3, 43.9)] {
+    expect number(tab, ".rival.seat-{seat} .ring", "rx").is_near(radius, 0.1)
+  }
+}
+
 test "a rival changes target when a price drops, and then rolls where the ring was" {
   tab = open_alley()
   ring = css(".rival.seat-0")
