@@ -12,10 +12,15 @@ import ./panels/results { Results }
 import ./panels/scoreboard { Scoreboard }
 import ./records
 import ./rules/children { Lineup }
+import ./rules/game { Game }
 import ./rules/prices { total }
 import ./scene/alley { Alley }
 import ./session
 import ./sound
+
+// Every ball is rolled by way of these two, whose claims say where its slip comes from.
+claim never uses Game.roll_for_player except [session.roll]
+claim never uses Game.roll_for_rival except [session.let_rival_roll]
 
 var shows_help = false
 

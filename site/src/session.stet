@@ -48,6 +48,14 @@ fn play_for(milliseconds: Size) {
     records.add_game(@game.lineup, standing(@game.landed, player))
   }
 
+  let_rival_roll()
+}
+
+fn let_rival_roll() {
+  // A rival takes the one slip that's drawn, and can't hold their ball until a better one comes.
+  claim draw_luck.calls.size == 1 and Game.roll_for_rival.calls.size == 1
+  claim before Game.roll_for_rival(_, luck) { draw_luck returned luck }
+
   @game.roll_for_rival(draw_luck())
 }
 
@@ -59,11 +67,22 @@ fn make_sounds(from: Int, to: Int) {
 
 fn whole_milliseconds(time: F64) -> Int { time.round().to_int_clamped() }
 
-fn draw_luck() -> Luck { Random.below(slip_count) }
+fn draw_luck() -> Luck {
+  // The slip is one draw among all fifty, just as it came.
+  claim Random.below.calls.size == 1 and Random.below(50) returned result
+
+  Random.below(slip_count)
+}
 
 pub fn set_aim(line: Int, speed: Int) { @aim = Aim.nearest(line, speed) }
 
-pub fn roll() { @game.roll_for_player(@aim, draw_luck()) }
+pub fn roll() {
+  // The player takes the one slip that's drawn, as a rival does.
+  claim draw_luck.calls.size == 1 and Game.roll_for_player.calls.size == 1
+  claim before Game.roll_for_player(_, _, luck) { draw_luck returned luck }
+
+  @game.roll_for_player(@aim, draw_luck())
+}
 
 // The button that rolls, and its key, bring back the results once there are no more balls.
 pub fn press_main_button() {
