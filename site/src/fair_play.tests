@@ -1,0 +1,119 @@
+// Plays games on the page, and follows each one with a Game of the test's own. The page's random
+// draws can't be seen, so each ball's slip is read from where the ball is drawn coming down.
+import test_tabs { BrowserTab, css, wait }
+import ./helpers { numbers, open_alley, shirts, tags }
+import ./rules/ball { Ball }
+import ./rules/basket { Basket }
+import ./rules/children { Lineup, Seat, player, rival_seats }
+import ./rules/game { Game }
+import ./rules/point { Point }
+import ./rules/wobble { Aim, Luck }
+import ./scene/layout { on_screen }
+
+with test_tabs
+
+// The aim that the page opens with.
+const players_aim = Aim { line: 14, speed: 57 }
+
+// These are in milliseconds. A ball is drawn just where it comes down, 16 frames after its release.
+const frame = 100
+const time_to_touchdown = 1600
+
+// The page runs ahead of the test's game, by as much as it takes to see a ball come down.
+data Follower { tab: BrowserTab, game: Game, page_clock: Int = 0 }
+
+// The player rolls as soon as each round begins.
+fn follow_game(tab: BrowserTab, lineup: Lineup) -> Game {
+  var follower = Follower { tab, game: Game(lineup) }
+  while not follower.game.is_over() {
+    if follower.game.hands[player] is :holding { follower.roll_for_player() }
+    _ = follower.game.advance(frame)
+    follower.roll_for_rival()
+  }
+
+  follower.run_page_to(follower.game.clock + 2000)
+  follower.game
+}
+
+fn Follower.roll_for_player(edit self) {
+  @run_page_to(@game.clock)
+  expect tags(@tab) == Basket.all.map(basket => @game.prices.of(basket))
+  @tab.click("Roll")
+  var trial = copy @game
+  trial.roll_for_player(players_aim, 0)
+  luck = @watch(trial, player)
+  @game.roll_for_player(players_aim, luck)
+}
+
+fn Follower.roll_for_rival(edit self) {
+  var trial = copy @game
+  trial.roll_for_rival(0)
+  seat = rival_seats.first_where(rival => trial.hands[rival] != @game.hands[rival]) else return
+  luck = @watch(trial, seat)
+  @game.roll_for_rival(luck)
+}
+
+// Which slip the page gave to the ball that this child has just rolled in a trial.
+fn Follower.watch(edit self, trial: Game, seat: Seat) -> Luck {
+  :rolled(ball) = trial.hands[seat] else panic("the child has rolled")
+  @run_page_to(ball.released_at + time_to_touchdown)
+  place = place_of_ball(@tab, seat)
+  dots = ball.wobble.throws(ball.aim).map(throw => on_screen(throw.touchdown()))
+  dots.find_where(dot => (dot - place).length() < 0.1) else panic("the ball is on none of its dots")
+}
+
+fn Follower.run_page_to(edit self, clock: Int) {
+  expect clock >= @page_clock
+  wait(Duration.from_ms(clock - @page_clock))
+  @page_clock = clock
+}
+
+// A ball is at its own size only while it's on the board.
+fn place_of_ball(tab: BrowserTab, seat: Seat) -> Point {
+  ball = css(".ball.seat-{seat}[transform$='scale(1)']")
+  transform = tab.attribute(ball, "transform") else panic("the ball is on the board")
+  figures = transform.cut(')').0.replace("translate(", "").words().list()
+  [x, y] = figures.filter_map(figure => figure.to_float()) else panic("{transform} isn't a place")
+  Point { x, y }
+}
+
+// Allows three and a half standard errors. One even draw from 0 to 49 has a deviation of 14.4.
+fn has_even_slips(balls: [Ball]) -> Bool {
+  count = F64(balls.size)
+  (F64(balls.sum(ball => Int(ball.luck))) / count).is_near(24.5, 3.5 * 14.4 / count.sqrt())
+}
+
+test "the page plays the game that the rules do, and pays for where each ball is seen to go" {
+  set_time_limit(120s)
+  tab = open_alley()
+  for lineup in Lineup.all {
+    tab.click(lineup.label)
+    game = follow_game(tab, lineup)
+    tab.click("Back to the alley")
+    for seat in 0..4 {
+      earned = game.landed.filter(ball => ball.seat == seat).map(ball => ball.stickers())
+      expect numbers(tab, ".scoreboard .seat-{seat} .rolled") == earned
+      expect shirts(tab)[seat] == earned.sum()
+    }
+  }
+}
+
+test "every child wobbles, and gets large slips as often as small ones" {
+  set_time_limit(240s)
+  tab = open_alley()
+  var balls = List<Ball>()
+  for _ in 0..8 {
+    balls.extend(follow_game(tab, :classmates).landed)
+    tab.click("Play again")
+  }
+
+  for seat in 0..4 {
+    own = balls.filter(ball => ball.seat == seat)
+
+    // These 72 even draws give 38 different slips, with a standard deviation of 2.2.
+    expect own.size == 72 and Set.of(own.map(ball => ball.luck)).size >= 30
+    expect has_even_slips(own)
+  }
+
+  expect has_even_slips(balls.filter(ball => ball.seat != player))
+}
