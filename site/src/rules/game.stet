@@ -27,15 +27,58 @@ pub type Game {
 }
   claim 1 <= @round <= round_count
   claim every seat: Seat {
-    if @hands[seat] is :rolled(ball) { ball.seat == seat }
+    if @hands[seat] is :rolled(ball) { ball.seat == seat and is_fairly_aimed(ball, @lineup) }
   }
+
+  claim every ball in @landed { is_fairly_aimed(ball, @lineup) }
 
   // Everyone gets exactly one ball in each round.
   claim every seat: Seat {
     @landed.count(ball => ball.seat == seat) == @round - 1 + Int(@hands[seat] is :empty)
   }
 
-pub fn Game.new(lineup: Lineup) -> Game { Game { lineup } }
+  // Whichever method lets go of a ball, that ball has the prices that are on show.
+  claim every pub method {
+    every seat: Seat {
+      if @hands[seat] is :rolled(ball) and old @hands[seat] != :rolled(ball) {
+        old @hands[seat] is :holding
+          and ball.prices == old @prices == @prices
+          and ball.released_at == @clock
+      }
+    }
+  }
+
+  // A ball can't be taken back or changed. It stays on its way until it's counted.
+  claim every pub method {
+    every seat: Seat {
+      if old @hands[seat] is :rolled(ball) {
+        @hands[seat] == :rolled(ball) or @landed == old @landed + [ball]
+      }
+    }
+  }
+
+  // Only a ball that was on its way is counted, and it then stays counted.
+  claim every pub method {
+    @landed == old @landed or any seat: Seat {
+      old @hands[seat] is :rolled(ball) and @landed == old @landed + [ball]
+    }
+  }
+
+  claim every pub method { @lineup == old @lineup and @clock >= old @clock }
+
+// The ball has its owner's wobble. A rival's has the best aim for that wobble at the ball's prices,
+// which is the same aim whatever the slip.
+spec fn is_fairly_aimed(ball: Ball, lineup: Lineup) -> Bool {
+  ball.wobble == lineup.children[ball.seat].wobble
+    and (ball.seat == player or ball.aim == best_aim(ball.wobble, ball.prices))
+}
+
+pub fn Game.new(lineup: Lineup) -> Game {
+  claim result.lineup == lineup and result.prices == Prices() and result.landed.is_empty()
+  claim result.hands.all(hand => hand is :holding)
+
+  Game { lineup }
+}
 
 pub fn Game.child(self, seat: Seat) -> Child { @lineup.children[seat] }
 
@@ -99,6 +142,7 @@ spec fn Game.has_just_rolled(self, seat: Seat, aim: Aim, luck: Luck) -> Bool {
 
 fn Game.release(edit self, seat: Seat, aim: Aim, luck: Luck) {
   require @hands[seat] is :holding
+  proved require seat == player or aim == best_aim(@child(seat).wobble, @prices)
 
   wobble = @child(seat).wobble
   @hands[seat] = :rolled(Ball { seat, wobble, aim, luck, prices: @prices, released_at: @clock })
@@ -113,6 +157,15 @@ pub fn Game.advance(edit self, milliseconds: Size) -> Ball? {
     @score(seat)
       == (old self).score(seat)
         + (if result is some(ball) and ball.seat == seat { ball.stickers() } else { 0 })
+  }
+
+  // Time alone takes no ball out of a child's hand.
+  claim every seat: Seat {
+    if old @hands[seat] is :holding { @hands[seat] is :holding }
+  }
+
+  claim every seat: Seat {
+    if @hands[seat] is :rolled(ball) { old @hands[seat] == :rolled(ball) }
   }
 
   // Nothing happens to a ball that's still on its way.
