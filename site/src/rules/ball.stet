@@ -25,5 +25,10 @@ pub fn Ball.stickers(self) -> Int {
 }
 
 pub fn Ball.lands_at(self) -> Int {
+  claim result == @time_of_rest()
+
   @released_at + roll_time + air_time + @throw().fly().rims.size * bounce_time + drop_time
 }
+
+// A ball comes to rest 1,760 ms after its release, and 330 ms later for each rim that it hits.
+pub spec fn Ball.time_of_rest(self) -> Int { @released_at + 1760 + 330 * @throw().fly().rims.size }

@@ -37,6 +37,25 @@ pub type Game {
     @landed.count(ball => ball.seat == seat) == @round - 1 + Int(@hands[seat] is :empty)
   }
 
+  // Nothing happens before the player's first roll.
+  claim 0 <= @round_began <= @clock
+  claim if @round == 1 and @hands[player] is :holding {
+    @clock == 0 and every seat: Seat { @hands[seat] is :holding }
+  }
+
+  // Balls count in the order that they come to rest, and none counts before it has.
+  claim every later in 0..@landed.size {
+    every earlier in 0..later {
+      @landed[earlier].time_of_rest() <= @landed[later].time_of_rest()
+    }
+  }
+
+  claim every counted in @landed {
+    counted.time_of_rest() <= @clock and every seat: Seat {
+      if @hands[seat] is :rolled(ball) { counted.time_of_rest() <= ball.time_of_rest() }
+    }
+  }
+
   // Whichever method lets go of a ball, that ball has the prices that are on show.
   claim every pub method {
     every seat: Seat {
@@ -142,7 +161,8 @@ spec fn Game.has_just_rolled(self, seat: Seat, aim: Aim, luck: Luck) -> Bool {
 
 fn Game.release(edit self, seat: Seat, aim: Aim, luck: Luck) {
   require @hands[seat] is :holding
-  proved require seat == player or aim == best_aim(@child(seat).wobble, @prices)
+  proved require seat == player
+    or (@has_started() and aim == best_aim(@child(seat).wobble, @prices))
 
   wobble = @child(seat).wobble
   @hands[seat] = :rolled(Ball { seat, wobble, aim, luck, prices: @prices, released_at: @clock })
@@ -173,6 +193,14 @@ pub fn Game.advance(edit self, milliseconds: Size) -> Ball? {
     if old @hands[seat] is :rolled(ball) { result == ball or @hands[seat] == :rolled(ball) }
   }
 
+  // Once the game has started, the clock runs, and a ball is counted whenever one has come to rest.
+  claim @clock == old @clock + (if (old self).has_started() { milliseconds } else { 0 })
+  claim (result is not none) == any seat: Seat {
+    old @hands[seat] is :rolled(ball) and ball.time_of_rest() <= @clock
+  }
+
+  claim if result is some(ball) { @landed == old @landed + [ball] } else { @landed == old @landed }
+
   // Prices move at every hit, and at no other time.
   claim @prices == (old @prices).after(result?.ending())
 
@@ -198,10 +226,26 @@ pub fn Game.balls_in_sight(self, within: Int) -> List<Ball> {
   @balls_on_their_way() + @lately_landed(within)
 }
 
-fn Game.next_to_land(self) -> Ball? { @balls_on_their_way().min_by(ball => ball.lands_at()) }
+fn Game.next_to_land(self) -> Ball? {
+  claim if result is some(ball) { @is_next_to_land(ball) }
+  claim (result is none) == every seat: Seat { @hands[seat] is not :rolled(_) }
+
+  @balls_on_their_way().min_by(ball => (ball.lands_at(), ball.seat))
+}
+
+// Of two balls that come to rest in the same millisecond, the one from further left counts first.
+spec fn Game.is_next_to_land(self, ball: Ball) -> Bool {
+  @hands[ball.seat] == :rolled(ball) and every seat: Seat {
+    if @hands[seat] is :rolled(other) {
+      ball.time_of_rest() < other.time_of_rest()
+        or (ball.time_of_rest() == other.time_of_rest() and ball.seat <= seat)
+    }
+  }
+}
 
 fn Game.land(edit self, ball: Ball) {
   require @hands[ball.seat] == :rolled(ball)
+  proved require ball.time_of_rest() <= @clock and @is_next_to_land(ball)
 
   @prices = @prices.after(ball.ending())
   @hands[ball.seat] = :empty

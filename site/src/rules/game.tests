@@ -47,6 +47,56 @@ test "a ball earns the price at its release, though another lands there first" {
   expect game.score(player) == price and game.prices.of(basket) == (price + 3) / 4
 }
 
+// With the smallest slip, this hits two rims and ends in the Apple, 2,420 ms after its release.
+const in_off_two_rims = Aim { line: 18, speed: 33 }
+
+// Mina goes first in the fourth round, and her ball comes to rest at 2,400 + 1,760 ms.
+fn start_of_fourth_round() -> Game {
+  var game = Game(:classmates)
+  while game.round < 4 {
+    game.roll_for_player(at_nothing, 0)
+    pass(edit game, 10)
+  }
+
+  game
+}
+
+fn seats_landed_in_fourth_round(game: Game) -> List<Seat> {
+  game.landed[12..].map(ball => ball.seat)
+}
+
+test "a ball that rattles around counts after a later one that drops straight in" {
+  var game = start_of_fourth_round()
+  before = game.prices
+  pass(edit game, 2300)
+  game.roll_for_player(in_off_two_rims, 0)
+  pass(edit game, 1850)
+  expect rolling_seats(game) == [0, player] and game.prices == before
+  pass(edit game, 10)
+  expect seats_landed_in_fourth_round(game) == [0]
+  minas = game.landed[12].ending() else panic("Mina hits with so small a slip")
+  pass(edit game, 550)
+  expect seats_landed_in_fourth_round(game) == [0]
+  pass(edit game, 10)
+  expect seats_landed_in_fourth_round(game) == [0, player]
+  expect game.prices == before.after(minas).after(:apple)
+  expect game.prices != before.after(:apple).after(minas)
+}
+
+test "two balls that come to rest in one long frame count in order, or from the left if they tie" {
+  // The player's ball is released first each time, and rests 10 ms before Mina's, with it, or
+  // after.
+  for (delay, order) in [(1730, [1, 0]), (1740, [0, 1]), (1750, [0, 1])] {
+    var game = start_of_fourth_round()
+    pass(edit game, delay)
+    game.roll_for_player(in_off_two_rims, 0)
+    pass(edit game, 4100 - delay)
+    expect game.advance(100)?.seat == order[0]
+    expect game.advance(0)?.seat == order[1]
+    expect game.advance(0) is none
+  }
+}
+
 test "the player has one ball in a round" {
   var game = Game(:classmates)
   game.roll_for_player(at_apple, 0)

@@ -17,6 +17,11 @@ test "a ball goes from the hand to where it's scored without a jump" (
     last = place
   }
 
+  // The ball is counted only once it has been seen to finish its bounces, and to start dropping.
+  dropping = pose_at(ball, ball.lands_at() - drop_time)
+  expect dropping.ground == on_screen(ball.throw().fly().end) and dropping.height == 0.0
+  expect pose_at(ball, ball.lands_at() - drop_time - 10).height > 0.0
+
   if ball.ending() is some(basket) {
     expect (last - mouth_of(basket)).length() < 0.001
   } else {
