@@ -1,5 +1,9 @@
 import test_tabs { BrowserTab, css, wait }
-import ../helpers { open_alley, roll_at }
+import ../helpers { open_alley, roll_at, tags }
+import ../rules/children { Lineup }
+import ../rules/flight { Throw }
+import ../rules/wobble { Wobble }
+import ./layout { on_board }
 
 with test_tabs
 
@@ -65,4 +69,82 @@ test "a rival changes target when a price drops, and then rolls where the ring w
   expect tab.count(css(".rival.seat-0.sent")) == 1 and tab.attribute(ring, "style") == after
   wait(2500ms)
   expect tab.count(ring) == 0
+}
+
+// The aim at the middle of a rival's ring.
+fn aim_of_ring(tab: BrowserTab, selector: Str) -> Aim {
+  style = tab.attribute(css(selector), "style") else panic("{selector} has no place")
+  figures = style.replace("px", "").replace(";", "").words().list()
+  [x, y] = figures.filter_map(figure => figure.to_float()) else panic("{style} isn't a place")
+  throw = Throw.at(on_board(Point { x, y }) else panic("the ring is off the board"))
+  Aim { line: throw.line, speed: throw.speed }
+}
+
+// What an aim wins over all fifty slips, going by the tags alone.
+fn winnings(wobble: Wobble, aim: Aim, shown: [Int]) -> Int {
+  wobble.throws(aim).sum(throw => throw.ending().map(basket => shown[Int(basket)]) else 0)
+}
+
+fn highest_winnings(wobble: Wobble, shown: [Int]) -> Int {
+  var highest = 0
+  for line in -50..=50 {
+    for speed in 20..=100 {
+      highest = max(highest, winnings(wobble, Aim { line, speed }, shown))
+    }
+  }
+
+  highest
+}
+
+// The rivals' wobbles, from left to right.
+table wobbles_in(lineup: Lineup) -> [Wobble; 3] {
+  :little_ones => [:anywhere, :wild, :shaky]
+  :classmates  => [:fair, :shaky, :wild]
+  :big_kids    => [:steady, :sharp, :fair]
+}
+
+test "each waiting rival's ring is on an aim that's best for their own wobble, at the tags on show" {
+  set_time_limit(120s)
+  for lineup in Lineup.all {
+    tab = open_alley()
+    tab.click(lineup.label)
+    expect_rings_on_best_aims(tab, lineup)
+    roll_at(tab, 0, 34)
+    wait(2300ms)
+    expect tags(tab)[10] == 5
+    expect_rings_on_best_aims(tab, lineup)
+    tab.close()
+  }
+}
+
+fn expect_rings_on_best_aims(tab: BrowserTab, lineup: Lineup) {
+  shown = tags(tab)
+  for i, seat in [0, 2, 3] {
+    wobble = wobbles_in(lineup)[i]
+    aim = aim_of_ring(tab, ".rival.seat-{seat}:not(.sent)")
+    expect winnings(wobble, aim, shown) == highest_winnings(wobble, shown)
+  }
+}
+
+test "a ring stays where its ball was sent, though that's no longer the best aim" {
+  set_time_limit(120s)
+  tab = open_alley()
+
+  // Juno rolls at 6 s, and Theo's ball comes to rest while hers is on its way. Whether that changes
+  // her best aim is a matter of luck, so this has several tries.
+  var has_changed = false
+  for _ in 0..20 {
+    roll_at(tab, -50, 100)
+    wait(5900ms)
+    planned = aim_of_ring(tab, ".rival.seat-3:not(.sent)")
+    wait(1700ms)
+    expect aim_of_ring(tab, ".rival.seat-3.sent") == planned
+    shown = tags(tab)
+    has_changed = winnings(:wild, planned, shown) < highest_winnings(:wild, shown)
+    if has_changed { break }
+    tab.click("New game")
+    tab.click("Start a new game")
+  }
+
+  expect has_changed
 }
