@@ -16,12 +16,22 @@ pub data Ball { seat: Seat, wobble: Wobble, aim: Aim, luck: Luck, prices: Prices
 
 pub fn Ball.throw(self) -> Throw { @wobble.throw(@aim, @luck) }
 
-pub fn Ball.ending(self) -> Basket? { @throw().ending() }
+pub fn Ball.ending(self) -> Basket? {
+  claim result == @wobble.throw(@aim, @luck).ending()
+
+  @throw().ending()
+}
 
 pub fn Ball.stickers(self) -> Int {
   claim if @ending() is some(basket) { result == @prices.of(basket) } else { result == 0 }
 
   @prices.payout(@ending())
+}
+
+// The worth that a rival goes by is what their ball would really be paid, over all fifty slips.
+pub proof fn worth_is_what_is_paid(ball: Ball) {
+  claim ball.wobble.worth(ball.aim, ball.prices)
+    == range_list(0, 50).sum(luck => Ball { ..ball, luck }.stickers())
 }
 
 pub fn Ball.lands_at(self) -> Int {

@@ -26,8 +26,16 @@ pub fn Prices.new() -> Prices {
 
 pub fn Prices.of(self, basket: Basket) -> Int { @amounts[Int(basket)] }
 
+// The type's claims are about its private amounts. This says the same of the prices that are read.
+pub proof fn prices_add_up(prices: Prices) {
+  claim Basket.all.size == 11 and Basket.all.sum(basket => prices.of(basket)) == 200
+  claim every basket: Basket { prices.of(basket) >= 1 }
+}
+
 // What a ball earns at these prices, if it ends in a basket or in none.
 pub fn Prices.payout(self, ending: Basket?) -> Int {
+  claim if ending is some(basket) { result == @of(basket) } else { result == 0 }
+
   if ending is some(basket) { @of(basket) } else { 0 }
 }
 

@@ -63,11 +63,15 @@ pub fn Wobble.throw(self, aim: Aim, luck: Luck) -> Throw {
 
 // Every throw that could come of an aim.
 pub fn Wobble.throws(self, aim: Aim) -> List<Throw> {
+  claim result.size == 50 and every luck: Luck { result[luck] == @throw(aim, luck) }
+
   List.filled_by(slip_count, luck => @throw(aim, luck))
 }
 
 // The chance that an aim ends in this basket, or in none.
 pub fn Wobble.percent_chance(self, aim: Aim, ending: Basket?) -> Int {
+  claim result == 2 * range_list(0, 50).count(luck => @throw(aim, luck).ending() == ending)
+
   @throws(aim).count(throw => throw.ending() == ending) * 100 / slip_count
 }
 

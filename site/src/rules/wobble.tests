@@ -15,6 +15,20 @@ test "the slips are as spread out as their wobble says" {
   }
 }
 
+test "a slip is the same wherever the aim is" (wobble: Wobble, aim: Aim, luck: Luck) {
+  (throw, from_middle) = (wobble.throw(aim, luck), wobble.throw(middle, luck))
+  expect throw.line - aim.line == from_middle.line
+  expect throw.speed - aim.speed == from_middle.speed - 60
+}
+
+test "every hand wobbles as much in line as in speed" {
+  for wobble in Wobble.all {
+    in_line = wobble.throws(middle).sum(throw => throw.line.pow(2))
+    in_speed = wobble.throws(middle).sum(throw => (throw.speed - 60).pow(2))
+    expect (F64(in_line) / F64(in_speed)).sqrt().is_near(1.0, 0.1)
+  }
+}
+
 test "a fair hand's fifty dots are all in different places" {
   expect Set.of(Wobble.fair.throws(middle)).size == 50
 }
