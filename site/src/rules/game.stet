@@ -25,7 +25,7 @@ pub type Game {
   pub readonly clock: Int = 0,
   round_began: Int = 0,
 }
-  claim 1 <= @round <= round_count
+  claim 1 <= @round <= round_count == 9
   claim every seat: Seat {
     if @hands[seat] is :rolled(ball) { ball.seat == seat and is_fairly_aimed(ball, @lineup) }
   }
@@ -36,6 +36,9 @@ pub type Game {
   claim every seat: Seat {
     @landed.count(ball => ball.seat == seat) == @round - 1 + Int(@hands[seat] is :empty)
   }
+
+  // The next round begins as soon as all four balls have been counted.
+  claim @round == round_count or any seat: Seat { @hands[seat] is not :empty }
 
   // Nothing happens before the player's first roll.
   claim 0 <= @round_began <= @clock
@@ -84,6 +87,9 @@ pub type Game {
   }
 
   claim every pub method { @lineup == old @lineup and @clock >= old @clock }
+  claim every pub method {
+    @round_began == if @round == old @round { old @round_began } else { @clock }
+  }
 
 // The ball has its owner's wobble. A rival's has the best aim for that wobble at the ball's prices,
 // which is the same aim whatever the slip.
@@ -104,11 +110,19 @@ pub fn Game.child(self, seat: Seat) -> Child { @lineup.children[seat] }
 pub fn Game.score(self, seat: Seat) -> Int { standings.score(@landed, seat) }
 
 // The player rolls the first ball of a game, and nothing happens until then.
-pub fn Game.has_started(self) -> Bool { @round > 1 or @hands[player] is not :holding }
+pub fn Game.has_started(self) -> Bool {
+  claim result == (@hands[player] is :rolled(_) or @landed.any(ball => ball.seat == player))
 
-pub fn Game.is_over(self) -> Bool { @round == round_count and @is_round_done() }
+  @round > 1 or @hands[player] is not :holding
+}
 
-fn Game.is_round_done(self) -> Bool { @hands.all(hand => hand is :empty) }
+pub fn Game.is_over(self) -> Bool {
+  claim result == every seat: Seat { @landed.count(ball => ball.seat == seat) == 9 }
+
+  @round == round_count and is_round_done(@hands)
+}
+
+fn is_round_done(hands: [Hand]) -> Bool { hands.all(hand => hand is :empty) }
 
 // Does nothing unless the player is holding a ball.
 pub fn Game.roll_for_player(edit self, aim: Aim, luck: Luck) {
@@ -138,6 +152,14 @@ pub fn Game.roll_for_rival(edit self, luck: Luck) {
   }
 
   claim if rival_seats.any(seat => (old self).time_to_roll(seat) == 0) { @hands != old @hands }
+
+  // Nor does the luck decide who rolls. It's the first rival whose time has come, and nobody else.
+  claim every seat: Seat {
+    (@hands[seat] != old @hands[seat])
+      == ((old self).time_to_roll(seat) == 0
+        and every earlier in 0..seat { (old self).time_to_roll(earlier) != 0 })
+  }
+
   claim @prices == old @prices and @landed == old @landed
 
   seat = rival_seats.first_where(rival => @time_to_roll(rival) == 0) else return
@@ -146,6 +168,10 @@ pub fn Game.roll_for_rival(edit self, luck: Luck) {
 
 // How long it is until a rival rolls, if they have a ball. They take turns at going first.
 pub fn Game.time_to_roll(self, seat: Seat) -> Int? {
+  // Every rival who has a ball is due to roll it within six seconds of the round's start.
+  claim (result is not none) == (seat != player and @hands[seat] is :holding)
+  claim if result is some(time) { 0 <= time <= max(0, @round_began + 6000 - @clock) }
+
   if @hands[seat] is not :holding { return none }
   rival = try rival_seats.find(seat)
   turn = (rival - (@round - 1)).floor_mod(rival_seats.size)
@@ -250,7 +276,7 @@ fn Game.land(edit self, ball: Ball) {
   @prices = @prices.after(ball.ending())
   @hands[ball.seat] = :empty
   @landed.push(ball)
-  if @is_round_done() and @round < round_count {
+  if is_round_done(@hands) and @round < round_count {
     @round += 1
     @round_began = @clock
     @hands = [:holding, :holding, :holding, :holding]

@@ -125,6 +125,20 @@ test "the rivals take turns at going first" {
   expect order == [0, 2, 3, 2, 3, 0, 3, 0, 2, 0, 2, 3]
 }
 
+test "in every round, the rivals roll 2.4, 4.8 and 6 seconds after it begins" {
+  var game = Game(:classmates)
+  for round in 1..=9 {
+    began = game.clock
+    expect game.round == round and not game.is_over()
+    game.roll_for_player(at_nothing, 0)
+    while game.landed.size < 4 * round { pass(edit game, 10) }
+    expect game.landed[4 * round - 4..].map(ball => ball.released_at - began)
+      == [0, 2400, 4800, 6000]
+  }
+
+  expect game.is_over()
+}
+
 test "every lineup has the player in the player's seat, and rivals of three different wobbles" {
   for lineup in Lineup.all {
     expect lineup.children[player] == :you
