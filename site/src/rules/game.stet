@@ -2,6 +2,7 @@
 // and the player at any time, so several balls can be on their way at once.
 import ./ball { Ball }
 import ./children { Child, Lineup, Seat, player, rival_seats, seat_count }
+import ./history { prices_after }
 import ./prices { Prices }
 import ./standings
 import ./strategy { best_aim, is_best }
@@ -31,6 +32,9 @@ pub type Game {
   }
 
   claim every ball in @landed { is_fairly_aimed(ball, @lineup) }
+
+  // Nothing moves a price but the balls that have been counted, each of them once and in order.
+  claim @prices == prices_after(@landed)
 
   // Everyone gets exactly one ball in each round.
   claim every seat: Seat {
@@ -107,7 +111,11 @@ pub fn Game.new(lineup: Lineup) -> Game {
 
 pub fn Game.child(self, seat: Seat) -> Child { @lineup.children[seat] }
 
-pub fn Game.score(self, seat: Seat) -> Int { standings.score(@landed, seat) }
+pub fn Game.score(self, seat: Seat) -> Int {
+  claim result == @landed.filter(ball => ball.seat == seat).sum(ball => ball.stickers())
+
+  standings.score(@landed, seat)
+}
 
 // The player rolls the first ball of a game, and nothing happens until then.
 pub fn Game.has_started(self) -> Bool {

@@ -7,6 +7,9 @@ pub Record is Json
 
 // A shared first place counts as a win.
 pub fn Record.add(edit self, yours: Standing) {
+  claim @played == old @played + 1 and @won == old @won + Int(yours.place == 1)
+  claim @best == max(old @best, yours.stickers)
+
   @played += 1
   if yours.place == 1 { @won += 1 }
   @best = max(@best, yours.stickers)
