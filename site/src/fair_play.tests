@@ -1,19 +1,17 @@
 // Plays games on the page, and follows each one with a Game of the test's own. The page's random
 // draws can't be seen, so each ball's slip is read from where the ball is drawn coming down.
 import test_tabs { BrowserTab, css, wait }
-import ./helpers { numbers, open_alley, shirts, tags }
+import ./helpers { numbers, open_alley, roll_at, shirts, tags }
 import ./rules/ball { Ball }
 import ./rules/basket { Basket }
 import ./rules/children { Lineup, Seat, player, rival_seats }
 import ./rules/game { Game }
 import ./rules/point { Point }
-import ./rules/wobble { Aim, Luck }
+import ./rules/strategy { best_aim }
+import ./rules/wobble { Luck }
 import ./scene/layout { on_screen }
 
 with test_tabs
-
-// The aim that the page opens with.
-const players_aim = Aim { line: 14, speed: 57 }
 
 // These are in milliseconds. A ball is drawn just where it comes down, 16 frames after its release.
 const frame = 100
@@ -22,7 +20,7 @@ const time_to_touchdown = 1600
 // The page runs ahead of the test's game, by as much as it takes to see a ball come down.
 data Follower { tab: BrowserTab, game: Game, page_clock: Int = 0 }
 
-// The player rolls as soon as each round begins.
+// The player rolls as soon as each round begins, with the best aim that there is.
 fn follow_game(tab: BrowserTab, lineup: Lineup) -> Game {
   var follower = Follower { tab, game: Game(lineup) }
   while not follower.game.is_over() {
@@ -38,11 +36,12 @@ fn follow_game(tab: BrowserTab, lineup: Lineup) -> Game {
 fn Follower.roll_for_player(edit self) {
   @run_page_to(@game.clock)
   expect tags(@tab) == Basket.all.map(basket => @game.prices.of(basket))
-  @tab.click("Roll")
+  aim = best_aim(:fair, @game.prices)
+  roll_at(@tab, aim.line, aim.speed)
   var trial = copy @game
-  trial.roll_for_player(players_aim, 0)
+  trial.roll_for_player(aim, 0)
   luck = @watch(trial, player)
-  @game.roll_for_player(players_aim, luck)
+  @game.roll_for_player(aim, luck)
 }
 
 fn Follower.roll_for_rival(edit self) {
@@ -116,4 +115,30 @@ test "every child wobbles, and gets large slips as often as small ones" {
   }
 
   expect has_even_slips(balls.filter(ball => ball.seat != player))
+}
+
+test "a player who aims perfectly is told so, and their win is announced and recorded" {
+  set_time_limit(240s)
+  tab = open_alley()
+  tab.click("Little ones")
+  var best = 0
+
+  // Such a player wins about two games in three.
+  for played in 1..=10 {
+    game = follow_game(tab, :little_ones)
+    best = max(best, game.score(player))
+    expect tab.texts(css(".summary strong")) == ["{game.score(player)} stickers", "100%"]
+    if rival_seats.any(seat => game.score(seat) > game.score(player)) {
+      tab.click("Play again")
+      continue
+    }
+
+    expect tab.texts(css(".results h2"))[0].starts_with("You ")
+    tab.click("Back to the alley")
+    expect tab.texts(css(".record"))
+      == ["You've won 1 of {played.with_noun("game", "games")}. Your best is {best}."]
+    return
+  }
+
+  panic("the player lost ten games in a row")
 }

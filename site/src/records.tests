@@ -43,3 +43,12 @@ test "the game still opens if what was saved can't be read" {
   tab.reload()
   expect tab.texts(css(".record")) == [no_games]
 }
+
+test "a game still ends with its results if it can't be saved" {
+  set_time_limit(120s)
+  tab = open_alley()
+  tab.set_storage_full(true)
+  play_out(tab, -50, 100)
+  expect tab.texts(css(".summary strong")) == ["0 stickers", "0%"]
+  expect tab.stored(:local, "records") is none
+}
