@@ -74,6 +74,19 @@ test "a ball earns what the tag showed at its release, though the tag changes on
   expect times_beaten > 0
 }
 
+test "a ball takes as long on a fast screen as on a slow one" {
+  for frames_a_second in [10, 60, 144] {
+    tab = open_alley()
+    tab.set_frame_rate(frames_a_second)
+    roll_at(tab, -50, 100)
+    wait(1700ms)
+    expect tab.count(css(".line")) == 0
+    wait(120ms)
+    expect tab.count(css(".line")) == 1
+    tab.close()
+  }
+}
+
 test "a game stands still in a hidden tab" {
   tab = open_alley()
   roll_at(tab, 0, 34)

@@ -7,6 +7,7 @@ import ./rules/basket { Basket }
 import ./rules/children { Lineup, Seat, player, rival_seats }
 import ./rules/game { Game }
 import ./rules/point { Point }
+import ./rules/prices { Prices }
 import ./rules/strategy { best_aim }
 import ./rules/wobble { Luck }
 import ./scene/layout { on_screen }
@@ -94,6 +95,38 @@ test "the page plays the game that the rules do, and pays for where each ball is
       expect numbers(tab, ".scoreboard .seat-{seat} .rolled") == earned
       expect shirts(tab)[seat] == earned.sum()
     }
+  }
+}
+
+test "the chart, the green arrows and the expected scores are those of the game that was played" {
+  set_time_limit(120s)
+  tab = open_alley()
+  game = follow_game(tab, :classmates)
+  for seat in 0..4 {
+    won_with_every_slip = game.landed
+      .filter(ball => ball.seat == seat)
+      .sum(ball => List.filled_by(50, luck => Ball { ..ball, luck }.stickers()).sum())
+    expect numbers(tab, ".results tr:has(.seat-{seat}) td:nth-child(3)")
+      == [(won_with_every_slip + 25) / 50]
+  }
+
+  // The Apple's band is the lowest, so its top edge is its price above the chart's foot.
+  tab.click("Back to the alley")
+  var prices = Prices(), top_edge = "0,190"
+  for i, ball in game.landed {
+    prices = prices.after(ball.ending())
+    top_edge.add(" {10 * (i + 1)},{200 - prices.of(:apple)}")
+  }
+
+  outline = tab.attribute(css(".chart .of-apple"), "points") else panic("the Apple has a band")
+  expect outline.starts_with("{top_edge} 360,200 ")
+
+  // Baskets that were never hit tie, and keep their opening order.
+  by_last_hit =
+    Basket.all.sorted_by(basket => game.landed.find_last_where(it => it.ending() == basket) else -1)
+  expect tab.count(css(".rising")) == 3
+  for basket in by_last_hit[..3] {
+    expect tab.count(css(".tag[data-basket={basket.name}] .rising")) == 1
   }
 }
 

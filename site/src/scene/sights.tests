@@ -35,6 +35,24 @@ test "the dots are centered on the aim, and the arrow points toward it" {
   expect tab.attribute(css(".heading"), "transform") == "translate(275.0 692.0) rotate(23.5)"
 }
 
+test "there's a dot for each of your own slips, in the color of the basket that it would end in" {
+  set_time_limit(120s)
+  tab = open_alley()
+
+  // This is just outside the Apple's rim, which bounces some balls in, some out and some to the
+  // Sun.
+  tab.type("Line", "11")
+  tab.type("Speed", "34")
+  throws = Wobble.fair.throws(Aim { line: 11, speed: 34 })
+  expect throws.any(throw => throw.fly().basket == :sun and not throw.fly().rims.is_empty())
+  expect tab.count(css(".dot")) == 50
+  for i, throw in throws {
+    dot = ".dot:nth-of-type({i + 1}).of-{throw.fly().basket?.name else "none"}"
+    expect number(tab, dot, "cx").is_near(350.0 + 6.0 * F64(throw.line), 0.01)
+    expect number(tab, dot, "cy").is_near(526.0 - 5.4 * F64(throw.speed - 20), 0.01)
+  }
+}
+
 test "an aim at nothing is worth nothing" {
   tab = open_alley()
   tab.type("Line", "-50")
@@ -69,6 +87,20 @@ test "a rival changes target when a price drops, and then rolls where the ring w
   expect tab.count(css(".rival.seat-0.sent")) == 1 and tab.attribute(ring, "style") == after
   wait(2500ms)
   expect tab.count(ring) == 0
+}
+
+test "each rival's countdown closes over the last two seconds before their own roll" {
+  tab = open_alley()
+  roll_at(tab, -50, 100)
+  wait(1400ms)
+  expect tab.count(css(".countdown")) == 1
+  expect tab.attribute(css(".countdown.seat-0"), "stroke-dasharray") == "1000 2000"
+
+  // Theo rolls at 4.8 s, and Juno at 6.
+  wait(3100ms)
+  expect tab.count(css(".countdown")) == 2
+  expect tab.attribute(css(".countdown.seat-2"), "stroke-dasharray") == "1700 2000"
+  expect tab.attribute(css(".countdown.seat-3"), "stroke-dasharray") == "500 2000"
 }
 
 // The aim at the middle of a rival's ring.
