@@ -17,21 +17,38 @@ It's written in Stet, whose pages are experimental, and it has only been tried i
 
 ## The rules that it keeps
 
-These are proved, for the code in site/src/rules:
+These are proved for the code in site/src/rules:
 
 - Prices are whole numbers of at least 1, and always add up to 200.
-- A hit takes half of that basket's price, rounded down, so a price of 1 stays at 1. Those stickers are shared among the three other baskets that have gone longest without a hit, with any odd ones going to those that have waited longer. No other price moves, and a miss moves none.
-- A ball keeps the prices from the moment of its release. When it lands, its owner gets the kept price of its basket, or nothing for a miss, and nobody else's score changes.
-- A rival rolls with the aim that has the highest expected winnings, under its own wobble and at the prices of that moment, out of every aim that you could set. That aim is the same whatever slip the ball then gets.
-- A round ends only when each of the four children has landed exactly one ball in it.
+- A hit takes half of that basket's price, rounded down, so a price of 1 stays at 1. Those stickers are shared among the three other baskets that have gone longest without a hit, with any odd ones going to those that have waited longer. No other price moves, and a miss moves none. The history behind the chart and the log has the same prices that the game had.
+- A ball keeps the game's prices from the moment of its release, and can't be changed or taken back. When it lands, its owner gets the kept price of its basket, or nothing for a miss, and nobody else's score changes. Time alone never releases the player's ball.
+- Every ball has its owner's wobble. A rival's has the aim with the highest expected winnings, under that wobble and at the prices of its release, out of every aim that you could set. The slip has no say in that aim, or in which rival rolls.
+- Balls count in the order that they come to rest, and none counts before it has. Of two that rest in the same millisecond, the one rolled from further left counts first. Each step of the clock counts one ball, if any has come to rest.
+- A round ends when each of the four children has landed exactly one ball in it, and the game is over when each has landed nine.
+- A score is the sum of what that child's balls were paid. A child has first place just when nobody has more, and a record counts just those games as wins.
+- A chance in percent is twice the number of the fifty slips that end that way.
+
+The claims about releases, aims, prices and the order of balls are on the type `Game`, so they also cover methods that are added later.
+
+This is proved for the page, in site/src/session.stet:
+
+- Each ball, yours or a rival's, gets one fresh draw among all fifty slips, just as it came. There's no other way to roll a ball.
+
+The proofs stop here:
+
+- They take a throw's ending and its number of bounces as given, and so too the fifty slips of each wobble.
+- They say nothing of what's drawn, or of whether the page runs the clock and passes on your aim.
+- They're about calls that finish. It isn't proved that nothing panics: indexes and sums that the compiler can't show to be safe are checked at run time. None of the rules above rests on a check of its own answer.
+- The one about the page assumes that Stet's pages, which are experimental, behave as they're documented to. It also trusts the browser's random numbers to be even.
 
 These are only tested:
 
-- Where a ball goes: that every basket's rim can bounce a near miss into a neighbor, and that the basket that pays is the one that the ball is drawn dropping into. The proofs take a throw's ending as given.
-- That each wobble is centered on the aim and as wide as it says, that the rivals take turns at going first, and that balls land and the game ends.
-- All that the page shows and does. That includes the tags showing the prices that a ball is paid at, the dots and odds, the scores, the chart, the results, the saved records and the controls.
+- Where a ball goes: that every basket's rim can bounce a near miss into a neighbor, and that the basket that pays is the one that the ball is drawn dropping into.
+- That each wobble is centered on the aim and as wide as it says, that the rivals roll at their set times and take turns at going first, and that the game ends.
+- That the page plays the game that the rules describe. site/src/fair_play.tests follows whole games, reads each ball's slip from where it's drawn coming down, and checks that every child gets large slips as often as small ones. That uses the tests' random numbers, and not a browser's.
+- All that the page shows and does. That includes the tags showing the prices that a ball is paid at, each rival's ring showing their own best aim, the dots and odds, the scores, the chart, the results with their split of judgment from luck, the saving of records and the controls.
 
-Each slip is drawn with the browser's random numbers, whose evenness isn't tested. Tests check which sounds are due and that they play without an error, but nobody has listened to them.
+Tests check which sounds are due and that they play without an error, but nobody has listened to them.
 
 ## The code
 
