@@ -28,7 +28,7 @@ These are proved for the code in site/src/rules:
 - A score is the sum of what that child's balls were paid. A child has first place just when nobody has more, and a record counts just those games as wins.
 - A chance in percent is twice the number of the fifty slips that end that way.
 
-The claims about releases, aims, prices and the order of balls are on the type `Game`, so they also cover methods that are added later.
+The claims that a ball keeps its prices, that a rival's has the best aim and that no ball counts ahead of an earlier one are on the type `Game`, so they also cover methods that are added later.
 
 This is proved for the page, in site/src/session.stet:
 

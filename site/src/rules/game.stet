@@ -233,6 +233,7 @@ pub fn Game.advance(edit self, milliseconds: Size) -> Ball? {
     old @hands[seat] is :rolled(ball) and ball.time_of_rest() <= @clock
   }
 
+  claim if result is some(ball) { (old self).is_next_to_land(ball) }
   claim if result is some(ball) { @landed == old @landed + [ball] } else { @landed == old @landed }
 
   // Prices move at every hit, and at no other time.
