@@ -1,5 +1,5 @@
 import test_tabs { css, open_blank_tab, wait }
-import ../helpers { aim, is_holding_ball, open_alley, shirts }
+import ../helpers { aim, is_holding_ball, open_alley, roll_at, shirts }
 
 with test_tabs
 
@@ -28,6 +28,15 @@ test "a press that's dragged off the board, or begins off it, rolls nothing" {
   tab.pointer_down()
   tab.point_at(picture, 350.0, 450.0)
   tab.pointer_up()
+  expect is_holding_ball(tab)
+}
+
+test "a double click on Keep playing doesn't roll the ball at the board behind it" {
+  tab = open_alley()
+  roll_at(tab, 0, 34)
+  wait(10s)
+  tab.click("New game")
+  tab.double_click("Keep playing")
   expect is_holding_ball(tab)
 }
 
