@@ -40,6 +40,35 @@ test "a double click on Keep playing doesn't roll the ball at the board behind i
   expect is_holding_ball(tab)
 }
 
+test "no press that dismisses a dialog rolls a ball, and the next click on the board does" {
+  set_time_limit(120s)
+  (opener, closer) = each(
+    ("New game", "Keep playing"),
+    ("New game", "Start a new game"),
+    ("Big kids", "Start a new game"),
+    ("How to play", "Got it"),
+    ("How to play", "beside it"),
+  )
+  tab = open_alley()
+
+  // In so large a window, the board shows on either side of the help.
+  tab.resize(1700, 1000)
+  roll_at(tab, 0, 34)
+  wait(10s)
+  tab.click(opener)
+  if closer == "beside it" {
+    tab.point_at(css(".help"), -30.0, 100.0)
+    tab.double_click(css(".help"))
+  } else {
+    tab.double_click(closer)
+  }
+
+  expect tab.count(css("dialog[open]")) == 0 and is_holding_ball(tab)
+  wait(1s)
+  tab.click(picture)
+  expect not is_holding_ball(tab)
+}
+
 test "the sliders follow the mouse, even one that has the focus" {
   tab = open_alley()
   tab.type("Line", "40")
