@@ -25,32 +25,39 @@ pub view Alley() {
   // aims.
   var is_pressed = false
 
-  <svg
-    id="alley"
-    viewBox="0 0 {width} {height}"
-    role="img"
-    aria-label="The alley"
-    class.loaded={session.can_roll}
-    on.pointermove={_ = aim_at(event)}
-    on.pointerdown={@is_pressed = aim_at(event) and event.button == 0 and not event.touch}
-    on.pointerup={
-      if @is_pressed and aim_at(event) { session.roll() }
+  // The roll waits for the click, which Stet drops if it's the second half of a double click that
+  // began on a dialog.
+  <div
+    role="presentation"
+    on.click={
+      if @is_pressed { session.roll() }
       @is_pressed = false
     }
-    on.pointercancel={@is_pressed = false}
   >
-    <Backdrop/>
-    <Balls balls={@balls} clock={session.game.clock} are_falling={true}/>
-    <Baskets/>
-    <Ramp/>
-    <Awning/>
-    if not session.game.is_over() {
-      <RivalSights/>
-      <PlayerSight aim={session.aim} is_ready={session.can_roll}/>
-    }
-    <Payouts landings={session.landings} clock={session.game.clock}/>
-    <PriceTags prices={session.prices}/>
-    <Balls balls={@balls} clock={session.game.clock} are_falling={false}/>
-    <Kids game={session.game}/>
-  </svg>
+    <svg
+      id="alley"
+      viewBox="0 0 {width} {height}"
+      role="img"
+      aria-label="The alley"
+      class.loaded={session.can_roll}
+      on.pointermove={_ = aim_at(event)}
+      on.pointerdown={@is_pressed = aim_at(event) and event.button == 0 and not event.touch}
+      on.pointerup={@is_pressed = @is_pressed and aim_at(event)}
+      on.pointercancel={@is_pressed = false}
+    >
+      <Backdrop/>
+      <Balls balls={@balls} clock={session.game.clock} are_falling={true}/>
+      <Baskets/>
+      <Ramp/>
+      <Awning/>
+      if not session.game.is_over() {
+        <RivalSights/>
+        <PlayerSight aim={session.aim} is_ready={session.can_roll}/>
+      }
+      <Payouts landings={session.landings} clock={session.game.clock}/>
+      <PriceTags prices={session.prices}/>
+      <Balls balls={@balls} clock={session.game.clock} are_falling={false}/>
+      <Kids game={session.game}/>
+    </svg>
+  </div>
 }

@@ -1,5 +1,5 @@
 import test_tabs { css, open_blank_tab, wait }
-import ../helpers { aim, is_holding_ball, open_alley, roll_at, shirts }
+import ../helpers { aim, is_holding_ball, open_alley, roll_at, shirts, tags }
 
 with test_tabs
 
@@ -29,6 +29,33 @@ test "a press that's dragged off the board, or begins off it, rolls nothing" {
   tab.point_at(picture, 350.0, 450.0)
   tab.pointer_up()
   expect is_holding_ball(tab)
+}
+
+test "a press that's dragged across the board rolls where it's let go, though a tag changes under it" {
+  tab = open_alley()
+  roll_at(tab, -50, 100)
+
+  // This is the Crown's tag, which is drawn afresh when a rival's hit moves its price.
+  tab.point_at(picture, 350.0, 175.0)
+  tab.pointer_down()
+  wait(10s)
+  expect tags(tab)[0] != 30 and is_holding_ball(tab)
+  tab.point_at(picture, 350.0, 450.0)
+  tab.pointer_up()
+  expect aim(tab) == ["center", "34"] and not is_holding_ball(tab)
+}
+
+test "a player who keeps clicking on the board rolls as soon as the next round begins" {
+  set_time_limit(120s)
+  tab = open_alley()
+  tab.click(picture)
+  wait(7s)
+  for _ in 0..10 {
+    tab.click(picture)
+    wait(200ms)
+  }
+
+  expect tab.texts(css(".prompt")) == ["Round 2 of 9 · Your prices are locked in"]
 }
 
 test "a double click on Keep playing doesn't roll the ball at the board behind it" {
