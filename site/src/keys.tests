@@ -1,4 +1,4 @@
-import test_tabs { wait }
+import test_tabs { open_tab, wait }
 import ./helpers { aim, is_holding_ball, open_alley, shirts }
 
 with test_tabs
@@ -44,4 +44,11 @@ test "pressing Space again, or holding it down, rolls no more balls" {
   tab.key_up("space")
   tab.press("space")
   expect not is_holding_ball(tab)
+}
+
+test "Space still rolls once the sound has been turned off with the mouse" {
+  tab = open_tab("/")
+  tab.click("Sound")
+  tab.press("space")
+  expect not is_holding_ball(tab) and tab.attribute("Sound", "aria-pressed") == "false"
 }
