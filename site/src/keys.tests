@@ -1,4 +1,4 @@
-import test_tabs { open_tab, wait }
+import test_tabs { BrowserTab, css, open_tab, wait }
 import ./helpers { aim, is_holding_ball, open_alley, shirts }
 
 with test_tabs
@@ -51,4 +51,35 @@ test "Space still rolls once the sound has been turned off with the mouse" {
   tab.click("Sound")
   tab.press("space")
   expect not is_holding_ball(tab) and tab.attribute("Sound", "aria-pressed") == "false"
+}
+
+// The buttons are read from the page, so this covers any that are added.
+fn buttons_but_roll(tab: BrowserTab) -> List<Text> {
+  tab.screen()
+    .split('[')
+    .list()[1..]
+    .map(rest => "{rest.cut(']').0.cut(',').0}")
+    .filter(label => label != "Roll")
+}
+
+test "whichever button was last clicked, Space rolls" {
+  tab = open_alley()
+  buttons = buttons_but_roll(tab)
+  expect buttons.has("New game") and buttons.has("Sound") and buttons.has("Big kids")
+  for button in buttons {
+    tab.reload()
+    tab.click(button)
+    if tab.count(css("dialog[open]")) > 0 { tab.press("escape") }
+    tab.press("space")
+    expect (button, is_holding_ball(tab)) == (button, false)
+  }
+}
+
+test "a button that was reached by the keyboard keeps Space for itself" {
+  tab = open_alley()
+  for button in buttons_but_roll(tab) {
+    tab.reload()
+    tab.press_in(button, "space")
+    expect (button, is_holding_ball(tab)) == (button, true)
+  }
 }
