@@ -100,7 +100,9 @@ view Masthead() {
     <p>
       "Every hit halves a prize, so the best basket keeps moving. Win the most stickers with nine balls."
     </p>
-    <div class="tools">
+
+    // A click leaves the focus where it was, so that the next Space still rolls.
+    <div class="tools" on.mousedown={event.prevent_default()}>
       <button class="small" on.click={start_over(session.lineup)}>
         <Icon name={icons.rotate_ccw}/>
         <span>"New game"</span>

@@ -1,7 +1,8 @@
 import ../rules/children { Lineup }
 
 pub view Lineups(chosen: Lineup, on.choose: Lineup) {
-  <div class="segmented" role="group" aria-label="Rivals">
+  // A click leaves the focus where it was, so that the next Space still rolls.
+  <div class="segmented" role="group" aria-label="Rivals" on.mousedown={event.prevent_default()}>
     for lineup in Lineup.all {
       <button aria-pressed={lineup == chosen} on.click={if lineup != chosen { on.choose(lineup) }}>
         {lineup.label}
