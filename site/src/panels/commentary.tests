@@ -29,3 +29,12 @@ test "the newest of the last four balls comes first" with test_tabs {
   names = tab.texts(css(".line strong")).map(line => "{line.cut(' ').0}")
   expect names == ["You", "Juno", "Theo", "Mina"]
 }
+
+test "the empty log says what's so, even with the first ball in the air" with test_tabs {
+  tab = open_alley()
+  roll_at(tab, 0, 34)
+  wait(1s)
+  expect tab.texts(css(".commentary")) == [
+    "No ball has landed yet. A hit moves half of a price to three other baskets. Green arrows mark those next in line.",
+  ]
+}
