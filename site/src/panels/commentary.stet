@@ -27,7 +27,8 @@ pub view Commentary(landings: [Landing], lineup: Lineup) {
   <div class="commentary" role="log" aria-label="Latest balls">
     if landings.is_empty() {
       <p class="muted">
-        "Nobody has rolled yet. A hit moves half of a price to the baskets with green arrows."
+        "No ball has landed yet. A hit moves half of a price to three other baskets. "
+        "Green arrows mark those next in line."
       </p>
     }
     for i in reverse max(0, landings.size - lines_shown)..landings.size {

@@ -18,7 +18,7 @@ test "a bounce is mentioned, and so is a price that's at its lowest" {
 
 test "the newest of the last four balls comes first" with test_tabs {
   tab = open_alley()
-  expect tab.has_text(css(".commentary"), "Nobody has rolled yet")
+  expect tab.has_text(css(".commentary"), "No ball has landed yet")
   roll_at(tab, -50, 100)
   wait(2500ms)
   expect tab.texts(css(".line strong")) == ["You missed"]
