@@ -52,3 +52,13 @@ test "a game still ends with its results if it can't be saved" {
   expect tab.texts(css(".summary strong")) == ["0 stickers", "0%"]
   expect tab.stored(:local, "records") is none
 }
+
+test "a game still ends with its results if the saved count can go no higher" {
+  set_time_limit(120s)
+  tab = open_alley()
+  tab.store(:local, "records", `{"classmates":{"played":9223372036854775807,"won":2,"best":250}}`)
+  play_out(tab, -50, 100)
+  tab.click("Back to the alley")
+  expect tab.texts(css(".record"))
+    == ["You've won 2 of 9,223,372,036,854,775,807 games. Your best is 250."]
+}
