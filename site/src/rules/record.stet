@@ -10,6 +10,9 @@ pub fn Record.add(edit self, yours: Standing) {
   claim @played == old @played + 1 and @won == old @won + Int(yours.place == 1)
   claim @best == max(old @best, yours.stickers)
 
+  // A record is read from the browser's storage, so it may hold any numbers at all.
+  claim never panics
+
   @played += 1
   if yours.place == 1 { @won += 1 }
   @best = max(@best, yours.stickers)
