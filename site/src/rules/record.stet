@@ -7,14 +7,15 @@ pub Record is Json
 
 // A shared first place counts as a win.
 pub fn Record.add(edit self, yours: Standing) {
-  claim @played == old @played + 1 and @won == old @won + Int(yours.place == 1)
+  claim @played == min(old @played + 1, Int.max_value())
+  claim @won == min(old @won + Int(yours.place == 1), Int.max_value())
   claim @best == max(old @best, yours.stickers)
 
   // A record is read from the browser's storage, so it may hold any numbers at all.
   claim never panics
 
-  @played += 1
-  if yours.place == 1 { @won += 1 }
+  @played = @played.saturating_add(1)
+  if yours.place == 1 { @won = @won.saturating_add(1) }
   @best = max(@best, yours.stickers)
 }
 
