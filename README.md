@@ -30,13 +30,14 @@ These are proved for the code in site/src/rules:
 
 The claims that a ball keeps its prices, that a rival's has the best aim and that no ball counts ahead of an earlier one are on the type `Game`, so they also cover methods that are added later.
 
-This is proved for the page, in site/src/session.stet:
+This is proved for the page, in site/src/referee.stet:
 
-- Each ball, yours or a rival's, gets one fresh draw among all fifty slips, just as it came. There's no other way to roll a ball.
+- Each ball, yours or a rival's, gets one fresh draw among all fifty slips, just as it came. There's no other way to roll a ball, and no other file can change the game in play.
 
 The proofs stop here:
 
 - They take a throw's ending and its number of bounces as given, and so too the fifty slips of each wobble.
+- They don't stop referee.stet itself from throwing away a roll once it has seen the slip, since Stet couldn't prove a claim about the var that holds the game. So that file is kept to a few one-line functions.
 - They say nothing of what's drawn, or of whether the page runs the clock and passes on your aim.
 - They're about calls that finish. It isn't proved that nothing panics: indexes and sums that the compiler can't show to be safe are checked at run time. None of the rules above rests on a check of its own answer.
 - The one about the page assumes that Stet's pages, which are experimental, behave as they're documented to. It also trusts the browser's random numbers to be even.
@@ -55,7 +56,8 @@ Tests check which sounds are due and that they play without an error, but nobody
 | In site/src | What's there |
 |-|-|
 | rules/ | The game, as plain values and functions with their claims |
-| session.stet | The game in play, its clock, and the only random draw |
+| referee.stet | The game in play, and the only random draw |
+| session.stet | The clock and the player's aim |
 | scene/ | The SVG picture |
 | panels/ | The HTML around it |
 

@@ -11,6 +11,7 @@ import ./panels/prompt { Prompt }
 import ./panels/results { Results }
 import ./panels/scoreboard { Scoreboard }
 import ./records
+import ./referee
 import ./rules/children { Lineup }
 import ./rules/game { Game }
 import ./rules/prices { total }
@@ -19,8 +20,8 @@ import ./session
 import ./sound
 
 // Every ball is rolled by way of these two, whose claims say where its slip comes from.
-claim never uses Game.roll_for_player except [session.roll]
-claim never uses Game.roll_for_rival except [session.let_rival_roll]
+claim never uses Game.roll_for_player except [referee.let_player_roll]
+claim never uses Game.roll_for_rival except [referee.let_rival_roll]
 
 var shows_help = false
 
@@ -32,7 +33,7 @@ action start_over(lineup: Lineup) {
 }
 
 fn may_leave_game() -> Bool {
-  if not session.game.has_started() or session.game.is_over() { return true }
+  if not referee.game.has_started() or referee.game.is_over() { return true }
   session.pause()
   await dialog.confirm("Leave this game?", accept: "Start a new game", decline: "Keep playing")
 }

@@ -1,4 +1,5 @@
 // A sign between the board and the ramp, which says what the player can do now.
+import ../referee
 import ../rules/children { player }
 import ../rules/game { Game, round_count }
 import ../session
@@ -16,5 +17,5 @@ fn prompt(game: Game) -> Text {
 }
 
 pub view Prompt() {
-  <p class="prompt" role="status" class.urging={session.can_roll}>{prompt(session.game)}</p>
+  <p class="prompt" role="status" class.urging={session.can_roll}>{prompt(referee.game)}</p>
 }

@@ -1,4 +1,5 @@
 // The whole picture, from back to front.
+import ../referee
 import ../rules/flight { Throw }
 import ../rules/point { Point }
 import ../session
@@ -19,7 +20,7 @@ fn aim_at(event: PointerEvent) -> Bool {
 }
 
 pub view Alley() {
-  live balls = session.game.balls_in_sight(session.afterglow)
+  live balls = referee.game.balls_in_sight(session.afterglow)
 
   // A mouse rolls if it's both pressed and let go on the board. A finger hides the dots, so it only
   // aims.
@@ -46,18 +47,18 @@ pub view Alley() {
       on.pointercancel={@is_pressed = false}
     >
       <Backdrop/>
-      <Balls balls={@balls} clock={session.game.clock} are_falling={true}/>
+      <Balls balls={@balls} clock={referee.game.clock} are_falling={true}/>
       <Baskets/>
       <Ramp/>
       <Awning/>
-      if not session.game.is_over() {
+      if not referee.game.is_over() {
         <RivalSights/>
         <PlayerSight aim={session.aim} is_ready={session.can_roll}/>
       }
-      <Payouts landings={session.landings} clock={session.game.clock}/>
+      <Payouts landings={session.landings} clock={referee.game.clock}/>
       <PriceTags prices={session.prices}/>
-      <Balls balls={@balls} clock={session.game.clock} are_falling={false}/>
-      <Kids game={session.game}/>
+      <Balls balls={@balls} clock={referee.game.clock} are_falling={false}/>
+      <Kids game={referee.game}/>
     </svg>
   </div>
 }

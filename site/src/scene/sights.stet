@@ -1,4 +1,5 @@
 // Where each child is aiming, and how much they wobble.
+import ../referee
 import ../rules/children { Child, Seat, player, rival_seats }
 import ../rules/flight { step }
 import ../rules/point { Point }
@@ -45,7 +46,7 @@ view RivalSight(seat: Seat) {
   live child = session.lineup.children[seat]
   live plan = best_aim(@child.wobble, session.prices)
 
-  match session.game.hands[seat] {
+  match referee.game.hands[seat] {
     :holding => {
       <Ring seat={seat} child={@child} aim={@plan}/>
       <Countdown seat={seat}/>
@@ -79,7 +80,7 @@ view Ring(seat: Seat, child: Child, aim: Aim, ...g) {
 const countdown_time = 2000
 
 view Countdown(seat: Seat) {
-  time_left = session.game.time_to_roll(seat) else return
+  time_left = referee.game.time_to_roll(seat) else return
 
   if time_left >= countdown_time { return }
   <circle
