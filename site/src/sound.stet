@@ -13,6 +13,8 @@ var audio: AudioContext? = none
 const scale = [523.25, 659.25, 783.99, 1046.5, 1318.5, 1568.0]
 
 pub fn play(cue: Cue, is_players: Bool) {
+  claim if not old @is_on.value { tone never called }
+
   if not @is_on.value { return }
   volume = if is_players { 0.2 } else { 0.08 }
   match cue {
