@@ -1,5 +1,5 @@
 import test_tabs { css, wait }
-import ./helpers { is_holding_ball, numbers, open_alley, roll_at, shirts, tags }
+import ./helpers { is_holding_ball, numbers, open_alley, play_out, roll_at, shirts, tags }
 import ./rules/basket { Basket }
 import ./rules/flight { Throw }
 
@@ -139,6 +139,29 @@ test "leaving a game asks first, and the game waits for the answer" {
   expect shirts(tab) == [0, 0, 0, 0] and tab.is_focused("Roll")
   wait(2500ms)
   expect shirts(tab) == [0, 10, 0, 0] and tab.texts(css(".kid .name"))[0] == "Mina"
+}
+
+test "leaving a game asks first in every round, and not once it's over" {
+  set_time_limit(120s)
+  tab = open_alley()
+  for _ in 0..9 {
+    while not is_holding_ball(tab) { wait(2s) }
+    roll_at(tab, 0, 34)
+    tab.click("New game")
+    tab.click("Keep playing")
+  }
+
+  play_out(tab, 0, 34)
+  tab.click("Back to the alley")
+  tab.click("New game")
+  expect not tab.is_visible("Keep playing") and shirts(tab) == [0, 0, 0, 0]
+}
+
+test "a new game is against the same rivals" {
+  tab = open_alley()
+  tab.click("Big kids")
+  tab.click("New game")
+  expect tab.texts(css(".kid .name")) == ["Kofi", "You", "Zara", "Ines"]
 }
 
 test "a new game forgets the old one, and the balls that were in the air" {

@@ -16,6 +16,12 @@ test "a bounce is mentioned, and so is a price that's at its lowest" {
   expect detail(landings[4]).ends_with("It can't drop any lower.")
 }
 
+test "a ball that bounces out isn't said to have gone in" {
+  // This comes down just outside the Fish's left rim, where there's no other basket.
+  [landing] = replay([ball_at(Aim { line: -39, speed: 37 })]) else panic("one ball landed")
+  expect headline("You", landing) == "You missed" and detail(landing) == "Off the rim, and out."
+}
+
 test "the newest of the last four balls comes first" with test_tabs {
   tab = open_alley()
   expect tab.has_text(css(".commentary"), "No ball has landed yet")
