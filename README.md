@@ -8,6 +8,12 @@ A game for one player at a school fair. You and three rivals roll balls up a ram
 
 It's written in Stet, whose pages are experimental, and it has only been tried in Chromium. It needs Node 22.15 or later to build.
 
+## Open questions for the owner
+
+- **Should a hit take a price of 1 to 0?** The spec says that prizes drop whenever they're hit. Here a price of 1 stays at 1, so that every basket pays something. Five hits on the Apple are enough to see it.
+- **Should a game outlast a reload?** Now it's lost without a warning, and a game that's left or reloaded isn't counted, so a player can keep a loss off their record. It could be saved as it goes, or counted as a loss.
+- **Should the dots be drawn in front of the price tags?** Now the tags are in front, and hide up to five of the fifty dots when you aim at the middle of a basket. The odds beside the board count all fifty. In front, the dots would partly cover a price.
+
 ## How to play
 
 - **Aim and roll.** Point at the board and click. Or use the arrow keys and Space, or the Line and Speed sliders and Roll. A finger only aims, so press Roll afterward.
@@ -28,19 +34,20 @@ These are proved for the code in site/src/rules:
 - A score is the sum of what that child's balls were paid. A child has first place just when nobody has more, and a record counts just those games as wins.
 - A chance in percent is twice the number of the fifty slips that end that way.
 
-The claims that a ball keeps its prices, that a rival's has the best aim and that no ball counts ahead of an earlier one are on the type `Game`, so they also cover methods that are added later.
+The claims that a ball keeps its prices, that a rival's has the best aim and that no ball counts ahead of an earlier one are on the type `Game`, so they also cover methods that are added later. The first doesn't cover a plain function that's added to game.stet.
 
-This is proved for the page, in site/src/referee.stet:
+These are proved for the page, in referee.stet and sound.stet:
 
-- Each ball, yours or a rival's, gets one fresh draw among all fifty slips, just as it came. There's no other way to roll a ball, and no other file can change the game in play.
+- Each ball, yours or a rival's, gets one fresh draw among all fifty slips, just as it came. There's no other way to roll a ball, and the rest of the page can't put back an earlier state of the game.
+- A roll, a rim or a landing plays no tone while the sound is off.
 
 The proofs stop here:
 
 - They take a throw's ending and its number of bounces as given, and so too the fifty slips of each wobble.
 - They don't stop referee.stet itself from throwing away a roll once it has seen the slip, since Stet couldn't prove a claim about the var that holds the game. So that file is kept to a few one-line functions.
 - They say nothing of what's drawn, or of whether the page runs the clock and passes on your aim.
-- They're about calls that finish. It isn't proved that nothing panics: indexes and sums that the compiler can't show to be safe are checked at run time. None of the rules above rests on a check of its own answer.
-- The one about the page assumes that Stet's pages, which are experimental, behave as they're documented to. It also trusts the browser's random numbers to be even.
+- They're about calls that finish. It's proved that counting a game can't panic, whatever numbers were saved, but not that nothing else does: indexes and sums that the compiler can't show to be safe are checked at run time. None of the rules above rests on a check of its own answer.
+- Those about the page assume that Stet's pages, which are experimental, behave as they're documented to. The draw also trusts the browser's random numbers to be even.
 
 These are only tested:
 
