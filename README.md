@@ -8,18 +8,24 @@ A game for one player at a school fair. You and three rivals roll balls up a ram
 
 It's written in Stet, whose pages are experimental, and it has only been tried in Chromium. It needs Node 22.15 or later to build.
 
-## Open questions for the owner
-
-- **Should a hit take a price of 1 to 0?** The spec says that prizes drop whenever they're hit. Here a price of 1 stays at 1, so that every basket pays something. Five hits on the Apple are enough to see it.
-- **Should a game outlast a reload?** Now it's lost without a warning, and a game that's left or reloaded isn't counted, so a player can keep a loss off their record. It could be saved as it goes, or counted as a loss.
-- **Should the dots be drawn in front of the price tags?** Now the tags are in front, and hide up to five of the fifty dots when you aim at the middle of a basket. The odds beside the board count all fifty. In front, the dots would partly cover a price.
-
 ## How to play
 
 - **Aim and roll.** Point at the board and click. Or use the arrow keys and Space, or the Line and Speed sliders and Roll. A finger only aims, so press Roll afterward.
-- **Read the dots.** Your ball comes down on one of fifty dots, all equally likely. Each has the color of the basket that it ends in, after any bounces off the rims. The arrow's tremble is only for show, and can't be timed.
+- **Read the dots.** Your ball comes down on one of fifty dots, all equally likely. Each has the color of the basket that it ends in, after any bounces off the rims. Nothing hides a dot or the cross, and every price stays readable. The arrow's tremble is only for show, and can't be timed.
 - **Pick your moment.** You roll the first ball of a game. After that, the rivals roll at set times and the round waits for you. You can follow a rival into a bargain before their ball lands, or wait for their hits to push another price up.
-- **See how you did.** The results split each score into what its aims were worth and what was luck. The browser keeps your wins and best score against each of three sets of rivals. A shared first place is a win, and a game that's left or reloaded isn't kept.
+- **See how you did.** The results split each score into what its aims were worth and what was luck. The browser keeps your wins and best score against each of three sets of rivals. A shared first place is a win.
+- **Leave, and it's a loss.** A game that's left after its first roll, by New game or by choosing other rivals, counts as played and not won against its own rivals. It doesn't change your best score.
+- **Come back to it.** After a reload or on a later visit, an unfinished game is there as it was at its latest release or landing, and waits for Carry on. Otherwise a new game opens, against the rivals last chosen.
+
+## Saving
+
+- A saved game that can't be read, or that breaks a rule, is dropped uncounted. The records are saved apart from it, and stay.
+- If the browser refuses to save, the game still plays.
+- **In two tabs, there's one game, and it belongs to the tab that last rolled or carried on.** Only that tab can count it.
+
+## Sound
+
+If the browser suspends the sound, the next press that rolls, carries on or turns sound on wakes it. What fell due in the silence is never played.
 
 ## The rules that it keeps
 
