@@ -205,6 +205,12 @@ test "the game waits while the help is open, and Space doesn't roll behind it" {
   expect tab.count(css(".line")) == 1
 }
 
+test "the help says that a price of 1 stays at 1" {
+  tab = open_alley()
+  tab.click("How to play")
+  expect tab.has_text(css(".help"), "A price of 1 stays at 1, so every basket pays something.")
+}
+
 test "no run of clicks and keys breaks the page, or the total of its prices" {
   set_time_limit(120s)
   tab = open_alley()

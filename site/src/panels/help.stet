@@ -17,7 +17,8 @@ pub view Help(on.close) {
       </Rule>
       <Rule title="Prices fall">
         "A hit moves half of that price, rounded down, to the three other baskets that have gone "
-        "longest without one. Green arrows mark those next in line. The total is always {total}."
+        "longest without one. Green arrows mark those next in line. The total is always {total}. "
+        "A price of 1 stays at 1, so every basket pays something."
       </Rule>
       <Rule title="Pick your moment">
         "A ball earns the price that was showing when it left your hand. So get your ball away "

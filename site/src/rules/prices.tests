@@ -17,6 +17,16 @@ test "a basket that's hit again and again still pays one sticker" {
   expect prices.of(:apple) == 1
 }
 
+test "five hits take the Apple down to 1, and the fifth moves no price" {
+  var prices = Prices()
+  for price in [5, 3, 2, 1] {
+    prices.hit(:apple)
+    expect prices.of(:apple) == price
+  }
+
+  expect listed(prices.after(:apple)) == listed(prices)
+}
+
 test "a miss pays nothing" {
   expect Prices().payout(none) == 0
   expect Prices().payout(:star) == 20
