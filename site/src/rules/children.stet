@@ -1,4 +1,5 @@
 // Who is playing, and where they stand.
+import json { Json }
 import ./wobble { Wobble }
 
 // The places at the foot of the ramp, from left to right.
@@ -25,3 +26,5 @@ pub table Lineup | label: Str    | children: [Child; 4] {
   classmates     | "Classmates"  | [:mina, :you, :theo, :juno]
   big_kids       | "Big kids"    | [:kofi, :you, :zara, :ines]
 }
+
+pub Lineup is Json

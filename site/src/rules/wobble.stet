@@ -1,5 +1,6 @@
 // How a hand spoils an aim. A wobble is a list of fifty slips, all equally likely, so the odds of
 // any aim can be counted exactly, and drawn as fifty dots.
+import json { Json }
 import math { pi }
 import ./basket { Basket }
 import ./flight { Throw, highest_speed, lowest_speed, widest_line }
@@ -12,6 +13,7 @@ pub type Speed = Int where lowest_speed <= it <= highest_speed
 
 // What a child means to throw.
 pub data Aim { line: Line, speed: Speed }
+pub Aim is Json
 
 // Which of the slips a ball gets. This is the only chance in the game.
 pub type Luck = Int where 0 <= it < slip_count
