@@ -33,9 +33,9 @@ action start_over(lineup: Lineup) {
 }
 
 fn may_leave_game() -> Bool {
-  if not referee.game.has_started() or referee.game.is_over() { return true }
+  if not referee.game.is_under_way() { return true }
   session.pause()
-  await dialog.confirm("Leave this game?", accept: "Start a new game", decline: "Keep playing")
+  await dialog.confirm("Leave this game?", detail: "It will count as a loss.", accept: "Start a new game", decline: "Keep playing")
 }
 
 fn open_help() {

@@ -13,6 +13,10 @@ pub fn add_game(lineup: Lineup, yours: Standing) {
   @saved.change(records => records.get_or_insert(lineup.name, Record {}).add(yours))
 }
 
+pub fn add_left_game(lineup: Lineup) {
+  @saved.change(records => records.get_or_insert(lineup.name, Record {}).add_left_game())
+}
+
 pub view Summary(lineup: Lineup) {
   live tally = against(lineup)
 

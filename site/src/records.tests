@@ -28,13 +28,39 @@ test "a worse game doesn't replace the best, and another tab's games are kept" {
   expect tab.texts(css(".record")) == ["You've won 2 of 4 games. Your best is 250."]
 }
 
-test "a game that's left isn't counted" {
+test "a game that's left is a loss against its own rivals, and leaves the best score alone" {
+  tab = open_alley()
+  tab.store(:local, "records", `{"classmates":{"played":5,"won":2,"best":140}}`)
+  tab.click("New game")
+  roll_at(tab, 0, 34)
+  tab.click("Big kids")
+  expect tab.has_text(css("dialog.confirm"), "It will count as a loss.")
+  tab.click("Keep playing")
+  expect tab.texts(css(".record")) == ["You've won 2 of 5 games. Your best is 140."]
+
+  tab.click("Big kids")
+  tab.click("Start a new game")
+  expect tab.texts(css(".record")) == [no_games]
+  tab.click("Classmates")
+  expect tab.texts(css(".record")) == ["You've won 2 of 6 games. Your best is 140."]
+}
+
+test "leaving while ahead is no win, and sets no best score" {
   tab = open_alley()
   roll_at(tab, 0, 34)
   wait(3s)
+  expect shirts(tab) == [0, 10, 0, 0]
   tab.click("New game")
   tab.click("Start a new game")
-  expect tab.texts(css(".record")) == [no_games]
+  expect tab.texts(css(".record")) == ["You've won 0 of 1 game. Your best is 0."]
+}
+
+test "a finished game isn't counted again when the next one begins" {
+  set_time_limit(120s)
+  tab = open_alley()
+  play_out(tab, -50, 100)
+  tab.click("Play again")
+  expect tab.texts(css(".record")) == ["You've won 0 of 1 game. Your best is 0."]
 }
 
 test "the game still opens if what was saved can't be read" {

@@ -1,5 +1,6 @@
 // The game that's being played, and the only place where luck is drawn. No other file can change
 // the game, so none can put an earlier one back, to try a ball again after seeing its slip.
+import ./records
 import ./rules/ball { Ball }
 import ./rules/children { Lineup }
 import ./rules/game { Game }
@@ -7,7 +8,10 @@ import ./rules/wobble { Aim, Luck, slip_count }
 
 pub var game = Game(:classmates)
 
-pub fn start(lineup: Lineup) { @game = Game(lineup) }
+pub fn start(lineup: Lineup) {
+  if @game.is_under_way() { records.add_left_game(@game.lineup) }
+  @game = Game(lineup)
+}
 
 pub fn advance(milliseconds: Size) -> Ball? { @game.advance(milliseconds) }
 

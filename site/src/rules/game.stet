@@ -130,6 +130,8 @@ pub fn Game.is_over(self) -> Bool {
   @round == round_count and is_round_done(@hands)
 }
 
+pub fn Game.is_under_way(self) -> Bool { @has_started() and not @is_over() }
+
 fn is_round_done(hands: [Hand]) -> Bool { hands.all(hand => hand is :empty) }
 
 // Does nothing unless the player is holding a ball.

@@ -19,6 +19,15 @@ pub fn Record.add(edit self, yours: Standing) {
   @best = max(@best, yours.stickers)
 }
 
+// A game that's left is played and not won, whatever the scores were.
+pub fn Record.add_left_game(edit self) {
+  claim @played == min(old @played + 1, Int.max_value())
+  claim @won == old @won and @best == old @best
+  claim never panics
+
+  @played = @played.saturating_add(1)
+}
+
 test "only a first place is a win, and the best score needn't be a winning one" {
   var record = Record {}
   record.add(Standing { seat: 1, place: 2, stickers: 210, balls: [] })
