@@ -62,6 +62,7 @@ html { background: #1c1533; }
 }
 .fair > header { grid-area: masthead; display: grid; gap: 0.6rem; }
 .stage { grid-area: stage; position: relative; container-type: inline-size; }
+.still * { animation: none !important; }
 .playing { grid-area: playing; }
 .scoring { grid-area: scoring; }
 

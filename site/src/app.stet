@@ -13,6 +13,7 @@ import ./panels/scoreboard { Scoreboard }
 import ./records
 import ./referee
 import ./rules/children { Lineup }
+import ./rules/diary { Diary }
 import ./rules/game { Game }
 import ./rules/prices { total }
 import ./scene/alley { Alley }
@@ -20,8 +21,12 @@ import ./session
 import ./sound
 
 // Every ball is rolled by way of these two, whose claims say where its slip comes from.
-claim never uses Game.roll_for_player except [referee.let_player_roll]
-claim never uses Game.roll_for_rival except [referee.let_rival_roll]
+claim never uses Diary.roll except [referee.let_player_roll]
+claim never uses Diary.advance except [referee.advance]
+
+// Otherwise, a ball is only rolled again with its saved slip, as a saved game is read.
+claim never uses Game.roll_for_player except [Diary.roll, Diary.read]
+claim never uses Game.roll_for_rival except [Diary.advance, Diary.read]
 
 var shows_help = false
 
@@ -35,7 +40,12 @@ action start_over(lineup: Lineup) {
 fn may_leave_game() -> Bool {
   if not referee.game.is_under_way() { return true }
   session.pause()
-  await dialog.confirm("Leave this game?", detail: "It will count as a loss.", accept: "Start a new game", decline: "Keep playing")
+  await dialog.confirm(
+    "Leave this game?",
+    detail: "It will count as a loss.",
+    accept: "Start a new game",
+    decline: "Keep playing",
+  )
 }
 
 fn open_help() {
@@ -57,7 +67,7 @@ fn return_to_game() {
 view Page() {
   <main class="fair dark" on.keydown={keys.press(event)}>
     <Masthead/>
-    <div class="stage">
+    <div class="stage" class.still={referee.is_waiting}>
       <Alley/>
       <Prompt/>
     </div>

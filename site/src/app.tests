@@ -76,7 +76,7 @@ test "a ball earns what the tag showed at its release, though the tag changes on
 
 test "a ball takes as long on a fast screen as on a slow one" {
   for frames_a_second in [10, 60, 144] {
-    tab = open_alley()
+    tab = open_alley(browser: "{frames_a_second} frames")
     tab.set_frame_rate(frames_a_second)
     roll_at(tab, -50, 100)
     wait(1700ms)

@@ -2,8 +2,9 @@
 import test_tabs { BrowserTab, css, open_tab, wait }
 
 // A low frame rate keeps a whole game cheap, and so does silence, since sound needs a real browser.
-pub fn open_alley() -> BrowserTab {
-  tab = open_tab("/")
+// Tabs of the same browser share a saved game.
+pub fn open_alley(browser: Str = "tab") -> BrowserTab {
+  tab = open_tab("/", browser: browser)
   tab.set_frame_rate(10)
   tab.store(:local, "sound", "false")
   tab

@@ -63,11 +63,10 @@ fn buttons_but_roll(tab: BrowserTab) -> List<Text> {
 }
 
 test "whichever button was last clicked, Space rolls" {
-  tab = open_alley()
-  buttons = buttons_but_roll(tab)
+  buttons = buttons_but_roll(open_alley())
   expect buttons.has("New game") and buttons.has("Sound") and buttons.has("Big kids")
   for button in buttons {
-    tab.reload()
+    tab = open_alley(browser: button)
     tab.click(button)
     if tab.count(css("dialog[open]")) > 0 { tab.press("escape") }
     tab.press("space")
@@ -76,9 +75,8 @@ test "whichever button was last clicked, Space rolls" {
 }
 
 test "a button that was reached by the keyboard keeps Space for itself" {
-  tab = open_alley()
-  for button in buttons_but_roll(tab) {
-    tab.reload()
+  for button in buttons_but_roll(open_alley()) {
+    tab = open_alley(browser: button)
     tab.press_in(button, "space")
     expect (button, is_holding_ball(tab)) == (button, true)
   }

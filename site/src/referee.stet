@@ -1,34 +1,55 @@
 // The game that's being played, and the only place where luck is drawn. No other file can change
 // the game, so none can put an earlier one back, to try a ball again after seeing its slip.
+import storage
 import ./records
-import ./rules/ball { Ball }
-import ./rules/children { Lineup }
-import ./rules/game { Game }
+import ./rules/children { Lineup, player }
+import ./rules/diary { Diary, Frame }
+import ./rules/standings { standing }
 import ./rules/wobble { Aim, Luck, slip_count }
+import ./saved_game
 
-pub var game = Game(:classmates)
+live last_chosen = storage.slot("rivals", Lineup.classmates)
+
+var diary = saved_game.load() else Diary(@last_chosen.value)
+pub live game = @diary.game
+
+// A game that has come back stands still until the player carries on.
+pub var is_waiting = @diary.game.has_started()
+
+pub fn carry_on() { @is_waiting = false }
 
 pub fn start(lineup: Lineup) {
-  if @game.is_under_way() { records.add_left_game(@game.lineup) }
-  @game = Game(lineup)
+  if @game.is_under_way() and saved_game.remove() { records.add_left_game(@game.lineup) }
+  @last_chosen.set(lineup)
+  @diary = Diary(lineup)
+  @is_waiting = false
 }
-
-pub fn advance(milliseconds: Size) -> Ball? { @game.advance(milliseconds) }
 
 pub fn let_player_roll(aim: Aim) {
   // The player takes the one slip that's drawn.
-  claim draw_luck.calls.size == 1 and Game.roll_for_player.calls.size == 1
-  claim before Game.roll_for_player(_, _, luck) { draw_luck returned luck }
+  claim draw_luck.calls.size == Diary.roll.calls.size <= 1
+  claim before Diary.roll(_, _, luck) { draw_luck returned luck }
 
-  @game.roll_for_player(aim, draw_luck())
+  if @is_waiting or @game.hands[player] is not :holding { return }
+  @diary.roll(aim, draw_luck())
+  keep()
 }
 
-pub fn let_rival_roll() {
+pub fn advance(length: Frame) {
   // So does a rival.
-  claim draw_luck.calls.size == 1 and Game.roll_for_rival.calls.size == 1
-  claim before Game.roll_for_rival(_, luck) { draw_luck returned luck }
+  claim draw_luck.calls.size == 1 and Diary.advance.calls.size == 1
+  claim before Diary.advance(_, _, luck) { draw_luck returned luck }
 
-  @game.roll_for_rival(draw_luck())
+  if @diary.advance(length, draw_luck()) { keep() }
+}
+
+// Follows each release and landing. A game is counted only once its saved copy has gone, so that it
+// can't come back to be counted again.
+fn keep() {
+  if not @game.is_over() { return saved_game.save(@diary) }
+  if saved_game.remove() {
+    records.add_game(@game.lineup, standing(@game.landed, player))
+  }
 }
 
 fn draw_luck() -> Luck {

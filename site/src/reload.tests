@@ -1,9 +1,11 @@
 // What a reload does to a game.
 import random
-import test_tabs { BrowserTab, css, wait }
-import ./helpers { is_holding_ball, open_alley, roll_at, shirts, tags }
+import test_tabs { BrowserTab, css, role, wait }
+import ./helpers { is_holding_ball, open_alley, play_out, roll_at, shirts, tags }
 import ./rules/basket { Basket }
 import ./rules/children { Lineup }
+import ./rules/diary { Diary }
+import ./rules/samples { at_apple }
 
 with test_tabs
 
@@ -87,4 +89,162 @@ test "no reload changes a game, whenever it comes, and the game is counted once"
   (score, wins) = (shirts(tab)[1], Int(shirts(tab).max() == shirts(tab)[1]))
   tab.reload()
   expect tab.texts(css(".record")) == ["You've won {wins} of 1 game. Your best is {score}."]
+}
+
+test "three reloads in round 5 leave me my ball, and a rival theirs at the price of its release" {
+  set_time_limit(120s)
+  tab = open_alley()
+  while not tab.has_text(css(".prompt"), "Round 5") {
+    if is_holding_ball(tab) { roll_at(tab, 0, 74) }
+    wait(100ms)
+  }
+
+  // Theo goes first in this round, at 2.4 s.
+  wait(2400ms)
+  shown = tags(tab)
+  wait(1500ms)
+  (state, places) = (state_of_play(tab), balls(tab))
+  for _ in 0..3 { tab.reload() }
+  expect state_of_play(tab) == state
+  tab.press("space")
+  wait(1500ms)
+  expect balls(tab) == places and is_holding_ball(tab) and state_of_play(tab) == state
+
+  play_out(tab, 0, 74)
+  tab.click("Back to the alley")
+  theos = ".scoreboard .seat-2 .rolled:nth-child(5)"
+  ending = Basket.all.first_where(basket => tab.count(css("{theos}.of-{basket.name}")) == 1)
+  expect tab.texts(css(theos)) == ["{ending.map(basket => shown[Int(basket)]) else 0}"]
+  for seat in 0..4 {
+    expect tab.count(css(".scoreboard .seat-{seat} .rolled")) == 9
+  }
+
+  expect tab.has_text(css(".record"), " of 1 game.")
+}
+
+// The player holds their second ball, and no rival has rolled theirs.
+fn reloaded_in_second_round() -> BrowserTab {
+  tab = open_alley()
+  roll_at(tab, 0, 34)
+  wait(9s)
+  tab.reload()
+  tab
+}
+
+test "until Carry on, nothing moves and no ball is rolled, even after a dialog" {
+  tab = reloaded_in_second_round()
+  state = state_of_play(tab)
+  tab.click("How to play")
+  tab.click("Got it")
+  tab.click("New game")
+  tab.click("Keep playing")
+  expect tab.is_focused("Carry on") and not tab.is_visible("Roll")
+  wait(1s)
+  tab.click(css("#alley"))
+  wait(20s)
+  expect state_of_play(tab) == state and tab.count(css(".kid .ready")) == 4
+  expect tab.texts(css(".prompt")) == ["Round 2 of 9 · Paused until you carry on"]
+}
+
+test "no way of carrying on rolls a ball, and the next Space does" {
+  tab = reloaded_in_second_round()
+  match each("click", "double click", "space", "enter") {
+    "click" => tab.click("Carry on")
+    "double click" => tab.double_click("Carry on")
+    key => {
+      tab.key_down(key)
+      for _ in 0..3 { tab.key_repeat(key) }
+      tab.key_up(key)
+    }
+  }
+
+  wait(3s)
+  expect is_holding_ball(tab) and tab.count(css(".kid .ready")) == 3 and tab.is_focused("Roll")
+  tab.press("space")
+  expect not is_holding_ball(tab)
+}
+
+test "a game that came back can be left, and is then counted once and doesn't come back" {
+  tab = reloaded_in_second_round()
+  tab.click("New game")
+  tab.click("Start a new game")
+  expect tab.is_visible("Roll")
+  tab.reload()
+  expect shirts(tab) == [0, 0, 0, 0] and tab.is_visible("Roll")
+  expect tab.texts(css(".record")) == ["You've won 0 of 1 game. Your best is 0."]
+}
+
+fn finished_game() -> Text {
+  var diary = Diary(:classmates)
+  while not diary.game.is_over() {
+    diary.roll(at_apple, 0)
+    _ = diary.advance(100, 0)
+  }
+
+  diary.write()
+}
+
+test "a saved game that's cut off, breaks a rule or is over is dropped uncounted" {
+  tab = open_alley()
+  tab.store(:local, "records", `{"classmates":{"played":5,"won":2,"best":140}}`)
+  roll_at(tab, 0, 34)
+  wait(3s)
+  text = tab.stored(:local, "game") else panic("the game was saved")
+  second_ball = `{"roll":[{"line":0,"speed":34},0]},{"roll"`
+  spoiled =
+    each(text.first_bytes(text.size / 2), text.replace(`{"roll"`, second_ball), finished_game())
+  tab.store(:local, "game", spoiled, is_heard: false)
+  tab.reload()
+  expect tags(tab) == opening_prices and tab.is_visible("Roll") and tab.count(role(:alert)) == 0
+  expect tab.texts(css(".record")) == ["You've won 2 of 5 games. Your best is 140."]
+  roll_at(tab, 0, 34)
+  tab.reload()
+  expect tab.is_visible("Carry on")
+}
+
+test "once the browser refuses to save, the game plays on, and an older copy never comes back" {
+  tab = open_alley()
+  roll_at(tab, 0, 34)
+  tab.set_storage_full(true)
+  wait(9s)
+  expect tab.count(css(".line")) == 4
+  tab.set_storage_full(false)
+  tab.reload()
+  expect tab.is_visible("Roll") and tab.count(css(".kid .ready")) == 4
+}
+
+test "saving takes up again when the browser has room" {
+  tab = open_alley()
+  tab.set_storage_full(true)
+  roll_at(tab, 0, 34)
+  wait(3s)
+  tab.set_storage_full(false)
+  wait(6s)
+  reload_and_catch_up(tab)
+}
+
+test "with no game under way, a new one opens against the rivals last chosen" {
+  tab = open_alley()
+  tab.click("Big kids")
+  tab.reload()
+  expect names(tab) == ["Kofi", "You", "Zara", "Ines"] and tab.is_visible("Roll")
+  expect tab.texts(css(".record")) == ["No games against them yet."]
+}
+
+test "a reload between the last ball and the results counts the game once" {
+  set_time_limit(120s)
+  tab = open_alley()
+  tab.click("Little ones")
+  while not tab.is_visible("That was the last ball") {
+    if is_holding_ball(tab) { roll_at(tab, -50, 100) }
+    wait(500ms)
+  }
+
+  expect not tab.is_visible("Play again")
+  for _ in 0..2 {
+    tab.reload()
+    expect names(tab) == ["Pip", "You", "Lulu", "Otto"]
+    expect tab.texts(css(".prompt")) == ["You go first. Aim at a basket, and roll!"]
+    expect tab.texts(css(".record")) == ["You've won 0 of 1 game. Your best is 0."]
+  }
 }

@@ -1,18 +1,15 @@
 // The clock that runs the game, the player's aim, and what the page shows of them.
 import ./cues { cues_between }
-import ./records
 import ./referee
 import ./rules/children { Lineup, player }
+import ./rules/diary { Frame, longest_frame }
 import ./rules/history { replay }
-import ./rules/standings { rank, standing }
+import ./rules/standings { rank }
 import ./rules/wobble { Aim }
 import ./sound
 
 // How long the picture goes on moving after a ball has landed, in milliseconds.
 pub const afterglow = 1400
-
-// A hidden tab gets no frames, so a long gap between two counts as this many milliseconds.
-const longest_frame = 100
 
 pub var aim = Aim { line: 14, speed: 57 }
 var is_paused = false
@@ -24,30 +21,28 @@ pub live landed = referee.game.landed
 pub live lineup = referee.game.lineup
 pub live landings = replay(@landed)
 pub live ranking = rank(@landed)
-pub live can_roll = referee.game.hands[player] is :holding
+pub live has_ball = referee.game.hands[player] is :holding
+pub live can_roll = @has_ball and not referee.is_waiting
 
 pub live is_finished = referee.game.is_over() and referee.game.lately_landed(afterglow).is_empty()
 pub live shows_results = @is_finished and not @has_closed_results
 
 task keep_time {
-  run while referee.game.has_started() and not @is_finished and not @is_paused
+  run while referee.game.has_started() and not (@is_finished or @is_paused or referee.is_waiting)
 
   var last_frame = whole_milliseconds(await Window.next_frame())
   loop {
     now = whole_milliseconds(await Window.next_frame())
+
+    // A hidden tab gets no frames, so a long gap between two is cut short.
     play_for((now - last_frame).clamp(0, longest_frame))
     last_frame = now
   }
 }
 
-fn play_for(milliseconds: Size) {
+fn play_for(milliseconds: Frame) {
   make_sounds(referee.game.clock, referee.game.clock + milliseconds)
-  has_landed = referee.advance(milliseconds) is not none
-  if has_landed and referee.game.is_over() {
-    records.add_game(referee.game.lineup, standing(referee.game.landed, player))
-  }
-
-  referee.let_rival_roll()
+  referee.advance(milliseconds)
 }
 
 fn make_sounds(from: Int, to: Int) {
@@ -62,9 +57,17 @@ pub fn set_aim(line: Int, speed: Int) { @aim = Aim.nearest(line, speed) }
 
 pub fn roll() { referee.let_player_roll(@aim) }
 
-// The button that rolls, and its key, bring back the results once there are no more balls.
+// The button that rolls, and its key, also carry on with a game that has come back, and bring back
+// the results once there are no more balls.
 pub fn press_main_button() {
-  if @is_finished { @has_closed_results = false } else { roll() }
+  if referee.is_waiting {
+    referee.carry_on()
+    Window.focus("roll")
+  } else if @is_finished {
+    @has_closed_results = false
+  } else {
+    roll()
+  }
 }
 
 pub fn close_results() { @has_closed_results = true }

@@ -1,4 +1,5 @@
 // The sliders for line and speed, and the button that rolls.
+import ../referee
 import ../rules/flight { highest_speed, lowest_speed, widest_line }
 import ../session
 
@@ -27,14 +28,23 @@ pub view Controls() {
       on.slide={session.set_aim(session.aim.line, value)}
     />
 
-    // A disabled button would lose the keyboard's focus after every roll.
+    // A disabled button would lose the keyboard's focus after every roll. Carry on is a button of
+    // its own, by its key, so that Stet drops the second half of a double click on it.
     <button
+      key={referee.is_waiting}
       id="roll"
+      autofocus={referee.is_waiting}
       class="primary"
-      aria-disabled={not session.can_roll and not session.is_finished}
+      aria-disabled={not (session.can_roll or session.is_finished or referee.is_waiting)}
       on.click={session.press_main_button()}
     >
-      if session.is_finished { "See the results" } else { "Roll" }
+      if referee.is_waiting {
+        "Carry on"
+      } else if session.is_finished {
+        "See the results"
+      } else {
+        "Roll"
+      }
     </button>
   </div>
 }

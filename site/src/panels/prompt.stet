@@ -4,10 +4,11 @@ import ../rules/children { player }
 import ../rules/game { Game, round_count }
 import ../session
 
-fn prompt(game: Game) -> Text {
+fn prompt(game: Game, is_waiting: Bool) -> Text {
   if game.is_over() { return "That was the last ball" }
   if not game.has_started() { return "You go first. Aim at a basket, and roll!" }
   news = match game.hands[player] {
+    _ if is_waiting => "Paused until you carry on"
     :holding => "Roll when you like"
     :rolled(_) => "Your prices are locked in"
     :empty => "Watch where the stickers go"
@@ -17,5 +18,7 @@ fn prompt(game: Game) -> Text {
 }
 
 pub view Prompt() {
-  <p class="prompt" role="status" class.urging={session.can_roll}>{prompt(referee.game)}</p>
+  <p class="prompt" role="status" class.urging={session.can_roll or referee.is_waiting}>
+    {prompt(referee.game, referee.is_waiting)}
+  </p>
 }

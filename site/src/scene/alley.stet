@@ -53,7 +53,7 @@ pub view Alley() {
       <Awning/>
       if not referee.game.is_over() {
         <RivalSights/>
-        <PlayerSight aim={session.aim} is_ready={session.can_roll}/>
+        <PlayerSight aim={session.aim} is_ready={session.has_ball}/>
       }
       <Payouts landings={session.landings} clock={referee.game.clock}/>
       <PriceTags prices={session.prices}/>

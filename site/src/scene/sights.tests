@@ -138,7 +138,7 @@ table wobbles_in(lineup: Lineup) -> [Wobble; 3] {
 test "each waiting rival's ring is on an aim that's best for their own wobble, at the tags on show" {
   set_time_limit(120s)
   for lineup in Lineup.all {
-    tab = open_alley()
+    tab = open_alley(browser: lineup.name)
     tab.click(lineup.label)
     expect_rings_on_best_aims(tab, lineup)
     roll_at(tab, 0, 34)
