@@ -20,8 +20,14 @@ It's written in Stet, whose pages are experimental, and it has only been tried i
 ## Saving
 
 - A saved game that can't be read, or that breaks a rule, is dropped uncounted. The records are saved apart from it, and stay.
-- If the browser refuses to save, the game still plays.
-- **In two tabs, there's one game, and it belongs to the tab that last rolled or carried on.** Only that tab can count it.
+- If the browser refuses to save, the game still plays. Its older copy is removed, so that a reload can't take back a ball. A reload before the next good save then loses the game uncounted, and a result that can't be saved is lost too.
+- Someone who clears the browser's storage can still dodge a loss, and one who edits it can swap their game for any other that keeps the rules. A browser that's killed may forget its last minute of saves.
+
+**A browser has one game, and it belongs to the tab that last rolled or carried on.** Only that tab can play it or count it. Any other shows it paused, and can take it over by Carry on, or leave it for a loss. That has these limits:
+
+- Two tabs can't play two games. A tab that's showing results gives them up when another begins a game.
+- A browser has no lock on its storage. If two tabs both move within a few milliseconds, as only a script is likely to manage, one's move may be lost, or the game counted by both.
+- While the browser refuses to save, the tabs can't see each other's games. An unsaved game is dropped uncounted if another tab then saves one.
 
 ## Sound
 

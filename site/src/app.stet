@@ -33,7 +33,7 @@ var shows_help = false
 action start_over(lineup: Lineup) {
   skip if running
 
-  if await may_leave_game() { session.start(lineup) }
+  if await may_leave_game() { referee.start(lineup) }
   return_to_game()
 }
 

@@ -10,17 +10,38 @@ import ./saved_game
 
 live last_chosen = storage.slot("rivals", Lineup.classmates)
 
-var diary = saved_game.load() else Diary(@last_chosen.value)
+var diary = saved_or_new()
 pub live game = @diary.game
 
 // A game that has come back stands still until the player carries on.
 pub var is_waiting = @diary.game.has_started()
 
-pub fn carry_on() { @is_waiting = false }
+live other_tabs = storage.watch(saved_game.key, on.outside_change: _ = gives_way())
+
+fn saved_or_new() -> Diary { saved_game.unfinished() else Diary(@last_chosen.value) }
+
+// The game belongs to the tab that last saved it, and any other goes back to what's saved. A tab that
+// was asleep may not have heard, so every move begins with this.
+fn gives_way() -> Bool {
+  if not saved_game.read_again() { return false }
+  @diary = saved_or_new()
+  @is_waiting = @game.has_started()
+  true
+}
+
+// Saving a mark takes the game from any other tab that's playing it.
+pub fn carry_on() {
+  _ = gives_way()
+  if not @is_waiting { return }
+  @is_waiting = false
+  @diary.mark()
+  saved_game.save(@diary)
+}
 
 pub fn start(lineup: Lineup) {
-  if @game.is_under_way() and saved_game.remove() { records.add_left_game(@game.lineup) }
+  if gives_way() { return }
   @last_chosen.set(lineup)
+  if @game.is_under_way() and saved_game.remove() { records.add_left_game(@game.lineup) }
   @diary = Diary(lineup)
   @is_waiting = false
 }
@@ -30,16 +51,17 @@ pub fn let_player_roll(aim: Aim) {
   claim draw_luck.calls.size == Diary.roll.calls.size <= 1
   claim before Diary.roll(_, _, luck) { draw_luck returned luck }
 
-  if @is_waiting or @game.hands[player] is not :holding { return }
+  if gives_way() or @is_waiting or @game.hands[player] is not :holding { return }
   @diary.roll(aim, draw_luck())
   keep()
 }
 
 pub fn advance(length: Frame) {
   // So does a rival.
-  claim draw_luck.calls.size == 1 and Diary.advance.calls.size == 1
+  claim draw_luck.calls.size == Diary.advance.calls.size <= 1
   claim before Diary.advance(_, _, luck) { draw_luck returned luck }
 
+  if gives_way() or @is_waiting { return }
   if @diary.advance(length, draw_luck()) { keep() }
 }
 

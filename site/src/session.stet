@@ -1,7 +1,7 @@
 // The clock that runs the game, the player's aim, and what the page shows of them.
 import ./cues { cues_between }
 import ./referee
-import ./rules/children { Lineup, player }
+import ./rules/children { player }
 import ./rules/diary { Frame, longest_frame }
 import ./rules/history { replay }
 import ./rules/standings { rank }
@@ -30,6 +30,7 @@ pub live shows_results = @is_finished and not @has_closed_results
 task keep_time {
   run while referee.game.has_started() and not (@is_finished or @is_paused or referee.is_waiting)
 
+  @has_closed_results = false
   var last_frame = whole_milliseconds(await Window.next_frame())
   loop {
     now = whole_milliseconds(await Window.next_frame())
@@ -71,11 +72,6 @@ pub fn press_main_button() {
 }
 
 pub fn close_results() { @has_closed_results = true }
-
-pub fn start(lineup: Lineup) {
-  referee.start(lineup)
-  @has_closed_results = false
-}
 
 pub fn pause() { @is_paused = true }
 

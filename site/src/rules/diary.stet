@@ -10,8 +10,8 @@ pub const longest_frame = 100
 pub type Frame = Int where 0 <= it <= longest_frame
 
 // A roll is the player's. In a frame, a ball may be counted and a rival may roll. A lull stands for
-// a run of frames in which neither happened.
-type Step = roll(aim: Aim, luck: Luck) | frame(length: Frame, luck: Luck) | lull(length: u32)
+// a run of frames in which neither happened. A mark does nothing to the game.
+type Step = roll(aim: Aim, luck: Luck) | frame(length: Frame, luck: Luck) | lull(length: u32) | mark
 Step is Json
 
 data Saved { lineup: Lineup, steps: List<Step> }
@@ -37,6 +37,7 @@ fn after_step(take game: Game, step: Step) -> Game? {
       game.roll_for_rival(luck)
     }
     :lull(length) => if game.advance(length) is not none or is_rival_due(game) { return none }
+    :mark => {}
   }
 
   game
@@ -78,6 +79,13 @@ fn add_lull(edit steps: List<Step>, length: Frame) {
   } else {
     steps.push(:lull(u32(length)))
   }
+}
+
+// Changes what's written, though the game is the same.
+pub fn Diary.mark(edit self) {
+  claim @game == old @game
+
+  @steps.push(:mark)
 }
 
 pub fn Diary.write(self) -> Text { json.encode(Saved { lineup: @game.lineup, steps: @steps }) }

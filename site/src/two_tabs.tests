@@ -1,0 +1,94 @@
+// The page, open twice in one browser.
+import random
+import test_tabs { BrowserTab, css, wait }
+import ./helpers { open_alley, play_out, roll_at, shirts }
+
+with test_tabs
+
+const one_loss = "You've won 0 of 1 game. Your best is 0."
+
+test "the game belongs to the tab that last rolled or carried on, and the other follows it" {
+  (first, second) = (open_alley(), open_alley())
+  roll_at(first, 0, 34)
+  wait(2s)
+  expect shirts(second) == [0, 10, 0, 0] and second.is_visible("Carry on")
+  expect first.is_visible("Roll")
+  second.click("Carry on")
+  wait(100ms)
+  expect first.is_visible("Carry on") and second.is_visible("Roll")
+}
+
+test "a game that's finished in one tab can't be finished or left in the other" {
+  set_time_limit(120s)
+  (first, second) = (open_alley(), open_alley())
+  play_out(first, -50, 100)
+  second.click("New game")
+  expect second.is_visible("Roll") and second.texts(css(".record")) == [one_loss]
+}
+
+test "a game that both tabs agree to leave is counted once" {
+  (first, second) = (open_alley(), open_alley())
+  roll_at(first, 0, 34)
+  for tab in [first, second] { tab.click("New game") }
+  for tab in [first, second] { tab.click("Start a new game") }
+  for tab in [first, second] { expect tab.texts(css(".record")) == [one_loss] }
+}
+
+test "a tab that slept while its game was counted elsewhere neither saves it nor counts it" {
+  tab = open_alley()
+  roll_at(tab, 0, 34)
+  move = each("wait", "leave", "carry on")
+  if move == "leave" { tab.click("New game") }
+  if move == "carry on" { tab.reload() }
+  tab.store(:local, "game", none, is_heard: false)
+  if move == "leave" { tab.click("Start a new game") }
+  if move == "carry on" { tab.click("Carry on") }
+  wait(5s)
+  expect tab.stored(:local, "game") is none and tab.stored(:local, "records") is none
+  expect tab.texts(css(".prompt")) == ["You go first. Aim at a basket, and roll!"]
+}
+
+test "a tab that slept while a game began elsewhere doesn't replace it" {
+  elsewhere = open_alley(browser: "elsewhere")
+  roll_at(elsewhere, 0, 34)
+  wait(2s)
+  saved = elsewhere.stored(:local, "game")
+  tab = open_alley()
+  tab.store(:local, "game", saved, is_heard: false)
+  tab.click(each("Roll", "New game", "Big kids"))
+  expect tab.stored(:local, "game") == saved and tab.stored(:local, "records") is none
+  expect tab.is_visible("Carry on") and shirts(tab) == [0, 10, 0, 0]
+}
+
+test "a tab that has closed one game's results shows those of a game that it takes over" {
+  set_time_limit(120s)
+  first = open_alley()
+  play_out(first, -50, 100)
+  first.click("Back to the alley")
+  second = open_alley()
+  roll_at(second, -50, 100)
+  second.close()
+  first.click("Carry on")
+  play_out(first, -50, 100)
+  expect first.texts(css(".record")) == ["You've won 0 of 2 games. Your best is 0."]
+}
+
+fn balls_landed(tab: BrowserTab) -> Int { tab.count(css(".scoreboard .rolled")) }
+
+test "two tabs that keep taking a game from each other lose no ball, and count it once" {
+  set_time_limit(240s)
+  tabs = [open_alley(), open_alley()]
+  for tab in tabs { tab.type("Line", "-50") }
+  for tab in tabs { tab.type("Speed", "100") }
+  var chance = random.new(1), landed = 0
+  while tabs[0].stored(:local, "records") is none {
+    expect balls_landed(tabs[0]) == balls_landed(tabs[1]) >= landed
+    landed = balls_landed(tabs[0])
+    for _ in 0..3 { tabs[chance.below(2)].press("space") }
+    wait(Duration.from_ms(100 * chance.below(30)))
+  }
+
+  wait(10s)
+  expect tabs.map(tab => balls_landed(tab)).sorted() == [0, 36]
+  for tab in tabs { expect tab.texts(css(".record")) == [one_loss] }
+}
