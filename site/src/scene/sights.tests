@@ -180,3 +180,21 @@ test "a ring stays where its ball was sent, though that's no longer the best aim
 
   expect has_changed
 }
+
+// Whether a dot or the cross touches a tag, so that one of them hides part of the other.
+fn touches_a_tag(tab: BrowserTab) -> Bool {
+  marks = tab.bounding_boxes(css(".dot, .cross"))
+  expect marks.size == 51
+  tab.bounding_boxes(css(".tag")).any(tag => marks.any(mark => mark.overlaps(tag)))
+}
+
+test "an aim just under the Crown shows all its dots, the cross and the Crown's price" {
+  tab = open_alley()
+  tab.set_reduced_motion(true)
+  tab.type("Line", "0")
+  tab.type("Speed", "85")
+  expect ["crown", "star", "none"].map(name => tab.count(css(".dot.of-{name}"))) == [8, 5, 37]
+  expect tags(tab)[0] == 30 and not touches_a_tag(tab)
+  tab.type("Speed", "92")
+  expect not touches_a_tag(tab)
+}
