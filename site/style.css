@@ -57,7 +57,8 @@ html { background: #1c1533; }
   align-items: start;
   gap: 0.9rem 1.25rem;
   min-height: 100dvh;
-  padding: 1rem;
+  /* The sides leave room for dots that spill past the stage. */
+  padding: 1rem max(1rem, 1.6%);
   background: radial-gradient(120% 90% at 50% 0, #45285e, #1c1533 65%);
 }
 .fair > header { grid-area: masthead; display: grid; gap: 0.6rem; }
@@ -90,7 +91,7 @@ h1 em { font-size: 1.45em; font-style: normal; color: var(--gold); text-shadow: 
   .fair {
     grid-template: "masthead" "stage" "playing" "scoring" 1fr / minmax(0, max(20rem, (100dvh - 16rem) * 700 / 830));
     gap: 0.5rem;
-    padding: 0.5rem;
+    padding: 0.5rem max(0.5rem, 2.2%);
   }
   .fair > header { display: flex; flex-wrap: wrap; justify-content: space-between; align-items: center; gap: 0.4rem; }
   .fair > header p { display: none; }

@@ -17,6 +17,7 @@ import ./rules/diary { Diary }
 import ./rules/game { Game }
 import ./rules/prices { total }
 import ./scene/alley { Alley }
+import ./scene/sights { PlayerSight }
 import ./session
 import ./sound
 
@@ -70,6 +71,9 @@ view Page() {
     <div class="stage" class.still={referee.is_waiting}>
       <Alley/>
       <Prompt/>
+      if not referee.game.is_over() {
+        <PlayerSight aim={session.aim} is_ready={session.has_ball}/>
+      }
     </div>
     <div class="column playing">
       <section class="panel" aria-label="Your roll">

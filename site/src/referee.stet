@@ -20,8 +20,8 @@ live other_tabs = storage.watch(saved_game.key, on.outside_change: _ = gives_way
 
 fn saved_or_new() -> Diary { saved_game.unfinished() else Diary(@last_chosen.value) }
 
-// The game belongs to the tab that last saved it, and any other goes back to what's saved. A tab that
-// was asleep may not have heard, so every move begins with this.
+// The game belongs to the tab that last saved it, and any other goes back to what's saved. A tab
+// that was asleep may not have heard, so every move begins with this.
 fn gives_way() -> Bool {
   if not saved_game.read_again() { return false }
   @diary = saved_or_new()

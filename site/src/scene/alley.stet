@@ -1,4 +1,4 @@
-// The whole picture, from back to front.
+// The picture, from back to front. The sign and the player's dots lie over it.
 import ../referee
 import ../rules/flight { Throw }
 import ../rules/point { Point }
@@ -9,7 +9,7 @@ import ./booth { Awning, Backdrop, Ramp }
 import ./kids { Kids }
 import ./layout { height, on_board, width }
 import ./payouts { Payouts }
-import ./sights { PlayerSight, RivalSights }
+import ./sights { Arrow, RivalSights }
 
 // Returns false, and leaves the aim alone, if the pointer isn't on the board.
 fn aim_at(event: PointerEvent) -> Bool {
@@ -53,7 +53,7 @@ pub view Alley() {
       <Awning/>
       if not referee.game.is_over() {
         <RivalSights/>
-        <PlayerSight aim={session.aim} is_ready={session.has_ball}/>
+        if session.has_ball { <Arrow aim={session.aim}/> }
       }
       <Payouts landings={session.landings} clock={referee.game.clock}/>
       <PriceTags prices={session.prices}/>

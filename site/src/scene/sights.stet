@@ -6,33 +6,43 @@ import ../rules/point { Point }
 import ../rules/strategy { best_aim }
 import ../rules/wobble { Aim }
 import ../session
-import ./layout { lean, moved_to, on_screen, starting_spot, takeoff }
+import ./layout { height, lean, moved_to, on_screen, starting_spot, takeoff, width }
 
 fn target_of(aim: Aim) -> Point { on_screen(aim.exactly().touchdown()) }
 
+// Where the player's ball could come down.
+pub fn dots_of(aim: Aim) -> List<Point> {
+  Child.you.wobble.throws(aim).map(throw => on_screen(throw.touchdown()))
+}
+
 // There's a dot wherever the ball could come down, in the color of the basket that it would end in.
+// They have a picture of their own, to lie over the alley and its sign, and to spill past its
+// edges.
 pub view PlayerSight(aim: Aim, is_ready: Bool) {
-  <g class="sight seat-{player}" class.resting={not is_ready}>
-    if is_ready { <Arrow aim={aim}/> }
-    for luck, throw in Child.you.wobble.throws(aim) key luck {
-      place = on_screen(throw.touchdown())
-      <circle class="dot of-{throw.ending()?.name else "none"}" cx={place.x} cy={place.y} r="3"/>
-    }
+  live dots = dots_of(aim)
+
+  <svg class="sight" class.resting={not is_ready} viewBox="0 0 {width} {height}" aria-hidden="true">
+    // The dark surrounds are drawn first, so that none covers a neighbor.
+    <path class="surrounds" d={@dots.map(dot => "M {dot.x} {dot.y} h 0").join(" ")}/>
     <g transform={moved_to(target_of(aim))}>
-      <path class="cross" d="M -13 0 h 8 M 5 0 h 8 M 0 -13 v 8 M 0 5 v 8"/>
+      <path class="cross" d="M -26 0 H 26 M 0 -26 V 26"/>
     </g>
-  </g>
+    for luck, throw in Child.you.wobble.throws(aim) key luck {
+      place = @dots[luck]
+      <circle class="dot of-{throw.ending()?.name else "none"}" cx={place.x} cy={place.y} r="3.3"/>
+    }
+  </svg>
 }
 
 // The arrow points along the line, and grows with the speed. Its tremble is only for show: the slip
 // is drawn at the release, so it can't be timed.
-view Arrow(aim: Aim) {
+pub view Arrow(aim: Aim) {
   start = starting_spot(player)
   heading = takeoff(player, target_of(aim)) - start
   degrees = heading.x.atan2(-heading.y).to_degrees()
   tip = -30 - aim.speed * 3 / 4
 
-  <g class="heading" transform="{moved_to(start)} rotate({degrees.to_fixed(1)})">
+  <g class="heading seat-{player}" transform="{moved_to(start)} rotate({degrees.to_fixed(1)})">
     <path class="arrow" d="M -5 -20 V {tip + 16} h -9 L 0 {tip - 4} L 14 {tip + 16} h -9 V -20 Z"/>
   </g>
 }
