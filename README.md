@@ -11,7 +11,7 @@ It's written in Stet, whose pages are experimental, and it has only been tried i
 ## How to play
 
 - **Aim and roll.** Point at the board and click. Or use the arrow keys and Space, or the Line and Speed sliders and Roll. A finger only aims, so press Roll afterward.
-- **Read the dots.** Your ball comes down on one of fifty dots, all equally likely. Each has the color of the basket that it ends in, after any bounces off the rims. Nothing hides a dot or the cross, and every price stays readable. The arrow's tremble is only for show, and can't be timed.
+- **Read the dots.** Your ball comes down on one of fifty dots, all equally likely. Each has the color of the basket that it ends in, after any bounces off the rims. Nothing hides a dot or the cross. A price tag that they'd touch steps aside, on a cord of its basket's color. The arrow's tremble is only for show, and can't be timed.
 - **Pick your moment.** You roll the first ball of a game. After that, the rivals roll at set times and the round waits for you. You can follow a rival into a bargain before their ball lands, or wait for their hits to push another price up.
 - **See how you did.** The results split each score into what its aims were worth and what was luck. The browser keeps your wins and best score against each of three sets of rivals. A shared first place is a win.
 - **Leave, and it's a loss.** A game that's left after its first roll, by New game or by choosing other rivals, counts as played and not won against its own rivals. It doesn't change your best score.

@@ -71,7 +71,7 @@ view Page() {
     <div class="stage" class.still={referee.is_waiting}>
       <Alley/>
       <Prompt/>
-      if not referee.game.is_over() {
+      if session.shows_dots {
         <PlayerSight aim={session.aim} is_ready={session.has_ball}/>
       }
     </div>

@@ -13,8 +13,11 @@ test "the alley opens with eleven prices, and marks the three that are next to r
   expect tab.texts(css(".tag:has(.rising) text")) == ["30", "24", "24"]
 }
 
-test "each tag hangs just under its own basket" {
+test "each tag hangs just under its own basket, while the dots are elsewhere" {
   tab = open_alley()
+  tab.set_reduced_motion(true)
+  tab.type("Line", "-50")
+  tab.type("Speed", "100")
   for basket in Basket.all {
     rim = tab.bounding_box(css(".basket.of-{basket.name} .rim"))
     tag = tab.bounding_box(css(".tag[data-basket={basket.name}] rect"))

@@ -21,6 +21,7 @@ pub live landed = referee.game.landed
 pub live lineup = referee.game.lineup
 pub live landings = replay(@landed)
 pub live ranking = rank(@landed)
+pub live shows_dots = not referee.game.is_over()
 pub live has_ball = referee.game.hands[player] is :holding
 pub live can_roll = @has_ball and not referee.is_waiting
 

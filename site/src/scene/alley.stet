@@ -9,7 +9,8 @@ import ./booth { Awning, Backdrop, Ramp }
 import ./kids { Kids }
 import ./layout { height, on_board, width }
 import ./payouts { Payouts }
-import ./sights { Arrow, RivalSights }
+import ./sights { Arrow, RivalSights, dots_of }
+import ./tag_places { place_tags }
 
 // Returns false, and leaves the aim alone, if the pointer isn't on the board.
 fn aim_at(event: PointerEvent) -> Bool {
@@ -21,6 +22,7 @@ fn aim_at(event: PointerEvent) -> Bool {
 
 pub view Alley() {
   live balls = referee.game.balls_in_sight(session.afterglow)
+  live tags = place_tags(if session.shows_dots { dots_of(session.aim) } else { [] })
 
   // A mouse rolls if it's both pressed and let go on the board. A finger hides the dots, so it only
   // aims.
@@ -55,8 +57,8 @@ pub view Alley() {
         <RivalSights/>
         if session.has_ball { <Arrow aim={session.aim}/> }
       }
-      <Payouts landings={session.landings} clock={referee.game.clock}/>
-      <PriceTags prices={session.prices}/>
+      <Payouts landings={session.landings} clock={referee.game.clock} tags={@tags}/>
+      <PriceTags prices={session.prices} places={@tags}/>
       <Balls balls={@balls} clock={referee.game.clock} are_falling={false}/>
       <Kids game={referee.game}/>
     </svg>

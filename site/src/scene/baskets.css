@@ -5,8 +5,11 @@
 .emblem { color: var(--color); }
 .rim { fill: none; stroke: var(--color); stroke-width: 7; }
 
+.cord { stroke: var(--color); stroke-width: 4; stroke-linecap: round; transition: d 150ms; }
+.tag { transition: transform 150ms; }
 .card { animation: flip 350ms ease-out; }
 .card rect { fill: var(--cream); stroke: var(--ink); stroke-width: 1.5; }
+.aside rect { stroke: var(--color); stroke-width: 3.5; }
 .card text { fill: var(--ink); font-size: 25px; font-weight: 800; text-anchor: middle; }
 @keyframes flip { from { scale: 1.45; } }
 

@@ -4,6 +4,7 @@ import ../rules/point { Point }
 import ../rules/prices { Prices }
 import ./layout { lean, mouth_of, moved_to }
 import ./sticker { Emblem }
+import ./tag_places { usual_place }
 
 pub view Baskets() {
   <defs>
@@ -29,16 +30,20 @@ view Wicker(basket: Basket) {
   </g>
 }
 
-// Where a basket's price tag hangs.
-pub fn tag_of(basket: Basket) -> Point {
-  mouth_of(basket) + Point { y: basket.radius * lean + 13.0 }
+// A cord in the basket's color runs from its rim to its tag, which hides it unless it has stepped aside.
+view Cord(basket: Basket, tag: Point) {
+  offset = tag - mouth_of(basket)
+  knot = mouth_of(basket) + offset * (basket.radius / Point { x: offset.x, y: offset.y / lean }.length())
+
+  <path class="cord of-{basket.name}" d="M {knot.x} {knot.y} L {tag.x} {tag.y}"/>
 }
 
 // A tag changes the moment that its price does, so it always shows what a ball would earn.
-pub view PriceTags(prices: Prices) {
+pub view PriceTags(prices: Prices, places: [Point]) {
+  for basket in Basket.all { <Cord basket={basket} tag={places[Int(basket)]}/> }
   for basket in Basket.all {
-    price = prices.of(basket)
-    <g class="tag" data-basket={basket.name} transform={moved_to(tag_of(basket))}>
+    (price, place) = (prices.of(basket), places[Int(basket)])
+    <g class="tag of-{basket.name}" class.aside={place != usual_place(basket)} data-basket={basket.name} transform={moved_to(place)}>
       <g class="card" key={price}>
         <rect x="-25" y="-16" width="50" height="32" rx="7"/>
         <text y="9">"{price}"</text>

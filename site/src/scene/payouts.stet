@@ -3,7 +3,6 @@ import ../rules/basket { Basket }
 import ../rules/history { Landing }
 import ../rules/point { Point }
 import ../session { afterglow }
-import ./baskets { tag_of }
 import ./layout { mouth_of, moved_to, on_screen }
 import ./pose { arc, part }
 
@@ -11,21 +10,21 @@ import ./pose { arc, part }
 const travel_time = 600
 const stream_time = 450
 
-pub view Payouts(landings: [Landing], clock: Int) {
+pub view Payouts(landings: [Landing], clock: Int, tags: [Point]) {
   for i, landing in landings key i {
     age = clock - landing.ball.lands_at()
-    if age < afterglow { <Payout landing={landing} age={age}/> }
+    if age < afterglow { <Payout landing={landing} age={age} tags={tags}/> }
   }
 }
 
-view Payout(landing: Landing, age: Int) {
+view Payout(landing: Landing, age: Int, tags: [Point]) {
   live ball = landing.ball
   live gains = landing.gains()
 
   if @ball.ending() is some(basket) {
     for (other, gain) in @gains key other {
-      <Stream from={basket} to={other} count={gain} age={age}/>
-      <g transform={moved_to(tag_of(other) + Point { x: -30.0, y: 7.0 })}>
+      <Stream from={basket} to={other} count={gain} age={age} tags={tags}/>
+      <g transform={moved_to(tags[Int(other)] + Point { x: -30.0, y: 7.0 })}>
         <text class="gain">"+{gain}"</text>
       </g>
     }
@@ -41,11 +40,11 @@ view Payout(landing: Landing, age: Int) {
 }
 
 // There's one dot for each sticker that moves.
-view Stream(from: Basket, to: Basket, count: Int, age: Int) {
+view Stream(from: Basket, to: Basket, count: Int, age: Int, tags: [Point]) {
   for sticker in 0..count {
     along = part(age - sticker * stream_time / count, travel_time)
     if 0.0 < along < 1.0 {
-      place = tag_of(from).toward(tag_of(to), along) - Point { y: arc(along) * 50.0 }
+      place = tags[Int(from)].toward(tags[Int(to)], along) - Point { y: arc(along) * 50.0 }
       <circle class="moving of-{from.name}" cx={place.x} cy={place.y} r="6"/>
     }
   }

@@ -1,5 +1,6 @@
-import test_tabs { BrowserTab, css, wait }
+import test_tabs { BoundingBox, BrowserTab, css, wait }
 import ../helpers { open_alley, roll_at, tags }
+import ../rules/basket { Basket }
 import ../rules/children { Lineup }
 import ../rules/flight { Throw }
 import ../rules/wobble { Wobble }
@@ -197,4 +198,30 @@ test "an aim just under the Crown shows all its dots, the cross and the Crown's 
   expect tags(tab)[0] == 30 and not touches_a_tag(tab)
   tab.type("Speed", "92")
   expect not touches_a_tag(tab)
+}
+
+test "an aim at any basket or at any tag touches no tag, and every tag stays tied to its own basket" {
+  set_time_limit(120s)
+  tab = open_alley()
+  tab.set_reduced_motion(true)
+  for basket in Basket.all {
+    for down in [0.0, basket.radius + 14.0] {
+      throw = Throw.at(basket.center() - Point { y: down })
+      tab.type("Line", "{throw.line}")
+      tab.type("Speed", "{throw.speed}")
+      expect not touches_a_tag(tab)
+
+      // A box leaves out the stroke, so a level cord's has no height.
+      box = tab.bounding_box(css(".cord.of-{basket.name}"))
+      cord = BoundingBox {
+        x: box.x - 1.0,
+        y: box.y - 1.0,
+        width: box.width + 2.0,
+        height: box.height + 2.0,
+      }
+
+      expect cord.overlaps(tab.bounding_box(css(".basket.of-{basket.name} .rim")))
+      expect cord.overlaps(tab.bounding_box(css(".tag[data-basket={basket.name}] rect")))
+    }
+  }
 }
