@@ -57,12 +57,16 @@ fn whole_milliseconds(time: F64) -> Int { time.round().to_int_clamped() }
 
 pub fn set_aim(line: Int, speed: Int) { @aim = Aim.nearest(line, speed) }
 
-pub fn roll() { referee.let_player_roll(@aim) }
+pub fn roll() {
+  sound.wake()
+  referee.let_player_roll(@aim)
+}
 
 // The button that rolls, and its key, also carry on with a game that has come back, and bring back
 // the results once there are no more balls.
 pub fn press_main_button() {
   if referee.is_waiting {
+    sound.wake()
     referee.carry_on()
     Window.focus("roll")
   } else if @is_finished {
@@ -76,4 +80,7 @@ pub fn close_results() { @has_closed_results = true }
 
 pub fn pause() { @is_paused = true }
 
-pub fn resume() { @is_paused = false }
+pub fn resume() {
+  sound.wake()
+  @is_paused = false
+}

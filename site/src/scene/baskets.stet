@@ -30,10 +30,12 @@ view Wicker(basket: Basket) {
   </g>
 }
 
-// A cord in the basket's color runs from its rim to its tag, which hides it unless it has stepped aside.
+// A cord in the basket's color runs from its rim to its tag, which hides it unless it has stepped
+// aside.
 view Cord(basket: Basket, tag: Point) {
   offset = tag - mouth_of(basket)
-  knot = mouth_of(basket) + offset * (basket.radius / Point { x: offset.x, y: offset.y / lean }.length())
+  knot =
+    mouth_of(basket) + offset * (basket.radius / Point { x: offset.x, y: offset.y / lean }.length())
 
   <path class="cord of-{basket.name}" d="M {knot.x} {knot.y} L {tag.x} {tag.y}"/>
 }
@@ -43,7 +45,12 @@ pub view PriceTags(prices: Prices, places: [Point]) {
   for basket in Basket.all { <Cord basket={basket} tag={places[Int(basket)]}/> }
   for basket in Basket.all {
     (price, place) = (prices.of(basket), places[Int(basket)])
-    <g class="tag of-{basket.name}" class.aside={place != usual_place(basket)} data-basket={basket.name} transform={moved_to(place)}>
+    <g
+      class="tag of-{basket.name}"
+      class.aside={place != usual_place(basket)}
+      data-basket={basket.name}
+      transform={moved_to(place)}
+    >
       <g class="card" key={price}>
         <rect x="-25" y="-16" width="50" height="32" rx="7"/>
         <text y="9">"{price}"</text>
