@@ -16,18 +16,35 @@ import ./rules/children { Lineup }
 import ./rules/diary { Diary }
 import ./rules/game { Game }
 import ./rules/prices { total }
+import ./saved_game
 import ./scene/alley { Alley }
 import ./scene/sights { PlayerSight }
 import ./session
 import ./sound
 
 // Every ball is rolled by way of these two, whose claims say where its slip comes from.
-claim never uses Diary.roll except [referee.let_player_roll]
-claim never uses Diary.advance except [referee.advance]
+claim never uses Diary.roll except [referee.draw_and_roll]
+claim never uses Diary.advance except [referee.draw_and_advance]
 
 // Otherwise, a ball is only rolled again with its saved slip, as a saved game is read.
 claim never uses Game.roll_for_player except [Diary.roll, Diary.read]
 claim never uses Game.roll_for_rival except [Diary.advance, Diary.read]
+
+// Only the referee saves a game, so no other file can put back an earlier one that way.
+claim never uses saved_game.save except [referee.carry_on, referee.let_player_roll, referee.advance]
+
+claim never uses Storage.set except [
+  saved_game.save,
+  saved_game.remove,
+  records.add_game,
+  records.add_left_game,
+  referee.start,
+  sound.Switch,
+]
+
+// Nor can another file count a game.
+claim never uses records.add_game except [referee.keep]
+claim never uses records.add_left_game except [referee.start]
 
 var shows_help = false
 

@@ -47,22 +47,30 @@ pub fn start(lineup: Lineup) {
 }
 
 pub fn let_player_roll(aim: Aim) {
-  // The player takes the one slip that's drawn.
-  claim draw_luck.calls.size == Diary.roll.calls.size <= 1
-  claim before Diary.roll(_, _, luck) { draw_luck returned luck }
-
   if gives_way() or @is_waiting or @game.hands[player] is not :holding { return }
-  @diary.roll(aim, draw_luck())
+  draw_and_roll(aim)
   keep()
 }
 
 pub fn advance(length: Frame) {
+  if gives_way() or @is_waiting { return }
+  if draw_and_advance(length) { keep() }
+}
+
+fn draw_and_roll(aim: Aim) {
+  // The player takes the one slip that's drawn.
+  claim draw_luck.calls.size == 1 and Diary.roll.calls.size == 1
+  claim before Diary.roll(_, _, luck) { draw_luck returned luck }
+
+  @diary.roll(aim, draw_luck())
+}
+
+fn draw_and_advance(length: Frame) -> Bool {
   // So does a rival.
-  claim draw_luck.calls.size == Diary.advance.calls.size <= 1
+  claim draw_luck.calls.size == 1 and Diary.advance.calls.size == 1
   claim before Diary.advance(_, _, luck) { draw_luck returned luck }
 
-  if gives_way() or @is_waiting { return }
-  if @diary.advance(length, draw_luck()) { keep() }
+  @diary.advance(length, draw_luck())
 }
 
 // Follows each release and landing. A game is counted only once its saved copy has gone, so that it

@@ -53,6 +53,9 @@ pub fn Diary.new(lineup: Lineup) -> Diary {
 
 // Does nothing unless the player is holding a ball.
 pub fn Diary.roll(edit self, aim: Aim, luck: Luck) {
+  claim before Game.roll_for_player(_, its_aim, its_luck) { its_aim == aim and its_luck == luck }
+  claim Game.roll_for_player.calls.size == Int(old @game.hands[player] is :holding)
+
   if @game.hands[player] is not :holding { return }
   @game.roll_for_player(aim, luck)
   @steps.push(:roll(aim, luck))
@@ -62,6 +65,7 @@ pub fn Diary.roll(edit self, aim: Aim, luck: Luck) {
 // released or counted.
 pub fn Diary.advance(edit self, length: Frame, luck: Luck) -> Bool {
   claim result == (@game.hands != old @game.hands or @game.landed != old @game.landed)
+  claim after_step(old @game, :frame(length, luck)) == @game
 
   if @game.advance(length) is none and not is_rival_due(@game) {
     add_lull(edit @steps, length)
@@ -74,10 +78,36 @@ pub fn Diary.advance(edit self, length: Frame, luck: Luck) -> Bool {
 }
 
 fn add_lull(edit steps: List<Step>, length: Frame) {
+  claim every lineup: Lineup {
+    if game_after(lineup, old steps) is some(game) {
+      game_after(lineup, steps) == after_step(game, :lull(u32(length)))
+    }
+  }
+
   if steps.last() is some(:lull(earlier)) and u32.of(Int(earlier) + length) is some(longer) {
+    prove every lineup: Lineup {
+      if game_after(lineup, steps[..steps.size - 1]) is some(game)
+          and after_step(game, :lull(earlier)) is some(middle) {
+        after_step(middle, :lull(u32(length))) == after_step(game, :lull(longer))
+      }
+    } by {
+      if game_after(lineup, steps[..steps.size - 1]) is some(game) {
+        lulls_join(game, earlier, u32(length), longer)
+      }
+    }
+
     steps[steps.size - 1] = :lull(longer)
+    prove steps[..steps.size - 1] == (old steps)[..steps.size - 1]
   } else {
     steps.push(:lull(u32(length)))
+    prove steps[..steps.size - 1] == old steps
+  }
+}
+
+proof fn lulls_join(game: Game, first: u32, second: u32, both: u32) {
+  require both == first + second
+  claim if after_step(game, :lull(first)) is some(middle) {
+    after_step(middle, :lull(second)) == after_step(game, :lull(both))
   }
 }
 
@@ -93,9 +123,31 @@ pub fn Diary.write(self) -> Text { json.encode(Saved { lineup: @game.lineup, ste
 // This is none if the text can't be read, or if its game breaks a rule.
 pub fn Diary.read(text: Str) -> Diary? {
   saved = try json.try_decode<Saved>(text)
-  var game = Game(saved.lineup)
-  for step in saved.steps { game = try after_step(game, step) }
-  Diary { game, steps: saved.steps }
+  Diary { game: try play_again(saved.lineup, saved.steps), steps: saved.steps }
+}
+
+fn play_again(lineup: Lineup, steps: [Step]) -> Game? {
+  claim result == game_after(lineup, steps)
+  claim if result is some(game) { game.lineup == lineup }
+
+  var game = Game(lineup)
+  for i, step in steps {
+    invariant game_after(lineup, steps[..i]) == game and game.lineup == lineup
+
+    game = after_step(game, step) else {
+      proof stays_broken(lineup, steps, i + 1)
+      return none
+    }
+  }
+
+  game
+}
+
+proof fn stays_broken(lineup: Lineup, steps: [Step], count: Int) {
+  require 0 <= count <= steps.size and game_after(lineup, steps[..count]) is none
+  claim game_after(lineup, steps) is none
+
+  if count < steps.size { stays_broken(lineup, steps[..steps.size - 1], count) }
 }
 
 // A reload takes back no ball, and changes no slip, price, score or time.
