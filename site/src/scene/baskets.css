@@ -5,8 +5,7 @@
 .emblem { color: var(--color); }
 .rim { fill: none; stroke: var(--color); stroke-width: 7; }
 
-.cord { stroke: var(--color); stroke-width: 4; stroke-linecap: round; transition: d 150ms; }
-.tag { transition: transform 150ms; }
+.cord { stroke: var(--color); stroke-width: 4; stroke-linecap: round; }
 .card { animation: flip 350ms ease-out; }
 .card rect { fill: var(--cream); stroke: var(--ink); stroke-width: 1.5; }
 .aside rect { stroke: var(--color); stroke-width: 3.5; }
