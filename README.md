@@ -4,6 +4,7 @@ A game for one player at a school fair. You and three rivals roll balls up a ram
 
     stet run --watch    # serves it at http://127.0.0.1:8080
     stet test           # runs the tests, some of them in Chromium
+    stet test --scripts # also checks the built page's pixels and sound, with Python
     stet release        # writes the site to site/dist
 
 It's written in Stet, whose pages are experimental, and it has only been tried in Chromium. It needs Node 22.15 or later to build.
@@ -31,7 +32,7 @@ It's written in Stet, whose pages are experimental, and it has only been tried i
 
 ## Sound
 
-If the browser suspends the sound, the next press that rolls, carries on or turns sound on wakes it. What fell due in the silence is never played.
+If the browser suspends the sound, the next press that rolls, carries on or turns sound on wakes it. So does closing the help or the question about leaving. What fell due in the silence is never played.
 
 ## The rules that it keeps
 
@@ -44,19 +45,21 @@ These are proved for the code in site/src/rules:
 - Balls count in the order that they come to rest, and none counts before it has. Of two that rest in the same millisecond, the one rolled from further left counts first. Each step of the clock counts one ball, if any has come to rest.
 - A round ends when each of the four children has landed exactly one ball in it, and the game is over when each has landed nine.
 - A score is the sum of what that child's balls were paid. A child has first place just when nobody has more, and a record counts just those games as wins.
+- A saved game reads back as the very same game: its rivals, clock, prices, and every ball with its slip and prices, landed or not. Any game that's read keeps all the rules above, whatever text it came from, since it's played again from its first roll.
+- A game that's left adds one to a record's games, and nothing to its wins or best score.
 - A chance in percent is twice the number of the fifty slips that end that way.
 
 The claims that a ball keeps its prices, that a rival's has the best aim and that no ball counts ahead of an earlier one are on the type `Game`, so they also cover methods that are added later. The first doesn't cover a plain function that's added to game.stet.
 
-These are proved for the page, in referee.stet and sound.stet:
+These are proved for the page, in app.stet, referee.stet and sound.stet:
 
-- Each ball, yours or a rival's, gets one fresh draw among all fifty slips, just as it came. There's no other way to roll a ball, and the rest of the page can't put back an earlier state of the game.
-- A roll, a rim or a landing plays no tone while the sound is off.
+- Each ball, yours or a rival's, gets one fresh draw among all fifty slips, just as it came. There's no other way to roll a ball, but to read it from a saved game. Only referee.stet can change, save or count the game.
+- A roll, a rim or a landing begins no tone while the sound is off, or while the browser says that it's suspended.
 
 The proofs stop here:
 
 - They take a throw's ending and its number of bounces as given, and so too the fifty slips of each wobble.
-- They don't stop referee.stet itself from throwing away a roll once it has seen the slip, since Stet couldn't prove a claim about the var that holds the game. So that file is kept to a few one-line functions.
+- They don't stop referee.stet itself from throwing away a roll once it has seen the slip, since Stet couldn't prove a claim about the var that holds the game. Nor do they say when it saves or counts a game. So that file is kept short.
 - They say nothing of what's drawn, or of whether the page runs the clock and passes on your aim.
 - They're about calls that finish. It's proved that counting a game can't panic, whatever numbers were saved, but not that nothing else does: indexes and sums that the compiler can't show to be safe are checked at run time. None of the rules above rests on a check of its own answer.
 - Those about the page assume that Stet's pages, which are experimental, behave as they're documented to. The draw also trusts the browser's random numbers to be even.
@@ -66,16 +69,20 @@ These are only tested:
 - Where a ball goes: that every basket's rim can bounce a near miss into a neighbor, and that the basket that pays is the one that the ball is drawn dropping into.
 - That each wobble is centered on the aim and as wide as it says, that the rivals roll at their set times and take turns at going first, and that the game ends.
 - That the page plays the game that the rules describe. site/src/fair_play.tests follows whole games, reads each ball's slip from where it's drawn coming down, and checks that every child gets large slips as often as small ones. That uses the tests' random numbers, and not a browser's.
+- That the page saves at each release and landing, waits for Carry on, and counts a finished or left game exactly once, through reloads, in two tabs and when storage is full. So is dropping a saved game in which a ball or a rival is overdue.
+- That the dots and the cross show, and stand out. Every aim is tried against the tags' places, and test/dots.py looks at the pixels of 15 aims.
+- That suspended sound wakes, and that nothing plays late. test/sound.py suspends it in Chromium, and measures what comes out.
 - All that the page shows and does. That includes the tags showing the prices that a ball is paid at, each rival's ring showing their own best aim, the dots and odds, the scores, the chart, the results with their split of judgment from luck, the saving of records and the controls.
 
-Tests check which sounds are due and that they play without an error, but nobody has listened to them.
+Tests check which sounds are due and that something comes out, but nobody has listened to them.
 
 ## The code
 
 | In site/src | What's there |
 |-|-|
 | rules/ | The game, as plain values and functions with their claims |
-| referee.stet | The game in play, and the only random draw |
+| referee.stet | The game in play, the only random draw, and when a game is saved or counted |
+| saved_game.stet | The unfinished game in the browser's storage, as the steps of rules/diary.stet |
 | session.stet | The clock and the player's aim |
 | scene/ | The SVG picture |
 | panels/ | The HTML around it |

@@ -77,6 +77,7 @@ pub fn Diary.advance(edit self, length: Frame, luck: Luck) -> Bool {
   true
 }
 
+// A lull joins the one before it, so that a long wait takes no more room than a short one.
 fn add_lull(edit steps: List<Step>, length: Frame) {
   claim every lineup: Lineup {
     if game_after(lineup, old steps) is some(game) {
