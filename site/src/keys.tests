@@ -63,6 +63,7 @@ fn buttons_but_roll(tab: BrowserTab) -> List<Text> {
 }
 
 test "whichever button was last clicked, Space rolls" {
+  set_time_limit(120s)
   buttons = buttons_but_roll(open_alley())
   expect buttons.has("New game") and buttons.has("Sound") and buttons.has("Big kids")
   for button in buttons {
@@ -71,13 +72,16 @@ test "whichever button was last clicked, Space rolls" {
     if tab.count(css("dialog[open]")) > 0 { tab.press("escape") }
     tab.press("space")
     expect (button, is_holding_ball(tab)) == (button, false)
+    tab.close()
   }
 }
 
 test "a button that was reached by the keyboard keeps Space for itself" {
+  set_time_limit(120s)
   for button in buttons_but_roll(open_alley()) {
     tab = open_alley(browser: button)
     tab.press_in(button, "space")
     expect (button, is_holding_ball(tab)) == (button, true)
+    tab.close()
   }
 }

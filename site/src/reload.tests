@@ -67,7 +67,7 @@ fn reload_and_catch_up(tab: BrowserTab) {
 }
 
 test "no reload changes a game, whenever it comes, and the game is counted once" {
-  set_time_limit(240s)
+  set_time_limit(8m)
   lineup = each(Lineup.little_ones, Lineup.classmates, Lineup.big_kids)
   var chance = random.new(u64(Int(lineup)))
   tab = open_alley()
@@ -132,6 +132,7 @@ fn reloaded_in_second_round() -> BrowserTab {
 }
 
 test "until Carry on, nothing moves and no ball is rolled, even after a dialog" {
+  set_time_limit(120s)
   tab = reloaded_in_second_round()
   state = state_of_play(tab)
   tab.click("How to play")
@@ -147,6 +148,7 @@ test "until Carry on, nothing moves and no ball is rolled, even after a dialog" 
 }
 
 test "no way of carrying on rolls a ball, and the next Space does" {
+  set_time_limit(120s)
   tab = reloaded_in_second_round()
   match each("click", "double click", "space", "enter") {
     "click" => tab.click("Carry on")

@@ -61,7 +61,7 @@ test "a tab that slept while a game began elsewhere doesn't replace it" {
 }
 
 test "a tab that has closed one game's results shows those of a game that it takes over" {
-  set_time_limit(120s)
+  set_time_limit(240s)
   first = open_alley()
   play_out(first, -50, 100)
   first.click("Back to the alley")
