@@ -69,7 +69,7 @@ These are only tested:
 - Where a ball goes: that every basket's rim can bounce a near miss into a neighbor, and that the basket that pays is the one that the ball is drawn dropping into.
 - That each wobble is centered on the aim and as wide as it says, that the rivals roll at their set times and take turns at going first, and that the game ends.
 - That the page plays the game that the rules describe. site/src/fair_play.tests follows whole games, reads each ball's slip from where it's drawn coming down, and checks that every child gets large slips as often as small ones. That uses the tests' random numbers, and not a browser's.
-- That the page saves at each release and landing, waits for Carry on, and counts a finished or left game exactly once, through reloads, in two tabs and when storage is full. So is dropping a saved game in which a ball or a rival is overdue.
+- That the page saves at each release and landing, waits for Carry on, and counts a finished or left game exactly once, through reloads, in two tabs and when storage is full. Also that a saved game is dropped if a ball or a rival is overdue in it.
 - That the dots and the cross show, and stand out. Every aim is tried against the tags' places, and test/dots.py looks at the pixels of 15 aims.
 - That suspended sound wakes, and that nothing plays late. test/sound.py suspends it in Chromium, and measures what comes out.
 - All that the page shows and does. That includes the tags showing the prices that a ball is paid at, each rival's ring showing their own best aim, the dots and odds, the scores, the chart, the results with their split of judgment from luck, the saving of records and the controls.

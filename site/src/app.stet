@@ -32,6 +32,7 @@ claim never uses Game.roll_for_rival except [Diary.advance, Diary.read]
 
 // Only the referee saves a game, so no other file can put back an earlier one that way.
 claim never uses saved_game.save except [referee.carry_on, referee.let_player_roll, referee.advance]
+claim never uses saved_game.remove except [referee.start, referee.keep, saved_game.save]
 
 claim never uses Storage.set except [
   saved_game.save,
