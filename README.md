@@ -1,6 +1,6 @@
 # The Falling Prices Alley
 
-A game for one player at a school fair. You and three rivals roll balls up a ramp at eleven baskets, whose prizes drop whenever anyone hits them. Everyone has nine balls, and the most stickers wins.
+A game at a school fair, for one player or for up to four friends on one screen. Four children roll balls up a ramp at eleven baskets, whose prizes drop whenever anyone hits them. Everyone has nine balls, and the most stickers wins.
 
     stet run --watch    # serves it at http://127.0.0.1:8080
     stet test           # runs the tests, some of them in Chromium
@@ -14,9 +14,19 @@ It's written in Stet, whose pages are experimental, and it has only been tried i
 - **Aim and roll.** Point at the board and click. Or use the arrow keys and Space, or the Line and Speed sliders and Roll. A finger only aims, so press Roll afterward.
 - **Read the dots.** Your ball comes down on one of fifty dots, all equally likely. Each has the color of the basket that it ends in, after any bounces off the rims. Nothing hides a dot or the cross. A price tag that they'd touch steps aside, on a cord of its basket's color. The arrow's tremble is only for show, and can't be timed.
 - **Pick your moment.** You roll the first ball of a game. After that, the rivals roll at set times and the round waits for you. You can follow a rival into a bargain before their ball lands, or wait for their hits to push another price up.
-- **See how you did.** The results split each score into what its aims were worth and what was luck. The browser keeps your wins and best score against each of three sets of rivals. A shared first place is a win.
+- **See how you did.** The results split each score into what its aims were worth and what was luck. The browser keeps your wins and best score against each of three sets of rivals. A shared first place is a win, and a best of 0 isn't shown.
 - **Leave, and it's a loss.** A game that's left after its first roll, by New game or by choosing other rivals, counts as played and not won against its own rivals. It doesn't change your best score.
 - **Come back to it.** After a reload or on a later visit, an unfinished game is there as it was at its latest release or landing, and waits for Carry on. Otherwise a new game opens, against the rivals last chosen.
+
+## Playing with friends
+
+- **Set up.** Friends opens a form with the four places, left to right. Each holds a person, or one of the nine rivals with their usual hand. Two to four must be people, each with a name and any of the six hands. An unfinished game stands still behind the form, and is left only on Start, after the usual question. Cancel changes nothing, and nor does Keep playing, which also closes the form.
+- **Names** have 1 to 10 characters, once the spaces at their ends are dropped. A letter with its accents is one character, and so is an emoji. No two places may share a name, whatever the capitals.
+- **The last set-up that was started is remembered.** It fills the form, and while Friends is chosen, New game, Play again and a later visit use it.
+- **Take turns.** In round 1 people go from left to right, and each later round begins with the next person to the right. The first turn begins with the round, and each other when the previous person's ball has landed. A turn has no time limit. Between turns nobody can aim or roll, and a press rolls only in the turn in which it began.
+- **Your aim is where you left it,** at first line 14 and speed 57. It goes with your name into the next game, until the page is reloaded. The dots and odds are for the hand of the person whose turn it is.
+- **Rivals don't wait,** once the game's first ball is rolled. One rolls 2.4 seconds into each round. Two roll at 2.4 and 4.8 seconds, the left one first in odd rounds and the right one first in even rounds.
+- **Each name has a record** of games, wins and best score, whatever its capitals, place or hand. A win is first place among all four, shared or not. A started game that's left is a loss for each person. These games never change the records against the three sets of rivals.
 
 ## Saving
 
