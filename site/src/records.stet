@@ -24,7 +24,8 @@ pub view Summary(lineup: Lineup) {
     if @tally.played == 0 {
       "No games against them yet."
     } else {
-      "You've won {@tally.won} of {@tally.played.with_noun("game", "games")}. Your best is {@tally.best}."
+      "You've won {@tally.won} of {@tally.played.with_noun("game", "games")}."
+      if @tally.best != 0 { " Your best is {@tally.best}." }
     }
   </small>
 }

@@ -52,7 +52,7 @@ test "leaving while ahead is no win, and sets no best score" {
   expect shirts(tab) == [0, 10, 0, 0]
   tab.click("New game")
   tab.click("Start a new game")
-  expect tab.texts(css(".record")) == ["You've won 0 of 1 game. Your best is 0."]
+  expect tab.texts(css(".record")) == ["You've won 0 of 1 game."]
 }
 
 test "a finished game isn't counted again when the next one begins" {
@@ -60,7 +60,7 @@ test "a finished game isn't counted again when the next one begins" {
   tab = open_alley()
   play_out(tab, -50, 100)
   tab.click("Play again")
-  expect tab.texts(css(".record")) == ["You've won 0 of 1 game. Your best is 0."]
+  expect tab.texts(css(".record")) == ["You've won 0 of 1 game."]
 }
 
 test "the game still opens if what was saved can't be read" {

@@ -173,7 +173,7 @@ test "a game that came back can be left, and is then counted once and doesn't co
   expect tab.is_visible("Roll")
   tab.reload()
   expect shirts(tab) == [0, 0, 0, 0] and tab.is_visible("Roll")
-  expect tab.texts(css(".record")) == ["You've won 0 of 1 game. Your best is 0."]
+  expect tab.texts(css(".record")) == ["You've won 0 of 1 game."]
 }
 
 fn finished_game() -> Text {
@@ -247,6 +247,6 @@ test "a reload between the last ball and the results counts the game once" {
     tab.reload()
     expect names(tab) == ["Pip", "You", "Lulu", "Otto"]
     expect tab.texts(css(".prompt")) == ["You go first. Aim at a basket, and roll!"]
-    expect tab.texts(css(".record")) == ["You've won 0 of 1 game. Your best is 0."]
+    expect tab.texts(css(".record")) == ["You've won 0 of 1 game."]
   }
 }

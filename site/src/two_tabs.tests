@@ -5,7 +5,7 @@ import ./helpers { open_alley, play_out, roll_at, shirts }
 
 with test_tabs
 
-const one_loss = "You've won 0 of 1 game. Your best is 0."
+const one_loss = "You've won 0 of 1 game."
 
 test "the game belongs to the tab that last rolled or carried on, and the other follows it" {
   (first, second) = (open_alley(), open_alley())
@@ -70,7 +70,7 @@ test "a tab that has closed one game's results shows those of a game that it tak
   second.close()
   first.click("Carry on")
   play_out(first, -50, 100)
-  expect first.texts(css(".record")) == ["You've won 0 of 2 games. Your best is 0."]
+  expect first.texts(css(".record")) == ["You've won 0 of 2 games."]
 }
 
 fn balls_landed(tab: BrowserTab) -> Int { tab.count(css(".scoreboard .rolled")) }
