@@ -1,0 +1,59 @@
+// What the page saved before friends could play. The figures here are those that it gave then.
+import test_tabs { css, wait }
+import ./helpers { is_holding_ball, open_alley, play_out, roll_at, shirts, tags }
+import ./rules/basket { Basket }
+import ./rules/diary { Diary }
+import ./rules/samples { at_star }
+
+const in_round_four = [
+  `{"lineup":"big_kids","steps":[{"roll":[{"line":0,"speed":74},0]},{"lull":1700},`,
+  `{"frame":[100,36]},{"lull":500},{"frame":[100,41]},{"lull":1700},{"frame":[100,11]},`,
+  `{"lull":500},{"frame":[100,34]},{"lull":1100},{"frame":[100,18]},{"lull":1200},`,
+  `{"frame":[100,37]},{"lull":1100},{"frame":[100,34]},{"lull":0},`,
+  `{"roll":[{"line":0,"speed":74},18]},{"lull":1700},{"frame":[100,36]},{"lull":500},`,
+  `{"frame":[100,22]},{"lull":1700},{"frame":[100,48]},{"lull":500},{"frame":[100,28]},`,
+  `{"lull":1100},{"frame":[100,43]},{"lull":500},{"frame":[100,7]},{"lull":1100},`,
+  `{"frame":[100,27]},{"lull":0},{"roll":[{"line":0,"speed":74},15]},{"lull":1700},`,
+  `{"frame":[100,48]},{"lull":500},{"frame":[100,18]},{"lull":2300},{"frame":[100,32]},`,
+  `{"lull":0},{"frame":[100,21]},{"lull":1000},{"frame":[100,22]},{"lull":800},`,
+  `{"frame":[100,8]},{"lull":800},{"frame":[100,23]},{"lull":2300},{"frame":[100,44]},`,
+  `{"lull":2000},{"frame":[100,16]},{"lull":200},{"frame":[100,23]}]}`,
+].join("")
+
+test "an old game comes back as it was, and the player may roll while a rival's ball is out"
+    with test_tabs {
+  set_time_limit(120s)
+  tab = open_alley()
+  tab.store(:local, "game", in_round_four, is_heard: false)
+  tab.store(:local, "rivals", `"big_kids"`, is_heard: false)
+  tab.store(:local, "records", `{"big_kids":{"played":5,"won":2,"best":300}}`, is_heard: false)
+  tab.reload()
+  expect tab.texts(css(".prompt")) == ["Round 4 of 9 · Paused until you carry on"]
+  expect tab.texts(css(".kid .name")) == ["Kofi", "You", "Zara", "Ines"]
+  expect shirts(tab) == [0, 35, 119, 23] and tags(tab) == [17, 19, 24, 3, 42, 33, 22, 4, 13, 13, 10]
+  expect tab.texts(css(".record")) == ["You've won 2 of 5 games. Your best is 300."]
+
+  tab.click("Carry on")
+  wait(1s)
+  expect is_holding_ball(tab) and tab.count(css(".rival.sent")) == 1
+  roll_at(tab, -50, 100)
+  expect not is_holding_ball(tab)
+  play_out(tab, -50, 100)
+  tab.reload()
+  expect tab.texts(css(".record")) == ["You've won 2 of 6 games. Your best is 300."]
+}
+
+test "an old game plays to the very end that it would have had" {
+  var diary = Diary.read(in_round_four) else panic("the old game keeps the rules")
+  var frames = 0
+  while not diary.game.is_over() {
+    frames += 1
+    if frames % 37 == 0 { diary.roll(at_star, frames % 50) }
+    _ = diary.advance(100, frames % 50)
+  }
+
+  game = diary.game
+  expect List.filled_by(4, seat => game.score(seat)) == [210, 41, 325, 246] and game.clock == 75_300
+  expect Basket.all.map(basket => game.prices.of(basket))
+    == [13, 17, 13, 1, 40, 40, 22, 15, 11, 10, 18]
+}
