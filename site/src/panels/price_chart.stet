@@ -2,6 +2,7 @@
 import ../rules/basket { Basket }
 import ../rules/history { Landing }
 import ../rules/prices { Prices, total }
+import ../scene/sticker { Sticker }
 
 const width = 360
 
@@ -45,4 +46,7 @@ pub view PriceChart(landings: [Landing]) {
     <small>"Opening"</small>
     <small>"After {landings.size.with_noun("ball", "balls")}"</small>
   </div>
+  <ul class="key" aria-label="The chart's bands, from top to bottom">
+    for basket in Basket.all { <li><Sticker ending={basket}/>{basket.label}</li> }
+  </ul>
 }

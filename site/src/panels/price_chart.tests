@@ -15,3 +15,14 @@ test "each band is as thick as its basket's price, and the last ends at 200" {
   expect band(tab, "apple") == "0,190 360,195 360,200 0,200"
   expect tab.texts(css(".axis small")) == ["Opening", "After 1 ball"]
 }
+
+test "the key names every band in order, beside a sticker of the band's color" {
+  tab = open_alley()
+  expect tab.texts(css(".key li")).join(" ")
+    == "Crown Moon Rocket Star Anchor Bell Clover Heart Fish Sun Apple"
+  for i, label in tab.texts(css(".key li")) {
+    color = "of-{label.lower_ascii()}"
+    expect tab.is_visible(css(".key li:nth-child({i + 1}) .sticker.{color}"))
+    expect tab.count(css(".chart polygon:nth-child({i + 1}).{color}")) == 1
+  }
+}
