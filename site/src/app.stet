@@ -90,13 +90,13 @@ view Page() {
       <Alley/>
       <Prompt/>
       if session.shows_dots {
-        <PlayerSight aim={session.aim} is_ready={session.has_ball}/>
+        <PlayerSight hand={session.hand} aim={session.aim} is_ready={session.has_ball}/>
       }
     </div>
     <div class="column playing">
       <section class="panel" aria-label="Your roll">
         <Controls/>
-        <Odds aim={session.aim} prices={session.prices}/>
+        <Odds hand={session.hand} aim={session.aim} prices={session.prices}/>
       </section>
       <section class="panel">
         <h2>"Latest balls"</h2>

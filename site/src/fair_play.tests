@@ -4,10 +4,11 @@ import test_tabs { BrowserTab, css, wait }
 import ./helpers { numbers, open_alley, roll_at, shirts, tags }
 import ./rules/ball { Ball }
 import ./rules/basket { Basket }
-import ./rules/children { Lineup, Seat, player, rival_seats }
+import ./rules/children { Lineup, Seat }
 import ./rules/game { Game }
 import ./rules/point { Point }
 import ./rules/prices { Prices }
+import ./rules/samples { player, rival_seats }
 import ./rules/strategy { best_aim }
 import ./rules/wobble { Luck }
 import ./scene/layout { on_screen }

@@ -2,7 +2,7 @@
 // the game, so none can put an earlier one back, to try a ball again after seeing its slip.
 import storage
 import ./records
-import ./rules/children { Lineup, player }
+import ./rules/children { Lineup }
 import ./rules/diary { Diary, Frame }
 import ./rules/standings { standing }
 import ./rules/wobble { Aim, Luck, slip_count }
@@ -47,7 +47,7 @@ pub fn start(lineup: Lineup) {
 }
 
 pub fn let_player_roll(aim: Aim) {
-  if gives_way() or @is_waiting or @game.hands[player] is not :holding { return }
+  if gives_way() or @is_waiting or @game.turn() is none { return }
   draw_and_roll(aim)
   keep()
 }
@@ -78,7 +78,7 @@ fn draw_and_advance(length: Frame) -> Bool {
 fn keep() {
   if not @game.is_over() { return saved_game.save(@diary) }
   if saved_game.remove() {
-    records.add_game(@game.lineup, standing(@game.landed, player))
+    records.add_game(@game.lineup, standing(@game.landed, @game.player()))
   }
 }
 

@@ -1,7 +1,6 @@
 // The clock that runs the game, the player's aim, and what the page shows of them.
 import ./cues { cues_between }
 import ./referee
-import ./rules/children { player }
 import ./rules/diary { Frame, longest_frame }
 import ./rules/history { replay }
 import ./rules/standings { rank }
@@ -22,7 +21,9 @@ pub live lineup = referee.game.lineup
 pub live landings = replay(@landed)
 pub live ranking = rank(@landed)
 pub live shows_dots = not referee.game.is_over()
-pub live has_ball = referee.game.hands[player] is :holding
+pub live player = referee.game.player()
+pub live hand = @lineup.child(@player).wobble()
+pub live has_ball = referee.game.turn() is not none
 pub live can_roll = @has_ball and not referee.is_waiting
 
 pub live is_finished = referee.game.is_over() and referee.game.lately_landed(afterglow).is_empty()
@@ -49,7 +50,7 @@ fn play_for(milliseconds: Frame) {
 
 fn make_sounds(from: Int, to: Int) {
   for ball in referee.game.balls_in_sight(afterglow) {
-    for cue in cues_between(ball, from, to) { sound.play(cue, ball.seat == player) }
+    for cue in cues_between(ball, from, to) { sound.play(cue, @lineup.is_person(ball.seat)) }
   }
 }
 

@@ -1,12 +1,9 @@
 // What the player's aim is likely to win.
-import ../rules/children { Child }
 import ../rules/prices { Prices }
-import ../rules/wobble { Aim, on_average }
+import ../rules/wobble { Aim, Wobble, on_average }
 import ../scene/sticker { Sticker }
 
-const hand = Child.you.wobble
-
-pub view Odds(aim: Aim, prices: Prices) {
+pub view Odds(hand: Wobble, aim: Aim, prices: Prices) {
   live chances = hand.chances(aim)
   live miss_percent = hand.percent_chance(aim, none)
 

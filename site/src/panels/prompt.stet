@@ -1,13 +1,12 @@
 // A sign between the board and the ramp, which says what the player can do now.
 import ../referee
-import ../rules/children { player }
 import ../rules/game { Game, round_count }
 import ../session
 
 fn prompt(game: Game, is_waiting: Bool) -> Text {
   if game.is_over() { return "That was the last ball" }
   if not game.has_started() { return "You go first. Aim at a basket, and roll!" }
-  news = match game.hands[player] {
+  news = match game.hands[game.player()] {
     _ if is_waiting => "Paused until you carry on"
     :holding => "Roll when you like"
     :rolled(_) => "Your prices are locked in"

@@ -2,7 +2,7 @@
 import fields
 import extra/data_table { column }
 import widgets/dialog
-import ../rules/children { Lineup, player }
+import ../rules/children { Lineup }
 import ../rules/standings { Standing }
 import ../rules/verdict { expected_stickers, headline, judgment }
 import ../scene/sticker { Sticker }
@@ -16,7 +16,7 @@ fn result_of(row: Standing, lineup: Lineup) -> Result {
   Result {
     seat,
     place,
-    name: lineup.children[seat].label,
+    name: lineup.child(seat).name(),
     stickers,
     expected,
     luck: stickers - expected,
@@ -24,7 +24,8 @@ fn result_of(row: Standing, lineup: Lineup) -> Result {
 }
 
 pub view Results(rows: List<Standing>, lineup: Lineup, on.close, on.replay) {
-  live yours = rows.first_where(row => row.seat == player) else panic("the player has a row")
+  live yours =
+    rows.first_where(row => lineup.is_person(row.seat)) else panic("the player has a row")
 
   <dialog.Dialog class="results" aria-label="Results" on.close={on.close()}>
     // The heading takes the focus, so that a late press of Space doesn't start another game.

@@ -5,14 +5,14 @@ import ../rules/standings { Standing }
 
 pub view Scoreboard(rows: [Standing], lineup: Lineup) {
   <ol class="scoreboard" aria-label="Scores">
-    for row in rows { <Row row={row} child={lineup.children[row.seat]}/> }
+    for row in rows { <Row row={row} child={lineup.child(row.seat)}/> }
   </ol>
 }
 
 view Row(row: Standing, child: Child) {
   <li class="seat-{row.seat}">
-    <strong class="who">{child.label}</strong>
-    <small class="hand">"{child.wobble.label} aim"</small>
+    <strong class="who">{child.name()}</strong>
+    <small class="hand">"{child.wobble().label} aim"</small>
     <strong class="total">"{row.stickers}"</strong>
     <div class="balls">
       for round in 0..round_count {

@@ -1,15 +1,13 @@
-// Who is playing, and where they stand.
+// Who is playing, where they stand, and in what order they roll.
 import json { Json }
 import ./wobble { Wobble }
 
 // The places at the foot of the ramp, from left to right.
 pub const seat_count = 4
 pub type Seat = Int where 0 <= it < seat_count
-pub const player: Seat = 1
-pub const rival_seats: [Seat; 3] = [0, 2, 3]
+pub const seats: [Seat; 4] = [0, 1, 2, 3]
 
-pub table Child | label: Str | wobble: Wobble {
-  you           | "You"      | :fair
+pub table Rival | label: Str | wobble: Wobble {
   pip           | "Pip"      | :anywhere
   lulu          | "Lulu"     | :wild
   otto          | "Otto"     | :shaky
@@ -21,10 +19,51 @@ pub table Child | label: Str | wobble: Wobble {
   ines          | "Ines"     | :fair
 }
 
-pub table Lineup | label: Str    | children: [Child; 4] {
-  little_ones    | "Little ones" | [:pip, :you, :lulu, :otto]
-  classmates     | "Classmates"  | [:mina, :you, :theo, :juno]
-  big_kids       | "Big kids"    | [:kofi, :you, :zara, :ines]
+pub type Child = person(name: Text, wobble: Wobble) | rival(Rival)
+
+pub fn Child.name(self) -> Text {
+  match self {
+    :person(name, _) => name
+    :rival(rival) => rival.label
+  }
+}
+
+pub fn Child.wobble(self) -> Wobble {
+  match self {
+    :person(_, wobble) => wobble
+    :rival(rival) => rival.wobble
+  }
+}
+
+pub table Lineup | label: Str {
+  little_ones    | "Little ones"
+  classmates     | "Classmates"
+  big_kids       | "Big kids"
 }
 
 pub Lineup is Json
+
+pub fn Lineup.child(self, seat: Seat) -> Child {
+  match self {
+    :little_ones => you_among([:pip, :lulu, :otto], seat)
+    :classmates => you_among([:mina, :theo, :juno], seat)
+    :big_kids => you_among([:kofi, :zara, :ines], seat)
+  }
+}
+
+// Someone who plays alone stands second from the left.
+fn you_among(rivals: [Rival; 3], seat: Seat) -> Child {
+  if seat == 1 { :person("You", :fair) } else { :rival(rivals[max(0, seat - 1)]) }
+}
+
+pub fn Lineup.is_person(self, seat: Seat) -> Bool { @child(seat) is :person(_, _) }
+pub fn Lineup.people(self) -> List<Seat> { seats.filter(seat => @is_person(seat)) }
+pub fn Lineup.rivals(self) -> List<Seat> { seats.filter(seat => not @is_person(seat)) }
+
+// How many people roll before this person in a round, or how many rivals before this rival. Each go
+// from left to right in the first round, and begin one further to the right in every round after.
+pub fn Lineup.position(self, seat: Seat, round: Int) -> Int {
+  alike = seats.count(other => @is_person(other) == @is_person(seat))
+  to_the_left = seats.count(other => other < seat and @is_person(other) == @is_person(seat))
+  (to_the_left - (round - 1)).floor_mod(alike)
+}

@@ -1,7 +1,7 @@
 // A game, with the steps that led to it. Only the steps are saved, and a game comes back by taking
 // them again, so it's held to the same rules as one that's played straight through.
 import json { Json }
-import ./children { Lineup, player, rival_seats }
+import ./children { Lineup, seats }
 import ./game { Game }
 import ./wobble { Aim, Luck }
 
@@ -9,8 +9,9 @@ import ./wobble { Aim, Luck }
 pub const longest_frame = 100
 pub type Frame = Int where 0 <= it <= longest_frame
 
-// A roll is the player's. In a frame, a ball may be counted and a rival may roll. A lull stands for
-// a run of frames in which neither happened. A mark does nothing to the game.
+// A roll is made by the person whose turn it is. In a frame, a ball may be counted and a rival may
+// roll. A lull stands for a run of frames in which neither happened. A mark does nothing to the
+// game.
 type Step = roll(aim: Aim, luck: Luck) | frame(length: Frame, luck: Luck) | lull(length: u32) | mark
 Step is Json
 
@@ -29,7 +30,7 @@ spec fn game_after(lineup: Lineup, steps: [Step]) -> Game? {
 fn after_step(take game: Game, step: Step) -> Game? {
   match step {
     :roll(aim, luck) => {
-      if game.hands[player] is not :holding { return none }
+      if game.turn() is none { return none }
       game.roll_for_player(aim, luck)
     }
     :frame(length, luck) => {
@@ -43,7 +44,7 @@ fn after_step(take game: Game, step: Step) -> Game? {
   game
 }
 
-fn is_rival_due(game: Game) -> Bool { rival_seats.any(seat => game.time_to_roll(seat) == 0) }
+fn is_rival_due(game: Game) -> Bool { seats.any(seat => game.time_to_roll(seat) == 0) }
 
 pub fn Diary.new(lineup: Lineup) -> Diary {
   claim result.game == Game(lineup)
@@ -51,12 +52,12 @@ pub fn Diary.new(lineup: Lineup) -> Diary {
   Diary { game: Game(lineup), steps: [] }
 }
 
-// Does nothing unless the player is holding a ball.
+// Between turns, this does nothing.
 pub fn Diary.roll(edit self, aim: Aim, luck: Luck) {
   claim before Game.roll_for_player(_, its_aim, its_luck) { its_aim == aim and its_luck == luck }
-  claim Game.roll_for_player.calls.size == Int(old @game.hands[player] is :holding)
+  claim Game.roll_for_player.calls.size == Int((old @game).turn() is not none)
 
-  if @game.hands[player] is not :holding { return }
+  if @game.turn() is none { return }
   @game.roll_for_player(aim, luck)
   @steps.push(:roll(aim, luck))
 }

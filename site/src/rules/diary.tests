@@ -1,4 +1,4 @@
-import ./samples { at_apple, at_nothing }
+import ./samples { at_apple, at_nothing, player }
 
 data Turn { delay: u8, aim: Aim, luck: Luck, frame: Frame }
 

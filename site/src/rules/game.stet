@@ -1,7 +1,7 @@
 // A game of nine rounds, in each of which every child rolls one ball. The rivals roll at set times
-// and the player at any time, so several balls can be on their way at once.
+// and people one after another, at any time, so several balls can be on their way at once.
 import ./ball { Ball }
-import ./children { Child, Lineup, Seat, player, rival_seats, seat_count }
+import ./children { Child, Lineup, Seat, seat_count, seats }
 import ./history { prices_after }
 import ./prices { Prices }
 import ./standings
@@ -44,11 +44,12 @@ pub type Game {
   // The next round begins as soon as all four balls have been counted.
   claim @round == round_count or any seat: Seat { @hands[seat] is not :empty }
 
-  // Nothing happens before the player's first roll.
+  // Nothing happens before a person's first roll.
   claim 0 <= @round_began <= @clock
-  claim if @round == 1 and @hands[player] is :holding {
-    @clock == 0 and every seat: Seat { @hands[seat] is :holding }
-  }
+  claim if @round == 1
+      and every seat: Seat { not @lineup.is_person(seat) or @hands[seat] is :holding } {
+        @clock == 0 and every seat: Seat { @hands[seat] is :holding }
+      }
 
   // Balls count in the order that they come to rest, and none counts before it has.
   claim every later in 0..@landed.size {
@@ -98,8 +99,8 @@ pub type Game {
 // The ball has its owner's wobble. A rival's has the best aim for that wobble at the ball's prices,
 // which is the same aim whatever the slip.
 spec fn is_fairly_aimed(ball: Ball, lineup: Lineup) -> Bool {
-  ball.wobble == lineup.children[ball.seat].wobble
-    and (ball.seat == player or ball.aim == best_aim(ball.wobble, ball.prices))
+  ball.wobble == lineup.child(ball.seat).wobble()
+    and (lineup.is_person(ball.seat) or ball.aim == best_aim(ball.wobble, ball.prices))
 }
 
 pub fn Game.new(lineup: Lineup) -> Game {
@@ -109,7 +110,7 @@ pub fn Game.new(lineup: Lineup) -> Game {
   Game { lineup }
 }
 
-pub fn Game.child(self, seat: Seat) -> Child { @lineup.children[seat] }
+pub fn Game.child(self, seat: Seat) -> Child { @lineup.child(seat) }
 
 pub fn Game.score(self, seat: Seat) -> Int {
   claim result == @landed.filter(ball => ball.seat == seat).sum(ball => ball.stickers())
@@ -117,11 +118,14 @@ pub fn Game.score(self, seat: Seat) -> Int {
   standings.score(@landed, seat)
 }
 
-// The player rolls the first ball of a game, and nothing happens until then.
+// A person rolls the first ball of a game, and nothing happens until then.
 pub fn Game.has_started(self) -> Bool {
-  claim result == (@hands[player] is :rolled(_) or @landed.any(ball => ball.seat == player))
+  claim result == any seat: Seat {
+    @lineup.is_person(seat)
+      and (@hands[seat] is :rolled(_) or @landed.any(ball => ball.seat == seat))
+  }
 
-  @round > 1 or @hands[player] is not :holding
+  @round > 1 or @hands.any(hand => hand is not :holding)
 }
 
 pub fn Game.is_over(self) -> Bool {
@@ -134,18 +138,42 @@ pub fn Game.is_under_way(self) -> Bool { @has_started() and not @is_over() }
 
 fn is_round_done(hands: [Hand]) -> Bool { hands.all(hand => hand is :empty) }
 
-// Does nothing unless the player is holding a ball.
+// The person who may roll now. There's none between turns.
+pub fn Game.turn(self) -> Seat? { seats.first_where(seat => @has_turn(seat)) }
+
+// A person's turn comes once those who go before them have landed their balls.
+fn Game.has_turn(self, seat: Seat) -> Bool {
+  @lineup.is_person(seat) and @hands[seat] is :holding and seats.all(other => {
+    @hands[other] is :empty
+      or not @lineup.is_person(other)
+      or @lineup.position(other, @round) >= @lineup.position(seat, @round)
+  })
+}
+
+// The person whose turn it is or, between turns, the one who rolled last.
+pub fn Game.player(self) -> Seat {
+  if @turn() is some(seat) { return seat }
+  @lineup.people()
+      .filter(seat => @hands[seat] is not :holding)
+      .max_by(seat => @lineup.position(seat, @round))
+    else panic("if it's nobody's turn, somebody has rolled")
+}
+
+// Rolls for the person whose turn it is. Between turns it does nothing.
 pub fn Game.roll_for_player(edit self, aim: Aim, luck: Luck) {
-  claim if old @hands[player] is :holding {
-    @has_just_rolled(player, aim, luck)
+  claim if (old self).turn() is some(seat) {
+    @has_just_rolled(seat, aim, luck)
   } else {
     identical(self, old self)
   }
 
-  claim every seat in rival_seats { @hands[seat] == old @hands[seat] }
+  claim every seat: Seat {
+    (old self).turn() == seat or @hands[seat] == old @hands[seat]
+  }
+
   claim @prices == old @prices and @landed == old @landed
 
-  if @hands[player] is :holding { @release(player, aim, luck) }
+  if @turn() is some(seat) { @release(seat, aim, luck) }
 }
 
 // Lets a rival roll, if one's time has come.
@@ -153,15 +181,15 @@ pub fn Game.roll_for_rival(edit self, luck: Luck) {
   // Whatever the luck, the aim is the best one for that rival's wobble at the prices on show.
   claim every seat: Seat {
     if @hands[seat] != old @hands[seat] {
-      aim = best_aim(@child(seat).wobble, @prices)
-      seat != player
+      aim = best_aim(@child(seat).wobble(), @prices)
+      not @lineup.is_person(seat)
         and old @hands[seat] is :holding
         and @has_just_rolled(seat, aim, luck)
-        and is_best(aim, @child(seat).wobble, @prices)
+        and is_best(aim, @child(seat).wobble(), @prices)
     }
   }
 
-  claim if rival_seats.any(seat => (old self).time_to_roll(seat) == 0) { @hands != old @hands }
+  claim if seats.any(seat => (old self).time_to_roll(seat) == 0) { @hands != old @hands }
 
   // Nor does the luck decide who rolls. It's the first rival whose time has come, and nobody else.
   claim every seat: Seat {
@@ -172,35 +200,35 @@ pub fn Game.roll_for_rival(edit self, luck: Luck) {
 
   claim @prices == old @prices and @landed == old @landed
 
-  seat = rival_seats.first_where(rival => @time_to_roll(rival) == 0) else return
-  @release(seat, best_aim(@child(seat).wobble, @prices), luck)
+  seat = seats.first_where(rival => @time_to_roll(rival) == 0) else return
+  @release(seat, best_aim(@child(seat).wobble(), @prices), luck)
 }
 
 // How long it is until a rival rolls, if they have a ball. They take turns at going first.
 pub fn Game.time_to_roll(self, seat: Seat) -> Int? {
   // Every rival who has a ball is due to roll it within six seconds of the round's start.
-  claim (result is not none) == (seat != player and @hands[seat] is :holding)
+  claim (result is not none) == (not @lineup.is_person(seat) and @hands[seat] is :holding)
   claim if result is some(time) { 0 <= time <= max(0, @round_began + 6000 - @clock) }
 
-  if @hands[seat] is not :holding { return none }
-  rival = try rival_seats.find(seat)
-  turn = (rival - (@round - 1)).floor_mod(rival_seats.size)
-  max(0, @round_began + release_times[turn] - @clock)
+  if @hands[seat] is not :holding or @lineup.is_person(seat) { return none }
+  max(0, @round_began + release_times[@lineup.position(seat, @round)] - @clock)
 }
 
 // The child's ball has this aim and luck, their own wobble, and the prices that are on show.
 spec fn Game.has_just_rolled(self, seat: Seat, aim: Aim, luck: Luck) -> Bool {
   @hands[seat] is :rolled(ball)
-    and (ball.aim, ball.luck, ball.wobble) == (aim, luck, @child(seat).wobble)
+    and (ball.aim, ball.luck, ball.wobble) == (aim, luck, @child(seat).wobble())
     and ball.prices == @prices
 }
 
 fn Game.release(edit self, seat: Seat, aim: Aim, luck: Luck) {
   require @hands[seat] is :holding
-  proved require seat == player
-    or (@has_started() and aim == best_aim(@child(seat).wobble, @prices))
+  proved require @has_turn(seat)
+    or (not @lineup.is_person(seat)
+      and @has_started()
+      and aim == best_aim(@child(seat).wobble(), @prices))
 
-  wobble = @child(seat).wobble
+  wobble = @child(seat).wobble()
   @hands[seat] = :rolled(Ball { seat, wobble, aim, luck, prices: @prices, released_at: @clock })
 }
 

@@ -1,7 +1,12 @@
 import ./ball { Ball }
+import ./children { Seat }
 import ./game { Game }
 import ./prices { Prices }
 import ./wobble { Aim }
+
+// Where everyone stands when there's one player.
+pub const player: Seat = 1
+pub const rival_seats: [Seat; 3] = [0, 2, 3]
 
 pub const at_apple = Aim { line: 0, speed: 34 }
 pub const at_star = Aim { line: 0, speed: 74 }

@@ -1,13 +1,14 @@
 // What to make of a finished game: who won, and how much of it was luck.
 import ./ball { Ball }
-import ./children { Lineup, player }
+import ./children { Lineup }
 import ./standings { Standing }
 import ./strategy { best_aim }
 import ./wobble { on_average }
 
 pub fn headline(rows: [Standing], lineup: Lineup) -> Text {
   winners = rows.filter(row => row.place == 1)
-  rivals = winners.filter(row => row.seat != player).map(row => lineup.children[row.seat].label)
+  rivals =
+    winners.filter(row => not lineup.is_person(row.seat)).map(row => lineup.child(row.seat).name())
   if rivals.is_empty() { return "You win!" }
   if rivals.size < winners.size { return "You tie with {rivals.join(" and ")}!" }
   if rivals.size == 1 { "{rivals[0]} wins" } else { "{rivals.join(" and ")} tie for first" }

@@ -22,7 +22,7 @@ fn aim_at(event: PointerEvent) -> Bool {
 
 pub view Alley() {
   live balls = referee.game.balls_in_sight(session.afterglow)
-  live tags = place_tags(if session.shows_dots { dots_of(session.aim) } else { [] })
+  live tags = place_tags(if session.shows_dots { dots_of(session.hand, session.aim) } else { [] })
 
   // A mouse rolls if it's both pressed and let go on the board. A finger hides the dots, so it only
   // aims.
@@ -55,7 +55,7 @@ pub view Alley() {
       <Awning/>
       if not referee.game.is_over() {
         <RivalSights/>
-        if session.has_ball { <Arrow aim={session.aim}/> }
+        if session.has_ball { <Arrow seat={session.player} aim={session.aim}/> }
       }
       <Payouts landings={session.landings} clock={referee.game.clock} tags={@tags}/>
       <PriceTags prices={session.prices} places={@tags}/>

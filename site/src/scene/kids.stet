@@ -1,5 +1,5 @@
 // The four children, seen from behind, with their names and scores on their shirts.
-import ../rules/children { Child, Seat, seat_count }
+import ../rules/children { Child, Rival, Seat, seat_count }
 import ../rules/game { Game }
 import ./balls { PosedBall }
 import ./layout { moved_to, starting_spot }
@@ -15,8 +15,7 @@ table Hair | path: Str {
   curls    | "M -22 10 a 9 9 0 0 1 -3 -16 a 9 9 0 0 1 9 -15 a 9 9 0 0 1 16 -4 a 9 9 0 0 1 16 4 a 9 9 0 0 1 9 15 a 9 9 0 0 1 -3 16 Z"
 }
 
-table looks(child: Child) -> (Hair, Literal, Literal) {
-  :you  => (:short, "#5b3620", "#e0a370")
+table rivals_looks(rival: Rival) -> (Hair, Literal, Literal) {
   :pip  => (:tufts, "#e8b84a", "#ffd5b3")
   :lulu => (:bunches, "#231a1c", "#a5673f")
   :otto => (:bob, "#8a4b22", "#f6c9a0")
@@ -26,6 +25,10 @@ table looks(child: Child) -> (Hair, Literal, Literal) {
   :zara => (:bun, "#2a1715", "#c68650")
   :kofi => (:curls, "#171114", "#6f4126")
   :ines => (:bunches, "#5c3018", "#e8b284")
+}
+
+fn looks(child: Child) -> (Hair, Literal, Literal) {
+  if child is :rival(rival) { rivals_looks(rival) } else { (:short, "#5b3620", "#e0a370") }
 }
 
 type Stance = ready | watching | cheering
@@ -65,11 +68,11 @@ view Kid(child: Child, score: Int, stance: Stance) {
       <ellipse fill={skin} cy="4" rx="28" ry="7"/>
       <circle fill={hair_color} cy="-3" r="23"/>
       <path fill={hair_color} d={hair.path}/>
-      if child == :you {
+      if child is :person(_, _) {
         <path class="cap" d="M -24 0 a 24 27 0 0 1 48 0 h -16 a 8 8 0 0 0 -16 0 Z"/>
       }
     </g>
-    <text class="name" y="97">{child.label}</text>
+    <text class="name" y="97">{child.name()}</text>
     <text class="score" y="129">"{score}"</text>
   </g>
 }

@@ -1,25 +1,25 @@
 // Where each child is aiming, and how much they wobble.
 import ../referee
-import ../rules/children { Child, Seat, player, rival_seats }
+import ../rules/children { Child, Seat }
 import ../rules/flight { step }
 import ../rules/point { Point }
 import ../rules/strategy { best_aim }
-import ../rules/wobble { Aim }
+import ../rules/wobble { Aim, Wobble }
 import ../session
 import ./layout { height, lean, moved_to, on_screen, starting_spot, takeoff, width }
 
 fn target_of(aim: Aim) -> Point { on_screen(aim.exactly().touchdown()) }
 
 // Where the player's ball could come down.
-pub fn dots_of(aim: Aim) -> List<Point> {
-  Child.you.wobble.throws(aim).map(throw => on_screen(throw.touchdown()))
+pub fn dots_of(hand: Wobble, aim: Aim) -> List<Point> {
+  hand.throws(aim).map(throw => on_screen(throw.touchdown()))
 }
 
 // There's a dot wherever the ball could come down, in the color of the basket that it would end in.
 // They have a picture of their own, to lie over the alley and its sign, and to spill past its
 // edges.
-pub view PlayerSight(aim: Aim, is_ready: Bool) {
-  live dots = dots_of(aim)
+pub view PlayerSight(hand: Wobble, aim: Aim, is_ready: Bool) {
+  live dots = dots_of(hand, aim)
 
   <svg class="sight" class.resting={not is_ready} viewBox="0 0 {width} {height}" aria-hidden="true">
     // The dark surrounds are drawn first, so that none covers a neighbor.
@@ -27,7 +27,7 @@ pub view PlayerSight(aim: Aim, is_ready: Bool) {
     <g transform={moved_to(target_of(aim))}>
       <path class="cross" d="M -26 0 H 26 M 0 -26 V 26"/>
     </g>
-    for luck, throw in Child.you.wobble.throws(aim) key luck {
+    for luck, throw in hand.throws(aim) key luck {
       place = @dots[luck]
       <circle class="dot of-{throw.ending()?.name else "none"}" cx={place.x} cy={place.y} r="3.3"/>
     }
@@ -36,25 +36,25 @@ pub view PlayerSight(aim: Aim, is_ready: Bool) {
 
 // The arrow points along the line, and grows with the speed. Its tremble is only for show: the slip
 // is drawn at the release, so it can't be timed.
-pub view Arrow(aim: Aim) {
-  start = starting_spot(player)
-  heading = takeoff(player, target_of(aim)) - start
+pub view Arrow(seat: Seat, aim: Aim) {
+  start = starting_spot(seat)
+  heading = takeoff(seat, target_of(aim)) - start
   degrees = heading.x.atan2(-heading.y).to_degrees()
   tip = -30 - aim.speed * 3 / 4
 
-  <g class="heading seat-{player}" transform="{moved_to(start)} rotate({degrees.to_fixed(1)})">
+  <g class="heading seat-{seat}" transform="{moved_to(start)} rotate({degrees.to_fixed(1)})">
     <path class="arrow" d="M -5 -20 V {tip + 16} h -9 L 0 {tip - 4} L 14 {tip + 16} h -9 V -20 Z"/>
   </g>
 }
 
 pub view RivalSights() {
-  for seat in rival_seats { <RivalSight seat={seat}/> }
+  for seat in session.lineup.rivals() { <RivalSight seat={seat}/> }
 }
 
 // A rival with a ball follows the best bargain. Once it's rolled, the ring stays where it was sent.
 view RivalSight(seat: Seat) {
-  live child = session.lineup.children[seat]
-  live plan = best_aim(@child.wobble, session.prices)
+  live child = session.lineup.child(seat)
+  live plan = best_aim(@child.wobble(), session.prices)
 
   match referee.game.hands[seat] {
     :holding => {
@@ -71,7 +71,7 @@ const ring_spreads = 1.18
 
 view Ring(seat: Seat, child: Child, aim: Aim, ...g) {
   live target = target_of(aim)
-  live radius = child.wobble.spread * ring_spreads * step
+  live radius = child.wobble().spread * ring_spreads * step
 
   // Each seat's badge has a side of its own, since rivals often want the same basket.
   live angle = (F64(seat) * 52.0 - 170.0).to_radians()
@@ -81,7 +81,7 @@ view Ring(seat: Seat, child: Child, aim: Aim, ...g) {
     <ellipse class="ring" rx={@radius} ry={@radius * lean}/>
     <g class="badge" transform={moved_to(@badge)}>
       <circle r="12"/>
-      <text y="5.5">{child.label.first_bytes(1)}</text>
+      <text y="5.5">{child.name().first_bytes(1)}</text>
     </g>
   </g>
 }

@@ -20,7 +20,7 @@ test "at every aim, each tag is near its basket, and clear of the dots, the cros
   set_time_limit(120s)
   for line in -50..=50 {
     for speed in 20..=100 {
-      dots = dots_of(Aim { line, speed })
+      dots = dots_of(:fair, Aim { line, speed })
       cross = dots[0].toward(dots[1], 0.5)
       places = place_tags(dots)
       for i, place in places {
@@ -39,6 +39,6 @@ test "at every aim, each tag is near its basket, and clear of the dots, the cros
 }
 
 test "only a tag that the dots come near moves" {
-  (usual, moved) = (place_tags([]), place_tags(dots_of(Aim { line: 0, speed: 92 })))
+  (usual, moved) = (place_tags([]), place_tags(dots_of(:fair, Aim { line: 0, speed: 92 })))
   expect Basket.all.filter(basket => moved[Int(basket)] != usual[Int(basket)]) == [:crown]
 }
