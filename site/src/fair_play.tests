@@ -4,7 +4,7 @@ import test_tabs { BrowserTab, css, wait }
 import ./helpers { numbers, open_alley, roll_at, shirts, tags }
 import ./rules/ball { Ball }
 import ./rules/basket { Basket }
-import ./rules/children { Lineup, Seat }
+import ./rules/children { Lineup, Seat, solo_lineups }
 import ./rules/game { Game }
 import ./rules/point { Point }
 import ./rules/prices { Prices }
@@ -87,8 +87,8 @@ fn has_even_slips(balls: [Ball]) -> Bool {
 test "the page plays the game that the rules do, and pays for where each ball is seen to go" {
   set_time_limit(120s)
   tab = open_alley()
-  for lineup in Lineup.all {
-    tab.click(lineup.label)
+  for lineup in solo_lineups {
+    tab.click(lineup.label())
     game = follow_game(tab, lineup)
     tab.click("Back to the alley")
     for seat in 0..4 {

@@ -4,17 +4,23 @@ import ./rules/children { Lineup }
 import ./rules/record { Record }
 import ./rules/standings { Standing }
 
-// The keys are the lineups' names.
 live saved = storage.slot("records", Map<Text, Record>())
 
-fn against(lineup: Lineup) -> Record { @saved.value.get(lineup.name) else Record {} }
+fn against(lineup: Lineup) -> Record {
+  @saved.value.get(lineup.record_key(lineup.people()[0])) else Record {}
+}
 
 pub fn add_game(lineup: Lineup, yours: Standing) {
-  @saved.change(records => records.get_or_insert(lineup.name, Record {}).add(yours))
+  @saved.change(
+    records => records.get_or_insert(lineup.record_key(lineup.people()[0]), Record {}).add(yours)
+  )
 }
 
 pub fn add_left_game(lineup: Lineup) {
-  @saved.change(records => records.get_or_insert(lineup.name, Record {}).add_left_game())
+  @saved.change(
+    records => records.get_or_insert(lineup.record_key(lineup.people()[0]), Record {})
+      .add_left_game()
+  )
 }
 
 pub view Summary(lineup: Lineup) {

@@ -3,7 +3,7 @@ import random
 import test_tabs { BrowserTab, css, role, wait }
 import ./helpers { is_holding_ball, open_alley, play_out, roll_at, shirts, tags }
 import ./rules/basket { Basket }
-import ./rules/children { Lineup }
+import ./rules/children { solo_lineups }
 import ./rules/diary { Diary }
 import ./rules/samples { at_apple }
 
@@ -68,10 +68,11 @@ fn reload_and_catch_up(tab: BrowserTab) {
 
 test "no reload changes a game, whenever it comes, and the game is counted once" {
   set_time_limit(8m)
-  lineup = each(Lineup.little_ones, Lineup.classmates, Lineup.big_kids)
-  var chance = random.new(u64(Int(lineup)))
+  seed = each(0..3)
+  lineup = solo_lineups[seed]
+  var chance = random.new(u64(seed))
   tab = open_alley()
-  tab.click(lineup.label)
+  tab.click(lineup.label())
   roll_at(tab, 0, 74)
   while tab.count(css(".scoreboard .rolled")) < 36 {
     if is_holding_ball(tab) and chance.below(3) == 0 {

@@ -1,11 +1,11 @@
-import ../rules/children { Lineup }
+import ../rules/children { Lineup, solo_lineups }
 
 pub view Lineups(chosen: Lineup, on.choose: Lineup) {
   // A click leaves the focus where it was, so that the next Space still rolls.
   <div class="segmented" role="group" aria-label="Rivals" on.mousedown={event.prevent_default()}>
-    for lineup in Lineup.all {
+    for lineup in solo_lineups key lineup.label() {
       <button aria-pressed={lineup == chosen} on.click={if lineup != chosen { on.choose(lineup) }}>
-        {lineup.label}
+        {lineup.label()}
       </button>
     }
   </div>

@@ -1,5 +1,7 @@
 // Who is playing, where they stand, and in what order they roll.
 import json { Json }
+import unicode
+import ./party { Party }
 import ./wobble { Wobble }
 
 // The places at the foot of the ramp, from left to right.
@@ -19,7 +21,10 @@ pub table Rival | label: Str | wobble: Wobble {
   ines          | "Ines"     | :fair
 }
 
+pub Rival is Json
+
 pub type Child = person(name: Text, wobble: Wobble) | rival(Rival)
+pub Child is Json
 
 pub fn Child.name(self) -> Text {
   match self {
@@ -28,6 +33,9 @@ pub fn Child.name(self) -> Text {
   }
 }
 
+// Two names are the same if they have the same key, as they do if only their capitals differ.
+pub fn Child.key(self) -> Text { unicode.name_key(@name()) }
+
 pub fn Child.wobble(self) -> Wobble {
   match self {
     :person(_, wobble) => wobble
@@ -35,19 +43,36 @@ pub fn Child.wobble(self) -> Wobble {
   }
 }
 
-pub table Lineup | label: Str {
-  little_ones    | "Little ones"
-  classmates     | "Classmates"
-  big_kids       | "Big kids"
+pub type Lineup = little_ones | classmates | big_kids | friends(Party)
+pub Lineup is Json
+
+pub const solo_lineups: List<Lineup> = [:little_ones, :classmates, :big_kids]
+
+pub fn Lineup.label(self) -> Str {
+  match self {
+    :little_ones => "Little ones"
+    :classmates => "Classmates"
+    :big_kids => "Big kids"
+    :friends(_) => "Friends"
+  }
 }
 
-pub Lineup is Json
+// What a person's record is kept under. Someone who plays alone has one for each set of rivals.
+pub fn Lineup.record_key(self, seat: Seat) -> Text {
+  match self {
+    :little_ones => "little_ones"
+    :classmates => "classmates"
+    :big_kids => "big_kids"
+    :friends(party) => party[seat].key()
+  }
+}
 
 pub fn Lineup.child(self, seat: Seat) -> Child {
   match self {
     :little_ones => you_among([:pip, :lulu, :otto], seat)
     :classmates => you_among([:mina, :theo, :juno], seat)
     :big_kids => you_among([:kofi, :zara, :ines], seat)
+    :friends(party) => party[seat]
   }
 }
 

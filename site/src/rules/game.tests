@@ -1,4 +1,5 @@
 import ./basket { Basket }
+import ./children { solo_lineups }
 import ./samples { at_apple, at_nothing, at_star, pass, player, rival_seats }
 
 fn rolling_seats(game: Game) -> List<Seat> { game.balls_on_their_way().map(ball => ball.seat) }
@@ -139,8 +140,8 @@ test "in every round, the rivals roll 2.4, 4.8 and 6 seconds after it begins" {
   expect game.is_over()
 }
 
-test "every lineup has the player in the player's seat, and rivals of three different wobbles" {
-  for lineup in Lineup.all {
+test "every solo lineup has the player in the player's seat, and rivals of three different wobbles" {
+  for lineup in solo_lineups {
     expect lineup.people() == [player] and lineup.child(player) == :person("You", :fair)
     expect Set.of(rival_seats.map(seat => lineup.child(seat).wobble())).size == 3
   }

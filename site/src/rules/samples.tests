@@ -1,6 +1,8 @@
+import arrays
 import ./ball { Ball }
-import ./children { Seat }
+import ./children { Child, Lineup, Seat }
 import ./game { Game }
+import ./party { Party }
 import ./prices { Prices }
 import ./wobble { Aim }
 
@@ -11,6 +13,20 @@ pub const rival_seats: [Seat; 3] = [0, 2, 3]
 pub const at_apple = Aim { line: 0, speed: 34 }
 pub const at_star = Aim { line: 0, speed: 74 }
 pub const at_nothing = Aim { line: -50, speed: 100 }
+
+pub fn friends(children: [Child; 4]) -> Lineup {
+  :friends(Party.of(children) else panic("these four can play"))
+}
+
+pub fn all_sharp(names: [Str; 4]) -> Lineup {
+  friends(arrays.map(names, name => Child.person(name, :sharp)))
+}
+
+pub fn four_friends() -> Lineup { all_sharp(["Ana", "Ben", "Cy", "Di"]) }
+
+pub fn two_friends() -> Lineup {
+  friends([:rival(:zara), :person("Ana", :fair), :rival(:pip), :person("Ben", :wild)])
+}
 
 // Runs the game in steps of 10 ms. The rivals get the smallest slip there is.
 pub fn pass(edit game: Game, milliseconds: Int) {

@@ -28,6 +28,8 @@ pub table Wobble | label: Str  | spread: F64 {
   anywhere       | "very wild" | 7.6
 }
 
+pub Wobble is Json
+
 data Slip { line: i8, speed: i8 }
 
 const slips: List<List<Slip>> = Wobble.all.map(wobble => {

@@ -1,7 +1,7 @@
 import test_tabs { BoundingBox, BrowserTab, css, wait }
 import ../helpers { open_alley, roll_at, tags }
 import ../rules/basket { Basket }
-import ../rules/children { Lineup }
+import ../rules/children { Lineup, solo_lineups }
 import ../rules/flight { Throw }
 import ../rules/wobble { Wobble }
 import ./layout { on_board }
@@ -133,14 +133,14 @@ fn highest_winnings(wobble: Wobble, shown: [Int]) -> Int {
 table wobbles_in(lineup: Lineup) -> [Wobble; 3] {
   :little_ones => [:anywhere, :wild, :shaky]
   :classmates  => [:fair, :shaky, :wild]
-  :big_kids    => [:steady, :sharp, :fair]
+  else         => [:steady, :sharp, :fair]
 }
 
 test "each waiting rival's ring is on an aim that's best for their own wobble, at the tags on show" {
   set_time_limit(120s)
-  for lineup in Lineup.all {
-    tab = open_alley(browser: lineup.name)
-    tab.click(lineup.label)
+  for lineup in solo_lineups {
+    tab = open_alley(browser: lineup.label())
+    tab.click(lineup.label())
     expect_rings_on_best_aims(tab, lineup)
     roll_at(tab, 0, 34)
     wait(2300ms)

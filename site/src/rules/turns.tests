@@ -1,0 +1,111 @@
+// Games in which people take turns.
+import arrays
+import ./basket { Basket }
+import ./children { Child, Lineup, Rival, Seat, seats }
+import ./diary { Diary }
+import ./game { Game }
+import ./samples { at_apple, at_nothing, four_friends, friends, pass, two_friends }
+import ./wobble { Aim, Luck, Wobble }
+
+test "four sharp friends who all roll at the Apple take turns, each round beginning one further right" {
+  var game = Game(four_friends())
+  while not game.is_over() {
+    game.roll_for_player(at_apple, 49)
+    pass(edit game, 100)
+  }
+
+  order = game.landed.map(ball => ball.seat)
+  expect order[..8] == [0, 1, 2, 3, 1, 2, 3, 0] and order[32..] == [0, 1, 2, 3]
+  expect game.landed[..4].map(ball => ball.stickers()) == [10, 5, 3, 2]
+  expect seats.map(seat => game.score(seat)) == [18, 13, 11, 10]
+  expect Basket.all.map(basket => game.prices.of(basket))
+    == [35, 27, 25, 20, 18, 18, 15, 15, 13, 13, 1]
+}
+
+test "two rivals roll at their times once Ana has, and the round waits for Ben" {
+  var game = Game(two_friends())
+  pass(edit game, 60_000)
+  expect game == Game(two_friends()) and game.turn() == 1
+  game.roll_for_player(at_nothing, 0)
+  pass(edit game, 60_000)
+  expect game.landed.map(ball => (ball.seat, ball.released_at)) == [(1, 0), (0, 2400), (2, 4800)]
+  expect game.round == 1 and game.turn() == 3
+
+  game.roll_for_player(at_nothing, 0)
+  pass(edit game, 1760)
+  expect game.round == 2 and game.turn() == 3
+  expect game.time_to_roll(2) == 2400 and game.time_to_roll(0) == 4800
+}
+
+// Each way of seating two to four people, with any hands.
+data Seating { choice: u8, hands: [Wobble; 4], first_rival: u8 }
+
+fn Seating.lineup(self) -> Lineup {
+  places = ["PP..", "P.P.", "P..P", ".PP.", ".P.P", "..PP", "PPP.", "PP.P", "P.PP", ".PPP", "PPPP"]
+  friends(arrays.map(seats, seat => {
+    if places[@choice % 11][seat] == 'P' {
+      Child.person("Kid {seat}", @hands[seat])
+    } else {
+      Child.rival(Rival.all[(Int(@first_rival) + seat) % 9])
+    }
+  }))
+}
+
+data Press { delay: u8, aim: Aim, luck: Luck }
+
+// The test keeps its own queue of people, and its own timetable for the rivals.
+test "whoever plays, and whenever they press, each ball is rolled by the right child" (
+  seating: Seating,
+  presses: [Press; 9],
+) {
+  set_time_limit(120s)
+  lineup = seating.lineup()
+  var people = lineup.people(), rivals = lineup.rivals(), diary = Diary(lineup), frames = 0
+  for press in presses {
+    (began, round) = (diary.game.clock, diary.game.round)
+    var rolled = 0
+    while diary.game.landed.size < 4 * round {
+      frames += 1
+      home = diary.game.landed[4 * round - 4..].count(ball => people.has(ball.seat))
+      turn: Seat? = if home == rolled { people.get(rolled) } else { none }
+      expect diary.game.turn() == turn
+      if frames % (Int(press.delay) % 40 + 1) == 0 {
+        before = diary.game
+        diary.roll(press.aim, press.luck)
+        if turn is some(seat) {
+          rolled += 1
+          expect diary.game.hands[seat] is :rolled(ball) and ball.wobble == seating.hands[seat]
+        } else {
+          expect diary.game == before
+        }
+      }
+
+      _ = diary.advance(100, frames % 50)
+    }
+
+    balls = diary.game.landed[4 * round - 4..]
+    expect balls
+        .filter(ball => rivals.has(ball.seat))
+        .map(ball => (ball.seat, ball.released_at - began))
+      == List.filled_by(rivals.size, i => (rivals[i], 2400 * (i + 1)))
+    people.push(people.remove(0))
+    rivals.reverse()
+  }
+
+  expect diary.game.is_over() and Diary.read(diary.write()) == diary
+}
+
+test "a saved game is dropped if its set-up breaks a rule, or if someone rolls between turns" {
+  var diary = Diary(two_friends())
+  diary.roll(at_apple, 0)
+  text = diary.write()
+  (good, bad) = each(
+    (`"Ben"`, `"ANA"`),
+    (`"Ben"`, `" "`),
+    (`"Ben"`, `"Christopher"`),
+    (`"pip"`, `"zara"`),
+    (`{"person":["Ben","wild"]}`, `{"rival":"theo"}`),
+    (`{"roll"`, `{"roll":[{"line":0,"speed":34},0]},{"roll"`),
+  )
+  expect Diary.read(text) == diary and Diary.read(text.replace(good, bad)) is none
+}
