@@ -1,5 +1,6 @@
 #!/usr/bin/env -S python3 -B
 """Looks at the pixels of each dot and of the cross, so it notices whatever hides or cuts off one."""
+import json
 import sys
 
 from support.chromium import open_alley
@@ -64,15 +65,31 @@ EDGES = [(-50, 20), (50, 100), (0, 20)]
 BASKETS = [(0, 85), (0, 92), (0, 74), (-22, 80), (22, 74), (38, 61), (-38, 55), (14, 57), (-14, 49), (-28, 37), (28, 29), (0, 34)]
 WINDOWS = [(1280, 800, 2, EDGES + BASKETS), (1100, 1000, 2, EDGES), (700, 1200, 2, EDGES), (360, 740, 4, EDGES)]
 
+# A friend may have any hand. The widest dots need more room, and the tightest crowd the cross.
+ALONE = "classmates"
+WILD, SHARP = (
+    {"friends": [{"person": ["Ana", hand]}, {"person": ["Ben", "fair"]}, {"rival": "mina"}, {"rival": "theo"}]}
+    for hand in ["anywhere", "sharp"]
+)
+GAMES = [
+    (ALONE, WINDOWS),
+    (WILD, [(1280, 800, 2, EDGES + BASKETS[:3]), (1100, 1000, 2, EDGES), (360, 740, 4, EDGES)]),
+    (SHARP, [(1280, 800, 2, BASKETS[:3]), (360, 740, 4, BASKETS[:3])]),
+]
+
 faults = []
 with open_alley(LOOK) as tab:
     tab.send("Emulation.setEmulatedMedia", features=[{"name": "prefers-reduced-motion", "value": "reduce"}])
-    for width, height, pixel_ratio, aims in WINDOWS:
-        tab.resize(width, height, pixel_ratio)
-        for line, speed in aims:
-            tab.run(f"setAim({line}, {speed})")
-            png = tab.send("Page.captureScreenshot", optimizeForSpeed=True)["data"]
-            if fault := tab.run(f"faultsIn('{png}')"):
-                faults.append(f"At line {line} and speed {speed}, {width} pixels wide: {fault}.")
+    for lineup, windows in GAMES:
+        tab.run(f"localStorage.rivals = '{json.dumps(lineup)}'")
+        tab.load()
+        assert tab.run("document.querySelector('.kid .name').textContent") == ("Mina" if lineup == ALONE else "Ana")
+        for width, height, pixel_ratio, aims in windows:
+            tab.resize(width, height, pixel_ratio)
+            for line, speed in aims:
+                tab.run(f"setAim({line}, {speed})")
+                png = tab.send("Page.captureScreenshot", optimizeForSpeed=True)["data"]
+                if fault := tab.run(f"faultsIn('{png}')"):
+                    faults.append(f"With {lineup}, at line {line} and speed {speed}, {width} pixels wide: {fault}.")
 
 sys.exit("\n".join(faults) or None)

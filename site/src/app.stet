@@ -18,7 +18,7 @@ import ./rules/game { Game }
 import ./rules/prices { total }
 import ./saved_game
 import ./scene/alley { Alley }
-import ./scene/sights { PlayerSight }
+import ./scene/sights { PlayerSight, room_for_dots }
 import ./session
 import ./sound
 
@@ -86,7 +86,11 @@ fn return_to_game() {
 view Page() {
   <main class="fair dark" on.keydown={keys.press(event)}>
     <Masthead/>
-    <div class="stage" class.still={referee.is_waiting}>
+    <div
+      class="stage"
+      class.still={referee.is_waiting}
+      style.margin-inline="{room_for_dots(session.lineup)}%"
+    >
       <Alley/>
       <Prompt/>
       if session.shows_dots {

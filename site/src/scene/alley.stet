@@ -9,7 +9,7 @@ import ./booth { Awning, Backdrop, Ramp }
 import ./kids { Kids }
 import ./layout { height, on_board, width }
 import ./payouts { Payouts }
-import ./sights { Arrow, RivalSights, dots_of }
+import ./sights { Arrow, RivalSights, marks_of }
 import ./tag_places { place_tags }
 
 // Returns false, and leaves the aim alone, if the pointer isn't on the board.
@@ -22,7 +22,7 @@ fn aim_at(event: PointerEvent) -> Bool {
 
 pub view Alley() {
   live balls = referee.game.balls_in_sight(session.afterglow)
-  live tags = place_tags(if session.shows_dots { dots_of(session.hand, session.aim) } else { [] })
+  live tags = place_tags(if session.shows_dots { marks_of(session.hand, session.aim) } else { [] })
 
   // A mouse rolls if it's both pressed and let go on the board. A finger hides the dots, so it only
   // aims.

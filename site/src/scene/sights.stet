@@ -1,7 +1,7 @@
 // Where each child is aiming, and how much they wobble.
 import ../referee
-import ../rules/children { Child, Seat }
-import ../rules/flight { step }
+import ../rules/children { Child, Lineup, Seat }
+import ../rules/flight { highest_speed, step, widest_line }
 import ../rules/point { Point }
 import ../rules/strategy { best_aim }
 import ../rules/wobble { Aim, Wobble }
@@ -15,17 +15,40 @@ pub fn dots_of(hand: Wobble, aim: Aim) -> List<Point> {
   hand.throws(aim).map(throw => on_screen(throw.touchdown()))
 }
 
+// A sharp hand's dots lie so close together that they'd cover a smaller cross.
+fn cross_arm(hand: Wobble) -> F64 { if hand == :sharp { 31.0 } else { 26.0 } }
+
+// What the tags keep clear of: the dots, and a dot's worth of each corner of the cross.
+pub fn marks_of(hand: Wobble, aim: Aim) -> List<Point> {
+  far = cross_arm(hand) - 5.0
+  corners = [(-far, -far), (-far, far), (far, -far), (far, far)]
+  dots_of(hand, aim) + corners.map(((x, y)) => target_of(aim) + Point { x, y })
+}
+
+// The page has room beside the picture for a fair hand's dots. This is how much more it takes for
+// the wildest of these people, on each side, as a percentage of the whole width.
+pub fn room_for_dots(lineup: Lineup) -> F64 {
+  furthest = lineup.people().map(seat => reach(lineup.child(seat).wobble())).max() else 0
+  more = F64(max(0, furthest - reach(:fair))) * step
+  100.0 * more / (width + 2.0 * more)
+}
+
+fn reach(hand: Wobble) -> Int {
+  hand.throws(Aim { line: widest_line, speed: highest_speed }).map(throw => throw.line).max() else 0
+}
+
 // There's a dot wherever the ball could come down, in the color of the basket that it would end in.
 // They have a picture of their own, to lie over the alley and its sign, and to spill past its
 // edges.
 pub view PlayerSight(hand: Wobble, aim: Aim, is_ready: Bool) {
   live dots = dots_of(hand, aim)
+  live arm = cross_arm(hand)
 
   <svg class="sight" class.resting={not is_ready} viewBox="0 0 {width} {height}" aria-hidden="true">
     // The dark surrounds are drawn first, so that none covers a neighbor.
     <path class="surrounds" d={@dots.map(dot => "M {dot.x} {dot.y} h 0").join(" ")}/>
     <g transform={moved_to(target_of(aim))}>
-      <path class="cross" d="M -26 0 H 26 M 0 -26 V 26"/>
+      <path class="cross" d="M {-@arm} 0 H {@arm} M 0 {-@arm} V {@arm}"/>
     </g>
     for luck, throw in hand.throws(aim) key luck {
       place = @dots[luck]

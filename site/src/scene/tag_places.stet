@@ -42,7 +42,7 @@ fn beside(basket: Basket, degrees: F64, gap: F64) -> Point {
 // Those that are close to the rim come first, and of those, the ones that are most nearly under it.
 fn places_around(basket: Basket) -> List<Point> {
   var choices = List<(Int, Int)>()
-  for gap in 0..=96 by 8 {
+  for gap in 0..=160 by 8 {
     for turn in -180..180 by 15 { choices.push((gap, turn)) }
   }
 
