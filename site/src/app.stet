@@ -84,7 +84,7 @@ fn return_to_game() {
 }
 
 view Page() {
-  <main class="fair dark" on.keydown={keys.press(event)}>
+  <main class="fair dark" on.keydown={keys.press(event)} on.pointerdown={session.begin_press()}>
     <Masthead/>
     <div
       class="stage"

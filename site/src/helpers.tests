@@ -1,5 +1,7 @@
 // Steps and readings that the page's tests share.
+import json
 import test_tabs { BrowserTab, css, open_tab, wait }
+import ./rules/children { Lineup }
 
 // A low frame rate keeps a whole game cheap, and so does silence, since sound needs a real browser.
 // Tabs of the same browser share a saved game.
@@ -7,6 +9,14 @@ pub fn open_alley(browser: Str = "tab") -> BrowserTab {
   tab = open_tab("/", browser: browser)
   tab.set_frame_rate(10)
   tab.store(:local, "sound", "false")
+  tab
+}
+
+// As on a later visit, after these children were last chosen.
+pub fn open_with(lineup: Lineup) -> BrowserTab {
+  tab = open_alley()
+  tab.store(:local, "rivals", json.encode(lineup))
+  tab.reload()
   tab
 }
 
@@ -25,6 +35,11 @@ pub fn tags(tab: BrowserTab) -> List<Int> { numbers(tab, ".tag text") }
 pub fn shirts(tab: BrowserTab) -> List<Int> { numbers(tab, ".kid .score") }
 
 pub fn aim(tab: BrowserTab) -> List<Text> { tab.texts(css(".setting")) }
+
+pub fn names(tab: BrowserTab) -> List<Text> { tab.texts(css(".kid .name")) }
+
+// What's said above the sliders, in a game with friends.
+pub fn turn(tab: BrowserTab) -> Text { tab.texts(css(".turn strong")).join("") }
 
 pub fn is_holding_ball(tab: BrowserTab) -> Bool { tab.count(css(".kid.seat-1 .ready")) == 1 }
 

@@ -1,7 +1,7 @@
 // What a reload does to a game.
 import random
 import test_tabs { BrowserTab, css, role, wait }
-import ./helpers { is_holding_ball, open_alley, play_out, roll_at, shirts, tags }
+import ./helpers { is_holding_ball, names, open_alley, play_out, roll_at, shirts, tags }
 import ./rules/basket { Basket }
 import ./rules/children { solo_lineups }
 import ./rules/diary { Diary }
@@ -10,8 +10,6 @@ import ./rules/samples { at_apple }
 with test_tabs
 
 const opening_prices = [30, 24, 24, 20, 18, 18, 15, 15, 13, 13, 10]
-
-fn names(tab: BrowserTab) -> List<Text> { tab.texts(css(".kid .name")) }
 
 // Where the player's ball is drawn, which depends on its slip.
 fn place_of_ball(tab: BrowserTab) -> Text? { tab.attribute(css(".ball.seat-1"), "transform") }

@@ -1,6 +1,7 @@
-// The clock that runs the game, the player's aim, and what the page shows of them.
+// The clock that runs the game, each person's aim, and what the page shows of them.
 import ./cues { cues_between }
 import ./referee
+import ./rules/children { Seat }
 import ./rules/diary { Frame, longest_frame }
 import ./rules/history { replay }
 import ./rules/standings { rank }
@@ -10,7 +11,10 @@ import ./sound
 // How long the picture goes on moving after a ball has landed, in milliseconds.
 pub const afterglow = 1400
 
-pub var aim = Aim { line: 14, speed: 57 }
+const first_aim = Aim { line: 14, speed: 57 }
+
+// A friend's aim is kept under their name. Someone who plays alone has the empty one.
+var aims = Map<Text, Aim>()
 var is_paused = false
 var has_closed_results = false
 
@@ -25,6 +29,14 @@ pub live player = referee.game.player()
 pub live hand = @lineup.child(@player).wobble()
 pub live has_ball = referee.game.turn() is not none
 pub live can_roll = @has_ball and not referee.is_waiting
+pub live can_aim = @has_ball or not @lineup.has_friends()
+
+live aimer = if @lineup.has_friends() { @lineup.child(@player).key() } else { "" }
+pub live aim = @aims.get(@aimer) else first_aim
+
+// The round and the turn, now and when the pointer was last pressed.
+live this_turn = (referee.game.round, referee.game.turn())
+var turn_at_press: (Int, Seat?)? = none
 
 pub live is_finished = referee.game.is_over() and referee.game.lately_landed(afterglow).is_empty()
 pub live shows_results = @is_finished and not @has_closed_results
@@ -56,7 +68,17 @@ fn make_sounds(from: Int, to: Int) {
 
 fn whole_milliseconds(time: F64) -> Int { time.round().to_int_clamped() }
 
-pub fn set_aim(line: Int, speed: Int) { @aim = Aim.nearest(line, speed) }
+pub fn set_aim(line: Int, speed: Int) {
+  if @can_aim { @aims[@aimer] = Aim.nearest(line, speed) }
+}
+
+pub fn begin_press() { @turn_at_press = @this_turn }
+
+// Whether a click would roll a friend's ball, though it was pressed before their turn began. A
+// click that's made by a key has no count.
+pub fn is_left_over(click: PointerEvent) -> Bool {
+  @lineup.has_friends() and @can_roll and click.click_count > 0 and @turn_at_press != @this_turn
+}
 
 pub fn roll() {
   sound.wake()

@@ -11,6 +11,7 @@ pub view Controls() {
   live aim = session.aim
 
   <div class="controls">
+    if session.lineup.has_friends() { <Turn/> }
     <Slider
       label="Line"
       low={-widest_line}
@@ -36,7 +37,7 @@ pub view Controls() {
       autofocus={referee.is_waiting}
       class="primary"
       aria-disabled={not (session.can_roll or session.is_finished or referee.is_waiting)}
-      on.click={session.press_main_button()}
+      on.click={if not session.is_left_over(event) { session.press_main_button() }}
     >
       if referee.is_waiting {
         "Carry on"
@@ -49,7 +50,16 @@ pub view Controls() {
   </div>
 }
 
-// A slider that has the focus keeps the arrow keys for itself.
+view Turn() {
+  live name = session.lineup.child(session.player).name()
+
+  <p class="turn seat-{session.player}">
+    <strong>if session.has_ball { "{@name}'s turn" } else { "{@name} has rolled" }</strong>
+    <small>"{session.hand.label} aim"</small>
+  </p>
+}
+
+// A slider that has the focus keeps the arrow keys for itself, and keeps the focus between turns.
 view Slider(label: Str, low: Int, high: Int, setting: Int, words: Str, on.slide: Int) {
   <label>
     <span>{label}</span>
@@ -57,6 +67,7 @@ view Slider(label: Str, low: Int, high: Int, setting: Int, words: Str, on.slide:
       type="range"
       aria-label={label}
       aria-valuetext={words}
+      aria-disabled={not session.can_aim}
       min={low}
       max={high}
       value={setting}

@@ -81,6 +81,7 @@ fn you_among(rivals: [Rival; 3], seat: Seat) -> Child {
   if seat == 1 { :person("You", :fair) } else { :rival(rivals[max(0, seat - 1)]) }
 }
 
+pub fn Lineup.has_friends(self) -> Bool { self is :friends(_) }
 pub fn Lineup.is_person(self, seat: Seat) -> Bool { @child(seat) is :person(_, _) }
 pub fn Lineup.people(self) -> List<Seat> { seats.filter(seat => @is_person(seat)) }
 pub fn Lineup.rivals(self) -> List<Seat> { seats.filter(seat => not @is_person(seat)) }

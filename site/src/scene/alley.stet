@@ -33,7 +33,7 @@ pub view Alley() {
   <div
     role="presentation"
     on.click={
-      if @is_pressed { session.roll() }
+      if @is_pressed and not session.is_left_over(event) { session.roll() }
       @is_pressed = false
     }
   >

@@ -1,3 +1,4 @@
+.spotlight { fill: #fff4dc99; stroke: var(--color); stroke-width: 7; }
 .arms { fill: none; stroke-width: 14; stroke-linecap: round; }
 .shirt, .cap { fill: var(--color); }
 .cap { stroke: #0003; }

@@ -27,8 +27,12 @@ table rivals_looks(rival: Rival) -> (Hair, Literal, Literal) {
   :ines => (:bunches, "#5c3018", "#e8b284")
 }
 
-fn looks(child: Child) -> (Hair, Literal, Literal) {
-  if child is :rival(rival) { rivals_looks(rival) } else { (:short, "#5b3620", "#e0a370") }
+// People wear caps, and look as their places do.
+table persons_looks(seat: Seat) -> (Hair, Literal, Literal) {
+  0 => (:short, "#231a1c", "#8d5532")
+  1 => (:short, "#5b3620", "#e0a370")
+  2 => (:short, "#c2491d", "#ffd5b3")
+  else => (:short, "#2a1715", "#c68650")
 }
 
 type Stance = ready | watching | cheering
@@ -39,26 +43,30 @@ table arms(stance: Stance) -> Str {
   :cheering => "M -36 84 Q -62 60 -60 18 M 36 84 Q 62 60 60 18"
 }
 
+// A person lifts their ball only when it's their turn.
 fn stance_of(game: Game, seat: Seat) -> Stance {
-  if game.hands[seat] is :holding { return :ready }
+  if game.turn() == seat or game.time_to_roll(seat) is not none { return :ready }
   has_scored = game.lately_landed(900).any(ball => ball.seat == seat and ball.ending() is not none)
   if has_scored { :cheering } else { :watching }
 }
 
 pub view Kids(game: Game) {
+  if game.lineup.has_friends() and game.turn() is some(seat) {
+    <circle class="spotlight seat-{seat}" transform={moved_to(starting_spot(seat))} cy="62" r="80"/>
+  }
   for seat in 0..seat_count {
     stance = stance_of(game, seat)
     if stance == :ready {
       <PosedBall seat={seat} pose={Pose { ground: starting_spot(seat), radius: radius_in_hand }}/>
     }
     <g class="kid seat-{seat}" transform={moved_to(starting_spot(seat))}>
-      <Kid child={game.child(seat)} score={game.score(seat)} stance={stance}/>
+      <Kid seat={seat} child={game.child(seat)} score={game.score(seat)} stance={stance}/>
     </g>
   }
 }
 
-view Kid(child: Child, score: Int, stance: Stance) {
-  (hair, hair_color, skin) = looks(child)
+view Kid(seat: Seat, child: Child, score: Int, stance: Stance) {
+  (hair, hair_color, skin) = if child is :rival(rival) { rivals_looks(rival) } else { persons_looks(seat) }
 
   <g class="body {stance.name}">
     <path class="arms" stroke={skin} d={arms(stance)}/>

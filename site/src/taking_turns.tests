@@ -1,0 +1,144 @@
+// Friends who share the controls.
+import test_tabs { BrowserTab, css, wait }
+import ./helpers { aim, names, open_with, roll_at, shirts, tags, turn }
+import ./rules/children { Lineup }
+import ./rules/samples { four_friends, friends, two_friends }
+
+with test_tabs
+
+fn mixed_hands() -> Lineup {
+  friends([
+    :person("Ana", :sharp), :person("Ben", :anywhere), :person("Cy", :fair), :person("Di", :fair),
+  ])
+}
+
+// The picture has this person alone in the spotlight, with their ball lifted and the arrow.
+fn is_pictured_up(tab: BrowserTab, seat: Int) -> Bool {
+  tab.count(css(".spotlight, .heading")) == 2
+    and tab.count(css(".spotlight.seat-{seat}, .heading.seat-{seat}, .kid.seat-{seat} .ready")) == 3
+}
+
+test "Ana's presses roll only her ball, and Ben then has his own aim, dots and odds" {
+  tab = open_with(mixed_hands())
+  expect turn(tab) == "Ana's turn" and is_pictured_up(tab, 0) and tab.count(css(".kid .ready")) == 1
+  expect tab.texts(css(".prompt")) == ["Round 1 of 9 · Ana's turn"]
+  expect tab.texts(css(".odds li")) == ["100% for 15 in the Heart"]
+  tab.type("Line", "0")
+  tab.type("Speed", "34")
+  tab.double_click("Roll")
+  wait(500ms)
+  tab.press("space")
+  wait(1100ms)
+  expect turn(tab) == "Ana has rolled" and tab.count(css(".spotlight, .kid .ready")) == 0
+  expect tab.texts(css(".prompt")) == ["Round 1 of 9 · Wait for the ball to land"]
+
+  wait(1m)
+  expect shirts(tab) == [10, 0, 0, 0] and tab.count(css(".rolled")) == 1
+  expect tags(tab) == [32, 26, 25, 20, 18, 18, 15, 15, 13, 13, 5]
+  expect turn(tab) == "Ben's turn" and is_pictured_up(tab, 1) and aim(tab) == ["14 right", "57"]
+  odds = tab.texts(css(".odds li"))
+  expect odds[0] == "38% for 15 in the Heart" and odds.last() == "56% miss"
+  expect tab.texts(css(".worth strong")) == ["6.8"] and tab.count(css(".dot.of-heart")) == 19
+
+  while turn(tab) != "Ana's turn" {
+    roll_at(tab, -50, 100)
+    wait(2s)
+  }
+
+  expect aim(tab) == ["center", "34"] and tab.count(css(".rolled")) == 7
+}
+
+test "between turns, no key, slider or pointer moves anybody's aim" {
+  tab = open_with(four_friends())
+  roll_at(tab, 0, 34)
+  tab.press("up")
+  tab.point_at(css("#alley"), 266.0, 326.0)
+  tab.press_in("Line", "right")
+  expect aim(tab) == ["center", "34"] and tab.value("Line") == "0"
+  wait(3s)
+  expect turn(tab) == "Ben's turn" and aim(tab) == ["14 right", "57"] and tab.is_focused("Line")
+}
+
+test "a press that's held into the next turn rolls nothing, and a fresh one does" {
+  set_time_limit(120s)
+  target = each(css("#alley"), "Roll")
+  begins_in_last_turn = each(false, true)
+  tab = open_with(four_friends())
+  tab.point_at(target, 100.0, if target == "Roll" { 20.0 } else { 100.0 })
+  if begins_in_last_turn { tab.pointer_down() }
+  tab.press("space")
+  if not begins_in_last_turn { tab.pointer_down() }
+  wait(3s)
+  tab.pointer_up()
+  expect turn(tab) == "Ben's turn"
+  wait(1s)
+  tab.click(target)
+  expect turn(tab) == "Ben has rolled"
+}
+
+test "a key that's held into the next turn rolls nothing, and a fresh one does" {
+  key = each("space", "enter")
+  tab = open_with(four_friends())
+  tab.click("Roll")
+  tab.key_down(key)
+  for _ in 0..8 {
+    wait(500ms)
+    tab.key_repeat(key)
+  }
+
+  tab.key_up(key)
+  expect turn(tab) == "Ben's turn"
+  tab.press(key)
+  expect turn(tab) == "Ben has rolled"
+}
+
+fn rolling_rivals(tab: BrowserTab) -> List<Text> { tab.texts(css(".rival.sent text")) }
+
+test "rivals wait for the first roll, and then roll at their times while a friend takes theirs" {
+  tab = open_with(two_friends())
+  wait(20s)
+  expect turn(tab) == "Ana's turn" and tab.count(css(".rolled, .sent")) == 0
+  roll_at(tab, -50, 100)
+  expect_rivals_to_roll(tab, "Z", "P")
+  wait(1m)
+  expect tab.texts(css(".prompt")) == ["Round 1 of 9 · Ben's turn"]
+    and tab.count(css(".rolled")) == 3
+
+  roll_at(tab, -50, 100)
+  while not tab.has_text(css(".prompt"), "Round 2") { wait(100ms) }
+  expect turn(tab) == "Ben's turn"
+  expect_rivals_to_roll(tab, "P", "Z")
+}
+
+fn expect_rivals_to_roll(tab: BrowserTab, first: Str, second: Str) {
+  for rival in [first, second] {
+    wait(2300ms)
+    expect not rolling_rivals(tab).has(rival)
+    wait(100ms)
+    expect rolling_rivals(tab).has(rival)
+  }
+}
+
+test "a game comes back with its names, hands and turn, and nobody rolls until Ben's ball has landed" {
+  tab = open_with(four_friends())
+  roll_at(tab, 0, 34)
+  wait(3s)
+  roll_at(tab, 0, 34)
+  wait(500ms)
+  tab.reload()
+  expect tab.texts(css(".prompt")) == ["Round 1 of 9 · Paused until you carry on"]
+  expect names(tab) == ["Ana", "Ben", "Cy", "Di"] and shirts(tab) == [10, 0, 0, 0]
+  expect tab.texts(css(".hand")) == List.filled(4, "sharp aim")
+
+  tab.click("Carry on")
+  for _ in 0..3 {
+    wait(500ms)
+    tab.press("space")
+    expect turn(tab) == "Ben has rolled"
+  }
+
+  wait(5s)
+  expect shirts(tab) == [10, 5, 0, 0] and turn(tab) == "Cy's turn"
+  tab.reload()
+  expect turn(tab) == "Cy's turn" and tab.is_visible("Carry on")
+}
