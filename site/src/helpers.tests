@@ -15,9 +15,13 @@ pub fn open_alley(browser: Str = "tab") -> BrowserTab {
 // As on a later visit, after these children were last chosen.
 pub fn open_with(lineup: Lineup) -> BrowserTab {
   tab = open_alley()
+  come_back_with(tab, lineup)
+  tab
+}
+
+pub fn come_back_with(tab: BrowserTab, lineup: Lineup) {
   tab.store(:local, "rivals", json.encode(lineup))
   tab.reload()
-  tab
 }
 
 pub fn roll_at(tab: BrowserTab, line: Int, speed: Int) {
@@ -46,7 +50,7 @@ pub fn is_holding_ball(tab: BrowserTab) -> Bool { tab.count(css(".kid.seat-1 .re
 // Rolls every ball that's left with the same aim, and waits for the results.
 pub fn play_out(tab: BrowserTab, line: Int, speed: Int) {
   while not tab.is_visible("Play again") {
-    if is_holding_ball(tab) { roll_at(tab, line, speed) }
+    if is_holding_ball(tab) or turn(tab).ends_with("'s turn") { roll_at(tab, line, speed) }
     wait(2s)
   }
 }

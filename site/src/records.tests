@@ -1,5 +1,6 @@
 import test_tabs { css, wait }
-import ./helpers { open_alley, play_out, roll_at, shirts }
+import ./helpers { come_back_with, open_alley, open_with, play_out, roll_at, shirts, turn }
+import ./rules/samples { all_sharp, four_friends, two_friends }
 
 with test_tabs
 
@@ -87,4 +88,62 @@ test "a game still ends with its results if the saved count can go no higher" {
   tab.click("Back to the alley")
   expect tab.texts(css(".record"))
     == ["You've won 2 of 9,223,372,036,854,775,807 games. Your best is 250."]
+}
+
+test "each friend's record follows their name, and the three old records never change" {
+  set_time_limit(120s)
+  old_records = `{"classmates":{"played":5,"won":2,"best":140}}`
+  tab = open_with(four_friends())
+  tab.store(:local, "records", old_records)
+  expect tab.texts(css(".record"))[0] == "Ana has no games yet."
+  play_out(tab, 0, 34)
+  tab.click("Back to the alley")
+  expect shirts(tab) == [18, 13, 11, 10]
+  expect tab.texts(css(".record")) == [
+    "Ana has won 1 of 1 game, with a best of 18.",
+    "Ben has won 0 of 1 game, with a best of 13.",
+    "Cy has won 0 of 1 game, with a best of 11.",
+    "Di has won 0 of 1 game, with a best of 10.",
+  ]
+
+  come_back_with(tab, all_sharp(["Di", "ANA", "Ben", "Eve"]))
+  for (line, speed) in [(-50, 100), (-14, 57), (14, 57)] {
+    roll_at(tab, line, speed)
+    wait(3s)
+  }
+
+  play_out(tab, -50, 100)
+  tab.click("Back to the alley")
+  expect shirts(tab) == [0, 15, 15, 0]
+  expect tab.texts(css(".record")) == [
+    "Di has won 0 of 2 games, with a best of 10.",
+    "ANA has won 2 of 2 games, with a best of 18.",
+    "Ben has won 1 of 2 games, with a best of 15.",
+    "Eve has won 0 of 1 game.",
+  ]
+
+  come_back_with(tab, four_friends())
+  expect tab.texts(css(".record"))[2] == "Cy has won 0 of 1 game, with a best of 11."
+  expect tab.stored(:local, "records") == old_records
+}
+
+test "rivals get no record, and a friend who's beaten by one gets no win" {
+  set_time_limit(120s)
+  tab = open_with(two_friends())
+  play_out(tab, -50, 100)
+  expect tab.stored(:local, "people")
+    == `{"ana":{"played":1,"won":0,"best":0},"ben":{"played":1,"won":0,"best":0}}`
+}
+
+test "a game that's left is a loss for each person, whatever they're called, once it has begun" {
+  tab = open_with(all_sharp(["classmates", "__proto__", "You", `"\`]))
+  tab.click("New game")
+  expect tab.stored(:local, "people") is none
+  roll_at(tab, 0, 34)
+  tab.click("New game")
+  tab.click("Start a new game")
+  tab.reload()
+  expect turn(tab) == "classmates's turn" and tab.stored(:local, "records") is none
+  expect tab.texts(css(".record"))
+    == ["classmates", "__proto__", "You", `"\`].map(name => "{name} has won 0 of 1 game.")
 }

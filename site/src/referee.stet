@@ -4,7 +4,6 @@ import storage
 import ./records
 import ./rules/children { Lineup }
 import ./rules/diary { Diary, Frame }
-import ./rules/standings { standing }
 import ./rules/wobble { Aim, Luck, slip_count }
 import ./saved_game
 
@@ -77,9 +76,7 @@ fn draw_and_advance(length: Frame) -> Bool {
 // can't come back to be counted again.
 fn keep() {
   if not @game.is_over() { return saved_game.save(@diary) }
-  if saved_game.remove() {
-    records.add_game(@game.lineup, standing(@game.landed, @game.player()))
-  }
+  if saved_game.remove() { records.add_game(@game.lineup, @game.landed) }
 }
 
 fn draw_luck() -> Luck {

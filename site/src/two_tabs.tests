@@ -1,7 +1,8 @@
 // The page, open twice in one browser.
 import random
 import test_tabs { BrowserTab, css, wait }
-import ./helpers { open_alley, play_out, roll_at, shirts }
+import ./helpers { open_alley, open_with, play_out, roll_at, shirts }
+import ./rules/samples { two_friends }
 
 with test_tabs
 
@@ -91,4 +92,22 @@ test "two tabs that keep taking a game from each other lose no ball, and count i
   wait(10s)
   expect tabs.map(tab => balls_landed(tab)).sorted() == [0, 36]
   for tab in tabs { expect tab.texts(css(".record")) == [one_loss] }
+}
+
+test "a friends' game that two tabs keep taking from each other counts once for each person" {
+  set_time_limit(240s)
+  tabs = [open_with(two_friends()), open_alley()]
+  var chance = random.new(2), landed = 0
+  while tabs[0].stored(:local, "people") is none {
+    expect balls_landed(tabs[0]) == balls_landed(tabs[1]) >= landed
+    landed = balls_landed(tabs[0])
+    for _ in 0..3 { tabs[chance.below(2)].press("space") }
+    wait(Duration.from_ms(100 * chance.below(30)))
+  }
+
+  wait(10s)
+  expect tabs.map(tab => balls_landed(tab)).sorted() == [0, 36]
+  for tab in tabs {
+    expect tab.texts(css(".record")).map(line => line.contains(" of 1 game")) == [true, true]
+  }
 }

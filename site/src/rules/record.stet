@@ -1,6 +1,8 @@
-// How the player has done against one set of rivals.
+// How someone has done: a friend in all their games, or the player against one set of rivals.
 import json { Json }
-import ./standings { Standing }
+import ./ball { Ball }
+import ./children { Lineup }
+import ./standings { Standing, standing }
 
 pub data Record { played: Int = 0, won: Int = 0, best: Int = 0 }
 pub Record is Json
@@ -26,6 +28,14 @@ pub fn Record.add_left_game(edit self) {
   claim never panics
 
   @played = @played.saturating_add(1)
+}
+
+// Counts a game for each person in it. It was finished with these balls, or else it was left.
+pub fn count_game(edit records: Map<Text, Record>, lineup: Lineup, landed: [Ball]?) {
+  for seat in lineup.people() {
+    edit record = records.get_or_insert(lineup.record_key(seat), Record {})
+    if landed is some(balls) { record.add(standing(balls, seat)) } else { record.add_left_game() }
+  }
 }
 
 test "only a first place is a win, and the best score needn't be a winning one" {
