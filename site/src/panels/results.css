@@ -7,7 +7,15 @@ h2 { font: 800 2.4rem/1.1 var(--font-heading); text-align: center; color: var(--
 .album div:nth-child(even) { rotate: 5deg; }
 .album small { font-size: 0.85rem; font-weight: 800; color: inherit; }
 
-.summary { text-align: center; color: var(--foreground); }
-.summary strong { color: var(--gold); }
+.haul { display: grid; gap: 1rem; }
+.summary { margin: 0; text-align: center; color: var(--foreground); }
+.summary strong { color: var(--color); }
+
+/* With several people, each one's name comes before their balls. */
+.shared h2 { font-size: min(2rem, 6.5vw); }
+.shared .haul { gap: 0.4rem; }
+.shared .summary { order: -1; text-align: start; font-size: 0.9rem; line-height: 1.3; }
+.shared .album { padding-block: 0.4rem 0.1rem; }
+
 .results :global(:is(th, td)) { min-width: 0; padding-inline: 0.3rem; }
 .child { color: var(--color); }

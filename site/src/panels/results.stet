@@ -24,23 +24,17 @@ fn result_of(row: Standing, lineup: Lineup) -> Result {
 }
 
 pub view Results(rows: List<Standing>, lineup: Lineup, on.close, on.replay) {
-  live yours =
-    rows.first_where(row => lineup.is_person(row.seat)) else panic("the player has a row")
-
-  <dialog.Dialog class="results" aria-label="Results" on.close={on.close()}>
+  <dialog.Dialog
+    class="results"
+    class.shared={lineup.has_friends()}
+    aria-label="Results"
+    on.close={on.close()}
+  >
     // The heading takes the focus, so that a late press of Space doesn't start another game.
     <h2 tabindex="-1" autofocus>{headline(rows, lineup)}</h2>
-    <div class="album" aria-hidden="true">
-      for round, ball in @yours.balls key round {
-        <div><Sticker ending={ball.ending()}/><small>"{ball.stickers()}"</small></div>
-      }
-    </div>
-    <p class="summary">
-      "You take home " <strong>{@yours.stickers.with_noun("sticker", "stickers")}</strong>
-      ". Your aims were worth "
-      <strong>"{judgment(@yours.balls)}%"</strong>
-      " of the best on offer."
-    </p>
+    for row in rows {
+      if lineup.is_person(row.seat) { <Haul row={row} lineup={lineup}/> }
+    }
     <Table results={rows.map(row => result_of(row, lineup))}/>
     <small class="muted">"Expected is what the same aims win on average. The rest is luck."</small>
     <footer>
@@ -48,6 +42,32 @@ pub view Results(rows: List<Standing>, lineup: Lineup, on.close, on.replay) {
       <button class="primary" on.click={on.replay()}>"Play again"</button>
     </footer>
   </dialog.Dialog>
+}
+
+// A person's nine balls, and how well they were aimed.
+view Haul(row: Standing, lineup: Lineup) {
+  live child = lineup.child(row.seat)
+  live stickers = row.stickers.with_noun("sticker", "stickers")
+  live percent = judgment(row.balls)
+
+  <section class="haul seat-{row.seat}">
+    <div class="album" aria-hidden="true">
+      for round, ball in row.balls key round {
+        <div><Sticker ending={ball.ending()}/><small>"{ball.stickers()}"</small></div>
+      }
+    </div>
+    <p class="summary">
+      if lineup.has_friends() {
+        <strong>{@child.name()}</strong> " takes home " <strong>{@stickers}</strong>
+        ", with aims worth "
+        <strong>"{@percent}%"</strong>
+        " of the best for a {@child.wobble().label} hand."
+      } else {
+        "You take home " <strong>{@stickers}</strong>
+        ". Your aims were worth " <strong>"{@percent}%"</strong> " of the best on offer."
+      }
+    </p>
+  </section>
 }
 
 view Table(results: List<Result>) {

@@ -1,5 +1,12 @@
 import test_tabs { BrowserTab, css, wait }
-import ../helpers { is_holding_ball, numbers, open_alley, play_out, roll_at, shirts, tags }
+import ../helpers {
+  is_holding_ball, numbers, open_alley, open_with, play_out, roll_at, shirts, tags, turn,
+}
+import ../rules/basket { Basket }
+import ../rules/diary { Diary }
+import ../rules/prices { Prices }
+import ../rules/samples { all_sharp, friends }
+import ../rules/strategy { best_aim }
 
 with test_tabs
 
@@ -72,4 +79,50 @@ test "a player who aims at nothing comes last, and can close the results, reopen
   wait(5s)
   expect shirts(tab) == [0, 0, 0, 0] and is_holding_ball(tab) and not tab.is_visible("Play again")
   play_out(tab, -50, 100)
+}
+
+test "friends who share first place are both named, and each person sees their own nine balls" {
+  set_time_limit(120s)
+  tab = open_with(all_sharp(["Di", "ANA", "Ben", "Eve"]))
+  for (line, speed) in [(-50, 100), (-14, 57), (14, 57)] {
+    roll_at(tab, line, speed)
+    wait(3s)
+  }
+
+  play_out(tab, -50, 100)
+  expect tab.texts(css(".results h2")) == ["ANA and Ben tie for first"]
+  expect tab.texts(css(".child")) == ["1. ANA", "1. Ben", "3. Di", "3. Eve"]
+  for seat, first in [0, 15, 15, 0] {
+    expect numbers(tab, ".haul.seat-{seat} .album small") == [first, 0, 0, 0, 0, 0, 0, 0, 0]
+  }
+
+  expect tab.count(css(".haul.seat-1 .of-clover, .haul.seat-2 .of-heart")) == 2
+  expect tab.texts(css(".haul.seat-3 .summary"))
+    == ["Eve takes home 0 stickers, with aims worth 0% of the best for a sharp hand."]
+}
+
+test "a friend's aims are judged against the best for their own hand, and a rival's aren't shown" {
+  set_time_limit(120s)
+  tab = open_with(friends([
+    :person("Ana", :sharp), :rival(:pip), :person("Ben", :anywhere), :person("Cy", :fair),
+  ]))
+  while not tab.is_visible("Play again") {
+    // Once Pip's ball has landed, the prices stand still for the turn.
+    wait(6s)
+    if turn(tab) == "Ben's turn" {
+      best = best_aim(:anywhere, prices_shown(tab))
+      roll_at(tab, best.line, best.speed)
+    } else if turn(tab).ends_with("'s turn") {
+      roll_at(tab, -50, 100)
+    }
+  }
+
+  expect tab.count(css(".haul")) == 3 and tab.texts(css(".haul.seat-0 strong"))[2] == "0%"
+  expect tab.has_text(css(".haul.seat-2"), "worth 100% of the best for a very wild hand.")
+}
+
+fn prices_shown(tab: BrowserTab) -> Prices {
+  saved = Diary.read(tab.stored(:local, "game") else "") else panic("a game is saved")
+  expect Basket.all.map(basket => saved.game.prices.of(basket)) == tags(tab)
+  saved.game.prices
 }

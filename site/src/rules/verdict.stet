@@ -7,11 +7,14 @@ import ./wobble { on_average }
 
 pub fn headline(rows: [Standing], lineup: Lineup) -> Text {
   winners = rows.filter(row => row.place == 1)
-  rivals =
-    winners.filter(row => not lineup.is_person(row.seat)).map(row => lineup.child(row.seat).name())
-  if rivals.is_empty() { return "You win!" }
-  if rivals.size < winners.size { return "You tie with {rivals.join(" and ")}!" }
-  if rivals.size == 1 { "{rivals[0]} wins" } else { "{rivals.join(" and ")} tie for first" }
+
+  // Everyone is named, but for someone who plays alone.
+  names = winners
+    .filter(row => lineup.has_friends() or not lineup.is_person(row.seat))
+    .map(row => lineup.child(row.seat).name())
+  if names.is_empty() { return "You win!" }
+  if names.size < winners.size { return "You tie with {names.join(" and ")}!" }
+  if names.size == 1 { "{names[0]} wins" } else { "{names.join(" and ")} tie for first" }
 }
 
 fn worth_as_aimed(balls: [Ball]) -> Int {
