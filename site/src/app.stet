@@ -10,11 +10,13 @@ import ./panels/price_chart { PriceChart }
 import ./panels/prompt { Prompt }
 import ./panels/results { Results }
 import ./panels/scoreboard { Scoreboard }
+import ./panels/set_up { SetUp }
 import ./records
 import ./referee
 import ./rules/children { Lineup }
 import ./rules/diary { Diary }
 import ./rules/game { Game }
+import ./rules/party { Party }
 import ./rules/prices { total }
 import ./saved_game
 import ./scene/alley { Alley }
@@ -48,6 +50,7 @@ claim never uses records.add_game except [referee.keep]
 claim never uses records.add_left_game except [referee.start]
 
 var shows_help = false
+var shows_set_up = false
 
 action start_over(lineup: Lineup) {
   skip if running
@@ -75,6 +78,16 @@ fn open_help() {
 fn close_help() {
   @shows_help = false
   return_to_game()
+}
+
+fn open_set_up() {
+  @shows_set_up = true
+  session.pause()
+}
+
+fn close_set_up(party: Party?) {
+  @shows_set_up = false
+  if party is some(chosen) { start_over(:friends(chosen)) } else { return_to_game() }
 }
 
 // With the focus on Roll, the next Space rolls, and doesn't press the last button again.
@@ -109,7 +122,7 @@ view Page() {
     </div>
     <div class="column scoring" on.keydown={keys.keep_space(event)}>
       <section class="panel" aria-label="Scores">
-        <Lineups chosen={session.lineup} on.choose={start_over(value)}/>
+        <Lineups chosen={session.lineup} on.choose={start_over(value)} on.friends={open_set_up()}/>
         <Scoreboard rows={session.ranking} lineup={session.lineup}/>
         <records.Summary lineup={session.lineup}/>
       </section>
@@ -123,10 +136,13 @@ view Page() {
         rows={session.ranking}
         lineup={session.lineup}
         on.close={session.close_results()}
-        on.replay={start_over(session.lineup)}
+        on.replay={start_over(referee.next_lineup())}
       />
     }
     if @shows_help { <Help on.close={close_help()}/> }
+    if @shows_set_up {
+      <SetUp last={referee.last_party} on.start={close_set_up(value)} on.cancel={close_set_up(none)}/>
+    }
     <dialog.ConfirmDialog/>
   </main>
 }
@@ -140,7 +156,7 @@ view Masthead() {
 
     // A click leaves the focus where it was, so that the next Space still rolls.
     <div class="tools" on.mousedown={event.prevent_default()}>
-      <button class="small" on.click={start_over(session.lineup)}>
+      <button class="small" on.click={start_over(referee.next_lineup())}>
         <Icon name={icons.rotate_ccw}/>
         <span>"New game"</span>
       </button>

@@ -24,6 +24,16 @@ pub fn come_back_with(tab: BrowserTab, lineup: Lineup) {
   tab.reload()
 }
 
+// Opens the form and fills it in. A rival is given by their label, as in "Pip (very wild)".
+pub fn fill_places(tab: BrowserTab, places: [Str; 4]) {
+  tab.click("Friends")
+  for seat, place in places {
+    is_rival = place.ends_with(")")
+    tab.type("Place {seat + 1}", if is_rival { place } else { "A person" })
+    if not is_rival { tab.type("Name in place {seat + 1}", place) }
+  }
+}
+
 pub fn roll_at(tab: BrowserTab, line: Int, speed: Int) {
   tab.type("Line", "{line}")
   tab.type("Speed", "{speed}")

@@ -4,10 +4,15 @@ import storage
 import ./records
 import ./rules/children { Lineup }
 import ./rules/diary { Diary, Frame }
+import ./rules/party { Party }
 import ./rules/wobble { Aim, Luck, slip_count }
 import ./saved_game
 
 live last_chosen = storage.slot("rivals", Lineup.classmates)
+
+// The last set-up that was started, which is kept while other rivals are chosen.
+live last_started = storage.slot<Party?>("friends", none)
+pub live last_party = @last_started.value
 
 var diary = saved_or_new()
 pub live game = @diary.game
@@ -37,9 +42,15 @@ pub fn carry_on() {
   saved_game.save(@diary)
 }
 
+// Who plays after New game or Play again. Another tab may have started a later set-up than this one.
+pub fn next_lineup() -> Lineup {
+  if @game.lineup.has_friends() and @last_party is some(party) { :friends(party) } else { @game.lineup }
+}
+
 pub fn start(lineup: Lineup) {
   if gives_way() { return }
   @last_chosen.set(lineup)
+  if lineup is :friends(party) { @last_started.set(party) }
   if @game.is_under_way() and saved_game.remove() { records.add_left_game(@game.lineup) }
   @diary = Diary(lineup)
   @is_waiting = false

@@ -28,6 +28,10 @@ pub view Help(on.close) {
         "Their rings show where they're aiming and how much they wobble. Each picks the aim that "
         "wins the most on average, and can't see how the ball will slip any more than you can."
       </Rule>
+      <Rule title="Play with friends">
+        "Choose Friends, and two to four people can share this screen, each with a name and a hand. "
+        "Your turn comes when the ball before yours has landed. Rivals don't wait for anyone."
+      </Rule>
     </dl>
     <details>
       <summary>"Keys"</summary>

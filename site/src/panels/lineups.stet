@@ -1,6 +1,6 @@
 import ../rules/children { Lineup, solo_lineups }
 
-pub view Lineups(chosen: Lineup, on.choose: Lineup) {
+pub view Lineups(chosen: Lineup, on.choose: Lineup, on.friends) {
   // A click leaves the focus where it was, so that the next Space still rolls.
   <div class="segmented" role="group" aria-label="Rivals" on.mousedown={event.prevent_default()}>
     for lineup in solo_lineups key lineup.label() {
@@ -8,5 +8,6 @@ pub view Lineups(chosen: Lineup, on.choose: Lineup) {
         {lineup.label()}
       </button>
     }
+    <button aria-pressed={chosen.has_friends()} aria-haspopup="dialog" on.click={on.friends()}>"Friends"</button>
   </div>
 }
