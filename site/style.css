@@ -24,6 +24,9 @@
   --muted-foreground: #c3b9da;
 }
 
+/* Wherever a friend's name shows, it keeps its spaces, and wraps if there's no other way to fit. */
+.named { white-space: pre-wrap; overflow-wrap: anywhere; }
+
 html { background: #1c1533; }
 
 /* Each basket has a color, which is used wherever the basket is named. */

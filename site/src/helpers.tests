@@ -53,7 +53,7 @@ pub fn aim(tab: BrowserTab) -> List<Text> { tab.texts(css(".setting")) }
 pub fn names(tab: BrowserTab) -> List<Text> { tab.texts(css(".kid .name")) }
 
 // What's said above the sliders, in a game with friends.
-pub fn turn(tab: BrowserTab) -> Text { tab.texts(css(".turn strong")).join("") }
+pub fn turn(tab: BrowserTab) -> Text { tab.texts(css(".turn")).join("") }
 
 pub fn is_holding_ball(tab: BrowserTab) -> Bool { tab.count(css(".kid.seat-1 .ready")) == 1 }
 

@@ -41,7 +41,7 @@ pub view Summary(lineup: Lineup) {
   <div class="stack" style.gap="0.2rem">
     for seat in lineup.people() {
       tally = record_of(lineup, seat)
-      <small class="record muted">
+      <small class="record named muted">
         if lineup.has_friends() {
           {about_friend(lineup.child(seat).name(), tally)}
         } else {

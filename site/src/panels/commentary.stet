@@ -36,7 +36,7 @@ pub view Commentary(landings: [Landing], lineup: Lineup) {
       <div class="line seat-{ball.seat}">
         <Sticker ending={ball.ending()}/>
         <div>
-          <strong>{headline(lineup.child(ball.seat).name(), landings[i])}</strong>
+          <strong class="named">{headline(lineup.child(ball.seat).name(), landings[i])}</strong>
           <small>{detail(landings[i])}</small>
         </div>
       </div>

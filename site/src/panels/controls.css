@@ -5,6 +5,4 @@ input { width: 100%; min-width: 0; }
 .setting { text-align: end; font-variant-numeric: tabular-nums; color: var(--muted-foreground); white-space: nowrap; }
 button { height: 3rem; font-size: 1.2rem; font-weight: 800; }
 [aria-disabled="true"] { opacity: 0.4; }
-.turn { display: flex; align-items: baseline; justify-content: space-between; gap: 0.5rem; margin: 0; }
-.turn strong { color: var(--color); }
-.turn small { color: var(--muted-foreground); white-space: nowrap; }
+.turn { margin: 0; font-weight: 700; color: var(--color); }

@@ -53,9 +53,8 @@ pub view Controls() {
 view Turn() {
   live name = session.lineup.child(session.player).name()
 
-  <p class="turn seat-{session.player}">
-    <strong>if session.has_ball { "{@name}'s turn" } else { "{@name} has rolled" }</strong>
-    <small>"{session.hand.label} aim"</small>
+  <p class="turn named seat-{session.player}">
+    if session.has_ball { "{@name}'s turn" } else { "{@name} has rolled" }
   </p>
 }
 

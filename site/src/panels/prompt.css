@@ -9,7 +9,9 @@
   border-radius: 2em;
   font-size: max(2.6cqw, 0.72rem);
   font-weight: 700;
-  white-space: nowrap;
+  width: max-content;
+  max-width: 100%;
+  text-align: center;
   color: #b9c6d4;
   pointer-events: none;
   transition: background-color 200ms, color 200ms;

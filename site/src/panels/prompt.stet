@@ -20,7 +20,7 @@ fn prompt(game: Game, is_waiting: Bool) -> Text {
 }
 
 pub view Prompt() {
-  <p class="prompt" role="status" class.urging={session.can_roll or referee.is_waiting}>
+  <p class="prompt named" role="status" class.urging={session.can_roll or referee.is_waiting}>
     {prompt(referee.game, referee.is_waiting)}
   </p>
 }

@@ -12,6 +12,8 @@ h2 { font: 800 2.4rem/1.1 var(--font-heading); text-align: center; color: var(--
 .summary strong { color: var(--color); }
 
 /* With several people, each one's name comes before their balls. */
+.shared { padding-inline: min(1.5rem, 3.5vw); }
+.shared :global(:is(th, td)) { font-size: min(0.875rem, 3.2vw); }
 .shared h2 { font-size: min(2rem, 6.5vw); }
 .shared .haul { gap: 0.4rem; }
 .shared .summary { order: -1; text-align: start; font-size: 0.9rem; line-height: 1.3; }

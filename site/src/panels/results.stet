@@ -31,7 +31,7 @@ pub view Results(rows: List<Standing>, lineup: Lineup, on.close, on.replay) {
     on.close={on.close()}
   >
     // The heading takes the focus, so that a late press of Space doesn't start another game.
-    <h2 tabindex="-1" autofocus>{headline(rows, lineup)}</h2>
+    <h2 class="named" tabindex="-1" autofocus>{headline(rows, lineup)}</h2>
     for row in rows {
       if lineup.is_person(row.seat) { <Haul row={row} lineup={lineup}/> }
     }
@@ -56,7 +56,7 @@ view Haul(row: Standing, lineup: Lineup) {
         <div><Sticker ending={ball.ending()}/><small>"{ball.stickers()}"</small></div>
       }
     </div>
-    <p class="summary">
+    <p class="summary named">
       if lineup.has_friends() {
         <strong>{@child.name()}</strong> " takes home " <strong>{@stickers}</strong>
         ", with aims worth "
@@ -82,7 +82,7 @@ view Table(results: List<Result>) {
   <data_table.Table table={@table} label="Final scores" cards={false}>
     view cell(result, field) {
       match field {
-        "name" => <strong class="child seat-{result.seat}">"{result.place}. {result.name}"</strong>
+        "name" => <strong class="child named seat-{result.seat}">"{result.place}. {result.name}"</strong>
         "luck" if result.luck > 0 => "+{result.luck}"
         else => "{@table.cell_text(result, field)}"
       }

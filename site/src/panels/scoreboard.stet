@@ -11,7 +11,7 @@ pub view Scoreboard(rows: [Standing], lineup: Lineup) {
 
 view Row(row: Standing, child: Child) {
   <li class="seat-{row.seat}">
-    <strong class="who">{child.name()}</strong>
+    <strong class="who named">{child.name()}</strong>
     <small class="hand">"{child.wobble().label} aim"</small>
     <strong class="total">"{row.stickers}"</strong>
     <div class="balls">

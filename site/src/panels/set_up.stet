@@ -55,7 +55,7 @@ pub view SetUp(last: Party?, on.start: Party, on.cancel) {
       </div>
       <footer>
         if @has_tried and problem_with(@children) is some(problem) {
-          <p class="problem" role="alert">{explain(problem, @children)}</p>
+          <p class="problem named" role="alert">{explain(problem, @children)}</p>
         }
         <button type="button" on.click={on.cancel()}>"Cancel"</button>
         <button class="primary">"Start"</button>

@@ -1,4 +1,5 @@
 // The four children, seen from behind, with their names and scores on their shirts.
+import unicode
 import ../rules/children { Child, Rival, Seat, seat_count }
 import ../rules/game { Game }
 import ./balls { PosedBall }
@@ -80,7 +81,37 @@ view Kid(seat: Seat, child: Child, score: Int, stance: Stance) {
         <path class="cap" d="M -24 0 a 24 27 0 0 1 48 0 h -16 a 8 8 0 0 0 -16 0 Z"/>
       }
     </g>
-    <text class="name" y="97">{child.name()}</text>
+    <Name name={child.name()}/>
     <text class="score" y="129">"{score}"</text>
   </g>
+}
+
+// A name that's too wide for a shirt goes on a banner, and is squeezed if it's too wide for that.
+const shirt_room = 84
+const banner_room = 136
+
+view Name(name: Text) {
+  live width = min(banner_room, unicode.graphemes(name).list().sum(letter => widest(letter)))
+
+  // Only a plain letter's width is known well enough to be left to the font.
+  live is_fitted = @width == banner_room or name.char_count() != name.size
+
+  if @width > shirt_room {
+    <rect class="banner" x={-@width / 2 - 5} y="77" width={@width + 10} height="27" rx="6"/>
+  }
+  <text class="name" y="97" textLength={if @is_fitted { @width } else { none }} lengthAdjust="spacingAndGlyphs">
+    {name}
+  </text>
+}
+
+// How wide a character is in a broad font. An SVG can't ask how wide its text will be.
+fn widest(letter: Str) -> Int {
+  match unicode.nfd(letter)[0] {
+    ' ' | 'I' | 'i' | 'j' | 'l' | '.' | ',' | '\'' => 8
+    'm' | 'w' => 20
+    'a'..='z' | '0'..='9' => 14
+    'M' | 'W' | '%' | '@' => 21
+    0xE0..=0xFF => 21  // This is the first byte of an emoji, or of a script such as Chinese.
+    else => 17
+  }
 }

@@ -1,0 +1,58 @@
+// Names show as they were typed, and fit.
+import test_tabs { BoundingBox, BrowserTab, css }
+import ./helpers { fill_places, names, open_alley, play_out }
+
+with test_tabs
+
+fn is_within(inner: BoundingBox, outer: BoundingBox) -> Bool {
+  outer.x - 0.5 <= inner.x and inner.x + inner.width <= outer.x + outer.width + 0.5
+}
+
+// Each of these parts keeps between the sides of the whole, and its text doesn't spill out of it.
+fn expect_to_fit(tab: BrowserTab, parts: Str, whole: Str) {
+  boxes = tab.bounding_boxes(css(parts))
+  expect not boxes.is_empty() and not tab.overflows_horizontally(css(whole))
+  for box in boxes {
+    expect (parts, is_within(box, tab.bounding_box(css(whole)))) == (parts, true)
+  }
+}
+
+test "names show as typed, and fit a phone from the form to the results" {
+  set_time_limit(240s)
+  typed: [Str; 4] = ["WWWWWWWWWW", "Mary Jo", "<b>Al</b>", "🐯".repeat(10)]
+  tab = open_alley()
+  tab.resize(390, 844)
+  tab.set_reduced_motion(true)
+  fill_places(tab, typed)
+  expect_to_fit(tab, ".set-up :is(input, select, button)", ".set-up")
+  expect not tab.overflows_horizontally("Name in place 1")
+  tab.click("Start")
+  for shown in [names(tab), tab.texts(css(".who"))] { expect shown.join("|") == typed.join("|") }
+  expect tab.count(css("b")) == 0
+  expect_to_fit(tab, ".prompt", "#alley")
+
+  // Everyone misses, so all four are in the headline.
+  play_out(tab, -50, 100)
+  expect tab.texts(css(".results h2")) == ["{typed.join(" and ")} tie for first"]
+  expect_to_fit(tab, ".results :is(.named, td, th)", ".results")
+  tab.click("Back to the alley")
+  expect_to_fit(tab, ".playing .named", ".playing")
+  expect_to_fit(tab, ".scoring :is(.named, .hand, .total)", ".scoring")
+  expect not tab.overflows_horizontally(css("html"))
+}
+
+test "a name keeps to its own shirt or banner, whatever its letters" {
+  set_time_limit(120s)
+  tab = open_alley()
+  tab.resize(390, 844)
+  for name in [
+    "WWWWWWWWWW", "mmmm", "MOMO", "Mary Jo", "<b>Al</b>", "iiiiiiiiii", "Zoë", "ЖЖЖЖ", "﷽﷽",
+  ] {
+    fill_places(tab, [name, "Ben", "Cy", "Di"])
+    tab.click("Start")
+    backing = if tab.count(css(".banner")) == 1 { ".banner" } else { ".kid.seat-0 .shirt" }
+    box = tab.bounding_box(css(backing))
+    expect (name, is_within(tab.bounding_box(css(".kid.seat-0 .name")), box)) == (name, true)
+    expect box.width < tab.bounding_box(css("#alley")).width * 150.0 / 700.0
+  }
+}
