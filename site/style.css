@@ -96,9 +96,29 @@ h1 em { font-size: 1.45em; font-style: normal; color: var(--gold); text-shadow: 
     gap: 0.5rem;
     padding: 0.5rem max(0.5rem, 2.2%);
   }
+  .stage { position: relative; top: 0; }
+}
+
+/* On a phone that's held sideways, the whole stage fits the height, with the scores on its shirts. */
+@media (40rem <= width < 70rem) and (height < 30rem) {
+  .fair { --stage-width: calc((100dvh - 1rem) * 700 / 830); gap: 0.5rem; padding-block: 0.5rem; }
+  .stage { top: 0.5rem; }
+  .panel { gap: 0.5rem; padding: 0.5rem; }
+}
+
+/* Most such phones have room for the scoreboard too. */
+@media (50rem <= width < 70rem) and (height < 30rem) {
+  .fair {
+    grid-template:
+      "scoring stage masthead" auto
+      "scoring stage playing" 1fr
+      / 15.5rem minmax(0, var(--stage-width)) 15.5rem;
+  }
+}
+
+@media (width < 40rem), (width < 70rem) and (orientation: portrait), (width < 70rem) and (height < 30rem) {
   .fair > header { display: flex; flex-wrap: wrap; justify-content: space-between; align-items: center; gap: 0.4rem; }
   .fair > header p { display: none; }
-  .stage { position: relative; top: 0; }
   .column { gap: 0.5rem; }
   h1 { font-size: 0.9rem; }
 

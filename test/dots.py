@@ -63,7 +63,7 @@ async function faultsIn(png) {
 # The edges of the board are seen in each of the page's layouts, and the baskets in one.
 EDGES = [(-50, 20), (50, 100), (0, 20)]
 BASKETS = [(0, 85), (0, 92), (0, 74), (-22, 80), (22, 74), (38, 61), (-38, 55), (14, 57), (-14, 49), (-28, 37), (28, 29), (0, 34)]
-WINDOWS = [(1280, 800, 2, EDGES + BASKETS), (1100, 1000, 2, EDGES), (700, 1200, 2, EDGES), (360, 740, 4, EDGES)]
+WINDOWS = [(1280, 800, 2, EDGES + BASKETS), (1100, 1000, 2, EDGES), (700, 1200, 2, EDGES), (360, 740, 4, EDGES), (844, 390, 4, EDGES)]
 
 # A friend may have any hand. The widest dots need more room, and the tightest crowd the cross.
 ALONE = "classmates"
@@ -73,7 +73,7 @@ WILD, SHARP = (
 )
 GAMES = [
     (ALONE, WINDOWS),
-    (WILD, [(1280, 800, 2, EDGES + BASKETS[:3]), (1100, 1000, 2, EDGES), (360, 740, 4, EDGES)]),
+    (WILD, [(1280, 800, 2, EDGES + BASKETS[:3]), (1100, 1000, 2, EDGES), (360, 740, 4, EDGES), (844, 390, 4, EDGES)]),
     (SHARP, [(1280, 800, 2, BASKETS[:3]), (360, 740, 4, BASKETS[:3])]),
 ]
 

@@ -141,7 +141,11 @@ view Page() {
     }
     if @shows_help { <Help on.close={close_help()}/> }
     if @shows_set_up {
-      <SetUp last={referee.last_party} on.start={close_set_up(value)} on.cancel={close_set_up(none)}/>
+      <SetUp
+        last={referee.last_party}
+        on.start={close_set_up(value)}
+        on.cancel={close_set_up(none)}
+      />
     }
     <dialog.ConfirmDialog/>
   </main>

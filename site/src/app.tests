@@ -1,7 +1,11 @@
 import test_tabs { css, wait }
-import ./helpers { is_holding_ball, numbers, open_alley, play_out, roll_at, shirts, tags }
+import ./helpers {
+  is_holding_ball, numbers, open_alley, open_with, play_out, roll_at, shirts, tags,
+}
 import ./rules/basket { Basket }
+import ./rules/children { Lineup }
 import ./rules/flight { Throw }
+import ./rules/samples { all_sharp }
 
 with test_tabs
 
@@ -190,6 +194,17 @@ test "the page fits a phone, with the picture and the Roll button on its first s
       expect part.y + part.height <= F64(height)
     }
   }
+}
+
+test "a phone that's held sideways shows the picture, the four scores and Roll without scrolling" {
+  set_time_limit(120s)
+  long_names = all_sharp(["WWWWWWWWWW", "MWWWWWWWWW", "WMWWWWWWWW", "WWMWWWWWWW"])
+  tab = open_with(each(Lineup.classmates, long_names))
+  tab.resize(844, 390)
+  parts = tab.bounding_boxes(css("#alley, #roll, .kid .score, .scoreboard li"))
+  expect parts.size == 10 and not tab.overflows_horizontally(css("html"))
+  for part in parts { expect part.y >= 0.0 and part.y + part.height <= 390.0 }
+  expect not tab.bounding_box(css(".prompt")).overlaps(tab.bounding_box(css(".tag.of-apple")))
 }
 
 test "the game waits while the help is open, and Space doesn't roll behind it" {

@@ -7,7 +7,7 @@
   margin: 0;
   padding: 0.15em 0.9em;
   border-radius: 2em;
-  font-size: max(2.6cqw, 0.72rem);
+  font-size: clamp(2.6cqw, 0.72rem, 3.4cqw);
   font-weight: 700;
   width: max-content;
   max-width: 100%;

@@ -1,8 +1,8 @@
 ol { display: grid; gap: 0.6rem; margin: 0; padding: 0; list-style: none; }
-li { display: grid; grid-template-columns: auto 1fr auto; align-items: baseline; gap: 0.15rem 0.5rem; }
+li { display: grid; grid-template-columns: auto minmax(0, 1fr) auto; align-items: baseline; gap: 0.15rem 0.5rem; }
 .who, .total { color: var(--color); }
 .total { font-size: 1.15rem; font-variant-numeric: tabular-nums; }
-.hand { color: var(--muted-foreground); }
+.hand { overflow: hidden; color: var(--muted-foreground); white-space: nowrap; text-overflow: ellipsis; }
 
 .balls { grid-column: 1 / -1; display: grid; grid-template-columns: repeat(9, minmax(0, 1.9rem)); justify-content: space-between; gap: 2px; }
 .balls span { display: grid; place-items: center; aspect-ratio: 1; border: 1px dashed #ffffff30; border-radius: 50%; font-size: 0.75rem; font-weight: 700; line-height: 1; }
