@@ -9,7 +9,8 @@ import ./booth { Awning, Backdrop, Ramp }
 import ./kids { Kids }
 import ./layout { height, on_board, width }
 import ./payouts { Payouts }
-import ./sights { Arrow, RivalSights, marks_of }
+import ./rings { RivalSights }
+import ./sights { Arrow, marks_of }
 import ./tag_places { place_tags }
 
 // Returns false, and leaves the aim alone, if the pointer isn't on the board.
@@ -22,7 +23,8 @@ fn aim_at(event: PointerEvent) -> Bool {
 
 pub view Alley() {
   live balls = referee.game.balls_in_sight(session.afterglow)
-  live tags = place_tags(if session.shows_dots { marks_of(session.hand, session.aim) } else { [] })
+  live marks = if session.shows_dots { marks_of(session.hand, session.aim) } else { [] }
+  live tags = place_tags(@marks)
 
   // A mouse rolls if it's both pressed and let go on the board. A finger hides the dots, so it only
   // aims.
@@ -54,7 +56,7 @@ pub view Alley() {
       <Ramp/>
       <Awning/>
       if not referee.game.is_over() {
-        <RivalSights/>
+        <RivalSights tags={@tags} dots={@marks}/>
         if session.has_ball { <Arrow seat={session.player} aim={session.aim}/> }
       }
       <Payouts landings={session.landings} clock={referee.game.clock} tags={@tags}/>

@@ -10,10 +10,3 @@
 .arrow { fill: var(--color); stroke: var(--ink); stroke-width: 2; stroke-linejoin: round; animation: tremble 1.3s ease-in-out infinite; }
 @keyframes drift { 0%, 100% { translate: -4px 1px; } 30% { translate: 3px -3px; } 55% { translate: -1px 3px; } 75% { translate: 4px 1px; } }
 @keyframes tremble { 0%, 100% { rotate: -4deg; } 30% { rotate: 3deg; } 55% { rotate: -1deg; } 75% { rotate: 4deg; } }
-
-.rival { transition: translate 400ms ease-in-out; }
-.ring { fill: none; stroke: var(--color); stroke-width: 2; stroke-dasharray: 5 6; opacity: 0.75; }
-.sent .ring { stroke-dasharray: none; }
-.badge circle { fill: var(--color); stroke: var(--ink); stroke-width: 1.5; }
-.badge text { fill: var(--ink); font-size: 15px; font-weight: 800; text-anchor: middle; }
-.countdown { fill: none; stroke: var(--ink); stroke-width: 5; }

@@ -1,14 +1,11 @@
-// Where each child is aiming, and how much they wobble.
-import ../referee
-import ../rules/children { Child, Lineup, Seat }
+// Where a person is aiming, and how much they wobble.
+import ../rules/children { Lineup, Seat }
 import ../rules/flight { highest_speed, step, widest_line }
 import ../rules/point { Point }
-import ../rules/strategy { best_aim }
 import ../rules/wobble { Aim, Wobble }
-import ../session
-import ./layout { height, lean, moved_to, on_screen, starting_spot, takeoff, width }
+import ./layout { height, moved_to, on_screen, starting_spot, takeoff, width }
 
-fn target_of(aim: Aim) -> Point { on_screen(aim.exactly().touchdown()) }
+pub fn target_of(aim: Aim) -> Point { on_screen(aim.exactly().touchdown()) }
 
 // Where the player's ball could come down.
 pub fn dots_of(hand: Wobble, aim: Aim) -> List<Point> {
@@ -16,7 +13,9 @@ pub fn dots_of(hand: Wobble, aim: Aim) -> List<Point> {
 }
 
 // A sharp hand's dots lie so close together that they'd cover a smaller cross.
-fn cross_arm(hand: Wobble) -> F64 { if hand == :sharp { 31.0 } else { 26.0 } }
+fn cross_arm(hand: Wobble) -> F64 {
+  if hand == :sharp { 31.0 } else { 26.0 }
+}
 
 // What the tags keep clear of: the dots, and a dot's worth of each corner of the cross.
 pub fn marks_of(hand: Wobble, aim: Aim) -> List<Point> {
@@ -68,59 +67,4 @@ pub view Arrow(seat: Seat, aim: Aim) {
   <g class="heading seat-{seat}" transform="{moved_to(start)} rotate({degrees.to_fixed(1)})">
     <path class="arrow" d="M -5 -20 V {tip + 16} h -9 L 0 {tip - 4} L 14 {tip + 16} h -9 V -20 Z"/>
   </g>
-}
-
-pub view RivalSights() {
-  for seat in session.lineup.rivals() { <RivalSight seat={seat}/> }
-}
-
-// A rival with a ball follows the best bargain. Once it's rolled, the ring stays where it was sent.
-view RivalSight(seat: Seat) {
-  live child = session.lineup.child(seat)
-  live plan = best_aim(@child.wobble(), session.prices)
-
-  match referee.game.hands[seat] {
-    :holding => {
-      <Ring seat={seat} child={@child} aim={@plan}/>
-      <Countdown seat={seat}/>
-    }
-    :rolled(ball) => <Ring seat={seat} child={@child} aim={ball.aim} class="sent"/>
-    :empty => {}
-  }
-}
-
-// A circle of this many spreads holds about half of a wobble's slips.
-const ring_spreads = 1.18
-
-view Ring(seat: Seat, child: Child, aim: Aim, ...g) {
-  live target = target_of(aim)
-  live radius = child.wobble().spread * ring_spreads * step
-
-  // Each seat's badge has a side of its own, since rivals often want the same basket.
-  live angle = (F64(seat) * 52.0 - 170.0).to_radians()
-  live badge = Point { x: @angle.cos(), y: @angle.sin() * lean } * (@radius + 8.0)
-
-  <g class="rival seat-{seat}" style.translate="{@target.x}px {@target.y}px" ...>
-    <ellipse class="ring" rx={@radius} ry={@radius * lean}/>
-    <g class="badge" transform={moved_to(@badge)}>
-      <circle r="12"/>
-      <text y="5.5">{child.name().first_bytes(1)}</text>
-    </g>
-  </g>
-}
-
-// A ring closes around a rival's ball over the last moments before it's rolled.
-const countdown_time = 2000
-
-view Countdown(seat: Seat) {
-  time_left = referee.game.time_to_roll(seat) else return
-
-  if time_left >= countdown_time { return }
-  <circle
-    class="countdown seat-{seat}"
-    transform="{moved_to(starting_spot(seat))} rotate(-90)"
-    r="25"
-    pathLength={countdown_time}
-    stroke-dasharray="{countdown_time - time_left} {countdown_time}"
-  />
 }

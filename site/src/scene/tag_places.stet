@@ -52,10 +52,12 @@ fn places_around(basket: Basket) -> List<Point> {
 }
 
 fn is_clear_of(dots: [Point], place: Point) -> Bool {
-  not dots.any(dot => {
-    -left - dot_room < dot.x - place.x < right + dot_room
-      and -top - dot_room < dot.y - place.y < bottom + dot_room
-  })
+  not dots.any(dot => touches_tag(place, dot, dot_room))
+}
+
+// Whether a spot is within this much room of the tag that's at a place.
+pub fn touches_tag(place: Point, spot: Point, room: F64) -> Bool {
+  -left - room < spot.x - place.x < right + room and -top - room < spot.y - place.y < bottom + room
 }
 
 // The place is on the board, above the sign, clear of the other tags, and no further over any
