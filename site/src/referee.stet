@@ -42,9 +42,14 @@ pub fn carry_on() {
   saved_game.save(@diary)
 }
 
-// Who plays after New game or Play again. Another tab may have started a later set-up than this one.
+// Who plays after New game or Play again. Another tab may have started a later set-up than this
+// one.
 pub fn next_lineup() -> Lineup {
-  if @game.lineup.has_friends() and @last_party is some(party) { :friends(party) } else { @game.lineup }
+  if @game.lineup.has_friends() and @last_party is some(party) {
+    :friends(party)
+  } else {
+    @game.lineup
+  }
 }
 
 pub fn start(lineup: Lineup) {

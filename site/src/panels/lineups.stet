@@ -8,6 +8,8 @@ pub view Lineups(chosen: Lineup, on.choose: Lineup, on.friends) {
         {lineup.label()}
       </button>
     }
-    <button aria-pressed={chosen.has_friends()} aria-haspopup="dialog" on.click={on.friends()}>"Friends"</button>
+    <button aria-pressed={chosen.has_friends()} aria-haspopup="dialog" on.click={on.friends()}>
+      "Friends"
+    </button>
   </div>
 }

@@ -82,7 +82,9 @@ view Table(results: List<Result>) {
   <data_table.Table table={@table} label="Final scores" cards={false}>
     view cell(result, field) {
       match field {
-        "name" => <strong class="child named seat-{result.seat}">"{result.place}. {result.name}"</strong>
+        "name" => <strong class="child named seat-{result.seat}">
+          "{result.place}. {result.name}"
+        </strong>
         "luck" if result.luck > 0 => "+{result.luck}"
         else => "{@table.cell_text(result, field)}"
       }

@@ -93,3 +93,35 @@ pub fn Lineup.position(self, seat: Seat, round: Int) -> Int {
   to_the_left = seats.count(other => other < seat and @is_person(other) == @is_person(seat))
   (to_the_left - (round - 1)).floor_mod(alike)
 }
+
+// Whether these are two people, of whom the first has the earlier turn in a round.
+pub fn Lineup.goes_before(self, first: Seat, second: Seat, round: Int) -> Bool {
+  @is_person(first) and @is_person(second) and @position(first, round) < @position(second, round)
+}
+
+// No two people have the same turn.
+pub proof fn one_goes_first(lineup: Lineup, round: Int) {
+  require 1 <= round <= 9
+  claim every first: Seat {
+    every second: Seat {
+      if lineup.is_person(first) and lineup.is_person(second) and first != second {
+        lineup.goes_before(first, second, round) or lineup.goes_before(second, first, round)
+      }
+    }
+  }
+}
+
+// In round 1 people go from left to right. After that, whoever went first goes last, and the rest
+// keep their order.
+pub proof fn turns_go_around(lineup: Lineup, first: Seat, second: Seat, round: Int) {
+  require 1 <= round <= 9
+    and lineup.is_person(first)
+    and lineup.is_person(second)
+    and first != second
+  claim lineup.goes_before(first, second, 1) == (first < second)
+  claim if every other: Seat { not lineup.goes_before(other, first, round) } {
+    lineup.goes_before(second, first, round + 1)
+  } else if any other: Seat { lineup.goes_before(other, second, round) } {
+    lineup.goes_before(first, second, round + 1) == lineup.goes_before(first, second, round)
+  }
+}

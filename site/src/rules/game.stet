@@ -1,7 +1,7 @@
 // A game of nine rounds, in each of which every child rolls one ball. The rivals roll at set times
 // and people one after another, at any time, so several balls can be on their way at once.
 import ./ball { Ball }
-import ./children { Child, Lineup, Seat, seat_count, seats }
+import ./children { Child, Lineup, Seat, one_goes_first, seat_count, seats }
 import ./history { prices_after }
 import ./prices { Prices }
 import ./standings
@@ -44,6 +44,25 @@ pub type Game {
   // The next round begins as soon as all four balls have been counted.
   claim @round == round_count or any seat: Seat { @hands[seat] is not :empty }
 
+  // No person has let go of a ball unless all those who go before them have landed theirs.
+  claim every seat: Seat {
+    every earlier: Seat {
+      if @lineup.goes_before(earlier, seat, @round) and @hands[seat] is not :holding {
+        @hands[earlier] is :empty
+      }
+    }
+  }
+
+  // Two people's balls are never on their way at once.
+  claim every seat: Seat {
+    every other in 0..seat {
+      not (@lineup.is_person(seat)
+        and @hands[seat] is :rolled(_)
+        and @lineup.is_person(other)
+        and @hands[other] is :rolled(_))
+    }
+  }
+
   // Nothing happens before a person's first roll.
   claim 0 <= @round_began <= @clock
   claim if @round == 1
@@ -71,6 +90,15 @@ pub type Game {
         old @hands[seat] is :holding
           and ball.prices == old @prices == @prices
           and ball.released_at == @clock
+      }
+    }
+  }
+
+  // Whichever method lets go of a person's ball, it was that person's turn.
+  claim every pub method {
+    every seat: Seat {
+      if @lineup.is_person(seat) and old @hands[seat] is :holding and @hands[seat] is not :holding {
+        (old self).turn() == seat
       }
     }
   }
@@ -139,14 +167,22 @@ pub fn Game.is_under_way(self) -> Bool { @has_started() and not @is_over() }
 fn is_round_done(hands: [Hand]) -> Bool { hands.all(hand => hand is :empty) }
 
 // The person who may roll now. There's none between turns.
-pub fn Game.turn(self) -> Seat? { seats.first_where(seat => @has_turn(seat)) }
+pub fn Game.turn(self) -> Seat? {
+  claim every seat: Seat { (result == seat) == @has_turn(seat) }
+
+  // Nobody is kept waiting, unless a person's ball is on its way or they've all rolled.
+  claim (result is none)
+    == (@lineup.people().any(seat => @hands[seat] is :rolled(_))
+      or @lineup.people().all(seat => @hands[seat] is :empty))
+
+  proof one_goes_first(@lineup, @round)
+  seats.first_where(seat => @has_turn(seat))
+}
 
 // A person's turn comes once those who go before them have landed their balls.
 fn Game.has_turn(self, seat: Seat) -> Bool {
   @lineup.is_person(seat) and @hands[seat] is :holding and seats.all(other => {
-    @hands[other] is :empty
-      or not @lineup.is_person(other)
-      or @lineup.position(other, @round) >= @lineup.position(seat, @round)
+    @hands[other] is :empty or not @lineup.goes_before(other, seat, @round)
   })
 }
 
@@ -228,6 +264,7 @@ fn Game.release(edit self, seat: Seat, aim: Aim, luck: Luck) {
       and @has_started()
       and aim == best_aim(@child(seat).wobble(), @prices))
 
+  proof one_goes_first(@lineup, @round)
   wobble = @child(seat).wobble()
   @hands[seat] = :rolled(Ball { seat, wobble, aim, luck, prices: @prices, released_at: @clock })
 }

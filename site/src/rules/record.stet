@@ -1,8 +1,8 @@
 // How someone has done: a friend in all their games, or the player against one set of rivals.
 import json { Json }
 import ./ball { Ball }
-import ./children { Lineup }
-import ./standings { Standing, standing }
+import ./children { Lineup, Seat, seat_count }
+import ./standings { Standing, score, standing }
 
 pub data Record { played: Int = 0, won: Int = 0, best: Int = 0 }
 pub Record is Json
@@ -32,9 +32,47 @@ pub fn Record.add_left_game(edit self) {
 
 // Counts a game for each person in it. It was finished with these balls, or else it was left.
 pub fn count_game(edit records: Map<Text, Record>, lineup: Lineup, landed: [Ball]?) {
-  for seat in lineup.people() {
+  // Each person's record gains this one game.
+  claim every seat: Seat {
+    if lineup.is_person(seat) {
+      key = lineup.record_key(seat)
+      records.get(key) == with_game((old records).get(key) else Record {}, seat, landed)
+    }
+  }
+
+  // Nobody else's changes, and nobody else gets one.
+  claim every key: Text {
+    records.get(key) == (old records).get(key)
+      or any seat: Seat { lineup.is_person(seat) and lineup.record_key(seat) == key }
+  }
+
+  for seat in 0..seat_count {
+    invariant every other: Seat {
+      if lineup.is_person(other) {
+        key = lineup.record_key(other)
+        before = (old records).get(key)
+        if other < seat {
+          records.get(key) == with_game(before else Record {}, other, landed)
+        } else {
+          records.get(key) == before
+        }
+      }
+    }
+
+    if not lineup.is_person(seat) { continue }
     edit record = records.get_or_insert(lineup.record_key(seat), Record {})
     if landed is some(balls) { record.add(standing(balls, seat)) } else { record.add_left_game() }
+  }
+}
+
+spec fn with_game(before: Record, seat: Seat, landed: [Ball]?) -> Record {
+  played = min(before.played + 1, Int.max_value())
+  balls = landed else return Record { ..before, played }
+  is_win = every other: Seat { score(balls, other) <= score(balls, seat) }
+  Record {
+    played,
+    won: min(before.won + Int(is_win), Int.max_value()),
+    best: max(before.best, score(balls, seat)),
   }
 }
 

@@ -30,9 +30,9 @@ table rivals_looks(rival: Rival) -> (Hair, Literal, Literal) {
 
 // People wear caps, and look as their places do.
 table persons_looks(seat: Seat) -> (Hair, Literal, Literal) {
-  0 => (:short, "#231a1c", "#8d5532")
-  1 => (:short, "#5b3620", "#e0a370")
-  2 => (:short, "#c2491d", "#ffd5b3")
+  0    => (:short, "#231a1c", "#8d5532")
+  1    => (:short, "#5b3620", "#e0a370")
+  2    => (:short, "#c2491d", "#ffd5b3")
   else => (:short, "#2a1715", "#c68650")
 }
 
@@ -67,7 +67,11 @@ pub view Kids(game: Game) {
 }
 
 view Kid(seat: Seat, child: Child, score: Int, stance: Stance) {
-  (hair, hair_color, skin) = if child is :rival(rival) { rivals_looks(rival) } else { persons_looks(seat) }
+  (hair, hair_color, skin) = if child is :rival(rival) {
+    rivals_looks(rival)
+  } else {
+    persons_looks(seat)
+  }
 
   <g class="body {stance.name}">
     <path class="arms" stroke={skin} d={arms(stance)}/>
@@ -99,7 +103,12 @@ view Name(name: Text) {
   if @width > shirt_room {
     <rect class="banner" x={-@width / 2 - 5} y="77" width={@width + 10} height="27" rx="6"/>
   }
-  <text class="name" y="97" textLength={if @is_fitted { @width } else { none }} lengthAdjust="spacingAndGlyphs">
+  <text
+    class="name"
+    y="97"
+    textLength={if @is_fitted { @width } else { none }}
+    lengthAdjust="spacingAndGlyphs"
+  >
     {name}
   </text>
 }
