@@ -38,6 +38,9 @@ pub live aim = @aims.get(@aimer) else first_aim
 live this_turn = (referee.game.round, referee.game.turn())
 var turn_at_press: (Int, Seat?)? = none
 
+// It's a friend's turn, and the latest press began before it did.
+pub live is_press_old = @lineup.has_friends() and @can_roll and @turn_at_press != @this_turn
+
 pub live is_finished = referee.game.is_over() and referee.game.lately_landed(afterglow).is_empty()
 pub live shows_results = @is_finished and not @has_closed_results
 
@@ -73,12 +76,6 @@ pub fn set_aim(line: Int, speed: Int) {
 }
 
 pub fn begin_press() { @turn_at_press = @this_turn }
-
-// Whether a click would roll a friend's ball, though it was pressed before their turn began. A
-// click that's made by a key has no count.
-pub fn is_left_over(click: PointerEvent) -> Bool {
-  @lineup.has_friends() and @can_roll and click.click_count > 0 and @turn_at_press != @this_turn
-}
 
 pub fn roll() {
   sound.wake()

@@ -1,6 +1,6 @@
 // Friends who share the controls.
-import test_tabs { BrowserTab, css, wait }
-import ./helpers { aim, names, open_with, roll_at, shirts, tags, turn }
+import test_tabs { BrowserTab, css, open_blank_tab, wait }
+import ./helpers { aim, come_back_with, names, open_with, roll_at, shirts, tags, turn }
 import ./rules/children { Lineup }
 import ./rules/samples { four_friends, friends, two_friends }
 
@@ -70,10 +70,27 @@ test "a press that's held into the next turn rolls nothing, and a fresh one does
   if not begins_in_last_turn { tab.pointer_down() }
   wait(3s)
   tab.pointer_up()
-  expect turn(tab) == "Ben's turn"
+  expect turn(tab) == "Ben's turn" and aim(tab) == ["14 right", "57"]
   wait(1s)
   tab.click(target)
   expect turn(tab) == "Ben has rolled"
+}
+
+test "a finger that's left on the board doesn't move the next person's aim, and a fresh one does" {
+  board = css("#alley")
+  tab = open_blank_tab()
+  tab.add_touch_screen()
+  tab.visit("/")
+  come_back_with(tab, four_friends())
+  tab.finger_down(board, 266.0, 326.0)
+  tab.press("space")
+  wait(3s)
+  tab.finger_move(board, 350.0, 450.0)
+  tab.finger_up()
+  expect turn(tab) == "Ben's turn" and aim(tab) == ["14 right", "57"]
+  tab.finger_down(board, 266.0, 326.0)
+  tab.finger_move(board, 350.0, 450.0)
+  expect aim(tab) == ["center", "34"]
 }
 
 test "a key that's held into the next turn rolls nothing, and a fresh one does" {

@@ -37,7 +37,10 @@ pub view Controls() {
       autofocus={referee.is_waiting}
       class="primary"
       aria-disabled={not (session.can_roll or session.is_finished or referee.is_waiting)}
-      on.click={if not session.is_left_over(event) { session.press_main_button() }}
+      on.click={
+        is_by_key = event.click_count == 0
+        if is_by_key or not session.is_press_old { session.press_main_button() }
+      }
     >
       if referee.is_waiting {
         "Carry on"

@@ -35,7 +35,7 @@ pub view Alley() {
   <div
     role="presentation"
     on.click={
-      if @is_pressed and not session.is_left_over(event) { session.roll() }
+      if @is_pressed { session.roll() }
       @is_pressed = false
     }
   >
@@ -45,9 +45,9 @@ pub view Alley() {
       role="img"
       aria-label="The alley"
       class.loaded={session.can_roll}
-      on.pointermove={_ = aim_at(event)}
+      on.pointermove={if not (event.touch and session.is_press_old) { _ = aim_at(event) }}
       on.pointerdown={@is_pressed = aim_at(event) and event.button == 0 and not event.touch}
-      on.pointerup={@is_pressed = @is_pressed and aim_at(event)}
+      on.pointerup={@is_pressed = @is_pressed and not session.is_press_old and aim_at(event)}
       on.pointercancel={@is_pressed = false}
     >
       <Backdrop/>
