@@ -13,6 +13,7 @@ It's written in Stet, whose pages are experimental, and it has only been tried i
 
 - **Aim and roll.** Point at the board and click. Or use the arrow keys and Space, or the Line and Speed sliders and Roll. A finger only aims, so press Roll afterward.
 - **Read the dots.** Your ball comes down on one of fifty dots, all equally likely. Each has the color of the basket that it ends in, after any bounces off the rims. Nothing hides a dot or the cross. A price tag that they'd touch steps aside, on a cord of its basket's color. The arrow's tremble is only for show, and can't be timed.
+- **Read the rings.** Each rival's ring shows their aim and their wobble, in their own color and pattern, with their initial on a stalk. It's tinted once their ball is rolled.
 - **Pick your moment.** You roll the first ball of a game. After that, the rivals roll at set times and the round waits for you. You can follow a rival into a bargain before their ball lands, or wait for their hits to push another price up.
 - **See how you did.** The results split each score into what its aims were worth and what was luck. The browser keeps your wins and best score against each of three sets of rivals. A shared first place is a win, and a best of 0 isn't shown.
 - **Leave, and it's a loss.** A game that's left after its first roll, by New game or by choosing other rivals, counts as played and not won against its own rivals. It doesn't change your best score.
@@ -24,7 +25,7 @@ It's written in Stet, whose pages are experimental, and it has only been tried i
 - **Names** have 1 to 10 characters, once the spaces at their ends are dropped. A letter with its accents is one character, and so is an emoji. No two places may share a name, whatever the capitals.
 - **The last set-up that was started is remembered.** It fills the form, and while Friends is chosen, New game, Play again and a later visit use it.
 - **Take turns.** In round 1 people go from left to right, and each later round begins with the next person to the right. The first turn begins with the round, and each other when the previous person's ball has landed. A turn has no time limit. Between turns nobody can aim or roll, and a press rolls only in the turn in which it began.
-- **Your aim is where you left it,** at first line 14 and speed 57. It goes with your name into the next game, until the page is reloaded. The dots and odds are for the hand of the person whose turn it is.
+- **Your aim is where you left it,** at first line 14 and speed 57. It goes with your name into the next game, until the page is reloaded. The dots and odds are for the hand of the person whose turn it is. If anyone's hand is wilder than fair, the picture is a little smaller, to leave room for their dots.
 - **Rivals don't wait,** once the game's first ball is rolled. One rolls 2.4 seconds into each round. Two roll at 2.4 and 4.8 seconds, the left one first in odd rounds and the right one first in even rounds.
 - **Each name has a record** of games, wins and best score, whatever its capitals, place or hand. A win is first place among all four, shared or not. A started game that's left is a loss for each person. These games never change the records against the three sets of rivals.
 
@@ -50,16 +51,18 @@ These are proved for the code in site/src/rules:
 
 - Prices are whole numbers of at least 1, and always add up to 200.
 - A hit takes half of that basket's price, rounded down, so a price of 1 stays at 1. Those stickers are shared among the three other baskets that have gone longest without a hit, with any odd ones going to those that have waited longer. No other price moves, and a miss moves none. The history behind the chart and the log has the same prices that the game had.
-- A ball keeps the game's prices from the moment of its release, and can't be changed or taken back. When it lands, its owner gets the kept price of its basket, or nothing for a miss, and nobody else's score changes. Time alone never releases the player's ball.
+- A ball keeps the game's prices from the moment of its release, and can't be changed or taken back. When it lands, its owner gets the kept price of its basket, or nothing for a miss, and nobody else's score changes. Time alone never releases a person's ball.
+- Only the person whose turn it is can roll, and two people's balls are never on their way at once. People go from left to right in round 1, and in each later round whoever went first goes last. It's always somebody's turn, unless a person's ball is on its way or they've all rolled in this round. Nothing moves before a person's first roll.
+- A set-up is accepted just when it has at least two people, and its four names have 1 to 10 characters and all differ. That takes Stet's Unicode library on trust, to count characters and to ignore capitals.
 - Every ball has its owner's wobble. A rival's has the aim with the highest expected winnings, under that wobble and at the prices of its release, out of every aim that you could set. The slip has no say in that aim, or in which rival rolls.
 - Balls count in the order that they come to rest, and none counts before it has. Of two that rest in the same millisecond, the one rolled from further left counts first. Each step of the clock counts one ball, if any has come to rest.
 - A round ends when each of the four children has landed exactly one ball in it, and the game is over when each has landed nine.
 - A score is the sum of what that child's balls were paid. A child has first place just when nobody has more, and a record counts just those games as wins.
-- A saved game reads back as the very same game: its rivals, clock, prices, and every ball with its slip and prices, landed or not. Any game that's read keeps all the rules above, whatever text it came from, since it's played again from its first roll.
-- A game that's left adds one to a record's games, and nothing to its wins or best score.
+- A saved game reads back as the very same game: its names, hands, turn, clock, prices, and every ball with its slip and prices, landed or not. Any game that's read keeps all the rules above, whatever text it came from, since it's played again from its first roll.
+- Counting a game adds one to the games of each person in it, and makes or changes no other record. A finished game also updates their wins and best score, and one that's left doesn't.
 - A chance in percent is twice the number of the fifty slips that end that way.
 
-The claims that a ball keeps its prices, that a rival's has the best aim and that no ball counts ahead of an earlier one are on the type `Game`, so they also cover methods that are added later. The first doesn't cover a plain function that's added to game.stet.
+The claims that a ball keeps its prices, that a rival's has the best aim, that people roll in turn and that no ball counts ahead of an earlier one are on the type `Game`, so they also cover methods that are added later. The first doesn't cover a plain function that's added to game.stet.
 
 These are proved for the page, in app.stet, referee.stet and sound.stet:
 
@@ -71,7 +74,7 @@ The proofs stop here:
 - They take a throw's ending and its number of bounces as given, and so too the fifty slips of each wobble.
 - They don't stop referee.stet itself from throwing away a roll once it has seen the slip, since Stet couldn't prove a claim about the var that holds the game. Nor do they say when it saves or counts a game. So that file is kept short.
 - They say nothing of what's drawn, or of whether the page runs the clock and passes on your aim.
-- They're about calls that finish. It's proved that counting a game can't panic, whatever numbers were saved, but not that nothing else does: indexes and sums that the compiler can't show to be safe are checked at run time. None of the rules above rests on a check of its own answer.
+- They're about calls that finish. It's proved that adding a result to a record can't panic, whatever numbers were saved, but not that nothing else does: indexes and sums that the compiler can't show to be safe are checked at run time. None of the rules above rests on a check of its own answer.
 - Those about the page assume that Stet's pages, which are experimental, behave as they're documented to. The draw also trusts the browser's random numbers to be even.
 
 These are only tested:
@@ -79,10 +82,11 @@ These are only tested:
 - Where a ball goes: that every basket's rim can bounce a near miss into a neighbor, and that the basket that pays is the one that the ball is drawn dropping into.
 - That each wobble is centered on the aim and as wide as it says, that the rivals roll at their set times and take turns at going first, and that the game ends.
 - That the page plays the game that the rules describe. site/src/fair_play.tests follows whole games, reads each ball's slip from where it's drawn coming down, and checks that every child gets large slips as often as small ones. That uses the tests' random numbers, and not a browser's.
-- That the page saves at each release and landing, waits for Carry on, and counts a finished or left game exactly once, through reloads, in two tabs and when storage is full. Also that a saved game is dropped if a ball or a rival is overdue in it.
-- That the dots and the cross show, and stand out. Every aim is tried against the tags' places, and test/dots.py looks at the pixels of 15 aims.
+- That the page saves at each release and landing, waits for Carry on, and counts a finished or left game exactly once, through reloads, in two tabs and when storage is full, and keeps friends' records apart from the three others. Also that a saved game is dropped if a ball or a rival is overdue in it.
+- That the dots and the cross show, and stand out. Every aim of every hand is tried against the tags' places, and test/dots.py looks at the pixels of 15 aims with a fair hand, and a few with the sharpest and the wildest.
+- That a game which was saved before friends could play comes back, and plays on as it would have.
 - That suspended sound wakes, and that nothing plays late. test/sound.py suspends it in Chromium, and measures what comes out.
-- All that the page shows and does. That includes the tags showing the prices that a ball is paid at, each rival's ring showing their own best aim, the dots and odds, the scores, the chart, the results with their split of judgment from luck, the saving of records and the controls.
+- All that the page shows and does. That includes the tags showing the prices that a ball is paid at, each rival's ring showing their own best aim, the dots and odds, the scores, the chart, the results with their split of judgment from luck, the saving of records, the friends' form, that names fit, and the controls, which ignore aims and presses between turns.
 
 Tests check which sounds are due and that something comes out, but nobody has listened to them.
 
@@ -93,8 +97,8 @@ Tests check which sounds are due and that something comes out, but nobody has li
 | rules/ | The game, as plain values and functions with their claims |
 | referee.stet | The game in play, the only random draw, and when a game is saved or counted |
 | saved_game.stet | The unfinished game in the browser's storage, as the steps of rules/diary.stet |
-| session.stet | The clock and the player's aim |
+| session.stet | The clock and each person's aim |
 | scene/ | The SVG picture |
 | panels/ | The HTML around it |
 
-Of Stet's parts, it uses the look, icons, dialogs, shortcuts and, for the results, the data table. The live scoreboard is a plain list, since each child's row is a strip of stickers with no columns to head. Toasts were left out because they'd cover the board, so the latest balls are in a log beside it. Tooltips were left out because the odds have to show on a touch screen too.
+Of Stet's parts, it uses the look, icons, dialogs, shortcuts and, for the results, the data table. The live scoreboard is a plain list, since each child's row is a strip of stickers with no columns to head. Toasts were left out because they'd cover the board, so the latest balls are in a log beside it. Tooltips were left out because the odds and the chart's key have to show on a touch screen too. The friends' form uses the browser's own selects, since its options are plain words.
