@@ -1,8 +1,7 @@
 // The form on which friends take their places.
-import arrays
 import unicode
 import widgets/dialog
-import ../rules/children { Child, Rival, Seat, seats }
+import ../rules/children { Child, Rival, Seat, by_seat, seats }
 import ../rules/party { Party, Problem, longest_name, problem_with }
 import ../rules/wobble { Wobble }
 
@@ -21,7 +20,7 @@ fn Place.child(self) -> Child {
 }
 
 fn first_places(last: Party?) -> [Place; 4] {
-  if last is some(party) { return arrays.map(party, place_of) }
+  if last is some(party) { return by_seat(seat => place_of(party[seat])) }
   [Place {}, Place {}, Place { rival: :mina }, Place { rival: :theo }]
 }
 
@@ -38,7 +37,7 @@ fn explain(problem: Problem, children: [Child; 4]) -> Text {
 pub view SetUp(last: Party?, on.start: Party, on.cancel) {
   var places = first_places(last)
   var has_tried = false
-  live children = arrays.map(@places, place => place.child())
+  live children = by_seat(seat => @places[seat].child())
 
   fn start() {
     if Party.of(@children) is some(party) { on.start(party) } else { @has_tried = true }

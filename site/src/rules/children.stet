@@ -9,6 +9,8 @@ pub const seat_count = 4
 pub type Seat = Int where 0 <= it < seat_count
 pub const seats: [Seat; 4] = [0, 1, 2, 3]
 
+pub fn by_seat<T: Owned>(make: fn(Seat) -> T) -> [T; 4] { [make(0), make(1), make(2), make(3)] }
+
 pub table Rival | label: Str | wobble: Wobble {
   pip           | "Pip"      | :anywhere
   lulu          | "Lulu"     | :wild

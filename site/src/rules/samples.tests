@@ -1,6 +1,5 @@
-import arrays
 import ./ball { Ball }
-import ./children { Child, Lineup, Seat }
+import ./children { Child, Lineup, Seat, by_seat }
 import ./game { Game }
 import ./party { Party }
 import ./prices { Prices }
@@ -19,7 +18,7 @@ pub fn friends(children: [Child; 4]) -> Lineup {
 }
 
 pub fn all_sharp(names: [Str; 4]) -> Lineup {
-  friends(arrays.map(names, name => Child.person(name, :sharp)))
+  friends(by_seat(seat => Child.person(names[seat], :sharp)))
 }
 
 pub fn four_friends() -> Lineup { all_sharp(["Ana", "Ben", "Cy", "Di"]) }

@@ -1,7 +1,6 @@
 // Games in which people take turns.
-import arrays
 import ./basket { Basket }
-import ./children { Child, Lineup, Rival, Seat, seats }
+import ./children { Child, Lineup, Rival, Seat, by_seat, seats }
 import ./diary { Diary }
 import ./game { Game }
 import ./samples { at_apple, at_nothing, four_friends, friends, pass, two_friends }
@@ -42,7 +41,7 @@ data Seating { choice: u8, hands: [Wobble; 4], first_rival: u8 }
 
 fn Seating.lineup(self) -> Lineup {
   places = ["PP..", "P.P.", "P..P", ".PP.", ".P.P", "..PP", "PPP.", "PP.P", "P.PP", ".PPP", "PPPP"]
-  friends(arrays.map(seats, seat => {
+  friends(by_seat(seat => {
     if places[@choice % 11][seat] == 'P' {
       Child.person("Kid {seat}", @hands[seat])
     } else {
