@@ -51,6 +51,8 @@ fn place_badges(rings: [Ring], tags: [Point], dots: [Point]) -> List<Badge> {
     var best = ring.badge_at(0, 0), lowest_cost = Int.max_value()
     for stalk in 24..=84 by 15 {
       for turn in -180..180 by 15 {
+        detour = stalk + turn.abs() / 6
+        if detour >= lowest_cost { continue }
         badge = ring.badge_at(ring.seat * 55 - 175 + turn, stalk)
         place = ring.target + badge.place
         is_hidden = on_board(place) is none
@@ -61,7 +63,7 @@ fn place_badges(rings: [Ring], tags: [Point], dots: [Point]) -> List<Badge> {
           or tags.any(
             tag => touches_tag(tag, ring.target + badge.root.toward(badge.place, 0.25), 2.0)
           )
-        cost = 1000 * Int(is_hidden) + 100 * Int(is_crowded) + stalk + turn.abs() / 6
+        cost = 1000 * Int(is_hidden) + 100 * Int(is_crowded) + detour
         if cost < lowest_cost { (best, lowest_cost) = (badge, cost) }
       }
     }
