@@ -17,7 +17,8 @@ It's written in Stet, whose pages are experimental, and it has only been tried i
 - **Pick your moment.** You roll the first ball of a game. After that, the rivals roll at set times and the round waits for you. You can follow a rival into a bargain before their ball lands, or wait for their hits to push another price up.
 - **See how you did.** The results split each score into what its aims were worth and what was luck. The browser keeps your wins and best score against each of three sets of rivals. A shared first place is a win, and a best of 0 isn't shown.
 - **Leave, and it's a loss.** A game that's left after its first roll, by New game or by choosing other rivals, counts as played and not won against its own rivals. It doesn't change your best score.
-- **Come back to it.** After a reload or on a later visit, an unfinished game is there as it was at its latest release or landing, and waits for Carry on. Otherwise a new game opens, against the rivals last chosen.
+- **Come back to it.** After a reload or on a later visit, an unfinished game is there as it was at its latest release, landing or change of hand, and waits for Carry on. Otherwise a new game opens, against the rivals last chosen.
+- **A new game brings the alley into view,** by scrolling the page to its top.
 
 ## Playing with friends
 
@@ -26,6 +27,12 @@ It's written in Stet, whose pages are experimental, and it has only been tried i
 - **The last set-up that was started is remembered.** It fills the form, and while Friends is chosen, New game, Play again and a later visit use it.
 - **Take turns.** In round 1 people go from left to right, and each later round begins with the next person to the right. The first turn begins with the round, and each other when the previous person's ball has landed. A turn has no time limit. Between turns nobody can aim or roll, and a press rolls only in the turn in which it began.
 - **Your aim is where you left it,** at first line 14 and speed 57. It goes with your name into the next game, until the page is reloaded. The dots and odds are for the hand of the person whose turn it is. If anyone's hand is wilder than fair, the picture is a little smaller, to leave room for their dots.
+- **Change a hand** where it's shown, beside the name in the scores. Any person's can be changed to any of the six, whoever's turn it is, until the game is over. That asks nothing, pauses nothing and costs no turn. Rivals keep their hands, and so does someone who plays alone.
+  - A ball that's been rolled keeps the hand that rolled it, and so do its dots and odds, until the next turn.
+  - The game's set-up, with the new hand, becomes the remembered one.
+  - Choosing never aims or rolls, and nor does a click on the alley that closes the list. After a choice by mouse, Space rolls. A hand that was reached by the keyboard keeps the focus, with Space and the arrows.
+  - A game that's waiting for Carry on takes the change, and goes on waiting.
+  - The results name the hand that each person rolled with, or say "their hands" if there was more than one. Each ball is judged against the best aim for the hand that rolled it.
 - **Rivals don't wait,** once the game's first ball is rolled. One rolls 2.4 seconds into each round. Two roll at 2.4 and 4.8 seconds, the left one first in odd rounds and the right one first in even rounds.
 - **Each name has a record** of games, wins and best score, whatever its capitals, place or hand. A win is first place among all four, shared or not. A started game that's left is a loss for each person. These games never change the records against the three sets of rivals.
 
@@ -37,6 +44,7 @@ It's written in Stet, whose pages are experimental, and it has only been tried i
 
 **A browser has one game, and it belongs to the tab that last rolled or carried on.** Only that tab can play it or count it. Any other shows it paused, and can take it over by Carry on, or leave it for a loss. That has these limits:
 
+- Changing a hand in a tab that shows the game paused saves it from there, so the tab that was playing then waits for Carry on too.
 - Two tabs can't play two games. A tab that's showing results gives them up when another begins a game.
 - A browser has no lock on its storage. If two tabs both move within a few milliseconds, as only a script is likely to manage, one's move may be lost, or the game counted by both.
 - While the browser refuses to save, the tabs can't see each other's games. An unsaved game is dropped uncounted if another tab then saves one.
