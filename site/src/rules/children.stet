@@ -85,8 +85,18 @@ fn you_among(rivals: [Rival; 3], seat: Seat) -> Child {
 
 pub fn Lineup.has_friends(self) -> Bool { self is :friends(_) }
 pub fn Lineup.is_person(self, seat: Seat) -> Bool { @child(seat) is :person(_, _) }
+pub fn Lineup.is_friend(self, seat: Seat) -> Bool { @has_friends() and @is_person(seat) }
 pub fn Lineup.people(self) -> List<Seat> { seats.filter(seat => @is_person(seat)) }
 pub fn Lineup.rivals(self) -> List<Seat> { seats.filter(seat => not @is_person(seat)) }
+
+// The same children, but that the friend in this seat has another wobble.
+pub fn Lineup.with_wobble(self, seat: Seat, wobble: Wobble) -> Lineup {
+  require @is_friend(seat)
+
+  :friends(by_seat(other => {
+    if other == seat { Child.person(@child(seat).name(), wobble) } else { @child(other) }
+  }))
+}
 
 // How many people roll before this person in a round, or how many rivals before this rival. Each go
 // from left to right in the first round, and begin one further to the right in every round after.

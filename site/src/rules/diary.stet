@@ -1,9 +1,9 @@
 // A game, with the steps that led to it. Only the steps are saved, and a game comes back by taking
 // them again, so it's held to the same rules as one that's played straight through.
 import json { Json }
-import ./children { Lineup, seats }
+import ./children { Lineup, Seat, seats }
 import ./game { Game }
-import ./wobble { Aim, Luck }
+import ./wobble { Aim, Luck, Wobble }
 
 // The clock moves by frames, which count for at most this many milliseconds.
 pub const longest_frame = 100
@@ -11,15 +11,22 @@ pub type Frame = Int where 0 <= it <= longest_frame
 
 // A roll is made by the person whose turn it is. In a frame, a ball may be counted and a rival may
 // roll. A lull stands for a run of frames in which neither happened. A mark does nothing to the
-// game.
-type Step = roll(aim: Aim, luck: Luck) | frame(length: Frame, luck: Luck) | lull(length: u32) | mark
+// game. A change gives a friend another wobble.
+type Step =
+  | roll(aim: Aim, luck: Luck)
+  | frame(length: Frame, luck: Luck)
+  | lull(length: u32)
+  | mark
+  | change(seat: Seat, wobble: Wobble)
+
 Step is Json
 
+// The lineup is the one that the game opened with, before any change.
 data Saved { lineup: Lineup, steps: List<Step> }
 Saved is Json { is_saved = true }
 
-pub type Diary { pub readonly game: Game, steps: List<Step> }
-  claim game_after(@game.lineup, @steps) == @game
+pub type Diary { pub readonly game: Game, opening: Lineup, steps: List<Step> }
+  claim game_after(@opening, @steps) == @game
 
 spec fn game_after(lineup: Lineup, steps: [Step]) -> Game? {
   last = steps.last() else return Game(lineup)
@@ -39,6 +46,10 @@ fn after_step(take game: Game, step: Step) -> Game? {
     }
     :lull(length) => if game.advance(length) is not none or is_rival_due(game) { return none }
     :mark => {}
+    :change(seat, wobble) => {
+      if not game.can_change_wobble(seat) { return none }
+      game.change_wobble(seat, wobble)
+    }
   }
 
   game
@@ -49,7 +60,7 @@ fn is_rival_due(game: Game) -> Bool { seats.any(seat => game.time_to_roll(seat) 
 pub fn Diary.new(lineup: Lineup) -> Diary {
   claim result.game == Game(lineup)
 
-  Diary { game: Game(lineup), steps: [] }
+  Diary { game: Game(lineup), opening: lineup, steps: [] }
 }
 
 // Between turns, this does nothing.
@@ -60,6 +71,12 @@ pub fn Diary.roll(edit self, aim: Aim, luck: Luck) {
   if @game.turn() is none { return }
   @game.roll_for_player(aim, luck)
   @steps.push(:roll(aim, luck))
+}
+
+pub fn Diary.change_wobble(edit self, seat: Seat, wobble: Wobble) {
+  if not @game.can_change_wobble(seat) { return }
+  @game.change_wobble(seat, wobble)
+  @steps.push(:change(seat, wobble))
 }
 
 // Plays a frame, in which a rival who is due rolls with this luck. Returns whether a ball was
@@ -120,21 +137,24 @@ pub fn Diary.mark(edit self) {
   @steps.push(:mark)
 }
 
-pub fn Diary.write(self) -> Text { json.encode(Saved { lineup: @game.lineup, steps: @steps }) }
+pub fn Diary.write(self) -> Text { json.encode(Saved { lineup: @opening, steps: @steps }) }
 
 // This is none if the text can't be read, or if its game breaks a rule.
 pub fn Diary.read(text: Str) -> Diary? {
   saved = try json.try_decode<Saved>(text)
-  Diary { game: try play_again(saved.lineup, saved.steps), steps: saved.steps }
+  Diary {
+    game: try play_again(saved.lineup, saved.steps),
+    opening: saved.lineup,
+    steps: saved.steps,
+  }
 }
 
 fn play_again(lineup: Lineup, steps: [Step]) -> Game? {
   claim result == game_after(lineup, steps)
-  claim if result is some(game) { game.lineup == lineup }
 
   var game = Game(lineup)
   for i, step in steps {
-    invariant game_after(lineup, steps[..i]) == game and game.lineup == lineup
+    invariant game_after(lineup, steps[..i]) == game
 
     game = after_step(game, step) else {
       proof stays_broken(lineup, steps, i + 1)

@@ -6,7 +6,7 @@ import ./history { prices_after }
 import ./prices { Prices }
 import ./standings
 import ./strategy { best_aim, is_best }
-import ./wobble { Aim, Luck }
+import ./wobble { Aim, Luck, Wobble }
 
 pub const round_count = 9
 
@@ -83,12 +83,14 @@ pub type Game {
     }
   }
 
-  // Whichever method lets go of a ball, that ball has the prices that are on show.
+  // Whichever method lets go of a ball, that ball has the prices that are on show, and the wobble
+  // that its owner has then.
   claim every pub method {
     every seat: Seat {
       if @hands[seat] is :rolled(ball) and old @hands[seat] != :rolled(ball) {
         old @hands[seat] is :holding
           and ball.prices == old @prices == @prices
+          and ball.wobble == (old self).child(seat).wobble()
           and ball.released_at == @clock
       }
     }
@@ -119,15 +121,17 @@ pub type Game {
     }
   }
 
-  claim every pub method { @lineup == old @lineup and @clock >= old @clock }
+  claim every pub method except [change_wobble] { @lineup == old @lineup }
+  claim every pub method { @clock >= old @clock }
   claim every pub method {
     @round_began == if @round == old @round { old @round_began } else { @clock }
   }
 
-// The ball has its owner's wobble. A rival's has the best aim for that wobble at the ball's prices,
-// which is the same aim whatever the slip.
+// The ball has its owner's wobble, unless they're a friend, who may since have changed theirs. A
+// rival's has the best aim for that wobble at the ball's prices, which is the same aim whatever the
+// slip.
 spec fn is_fairly_aimed(ball: Ball, lineup: Lineup) -> Bool {
-  ball.wobble == lineup.child(ball.seat).wobble()
+  (lineup.is_friend(ball.seat) or ball.wobble == lineup.child(ball.seat).wobble())
     and (lineup.is_person(ball.seat) or ball.aim == best_aim(ball.wobble, ball.prices))
 }
 
@@ -210,6 +214,16 @@ pub fn Game.roll_for_player(edit self, aim: Aim, luck: Luck) {
   claim @prices == old @prices and @landed == old @landed
 
   if @turn() is some(seat) { @release(seat, aim, luck) }
+}
+
+pub fn Game.can_change_wobble(self, seat: Seat) -> Bool {
+  @lineup.is_friend(seat) and not @is_over()
+}
+
+// Gives a friend another wobble, for the balls that they've yet to roll. It does nothing for anyone
+// else, or once the game is over.
+pub fn Game.change_wobble(edit self, seat: Seat, wobble: Wobble) {
+  if @can_change_wobble(seat) { @lineup = @lineup.with_wobble(seat, wobble) }
 }
 
 // Lets a rival roll, if one's time has come.

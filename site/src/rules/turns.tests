@@ -52,19 +52,30 @@ fn Seating.lineup(self) -> Lineup {
 
 data Press { delay: u8, aim: Aim, luck: Luck }
 
-// The test keeps its own queue of people, and its own timetable for the rivals.
-test "whoever plays, and whenever they press, each ball is rolled by the right child" (
+data Change { seat: Seat, hand: Wobble }
+
+// The test keeps its own queue of people, its own list of their hands, and its own timetable for
+// the rivals.
+test "whoever plays, and whenever they press or change hands, each ball has the right child and hand" (
   seating: Seating,
   presses: [Press; 9],
+  changes: List<Change>,
 ) {
   set_time_limit(120s)
   lineup = seating.lineup()
   var people = lineup.people(), rivals = lineup.rivals(), diary = Diary(lineup), frames = 0
+  var hands = by_seat(seat => lineup.child(seat).wobble()), rolled_with = copy hands
   for press in presses {
     (began, round) = (diary.game.clock, diary.game.round)
     var rolled = 0
     while diary.game.landed.size < 4 * round {
       frames += 1
+      if frames % 7 == 0 and not changes.is_empty() {
+        change = changes[frames / 7 % changes.size]
+        diary.change_wobble(change.seat, change.hand)
+        if people.has(change.seat) { hands[change.seat] = change.hand }
+      }
+
       home = diary.game.landed[4 * round - 4..].count(ball => people.has(ball.seat))
       turn: Seat? = if home == rolled { people.get(rolled) } else { none }
       expect diary.game.turn() == turn
@@ -73,7 +84,8 @@ test "whoever plays, and whenever they press, each ball is rolled by the right c
         diary.roll(press.aim, press.luck)
         if turn is some(seat) {
           rolled += 1
-          expect diary.game.hands[seat] is :rolled(ball) and ball.wobble == seating.hands[seat]
+          rolled_with[seat] = hands[seat]
+          expect diary.game.hands[seat] is :rolled(ball) and ball.wobble == hands[seat]
         } else {
           expect diary.game == before
         }
@@ -83,6 +95,7 @@ test "whoever plays, and whenever they press, each ball is rolled by the right c
     }
 
     balls = diary.game.landed[4 * round - 4..]
+    expect balls.all(ball => ball.wobble == rolled_with[ball.seat])
     expect balls
         .filter(ball => rivals.has(ball.seat))
         .map(ball => (ball.seat, ball.released_at - began))
@@ -107,4 +120,34 @@ test "a saved game is dropped if its set-up breaks a rule, or if someone rolls b
     (`{"roll"`, `{"roll":[{"line":0,"speed":34},0]},{"roll"`),
   )
   expect Diary.read(text) == diary and Diary.read(text.replace(good, bad)) is none
+}
+
+test "no hand changes for a rival, for someone who plays alone, or once the game is over" {
+  (lineup, seat, is_over) =
+    each((two_friends(), 0, false), (Lineup.classmates, 1, false), (two_friends(), 1, true))
+  var diary = Diary(lineup)
+  diary.roll(at_nothing, 0)
+  while is_over and not diary.game.is_over() {
+    diary.roll(at_nothing, 0)
+    _ = diary.advance(100, 0)
+  }
+
+  before = diary
+  diary.change_wobble(seat, :steady)
+  expect diary == before
+
+  // Nor can a saved game say that one did.
+  text = diary.write()
+  forged = text.first_bytes(text.size - 2) + `,{"change":[` + "{seat}" + `,"steady"]}]}`
+  expect Diary.read(text) == diary and Diary.read(forged) is none
+}
+
+test "a saved change of hand counts from its own step, and not for the ball before it" {
+  var diary = Diary(two_friends())
+  diary.roll(at_apple, 0)
+  text = diary.write()
+  changed = text.first_bytes(text.size - 2) + `,{"change":[1,"steady"]}]}`
+  game = Diary.read(changed)?.game else panic("Ana may change her hand")
+  expect game.child(1) == :person("Ana", :steady)
+  expect game.hands[1] is :rolled(ball) and ball.wobble == :fair
 }
