@@ -33,7 +33,13 @@ claim never uses Game.roll_for_player except [Diary.roll, Diary.read]
 claim never uses Game.roll_for_rival except [Diary.advance, Diary.read]
 
 // Only the referee saves a game, so no other file can put back an earlier one that way.
-claim never uses saved_game.save except [referee.carry_on, referee.let_player_roll, referee.advance]
+claim never uses saved_game.save except [
+  referee.carry_on,
+  referee.change_hand,
+  referee.let_player_roll,
+  referee.advance,
+]
+
 claim never uses saved_game.remove except [referee.start, referee.keep, saved_game.save]
 
 claim never uses Storage.set except [
@@ -41,7 +47,7 @@ claim never uses Storage.set except [
   saved_game.remove,
   records.add_game,
   records.add_left_game,
-  referee.start,
+  referee.remember,
   sound.Switch,
 ]
 
@@ -120,7 +126,7 @@ view Page() {
         <Commentary landings={session.landings} lineup={session.lineup}/>
       </section>
     </div>
-    <div class="column scoring" on.keydown={keys.keep_space(event)}>
+    <div class="column scoring">
       <section class="panel" aria-label="Scores">
         <Lineups chosen={session.lineup} on.choose={start_over(value)} on.friends={open_set_up()}/>
         <Scoreboard rows={session.ranking} lineup={session.lineup}/>

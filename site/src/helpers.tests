@@ -1,6 +1,6 @@
 // Steps and readings that the page's tests share.
 import json
-import test_tabs { BrowserTab, css, open_tab, wait }
+import test_tabs { BrowserTab, css, open_tab, role, wait }
 import ./rules/children { Lineup }
 
 // A low frame rate keeps a whole game cheap, and so does silence, since sound needs a real browser.
@@ -38,6 +38,16 @@ pub fn roll_at(tab: BrowserTab, line: Int, speed: Int) {
   tab.type("Line", "{line}")
   tab.type("Speed", "{speed}")
   tab.click("Roll")
+}
+
+pub fn change_hand(tab: BrowserTab, name: Str, hand: Str) {
+  tab.click("{name}'s hand")
+  tab.click(role(:option, hand))
+}
+
+// The hands in the scores, by place from left to right.
+pub fn hands(tab: BrowserTab) -> List<Text> {
+  List.filled_by(4, seat => tab.texts(css(".seat-{seat} .hand")).join("").replace(" aim", ""))
 }
 
 pub fn numbers(tab: BrowserTab, selector: Str) -> List<Int> {

@@ -2,15 +2,16 @@
 // the game, so none can put an earlier one back, to try a ball again after seeing its slip.
 import storage
 import ./records
-import ./rules/children { Lineup }
+import ./rules/children { Lineup, Seat }
 import ./rules/diary { Diary, Frame }
 import ./rules/party { Party }
-import ./rules/wobble { Aim, Luck, slip_count }
+import ./rules/wobble { Aim, Luck, Wobble, slip_count }
 import ./saved_game
 
 live last_chosen = storage.slot("rivals", Lineup.classmates)
 
-// The last set-up that was started, which is kept while other rivals are chosen.
+// The last set-up that was started or had a hand changed, which is kept while other rivals are
+// chosen.
 live last_started = storage.slot<Party?>("friends", none)
 pub live last_party = @last_started.value
 
@@ -54,11 +55,23 @@ pub fn next_lineup() -> Lineup {
 
 pub fn start(lineup: Lineup) {
   if gives_way() { return }
-  @last_chosen.set(lineup)
-  if lineup is :friends(party) { @last_started.set(party) }
+  remember(lineup)
   if @game.is_under_way() and saved_game.remove() { records.add_left_game(@game.lineup) }
   @diary = Diary(lineup)
   @is_waiting = false
+}
+
+fn remember(lineup: Lineup) {
+  @last_chosen.set(lineup)
+  if lineup is :friends(party) { @last_started.set(party) }
+}
+
+// Before the first roll there's no game to save, and the remembered set-up has it all.
+pub fn change_hand(seat: Seat, hand: Wobble) {
+  if gives_way() or not @game.can_change_wobble(seat) { return }
+  @diary.change_wobble(seat, hand)
+  remember(@game.lineup)
+  if @game.has_started() { saved_game.save(@diary) }
 }
 
 pub fn let_player_roll(aim: Aim) {

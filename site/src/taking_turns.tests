@@ -1,16 +1,9 @@
 // Friends who share the controls.
 import test_tabs { BrowserTab, css, open_blank_tab, wait }
 import ./helpers { aim, come_back_with, names, open_with, roll_at, shirts, tags, turn }
-import ./rules/children { Lineup }
-import ./rules/samples { four_friends, friends, two_friends }
+import ./rules/samples { four_friends, mixed_hands, two_friends }
 
 with test_tabs
-
-fn mixed_hands() -> Lineup {
-  friends([
-    :person("Ana", :sharp), :person("Ben", :anywhere), :person("Cy", :fair), :person("Di", :fair),
-  ])
-}
 
 // The picture has this person alone in the spotlight, with their ball lifted and the arrow.
 fn is_pictured_up(tab: BrowserTab, seat: Int) -> Bool {

@@ -1,7 +1,7 @@
 // The page, open twice in one browser.
 import random
 import test_tabs { BrowserTab, css, wait }
-import ./helpers { open_alley, open_with, play_out, roll_at, shirts }
+import ./helpers { change_hand, hands, open_alley, open_with, play_out, roll_at, shirts }
 import ./rules/samples { two_friends }
 
 with test_tabs
@@ -110,4 +110,25 @@ test "a friends' game that two tabs keep taking from each other counts once for 
   for tab in tabs {
     expect tab.texts(css(".record")).map(line => line.contains(" of 1 game")) == [true, true]
   }
+}
+
+test "two tabs that both change hands lose neither change, and no ball" {
+  (first, second) = (open_with(two_friends()), open_alley())
+  roll_at(first, 0, 34)
+  wait(2s)
+  change_hand(first, "Ana", "sharp")
+  change_hand(second, "Ben", "shaky")
+  for tab in [first, second] {
+    expect hands(tab) == ["sharp", "sharp", "very wild", "shaky"] and shirts(tab) == [0, 10, 0, 0]
+    expect tab.is_visible("Carry on") and tab.stored(:local, "people") is none
+  }
+}
+
+test "a tab that slept while its game was counted elsewhere doesn't bring it back by changing a hand" {
+  tab = open_with(two_friends())
+  roll_at(tab, 0, 34)
+  tab.reload()
+  tab.store(:local, "game", none, is_heard: false)
+  change_hand(tab, "Ana", "sharp")
+  expect tab.stored(:local, "game") is none and tab.is_visible("Roll")
 }

@@ -30,7 +30,8 @@ pub view Help(on.close) {
       </Rule>
       <Rule title="Play with friends">
         "Choose Friends, and two to four people can share this screen, each with a name and a hand. "
-        "Your turn comes when the ball before yours has landed. Rivals don't wait for anyone."
+        "Your turn comes when the ball before yours has landed. Rivals don't wait for anyone. "
+        "To change someone's hand during the game, press it beside their name in the scores."
       </Rule>
     </dl>
     <details>

@@ -1,8 +1,15 @@
+import ../keys
 import ../rules/children { Lineup, solo_lineups }
 
 pub view Lineups(chosen: Lineup, on.choose: Lineup, on.friends) {
   // A click leaves the focus where it was, so that the next Space still rolls.
-  <div class="segmented" role="group" aria-label="Rivals" on.mousedown={event.prevent_default()}>
+  <div
+    class="segmented"
+    role="group"
+    aria-label="Rivals"
+    on.mousedown={event.prevent_default()}
+    on.keydown={keys.keep_space(event)}
+  >
     for lineup in solo_lineups key lineup.label() {
       <button aria-pressed={lineup == chosen} on.click={if lineup != chosen { on.choose(lineup) }}>
         {lineup.label()}

@@ -1,8 +1,15 @@
 ol { display: grid; gap: 0.6rem; margin: 0; padding: 0; list-style: none; }
-li { display: grid; grid-template-columns: auto minmax(0, 1fr) auto; align-items: baseline; gap: 0.15rem 0.5rem; }
+li { display: grid; grid-template-columns: auto minmax(0, 1fr) auto; align-items: baseline; gap: 0.15rem 0.5rem; outline: none; }
 .who, .total { color: var(--color); }
 .total { font-size: 1.15rem; font-variant-numeric: tabular-nums; }
 .hand { overflow: hidden; color: var(--muted-foreground); white-space: nowrap; text-overflow: ellipsis; }
+
+/* The button takes no more of a row's height than the words do. */
+.picker { margin-block: -0.2rem; }
+.picker .hand { width: auto; height: 1.55rem; min-height: 0; padding: 0 1.7rem 0 0.4rem; border-radius: 8px; font-size: 0.8125rem; }
+
+/* The list keeps to its column, so that a choice doesn't leave the pointer on the board, aiming. */
+.picker :global([role=listbox]) { min-width: 7.5rem; }
 
 .balls { grid-column: 1 / -1; display: grid; grid-template-columns: repeat(9, minmax(0, 1.9rem)); justify-content: space-between; gap: 2px; }
 .balls span { display: grid; place-items: center; aspect-ratio: 1; border: 1px dashed #ffffff30; border-radius: 50%; font-size: 0.75rem; font-weight: 700; line-height: 1; }

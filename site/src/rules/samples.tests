@@ -23,6 +23,12 @@ pub fn all_sharp(names: [Str; 4]) -> Lineup {
 
 pub fn four_friends() -> Lineup { all_sharp(["Ana", "Ben", "Cy", "Di"]) }
 
+pub fn mixed_hands() -> Lineup {
+  friends([
+    :person("Ana", :sharp), :person("Ben", :anywhere), :person("Cy", :fair), :person("Di", :fair),
+  ])
+}
+
 pub fn two_friends() -> Lineup {
   friends([:rival(:zara), :person("Ana", :fair), :rival(:pip), :person("Ben", :wild)])
 }
