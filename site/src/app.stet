@@ -108,7 +108,7 @@ view Page() {
     <div
       class="stage"
       class.still={referee.is_waiting}
-      style.margin-inline="{room_for_dots(session.lineup)}%"
+      style.margin-inline="{room_for_dots(session.lineup, session.hand)}%"
     >
       <Alley/>
       <Prompt/>

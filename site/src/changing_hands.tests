@@ -152,3 +152,30 @@ test "a new hand outlasts a reload, before the first roll or after it, and while
   expect hands(tab) == ["very wild", "fair", "wild", "sharp"] and shirts(tab) == [10, 0, 0, 0]
   expect names(tab) == ["Ana", "Ben", "Cy", "Di"] and turn(tab) == "Ben's turn"
 }
+
+// Where the dots are, what the odds say, and how much room the picture leaves for the dots.
+fn sight(tab: BrowserTab) -> List<Text?> {
+  [
+    tab.attribute(css(".surrounds"), "d"),
+    tab.texts(css(".odds li")).map(line => line.cut('%').0).join(" "),
+    "{tab.bounding_box(css("#alley")).width}",
+  ]
+}
+
+test "a ball that's been rolled keeps its dots and odds until the next turn" {
+  set_time_limit(120s)
+  tab = open_with(two_friends())
+  roll_at(tab, -50, 100)
+  wait(2s)
+  before = sight(tab)
+  tab.click("Roll")
+  change_hand(tab, "Ben", "sharp")
+  expect hands(tab)[3] == "sharp" and turn(tab) == "Ben has rolled" and sight(tab) == before
+
+  // His ball has landed, and the round waits for Pip's.
+  wait(3s)
+  expect tab.count(css(".seat-3 .rolled")) == 1
+  expect turn(tab) == "Ben has rolled" and sight(tab) == before
+  wait(3s)
+  expect turn(tab) == "Ben's turn" and likeliest(tab).starts_with("100% for")
+}

@@ -26,7 +26,7 @@ pub live landings = replay(@landed)
 pub live ranking = rank(@landed)
 pub live shows_dots = not referee.game.is_over()
 pub live player = referee.game.player()
-pub live hand = @lineup.child(@player).wobble()
+pub live hand = referee.game.wobble_on_show()
 pub live has_ball = referee.game.turn() is not none
 pub live can_roll = @has_ball and not referee.is_waiting
 pub live can_aim = @has_ball or not @lineup.has_friends()

@@ -199,6 +199,17 @@ pub fn Game.player(self) -> Seat {
     else panic("if it's nobody's turn, somebody has rolled")
 }
 
+// The wobble whose dots and odds are on show. On a turn, it's that of the ball to come. Between
+// turns, it's that of the ball that was rolled last, though its owner may have another by now.
+pub fn Game.wobble_on_show(self) -> Wobble {
+  seat = @player()
+  match @hands[seat] {
+    :holding => @child(seat).wobble()
+    :rolled(ball) => ball.wobble
+    :empty => @landed.last_where(ball => ball.seat == seat)?.wobble else panic("their ball has landed")
+  }
+}
+
 // Rolls for the person whose turn it is. Between turns it does nothing.
 pub fn Game.roll_for_player(edit self, aim: Aim, luck: Luck) {
   claim if (old self).turn() is some(seat) {
