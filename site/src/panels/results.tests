@@ -1,11 +1,12 @@
-import test_tabs { BrowserTab, css, wait }
+import test_tabs { BrowserTab, css, role, wait }
 import ../helpers {
-  is_holding_ball, numbers, open_alley, open_with, play_out, roll_at, shirts, tags, turn,
+  change_hand, hands, is_holding_ball, numbers, open_alley, open_with, play_out, roll_at, shirts,
+  tags, turn,
 }
 import ../rules/basket { Basket }
 import ../rules/diary { Diary }
 import ../rules/prices { Prices }
-import ../rules/samples { all_sharp, friends }
+import ../rules/samples { all_sharp, four_friends, friends }
 import ../rules/strategy { best_aim }
 
 with test_tabs
@@ -119,6 +120,60 @@ test "a friend's aims are judged against the best for their own hand, and a riva
 
   expect tab.count(css(".haul")) == 3 and tab.texts(css(".haul.seat-0 strong"))[2] == "0%"
   expect tab.has_text(css(".haul.seat-2"), "worth 100% of the best for a very wild hand.")
+}
+
+fn miss(tab: BrowserTab, balls: Int) {
+  for _ in 0..balls {
+    roll_at(tab, -50, 100)
+    wait(2s)
+  }
+}
+
+fn best_for(tab: BrowserTab) -> List<Text> {
+  tab.texts(css(".summary")).map(line => "{line.cut_text("% of the best for ").1 else line}")
+}
+
+test "Ana rolls with two hands and wins, and the next game has her second" {
+  set_time_limit(120s)
+  tab = open_with(four_friends())
+  roll_at(tab, 0, 34)
+  wait(2s)
+  miss(tab, 6)
+  expect tab.texts(css(".prompt")) == ["Round 2 of 9 · Ana's turn"]
+  change_hand(tab, "Ana", "steady")
+  roll_at(tab, -50, 100)
+  expect turn(tab) == "Ana has rolled"
+  play_out(tab, -50, 100)
+  expect tab.texts(css(".results h2")) == ["Ana wins"] and cells(tab, 2) == [10, 0, 0, 0]
+  expect best_for(tab) == ["their hands.", "a sharp hand.", "a sharp hand.", "a sharp hand."]
+
+  tab.click("Back to the alley")
+  expect tab.texts(css(".record"))[0] == "Ana has won 1 of 1 game, with a best of 10."
+  expect tab.count(css(".scoreboard button")) == 0
+  tab.click("See the results")
+  tab.click("Play again")
+  expect hands(tab) == ["steady", "sharp", "sharp", "sharp"]
+}
+
+test "a hand that rolled no ball isn't named, and the game's end closes an open list" {
+  set_time_limit(120s)
+  tab = open_with(four_friends())
+  change_hand(tab, "Ben", "wild")
+  miss(tab, 4)
+  for hand in ["fair", "sharp"] { change_hand(tab, "Cy", hand) }
+  miss(tab, 31)
+  roll_at(tab, -50, 100)
+  change_hand(tab, "Di", "shaky")
+  tab.click("Ana's hand")
+  expect tab.count(role(:option)) == 6
+  wait(4s)
+  expect tab.count(role(:option)) == 0
+  expect best_for(tab) == ["a sharp hand.", "a wild hand.", "a sharp hand.", "a sharp hand."]
+  tab.click("Back to the alley")
+  expect tab.texts(css(".record")).all(line => line.ends_with("won 1 of 1 game."))
+  tab.press("space")
+  tab.click("Play again")
+  expect hands(tab) == ["sharp", "wild", "sharp", "shaky"]
 }
 
 fn prices_shown(tab: BrowserTab) -> Prices {

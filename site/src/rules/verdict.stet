@@ -3,7 +3,7 @@ import ./ball { Ball }
 import ./children { Lineup }
 import ./standings { Standing }
 import ./strategy { best_aim }
-import ./wobble { on_average }
+import ./wobble { Wobble, on_average }
 
 pub fn headline(rows: [Standing], lineup: Lineup) -> Text {
   winners = rows.filter(row => row.place == 1)
@@ -31,4 +31,10 @@ pub fn expected_stickers(balls: [Ball]) -> Int {
 pub fn judgment(balls: [Ball]) -> Int {
   best = balls.sum(ball => ball.wobble.worth(best_aim(ball.wobble, ball.prices), ball.prices))
   if best == 0 { 100 } else { worth_as_aimed(balls) * 100 / best }
+}
+
+// The wobble that all these balls were rolled with, if there was just the one.
+pub fn only_wobble(balls: [Ball]) -> Wobble? {
+  wobble = (try balls.first()).wobble
+  if balls.all(ball => ball.wobble == wobble) { wobble } else { none }
 }

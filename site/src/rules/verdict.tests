@@ -25,3 +25,12 @@ test "one perfect aim and one at nothing are worth half of the best" {
   expect judgment([perfect]) == 100
   expect judgment([perfect, ball_at(at_nothing)]) == 50
 }
+
+test "each ball is judged against the best for the hand that rolled it" {
+  balls = [Wobble.sharp, Wobble.anywhere].map(wobble => Ball {
+    ..ball_at(best_aim(wobble, Prices())),
+    wobble,
+  })
+
+  expect judgment(balls) == 100
+}
