@@ -21,3 +21,8 @@ h2 { font: 800 2.4rem/1.1 var(--font-heading); text-align: center; color: var(--
 
 .results :global(:is(th, td)) { min-width: 0; padding-inline: 0.3rem; }
 .child { color: var(--color); }
+
+/* The buttons stay in view, and the rest scrolls under them. They take over the dialog's padding. */
+.results { padding-block-end: 0; }
+footer { position: sticky; bottom: 0; z-index: 10; padding-block: 0.6rem 1rem; background: var(--popover); }
+.shared footer { border-top: 1px solid var(--border); }

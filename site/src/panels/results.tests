@@ -133,8 +133,20 @@ fn best_for(tab: BrowserTab) -> List<Text> {
   tab.texts(css(".summary")).map(line => "{line.cut_text("% of the best for ").1 else line}")
 }
 
-test "Ana rolls with two hands and wins, and the next game has her second" {
-  set_time_limit(120s)
+fn expect_buttons_in_view(tab: BrowserTab) {
+  for (width, height) in [(1280, 800), (390, 844), (844, 390)] {
+    tab.resize(width, height)
+    dialog = tab.bounding_box(css(".results"))
+    expect dialog.y >= 0.0 and dialog.y + dialog.height <= F64(height)
+    expect tab.bounding_box(css(".results h2")).y > dialog.y
+    for button in [tab.bounding_box("Play again"), tab.bounding_box("Back to the alley")] {
+      expect dialog.y < button.y and button.y + button.height < dialog.y + dialog.height
+    }
+  }
+}
+
+test "Ana rolls with two hands and wins, both buttons are in view, and the next game has her second" {
+  set_time_limit(240s)
   tab = open_with(four_friends())
   roll_at(tab, 0, 34)
   wait(2s)
@@ -146,6 +158,7 @@ test "Ana rolls with two hands and wins, and the next game has her second" {
   play_out(tab, -50, 100)
   expect tab.texts(css(".results h2")) == ["Ana wins"] and cells(tab, 2) == [10, 0, 0, 0]
   expect best_for(tab) == ["their hands.", "a sharp hand.", "a sharp hand.", "a sharp hand."]
+  expect_buttons_in_view(tab)
 
   tab.click("Back to the alley")
   expect tab.texts(css(".record"))[0] == "Ana has won 1 of 1 game, with a best of 10."
