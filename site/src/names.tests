@@ -1,6 +1,8 @@
 // Names show as they were typed, and fit.
-import test_tabs { BoundingBox, BrowserTab, css }
-import ./helpers { fill_places, names, open_alley, play_out }
+import test_tabs { BoundingBox, BrowserTab, css, open_blank_tab }
+import ./helpers { come_back_with, fill_places, names, open_alley, open_with, play_out }
+import ./rules/children { Child, by_seat }
+import ./rules/samples { friends }
 
 with test_tabs
 
@@ -54,5 +56,50 @@ test "a name keeps to its own shirt or banner, whatever its letters" {
     box = tab.bounding_box(css(backing))
     expect (name, is_within(tab.bounding_box(css(".kid.seat-0 .name")), box)) == (name, true)
     expect box.width < tab.bounding_box(css("#alley")).width * 150.0 / 700.0
+  }
+}
+
+test "a wide name leaves its hand whole, and a sideways phone still shows the four scores and Roll" {
+  set_time_limit(120s)
+  wide = ["WWWWWWWWWW", "MWWWWWWWWW", "WMWWWWWWWW", "🐯".repeat(10)]
+  tab = open_blank_tab()
+  if each(false, true) { tab.add_touch_screen() }
+  tab.visit("/")
+  come_back_with(
+    tab,
+    each(
+      friends([:person(wide[0], :anywhere), :person("Ben", :fair), :rival(:mina), :rival(:theo)]),
+      friends(by_seat(seat => Child.person(wide[seat], :anywhere))),
+    ),
+  )
+  for (width, height) in [(390, 844), (1130, 800), (844, 390)] {
+    tab.resize(width, height)
+    expect tab.has_text(css(".seat-0 .hand"), "very wild")
+    expect_to_fit(tab, ".scoreboard :is(.who, .hand, .total)", ".scoreboard")
+    for seat in 0..4 {
+      [name, hand, total] = tab.bounding_boxes(css(".seat-{seat} :is(.who, .hand, .total)"))
+        else panic("a row has all three")
+      expect name.x + name.width < hand.x and hand.x + hand.width < total.x
+      expect not tab.overflows_horizontally(css(".seat-{seat} .hand"))
+    }
+  }
+
+  for part in tab.bounding_boxes(css("#roll, .scoreboard li")) {
+    expect part.y >= 0.0 and part.y + part.height <= 390.0
+  }
+}
+
+test "the list of hands never lies over the board, whatever the name beside it" {
+  set_time_limit(120s)
+  tab = open_with(friends([
+    :person("WWWWWWWWWW", :fair), :person("I", :fair), :rival(:mina), :rival(:theo),
+  ]))
+  for (width, height) in [(1130, 800), (1024, 700), (844, 390), (740, 360)] {
+    tab.resize(width, height)
+    for name in ["WWWWWWWWWW", "I"] {
+      tab.click("{name}'s hand")
+      expect not tab.bounding_box(css("[role=listbox]")).overlaps(tab.bounding_box(css("#alley")))
+      tab.press("escape")
+    }
   }
 }

@@ -1,4 +1,5 @@
 // The children from first to last, each with what their nine balls have won so far.
+import widgets/floating
 import widgets/menus
 import ../referee
 import ../rules/children { Child, Lineup, Seat }
@@ -13,7 +14,7 @@ pub view Scoreboard(rows: [Standing], lineup: Lineup) {
 }
 
 view Row(row: Standing, child: Child) {
-  <li id="score-{row.seat}" class="seat-{row.seat}" tabindex="-1">
+  <li class="seat-{row.seat}">
     <strong class="who named">{child.name()}</strong>
     if referee.game.can_change_wobble(row.seat) {
       <HandPicker seat={row.seat} child={child}/>
@@ -34,19 +35,31 @@ view Row(row: Standing, child: Child) {
 }
 
 view HandPicker(seat: Seat, child: Child) {
-  // A pointer leaves the focus on the row, from where Space rolls. To put it on Roll would scroll a
-  // phone away from the scores.
-  fn focus_row() { Window.focus("score-{seat}") }
+  // A pointer leaves the focus on the box around the button, from where Space rolls. To put it on
+  // anything else could scroll the button away.
+  fn focus_box() { Window.focus("picker-{seat}") }
 
   fn choose(hand: Wobble, picked_with: menus.PickedWith) {
     referee.change_hand(seat, hand)
-    if picked_with == :pointer { focus_row() }
+    if picked_with == :pointer { focus_box() }
   }
 
-  // No key gets from here to the game.
-  <div class="picker" on.keydown={event.stop_propagation()}>
-    <menus.Select class="hand" aria-label="{child.name()}'s hand" on.mousedown.prevent={focus_row()}>
-      view label() { "{child.wobble().label} aim" }
+  // No key gets from the button or its list to the game.
+  <div
+    id="picker-{seat}"
+    class="picker"
+    tabindex="-1"
+    on.keydown={if not event.target_is_self { event.stop_propagation() }}
+  >
+    <menus.Select
+      class="hand"
+      placement={floating.Placement { align: :center }}
+      aria-label="{child.name()}'s hand"
+      on.mousedown.prevent={focus_box()}
+    >
+      view label() {
+        <span>{child.wobble().label}<span class="word">" aim"</span></span>
+      }
       for hand in Wobble.all {
         <menus.Option selected={hand == child.wobble()} on.click={choose(hand, value)}>
           {hand.label}

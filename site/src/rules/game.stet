@@ -206,7 +206,8 @@ pub fn Game.wobble_on_show(self) -> Wobble {
   match @hands[seat] {
     :holding => @child(seat).wobble()
     :rolled(ball) => ball.wobble
-    :empty => @landed.last_where(ball => ball.seat == seat)?.wobble else panic("their ball has landed")
+    :empty =>
+      @landed.last_where(ball => ball.seat == seat)?.wobble else panic("their ball has landed")
   }
 }
 

@@ -25,7 +25,8 @@ pub fn marks_of(hand: Wobble, aim: Aim) -> List<Point> {
 }
 
 // The page has room beside the picture for a fair hand's dots. This is how much more it takes for
-// the wildest of these people's hands and the one on show, on each side, as a percentage of the whole width.
+// the wildest of these people's hands and the one on show, on each side, as a percentage of the
+// whole width.
 pub fn room_for_dots(lineup: Lineup, on_show: Wobble) -> F64 {
   furthest = lineup.people().map(seat => reach(lineup.child(seat).wobble())).max() else 0
   more = F64(max(0, max(furthest, reach(on_show)) - reach(:fair))) * step
