@@ -61,8 +61,13 @@ var shows_set_up = false
 action start_over(lineup: Lineup) {
   skip if running
 
-  if await may_leave_game() { referee.start(lineup) }
+  is_agreed = await may_leave_game()
+  if is_agreed { referee.start(lineup) }
   return_to_game()
+
+  // On a phone, the choice of rivals is far below the alley. This comes last, since moving the
+  // focus can scroll too.
+  if is_agreed { Window.scroll("html", 0, 0) }
 }
 
 fn may_leave_game() -> Bool {

@@ -1,6 +1,6 @@
-import test_tabs { css, wait }
+import test_tabs { BrowserTab, css, wait }
 import ./helpers {
-  is_holding_ball, numbers, open_alley, open_with, play_out, roll_at, shirts, tags,
+  fill_places, is_holding_ball, numbers, open_alley, open_with, play_out, roll_at, shirts, tags,
 }
 import ./rules/basket { Basket }
 import ./rules/children { Lineup }
@@ -194,6 +194,41 @@ test "the page fits a phone, with the picture and the Roll button on its first s
       expect part.y + part.height <= F64(height)
     }
   }
+}
+
+fn scroll_to_scores(tab: BrowserTab) {
+  tab.scroll_by(css("html"), 0.0, 900.0)
+  wait(1s)
+  expect tab.bounding_box(css("#alley")).y < -400.0
+}
+
+fn expect_alley_in_view(tab: BrowserTab) {
+  for part in tab.bounding_boxes(css("#alley, #roll")) {
+    expect part.y >= 0.0 and part.y + part.height <= 844.0
+  }
+}
+
+test "a new game brings the alley into view on an upright phone, and Keep playing doesn't" {
+  set_time_limit(120s)
+  tab = open_alley()
+  tab.resize(390, 844)
+  scroll_to_scores(tab)
+  fill_places(tab, ["WWWWWWWWWW", "Ben", "Mina (fair)", "Theo (shaky)"])
+  tab.type("Hand in place 1", "very wild")
+  tab.click("Start")
+  expect_alley_in_view(tab)
+  scroll_to_scores(tab)
+  tab.click("Big kids")
+  expect_alley_in_view(tab)
+
+  tab.press("space")
+  scroll_to_scores(tab)
+  tab.click("Classmates")
+  tab.click("Keep playing")
+  expect tab.bounding_box(css("#alley")).y < 0.0
+  tab.click("Classmates")
+  tab.click("Start a new game")
+  expect_alley_in_view(tab)
 }
 
 test "a phone that's held sideways shows the picture, the four scores and Roll without scrolling" {
