@@ -92,6 +92,17 @@ pub fn Lineup.rivals(self) -> List<Seat> { seats.filter(seat => not @is_person(s
 // The same children, but that the friend in this seat has another wobble.
 pub fn Lineup.with_wobble(self, seat: Seat, wobble: Wobble) -> Lineup {
   require @is_friend(seat)
+  claim result.has_friends() and result.child(seat) == :person(@child(seat).name(), wobble)
+  claim every other: Seat { other == seat or result.child(other) == @child(other) }
+
+  // Everyone has the same turns as before, and the same record.
+  claim every other: Seat {
+    result.is_person(other) == @is_person(other) and result.record_key(other) == @record_key(other)
+  }
+
+  claim every other: Seat {
+    every round in 1..=9 { result.position(other, round) == @position(other, round) }
+  }
 
   :friends(by_seat(other => {
     if other == seat { Child.person(@child(seat).name(), wobble) } else { @child(other) }

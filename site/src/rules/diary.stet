@@ -74,6 +74,8 @@ pub fn Diary.roll(edit self, aim: Aim, luck: Luck) {
 }
 
 pub fn Diary.change_wobble(edit self, seat: Seat, wobble: Wobble) {
+  claim @game == (after_step(old @game, :change(seat, wobble)) else old @game)
+
   if not @game.can_change_wobble(seat) { return }
   @game.change_wobble(seat, wobble)
   @steps.push(:change(seat, wobble))

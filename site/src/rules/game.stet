@@ -211,6 +211,23 @@ pub fn Game.wobble_on_show(self) -> Wobble {
   }
 }
 
+// On a person's turn, the ball that they'd roll ends as the dot of its slip does, and the odds on
+// show are its own.
+pub proof fn what_shows_is_what_rolls(game: Game, aim: Aim, luck: Luck) {
+  claim if game.turn() is some(seat) {
+    after_roll(game, aim, luck).hands[seat] is :rolled(ball)
+      and ball.wobble == game.wobble_on_show()
+      and ball.throw() == game.wobble_on_show().throws(aim)[luck]
+      and ball.prices == game.prices
+  }
+}
+
+spec fn after_roll(game: Game, aim: Aim, luck: Luck) -> Game {
+  var after = game
+  after.roll_for_player(aim, luck)
+  after
+}
+
 // Rolls for the person whose turn it is. Between turns it does nothing.
 pub fn Game.roll_for_player(edit self, aim: Aim, luck: Luck) {
   claim if (old self).turn() is some(seat) {
@@ -235,6 +252,27 @@ pub fn Game.can_change_wobble(self, seat: Seat) -> Bool {
 // Gives a friend another wobble, for the balls that they've yet to roll. It does nothing for anyone
 // else, or once the game is over.
 pub fn Game.change_wobble(edit self, seat: Seat, wobble: Wobble) {
+  claim if old @lineup is :friends(party)
+      and party[seat] is :person(name, _)
+      and not (old self).is_over() {
+    @lineup is :friends(_) and @child(seat) == :person(name, wobble)
+  } else {
+    identical(self, old self)
+  }
+
+  // Nobody else's changes, and nor does any ball, price or time.
+  claim every other: Seat { other == seat or @child(other) == (old self).child(other) }
+  claim identical(self, Game { ..old self, lineup: @lineup })
+
+  // Nobody gains or loses a turn, now or in a later round, and everyone keeps their record.
+  claim every other: Seat { @has_turn(other) == (old self).has_turn(other) }
+  claim @turn() == (old self).turn()
+  claim every other: Seat {
+    @lineup.record_key(other) == (old @lineup).record_key(other) and every round in 1..=9 {
+      @lineup.position(other, round) == (old @lineup).position(other, round)
+    }
+  }
+
   if @can_change_wobble(seat) { @lineup = @lineup.with_wobble(seat, wobble) }
 }
 

@@ -35,6 +35,10 @@ pub fn judgment(balls: [Ball]) -> Int {
 
 // The wobble that all these balls were rolled with, if there was just the one.
 pub fn only_wobble(balls: [Ball]) -> Wobble? {
-  wobble = (try balls.first()).wobble
-  if balls.all(ball => ball.wobble == wobble) { wobble } else { none }
+  claim every wobble: Wobble {
+    (result == wobble) == (balls.size > 0 and every ball in balls { ball.wobble == wobble })
+  }
+
+  first = (try balls.first()).wobble
+  if balls.all(ball => ball.wobble == first) { first } else { none }
 }
