@@ -14,9 +14,12 @@ pub view Scoreboard(rows: [Standing], lineup: Lineup) {
 }
 
 view Row(row: Standing, child: Child) {
+  // The game changes on every frame, and this hardly ever does.
+  live is_changeable = referee.game.can_change_wobble(row.seat)
+
   <li class="seat-{row.seat}">
     <strong class="who named">{child.name()}</strong>
-    if referee.game.can_change_wobble(row.seat) {
+    if @is_changeable {
       <HandPicker seat={row.seat} child={child}/>
     } else {
       <small class="hand">"{child.wobble().label} aim"</small>
