@@ -29,7 +29,7 @@ It's written in Stet, whose pages are experimental, and it has only been tried i
 - **Your aim is where you left it,** at first line 14 and speed 57. It goes with your name into the next game, until the page is reloaded. The dots and odds are for the hand of the person whose turn it is. If anyone's hand is wilder than fair, the picture is a little smaller, to leave room for their dots.
 - **Change a hand** where it's shown, beside the name in the scores. Any person's can be changed to any of the six, whoever's turn it is, until the game is over. That asks nothing, pauses nothing and costs no turn. Rivals keep their hands, and so does someone who plays alone.
   - A ball that's been rolled keeps the hand that rolled it, and so do its dots and odds, until the next turn.
-  - The game's set-up, with the new hand, becomes the remembered one.
+  - The new hand goes into the remembered set-up. If another tab has since put someone else in that place, this game's set-up is remembered instead.
   - Choosing never aims or rolls, and nor does a click on the alley that closes the list. After a choice by mouse, Space rolls. A hand that was reached by the keyboard keeps the focus, with Space and the arrows.
   - A game that's waiting for Carry on takes the change, and goes on waiting.
   - The results name the hand that each person rolled with, or say "their hands" if there was more than one. Each ball is judged against the best aim for the hand that rolled it.

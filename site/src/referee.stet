@@ -70,8 +70,16 @@ fn remember(lineup: Lineup) {
 pub fn change_hand(seat: Seat, hand: Wobble) {
   if gives_way() or not @game.can_change_wobble(seat) { return }
   @diary.change_wobble(seat, hand)
-  remember(@game.lineup)
+  remember(next_lineup_with(seat, hand))
   if @game.has_started() { saved_game.save(@diary) }
+}
+
+// Another tab may have changed the remembered set-up. If this person is still in their place there,
+// the rest of it is kept.
+fn next_lineup_with(seat: Seat, hand: Wobble) -> Lineup {
+  next = next_lineup()
+  is_there = next.is_friend(seat) and next.child(seat).key() == @game.child(seat).key()
+  if is_there { next.with_wobble(seat, hand) } else { @game.lineup }
 }
 
 pub fn let_player_roll(aim: Aim) {

@@ -1,7 +1,9 @@
 // The page, open twice in one browser.
 import random
 import test_tabs { BrowserTab, css, wait }
-import ./helpers { change_hand, hands, open_alley, open_with, play_out, roll_at, shirts }
+import ./helpers {
+  change_hand, fill_places, hands, names, open_alley, open_with, play_out, roll_at, shirts,
+}
 import ./rules/samples { two_friends }
 
 with test_tabs
@@ -131,4 +133,21 @@ test "a tab that slept while its game was counted elsewhere doesn't bring it bac
   tab.store(:local, "game", none, is_heard: false)
   change_hand(tab, "Ana", "sharp")
   expect tab.stored(:local, "game") is none and tab.is_visible("Roll")
+}
+
+test "before the first roll, a change of hand doesn't undo one that another tab remembered" {
+  (first, second) = (open_with(two_friends()), open_alley())
+  change_hand(first, "Ana", "sharp")
+  change_hand(second, "Ben", "shaky")
+  first.click("New game")
+  expect hands(first) == ["sharp", "sharp", "very wild", "shaky"]
+}
+
+test "a new hand is remembered though another tab has since started other friends" {
+  (first, second) = (open_with(two_friends()), open_alley())
+  fill_places(second, ["Cy", "Di", "Eve", "Flo"])
+  second.click("Start")
+  change_hand(first, "Ana", "steady")
+  first.click("New game")
+  expect names(first) == ["Zara", "Ana", "Pip", "Ben"] and hands(first)[1] == "steady"
 }
