@@ -24,13 +24,14 @@ It's written in Stet, whose pages are experimental, and it has only been tried i
 
 - **Set up.** Friends opens a form with the four places, left to right. Each holds a person, or one of the nine rivals with their usual hand. Two to four must be people, each with a name and any of the six hands. An unfinished game stands still behind the form, and is left only on Start, after the usual question. Cancel changes nothing, and nor does Keep playing, which also closes the form.
 - **Names** have 1 to 10 characters, once the spaces at their ends are dropped. A letter with its accents is one character, and so is an emoji. No two places may share a name, whatever the capitals.
-- **The last set-up that was started is remembered.** It fills the form, and while Friends is chosen, New game, Play again and a later visit use it.
+- **The last set-up that was started is remembered,** with any changes of hand. It fills the form, and while Friends is chosen, New game, Play again and a later visit use it.
 - **Take turns.** In round 1 people go from left to right, and each later round begins with the next person to the right. The first turn begins with the round, and each other when the previous person's ball has landed. A turn has no time limit. Between turns nobody can aim or roll, and a press rolls only in the turn in which it began.
 - **Your aim is where you left it,** at first line 14 and speed 57. It goes with your name into the next game, until the page is reloaded. The dots and odds are for the hand of the person whose turn it is. If anyone's hand is wilder than fair, the picture is a little smaller, to leave room for their dots.
 - **Change a hand** where it's shown, beside the name in the scores. Any person's can be changed to any of the six, whoever's turn it is, until the game is over. That asks nothing, pauses nothing and costs no turn. Rivals keep their hands, and so does someone who plays alone.
   - A ball that's been rolled keeps the hand that rolled it, and so do its dots and odds, until the next turn.
   - The new hand goes into the remembered set-up. If another tab has since put someone else in that place, this game's set-up is remembered instead.
   - Choosing never aims or rolls, and nor does a click on the alley that closes the list. After a choice by mouse, Space rolls. A hand that was reached by the keyboard keeps the focus, with Space and the arrows.
+  - A wide name wraps, to leave the hand whole. On a narrow scoreboard the button leaves out the word "aim".
   - A game that's waiting for Carry on takes the change, and goes on waiting.
   - The results name the hand that each person rolled with, or say "their hands" if there was more than one. Each ball is judged against the best aim for the hand that rolled it.
 - **Rivals don't wait,** once the game's first ball is rolled. One rolls 2.4 seconds into each round. Two roll at 2.4 and 4.8 seconds, the left one first in odd rounds and the right one first in even rounds.
@@ -62,15 +63,18 @@ These are proved for the code in site/src/rules:
 - A ball keeps the game's prices from the moment of its release, and can't be changed or taken back. When it lands, its owner gets the kept price of its basket, or nothing for a miss, and nobody else's score changes. Time alone never releases a person's ball.
 - Only the person whose turn it is can roll, and two people's balls are never on their way at once. People go from left to right in round 1, and in each later round whoever went first goes last. It's always somebody's turn, unless a person's ball is on its way or they've all rolled in this round. Nothing moves before a person's first roll.
 - A set-up is accepted just when it has at least two people, and its four names have 1 to 10 characters and all differ. That takes Stet's Unicode library on trust, to count characters and to ignore capitals.
-- Every ball has its owner's wobble. A rival's has the aim with the highest expected winnings, under that wobble and at the prices of its release, out of every aim that you could set. The slip has no say in that aim, or in which rival rolls.
+- A friend's hand can be changed to any of the six until the game is over, and nobody else's can. A change alters nothing else in the game: no other hand, name, ball, price or time, nor whose turn it is, the order of later turns, or whose record it counts for.
+- On a person's turn, the hand that the rules give the page for its dots and odds is that of the ball that they would roll. Drawing them from it is only tested.
+- Every ball has the wobble that its owner had at its release. A rival's has the aim with the highest expected winnings, under that wobble and at the prices of its release, out of every aim that you could set. The slip has no say in that aim, or in which rival rolls.
 - Balls count in the order that they come to rest, and none counts before it has. Of two that rest in the same millisecond, the one rolled from further left counts first. Each step of the clock counts one ball, if any has come to rest.
 - A round ends when each of the four children has landed exactly one ball in it, and the game is over when each has landed nine.
 - A score is the sum of what that child's balls were paid. A child has first place just when nobody has more, and a record counts just those games as wins.
+- The results are given a hand to name just when all of that person's balls were rolled with it.
 - A saved game reads back as the very same game: its names, hands, turn, clock, prices, and every ball with its slip and prices, landed or not. Any game that's read keeps all the rules above, whatever text it came from, since it's played again from its first roll.
 - Counting a game adds one to the games of each person in it, and makes or changes no other record. A finished game also updates their wins and best score, and one that's left doesn't.
 - A chance in percent is twice the number of the fifty slips that end that way.
 
-The claims that a ball keeps its prices, that a rival's has the best aim, that people roll in turn and that no ball counts ahead of an earlier one are on the type `Game`, so they also cover methods that are added later. The first doesn't cover a plain function that's added to game.stet.
+The claims that a ball keeps its prices and its wobble, that a rival's has the best aim, that people roll in turn and that no ball counts ahead of an earlier one are on the type `Game`, so they also cover methods that are added later. The first doesn't cover a plain function that's added to game.stet.
 
 These are proved for the page, in app.stet, referee.stet and sound.stet:
 
@@ -90,11 +94,12 @@ These are only tested:
 - Where a ball goes: that every basket's rim can bounce a near miss into a neighbor, and that the basket that pays is the one that the ball is drawn dropping into.
 - That each wobble is centered on the aim and as wide as it says, that the rivals roll at their set times and take turns at going first, and that the game ends.
 - That the page plays the game that the rules describe. site/src/fair_play.tests follows whole games, reads each ball's slip from where it's drawn coming down, and checks that every child gets large slips as often as small ones. That uses the tests' random numbers, and not a browser's.
-- That the page saves at each release and landing, waits for Carry on, and counts a finished or left game exactly once, through reloads, in two tabs and when storage is full, and keeps friends' records apart from the three others. Also that a saved game is dropped if a ball or a rival is overdue in it.
+- That a choice in the scores reaches the right person and the remembered set-up, by mouse, finger and keyboard, and never aims or rolls.
+- That the page saves at each release, landing and change of hand, waits for Carry on, and counts a finished or left game exactly once, through reloads, in two tabs and when storage is full, and keeps friends' records apart from the three others. Also that a saved game is dropped if a ball or a rival is overdue in it.
 - That the dots and the cross show, and stand out. Every aim of every hand is tried against the tags' places, and test/dots.py looks at the pixels of 15 aims with a fair hand, and a few with the sharpest and the wildest.
 - That a game which was saved before friends could play comes back, and plays on as it would have.
 - That suspended sound wakes, and that nothing plays late. test/sound.py suspends it in Chromium, and measures what comes out.
-- All that the page shows and does. That includes the tags showing the prices that a ball is paid at, each rival's ring showing their own best aim, the dots and odds, the scores, the chart, the results with their split of judgment from luck, the saving of records, the friends' form, that names fit, and the controls, which ignore aims and presses between turns.
+- All that the page shows and does. That includes the tags showing the prices that a ball is paid at, each rival's ring showing their own best aim, the dots and odds, the scores, the chart, the results with their split of judgment from luck, the saving of records, the friends' form, that names and hands fit, that a new game's alley and the results' buttons are in view, and the controls, which ignore aims and presses between turns.
 
 Tests check which sounds are due and that something comes out, but nobody has listened to them.
 
@@ -109,4 +114,4 @@ Tests check which sounds are due and that something comes out, but nobody has li
 | scene/ | The SVG picture |
 | panels/ | The HTML around it |
 
-Of Stet's parts, it uses the look, icons, dialogs, shortcuts and, for the results, the data table. The live scoreboard is a plain list, since each child's row is a strip of stickers with no columns to head. Toasts were left out because they'd cover the board, so the latest balls are in a log beside it. Tooltips were left out because the odds and the chart's key have to show on a touch screen too. The friends' form uses the browser's own selects, since its options are plain words.
+Of Stet's parts, it uses the look, icons, dialogs, shortcuts, the menus' select for the hands in the scores and, for the results, the data table. The live scoreboard is a plain list, since each child's row is a strip of stickers with no columns to head. Toasts were left out because they'd cover the board, so the latest balls are in a log beside it. Tooltips were left out because the odds and the chart's key have to show on a touch screen too. The friends' form uses the browser's own selects, since its options are plain words. The scores don't, since they have to tell a choice by mouse from one by key.
