@@ -56,43 +56,48 @@ If the browser suspends the sound, the next press that rolls, carries on or turn
 
 ## The rules that it keeps
 
+A *hand* is how much a child wobbles, from sharp to very wild. Each hand has fifty *slips*, or ways to miss the aim, which show as the fifty dots. A ball gets one of them as it's released.
+
 These are proved for the code in site/src/rules:
 
 - Prices are whole numbers of at least 1, and always add up to 200.
-- A hit takes half of that basket's price, rounded down, so a price of 1 stays at 1. Those stickers are shared among the three other baskets that have gone longest without a hit, with any odd ones going to those that have waited longer. No other price moves, and a miss moves none. The history behind the chart and the log has the same prices that the game had.
-- A ball keeps the game's prices from the moment of its release, and can't be changed or taken back. When it lands, its owner gets the kept price of its basket, or nothing for a miss, and nobody else's score changes. Time alone never releases a person's ball.
-- Only the person whose turn it is can roll, and two people's balls are never on their way at once. People go from left to right in round 1, and in each later round whoever went first goes last. It's always somebody's turn, unless a person's ball is on its way or they've all rolled in this round. Nothing moves before a person's first roll.
-- A set-up is accepted just when it has at least two people, and its four names have 1 to 10 characters and all differ. That takes Stet's Unicode library on trust, to count characters and to ignore capitals.
-- A friend's hand can be changed to any of the six until the game is over, and nobody else's can. A change alters nothing else in the game: no other hand, name, ball, price or time, nor whose turn it is, the order of later turns, or whose record it counts for.
-- On a person's turn, the hand that the rules give the page for its dots and odds is that of the ball that they would roll. Drawing them from it is only tested.
-- Every ball has the wobble that its owner had at its release. A rival's has the aim with the highest expected winnings, under that wobble and at the prices of its release, out of every aim that you could set. The slip has no say in that aim, or in which rival rolls.
-- Balls count in the order that they come to rest, and none counts before it has. Of two that rest in the same millisecond, the one rolled from further left counts first. Each step of the clock counts one ball, if any has come to rest.
+- A hit takes half of that basket's price, rounded down, so a price of 1 stays at 1. Those stickers are shared among the three other baskets that have gone longest without a hit, with any odd ones going to those that have waited longer. No other price moves, and a miss moves none.
+- The chart and the log are given the same prices that the game had.
+- A ball keeps the prices and the hand from the moment of its release, and can't be changed or taken back. When it lands, its owner gets the kept price of its basket, or nothing for a miss. Nobody else's score changes.
+- A rival takes the aim that wins the most on average, for their hand and the prices at that moment, out of every aim that you could set. The coming slip has no say in that aim, or in which rival rolls.
+- Only the person whose turn it is can roll, and waiting never rolls for them. Two people's balls are never on their way at once. Nothing moves before a person's first roll.
+- People go from left to right in round 1, and in each later round whoever went first goes last. It's always somebody's turn, unless a person's ball is on its way or they've all rolled in this round.
+- Balls count in the order that they come to rest, and none counts before it has. If any has come to rest, the clock's next step counts one. Of two that rest in the same millisecond, the one rolled from further left counts first.
 - A round ends when each of the four children has landed exactly one ball in it, and the game is over when each has landed nine.
-- A score is the sum of what that child's balls were paid. A child has first place just when nobody has more, and a record counts just those games as wins.
-- The results are given a hand to name just when all of that person's balls were rolled with it.
-- A saved game reads back as the very same game: its names, hands, turn, clock, prices, and every ball with its slip and prices, landed or not. Any game that's read keeps all the rules above, whatever text it came from, since it's played again from its first roll.
-- Counting a game adds one to the games of each person in it, and makes or changes no other record. A finished game also updates their wins and best score, and one that's left doesn't.
-- A chance in percent is twice the number of the fifty slips that end that way.
-
-The claims that a ball keeps its prices and its wobble, that a rival's has the best aim, that people roll in turn and that no ball counts ahead of an earlier one are on the type `Game`, so they also cover methods that are added later. The first doesn't cover a plain function that's added to game.stet.
+- A score is the sum of what that child's balls were paid. A child has first place if nobody has more, and only then.
+- A set-up is accepted if it has at least two people and four different names of 1 to 10 characters, and otherwise it's refused. Counting characters and ignoring capitals aren't proved, and capitals go wrong in Turkish: "İpek" and "ipek" are taken for two people.
+- A friend's hand can be changed to any of the six until the game is over, and nobody else's can. That changes nothing else: no other hand, name, ball, price, time or turn, nor whose record the game counts for.
+- On a person's turn, the page is given the hand of the ball that they would roll, for its dots and odds.
+- The chance that's worked out for a basket is the share of the fifty slips that end in it.
+- If a person rolled every ball with one hand, the results are given that hand to name. Otherwise they're given none.
+- A saved game reads back just as it was when it was saved, with its names, hands, turn, clock and prices, and every ball's slip. Even one that was tampered with keeps all these rules, or else isn't read.
+- Counting a game adds one game to the record of each person in it, and touches no other record. A finished game adds a win for first place, and can raise a best score. A game that's left does neither. Finding the right record for a name or a set of rivals is only tested.
 
 These are proved for the page, in app.stet, referee.stet and sound.stet:
 
-- Each ball, yours or a rival's, gets one fresh draw among all fifty slips, just as it came. There's no other way to roll a ball, but to read it from a saved game. Only referee.stet can change, save or count the game.
+- Each ball, yours or a rival's, gets one fresh draw among all fifty slips, and the draw isn't altered. A ball from a saved game keeps the slip that it had.
+- Only referee.stet can change, save or count the game.
 - A roll, a rim or a landing begins no tone while the sound is off, or while the browser says that it's suspended.
 
 The proofs stop here:
 
-- They take a throw's ending and its number of bounces as given, and so too the fifty slips of each wobble.
-- They don't stop referee.stet itself from throwing away a roll once it has seen the slip, since Stet couldn't prove a claim about the var that holds the game. Nor do they say when it saves or counts a game. So that file is kept short.
-- They say nothing of what's drawn, or of whether the page runs the clock and passes on your aim.
-- They're about calls that finish. It's proved that adding a result to a record can't panic, whatever numbers were saved, but not that nothing else does: indexes and sums that the compiler can't show to be safe are checked at run time. None of the rules above rests on a check of its own answer.
-- Those about the page assume that Stet's pages, which are experimental, behave as they're documented to. The draw also trusts the browser's random numbers to be even.
+- They take as given where a throw ends and how often it bounces, each hand's fifty slips, and which hand each rival has.
+- They say nothing of what's drawn or written on the page, or of whether it runs the clock and passes on your aim or your choice of hand.
+- They don't say when a game is saved or counted, and don't stop referee.stet from throwing away a roll once it has seen the slip. Stet couldn't prove a claim about the variable that holds the game, so that file is kept short.
+- They don't rule out an error that stops the code partway, except in adding a result to a record, whatever numbers were saved. None of the rules above holds only because the code checks its own answer.
+- Those about the page trust Stet's pages, which are experimental, to behave as they're documented to, and the browser's random numbers to be even.
+
+For whoever changes the code: the claims about a ball's prices and hand, a rival's aim, and the order of turns and landings are on the type `Game`, so they also cover methods that are added later. The one about a ball's prices and hand doesn't cover a plain function that's added to game.stet.
 
 These are only tested:
 
 - Where a ball goes: that every basket's rim can bounce a near miss into a neighbor, and that the basket that pays is the one that the ball is drawn dropping into.
-- That each wobble is centered on the aim and as wide as it says, that the rivals roll at their set times and take turns at going first, and that the game ends.
+- That each hand's slips are centered on the aim and as wide as they should be, that the rivals roll at their set times and take turns at going first, and that the game ends.
 - That the page plays the game that the rules describe. site/src/fair_play.tests follows whole games, reads each ball's slip from where it's drawn coming down, and checks that every child gets large slips as often as small ones. That uses the tests' random numbers, and not a browser's.
 - That a choice in the scores reaches the right person and the remembered set-up, by mouse, finger and keyboard, and never aims or rolls.
 - That the page saves at each release, landing and change of hand, waits for Carry on, and counts a finished or left game exactly once, through reloads, in two tabs and when storage is full, and keeps friends' records apart from the three others. Also that a saved game is dropped if a ball or a rival is overdue in it.
