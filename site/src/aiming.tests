@@ -1,0 +1,46 @@
+// Where a press on the board leaves the aim, and when it rolls.
+import test_tabs { BrowserTab, css, wait }
+import ./helpers { aim, is_holding_ball, open_alley, open_with, shirts, tags, turn }
+import ./rules/samples { four_friends }
+
+with test_tabs
+
+const board = css("#alley")
+
+fn point_at_apple(tab: BrowserTab) { tab.point_at(board, 350.0, 450.0) }
+
+fn click_without_moving(tab: BrowserTab) {
+  tab.pointer_down()
+  tab.pointer_up()
+}
+
+test "Ben's click with the mouse at rest brings his dots there, and his next one rolls" {
+  tab = open_with(four_friends())
+  tab.resize(1280, 800)
+  point_at_apple(tab)
+  click_without_moving(tab)
+  wait(3s)
+  expect shirts(tab) == [10, 0, 0, 0] and aim(tab) == ["14 right", "57"]
+  click_without_moving(tab)
+  expect turn(tab) == "Ben's turn"
+  expect tab.texts(css(".odds li")) == ["100% for 5 in the Apple"]
+  wait(1s)
+  click_without_moving(tab)
+  wait(3s)
+  expect shirts(tab) == [10, 5, 0, 0] and tags(tab) == [33, 27, 25, 20, 18, 18, 15, 15, 13, 13, 3]
+}
+
+test "a click brings back the dots that a key moved, and one click rolls while they're there" {
+  tab = open_alley()
+  point_at_apple(tab)
+  for _ in 0..2 { tab.press("left") }
+  expect aim(tab) == ["4 left", "34"]
+  click_without_moving(tab)
+  expect is_holding_ball(tab) and aim(tab) == ["center", "34"]
+  click_without_moving(tab)
+  expect not is_holding_ball(tab)
+  wait(10s)
+  expect tab.texts(css(".prompt")) == ["Round 2 of 9 · Roll when you like"]
+  click_without_moving(tab)
+  expect not is_holding_ball(tab)
+}
