@@ -1,0 +1,127 @@
+// Long runs of gestures that are drawn at random, with what must hold after every one.
+import json
+import random
+import test_tabs { BrowserTab, css, open_blank_tab, wait }
+import ./helpers { aim, come_back_with }
+import ./rules/children { Lineup }
+import ./rules/samples { four_friends }
+import ./rules/wobble { Aim }
+
+with test_tabs
+
+const board = css("#alley")
+
+// A point of the picture, and the aim there if it's on the board. The corner is past the widest
+// line.
+table Spot | x: F64 | y: F64 | aim: Aim? {
+  apple    | 350.0  | 450.0  | Aim { line: 0, speed: 34 }
+  heart    | 434.0  | 326.0  | Aim { line: 14, speed: 57 }
+  corner   | 32.0   | 70.0   | Aim { line: -50, speed: 100 }
+  ramp     | 350.0  | 640.0  | none
+}
+
+// `button` presses the mouse's button, or lets it go if it's down.
+type Gesture = point(Spot) | button | touch(Spot) | arrow | slide | space | pause
+
+fn draw_gesture(edit dice: random.Rng) -> Gesture {
+  spot = Spot.all[dice.below(Spot.all.size)]
+  match dice.below(20) {
+    0..=2 => :point(spot)
+    3..=10 => :button
+    11 => :touch(spot)
+    12..=13 => :arrow
+    14..=15 => :slide
+    16 => :space
+    else => :pause
+  }
+}
+
+data Mouse { spot: Spot = :ramp, is_down: Bool = false }
+
+fn make(tab: BrowserTab, edit mouse: Mouse, gesture: Gesture) {
+  match gesture {
+    :point(spot) => {
+      tab.point_at(board, spot.x, spot.y)
+      mouse.spot = spot
+    }
+    :button => {
+      if mouse.is_down { tab.pointer_up() } else { tab.pointer_down() }
+      mouse.is_down = not mouse.is_down
+    }
+    :touch(spot) => {
+      tab.finger_down(board, spot.x, spot.y)
+      tab.finger_up()
+    }
+    :arrow => tab.press_in("Roll", "left")
+    :slide => tab.type("Speed", "92")
+    :space => tab.press_in("Roll", "space")
+    :pause => wait(2s)
+  }
+}
+
+// The aim on show, the aims of the balls that people have rolled, and what the sign says.
+data Look { aim: Aim, rolls: List<Aim>, can_roll: Bool, sign: Text }
+
+fn look(tab: BrowserTab) -> Look {
+  [line, speed] = aim(tab) else panic("there are two sliders")
+  steps = line.cut(' ').0.to_int() else 0
+  saved = tab.stored(:local, "game") else ""
+  Look {
+    aim: Aim.nearest(if line.ends_with("left") { -steps } else { steps }, speed.to_int() else 0),
+    rolls: saved.split_text(`"roll":[`).list()[1..].map(rest => {
+      json.try_decode<Aim>("{rest.cut('}').0}}") else panic("a roll begins with its aim")
+    }),
+    can_roll: tab.attribute("Roll", "aria-disabled") != "true",
+    sign: tab.texts(css(".prompt")).join(""),
+  }
+}
+
+fn open_with_mouse_and_fingers(lineup: Lineup) -> BrowserTab {
+  tab = open_blank_tab()
+  tab.add_touch_screen()
+  tab.visit("/")
+  tab.set_frame_rate(10)
+  tab.store(:local, "sound", "false")
+  come_back_with(tab, lineup)
+  tab.point_at(board, Spot.ramp.x, Spot.ramp.y)
+  tab
+}
+
+test "a ball goes where the dots were, and a click rolls just when they were at the pointer" {
+  set_time_limit(240s)
+  lineup = each(Lineup.classmates, four_friends())
+  tab = open_with_mouse_and_fingers(lineup)
+  var dice = random.new(1), mouse = Mouse {}, before = look(tab)
+  var at_press = before, began_on_dots = false, clicks = Set<(Bool, Bool)>()
+  for step in 0..150 {
+    gesture = draw_gesture(edit dice)
+    make(tab, edit mouse, gesture)
+    after = look(tab)
+    has_rolled = after.rolls != before.rolls
+    if has_rolled {
+      expect (step, after.rolls) == (step, before.rolls + [before.aim])
+    }
+
+    if gesture == :button and mouse.is_down {
+      (at_press, began_on_dots) = (before, mouse.spot.aim == before.aim)
+    }
+
+    // A browser sends no click for a press that a finger has interrupted.
+    if gesture is :touch(_) { began_on_dots = false }
+
+    is_release = gesture == :button and not mouse.is_down
+    is_in_time = before.can_roll and (at_press.sign == before.sign or not lineup.has_friends())
+    if is_release and is_in_time {
+      ends_on_dots = mouse.spot.aim == before.aim
+      expect (step, has_rolled) == (step, began_on_dots and ends_on_dots)
+      _ = clicks.add((began_on_dots, ends_on_dots))
+    } else if gesture != :space {
+      expect (step, has_rolled) == (step, false)
+    }
+
+    before = after
+  }
+
+  // There were clicks of every kind.
+  expect clicks.size == 4
+}
