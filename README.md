@@ -12,6 +12,7 @@ It's written in Stet, whose pages are experimental, and it has only been tried i
 ## How to play
 
 - **Aim and roll.** Point at the board and click. Or use the arrow keys and Space, or the Line and Speed sliders and Roll. A finger only aims, so press Roll afterward.
+  - A click rolls only if the dots are at the pointer, both as the button goes down and as it's let go. Otherwise it brings them there, and the next click rolls.
 - **Read the dots.** Your ball comes down on one of fifty dots, all equally likely. Each has the color of the basket that it ends in, after any bounces off the rims. Nothing hides a dot or the cross. A price tag that they'd touch steps aside, on a cord of its basket's color. The arrow's tremble is only for show, and can't be timed.
 - **Read the rings.** Each rival's ring shows their aim and their wobble, in their own color and pattern, with their initial on a stalk. It's tinted once their ball is rolled.
 - **Pick your moment.** You roll the first ball of a game. After that, the rivals roll at set times and the round waits for you. You can follow a rival into a bargain before their ball lands, or wait for their hits to push another price up.

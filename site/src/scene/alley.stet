@@ -2,6 +2,7 @@
 import ../referee
 import ../rules/flight { Throw }
 import ../rules/point { Point }
+import ../rules/wobble { Aim }
 import ../session
 import ./balls { Balls }
 import ./baskets { Baskets, PriceTags }
@@ -13,12 +14,17 @@ import ./rings { RivalSights }
 import ./sights { Arrow, marks_of }
 import ./tag_places { place_tags }
 
-// Returns false, and leaves the aim alone, if the pointer isn't on the board.
-fn aim_at(event: PointerEvent) -> Bool {
-  place = on_board(Point { x: event.x, y: event.y } * (width / event.width)) else return false
-  throw = Throw.at(place)
-  session.set_aim(throw.line, throw.speed)
-  true
+// Where on the board the mouse's button went down.
+type MousePress = on_dots | off_dots
+
+// This is none if the pointer isn't on the board.
+fn aim_under(event: PointerEvent) -> Aim? {
+  throw = Throw.at(try on_board(Point { x: event.x, y: event.y } * (width / event.width)))
+  Aim.nearest(throw.line, throw.speed)
+}
+
+fn aim_at(event: PointerEvent) {
+  if aim_under(event) is some(aim) { session.set_aim(aim.line, aim.speed) }
 }
 
 pub view Alley() {
@@ -26,17 +32,39 @@ pub view Alley() {
   live marks = if session.shows_dots { marks_of(session.hand, session.aim) } else { [] }
   live tags = place_tags(@marks)
 
-  // A mouse rolls if it's both pressed and let go on the board. A finger hides the dots, so it only
-  // aims.
-  var is_pressed = false
+  // A mouse rolls if the dots are at it both as it's pressed and as it's let go. A finger hides the
+  // dots, so it only aims.
+  var press: MousePress? = none
+  var will_roll = false
+
+  fn begin_press(event: PointerEvent) {
+    @press = none
+    @will_roll = false
+    if not event.touch and event.button == 0 and aim_under(event) is some(aim) {
+      @press = if aim == session.aim { :on_dots } else { :off_dots }
+    }
+
+    aim_at(event)
+  }
+
+  fn end_press(event: PointerEvent) {
+    @will_roll = false
+    if event.touch { return }
+    if @press is some(press) and not session.is_press_old and aim_under(event) is some(aim) {
+      @will_roll = press == :on_dots and aim == session.aim
+      aim_at(event)
+    }
+
+    @press = none
+  }
 
   // The roll waits for the click, which Stet drops if it's the second half of a double click that
   // began on a dialog.
   <div
     role="presentation"
     on.click={
-      if @is_pressed { session.roll() }
-      @is_pressed = false
+      if @will_roll { session.roll() }
+      @will_roll = false
     }
   >
     <svg
@@ -45,10 +73,10 @@ pub view Alley() {
       role="img"
       aria-label="The alley"
       class.loaded={session.can_roll}
-      on.pointermove={if not (event.touch and session.is_press_old) { _ = aim_at(event) }}
-      on.pointerdown={@is_pressed = aim_at(event) and event.button == 0 and not event.touch}
-      on.pointerup={@is_pressed = @is_pressed and not session.is_press_old and aim_at(event)}
-      on.pointercancel={@is_pressed = false}
+      on.pointermove={if not (event.touch and session.is_press_old) { aim_at(event) }}
+      on.pointerdown={begin_press(event)}
+      on.pointerup={end_press(event)}
+      on.pointercancel={@press = none}
     >
       <Backdrop/>
       <Balls balls={@balls} clock={referee.game.clock} are_falling={true}/>
