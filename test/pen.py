@@ -1,0 +1,91 @@
+#!/usr/bin/env -S python3 -B
+"""Plays with a pen, which a page test hasn't got."""
+import json
+
+from support.chromium import open_alley
+
+# The game's clock moves only in `play`.
+HOLD_THE_CLOCK = """
+{
+  const next = requestAnimationFrame
+  let now = 0
+  window.requestAnimationFrame = draw => next(() => draw(now))
+  window.settle = () => new Promise(done => next(() => next(done)))
+  window.play = async milliseconds => {
+    for (const end = now + milliseconds; now < end; now += 100) await settle()
+  }
+}
+"""
+
+APPLE, HEART = (350, 450), (434, 326)
+
+
+def begin_game():
+    people = [{"person": [name, "sharp"]} for name in ["Ana", "Ben", "Cy", "Di"]]
+    tab.run("localStorage.clear(); localStorage.sound = false")
+    tab.run(f"localStorage.rivals = JSON.stringify({json.dumps({'friends': people})})")
+    tab.load()
+    assert look() == "Ana's turn, 14 right, 57", look()
+
+
+def box_of(selector):
+    return tab.run(f"document.querySelector('{selector}').getBoundingClientRect().toJSON()")
+
+
+def in_picture(x, y):
+    box = box_of("#alley")
+    return {"x": box["x"] + x * box["width"] / 700, "y": box["y"] + y * box["width"] / 700}
+
+
+def along(selector, share):
+    box = box_of(selector)
+    return {"x": box["x"] + box["width"] * share, "y": box["y"] + box["height"] / 2}
+
+
+def pen(kind, place, **more):
+    tab.send("Input.dispatchMouseEvent", type=kind, pointerType="pen", **place, **more)
+
+
+def hover(place):
+    pen("mouseMoved", place)
+
+
+def touch(place):
+    pen("mousePressed", place, button="left", clickCount=1, force=0.5)
+
+
+def lift(place):
+    pen("mouseReleased", place, button="left", clickCount=1)
+
+
+def tap(place):
+    hover(place)
+    touch(place)
+    lift(place)
+
+
+def texts(selector):
+    return tab.run(f"settle().then(() => [...document.querySelectorAll('{selector}')].map(it => it.textContent))")
+
+
+def look():
+    return ", ".join(texts(".turn, .setting"))
+
+
+def a_pen_aims_where_it_touches_and_rolls_by_roll():
+    tap(in_picture(*APPLE))
+    assert look() == "Ana's turn, center, 34", look()
+    for place in [HEART, (600, 540), (350, 700)]:
+        hover(in_picture(*place))
+        assert look() == "Ana's turn, center, 34", look()
+    tap(along("#roll", 0.5))
+    tab.run("play(3000)")
+    assert texts(".kid .score") == ["10", "0", "0", "0"], texts(".kid .score")
+
+
+with open_alley(HOLD_THE_CLOCK) as tab:
+    tab.send("Emulation.setTouchEmulationEnabled", enabled=True, maxTouchPoints=5)
+    tab.resize(820, 1180)
+    for check in [a_pen_aims_where_it_touches_and_rolls_by_roll]:
+        begin_game()
+        check()
