@@ -1,6 +1,7 @@
 #!/usr/bin/env -S python3 -B
 """Plays with a pen, which a page test hasn't got."""
 import json
+import random
 
 from support.chromium import open_alley
 
@@ -18,6 +19,9 @@ HOLD_THE_CLOCK = """
 """
 
 APPLE, HEART = (350, 450), (434, 326)
+SLIDERS = ["[aria-label=Line]", "[aria-label=Speed]"]
+
+dice = random.Random(1)
 
 
 def begin_game():
@@ -64,6 +68,20 @@ def tap(place):
     lift(place)
 
 
+def pen_stroke(places):
+    hover(places[0])
+    touch(places[0])
+    for place in places[1:]:
+        pen("mouseMoved", place, button="left", buttons=1, force=0.5)
+    lift(places[-1])
+
+
+def finger_stroke(places):
+    for i, place in enumerate(places):
+        tab.send("Input.dispatchTouchEvent", type="touchMove" if i else "touchStart", touchPoints=[place])
+    tab.send("Input.dispatchTouchEvent", type="touchEnd", touchPoints=[])
+
+
 def texts(selector):
     return tab.run(f"settle().then(() => [...document.querySelectorAll('{selector}')].map(it => it.textContent))")
 
@@ -83,9 +101,48 @@ def a_pen_aims_where_it_touches_and_rolls_by_roll():
     assert texts(".kid .score") == ["10", "0", "0", "0"], texts(".kid .score")
 
 
+def anywhere_in_picture():
+    return in_picture(dice.randrange(10, 690), dice.randrange(10, 700))
+
+
+def anywhere():
+    return dice.choice([anywhere_in_picture(), along(dice.choice(SLIDERS), dice.uniform(0.1, 0.9))])
+
+
+def any_stroke_of_a_pen_on_the_alley_does_what_a_finger_does():
+    strokes = [[anywhere_in_picture() for _ in range(dice.randint(1, 3))] for _ in range(25)]
+
+    # A second tap in a place is on the dots, where a mouse would roll.
+    strokes = [part for stroke in strokes for part in [stroke, stroke[-1:]]]
+    looks = []
+    for stroke in strokes:
+        finger_stroke(stroke)
+        looks.append(look())
+    assert len(set(looks)) > 10 and all(seen.startswith("Ana's turn") for seen in looks), looks
+
+    begin_game()
+    for stroke, by_finger in zip(strokes, looks):
+        pen_stroke(stroke)
+        assert look() == by_finger, f"{look()} by pen, and {by_finger} by finger"
+
+
+def a_pen_in_the_air_changes_nothing_whatever_it_last_touched():
+    for _ in range(25):
+        stroke = [anywhere() for _ in range(dice.randint(1, 3))]
+        pen_stroke(stroke)
+        before = look()
+        for place in [anywhere(), stroke[0], anywhere()]:
+            hover(place)
+            assert look() == before, f"{before} became {look()}"
+
+
 with open_alley(HOLD_THE_CLOCK) as tab:
     tab.send("Emulation.setTouchEmulationEnabled", enabled=True, maxTouchPoints=5)
     tab.resize(820, 1180)
-    for check in [a_pen_aims_where_it_touches_and_rolls_by_roll]:
+    for check in [
+        any_stroke_of_a_pen_on_the_alley_does_what_a_finger_does,
+        a_pen_in_the_air_changes_nothing_whatever_it_last_touched,
+        a_pen_aims_where_it_touches_and_rolls_by_roll,
+    ]:
         begin_game()
         check()
