@@ -4,14 +4,14 @@ A game at a school fair, for one player or for up to four friends on one screen.
 
     stet run --watch    # serves it at http://127.0.0.1:8080
     stet test           # runs the tests, some of them in Chromium
-    stet test --scripts # also checks the built page's pixels and sound, with Python
+    stet test --scripts # also checks the built page's pixels, sound and pen, with Python
     stet release        # writes the site to site/dist
 
 It's written in Stet, whose pages are experimental, and it has only been tried in Chromium. It needs Node 22.15 or later to build.
 
 ## How to play
 
-- **Aim and roll.** Point at the board and click. Or use the arrow keys and Space, or the Line and Speed sliders and Roll. A finger only aims, so press Roll afterward.
+- **Aim and roll.** Point at the board and click. Or use the arrow keys and Space, or the Line and Speed sliders and Roll. A finger or a pen only aims, and only while it touches, so press Roll afterward.
   - A click rolls only if the dots are at the pointer, both as the button goes down and as it's let go. Otherwise it brings them there, and the next click rolls.
 - **Read the dots.** Your ball comes down on one of fifty dots, all equally likely. Each has the color of the basket that it ends in, after any bounces off the rims. Nothing hides a dot or the cross. A price tag that they'd touch steps aside, on a cord of its basket's color. The arrow's tremble is only for show, and can't be timed.
 - **Read the rings.** Each rival's ring shows their aim and their wobble, in their own color and pattern, with their initial on a stalk. It's tinted once their ball is rolled.

@@ -1,4 +1,4 @@
-"""Opens the built site in Chromium, for checks of its pixels and sound that a page test can't make."""
+"""Opens the built site in Chromium, for checks of its pixels, sound and pen that a page test can't make."""
 import contextlib
 import functools
 import http.server

@@ -1,4 +1,5 @@
 // The picture, from back to front. The sign and the player's dots lie over it.
+import ../presses
 import ../referee
 import ../rules/flight { Throw }
 import ../rules/point { Point }
@@ -27,20 +28,26 @@ fn aim_at(event: PointerEvent) {
   if aim_under(event) is some(aim) { session.set_aim(aim.line, aim.speed) }
 }
 
+fn is_mouse(event: PointerEvent) -> Bool { not (event.touch or event.pen) }
+
+fn follow(event: PointerEvent) {
+  if is_mouse(event) or (presses.is_down(event) and not session.is_press_old) { aim_at(event) }
+}
+
 pub view Alley() {
   live balls = referee.game.balls_in_sight(session.afterglow)
   live marks = if session.shows_dots { marks_of(session.hand, session.aim) } else { [] }
   live tags = place_tags(@marks)
 
-  // A mouse rolls if the dots are at it both as it's pressed and as it's let go. A finger hides the
-  // dots, so it only aims.
+  // A mouse rolls if the dots are at it both as it's pressed and as it's let go. A finger or a pen
+  // hides the dots, so it only aims.
   var press: MousePress? = none
   var will_roll = false
 
   fn begin_press(event: PointerEvent) {
     @press = none
     @will_roll = false
-    if not event.touch and event.button == 0 and aim_under(event) is some(aim) {
+    if is_mouse(event) and event.button == 0 and aim_under(event) is some(aim) {
       @press = if aim == session.aim { :on_dots } else { :off_dots }
     }
 
@@ -49,7 +56,7 @@ pub view Alley() {
 
   fn end_press(event: PointerEvent) {
     @will_roll = false
-    if event.touch { return }
+    if not is_mouse(event) { return }
     if @press is some(press) and not session.is_press_old and aim_under(event) is some(aim) {
       @will_roll = press == :on_dots and aim == session.aim
       aim_at(event)
@@ -73,7 +80,7 @@ pub view Alley() {
       role="img"
       aria-label="The alley"
       class.loaded={session.can_roll}
-      on.pointermove={if not (event.touch and session.is_press_old) { aim_at(event) }}
+      on.pointermove={follow(event)}
       on.pointerdown={begin_press(event)}
       on.pointerup={end_press(event)}
       on.pointercancel={@press = none}
