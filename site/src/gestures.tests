@@ -1,8 +1,8 @@
 // Long runs of gestures that are drawn at random, with what must hold after every one.
 import json
 import random
-import test_tabs { BrowserTab, css, open_blank_tab, wait }
-import ./helpers { aim, come_back_with }
+import test_tabs { BrowserTab, css, wait }
+import ./helpers { aim, open_touch_screen }
 import ./rules/children { Lineup }
 import ./rules/samples { four_friends }
 import ./rules/wobble { Aim }
@@ -76,13 +76,8 @@ fn look(tab: BrowserTab) -> Look {
   }
 }
 
-fn open_with_mouse_and_fingers(lineup: Lineup) -> BrowserTab {
-  tab = open_blank_tab()
-  tab.add_touch_screen()
-  tab.visit("/")
-  tab.set_frame_rate(10)
-  tab.store(:local, "sound", "false")
-  come_back_with(tab, lineup)
+fn open_with_mouse_on_ramp(lineup: Lineup) -> BrowserTab {
+  tab = open_touch_screen(lineup)
   tab.point_at(board, Spot.ramp.x, Spot.ramp.y)
   tab
 }
@@ -90,7 +85,7 @@ fn open_with_mouse_and_fingers(lineup: Lineup) -> BrowserTab {
 test "a ball goes where the dots were, and a click rolls just when they were at the pointer" {
   set_time_limit(240s)
   lineup = each(Lineup.classmates, four_friends())
-  tab = open_with_mouse_and_fingers(lineup)
+  tab = open_with_mouse_on_ramp(lineup)
   var dice = random.new(1), mouse = Mouse {}, before = look(tab)
   var at_press = before, began_on_dots = false, clicks = Set<(Bool, Bool)>()
   for step in 0..150 {

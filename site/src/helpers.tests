@@ -1,6 +1,6 @@
 // Steps and readings that the page's tests share.
 import json
-import test_tabs { BrowserTab, css, open_tab, role, wait }
+import test_tabs { BrowserTab, css, open_blank_tab, open_tab, role, wait }
 import ./rules/children { Lineup }
 
 // A low frame rate keeps a whole game cheap, and so does silence, since sound needs a real browser.
@@ -15,6 +15,17 @@ pub fn open_alley(browser: Str = "tab") -> BrowserTab {
 // As on a later visit, after these children were last chosen.
 pub fn open_with(lineup: Lineup) -> BrowserTab {
   tab = open_alley()
+  come_back_with(tab, lineup)
+  tab
+}
+
+// It has a mouse and a keyboard too.
+pub fn open_touch_screen(lineup: Lineup) -> BrowserTab {
+  tab = open_blank_tab()
+  tab.add_touch_screen()
+  tab.visit("/")
+  tab.set_frame_rate(10)
+  tab.store(:local, "sound", "false")
   come_back_with(tab, lineup)
   tab
 }
