@@ -136,6 +136,20 @@ def a_pen_in_the_air_changes_nothing_whatever_it_last_touched():
             assert look() == before, f"{before} became {look()}"
 
 
+def a_pen_from_before_a_turn_neither_aims_nor_rolls_in_it():
+    for selector in ["#alley", *SLIDERS, "#roll"]:
+        begin_game()
+        tap(along("#roll", 0.5))
+        hover(along(selector, 0.2))
+        touch(along(selector, 0.2))
+        tab.run("play(3000)")
+        pen("mouseMoved", along(selector, 0.3), button="left", buttons=1, force=0.5)
+        lift(along(selector, 0.3))
+        assert look() == "Ben's turn, 14 right, 57", f"{look()} by {selector}"
+        tap(along(selector, 0.3))
+        assert look() != "Ben's turn, 14 right, 57", f"a new press on {selector} did nothing"
+
+
 with open_alley(HOLD_THE_CLOCK) as tab:
     tab.send("Emulation.setTouchEmulationEnabled", enabled=True, maxTouchPoints=5)
     tab.resize(820, 1180)
@@ -143,6 +157,7 @@ with open_alley(HOLD_THE_CLOCK) as tab:
         any_stroke_of_a_pen_on_the_alley_does_what_a_finger_does,
         a_pen_in_the_air_changes_nothing_whatever_it_last_touched,
         a_pen_aims_where_it_touches_and_rolls_by_roll,
+        a_pen_from_before_a_turn_neither_aims_nor_rolls_in_it,
     ]:
         begin_game()
         check()

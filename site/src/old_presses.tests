@@ -46,3 +46,143 @@ test "nor does an arrow key that's held, and a new press of it does" {
   tab.press_in("Roll", "left")
   expect aim(tab) == ["12 right", "57"]
 }
+
+// Something that can be held down, and the control that it's on.
+type Hold = mouse(Text) | finger(Text) | key(Text, Text)
+
+fn every_hold() -> List<Hold> {
+  places: List<Text> = [board, "Line", "Speed", "Roll"]
+  places.flat_map(place => [Hold.mouse(place), :finger(place)])
+    + ["left", "up", "space", "enter"].map(key => Hold.key("Roll", key))
+    + ["left", "pageup", "end", "space"].map(key => Hold.key("Line", key))
+}
+
+fn height_in(place: Str) -> F64 {
+  if place == board { 200.0 } else { 8.0 }
+}
+
+fn Hold.begin(self, tab: BrowserTab) {
+  match self {
+    :mouse(place) => {
+      tab.point_at(place, 40.0, height_in(place))
+      tab.pointer_down()
+    }
+    :finger(place) => tab.finger_down(place, 40.0, height_in(place))
+    :key(place, key) => {
+      tab.focus(place)
+      tab.key_down(key)
+    }
+  }
+}
+
+fn Hold.stir(self, tab: BrowserTab, x: F64) {
+  match self {
+    :mouse(place) => tab.point_at(place, x, height_in(place))
+
+    // If it went further, the browser would begin to scroll, and tell the page of no other finger.
+    :finger("Roll") => tab.finger_move("Roll", 40.0 + x / 20.0, 8.0)
+    :finger(place) => tab.finger_move(place, x, height_in(place))
+    :key(place, key) => {
+      tab.focus(place)
+      tab.key_repeat(key)
+    }
+  }
+}
+
+fn Hold.lift(self, tab: BrowserTab) {
+  match self {
+    :mouse(_) => tab.pointer_up()
+    :finger(_) => tab.finger_up()
+    :key(_, key) => tab.key_up(key)
+  }
+}
+
+// Uses a button with whatever is free.
+fn Hold.press_meanwhile(self, tab: BrowserTab, button: Str) {
+  if self is :key(_, _) { tab.click(button) } else { tab.press_in(button, "enter") }
+}
+
+// A new press of each kind that aims, one for each number.
+fn aim_afresh(tab: BrowserTab, kind: Int) {
+  if kind == 0 {
+    tab.finger_down(board, 350.0, 100.0, finger: 2)
+    tab.finger_move(board, 350.0, 450.0, finger: 2)
+    tab.finger_up(finger: 2)
+  } else {
+    tab.press_in(if kind == 1 { "Roll" } else { "Line" }, "right")
+  }
+}
+
+fn state(tab: BrowserTab) -> List<Text> { tab.texts(css(".turn, .setting")) }
+
+// Where the sliders' knobs are, in the words that stand beside them.
+fn describe_sliders(tab: BrowserTab) -> List<Text> {
+  line = tab.value("Line").to_int() else panic("a slider holds a number")
+  side = if line < 0 { "left" } else { "right" }
+  [if line == 0 { "center" } else { "{line.abs()} {side}" }, tab.value("Speed")]
+}
+
+type Began = between_turns | last_turn | last_game
+
+test "nothing that went down before a turn aims or rolls in it, and new presses still aim" {
+  set_time_limit(240s)
+  began = each(Began.between_turns, :last_turn, :last_game)
+  has_new_presses = each(false, true)
+  tab = open_touch_screen(four_friends())
+  for hold in every_hold() {
+    tab.reload()
+    if began == :between_turns { tab.press("space") }
+    hold.begin(tab)
+    if began == :last_turn { hold.press_meanwhile(tab, "Roll") }
+    if began == :last_game { hold.press_meanwhile(tab, "New game") }
+    if tab.is_visible("Start a new game") { hold.press_meanwhile(tab, "Start a new game") }
+    wait(3s)
+
+    var before = state(tab)
+    expect (hold, before[0])
+      == (hold, if began == :last_game { "Ana's turn" } else { "Ben's turn" })
+    hold.stir(tab, 60.0)
+    expect (hold, state(tab)) == (hold, before)
+    for kind in 0..if has_new_presses { 3 } else { 0 } {
+      aim_afresh(tab, kind)
+      before = [before[0], ["center", "2 right", "3 right"][kind], "34"]
+      expect (hold, state(tab)) == (hold, before)
+      hold.stir(tab, 80.0 + 10.0 * F64(kind))
+      expect (hold, state(tab)) == (hold, before)
+    }
+
+    hold.lift(tab)
+    expect (hold, state(tab)) == (hold, before)
+    expect (hold, describe_sliders(tab)) == (hold, aim(tab))
+    tab.store(:local, "game", none, is_heard: false)
+  }
+}
+
+test "nor does a Space that the button takes for itself, as it does with Shift" {
+  tab = open_touch_screen(four_friends())
+  roll_at(tab, 0, 34)
+  for key in ["shift", "space"] { tab.key_down(key) }
+  wait(3s)
+  for key in ["space", "shift"] { tab.key_up(key) }
+  expect turn(tab) == "Ben's turn"
+}
+
+test "someone who plays alone can aim with whatever they're holding, in any round" {
+  set_time_limit(120s)
+  tab = open_touch_screen(:classmates)
+  for hold in [
+    Hold.mouse(board),
+    :finger(board),
+    :mouse("Line"),
+    :key("Roll", "left"),
+    :key("Line", "left"),
+  ] {
+    tab.press_in("Roll", "space")
+    hold.begin(tab)
+    wait(10s)
+    before = aim(tab)
+    hold.stir(tab, 100.0)
+    expect (hold, aim(tab) != before) == (hold, true)
+    hold.lift(tab)
+  }
+}
