@@ -26,7 +26,8 @@ It's written in Stet, whose pages are experimental, and it has only been tried i
 - **Set up.** Friends opens a form with the four places, left to right. Each holds a person, or one of the nine rivals with their usual hand. Two to four must be people, each with a name and any of the six hands. An unfinished game stands still behind the form, and is left only on Start, after the usual question. Cancel changes nothing, and nor does Keep playing, which also closes the form.
 - **Names** have 1 to 10 characters, once the spaces at their ends are dropped. A letter with its accents is one character, and so is an emoji. No two places may share a name, whatever the capitals.
 - **The last set-up that was started is remembered,** with any changes of hand. It fills the form, and while Friends is chosen, New game, Play again and a later visit use it.
-- **Take turns.** In round 1 people go from left to right, and each later round begins with the next person to the right. The first turn begins with the round, and each other when the previous person's ball has landed. A turn has no time limit. Between turns nobody can aim or roll, and a press rolls only in the turn in which it began.
+- **Take turns.** In round 1 people go from left to right, and each later round begins with the next person to the right. The first turn begins with the round, and each other when the previous person's ball has landed. A turn has no time limit. Between turns nobody can aim or roll.
+- **A press counts only in the turn in which it began.** A finger, pen, mouse button or key that went down earlier, or in an earlier game, neither aims nor rolls until it's lifted. New presses still aim meanwhile. Someone who plays alone may aim at any time.
 - **Your aim is where you left it,** at first line 14 and speed 57. It goes with your name into the next game, until the page is reloaded. The dots and odds are for the hand of the person whose turn it is. If anyone's hand is wilder than fair, the picture is a little smaller, to leave room for their dots.
 - **Change a hand** where it's shown, beside the name in the scores. Any person's can be changed to any of the six, whoever's turn it is, until the game is over. That asks nothing, pauses nothing and costs no turn. Rivals keep their hands, and so does someone who plays alone.
   - A ball that's been rolled keeps the hand that rolled it, and so do its dots and odds, until the next turn.
@@ -117,6 +118,7 @@ Tests check which sounds are due and that something comes out, but nobody has li
 | referee.stet | The game in play, the only random draw, and when a game is saved or counted |
 | saved_game.stet | The unfinished game in the browser's storage, as the steps of rules/diary.stet |
 | session.stet | The clock and each person's aim |
+| presses.stet | Which turn each finger, pen, mouse button and key went down in |
 | scene/ | The SVG picture |
 | panels/ | The HTML around it |
 

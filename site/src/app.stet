@@ -11,6 +11,7 @@ import ./panels/prompt { Prompt }
 import ./panels/results { Results }
 import ./panels/scoreboard { Scoreboard }
 import ./panels/set_up { SetUp }
+import ./presses
 import ./records
 import ./referee
 import ./rules/children { Lineup }
@@ -108,7 +109,11 @@ fn return_to_game() {
 }
 
 view Page() {
-  <main class="fair dark" on.keydown={keys.press(event)} on.pointerdown={session.begin_press()}>
+  <main
+    class="fair dark"
+    on.keydown={keys.press(event)}
+    on.pointerdown={presses.begin(:pointer(event.id))}
+  >
     <Masthead/>
     <div
       class="stage"

@@ -1,5 +1,6 @@
 // Playing from the keyboard.
 import widgets/shortcuts { Command }
+import ./presses
 import ./session
 
 pub type Move = left | right | faster | slower | roll
@@ -18,7 +19,9 @@ const stride = 2
 var listener = shortcuts.Listener()
 
 pub fn press(event: KeyEvent) {
+  is_old = presses.is_old(presses.of_key(event))
   move = @listener.press(event, commands) else return
+  if is_old { return }
   (line, speed) = (session.aim.line, session.aim.speed)
   match move {
     :left => session.set_aim(line - stride, speed)

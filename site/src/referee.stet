@@ -21,16 +21,24 @@ pub live game = @diary.game
 // A game that has come back stands still until the player carries on.
 pub var is_waiting = @diary.game.has_started()
 
+// This tells a game's turns from the same turns of the game before.
+pub var games_opened = 0
+
 live other_tabs = storage.watch(saved_game.key, on.outside_change: _ = gives_way())
 
 fn saved_or_new() -> Diary { saved_game.unfinished() else Diary(@last_chosen.value) }
+
+fn open(diary: Diary) {
+  @diary = diary
+  @is_waiting = @game.has_started()
+  @games_opened += 1
+}
 
 // The game belongs to the tab that last saved it, and any other goes back to what's saved. A tab
 // that was asleep may not have heard, so every move begins with this.
 fn gives_way() -> Bool {
   if not saved_game.read_again() { return false }
-  @diary = saved_or_new()
-  @is_waiting = @game.has_started()
+  open(saved_or_new())
   true
 }
 
@@ -57,8 +65,7 @@ pub fn start(lineup: Lineup) {
   if gives_way() { return }
   remember(lineup)
   if @game.is_under_way() and saved_game.remove() { records.add_left_game(@game.lineup) }
-  @diary = Diary(lineup)
-  @is_waiting = false
+  open(Diary(lineup))
 }
 
 fn remember(lineup: Lineup) {

@@ -1,7 +1,6 @@
 // The clock that runs the game, each person's aim, and what the page shows of them.
 import ./cues { cues_between }
 import ./referee
-import ./rules/children { Seat }
 import ./rules/diary { Frame, longest_frame }
 import ./rules/history { replay }
 import ./rules/standings { rank }
@@ -33,13 +32,6 @@ pub live can_aim = @has_ball or not @lineup.has_friends()
 
 live aimer = if @lineup.has_friends() { @lineup.child(@player).key() } else { "" }
 pub live aim = @aims.get(@aimer) else first_aim
-
-// The round and the turn, now and when the pointer was last pressed.
-live this_turn = (referee.game.round, referee.game.turn())
-var turn_at_press: (Int, Seat?)? = none
-
-// It's a friend's turn, and the latest press began before it did.
-pub live is_press_old = @lineup.has_friends() and @can_roll and @turn_at_press != @this_turn
 
 pub live is_finished = referee.game.is_over() and referee.game.lately_landed(afterglow).is_empty()
 pub live shows_results = @is_finished and not @has_closed_results
@@ -74,8 +66,6 @@ fn whole_milliseconds(time: F64) -> Int { time.round().to_int_clamped() }
 pub fn set_aim(line: Int, speed: Int) {
   if @can_aim { @aims[@aimer] = Aim.nearest(line, speed) }
 }
-
-pub fn begin_press() { @turn_at_press = @this_turn }
 
 pub fn roll() {
   sound.wake()

@@ -1,4 +1,5 @@
 // The sliders for line and speed, and the button that rolls.
+import ../presses
 import ../referee
 import ../rules/flight { highest_speed, lowest_speed, widest_line }
 import ../session
@@ -9,6 +10,9 @@ fn describe_line(line: Int) -> Text {
 
 pub view Controls() {
   live aim = session.aim
+
+  // Not every browser says which pointer made a click.
+  var pointer_on_roll = 0
 
   <div class="controls">
     if session.lineup.has_friends() { <Turn/> }
@@ -37,9 +41,13 @@ pub view Controls() {
       autofocus={referee.is_waiting}
       class="primary"
       aria-disabled={not (session.can_roll or session.is_finished or referee.is_waiting)}
+      on.pointerdown={@pointer_on_roll = event.id}
+      on.pointerup={@pointer_on_roll = event.id}
+      on.keyup={if presses.is_old(:key(event.key)) { event.prevent_default() }}
       on.click={
         is_by_key = event.click_count == 0
-        if is_by_key or not session.is_press_old { session.press_main_button() }
+        is_old = not is_by_key and presses.is_old(:pointer(@pointer_on_roll))
+        if not (is_old and session.can_roll) { session.press_main_button() }
       }
     >
       if referee.is_waiting {
@@ -63,7 +71,22 @@ view Turn() {
 
 // A slider that has the focus keeps the arrow keys for itself, and keeps the focus between turns.
 view Slider(label: Str, low: Int, high: Int, setting: Int, words: Str, on.slide: Int) {
-  <label>
+  // An input event doesn't say what caused it, so this is the pointer that last pulled the knob,
+  // until it's lifted. A finger that the browser has canceled can still pull, until its touch ends.
+  var puller: Int? = none
+
+  fn hear_key(event: KeyEvent) {
+    if event.key.starts_with("Arrow") { event.stop_propagation() }
+    if not presses.is_old(presses.of_key(event)) {
+      @puller = none
+    } else if event.key != "Tab" {
+      event.prevent_default()
+    }
+  }
+
+  // If the input heard the moves too, Stet would have it capture the pointer, and a pen couldn't
+  // drag.
+  <label on.pointermove={if presses.is_down(event) { @puller = event.id }}>
     <span>{label}</span>
     <input
       type="range"
@@ -73,8 +96,11 @@ view Slider(label: Str, low: Int, high: Int, setting: Int, words: Str, on.slide:
       min={low}
       max={high}
       value={setting}
-      on.input={on.slide(value)}
-      on.keydown={if event.key.starts_with("Arrow") { event.stop_propagation() }}
+      on.pointerdown={@puller = event.id}
+      on.pointerup={@puller = none}
+      on.touchend={@puller = none}
+      on.keydown={hear_key(event)}
+      on.input={if not (@puller is some(id) and presses.is_old(:pointer(id))) { on.slide(value) }}
     />
     <span class="setting">{words}</span>
   </label>

@@ -30,8 +30,11 @@ fn aim_at(event: PointerEvent) {
 
 fn is_mouse(event: PointerEvent) -> Bool { not (event.touch or event.pen) }
 
+fn is_old(event: PointerEvent) -> Bool { presses.is_old(:pointer(event.id)) }
+
 fn follow(event: PointerEvent) {
-  if is_mouse(event) or (presses.is_down(event) and not session.is_press_old) { aim_at(event) }
+  may_aim = if presses.is_down(event) { not is_old(event) } else { is_mouse(event) }
+  if may_aim { aim_at(event) }
 }
 
 pub view Alley() {
@@ -57,7 +60,7 @@ pub view Alley() {
   fn end_press(event: PointerEvent) {
     @will_roll = false
     if not is_mouse(event) { return }
-    if @press is some(press) and not session.is_press_old and aim_under(event) is some(aim) {
+    if @press is some(press) and not is_old(event) and aim_under(event) is some(aim) {
       @will_roll = press == :on_dots and aim == session.aim
       aim_at(event)
     }
@@ -83,7 +86,7 @@ pub view Alley() {
       on.pointermove={follow(event)}
       on.pointerdown={begin_press(event)}
       on.pointerup={end_press(event)}
-      on.pointercancel={@press = none}
+      on.pointercancel={if is_mouse(event) { @press = none }}
     >
       <Backdrop/>
       <Balls balls={@balls} clock={referee.game.clock} are_falling={true}/>
