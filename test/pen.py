@@ -136,6 +136,15 @@ def a_pen_in_the_air_changes_nothing_whatever_it_last_touched():
             assert look() == before, f"{before} became {look()}"
 
 
+def nor_does_one_that_slid_off_a_slider_and_passes_over_its_knob():
+    for slider in SLIDERS:
+        pen_stroke([along(slider, 0.2), along(slider, 0.21), along("h1", 0.5)])
+        before = look()
+        for share in [0.21, 0.22, 0.23, 0.24]:
+            hover(along(slider, share))
+            assert look() == before, f"{before} became {look()}"
+
+
 def a_pen_from_before_a_turn_neither_aims_nor_rolls_in_it():
     for selector in ["#alley", *SLIDERS, "#roll"]:
         begin_game()
@@ -156,6 +165,7 @@ with open_alley(HOLD_THE_CLOCK) as tab:
     for check in [
         any_stroke_of_a_pen_on_the_alley_does_what_a_finger_does,
         a_pen_in_the_air_changes_nothing_whatever_it_last_touched,
+        nor_does_one_that_slid_off_a_slider_and_passes_over_its_knob,
         a_pen_aims_where_it_touches_and_rolls_by_roll,
         a_pen_from_before_a_turn_neither_aims_nor_rolls_in_it,
     ]:
