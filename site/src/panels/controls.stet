@@ -99,6 +99,8 @@ view Slider(label: Str, low: Int, high: Int, setting: Int, words: Str, on.slide:
       on.pointerdown={@puller = event.id}
       on.pointerup={@puller = none}
       on.touchend={@puller = none}
+      // A pen that was lifted beside the slider would go on pulling the knob from the air.
+      on.mousemove={if not presses.is_down(event) { event.prevent_default() }}
       on.keydown={hear_key(event)}
       on.input={if not (@puller is some(id) and presses.is_old(:pointer(id))) { on.slide(value) }}
     />
