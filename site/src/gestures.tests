@@ -2,7 +2,7 @@
 import json
 import random
 import test_tabs { BrowserTab, css, wait }
-import ./helpers { aim, open_touch_screen }
+import ./helpers { aim, open_touch_screen, turn }
 import ./rules/children { Lineup }
 import ./rules/samples { four_friends }
 import ./rules/wobble { Aim }
@@ -119,4 +119,46 @@ test "a ball goes where the dots were, and a click rolls just when they were at 
 
   // There were clicks of every kind.
   expect clicks.size == 4
+}
+
+// Whose aim is on show. It's empty for someone who plays alone.
+fn aimer(tab: BrowserTab) -> Text { turn(tab).replace("'s turn", "").replace(" has rolled", "") }
+
+test "with the mouse off the board, each person has the last aim that they set" {
+  set_time_limit(240s)
+  tab = open_with_mouse_on_ramp(each(Lineup.classmates, four_friends()))
+  var dice = random.new(2), mouse = Mouse {}, before = look(tab)
+  var last_set = Map<Text, Aim>(), began_on_board = false, returns = 0
+  for step in 0..100 {
+    // Between other gestures, the mouse often crosses the board and goes on to the ramp or beyond.
+    crossing = Gesture.point(Spot.all[dice.below(3)])
+    gesture = if dice.chance(0.3) { crossing } else { draw_gesture(edit dice) }
+    make(tab, edit mouse, gesture)
+    after = look(tab)
+    if gesture == :button and mouse.is_down { began_on_board = mouse.spot.aim is not none }
+    if gesture is :touch(_) { began_on_board = false }
+    sets_aim = match gesture {
+      :arrow | :slide => true
+      :touch(spot) => spot.aim is not none
+      :button => not mouse.is_down and began_on_board and mouse.spot.aim is not none
+      :space => after.rolls != before.rolls
+      :point(_) | :pause => false
+    }
+
+    if sets_aim { last_set[aimer(tab)] = after.aim }
+    if dice.chance(0.3) {
+      make(tab, edit mouse, :point(:ramp))
+    } else if not mouse.is_down and dice.chance(0.3) {
+      tab.hover(css("h1"))
+      mouse.spot = :ramp
+    }
+
+    before = look(tab)
+    if mouse.spot.aim is none {
+      expect (step, before.aim) == (step, last_set.get(aimer(tab)) else Aim { line: 14, speed: 57 })
+      if before.aim != after.aim { returns += 1 }
+    }
+  }
+
+  expect returns >= 5
 }
