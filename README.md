@@ -13,6 +13,7 @@ It's written in Stet, whose pages are experimental, and it has only been tried i
 
 - **Aim and roll.** Point at the board and click. Or use the arrow keys and Space, or the Line and Speed sliders and Roll. A finger or a pen only aims, and only while it touches, so press Roll afterward.
   - A click rolls only if the dots are at the pointer, both as the button goes down and as it's let go. Otherwise it brings them there, and the next click rolls.
+  - Pointing only borrows the dots. When the mouse leaves the board, the aim goes back to the last one that you set by slider, key, finger, pen, click or roll, or else to line 14 and speed 57. A press that's dragged off the board isn't a click.
 - **Read the dots.** Your ball comes down on one of fifty dots, all equally likely. Each has the color of the basket that it ends in, after any bounces off the rims. Nothing hides a dot or the cross. A price tag that they'd touch steps aside, on a cord of its basket's color. The arrow's tremble is only for show, and can't be timed.
 - **Read the rings.** Each rival's ring shows their aim and their wobble, in their own color and pattern, with their initial on a stalk. It's tinted once their ball is rolled.
 - **Pick your moment.** You roll the first ball of a game. After that, the rivals roll at set times and the round waits for you. You can follow a rival into a bargain before their ball lands, or wait for their hits to push another price up.
@@ -28,7 +29,7 @@ It's written in Stet, whose pages are experimental, and it has only been tried i
 - **The last set-up that was started is remembered,** with any changes of hand. It fills the form, and while Friends is chosen, New game, Play again and a later visit use it.
 - **Take turns.** In round 1 people go from left to right, and each later round begins with the next person to the right. The first turn begins with the round, and each other when the previous person's ball has landed. A turn has no time limit. Between turns nobody can aim or roll.
 - **A press counts only in the turn in which it began.** A finger, pen, mouse button or key that went down earlier, or in an earlier game, neither aims nor rolls until it's lifted. New presses still aim meanwhile. Someone who plays alone may aim at any time.
-- **Your aim is where you left it,** at first line 14 and speed 57. It goes with your name into the next game, until the page is reloaded. The dots and odds are for the hand of the person whose turn it is. If anyone's hand is wilder than fair, the picture is a little smaller, to leave room for their dots.
+- **Your aim is where you last set it,** at first line 14 and speed 57. It goes with your name into the next game, until the page is reloaded. The dots and odds are for the hand of the person whose turn it is. If anyone's hand is wilder than fair, the picture is a little smaller, to leave room for their dots.
 - **Change a hand** where it's shown, beside the name in the scores. Any person's can be changed to any of the six, whoever's turn it is, until the game is over. That asks nothing, pauses nothing and costs no turn. Rivals keep their hands, and so does someone who plays alone.
   - A ball that's been rolled keeps the hand that rolled it, and so do its dots and odds, until the next turn.
   - The new hand goes into the remembered set-up. If another tab has since put someone else in that place, this game's set-up is remembered instead.

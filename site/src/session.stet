@@ -14,6 +14,9 @@ const first_aim = Aim { line: 14, speed: 57 }
 
 // A friend's aim is kept under their name. Someone who plays alone has the empty one.
 var aims = Map<Text, Aim>()
+
+// A mouse that's over the board only borrows someone's dots. This is whose, and where it has them.
+var pointed: (Text, Aim)? = none
 var is_paused = false
 var has_closed_results = false
 
@@ -31,7 +34,8 @@ pub live can_roll = @has_ball and not referee.is_waiting
 pub live can_aim = @has_ball or not @lineup.has_friends()
 
 live aimer = if @lineup.has_friends() { @lineup.child(@player).key() } else { "" }
-pub live aim = @aims.get(@aimer) else first_aim
+live kept_aim = @aims.get(@aimer) else first_aim
+pub live aim = if @pointed is some((whose, there)) and whose == @aimer { there } else { @kept_aim }
 
 pub live is_finished = referee.game.is_over() and referee.game.lately_landed(afterglow).is_empty()
 pub live shows_results = @is_finished and not @has_closed_results
@@ -64,11 +68,21 @@ fn make_sounds(from: Int, to: Int) {
 fn whole_milliseconds(time: F64) -> Int { time.round().to_int_clamped() }
 
 pub fn set_aim(line: Int, speed: Int) {
-  if @can_aim { @aims[@aimer] = Aim.nearest(line, speed) }
+  if not @can_aim { return }
+  @aims[@aimer] = Aim.nearest(line, speed)
+  @pointed = none
+}
+
+pub fn keep_aim() { set_aim(@aim.line, @aim.speed) }
+
+// With none, the mouse has left the board.
+pub fn point_at(aim: Aim?) {
+  @pointed = if @can_aim and aim is some(there) { (@aimer, there) } else { none }
 }
 
 pub fn roll() {
   sound.wake()
+  if @can_roll { keep_aim() }
   referee.let_player_roll(@aim)
 }
 

@@ -15,8 +15,8 @@ import ./rings { RivalSights }
 import ./sights { Arrow, marks_of }
 import ./tag_places { place_tags }
 
-// Where on the board the mouse's button went down.
-type MousePress = on_dots | off_dots
+// What a click on the board does.
+type Click = aims | rolls
 
 // This is none if the pointer isn't on the board.
 fn aim_under(event: PointerEvent) -> Aim? {
@@ -24,17 +24,24 @@ fn aim_under(event: PointerEvent) -> Aim? {
   Aim.nearest(throw.line, throw.speed)
 }
 
+fn is_mouse(event: PointerEvent) -> Bool { not (event.touch or event.pen) }
+fn is_old(event: PointerEvent) -> Bool { presses.is_old(:pointer(event.id)) }
+
+// A finger or a pen sets the aim, where a mouse only points.
 fn aim_at(event: PointerEvent) {
+  if is_mouse(event) { return session.point_at(aim_under(event)) }
   if aim_under(event) is some(aim) { session.set_aim(aim.line, aim.speed) }
 }
-
-fn is_mouse(event: PointerEvent) -> Bool { not (event.touch or event.pen) }
-
-fn is_old(event: PointerEvent) -> Bool { presses.is_old(:pointer(event.id)) }
 
 fn follow(event: PointerEvent) {
   may_aim = if presses.is_down(event) { not is_old(event) } else { is_mouse(event) }
   if may_aim { aim_at(event) }
+}
+
+// A finger or a pen hides the dots, so only a mouse clicks.
+fn click_at(event: PointerEvent) -> Click? {
+  if not is_mouse(event) { return none }
+  if (try aim_under(event)) == session.aim { :rolls } else { :aims }
 }
 
 pub view Alley() {
@@ -42,39 +49,35 @@ pub view Alley() {
   live marks = if session.shows_dots { marks_of(session.hand, session.aim) } else { [] }
   live tags = place_tags(@marks)
 
-  // A mouse rolls if the dots are at it both as it's pressed and as it's let go. A finger or a pen
-  // hides the dots, so it only aims.
-  var press: MousePress? = none
-  var will_roll = false
+  // A mouse rolls if the dots are at it both as it's pressed and as it's let go.
+  var pressed: Click? = none
+  var released: Click? = none
 
-  fn begin_press(event: PointerEvent) {
-    @press = none
-    @will_roll = false
-    if is_mouse(event) and event.button == 0 and aim_under(event) is some(aim) {
-      @press = if aim == session.aim { :on_dots } else { :off_dots }
-    }
-
+  fn press(event: PointerEvent) {
+    @pressed = if event.button == 0 { click_at(event) } else { none }
+    @released = none
     aim_at(event)
   }
 
-  fn end_press(event: PointerEvent) {
-    @will_roll = false
+  fn release(event: PointerEvent) {
+    @released = none
     if not is_mouse(event) { return }
-    if @press is some(press) and not is_old(event) and aim_under(event) is some(aim) {
-      @will_roll = press == :on_dots and aim == session.aim
+    if @pressed is some(first) and not is_old(event) and click_at(event) is some(last) {
+      @released = if first == last { last } else { :aims }
       aim_at(event)
     }
 
-    @press = none
+    @pressed = none
   }
 
-  // The roll waits for the click, which Stet drops if it's the second half of a double click that
-  // began on a dialog.
+  // Both wait for the click, which Stet drops if it's the second half of a double click that began
+  // on a dialog.
   <div
     role="presentation"
     on.click={
-      if @will_roll { session.roll() }
-      @will_roll = false
+      if @released is not none { session.keep_aim() }
+      if @released == :rolls { session.roll() }
+      @released = none
     }
   >
     <svg
@@ -84,9 +87,10 @@ pub view Alley() {
       aria-label="The alley"
       class.loaded={session.can_roll}
       on.pointermove={follow(event)}
-      on.pointerdown={begin_press(event)}
-      on.pointerup={end_press(event)}
-      on.pointercancel={if is_mouse(event) { @press = none }}
+      on.pointerdown={press(event)}
+      on.pointerup={release(event)}
+      on.pointerleave={if is_mouse(event) { session.point_at(none) }}
+      on.pointercancel={if is_mouse(event) { @pressed = none }}
     >
       <Backdrop/>
       <Balls balls={@balls} clock={referee.game.clock} are_falling={true}/>

@@ -21,9 +21,10 @@ test "a press that's dragged off the board, or begins off it, rolls nothing" {
   tab = open_alley()
   tab.point_at(picture, 266.0, 326.0)
   tab.pointer_down()
+  expect aim(tab) == ["14 left", "57"]
   tab.point_at(picture, 266.0, 700.0)
   tab.pointer_up()
-  expect aim(tab) == ["14 left", "57"] and is_holding_ball(tab)
+  expect aim(tab) == ["14 right", "57"] and is_holding_ball(tab)
 
   tab.pointer_down()
   tab.point_at(picture, 350.0, 450.0)
@@ -65,6 +66,8 @@ test "a double click on Keep playing doesn't roll the ball at the board behind i
   tab.click("New game")
   tab.double_click("Keep playing")
   expect is_holding_ball(tab)
+  tab.hover("Roll")
+  expect aim(tab) == ["center", "34"]
 }
 
 test "no press that dismisses a dialog rolls a ball, and the next click on the board does" {
