@@ -1,5 +1,7 @@
 import test_tabs { css, wait }
-import ./helpers { come_back_with, open_alley, open_with, play_out, roll_at, shirts, turn }
+import ./helpers {
+  come_back_with, fill_places, open_alley, open_with, play_out, roll_at, shirts, turn,
+}
 import ./rules/samples { all_sharp, four_friends, two_friends }
 
 with test_tabs
@@ -146,4 +148,36 @@ test "a game that's left is a loss for each person, whatever they're called, onc
   expect turn(tab) == "classmates's turn" and tab.stored(:local, "records") is none
   expect tab.texts(css(".record"))
     == ["classmates", "__proto__", "You", `"\`].map(name => "{name} has won 0 of 1 game.")
+}
+
+test "İpek and ipek have one record" {
+  tab = open_alley()
+  fill_places(tab, ["İpek", "Ben", "Mina (fair)", "Theo (shaky)"])
+  tab.click("Start")
+  roll_at(tab, 0, 34)
+  fill_places(tab, ["ipek", "BEN", "Mina (fair)", "Theo (shaky)"])
+  tab.click("Start")
+  tab.click("Start a new game")
+  expect tab.texts(css(".record")) == ["ipek has won 0 of 1 game.", "BEN has won 0 of 1 game."]
+}
+
+test "the two records that were once saved for her are added up, and her next game counts once" {
+  tab = open_alley()
+  tab.store(
+    :local,
+    "people",
+    `{"i`
+      + "\u{307}"
+      + `pek":{"played":2,"won":1,"best":18},"ipek":{"played":1,"won":1,"best":25}}`,
+  )
+  fill_places(tab, ["İPEK", "Ben", "Mina (fair)", "Theo (shaky)"])
+  tab.click("Start")
+  expect tab.texts(css(".record"))[0] == "İPEK has won 2 of 3 games, with a best of 25."
+  roll_at(tab, 0, 34)
+  tab.click("New game")
+  tab.click("Start a new game")
+  for _ in 0..2 {
+    expect tab.texts(css(".record"))[0] == "İPEK has won 2 of 4 games, with a best of 25."
+    tab.reload()
+  }
 }

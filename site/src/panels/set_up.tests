@@ -151,3 +151,26 @@ test "a remembered set-up that breaks a rule is forgotten" {
   tab.click("Friends")
   expect tab.value("Name in place 1") == ""
 }
+
+test "the form refuses names that differ only in their i or in what can't be seen" {
+  set_time_limit(120s)
+  tab = open_alley()
+  for (first, second) in [
+    ("İpek", "ipek"),
+    ("Ali", "ALİ"),
+    ("Işık", "IŞIK"),
+    ("Ana", "Ana\u{200b}"),
+  ] {
+    start_with(tab, [first, second, mina, theo])
+    expect tab.texts(role(:alert)) == ["Places 1 and 2 can't both be called {first}."]
+    tab.click("Cancel")
+  }
+
+  start_with(tab, ["Ana", "\u{200b}", mina, theo])
+  expect tab.texts(role(:alert)) == ["The person in place 2 needs a name."]
+  tab.click("Cancel")
+
+  family = "👨\u{200d}👩\u{200d}👧"
+  start_with(tab, ["Zoe", "Zoë", family, theo])
+  expect names(tab) == ["Zoe", "Zoë", family, "Theo"]
+}
