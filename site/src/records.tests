@@ -1,7 +1,12 @@
+import json
+import random
 import test_tabs { css, wait }
+import unicode
 import ./helpers {
   come_back_with, fill_places, open_alley, open_with, play_out, roll_at, shirts, turn,
 }
+import ./rules/children { by_seat }
+import ./rules/record { Record }
 import ./rules/samples { all_sharp, four_friends, two_friends }
 
 with test_tabs
@@ -180,4 +185,42 @@ test "the two records that were once saved for her are added up, and her next ga
     expect tab.texts(css(".record"))[0] == "İPEK has won 2 of 4 games, with a best of 25."
     tab.reload()
   }
+}
+
+test "whatever spellings games were saved under, each game and win shows once, for its own name" {
+  set_time_limit(120s)
+  people: [List<Text>; 4] = [
+    ["İpek", "ipek", "ıpek", "ip\u{ad}ek"],
+    ["Işık", "IŞIK", "İŞİK"],
+    ["Zoe", "Zoe\u{200b}", "\u{200b} zoe"],
+    ["Zoë", "ZOE\u{200d}\u{308}"],
+  ]
+  var dice = random.new(1)
+  tab = open_alley()
+  for _ in 0..6 {
+    var saved = Map<Text, Record>(), totals = List.filled(4, Record {})
+    for game in 0..20 {
+      (seat, is_win, score) = (game % 4, dice.below(2), 1 + dice.below(200))
+
+      // This is the key that earlier versions of the page saved a record under.
+      key = unicode.name_key(people[seat][dice.below(people[seat].size)])
+      saved[key] = with_result(saved.get(key) else Record {}, is_win, score)
+      totals[seat] = with_result(totals[seat], is_win, score)
+    }
+
+    tab.store(:local, "people", json.encode(saved))
+    for games in 5..=6 {
+      typed = by_seat(seat => people[seat][dice.below(people[seat].size)])
+      come_back_with(tab, all_sharp([typed[0], typed[1], typed[2], typed[3]]))
+      expect tab.texts(css(".record")).map(line => "{line.cut_text(" has ").1 else ""}")
+        == totals.map(total => "won {total.won} of {games} games, with a best of {total.best}.")
+      tab.click("Roll")
+      tab.click("New game")
+      tab.click("Start a new game")
+    }
+  }
+}
+
+fn with_result(record: Record, wins: Int, score: Int) -> Record {
+  Record { played: record.played + 1, won: record.won + wins, best: max(record.best, score) }
 }
