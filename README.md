@@ -25,7 +25,8 @@ It's written in Stet, whose pages are experimental, and it has only been tried i
 ## Playing with friends
 
 - **Set up.** Friends opens a form with the four places, left to right. Each holds a person, or one of the nine rivals with their usual hand. Two to four must be people, each with a name and any of the six hands. An unfinished game stands still behind the form, and is left only on Start, after the usual question. Cancel changes nothing, and nor does Keep playing, which also closes the form.
-- **Names** have 1 to 10 characters, once the spaces at their ends are dropped. A letter with its accents is one character, and so is an emoji. No two places may share a name, whatever the capitals.
+- **Names** have 1 to 10 characters, once the spaces at their ends are dropped. A letter with its accents is one character, and so is an emoji. A name with nothing visible in it is refused, as an empty one is. Names show as typed.
+- **No two places may share a name.** Capitals and invisible characters are ignored, and i, I, İ and ı are one letter. The unseen parts of a flag still count, so England's isn't Scotland's.
 - **The last set-up that was started is remembered,** with any changes of hand. It fills the form, and while Friends is chosen, New game, Play again and a later visit use it.
 - **Take turns.** In round 1 people go from left to right, and each later round begins with the next person to the right. The first turn begins with the round, and each other when the previous person's ball has landed. A turn has no time limit. Between turns nobody can aim or roll.
 - **A press counts only in the turn in which it began.** A finger, pen, mouse button or key that went down earlier, or in an earlier game, neither aims nor rolls until it's lifted. New presses still aim meanwhile. Someone who plays alone may aim at any time.
@@ -38,11 +39,11 @@ It's written in Stet, whose pages are experimental, and it has only been tried i
   - A game that's waiting for Carry on takes the change, and goes on waiting.
   - The results name the hand that each person rolled with, or say "their hands" if there was more than one. Each ball is judged against the best aim for the hand that rolled it.
 - **Rivals don't wait,** once the game's first ball is rolled. One rolls 2.4 seconds into each round. Two roll at 2.4 and 4.8 seconds, the left one first in odd rounds and the right one first in even rounds.
-- **Each name has a record** of games, wins and best score, whatever its capitals, place or hand. A win is first place among all four, shared or not. A started game that's left is a loss for each person. These games never change the records against the three sets of rivals.
+- **Each name has a record** of games, wins and best score, whatever its place or hand, and however it's typed. If it was once saved under several spellings, their games and wins are added, and the higher best is taken. A win is first place among all four, shared or not. A started game that's left is a loss for each person. These games never change the records against the three sets of rivals.
 
 ## Saving
 
-- A saved game that can't be read, or that breaks a rule, is dropped uncounted. The records are saved apart from it, and stay.
+- A saved game or set-up that can't be read, or that breaks a rule, is dropped uncounted. That includes one whose names the form would now refuse. The records are saved apart from it, and stay.
 - If the browser refuses to save, the game still plays. Its older copy is removed, so that a reload can't take back a ball. A reload before the next good save then loses the game uncounted, and a result that can't be saved is lost too.
 - Someone who clears the browser's storage can still dodge a loss, and one who edits it can swap their game for any other that keeps the rules. A browser that's killed may forget its last minute of saves.
 
@@ -73,13 +74,14 @@ These are proved for the code in site/src/rules:
 - Balls count in the order that they come to rest, and none counts before it has. If any has come to rest, the clock's next step counts one. Of two that rest in the same millisecond, the one rolled from further left counts first.
 - A round ends when each of the four children has landed exactly one ball in it, and the game is over when each has landed nine.
 - A score is the sum of what that child's balls were paid. A child has first place if nobody has more, and only then.
-- A set-up is accepted if it has at least two people and four different names of 1 to 10 characters, and otherwise it's refused. Counting characters and ignoring capitals aren't proved, and capitals go wrong in Turkish: "İpek" and "ipek" are taken for two people.
+- A set-up is accepted if it has at least two people and four different names that each have something visible and at most 10 characters, and otherwise it's refused. Counting characters, and telling what's visible and which names are the same, are only tested.
 - A friend's hand can be changed to any of the six until the game is over, and nobody else's can. That changes nothing else: no other hand, name, ball, price, time or turn, nor whose record the game counts for.
 - On a person's turn, the page is given the hand of the ball that they would roll, for its dots and odds.
 - The chance that's worked out for a basket is the share of the fifty slips that end in it.
 - If a person rolled every ball with one hand, the results are given that hand to name. Otherwise they're given none.
 - A saved game reads back just as it was when it was saved, with its names, hands, turn, clock and prices, and every ball's slip. Even one that was tampered with keeps all these rules, or else isn't read.
 - Counting a game adds one game to the record of each person in it, and touches no other record. A finished game adds a win for first place, and can raise a best score. A game that's left does neither. Finding the right record for a name or a set of rivals is only tested.
+- A friend's record has the sum of the games, and of the wins, that are saved under any spelling of their name, as far as a count can go, and the highest of those best scores. Telling which saved spellings are theirs is only tested.
 
 These are proved for the page, in app.stet, referee.stet and sound.stet:
 

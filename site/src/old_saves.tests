@@ -57,3 +57,32 @@ test "an old game plays to the very end that it would have had" {
   expect Basket.all.map(basket => game.prices.of(basket))
     == [13, 17, 13, 1, 40, 40, 22, 15, 11, 10, 18]
 }
+
+test "a game and a set-up whose names are now refused are dropped uncounted" with test_tabs {
+  party =
+    `[{"person":["İpek","fair"]},{"person":["ipek","fair"]},{"rival":"mina"},{"rival":"theo"}]`
+  game = `{"lineup":{"friends":` + party + `},"steps":[{"roll":[{"line":0,"speed":34},0]}]}`
+  expect Diary.read(game.replace("ipek", "Ben")) is not none
+  tab = open_alley()
+  tab.store(:local, "game", game, is_heard: false)
+  tab.store(:local, "rivals", `{"friends":` + party + "}", is_heard: false)
+  tab.store(:local, "friends", party, is_heard: false)
+  tab.reload()
+  expect tab.texts(css(".kid .name")) == ["Mina", "You", "Theo", "Juno"] and is_holding_ball(tab)
+  roll_at(tab, 0, 34)
+  expect not is_holding_ball(tab) and tab.stored(:local, "people") is none
+}
+
+test "and one whose names still pass comes back as they were typed" with test_tabs {
+  party =
+    `[{"person":["İpek","fair"]},{"person":["Işık","wild"]},{"rival":"mina"},{"rival":"theo"}]`
+  tab = open_alley()
+  game = `{"lineup":{"friends":` + party + `},"steps":[{"roll":[{"line":0,"speed":34},0]}]}`
+  tab.store(:local, "game", game, is_heard: false)
+  tab.store(:local, "friends", party, is_heard: false)
+  tab.reload()
+  expect tab.texts(css(".kid .name")) == ["İpek", "Işık", "Mina", "Theo"]
+  expect tab.is_visible("Carry on")
+  tab.click("Friends")
+  expect tab.value("Name in place 2") == "Işık"
+}

@@ -3,7 +3,7 @@
 import storage
 import ./rules/ball { Ball }
 import ./rules/children { Lineup, Seat }
-import ./rules/record { Record, count_game }
+import ./rules/record { Record, count_game, friend_record }
 
 live alone = storage.slot("records", Map<Text, Record>())
 live together = storage.slot("people", Map<Text, Record>())
@@ -20,8 +20,9 @@ fn count(lineup: Lineup, landed: [Ball]?) {
 }
 
 fn record_of(lineup: Lineup, seat: Seat) -> Record {
-  records = if lineup.has_friends() { @together.value } else { @alone.value }
-  records.get(lineup.record_key(seat)) else Record {}
+  key = lineup.record_key(seat)
+  if lineup.has_friends() { return friend_record(@together.value, key) }
+  @alone.value.get(key) else Record {}
 }
 
 fn wins(tally: Record) -> Text { "{tally.won} of {tally.played.with_noun("game", "games")}" }

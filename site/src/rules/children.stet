@@ -1,6 +1,6 @@
 // Who is playing, where they stand, and in what order they roll.
 import json { Json }
-import unicode
+import ./names { key_of }
 import ./party { Party }
 import ./wobble { Wobble }
 
@@ -35,8 +35,7 @@ pub fn Child.name(self) -> Text {
   }
 }
 
-// Two names are the same if they have the same key, as they do if only their capitals differ.
-pub fn Child.key(self) -> Text { unicode.name_key(@name()) }
+pub fn Child.key(self) -> Text { key_of(@name()) }
 
 pub fn Child.wobble(self) -> Wobble {
   match self {
@@ -92,6 +91,7 @@ pub fn Lineup.rivals(self) -> List<Seat> { seats.filter(seat => not @is_person(s
 // The same children, but that the friend in this seat has another wobble.
 pub fn Lineup.with_wobble(self, seat: Seat, wobble: Wobble) -> Lineup {
   require @is_friend(seat)
+  claim never panics
   claim result.has_friends() and result.child(seat) == :person(@child(seat).name(), wobble)
   claim every other: Seat { other == seat or result.child(other) == @child(other) }
 
@@ -104,9 +104,13 @@ pub fn Lineup.with_wobble(self, seat: Seat, wobble: Wobble) -> Lineup {
     every round in 1..=9 { result.position(other, round) == @position(other, round) }
   }
 
-  :friends(by_seat(other => {
+  children = by_seat(other => {
     if other == seat { Child.person(@child(seat).name(), wobble) } else { @child(other) }
-  }))
+  })
+
+  // The names are as they were, so these four can still play.
+  prove party.problem_with(children) is none
+  :friends(children)
 }
 
 // How many people roll before this person in a round, or how many rivals before this rival. Each go

@@ -13,12 +13,13 @@ pub type Problem = too_few_people | no_name(Seat) | long_name(Seat) | shared_nam
 pub fn problem_with(children: [Child; 4]) -> Problem? {
   claim (result is none)
     == (children.count(child => child is :person(_, _)) >= 2 and every seat: Seat {
-      1 <= length_of(children[seat]) <= 10
+      not children[seat].key().is_empty()
+        and length_of(children[seat]) <= 10
         and every other in 0..seat { children[other].key() != children[seat].key() }
     })
 
   if children.count(child => child is :person(_, _)) < 2 { return :too_few_people }
-  if seats.first_where(seat => length_of(children[seat]) == 0) is some(seat) {
+  if seats.first_where(seat => children[seat].key().is_empty()) is some(seat) {
     return :no_name(seat)
   }
 

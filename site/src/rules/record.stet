@@ -1,7 +1,9 @@
 // How someone has done: a friend in all their games, or the player against one set of rivals.
 import json { Json }
+import maps
 import ./ball { Ball }
 import ./children { Lineup, Seat, seat_count }
+import ./names { key_of }
 import ./standings { Standing, score, standing }
 
 pub data Record { played: Int = 0, won: Int = 0, best: Int = 0 }
@@ -29,6 +31,31 @@ pub fn Record.add_left_game(edit self) {
 
   @played = @played.saturating_add(1)
 }
+
+// A friend's record. Earlier versions of the page took some spellings of a name for different
+// people, so it may be saved in several parts.
+pub fn friend_record(records: Map<Text, Record>, key: Str) -> Record {
+  // Each game and win that's saved under the name counts once, and no other does.
+  spec own = records.filter((saved, _) => key_of(saved) == key).values()
+  claim result.played == own.sum(part => part.played).clamp(Int.min_value(), Int.max_value())
+  claim result.won == own.sum(part => part.won).clamp(Int.min_value(), Int.max_value())
+  claim every part in own { part.best <= result.best }
+  claim if own.is_empty() {
+    result.best == 0
+  } else {
+    any part in own { part.best == result.best }
+  }
+
+  parts = records.filter((saved, _) => key_of(saved) == key)
+  Record {
+    played: nearest_int(maps.sum(parts, part => part.played)),
+    won: nearest_int(maps.sum(parts, part => part.won)),
+    best: parts.values().map(part => part.best).max() else 0,
+  }
+}
+
+// A count that can go no higher stays there, as it does in `add`.
+fn nearest_int(count: i128) -> Int { Int(count.clamp(Int.min_value(), Int.max_value())) }
 
 // Counts a game for each person in it. It was finished with these balls, or else it was left.
 pub fn count_game(edit records: Map<Text, Record>, lineup: Lineup, landed: [Ball]?) {
@@ -82,4 +109,11 @@ test "only a first place is a win, and the best score needn't be a winning one" 
   record.add(Standing { seat: 1, place: 1, stickers: 180, balls: [] })
   record.add(Standing { seat: 1, place: 4, stickers: 90, balls: [] })
   expect record == Record { played: 3, won: 1, best: 210 }
+}
+
+test "parts that add up to more than a count can hold stay at the most" {
+  var records = Map<Text, Record>()
+  records["ali"] = Record { played: Int.max_value(), won: 1, best: 9 }
+  records["alı"] = Record { played: 2, won: 2, best: 7 }
+  expect friend_record(records, "ali") == Record { played: Int.max_value(), won: 3, best: 9 }
 }
