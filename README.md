@@ -58,6 +58,15 @@ It's written in Stet, whose pages are experimental, and it has only been tried i
 
 If the browser suspends the sound, the next press that rolls, carries on or turns sound on wakes it. So does closing the help or the question about leaving. What fell due in the silence is never played.
 
+## Limits
+
+- Other accents and look-alike characters still make different names, such as "Zoe" and "Zoë", or "D'Arcy" and "D’Arcy".
+- A swipe that begins on a slider or the alley may aim. Roll needs the other fingers lifted.
+- The browser lets one finger at a time work a slider, and once a finger has begun to scroll the page, no other can aim until it's lifted.
+- The notice about storage doesn't come for a game that's lost because it couldn't be saved, and can cover the results' buttons until it's dismissed.
+- Before the first roll, another tab can undo a change of hand. Agreeing to leave ends whichever game the browser has by then.
+- Reading all the prices needs sight, and the chart's key needs its colors.
+
 ## The rules that it keeps
 
 A *hand* is how much a child wobbles, from sharp to very wild. Each hand has fifty *slips*, or ways to miss the aim, which show as the fifty dots. A ball gets one of them as it's released.
@@ -104,10 +113,13 @@ These are only tested:
 - Where a ball goes: that every basket's rim can bounce a near miss into a neighbor, and that the basket that pays is the one that the ball is drawn dropping into.
 - That each hand's slips are centered on the aim and as wide as they should be, that the rivals roll at their set times and take turns at going first, and that the game ends.
 - That the page plays the game that the rules describe. site/src/fair_play.tests follows whole games, reads each ball's slip from where it's drawn coming down, and checks that every child gets large slips as often as small ones. That uses the tests' random numbers, and not a browser's.
+- That no press both makes the dots jump and rolls the ball, and that the mouse gives back the aim as it leaves the board. site/src/gestures.tests checks both over gestures that are drawn at random.
+- That nothing pressed before a friend's turn changes their aim or rolls their ball. site/src/old_presses.tests holds a mouse, a finger or a key on each control, and test/pen.py a pen. That script also compares a pen's strokes with a finger's. The fingers and the pen are simulated.
+- That two names are the same just when their letters are, and that records which were saved under older spellings are found, with each game counted once.
 - That a choice in the scores reaches the right person and the remembered set-up, by mouse, finger and keyboard, and never aims or rolls.
 - That the page saves at each release, landing and change of hand, waits for Carry on, and counts a finished or left game exactly once, through reloads, in two tabs and when storage is full, and keeps friends' records apart from the three others. Also that a saved game is dropped if a ball or a rival is overdue in it.
 - That the dots and the cross show, and stand out. Every aim of every hand is tried against the tags' places, and test/dots.py looks at the pixels of 15 aims with a fair hand, and a few with the sharpest and the wildest.
-- That a game which was saved before friends could play comes back, and plays on as it would have.
+- That a game which was saved before friends could play comes back, and plays on as it would have, and that one with friends comes back unless its names are now refused.
 - That suspended sound wakes, and that nothing plays late. test/sound.py suspends it in Chromium, and measures what comes out.
 - All that the page shows and does. That includes the tags showing the prices that a ball is paid at, each rival's ring showing their own best aim, the dots and odds, the scores, the chart, the results with their split of judgment from luck, the saving of records, the friends' form, that names and hands fit, that a new game's alley and the results' buttons are in view, and the controls, which ignore aims and presses between turns.
 
