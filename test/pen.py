@@ -159,6 +159,17 @@ def a_pen_from_before_a_turn_neither_aims_nor_rolls_in_it():
         assert look() != "Ben's turn, 14 right, 57", f"a new press on {selector} did nothing"
 
 
+def a_pen_on_roll_rolls_at_the_dots_that_a_resting_mouse_has_borrowed():
+    tab.send("Input.dispatchMouseEvent", type="mouseMoved", **in_picture(*APPLE))
+    assert look() == "Ana's turn, center, 34", look()
+
+    # Chromium takes the mouse to have left for wherever the pen is, a frame or so later.
+    touch(along("#roll", 0.5))
+    tab.run("play(500)")
+    lift(along("#roll", 0.5))
+    assert look() == "Ana has rolled, center, 34", look()
+
+
 with open_alley(HOLD_THE_CLOCK) as tab:
     tab.send("Emulation.setTouchEmulationEnabled", enabled=True, maxTouchPoints=5)
     tab.resize(820, 1180)
@@ -168,6 +179,7 @@ with open_alley(HOLD_THE_CLOCK) as tab:
         nor_does_one_that_slid_off_a_slider_and_passes_over_its_knob,
         a_pen_aims_where_it_touches_and_rolls_by_roll,
         a_pen_from_before_a_turn_neither_aims_nor_rolls_in_it,
+        a_pen_on_roll_rolls_at_the_dots_that_a_resting_mouse_has_borrowed,
     ]:
         begin_game()
         check()
