@@ -41,7 +41,12 @@ pub view Controls() {
       autofocus={referee.is_waiting}
       class="primary"
       aria-disabled={not (session.can_roll or session.is_finished or referee.is_waiting)}
-      on.pointerdown={@pointer_on_roll = event.id}
+      on.pointerdown={
+        @pointer_on_roll = event.id
+
+        // A pen can take the mouse off the board, and the dots mustn't jump back during its press.
+        if session.can_roll { session.keep_aim() }
+      }
       on.pointerup={@pointer_on_roll = event.id}
       on.keyup={if presses.is_old(:key(event.key)) { event.prevent_default() }}
       on.click={
