@@ -47,6 +47,7 @@ def middle_of(selector):
 
 def click(selector):
     place = middle_of(selector)
+    tab.send("Input.dispatchMouseEvent", type="mouseMoved", **place)
     for kind in ["mousePressed", "mouseReleased"]:
         tab.send("Input.dispatchMouseEvent", type=kind, button="left", clickCount=1, **place)
 
