@@ -61,6 +61,8 @@ If the browser suspends the sound, the next press that rolls, carries on or turn
 ## Limits
 
 - Other accents and look-alike characters still make different names, such as "Zoe" and "Zoë", or "D'Arcy" and "D’Arcy".
+- Any move of the mouse is pointing, even by one pixel, so a jiggle before a click lets it roll.
+- While an old press holds a slider, its knob can lag until it's moved or lifted. The aim and the words beside it are right.
 - A swipe that begins on a slider or the alley may aim. Roll needs the other fingers lifted.
 - The browser lets one finger at a time work a slider, and once a finger has begun to scroll the page, no other can aim until it's lifted.
 - The notice about storage doesn't come for a game that's lost because it couldn't be saved, and can cover the results' buttons until it's dismissed.
