@@ -1,6 +1,9 @@
 // Where a press on the board leaves the aim, and when it rolls.
 import test_tabs { BrowserTab, css, wait }
-import ./helpers { aim, is_holding_ball, open_alley, open_with, roll_at, shirts, tags, turn }
+import ./helpers {
+  aim, is_holding_ball, miss_until_turn_of, odds, open_alley, open_with, shirts, sign, slide_to,
+  tags, turn,
+}
 import ./rules/samples { four_friends }
 
 with test_tabs
@@ -23,7 +26,7 @@ test "Ben's click with the mouse at rest brings his dots there, and his next one
   expect shirts(tab) == [10, 0, 0, 0] and aim(tab) == ["14 right", "57"]
   click_without_moving(tab)
   expect turn(tab) == "Ben's turn"
-  expect tab.texts(css(".odds li")) == ["100% for 5 in the Apple"]
+  expect odds(tab) == ["100% for 5 in the Apple"]
   wait(1s)
   click_without_moving(tab)
   wait(3s)
@@ -40,7 +43,7 @@ test "a click brings back the dots that a key moved, and one click rolls while t
   click_without_moving(tab)
   expect not is_holding_ball(tab)
   wait(10s)
-  expect tab.texts(css(".prompt")) == ["Round 2 of 9 · Roll when you like"]
+  expect sign(tab) == "Round 2 of 9 · Roll when you like"
   click_without_moving(tab)
   expect not is_holding_ball(tab)
 }
@@ -49,15 +52,14 @@ test "passing over the board loses no aim, and Space still rolls where the mouse
   set_time_limit(120s)
   tab = open_with(four_friends())
   tab.resize(1280, 800)
-  tab.type("Line", "0")
-  tab.type("Speed", "92")
+  slide_to(tab, 0, 92)
   tab.point_at(board, 434.0, 326.0)
   expect aim(tab) == ["14 right", "57"]
   tab.point_at(board, 56.0, 240.0)
   expect aim(tab) == ["49 left", "73"]
   tab.hover("Ana's hand")
   expect aim(tab) == ["center", "92"] and tab.value("Line") == "0" and tab.value("Speed") == "92"
-  expect tab.texts(css(".odds li"))[0] == "68% for 30 in the Crown"
+  expect odds(tab)[0] == "68% for 30 in the Crown"
 
   point_at_apple(tab)
   tab.press("space")
@@ -66,10 +68,6 @@ test "passing over the board loses no aim, and Space still rolls where the mouse
   tab.point_at(board, 56.0, 240.0)
   tab.hover("Ben's hand")
   expect turn(tab) == "Ben's turn" and aim(tab) == ["14 right", "57"]
-  while turn(tab) != "Ana's turn" {
-    roll_at(tab, -50, 100)
-    wait(2s)
-  }
-
+  miss_until_turn_of(tab, "Ana")
   expect aim(tab) == ["center", "34"]
 }

@@ -1,6 +1,7 @@
 import test_tabs { BrowserTab, css, wait }
 import ./helpers {
-  fill_places, is_holding_ball, numbers, open_alley, open_with, play_out, roll_at, shirts, tags,
+  agree_to_leave, fill_places, is_holding_ball, leave_game, mina, names, numbers, open_alley,
+  open_with, opening_prices, play_out, roll_at, shirts, sign, slide_to, tags, theo,
 }
 import ./rules/basket { Basket }
 import ./rules/children { Lineup }
@@ -8,8 +9,6 @@ import ./rules/flight { Throw }
 import ./rules/samples { all_sharp }
 
 with test_tabs
-
-const opening_prices = [30, 24, 24, 20, 18, 18, 15, 15, 13, 13, 10]
 
 test "the alley opens with eleven prices, and marks the three that are next to rise" {
   tab = open_alley()
@@ -20,8 +19,7 @@ test "the alley opens with eleven prices, and marks the three that are next to r
 test "each tag hangs just under its own basket, while the dots are elsewhere" {
   tab = open_alley()
   tab.set_reduced_motion(true)
-  tab.type("Line", "-50")
-  tab.type("Speed", "100")
+  slide_to(tab, -50, 100)
   for basket in Basket.all {
     rim = tab.bounding_box(css(".basket.of-{basket.name} .rim"))
     tag = tab.bounding_box(css(".tag[data-basket={basket.name}] rect"))
@@ -33,7 +31,7 @@ test "each tag hangs just under its own basket, while the dots are elsewhere" {
 test "the rivals wait for the player's first roll" {
   tab = open_alley()
   wait(20s)
-  expect tab.texts(css(".kid .name")) == ["Mina", "You", "Theo", "Juno"]
+  expect names(tab) == ["Mina", "You", "Theo", "Juno"]
   expect shirts(tab) == [0, 0, 0, 0] and tab.count(css(".kid .ready")) == 4
 }
 
@@ -109,13 +107,13 @@ test "a game stands still in a hidden tab" {
 
 test "the sign says whose ball it is" {
   tab = open_alley()
-  expect tab.texts(css(".prompt")) == ["You go first. Aim at a basket, and roll!"]
+  expect sign(tab) == "You go first. Aim at a basket, and roll!"
   roll_at(tab, 0, 34)
-  expect tab.texts(css(".prompt")) == ["Round 1 of 9 · Your prices are locked in"]
+  expect sign(tab) == "Round 1 of 9 · Your prices are locked in"
   wait(3s)
-  expect tab.texts(css(".prompt")) == ["Round 1 of 9 · Watch where the stickers go"]
+  expect sign(tab) == "Round 1 of 9 · Watch where the stickers go"
   wait(1m)
-  expect tab.texts(css(".prompt")) == ["Round 2 of 9 · Roll when you like"]
+  expect sign(tab) == "Round 2 of 9 · Roll when you like"
 }
 
 test "the scoreboard puts the leader first, and shows each ball in its basket's color" {
@@ -131,7 +129,7 @@ test "the scoreboard puts the leader first, and shows each ball in its basket's 
 test "rivals can be changed freely before the first roll" {
   tab = open_alley()
   tab.press_in("Big kids", "space")
-  expect tab.texts(css(".kid .name")) == ["Kofi", "You", "Zara", "Ines"]
+  expect names(tab) == ["Kofi", "You", "Zara", "Ines"]
   expect tab.attribute("Big kids", "aria-pressed") == "true" and is_holding_ball(tab)
   tab.press("space")
   expect not is_holding_ball(tab)
@@ -145,7 +143,7 @@ test "leaving a game asks first, and the game waits for the answer" {
   tab.click("Keep playing")
   expect shirts(tab) == [0, 0, 0, 0] and tab.is_focused("Roll")
   wait(2500ms)
-  expect shirts(tab) == [0, 10, 0, 0] and tab.texts(css(".kid .name"))[0] == "Mina"
+  expect shirts(tab) == [0, 10, 0, 0] and names(tab)[0] == "Mina"
 }
 
 test "leaving a game asks first in every round, and not once it's over" {
@@ -168,15 +166,14 @@ test "a new game is against the same rivals" {
   tab = open_alley()
   tab.click("Big kids")
   tab.click("New game")
-  expect tab.texts(css(".kid .name")) == ["Kofi", "You", "Zara", "Ines"]
+  expect names(tab) == ["Kofi", "You", "Zara", "Ines"]
 }
 
 test "a new game forgets the old one, and the balls that were in the air" {
   tab = open_alley()
   roll_at(tab, 0, 34)
   wait(3s)
-  tab.click("New game")
-  tab.click("Start a new game")
+  leave_game(tab)
   wait(10s)
   expect shirts(tab) == [0, 0, 0, 0] and tags(tab) == opening_prices
   expect tab.count(css(".ball")) == 4 and tab.count(css(".rolled, .line")) == 0
@@ -213,7 +210,7 @@ test "a new game brings the alley into view on an upright phone, and Keep playin
   tab = open_alley()
   tab.resize(390, 844)
   scroll_to_scores(tab)
-  fill_places(tab, ["WWWWWWWWWW", "Ben", "Mina (fair)", "Theo (shaky)"])
+  fill_places(tab, ["WWWWWWWWWW", "Ben", mina, theo])
   tab.type("Hand in place 1", "very wild")
   tab.click("Start")
   expect_alley_in_view(tab)
@@ -227,7 +224,7 @@ test "a new game brings the alley into view on an upright phone, and Keep playin
   tab.click("Keep playing")
   expect tab.bounding_box(css("#alley")).y < 0.0
   tab.click("Classmates")
-  tab.click("Start a new game")
+  agree_to_leave(tab)
   expect_alley_in_view(tab)
 }
 

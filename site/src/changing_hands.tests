@@ -1,16 +1,12 @@
 // Friends who change a hand in the scores.
 import test_tabs { BrowserTab, css, open_blank_tab, role, wait }
 import ./helpers {
-  aim, change_hand, come_back_with, fill_places, hands, names, open_alley, open_with, roll_at,
-  shirts, tags, turn,
+  aim, average, change_hand, come_back_with, hands, leave_game, names, odds, open_alley, open_with,
+  records, roll_at, shirts, start_with, tags, turn,
 }
 import ./rules/samples { four_friends, mixed_hands, two_friends }
 
 with test_tabs
-
-fn likeliest(tab: BrowserTab) -> Text { tab.texts(css(".odds li"))[0] }
-fn average(tab: BrowserTab) -> Text { tab.texts(css(".worth strong"))[0] }
-fn records(tab: BrowserTab) -> List<Text> { tab.texts(css(".record")) }
 
 test "Ben's hand changes on his turn and Di's on Cy's, and the next game and the form have them" {
   set_time_limit(120s)
@@ -18,23 +14,22 @@ test "Ben's hand changes on his turn and Di's on Cy's, and the next game and the
   roll_at(tab, 0, 34)
   wait(3s)
   expect shirts(tab) == [10, 0, 0, 0] and turn(tab) == "Ben's turn"
-  expect likeliest(tab) == "38% for 15 in the Heart" and average(tab) == "6.8"
+  expect odds(tab)[0] == "38% for 15 in the Heart" and average(tab) == "6.8"
   change_hand(tab, "Ben", "sharp")
   expect hands(tab) == ["sharp", "sharp", "fair", "fair"] and tab.count(css("dialog[open]")) == 0
   expect tab.stored(:local, "people") is none
   expect turn(tab) == "Ben's turn" and aim(tab) == ["14 right", "57"]
-  expect likeliest(tab) == "100% for 15 in the Heart" and tab.count(css(".dot.of-heart")) == 50
+  expect odds(tab)[0] == "100% for 15 in the Heart" and tab.count(css(".dot.of-heart")) == 50
   tab.press("space")
   wait(3s)
   expect shirts(tab) == [10, 15, 0, 0] and tags(tab) == [35, 28, 27, 20, 18, 18, 15, 8, 13, 13, 5]
 
   change_hand(tab, "Di", "wild")
-  expect turn(tab) == "Cy's turn" and likeliest(tab) == "84% for 8 in the Heart"
+  expect turn(tab) == "Cy's turn" and odds(tab)[0] == "84% for 8 in the Heart"
   roll_at(tab, -50, 100)
   wait(3s)
-  expect turn(tab) == "Di's turn" and likeliest(tab) == "52% for 8 in the Heart"
-  tab.click("New game")
-  tab.click("Start a new game")
+  expect turn(tab) == "Di's turn" and odds(tab)[0] == "52% for 8 in the Heart"
+  leave_game(tab)
   expect records(tab) == ["Ana", "Ben", "Cy", "Di"].map(name => "{name} has won 0 of 1 game.")
   expect hands(tab) == ["sharp", "sharp", "fair", "wild"]
   tab.click("Friends")
@@ -45,15 +40,14 @@ test "Ben's hand changes on his turn and Di's on Cy's, and the next game and the
 test "the keyboard alone changes a hand before the first roll, and neither aims nor starts the game" {
   set_time_limit(120s)
   tab = open_alley()
-  fill_places(tab, ["Zara (sharp)", "Ana", "Pip (very wild)", "Ben"])
-  tab.click("Start")
+  start_with(tab, ["Zara (sharp)", "Ana", "Pip (very wild)", "Ben"])
   for _ in 0..5 { tab.press("tab") }
   expect tab.is_focused("Ana's hand")
   opener = each("space", "enter", "down")
   for key in ["left", opener, "right", "up", each("space", "enter")] { tab.press(key) }
   expect hands(tab) == ["sharp", "steady", "very wild", "fair"] and tab.is_focused("Ana's hand")
   expect aim(tab) == ["14 right", "57"]
-  expect likeliest(tab) == "92% for 15 in the Heart" and average(tab) == "13.8"
+  expect odds(tab)[0] == "92% for 15 in the Heart" and average(tab) == "13.8"
   wait(10s)
   expect turn(tab) == "Ana's turn" and tab.count(css(".rolled, .sent")) == 0
   expect tab.stored(:local, "game") is none
@@ -157,7 +151,7 @@ test "a new hand outlasts a reload, before the first roll or after it, and while
 fn sight(tab: BrowserTab) -> List<Text?> {
   [
     tab.attribute(css(".surrounds"), "d"),
-    tab.texts(css(".odds li")).map(line => line.cut('%').0).join(" "),
+    odds(tab).map(line => line.cut('%').0).join(" "),
     "{tab.bounding_box(css("#alley")).width}",
   ]
 }
@@ -177,5 +171,5 @@ test "a ball that's been rolled keeps its dots and odds until the next turn" {
   expect tab.count(css(".seat-3 .rolled")) == 1
   expect turn(tab) == "Ben has rolled" and sight(tab) == before
   wait(3s)
-  expect turn(tab) == "Ben's turn" and likeliest(tab).starts_with("100% for")
+  expect turn(tab) == "Ben's turn" and odds(tab)[0].starts_with("100% for")
 }

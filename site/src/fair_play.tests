@@ -1,7 +1,7 @@
 // Plays games on the page, and follows each one with a Game of the test's own. The page's random
 // draws can't be seen, so each ball's slip is read from where the ball is drawn coming down.
 import test_tabs { BrowserTab, css, wait }
-import ./helpers { numbers, open_alley, roll_at, shirts, tags }
+import ./helpers { numbers, open_alley, records, roll_at, shirts, tags }
 import ./rules/ball { Ball }
 import ./rules/basket { Basket }
 import ./rules/children { Lineup, Seat, solo_lineups }
@@ -169,7 +169,7 @@ test "a player who aims perfectly is told so, and their win is announced and rec
 
     expect tab.texts(css(".results h2"))[0].starts_with("You ")
     tab.click("Back to the alley")
-    expect tab.texts(css(".record"))
+    expect records(tab)
       == ["You've won 1 of {played.with_noun("game", "games")}. Your best is {best}."]
     return
   }

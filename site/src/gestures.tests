@@ -2,7 +2,7 @@
 import json
 import random
 import test_tabs { BrowserTab, css, wait }
-import ./helpers { aim, open_touch_screen, turn }
+import ./helpers { aim, open_touch_screen, sign, turn }
 import ./rules/children { Lineup }
 import ./rules/samples { four_friends }
 import ./rules/wobble { Aim }
@@ -72,7 +72,7 @@ fn look(tab: BrowserTab) -> Look {
       json.try_decode<Aim>("{rest.cut('}').0}}") else panic("a roll begins with its aim")
     }),
     can_roll: tab.attribute("Roll", "aria-disabled") != "true",
-    sign: tab.texts(css(".prompt")).join(""),
+    sign: sign(tab),
   }
 }
 

@@ -3,6 +3,8 @@ import json
 import test_tabs { BrowserTab, css, open_blank_tab, open_tab, role, wait }
 import ./rules/children { Lineup }
 
+pub const opening_prices = [30, 24, 24, 20, 18, 18, 15, 15, 13, 13, 10]
+
 // A low frame rate keeps a whole game cheap, and so does silence, since sound needs a real browser.
 // Tabs of the same browser share a saved game.
 pub fn open_alley(browser: Str = "tab") -> BrowserTab {
@@ -35,6 +37,9 @@ pub fn come_back_with(tab: BrowserTab, lineup: Lineup) {
   tab.reload()
 }
 
+pub const mina = "Mina (fair)"
+pub const theo = "Theo (shaky)"
+
 // Opens the form and fills it in. A rival is given by their label, as in "Pip (very wild)".
 pub fn fill_places(tab: BrowserTab, places: [Str; 4]) {
   tab.click("Friends")
@@ -45,10 +50,34 @@ pub fn fill_places(tab: BrowserTab, places: [Str; 4]) {
   }
 }
 
-pub fn roll_at(tab: BrowserTab, line: Int, speed: Int) {
+pub fn start_with(tab: BrowserTab, places: [Str; 4]) {
+  fill_places(tab, places)
+  tab.click("Start")
+}
+
+pub fn agree_to_leave(tab: BrowserTab) { tab.click("Start a new game") }
+
+pub fn leave_game(tab: BrowserTab) {
+  tab.click("New game")
+  agree_to_leave(tab)
+}
+
+pub fn slide_to(tab: BrowserTab, line: Int, speed: Int) {
   tab.type("Line", "{line}")
   tab.type("Speed", "{speed}")
+}
+
+pub fn roll_at(tab: BrowserTab, line: Int, speed: Int) {
+  slide_to(tab, line, speed)
   tab.click("Roll")
+}
+
+// Among four friends, everyone else misses until it's this person's turn.
+pub fn miss_until_turn_of(tab: BrowserTab, name: Str) {
+  while turn(tab) != "{name}'s turn" {
+    roll_at(tab, -50, 100)
+    wait(2s)
+  }
 }
 
 pub fn change_hand(tab: BrowserTab, name: Str, hand: Str) {
@@ -75,6 +104,18 @@ pub fn names(tab: BrowserTab) -> List<Text> { tab.texts(css(".kid .name")) }
 
 // What's said above the sliders, in a game with friends.
 pub fn turn(tab: BrowserTab) -> Text { tab.texts(css(".turn")).join("") }
+
+// What the sign under the board says.
+pub fn sign(tab: BrowserTab) -> Text { tab.texts(css(".prompt")).join("") }
+
+// The chances of the aim on show, likeliest first, and what it wins on average.
+pub fn odds(tab: BrowserTab) -> List<Text> { tab.texts(css(".odds li")) }
+pub fn average(tab: BrowserTab) -> Text { tab.texts(css(".worth strong")).join("") }
+
+// The line under the scores for each person, from left to right.
+pub fn records(tab: BrowserTab) -> List<Text> { tab.texts(css(".record")) }
+
+pub fn balls_landed(tab: BrowserTab) -> Int { tab.count(css(".scoreboard .rolled")) }
 
 pub fn is_holding_ball(tab: BrowserTab) -> Bool { tab.count(css(".kid.seat-1 .ready")) == 1 }
 

@@ -1,6 +1,6 @@
 // Names show as they were typed, and fit.
 import test_tabs { BoundingBox, BrowserTab, css, open_blank_tab }
-import ./helpers { come_back_with, fill_places, names, open_alley, open_with, play_out }
+import ./helpers { come_back_with, fill_places, names, open_alley, open_with, play_out, start_with }
 import ./rules/children { Child, by_seat }
 import ./rules/samples { friends }
 
@@ -50,8 +50,7 @@ test "a name keeps to its own shirt or banner, whatever its letters" {
   for name in [
     "WWWWWWWWWW", "mmmm", "MOMO", "Mary Jo", "<b>Al</b>", "iiiiiiiiii", "Zoë", "ЖЖЖЖ", "﷽﷽",
   ] {
-    fill_places(tab, [name, "Ben", "Cy", "Di"])
-    tab.click("Start")
+    start_with(tab, [name, "Ben", "Cy", "Di"])
     backing = if tab.count(css(".banner")) == 1 { ".banner" } else { ".kid.seat-0 .shirt" }
     box = tab.bounding_box(css(backing))
     expect (name, is_within(tab.bounding_box(css(".kid.seat-0 .name")), box)) == (name, true)

@@ -1,6 +1,8 @@
 // What the page saved before friends could play. The figures here are those that it gave then.
 import test_tabs { css, wait }
-import ./helpers { is_holding_ball, open_alley, play_out, roll_at, shirts, tags }
+import ./helpers {
+  is_holding_ball, names, open_alley, play_out, records, roll_at, shirts, sign, tags,
+}
 import ./rules/basket { Basket }
 import ./rules/diary { Diary }
 import ./rules/samples { at_star }
@@ -28,10 +30,10 @@ test "an old game comes back as it was, and the player may roll while a rival's 
   tab.store(:local, "rivals", `"big_kids"`, is_heard: false)
   tab.store(:local, "records", `{"big_kids":{"played":5,"won":2,"best":300}}`, is_heard: false)
   tab.reload()
-  expect tab.texts(css(".prompt")) == ["Round 4 of 9 · Paused until you carry on"]
-  expect tab.texts(css(".kid .name")) == ["Kofi", "You", "Zara", "Ines"]
+  expect sign(tab) == "Round 4 of 9 · Paused until you carry on"
+  expect names(tab) == ["Kofi", "You", "Zara", "Ines"]
   expect shirts(tab) == [0, 35, 119, 23] and tags(tab) == [17, 19, 24, 3, 42, 33, 22, 4, 13, 13, 10]
-  expect tab.texts(css(".record")) == ["You've won 2 of 5 games. Your best is 300."]
+  expect records(tab) == ["You've won 2 of 5 games. Your best is 300."]
 
   tab.click("Carry on")
   wait(1s)
@@ -40,7 +42,7 @@ test "an old game comes back as it was, and the player may roll while a rival's 
   expect not is_holding_ball(tab)
   play_out(tab, -50, 100)
   tab.reload()
-  expect tab.texts(css(".record")) == ["You've won 2 of 6 games. Your best is 300."]
+  expect records(tab) == ["You've won 2 of 6 games. Your best is 300."]
 }
 
 test "an old game plays to the very end that it would have had" {
@@ -68,7 +70,7 @@ test "a game and a set-up whose names are now refused are dropped uncounted" wit
   tab.store(:local, "rivals", `{"friends":` + party + "}", is_heard: false)
   tab.store(:local, "friends", party, is_heard: false)
   tab.reload()
-  expect tab.texts(css(".kid .name")) == ["Mina", "You", "Theo", "Juno"] and is_holding_ball(tab)
+  expect names(tab) == ["Mina", "You", "Theo", "Juno"] and is_holding_ball(tab)
   roll_at(tab, 0, 34)
   expect not is_holding_ball(tab) and tab.stored(:local, "people") is none
 }
@@ -81,7 +83,7 @@ test "and one whose names still pass comes back as they were typed" with test_ta
   tab.store(:local, "game", game, is_heard: false)
   tab.store(:local, "friends", party, is_heard: false)
   tab.reload()
-  expect tab.texts(css(".kid .name")) == ["İpek", "Işık", "Mina", "Theo"]
+  expect names(tab) == ["İpek", "Işık", "Mina", "Theo"]
   expect tab.is_visible("Carry on")
   tab.click("Friends")
   expect tab.value("Name in place 2") == "Işık"

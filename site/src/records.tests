@@ -3,7 +3,8 @@ import random
 import test_tabs { css, wait }
 import unicode
 import ./helpers {
-  come_back_with, fill_places, open_alley, open_with, play_out, roll_at, shirts, turn,
+  agree_to_leave, come_back_with, leave_game, mina, open_alley, open_with, play_out, records,
+  roll_at, shirts, start_with, theo, turn,
 }
 import ./rules/children { by_seat }
 import ./rules/record { Record }
@@ -21,9 +22,9 @@ test "a finished game is counted once, for its own rivals, and outlasts a reload
   tab.click("Back to the alley")
   tab.click("See the results")
   tab.reload()
-  expect tab.texts(css(".record")) == ["You've won 0 of 1 game. Your best is {score}."]
+  expect records(tab) == ["You've won 0 of 1 game. Your best is {score}."]
   tab.click("Big kids")
-  expect tab.texts(css(".record")) == [no_games]
+  expect records(tab) == [no_games]
 }
 
 test "a worse game doesn't replace the best, and another tab's games are kept" {
@@ -33,7 +34,7 @@ test "a worse game doesn't replace the best, and another tab's games are kept" {
   tab.store(:local, "records", `{"classmates":{"played":3,"won":2,"best":250}}`)
   play_out(tab, -50, 100)
   tab.click("Back to the alley")
-  expect tab.texts(css(".record")) == ["You've won 2 of 4 games. Your best is 250."]
+  expect records(tab) == ["You've won 2 of 4 games. Your best is 250."]
 }
 
 test "a game that's left is a loss against its own rivals, and leaves the best score alone" {
@@ -44,13 +45,13 @@ test "a game that's left is a loss against its own rivals, and leaves the best s
   tab.click("Big kids")
   expect tab.has_text(css("dialog.confirm"), "It will count as a loss.")
   tab.click("Keep playing")
-  expect tab.texts(css(".record")) == ["You've won 2 of 5 games. Your best is 140."]
+  expect records(tab) == ["You've won 2 of 5 games. Your best is 140."]
 
   tab.click("Big kids")
-  tab.click("Start a new game")
-  expect tab.texts(css(".record")) == [no_games]
+  agree_to_leave(tab)
+  expect records(tab) == [no_games]
   tab.click("Classmates")
-  expect tab.texts(css(".record")) == ["You've won 2 of 6 games. Your best is 140."]
+  expect records(tab) == ["You've won 2 of 6 games. Your best is 140."]
 }
 
 test "leaving while ahead is no win, and sets no best score" {
@@ -58,9 +59,8 @@ test "leaving while ahead is no win, and sets no best score" {
   roll_at(tab, 0, 34)
   wait(3s)
   expect shirts(tab) == [0, 10, 0, 0]
-  tab.click("New game")
-  tab.click("Start a new game")
-  expect tab.texts(css(".record")) == ["You've won 0 of 1 game."]
+  leave_game(tab)
+  expect records(tab) == ["You've won 0 of 1 game."]
 }
 
 test "a finished game isn't counted again when the next one begins" {
@@ -68,14 +68,14 @@ test "a finished game isn't counted again when the next one begins" {
   tab = open_alley()
   play_out(tab, -50, 100)
   tab.click("Play again")
-  expect tab.texts(css(".record")) == ["You've won 0 of 1 game."]
+  expect records(tab) == ["You've won 0 of 1 game."]
 }
 
 test "the game still opens if what was saved can't be read" {
   tab = open_alley()
   tab.store(:local, "records", "nonsense")
   tab.reload()
-  expect tab.texts(css(".record")) == [no_games]
+  expect records(tab) == [no_games]
 }
 
 test "a game still ends with its results if it can't be saved" {
@@ -93,8 +93,7 @@ test "a game still ends with its results if the saved count can go no higher" {
   tab.store(:local, "records", `{"classmates":{"played":9223372036854775807,"won":2,"best":250}}`)
   play_out(tab, -50, 100)
   tab.click("Back to the alley")
-  expect tab.texts(css(".record"))
-    == ["You've won 2 of 9,223,372,036,854,775,807 games. Your best is 250."]
+  expect records(tab) == ["You've won 2 of 9,223,372,036,854,775,807 games. Your best is 250."]
 }
 
 test "each friend's record follows their name, and the three old records never change" {
@@ -102,11 +101,11 @@ test "each friend's record follows their name, and the three old records never c
   old_records = `{"classmates":{"played":5,"won":2,"best":140}}`
   tab = open_with(four_friends())
   tab.store(:local, "records", old_records)
-  expect tab.texts(css(".record"))[0] == "Ana has no games yet."
+  expect records(tab)[0] == "Ana has no games yet."
   play_out(tab, 0, 34)
   tab.click("Back to the alley")
   expect shirts(tab) == [18, 13, 11, 10]
-  expect tab.texts(css(".record")) == [
+  expect records(tab) == [
     "Ana has won 1 of 1 game, with a best of 18.",
     "Ben has won 0 of 1 game, with a best of 13.",
     "Cy has won 0 of 1 game, with a best of 11.",
@@ -122,7 +121,7 @@ test "each friend's record follows their name, and the three old records never c
   play_out(tab, -50, 100)
   tab.click("Back to the alley")
   expect shirts(tab) == [0, 15, 15, 0]
-  expect tab.texts(css(".record")) == [
+  expect records(tab) == [
     "Di has won 0 of 2 games, with a best of 10.",
     "ANA has won 2 of 2 games, with a best of 18.",
     "Ben has won 1 of 2 games, with a best of 15.",
@@ -130,7 +129,7 @@ test "each friend's record follows their name, and the three old records never c
   ]
 
   come_back_with(tab, four_friends())
-  expect tab.texts(css(".record"))[2] == "Cy has won 0 of 1 game, with a best of 11."
+  expect records(tab)[2] == "Cy has won 0 of 1 game, with a best of 11."
   expect tab.stored(:local, "records") == old_records
 }
 
@@ -147,23 +146,20 @@ test "a game that's left is a loss for each person, whatever they're called, onc
   tab.click("New game")
   expect tab.stored(:local, "people") is none
   roll_at(tab, 0, 34)
-  tab.click("New game")
-  tab.click("Start a new game")
+  leave_game(tab)
   tab.reload()
   expect turn(tab) == "classmates's turn" and tab.stored(:local, "records") is none
-  expect tab.texts(css(".record"))
+  expect records(tab)
     == ["classmates", "__proto__", "You", `"\`].map(name => "{name} has won 0 of 1 game.")
 }
 
 test "İpek and ipek have one record" {
   tab = open_alley()
-  fill_places(tab, ["İpek", "Ben", "Mina (fair)", "Theo (shaky)"])
-  tab.click("Start")
+  start_with(tab, ["İpek", "Ben", mina, theo])
   roll_at(tab, 0, 34)
-  fill_places(tab, ["ipek", "BEN", "Mina (fair)", "Theo (shaky)"])
-  tab.click("Start")
-  tab.click("Start a new game")
-  expect tab.texts(css(".record")) == ["ipek has won 0 of 1 game.", "BEN has won 0 of 1 game."]
+  start_with(tab, ["ipek", "BEN", mina, theo])
+  agree_to_leave(tab)
+  expect records(tab) == ["ipek has won 0 of 1 game.", "BEN has won 0 of 1 game."]
 }
 
 test "the two records that were once saved for her are added up, and her next game counts once" {
@@ -175,14 +171,12 @@ test "the two records that were once saved for her are added up, and her next ga
       + "\u{307}"
       + `pek":{"played":2,"won":1,"best":18},"ipek":{"played":1,"won":1,"best":25}}`,
   )
-  fill_places(tab, ["İPEK", "Ben", "Mina (fair)", "Theo (shaky)"])
-  tab.click("Start")
-  expect tab.texts(css(".record"))[0] == "İPEK has won 2 of 3 games, with a best of 25."
+  start_with(tab, ["İPEK", "Ben", mina, theo])
+  expect records(tab)[0] == "İPEK has won 2 of 3 games, with a best of 25."
   roll_at(tab, 0, 34)
-  tab.click("New game")
-  tab.click("Start a new game")
+  leave_game(tab)
   for _ in 0..2 {
-    expect tab.texts(css(".record"))[0] == "İPEK has won 2 of 4 games, with a best of 25."
+    expect records(tab)[0] == "İPEK has won 2 of 4 games, with a best of 25."
     tab.reload()
   }
 }
@@ -212,11 +206,10 @@ test "whatever spellings games were saved under, each game and win shows once, f
     for games in 5..=6 {
       typed = by_seat(seat => people[seat][dice.below(people[seat].size)])
       come_back_with(tab, all_sharp([typed[0], typed[1], typed[2], typed[3]]))
-      expect tab.texts(css(".record")).map(line => "{line.cut_text(" has ").1 else ""}")
+      expect records(tab).map(line => "{line.cut_text(" has ").1 else ""}")
         == totals.map(total => "won {total.won} of {games} games, with a best of {total.best}.")
       tab.click("Roll")
-      tab.click("New game")
-      tab.click("Start a new game")
+      leave_game(tab)
     }
   }
 }

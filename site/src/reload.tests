@@ -1,15 +1,16 @@
 // What a reload does to a game.
 import random
 import test_tabs { BrowserTab, css, role, wait }
-import ./helpers { is_holding_ball, names, open_alley, play_out, roll_at, shirts, tags }
+import ./helpers {
+  balls_landed, is_holding_ball, leave_game, names, open_alley, opening_prices, play_out, records,
+  roll_at, shirts, sign, tags,
+}
 import ./rules/basket { Basket }
 import ./rules/children { solo_lineups }
 import ./rules/diary { Diary }
 import ./rules/samples { at_apple }
 
 with test_tabs
-
-const opening_prices = [30, 24, 24, 20, 18, 18, 15, 15, 13, 13, 10]
 
 // Where the player's ball is drawn, which depends on its slip.
 fn place_of_ball(tab: BrowserTab) -> Text? { tab.attribute(css(".ball.seat-1"), "transform") }
@@ -38,8 +39,8 @@ test "a ball that's on its way at a reload waits for Carry on, and goes where it
 fn state_of_play(tab: BrowserTab) -> List<Text> {
   arrows = Basket.all.map(basket => "{tab.count(css(".tag[data-basket={basket.name}] .rising"))}")
   chart = Basket.all.filter_map(basket => tab.attribute(css(".chart .of-{basket.name}"), "points"))
-  round = tab.texts(css(".prompt")).map(sign => "{sign.cut_text(" · ").0}")
-  tab.texts(css(".tag, .kid, .scoreboard li, .line, .record")) + arrows + chart + round
+  round = "{sign(tab).cut_text(" · ").0}"
+  tab.texts(css(".tag, .kid, .scoreboard li, .line")) + records(tab) + arrows + chart + [round]
 }
 
 // Where each child's latest ball is drawn, be it in their hand or on its way.
@@ -72,7 +73,7 @@ test "no reload changes a game, whenever it comes, and the game is counted once"
   tab = open_alley()
   tab.click(lineup.label())
   roll_at(tab, 0, 74)
-  while tab.count(css(".scoreboard .rolled")) < 36 {
+  while balls_landed(tab) < 36 {
     if is_holding_ball(tab) and chance.below(3) == 0 {
       roll_at(tab, chance.below(61) - 30, 30 + chance.below(65))
     }
@@ -87,13 +88,13 @@ test "no reload changes a game, whenever it comes, and the game is counted once"
 
   (score, wins) = (shirts(tab)[1], Int(shirts(tab).max() == shirts(tab)[1]))
   tab.reload()
-  expect tab.texts(css(".record")) == ["You've won {wins} of 1 game. Your best is {score}."]
+  expect records(tab) == ["You've won {wins} of 1 game. Your best is {score}."]
 }
 
 test "three reloads in round 5 leave me my ball, and a rival theirs at the price of its release" {
   set_time_limit(120s)
   tab = open_alley()
-  while not tab.has_text(css(".prompt"), "Round 5") {
+  while not sign(tab).contains("Round 5") {
     if is_holding_ball(tab) { roll_at(tab, 0, 74) }
     wait(100ms)
   }
@@ -118,7 +119,7 @@ test "three reloads in round 5 leave me my ball, and a rival theirs at the price
     expect tab.count(css(".scoreboard .seat-{seat} .rolled")) == 9
   }
 
-  expect tab.has_text(css(".record"), " of 1 game.")
+  expect records(tab)[0].contains(" of 1 game.")
 }
 
 // The player holds their second ball, and no rival has rolled theirs.
@@ -143,7 +144,7 @@ test "until Carry on, nothing moves and no ball is rolled, even after a dialog" 
   tab.click(css("#alley"))
   wait(20s)
   expect state_of_play(tab) == state and tab.count(css(".kid .ready")) == 4
-  expect tab.texts(css(".prompt")) == ["Round 2 of 9 · Paused until you carry on"]
+  expect sign(tab) == "Round 2 of 9 · Paused until you carry on"
 }
 
 test "no way of carrying on rolls a ball, and the next Space does" {
@@ -167,12 +168,11 @@ test "no way of carrying on rolls a ball, and the next Space does" {
 
 test "a game that came back can be left, and is then counted once and doesn't come back" {
   tab = reloaded_in_second_round()
-  tab.click("New game")
-  tab.click("Start a new game")
+  leave_game(tab)
   expect tab.is_visible("Roll")
   tab.reload()
   expect shirts(tab) == [0, 0, 0, 0] and tab.is_visible("Roll")
-  expect tab.texts(css(".record")) == ["You've won 0 of 1 game."]
+  expect records(tab) == ["You've won 0 of 1 game."]
 }
 
 fn finished_game() -> Text {
@@ -197,7 +197,7 @@ test "a saved game that's cut off, breaks a rule or is over is dropped uncounted
   tab.store(:local, "game", spoiled, is_heard: false)
   tab.reload()
   expect tags(tab) == opening_prices and tab.is_visible("Roll") and tab.count(role(:alert)) == 0
-  expect tab.texts(css(".record")) == ["You've won 2 of 5 games. Your best is 140."]
+  expect records(tab) == ["You've won 2 of 5 games. Your best is 140."]
   roll_at(tab, 0, 34)
   tab.reload()
   expect tab.is_visible("Carry on")
@@ -229,7 +229,7 @@ test "with no game under way, a new one opens against the rivals last chosen" {
   tab.click("Big kids")
   tab.reload()
   expect names(tab) == ["Kofi", "You", "Zara", "Ines"] and tab.is_visible("Roll")
-  expect tab.texts(css(".record")) == ["No games against them yet."]
+  expect records(tab) == ["No games against them yet."]
 }
 
 test "a reload between the last ball and the results counts the game once" {
@@ -245,7 +245,7 @@ test "a reload between the last ball and the results counts the game once" {
   for _ in 0..2 {
     tab.reload()
     expect names(tab) == ["Pip", "You", "Lulu", "Otto"]
-    expect tab.texts(css(".prompt")) == ["You go first. Aim at a basket, and roll!"]
-    expect tab.texts(css(".record")) == ["You've won 0 of 1 game."]
+    expect sign(tab) == "You go first. Aim at a basket, and roll!"
+    expect records(tab) == ["You've won 0 of 1 game."]
   }
 }

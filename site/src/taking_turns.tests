@@ -1,6 +1,9 @@
 // Friends who share the controls.
 import test_tabs { BrowserTab, css, open_blank_tab, wait }
-import ./helpers { aim, come_back_with, names, open_with, roll_at, shirts, tags, turn }
+import ./helpers {
+  aim, average, come_back_with, miss_until_turn_of, names, odds, open_with, roll_at, shirts, sign,
+  slide_to, tags, turn,
+}
 import ./rules/samples { four_friends, mixed_hands, two_friends }
 
 with test_tabs
@@ -14,30 +17,24 @@ fn is_pictured_up(tab: BrowserTab, seat: Int) -> Bool {
 test "Ana's presses roll only her ball, and Ben then has his own aim, dots and odds" {
   tab = open_with(mixed_hands())
   expect turn(tab) == "Ana's turn" and is_pictured_up(tab, 0) and tab.count(css(".kid .ready")) == 1
-  expect tab.texts(css(".prompt")) == ["Round 1 of 9 · Ana's turn"]
-  expect tab.texts(css(".odds li")) == ["100% for 15 in the Heart"]
-  tab.type("Line", "0")
-  tab.type("Speed", "34")
+  expect sign(tab) == "Round 1 of 9 · Ana's turn"
+  expect odds(tab) == ["100% for 15 in the Heart"]
+  slide_to(tab, 0, 34)
   tab.double_click("Roll")
   wait(500ms)
   tab.press("space")
   wait(1100ms)
   expect turn(tab) == "Ana has rolled" and tab.count(css(".spotlight, .kid .ready")) == 0
-  expect tab.texts(css(".prompt")) == ["Round 1 of 9 · Wait for the ball to land"]
+  expect sign(tab) == "Round 1 of 9 · Wait for the ball to land"
 
   wait(1m)
   expect shirts(tab) == [10, 0, 0, 0] and tab.count(css(".rolled")) == 1
   expect tags(tab) == [32, 26, 25, 20, 18, 18, 15, 15, 13, 13, 5]
   expect turn(tab) == "Ben's turn" and is_pictured_up(tab, 1) and aim(tab) == ["14 right", "57"]
-  odds = tab.texts(css(".odds li"))
-  expect odds[0] == "38% for 15 in the Heart" and odds.last() == "56% miss"
-  expect tab.texts(css(".worth strong")) == ["6.8"] and tab.count(css(".dot.of-heart")) == 19
+  expect odds(tab)[0] == "38% for 15 in the Heart" and odds(tab).last() == "56% miss"
+  expect average(tab) == "6.8" and tab.count(css(".dot.of-heart")) == 19
 
-  while turn(tab) != "Ana's turn" {
-    roll_at(tab, -50, 100)
-    wait(2s)
-  }
-
+  miss_until_turn_of(tab, "Ana")
   expect aim(tab) == ["center", "34"] and tab.count(css(".rolled")) == 7
 }
 
@@ -111,11 +108,10 @@ test "rivals wait for the first roll, and then roll at their times while a frien
   roll_at(tab, -50, 100)
   expect_rivals_to_roll(tab, "Z", "P")
   wait(1m)
-  expect tab.texts(css(".prompt")) == ["Round 1 of 9 · Ben's turn"]
-    and tab.count(css(".rolled")) == 3
+  expect sign(tab) == "Round 1 of 9 · Ben's turn" and tab.count(css(".rolled")) == 3
 
   roll_at(tab, -50, 100)
-  while not tab.has_text(css(".prompt"), "Round 2") { wait(100ms) }
+  while not sign(tab).contains("Round 2") { wait(100ms) }
   expect turn(tab) == "Ben's turn"
   expect_rivals_to_roll(tab, "P", "Z")
 }
@@ -136,7 +132,7 @@ test "a game comes back with its names, hands and turn, and nobody rolls until B
   roll_at(tab, 0, 34)
   wait(500ms)
   tab.reload()
-  expect tab.texts(css(".prompt")) == ["Round 1 of 9 · Paused until you carry on"]
+  expect sign(tab) == "Round 1 of 9 · Paused until you carry on"
   expect names(tab) == ["Ana", "Ben", "Cy", "Di"] and shirts(tab) == [10, 0, 0, 0]
   expect tab.texts(css(".hand")) == List.filled(4, "sharp aim")
 

@@ -1,8 +1,9 @@
 // The page, open twice in one browser.
 import random
-import test_tabs { BrowserTab, css, wait }
+import test_tabs { wait }
 import ./helpers {
-  change_hand, fill_places, hands, names, open_alley, open_with, play_out, roll_at, shirts,
+  agree_to_leave, balls_landed, change_hand, hands, names, open_alley, open_with, play_out, records,
+  roll_at, shirts, sign, start_with,
 }
 import ./rules/samples { two_friends }
 
@@ -26,15 +27,15 @@ test "a game that's finished in one tab can't be finished or left in the other" 
   (first, second) = (open_alley(), open_alley())
   play_out(first, -50, 100)
   second.click("New game")
-  expect second.is_visible("Roll") and second.texts(css(".record")) == [one_loss]
+  expect second.is_visible("Roll") and records(second) == [one_loss]
 }
 
 test "a game that both tabs agree to leave is counted once" {
   (first, second) = (open_alley(), open_alley())
   roll_at(first, 0, 34)
   for tab in [first, second] { tab.click("New game") }
-  for tab in [first, second] { tab.click("Start a new game") }
-  for tab in [first, second] { expect tab.texts(css(".record")) == [one_loss] }
+  for tab in [first, second] { agree_to_leave(tab) }
+  for tab in [first, second] { expect records(tab) == [one_loss] }
 }
 
 test "a tab that slept while its game was counted elsewhere neither saves it nor counts it" {
@@ -44,11 +45,11 @@ test "a tab that slept while its game was counted elsewhere neither saves it nor
   if move == "leave" { tab.click("New game") }
   if move == "carry on" { tab.reload() }
   tab.store(:local, "game", none, is_heard: false)
-  if move == "leave" { tab.click("Start a new game") }
+  if move == "leave" { agree_to_leave(tab) }
   if move == "carry on" { tab.click("Carry on") }
   wait(5s)
   expect tab.stored(:local, "game") is none and tab.stored(:local, "records") is none
-  expect tab.texts(css(".prompt")) == ["You go first. Aim at a basket, and roll!"]
+  expect sign(tab) == "You go first. Aim at a basket, and roll!"
 }
 
 test "a tab that slept while a game began elsewhere doesn't replace it" {
@@ -73,10 +74,8 @@ test "a tab that has closed one game's results shows those of a game that it tak
   second.close()
   first.click("Carry on")
   play_out(first, -50, 100)
-  expect first.texts(css(".record")) == ["You've won 0 of 2 games."]
+  expect records(first) == ["You've won 0 of 2 games."]
 }
-
-fn balls_landed(tab: BrowserTab) -> Int { tab.count(css(".scoreboard .rolled")) }
 
 test "two tabs that keep taking a game from each other lose no ball, and count it once" {
   set_time_limit(240s)
@@ -93,7 +92,7 @@ test "two tabs that keep taking a game from each other lose no ball, and count i
 
   wait(10s)
   expect tabs.map(tab => balls_landed(tab)).sorted() == [0, 36]
-  for tab in tabs { expect tab.texts(css(".record")) == [one_loss] }
+  for tab in tabs { expect records(tab) == [one_loss] }
 }
 
 test "a friends' game that two tabs keep taking from each other counts once for each person" {
@@ -110,7 +109,7 @@ test "a friends' game that two tabs keep taking from each other counts once for 
   wait(10s)
   expect tabs.map(tab => balls_landed(tab)).sorted() == [0, 36]
   for tab in tabs {
-    expect tab.texts(css(".record")).map(line => line.contains(" of 1 game")) == [true, true]
+    expect records(tab).map(line => line.contains(" of 1 game")) == [true, true]
   }
 }
 
@@ -145,8 +144,7 @@ test "before the first roll, a change of hand doesn't undo one that another tab 
 
 test "a new hand is remembered though another tab has since started other friends" {
   (first, second) = (open_with(two_friends()), open_alley())
-  fill_places(second, ["Cy", "Di", "Eve", "Flo"])
-  second.click("Start")
+  start_with(second, ["Cy", "Di", "Eve", "Flo"])
   change_hand(first, "Ana", "steady")
   first.click("New game")
   expect names(first) == ["Zara", "Ana", "Pip", "Ben"] and hands(first)[1] == "steady"

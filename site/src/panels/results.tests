@@ -1,7 +1,7 @@
 import test_tabs { BrowserTab, css, role, wait }
 import ../helpers {
-  change_hand, hands, is_holding_ball, numbers, open_alley, open_with, play_out, roll_at, shirts,
-  tags, turn,
+  average, balls_landed, change_hand, hands, is_holding_ball, numbers, open_alley, open_with,
+  play_out, records, roll_at, shirts, sign, tags, turn,
 }
 import ../rules/basket { Basket }
 import ../rules/diary { Diary }
@@ -20,7 +20,7 @@ test "the results of a whole game agree with its 36 balls" {
   tab = open_alley()
   play_out(tab, 0, 74)
   scores = List.filled_by(4, seat => numbers(tab, ".scoreboard .seat-{seat} .rolled").sum())
-  expect tab.count(css(".scoreboard .rolled")) == 36 and tags(tab).sum() == 200
+  expect balls_landed(tab) == 36 and tags(tab).sum() == 200
   expect shirts(tab) == scores
   expect numbers(tab, ".album small") == numbers(tab, ".scoreboard .seat-1 .rolled")
   expect tab.texts(css(".summary strong"))[0] == "{scores[1]} stickers"
@@ -42,7 +42,7 @@ test "the same aim sometimes hits and sometimes misses, and was expected to win 
   for _ in 0..9 {
     while not is_holding_ball(tab) { wait(1s) }
     roll_at(tab, 0, 74)
-    promised += tab.texts(css(".worth strong"))[0].to_float() else panic("the odds are a number")
+    promised += average(tab).to_float() else panic("the odds are a number")
   }
 
   play_out(tab, 0, 74)
@@ -151,7 +151,7 @@ test "Ana rolls with two hands and wins, both buttons are in view, and the next 
   roll_at(tab, 0, 34)
   wait(2s)
   miss(tab, 6)
-  expect tab.texts(css(".prompt")) == ["Round 2 of 9 · Ana's turn"]
+  expect sign(tab) == "Round 2 of 9 · Ana's turn"
   change_hand(tab, "Ana", "steady")
   roll_at(tab, -50, 100)
   expect turn(tab) == "Ana has rolled"
@@ -161,7 +161,7 @@ test "Ana rolls with two hands and wins, both buttons are in view, and the next 
   expect_buttons_in_view(tab)
 
   tab.click("Back to the alley")
-  expect tab.texts(css(".record"))[0] == "Ana has won 1 of 1 game, with a best of 10."
+  expect records(tab)[0] == "Ana has won 1 of 1 game, with a best of 10."
   expect tab.count(css(".scoreboard button")) == 0
   tab.click("See the results")
   tab.click("Play again")
@@ -183,7 +183,7 @@ test "a hand that rolled no ball isn't named, and the game's end closes an open 
   expect tab.count(role(:option)) == 0
   expect best_for(tab) == ["a sharp hand.", "a wild hand.", "a sharp hand.", "a sharp hand."]
   tab.click("Back to the alley")
-  expect tab.texts(css(".record")).all(line => line.ends_with("won 1 of 1 game."))
+  expect records(tab).all(line => line.ends_with("won 1 of 1 game."))
   tab.press("space")
   tab.click("Play again")
   expect hands(tab) == ["sharp", "wild", "sharp", "shaky"]

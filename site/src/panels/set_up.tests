@@ -1,15 +1,10 @@
 import test_tabs { BrowserTab, css, role, wait }
-import ../helpers { aim, fill_places, names, open_alley, play_out, roll_at, shirts, turn }
+import ../helpers {
+  agree_to_leave, aim, fill_places, leave_game, mina, names, open_alley, play_out, records, roll_at,
+  shirts, start_with, theo, turn,
+}
 
 with test_tabs
-
-const mina = "Mina (fair)"
-const theo = "Theo (shaky)"
-
-fn start_with(tab: BrowserTab, places: [Str; 4]) {
-  fill_places(tab, places)
-  tab.click("Start")
-}
 
 fn saved(tab: BrowserTab) -> List<Text?> {
   ["game", "records", "people", "rivals", "friends"].map(key => tab.stored(:local, key))
@@ -78,16 +73,15 @@ test "a game stands still behind the form, and is left only on Start, after the 
   expect shirts(tab) == [0, 10, 0, 0]
 
   start_with(tab, ["Ana", "Ben", mina, theo])
-  tab.click("Start a new game")
+  agree_to_leave(tab)
   one_loss = `{"classmates":{"played":1,"won":0,"best":0}}`
   expect tab.stored(:local, "records") == one_loss and tab.is_focused("Roll")
   roll_at(tab, 0, 34)
-  tab.click("New game")
-  tab.click("Start a new game")
+  leave_game(tab)
   tab.reload()
   wait(10s)
   expect names(tab) == ["Ana", "Ben", "Mina", "Theo"] and turn(tab) == "Ana's turn"
-  expect tab.texts(css(".record")) == ["Ana has won 0 of 1 game.", "Ben has won 0 of 1 game."]
+  expect records(tab) == ["Ana has won 0 of 1 game.", "Ben has won 0 of 1 game."]
   expect tab.stored(:local, "records") == one_loss and tab.count(css(".rolled")) == 0
 }
 

@@ -1,5 +1,5 @@
 import test_tabs { css, open_blank_tab, wait }
-import ../helpers { aim, is_holding_ball, open_alley, roll_at, shirts, tags }
+import ../helpers { aim, is_holding_ball, open_alley, roll_at, shirts, sign, tags }
 
 with test_tabs
 
@@ -56,7 +56,7 @@ test "a player who keeps clicking on the board rolls as soon as the next round b
     wait(200ms)
   }
 
-  expect tab.texts(css(".prompt")) == ["Round 2 of 9 · Your prices are locked in"]
+  expect sign(tab) == "Round 2 of 9 · Your prices are locked in"
 }
 
 test "a double click on Keep playing doesn't roll the ball at the board behind it" {

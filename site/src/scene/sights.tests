@@ -1,5 +1,5 @@
 import test_tabs { BoundingBox, BrowserTab, css, wait }
-import ../helpers { open_alley, roll_at, tags }
+import ../helpers { average, leave_game, odds, open_alley, roll_at, slide_to, tags }
 import ../rules/basket { Basket }
 import ../rules/children { Lineup, solo_lineups }
 import ../rules/flight { Throw }
@@ -14,15 +14,14 @@ fn number(tab: BrowserTab, selector: Str, name: Str) -> F64 {
 
 test "the dots, the chances and the average all tell the same story" {
   tab = open_alley()
-  tab.type("Line", "0")
-  tab.type("Speed", "92")
+  slide_to(tab, 0, 92)
   crown = tab.count(css(".dot.of-crown"))
   star = tab.count(css(".dot.of-star"))
   missed = tab.count(css(".dot.of-none"))
   expect crown + star + missed == 50 and crown > star > 0
-  expect tab.texts(css(".odds li"))
+  expect odds(tab)
     == ["{2 * crown}% for 30 in the Crown", "{2 * star}% for 20 in the Star", "{2 * missed}% miss"]
-  expect tab.texts(css(".worth strong")) == [(F64(30 * crown + 20 * star) / 50.0).to_fixed(1)]
+  expect average(tab) == (F64(30 * crown + 20 * star) / 50.0).to_fixed(1)
   expect tab.attribute(css(".bar .of-crown"), "style") == "width: {2 * crown}%;"
 }
 
@@ -42,8 +41,7 @@ test "there's a dot for each of your own slips, in the color of the basket that 
 
   // This is just outside the Apple's rim, which bounces some balls in, some out and some to the
   // Sun.
-  tab.type("Line", "11")
-  tab.type("Speed", "34")
+  slide_to(tab, 11, 34)
   throws = Wobble.fair.throws(Aim { line: 11, speed: 34 })
   expect throws.any(throw => throw.fly().basket == :sun and not throw.fly().rims.is_empty())
   expect tab.count(css(".dot")) == 50
@@ -56,17 +54,15 @@ test "there's a dot for each of your own slips, in the color of the basket that 
 
 test "an aim at nothing is worth nothing" {
   tab = open_alley()
-  tab.type("Line", "-50")
-  tab.type("Speed", "100")
-  expect tab.texts(css(".worth strong")) == ["0.0"] and tab.texts(css(".odds li")) == ["100% miss"]
+  slide_to(tab, -50, 100)
+  expect average(tab) == "0.0" and odds(tab) == ["100% miss"]
 }
 
 test "the average follows the prices" {
   tab = open_alley()
   roll_at(tab, 0, 34)
   wait(2200ms)
-  expect tab.texts(css(".odds li"))[0]
-    == "{2 * tab.count(css(".dot.of-apple"))}% for 5 in the Apple"
+  expect odds(tab)[0] == "{2 * tab.count(css(".dot.of-apple"))}% for 5 in the Apple"
 }
 
 test "a rival's ring is as wide as their wobble" {
@@ -175,8 +171,7 @@ test "a ring stays where its ball was sent, though that's no longer the best aim
     shown = tags(tab)
     has_changed = winnings(:wild, planned, shown) < highest_winnings(:wild, shown)
     if has_changed { break }
-    tab.click("New game")
-    tab.click("Start a new game")
+    leave_game(tab)
   }
 
   expect has_changed
@@ -192,8 +187,7 @@ fn touches_a_tag(tab: BrowserTab) -> Bool {
 test "an aim just under the Crown shows all its dots, the cross and the Crown's price" {
   tab = open_alley()
   tab.set_reduced_motion(true)
-  tab.type("Line", "0")
-  tab.type("Speed", "85")
+  slide_to(tab, 0, 85)
   expect ["crown", "star", "none"].map(name => tab.count(css(".dot.of-{name}"))) == [8, 5, 37]
   expect tags(tab)[0] == 30 and not touches_a_tag(tab)
   tab.type("Speed", "92")
@@ -207,8 +201,7 @@ test "an aim at any basket or at any tag touches no tag, and every tag stays tie
   for basket in Basket.all {
     for down in [0.0, basket.radius + 14.0] {
       throw = Throw.at(basket.center() - Point { y: down })
-      tab.type("Line", "{throw.line}")
-      tab.type("Speed", "{throw.speed}")
+      slide_to(tab, throw.line, throw.speed)
       expect not touches_a_tag(tab)
 
       // A box leaves out the stroke, so a level cord's has no height.
