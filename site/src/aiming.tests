@@ -1,26 +1,17 @@
 // Where a press on the board leaves the aim, and when it rolls.
-import test_tabs { BrowserTab, css, wait }
+import test_tabs { wait }
 import ./helpers {
-  aim, is_holding_ball, miss_until_turn_of, odds, open_alley, open_with, shirts, sign, slide_to,
-  tags, turn,
+  aim, alley, click_without_moving, is_holding_ball, miss_until_turn_of, odds, open_alley,
+  open_with, point_at, shirts, sign, slide_to, tags, turn,
 }
 import ./rules/samples { four_friends }
 
 with test_tabs
 
-const board = css("#alley")
-
-fn point_at_apple(tab: BrowserTab) { tab.point_at(board, 350.0, 450.0) }
-
-fn click_without_moving(tab: BrowserTab) {
-  tab.pointer_down()
-  tab.pointer_up()
-}
-
 test "Ben's click with the mouse at rest brings his dots there, and his next one rolls" {
   tab = open_with(four_friends())
   tab.resize(1280, 800)
-  point_at_apple(tab)
+  point_at(tab, :apple)
   click_without_moving(tab)
   wait(3s)
   expect shirts(tab) == [10, 0, 0, 0] and aim(tab) == ["14 right", "57"]
@@ -35,7 +26,7 @@ test "Ben's click with the mouse at rest brings his dots there, and his next one
 
 test "a click brings back the dots that a key moved, and one click rolls while they're there" {
   tab = open_alley()
-  point_at_apple(tab)
+  point_at(tab, :apple)
   for _ in 0..2 { tab.press("left") }
   expect aim(tab) == ["4 left", "34"]
   click_without_moving(tab)
@@ -53,19 +44,19 @@ test "passing over the board loses no aim, and Space still rolls where the mouse
   tab = open_with(four_friends())
   tab.resize(1280, 800)
   slide_to(tab, 0, 92)
-  tab.point_at(board, 434.0, 326.0)
+  point_at(tab, :heart)
   expect aim(tab) == ["14 right", "57"]
-  tab.point_at(board, 56.0, 240.0)
+  tab.point_at(alley, 56.0, 240.0)
   expect aim(tab) == ["49 left", "73"]
   tab.hover("Ana's hand")
   expect aim(tab) == ["center", "92"] and tab.value("Line") == "0" and tab.value("Speed") == "92"
   expect odds(tab)[0] == "68% for 30 in the Crown"
 
-  point_at_apple(tab)
+  point_at(tab, :apple)
   tab.press("space")
   wait(3s)
   expect shirts(tab) == [10, 0, 0, 0]
-  tab.point_at(board, 56.0, 240.0)
+  tab.point_at(alley, 56.0, 240.0)
   tab.hover("Ben's hand")
   expect turn(tab) == "Ben's turn" and aim(tab) == ["14 right", "57"]
   miss_until_turn_of(tab, "Ana")

@@ -1,6 +1,6 @@
 import test_tabs { BrowserTab, css, wait }
 import ./helpers {
-  agree_to_leave, fill_places, is_holding_ball, leave_game, mina, names, numbers, open_alley,
+  agree_to_leave, alley, fill_places, is_holding_ball, leave_game, mina, names, numbers, open_alley,
   open_with, opening_prices, play_out, roll_at, shirts, sign, slide_to, tags, theo,
 }
 import ./rules/basket { Basket }
@@ -187,7 +187,7 @@ test "the page fits a phone, with the picture and the Roll button on its first s
   for (width, height) in [(360, 740), (820, 1100), (1024, 700)] {
     tab.resize(width, height)
     expect not tab.overflows_horizontally(css("html"))
-    for part in [tab.bounding_box("Roll"), tab.bounding_box(css("#alley"))] {
+    for part in [tab.bounding_box("Roll"), tab.bounding_box(alley)] {
       expect part.y + part.height <= F64(height)
     }
   }
@@ -196,7 +196,7 @@ test "the page fits a phone, with the picture and the Roll button on its first s
 fn scroll_to_scores(tab: BrowserTab) {
   tab.scroll_by(css("html"), 0.0, 900.0)
   wait(1s)
-  expect tab.bounding_box(css("#alley")).y < -400.0
+  expect tab.bounding_box(alley).y < -400.0
 }
 
 fn expect_alley_in_view(tab: BrowserTab) {
@@ -222,7 +222,7 @@ test "a new game brings the alley into view on an upright phone, and Keep playin
   scroll_to_scores(tab)
   tab.click("Classmates")
   tab.click("Keep playing")
-  expect tab.bounding_box(css("#alley")).y < 0.0
+  expect tab.bounding_box(alley).y < 0.0
   tab.click("Classmates")
   agree_to_leave(tab)
   expect_alley_in_view(tab)

@@ -1,8 +1,8 @@
 // Friends who change a hand in the scores.
-import test_tabs { BrowserTab, css, open_blank_tab, role, wait }
+import test_tabs { BrowserTab, css, role, wait }
 import ./helpers {
-  aim, average, change_hand, come_back_with, hands, leave_game, names, odds, open_alley, open_with,
-  records, roll_at, shirts, start_with, tags, turn,
+  aim, alley, average, change_hand, click_without_moving, hands, leave_game, names, odds,
+  open_alley, open_touch_screen, open_with, records, roll_at, shirts, start_with, tags, turn,
 }
 import ./rules/samples { four_friends, mixed_hands, two_friends }
 
@@ -84,8 +84,7 @@ test "a click on the alley that closes the list neither aims nor rolls, and Spac
   wait(1s)
   clover = tab.bounding_box(css(".basket.of-clover .rim"))
   tab.point_at(css(".floating-backdrop"), clover.x, clover.y)
-  tab.pointer_down()
-  tab.pointer_up()
+  click_without_moving(tab)
   expect tab.count(role(:option)) == 0 and turn(tab) == "Ana's turn"
   expect aim(tab) == ["14 right", "57"]
   tab.press("space")
@@ -93,10 +92,7 @@ test "a click on the alley that closes the list neither aims nor rolls, and Spac
 }
 
 test "a finger changes a hand, and the phone stays on the scores" {
-  tab = open_blank_tab()
-  tab.add_touch_screen()
-  tab.visit("/")
-  come_back_with(tab, four_friends())
+  tab = open_touch_screen(four_friends())
   tab.resize(390, 844)
   tab.focus("Line")
   tab.scroll_by(css("html"), 0.0, 900.0)
@@ -152,7 +148,7 @@ fn sight(tab: BrowserTab) -> List<Text?> {
   [
     tab.attribute(css(".surrounds"), "d"),
     odds(tab).map(line => line.cut('%').0).join(" "),
-    "{tab.bounding_box(css("#alley")).width}",
+    "{tab.bounding_box(alley).width}",
   ]
 }
 

@@ -2,29 +2,21 @@
 import json
 import random
 import test_tabs { BrowserTab, css, wait }
-import ./helpers { aim, open_touch_screen, sign, turn }
+import ./helpers { Spot, aim, open_touch_screen, point_at, sign, touch, turn }
 import ./rules/children { Lineup }
 import ./rules/samples { four_friends }
 import ./rules/wobble { Aim }
 
 with test_tabs
 
-const board = css("#alley")
-
-// A point of the picture, and the aim there if it's on the board. The corner is past the widest
-// line.
-table Spot | x: F64 | y: F64 | aim: Aim? {
-  apple    | 350.0  | 450.0  | Aim { line: 0, speed: 34 }
-  heart    | 434.0  | 326.0  | Aim { line: 14, speed: 57 }
-  corner   | 32.0   | 70.0   | Aim { line: -50, speed: 100 }
-  ramp     | 350.0  | 640.0  | none
-}
+// All but the last are on the board.
+const spots: [Spot; 4] = [:apple, :heart, :corner, :ramp]
 
 // `button` presses the mouse's button, or lets it go if it's down.
 type Gesture = point(Spot) | button | touch(Spot) | arrow | slide | space | pause
 
 fn draw_gesture(edit dice: random.Rng) -> Gesture {
-  spot = Spot.all[dice.below(Spot.all.size)]
+  spot = spots[dice.below(spots.size)]
   match dice.below(20) {
     0..=2 => :point(spot)
     3..=10 => :button
@@ -41,7 +33,7 @@ data Mouse { spot: Spot = :ramp, is_down: Bool = false }
 fn make(tab: BrowserTab, edit mouse: Mouse, gesture: Gesture) {
   match gesture {
     :point(spot) => {
-      tab.point_at(board, spot.x, spot.y)
+      point_at(tab, spot)
       mouse.spot = spot
     }
     :button => {
@@ -49,7 +41,7 @@ fn make(tab: BrowserTab, edit mouse: Mouse, gesture: Gesture) {
       mouse.is_down = not mouse.is_down
     }
     :touch(spot) => {
-      tab.finger_down(board, spot.x, spot.y)
+      touch(tab, spot)
       tab.finger_up()
     }
     :arrow => tab.press_in("Roll", "left")
@@ -78,7 +70,7 @@ fn look(tab: BrowserTab) -> Look {
 
 fn open_with_mouse_on_ramp(lineup: Lineup) -> BrowserTab {
   tab = open_touch_screen(lineup)
-  tab.point_at(board, Spot.ramp.x, Spot.ramp.y)
+  point_at(tab, :ramp)
   tab
 }
 
@@ -131,7 +123,7 @@ test "with the mouse off the board, each person has the last aim that they set" 
   var last_set = Map<Text, Aim>(), began_on_board = false, returns = 0
   for step in 0..100 {
     // Between other gestures, the mouse often crosses the board and goes on to the ramp or beyond.
-    crossing = Gesture.point(Spot.all[dice.below(3)])
+    crossing = Gesture.point(spots[dice.below(3)])
     gesture = if dice.chance(0.3) { crossing } else { draw_gesture(edit dice) }
     make(tab, edit mouse, gesture)
     after = look(tab)

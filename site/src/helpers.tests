@@ -2,15 +2,31 @@
 import json
 import test_tabs { BrowserTab, css, open_blank_tab, open_tab, role, wait }
 import ./rules/children { Lineup }
+import ./rules/wobble { Aim }
 
 pub const opening_prices = [30, 24, 24, 20, 18, 18, 15, 15, 13, 13, 10]
 
+pub const alley = css("#alley")
+
+// A point of the alley, and the aim there if it's on the board. The corner is past the widest line.
+pub table Spot | x: F64 | y: F64 | aim: Aim? {
+  apple        | 350.0  | 450.0  | Aim { line: 0, speed: 34 }
+  heart        | 434.0  | 326.0  | Aim { line: 14, speed: 57 }
+  clover       | 266.0  | 326.0  | Aim { line: -14, speed: 57 }
+  corner       | 32.0   | 70.0   | Aim { line: -50, speed: 100 }
+  ramp         | 350.0  | 640.0  | none
+}
+
 // A low frame rate keeps a whole game cheap, and so does silence, since sound needs a real browser.
+fn keep_cheap(tab: BrowserTab) {
+  tab.set_frame_rate(10)
+  tab.store(:local, "sound", "false")
+}
+
 // Tabs of the same browser share a saved game.
 pub fn open_alley(browser: Str = "tab") -> BrowserTab {
   tab = open_tab("/", browser: browser)
-  tab.set_frame_rate(10)
-  tab.store(:local, "sound", "false")
+  keep_cheap(tab)
   tab
 }
 
@@ -26,8 +42,7 @@ pub fn open_touch_screen(lineup: Lineup) -> BrowserTab {
   tab = open_blank_tab()
   tab.add_touch_screen()
   tab.visit("/")
-  tab.set_frame_rate(10)
-  tab.store(:local, "sound", "false")
+  keep_cheap(tab)
   come_back_with(tab, lineup)
   tab
 }
@@ -60,6 +75,21 @@ pub fn agree_to_leave(tab: BrowserTab) { tab.click("Start a new game") }
 pub fn leave_game(tab: BrowserTab) {
   tab.click("New game")
   agree_to_leave(tab)
+}
+
+pub fn point_at(tab: BrowserTab, spot: Spot) { tab.point_at(alley, spot.x, spot.y) }
+
+pub fn click_without_moving(tab: BrowserTab) {
+  tab.pointer_down()
+  tab.pointer_up()
+}
+
+pub fn touch(tab: BrowserTab, spot: Spot, finger: Int = 1) {
+  tab.finger_down(alley, spot.x, spot.y, finger: finger)
+}
+
+pub fn drag_to(tab: BrowserTab, spot: Spot, finger: Int = 1) {
+  tab.finger_move(alley, spot.x, spot.y, finger: finger)
 }
 
 pub fn slide_to(tab: BrowserTab, line: Int, speed: Int) {

@@ -1,6 +1,8 @@
 // Names show as they were typed, and fit.
-import test_tabs { BoundingBox, BrowserTab, css, open_blank_tab }
-import ./helpers { come_back_with, fill_places, names, open_alley, open_with, play_out, start_with }
+import test_tabs { BoundingBox, BrowserTab, css }
+import ./helpers {
+  alley, fill_places, names, open_alley, open_touch_screen, open_with, play_out, start_with,
+}
 import ./rules/children { Child, by_seat }
 import ./rules/samples { friends }
 
@@ -54,23 +56,18 @@ test "a name keeps to its own shirt or banner, whatever its letters" {
     backing = if tab.count(css(".banner")) == 1 { ".banner" } else { ".kid.seat-0 .shirt" }
     box = tab.bounding_box(css(backing))
     expect (name, is_within(tab.bounding_box(css(".kid.seat-0 .name")), box)) == (name, true)
-    expect box.width < tab.bounding_box(css("#alley")).width * 150.0 / 700.0
+    expect box.width < tab.bounding_box(alley).width * 150.0 / 700.0
   }
 }
 
 test "a wide name leaves its hand whole, and a sideways phone still shows the four scores and Roll" {
   set_time_limit(120s)
   wide = ["WWWWWWWWWW", "MWWWWWWWWW", "WMWWWWWWWW", "🐯".repeat(10)]
-  tab = open_blank_tab()
-  if each(false, true) { tab.add_touch_screen() }
-  tab.visit("/")
-  come_back_with(
-    tab,
-    each(
-      friends([:person(wide[0], :anywhere), :person("Ben", :fair), :rival(:mina), :rival(:theo)]),
-      friends(by_seat(seat => Child.person(wide[seat], :anywhere))),
-    ),
+  lineup = each(
+    friends([:person(wide[0], :anywhere), :person("Ben", :fair), :rival(:mina), :rival(:theo)]),
+    friends(by_seat(seat => Child.person(wide[seat], :anywhere))),
   )
+  tab = if each(false, true) { open_touch_screen(lineup) } else { open_with(lineup) }
   for (width, height) in [(390, 844), (1130, 800), (844, 390)] {
     tab.resize(width, height)
     expect tab.has_text(css(".seat-0 .hand"), "very wild")
@@ -97,7 +94,7 @@ test "the list of hands never lies over the board, whatever the name beside it" 
     tab.resize(width, height)
     for name in ["WWWWWWWWWW", "I"] {
       tab.click("{name}'s hand")
-      expect not tab.bounding_box(css("[role=listbox]")).overlaps(tab.bounding_box(css("#alley")))
+      expect not tab.bounding_box(css("[role=listbox]")).overlaps(tab.bounding_box(alley))
       tab.press("escape")
     }
   }

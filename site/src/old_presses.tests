@@ -1,21 +1,19 @@
 // Fingers, buttons and keys that are still down when a friend's turn begins.
 import test_tabs { BrowserTab, css, wait }
-import ./helpers { aim, open_touch_screen, open_with, roll_at, shirts, turn }
+import ./helpers { aim, alley, drag_to, open_touch_screen, open_with, roll_at, shirts, touch, turn }
 import ./rules/samples { four_friends }
 
 with test_tabs
-
-const board = css("#alley")
 
 test "Ana's resting finger doesn't take the aim that Ben has tapped" {
   tab = open_touch_screen(four_friends())
   tab.resize(820, 1180)
   roll_at(tab, 0, 34)
-  tab.finger_down(board, 74.0, 120.0)
+  tab.finger_down(alley, 74.0, 120.0)
   wait(3s)
-  tab.finger_down(board, 350.0, 450.0, finger: 2)
+  touch(tab, :apple, finger: 2)
   tab.finger_up(finger: 2)
-  tab.finger_move(board, 75.0, 121.0)
+  tab.finger_move(alley, 75.0, 121.0)
   tab.finger_up()
   expect turn(tab) == "Ben's turn" and aim(tab) == ["center", "34"]
   tab.tap("Roll")
@@ -51,14 +49,14 @@ test "nor does an arrow key that's held, and a new press of it does" {
 type Hold = mouse(Text) | finger(Text) | key(Text, Text)
 
 fn every_hold() -> List<Hold> {
-  places: List<Text> = [board, "Line", "Speed", "Roll"]
+  places: List<Text> = [alley, "Line", "Speed", "Roll"]
   places.flat_map(place => [Hold.mouse(place), :finger(place)])
     + ["left", "up", "space", "enter"].map(key => Hold.key("Roll", key))
     + ["left", "pageup", "end", "space"].map(key => Hold.key("Line", key))
 }
 
 fn height_in(place: Str) -> F64 {
-  if place == board { 200.0 } else { 8.0 }
+  if place == alley { 200.0 } else { 8.0 }
 }
 
 fn Hold.begin(self, tab: BrowserTab) {
@@ -105,8 +103,8 @@ fn Hold.press_meanwhile(self, tab: BrowserTab, button: Str) {
 // A new press of each kind that aims, one for each number.
 fn aim_afresh(tab: BrowserTab, kind: Int) {
   if kind == 0 {
-    tab.finger_down(board, 350.0, 100.0, finger: 2)
-    tab.finger_move(board, 350.0, 450.0, finger: 2)
+    tab.finger_down(alley, 350.0, 100.0, finger: 2)
+    drag_to(tab, :apple, finger: 2)
     tab.finger_up(finger: 2)
   } else {
     tab.press_in(if kind == 1 { "Roll" } else { "Line" }, "right")
@@ -171,8 +169,8 @@ test "someone who plays alone can aim with whatever they're holding, in any roun
   set_time_limit(120s)
   tab = open_touch_screen(:classmates)
   for hold in [
-    Hold.mouse(board),
-    :finger(board),
+    Hold.mouse(alley),
+    :finger(alley),
     :mouse("Line"),
     :key("Roll", "left"),
     :key("Line", "left"),

@@ -2,8 +2,8 @@
 import random
 import test_tabs { BrowserTab, css, role, wait }
 import ./helpers {
-  balls_landed, is_holding_ball, leave_game, names, open_alley, opening_prices, play_out, records,
-  roll_at, shirts, sign, tags,
+  alley, balls_landed, is_holding_ball, leave_game, names, open_alley, opening_prices, play_out,
+  records, roll_at, shirts, sign, tags,
 }
 import ./rules/basket { Basket }
 import ./rules/children { solo_lineups }
@@ -141,7 +141,7 @@ test "until Carry on, nothing moves and no ball is rolled, even after a dialog" 
   tab.click("Keep playing")
   expect tab.is_focused("Carry on") and not tab.is_visible("Roll")
   wait(1s)
-  tab.click(css("#alley"))
+  tab.click(alley)
   wait(20s)
   expect state_of_play(tab) == state and tab.count(css(".kid .ready")) == 4
   expect sign(tab) == "Round 2 of 9 · Paused until you carry on"

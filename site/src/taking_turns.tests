@@ -1,8 +1,8 @@
 // Friends who share the controls.
-import test_tabs { BrowserTab, css, open_blank_tab, wait }
+import test_tabs { BrowserTab, css, wait }
 import ./helpers {
-  aim, average, come_back_with, miss_until_turn_of, names, odds, open_with, roll_at, shirts, sign,
-  slide_to, tags, turn,
+  aim, alley, average, drag_to, miss_until_turn_of, names, odds, open_touch_screen, open_with,
+  point_at, roll_at, shirts, sign, slide_to, tags, touch, turn,
 }
 import ./rules/samples { four_friends, mixed_hands, two_friends }
 
@@ -42,7 +42,7 @@ test "between turns, no key, slider or pointer moves anybody's aim" {
   tab = open_with(four_friends())
   roll_at(tab, 0, 34)
   tab.press("up")
-  tab.point_at(css("#alley"), 266.0, 326.0)
+  point_at(tab, :clover)
   tab.press_in("Line", "right")
   expect aim(tab) == ["center", "34"] and tab.value("Line") == "0"
   wait(3s)
@@ -51,7 +51,7 @@ test "between turns, no key, slider or pointer moves anybody's aim" {
 
 test "a press that's held into the next turn rolls nothing, and a fresh one does" {
   set_time_limit(120s)
-  target = each(css("#alley"), "Roll")
+  target = each(alley, "Roll")
   begins_in_last_turn = each(false, true)
   tab = open_with(four_friends())
   tab.point_at(target, 100.0, if target == "Roll" { 20.0 } else { 100.0 })
@@ -67,19 +67,15 @@ test "a press that's held into the next turn rolls nothing, and a fresh one does
 }
 
 test "a finger that's left on the board doesn't move the next person's aim, and a fresh one does" {
-  board = css("#alley")
-  tab = open_blank_tab()
-  tab.add_touch_screen()
-  tab.visit("/")
-  come_back_with(tab, four_friends())
-  tab.finger_down(board, 266.0, 326.0)
+  tab = open_touch_screen(four_friends())
+  touch(tab, :clover)
   tab.press("space")
   wait(3s)
-  tab.finger_move(board, 350.0, 450.0)
+  drag_to(tab, :apple)
   tab.finger_up()
   expect turn(tab) == "Ben's turn" and aim(tab) == ["14 right", "57"]
-  tab.finger_down(board, 266.0, 326.0)
-  tab.finger_move(board, 350.0, 450.0)
+  touch(tab, :clover)
+  drag_to(tab, :apple)
   expect aim(tab) == ["center", "34"]
 }
 

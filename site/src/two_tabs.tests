@@ -1,9 +1,9 @@
 // The page, open twice in one browser.
 import random
-import test_tabs { wait }
+import test_tabs { BrowserTab, wait }
 import ./helpers {
   agree_to_leave, balls_landed, change_hand, hands, names, open_alley, open_with, play_out, records,
-  roll_at, shirts, sign, start_with,
+  roll_at, shirts, sign, slide_to, start_with,
 }
 import ./rules/samples { two_friends }
 
@@ -77,13 +77,11 @@ test "a tab that has closed one game's results shows those of a game that it tak
   expect records(first) == ["You've won 0 of 2 games."]
 }
 
-test "two tabs that keep taking a game from each other lose no ball, and count it once" {
-  set_time_limit(240s)
-  tabs = [open_alley(), open_alley()]
-  for tab in tabs { tab.type("Line", "-50") }
-  for tab in tabs { tab.type("Speed", "100") }
-  var chance = random.new(1), landed = 0
-  while tabs[0].stored(:local, "records") is none {
+// Presses Space in either tab until a record is saved under this key. Both tabs must show every
+// ball all along, and only one may finish the game.
+fn take_from_each_other(tabs: [BrowserTab], records_key: Str, seed: u64) {
+  var chance = random.new(seed), landed = 0
+  while tabs[0].stored(:local, records_key) is none {
     expect balls_landed(tabs[0]) == balls_landed(tabs[1]) >= landed
     landed = balls_landed(tabs[0])
     for _ in 0..3 { tabs[chance.below(2)].press("space") }
@@ -92,22 +90,20 @@ test "two tabs that keep taking a game from each other lose no ball, and count i
 
   wait(10s)
   expect tabs.map(tab => balls_landed(tab)).sorted() == [0, 36]
+}
+
+test "two tabs that keep taking a game from each other lose no ball, and count it once" {
+  set_time_limit(240s)
+  tabs = [open_alley(), open_alley()]
+  for tab in tabs { slide_to(tab, -50, 100) }
+  take_from_each_other(tabs, "records", 1)
   for tab in tabs { expect records(tab) == [one_loss] }
 }
 
 test "a friends' game that two tabs keep taking from each other counts once for each person" {
   set_time_limit(240s)
   tabs = [open_with(two_friends()), open_alley()]
-  var chance = random.new(2), landed = 0
-  while tabs[0].stored(:local, "people") is none {
-    expect balls_landed(tabs[0]) == balls_landed(tabs[1]) >= landed
-    landed = balls_landed(tabs[0])
-    for _ in 0..3 { tabs[chance.below(2)].press("space") }
-    wait(Duration.from_ms(100 * chance.below(30)))
-  }
-
-  wait(10s)
-  expect tabs.map(tab => balls_landed(tab)).sorted() == [0, 36]
+  take_from_each_other(tabs, "people", 2)
   for tab in tabs {
     expect records(tab).map(line => line.contains(" of 1 game")) == [true, true]
   }

@@ -1,17 +1,17 @@
-import test_tabs { css, open_blank_tab, wait }
-import ../helpers { aim, is_holding_ball, open_alley, roll_at, shirts, sign, tags }
+import test_tabs { css, wait }
+import ../helpers {
+  aim, alley, click_without_moving, is_holding_ball, open_alley, open_touch_screen, point_at,
+  roll_at, shirts, sign, tags,
+}
 
 with test_tabs
 
-const picture = css("#alley")
-
 test "pointing at a basket aims at it, and a click rolls" {
   tab = open_alley()
-  tab.point_at(picture, 266.0, 326.0)
+  point_at(tab, :clover)
   expect aim(tab) == ["14 left", "57"] and is_holding_ball(tab)
-  tab.point_at(picture, 350.0, 450.0)
-  tab.pointer_down()
-  tab.pointer_up()
+  point_at(tab, :apple)
+  click_without_moving(tab)
   expect aim(tab) == ["center", "34"]
   wait(2500ms)
   expect shirts(tab)[1] == 10
@@ -19,15 +19,15 @@ test "pointing at a basket aims at it, and a click rolls" {
 
 test "a press that's dragged off the board, or begins off it, rolls nothing" {
   tab = open_alley()
-  tab.point_at(picture, 266.0, 326.0)
+  point_at(tab, :clover)
   tab.pointer_down()
   expect aim(tab) == ["14 left", "57"]
-  tab.point_at(picture, 266.0, 700.0)
+  tab.point_at(alley, 266.0, 700.0)
   tab.pointer_up()
   expect aim(tab) == ["14 right", "57"] and is_holding_ball(tab)
 
   tab.pointer_down()
-  tab.point_at(picture, 350.0, 450.0)
+  point_at(tab, :apple)
   tab.pointer_up()
   expect is_holding_ball(tab)
 }
@@ -37,11 +37,11 @@ test "a press that's dragged across the board rolls where it's let go, though a 
   roll_at(tab, -50, 100)
 
   // This is the Crown's tag, which is drawn afresh when a rival's hit moves its price.
-  tab.point_at(picture, 350.0, 175.0)
+  tab.point_at(alley, 350.0, 175.0)
   tab.pointer_down()
   wait(10s)
   expect tags(tab)[0] != 30 and is_holding_ball(tab)
-  tab.point_at(picture, 350.0, 450.0)
+  point_at(tab, :apple)
   tab.pointer_up()
   expect aim(tab) == ["center", "34"] and not is_holding_ball(tab)
 }
@@ -49,10 +49,10 @@ test "a press that's dragged across the board rolls where it's let go, though a 
 test "a player who keeps clicking on the board rolls as soon as the next round begins" {
   set_time_limit(120s)
   tab = open_alley()
-  tab.click(picture)
+  tab.click(alley)
   wait(7s)
   for _ in 0..10 {
-    tab.click(picture)
+    tab.click(alley)
     wait(200ms)
   }
 
@@ -95,28 +95,26 @@ test "no press that dismisses a dialog rolls a ball, and the next click on the b
 
   expect tab.count(css("dialog[open]")) == 0 and is_holding_ball(tab)
   wait(1s)
-  tab.click(picture)
+  tab.click(alley)
   expect not is_holding_ball(tab)
 }
 
 test "the sliders follow the mouse, even one that has the focus" {
   tab = open_alley()
   tab.type("Line", "40")
-  tab.point_at(picture, 182.0, 434.0)
+  tab.point_at(alley, 182.0, 434.0)
   expect tab.value("Line") == "-28" and tab.value("Speed") == "37"
 }
 
 test "the other mouse button rolls nothing" {
   tab = open_alley()
-  tab.right_click(picture)
+  tab.right_click(alley)
   expect aim(tab) == ["center", "41"] and is_holding_ball(tab)
 }
 
 test "a finger aims, and leaves the rolling to the button" {
-  tab = open_blank_tab()
-  tab.add_touch_screen()
-  tab.visit("/")
-  tab.tap(picture)
+  tab = open_touch_screen(:classmates)
+  tab.tap(alley)
   expect aim(tab) == ["center", "41"] and is_holding_ball(tab)
   tab.tap("Roll")
   expect not is_holding_ball(tab)
