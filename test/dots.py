@@ -1,8 +1,6 @@
 #!/usr/bin/env -S python3 -B
 """Looks at the pixels of each dot and of the cross, so it notices whatever hides or cuts off one."""
-import json
-import sys
-
+from support.checks import run_checks
 from support.chromium import open_alley
 
 LOOK = """
@@ -77,19 +75,26 @@ GAMES = [
     (SHARP, [(1280, 800, 2, BASKETS[:3]), (360, 740, 4, BASKETS[:3])]),
 ]
 
-faults = []
-with open_alley(LOOK) as tab:
-    tab.send("Emulation.setEmulatedMedia", features=[{"name": "prefers-reduced-motion", "value": "reduce"}])
+
+def the_dots_and_the_cross_show(line, speed):
+    tab.run(f"setAim({line}, {speed})")
+    png = tab.send("Page.captureScreenshot", optimizeForSpeed=True)["data"]
+    fault = tab.run(f"faultsIn('{png}')")
+    assert not fault, fault
+
+
+# Each check is given out once the tab has its game and its window.
+def checks():
     for lineup, windows in GAMES:
-        tab.run(f"localStorage.rivals = '{json.dumps(lineup)}'")
-        tab.load()
+        tab.load_afresh(rivals=lineup)
         assert tab.run("document.querySelector('.kid .name').textContent") == ("Mina" if lineup == ALONE else "Ana")
         for width, height, pixel_ratio, aims in windows:
             tab.resize(width, height, pixel_ratio)
             for line, speed in aims:
-                tab.run(f"setAim({line}, {speed})")
-                png = tab.send("Page.captureScreenshot", optimizeForSpeed=True)["data"]
-                if fault := tab.run(f"faultsIn('{png}')"):
-                    faults.append(f"With {lineup}, at line {line} and speed {speed}, {width} pixels wide: {fault}.")
+                title = f"With {lineup}, at line {line} and speed {speed}, {width} pixels wide"
+                yield title, the_dots_and_the_cross_show, line, speed
 
-sys.exit("\n".join(faults) or None)
+
+with open_alley(LOOK) as tab:
+    tab.send("Emulation.setEmulatedMedia", features=[{"name": "prefers-reduced-motion", "value": "reduce"}])
+    run_checks(checks())

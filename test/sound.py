@@ -1,8 +1,8 @@
 #!/usr/bin/env -S python3 -B
 """Suspends the page's audio as a browser may, and measures what then reaches the speakers."""
-import sys
 import time
 
+from support.checks import run_checks
 from support.chromium import open_alley
 
 LISTEN = """
@@ -31,30 +31,16 @@ window.AudioContext = class extends AudioContext {
 """
 
 
-def press(key, code):
-    for kind, text in [("keyDown", key.replace("Enter", "\r")), ("keyUp", "")]:
-        tab.send("Input.dispatchKeyEvent", type=kind, key=key, text=text, windowsVirtualKeyCode=code)
-
-
 def press_space():
-    press(" ", 32)
-
-
-def middle_of(selector):
-    return tab.run(f"""(({{ x, y, width, height }}) => ({{ x: x + width / 2, y: y + height / 2 }}))(
-        document.querySelector("{selector}").getBoundingClientRect())""")
+    tab.press_key(" ", 32)
 
 
 def click(selector):
-    place = middle_of(selector)
-    tab.send("Input.dispatchMouseEvent", type="mouseMoved", **place)
-    for kind in ["mousePressed", "mouseReleased"]:
-        tab.send("Input.dispatchMouseEvent", type=kind, button="left", clickCount=1, **place)
+    tab.mouse.stroke(tab.place_on(selector))
 
 
 def tap(selector):
-    tab.send("Input.dispatchTouchEvent", type="touchStart", touchPoints=[middle_of(selector)])
-    tab.send("Input.dispatchTouchEvent", type="touchEnd", touchPoints=[])
+    tab.finger.stroke(tab.place_on(selector))
 
 
 def switch_sound():
@@ -66,8 +52,7 @@ def suspend():
 
 
 def begin_game():
-    tab.run("localStorage.clear()")
-    tab.load()
+    tab.load_afresh()
     press_space()
     tab.wait_for("window.audio?.wasHeard")
 
@@ -92,7 +77,7 @@ def assert_silence():
     assert not tab.run("audio.wasHeard"), "something was heard"
 
 
-def test_a_roll_in_the_second_round_wakes_the_sound():
+def a_roll_in_the_second_round_wakes_the_sound():
     begin_game()
     tab.wait_for("document.querySelector('.prompt').textContent.startsWith('Round 2')")
     suspend()
@@ -100,7 +85,7 @@ def test_a_roll_in_the_second_round_wakes_the_sound():
     tab.wait_for("audio.state == 'running' && audio.wasHeard")
 
 
-def test_a_press_wakes_the_sound(get_ready, make_press):
+def a_press_wakes_the_sound(get_ready, make_press):
     begin_game()
     get_ready()
     suspend()
@@ -109,7 +94,7 @@ def test_a_press_wakes_the_sound(get_ready, make_press):
 
 
 # The silence begins in the middle of one sound, and the ball lands during it.
-def test_nothing_plays_late(wake):
+def nothing_plays_late(wake):
     begin_game()
     suspend()
     tab.wait_for("document.querySelector('.line')")
@@ -119,7 +104,7 @@ def test_nothing_plays_late(wake):
     assert_silence()
 
 
-def test_nothing_plays_with_sound_off(is_suspended):
+def nothing_plays_with_sound_off(is_suspended):
     begin_game()
     switch_sound()
     hold_a_ball()
@@ -131,27 +116,20 @@ def test_nothing_plays_with_sound_off(is_suspended):
     assert_silence()
 
 
-CASES = {
-    "a roll in the second round": [test_a_roll_in_the_second_round_wakes_the_sound],
-    "Enter on Roll": [test_a_press_wakes_the_sound, hold_a_ball, lambda: press("Enter", 13)],
-    "a click on Roll": [test_a_press_wakes_the_sound, hold_a_ball, lambda: click("#roll")],
-    "a tap on Roll": [test_a_press_wakes_the_sound, hold_a_ball, lambda: tap("#roll")],
-    "a click on the board": [test_a_press_wakes_the_sound, hold_a_ball, lambda: click("#alley")],
-    "Space for Carry on": [test_a_press_wakes_the_sound, wait_for_carry_on, press_space],
-    "a click on Carry on": [test_a_press_wakes_the_sound, wait_for_carry_on, lambda: click("#roll")],
-    "turning sound on": [test_a_press_wakes_the_sound, switch_sound, switch_sound],
-    "late, when the browser wakes it": [test_nothing_plays_late, lambda: tab.run("audio.resume()")],
-    "late, when the page wakes it": [test_nothing_plays_late, lambda: (switch_sound(), switch_sound())],
-    "sound off": [test_nothing_plays_with_sound_off, False],
-    "sound off and suspended": [test_nothing_plays_with_sound_off, True],
-}
+CHECKS = [
+    ("A roll in the second round wakes the sound", a_roll_in_the_second_round_wakes_the_sound),
+    ("Enter on Roll wakes the sound", a_press_wakes_the_sound, hold_a_ball, lambda: tab.press_key("Enter", 13)),
+    ("A click on Roll wakes the sound", a_press_wakes_the_sound, hold_a_ball, lambda: click("#roll")),
+    ("A tap on Roll wakes the sound", a_press_wakes_the_sound, hold_a_ball, lambda: tap("#roll")),
+    ("A click on the board wakes the sound", a_press_wakes_the_sound, hold_a_ball, lambda: click("#alley")),
+    ("Space for Carry on wakes the sound", a_press_wakes_the_sound, wait_for_carry_on, press_space),
+    ("A click on Carry on wakes the sound", a_press_wakes_the_sound, wait_for_carry_on, lambda: click("#roll")),
+    ("Turning sound on wakes it", a_press_wakes_the_sound, switch_sound, switch_sound),
+    ("Nothing plays late when the browser wakes the sound", nothing_plays_late, lambda: tab.run("audio.resume()")),
+    ("Nothing plays late when the page wakes the sound", nothing_plays_late, lambda: (switch_sound(), switch_sound())),
+    ("Nothing plays with sound off", nothing_plays_with_sound_off, False),
+    ("Nothing plays with sound off and suspended", nothing_plays_with_sound_off, True),
+]
 
-faults = []
 with open_alley(LISTEN) as tab:
-    for name, (test, *arguments) in CASES.items():
-        try:
-            test(*arguments)
-        except AssertionError as fault:
-            faults.append(f"{name}: {fault}")
-
-sys.exit("\n".join(faults) or None)
+    run_checks(CHECKS)

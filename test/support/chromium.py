@@ -24,6 +24,7 @@ class Tab:
         target = self.send("Target.createTarget", url="about:blank")
         self.session = self.send("Target.attachToTarget", flatten=True, **target)["sessionId"]
         self.send("Page.enable")
+        self.mouse, self.pen, self.finger = Pointer(self, "mouse"), Pointer(self, "pen"), Finger(self)
 
     def send(self, method, **params):
         self.last_id += 1
@@ -59,11 +60,70 @@ class Tab:
         self.send("Page.navigate", url=self.address)
         self.wait_for("!window.isOldPage && document.querySelector('#roll')")
 
+    def load_afresh(self, **saved):
+        """Loads the page with nothing in its storage but these values."""
+        self.run("localStorage.clear()")
+        for key, value in saved.items():
+            self.run(f"localStorage.{key} = {json.dumps(json.dumps(value))}")
+        self.load()
+
     def resize(self, width, height, pixel_ratio=1):
         self.send(
             "Emulation.setDeviceMetricsOverride",
             width=width, height=height, deviceScaleFactor=pixel_ratio, mobile=False,
         )
+
+    def box_of(self, selector):
+        return self.run(f"document.querySelector('{selector}').getBoundingClientRect().toJSON()")
+
+    def place_on(self, selector, share=0.5):
+        """The point that's this share of the way across an element, and halfway down it."""
+        box = self.box_of(selector)
+        return {"x": box["x"] + box["width"] * share, "y": box["y"] + box["height"] / 2}
+
+    def press_key(self, key, code):
+        for kind, text in [("keyDown", key.replace("Enter", "\r")), ("keyUp", "")]:
+            self.send("Input.dispatchKeyEvent", type=kind, key=key, text=text, windowsVirtualKeyCode=code)
+
+
+class Pointer:
+    """A mouse or a pen, which also moves while it's up."""
+
+    def __init__(self, tab, kind):
+        self.tab, self.kind = tab, kind
+
+    def send(self, event, place, **more):
+        self.tab.send("Input.dispatchMouseEvent", type=event, pointerType=self.kind, **place, **more)
+
+    def hover(self, place):
+        self.send("mouseMoved", place)
+
+    def press(self, place):
+        self.send("mousePressed", place, button="left", clickCount=1, force=0.5)
+
+    def drag(self, place):
+        self.send("mouseMoved", place, button="left", buttons=1, force=0.5)
+
+    def lift(self, place):
+        self.send("mouseReleased", place, button="left", clickCount=1)
+
+    def stroke(self, *places):
+        """Goes down at the first place, and up at the last. With one place, that's a click or a tap."""
+        self.hover(places[0])
+        self.press(places[0])
+        for place in places[1:]:
+            self.drag(place)
+        self.lift(places[-1])
+
+
+class Finger:
+    def __init__(self, tab):
+        self.tab = tab
+
+    def stroke(self, *places):
+        for i, place in enumerate(places):
+            self.tab.send("Input.dispatchTouchEvent", type="touchMove" if i else "touchStart", touchPoints=[place])
+        self.tab.send("Input.dispatchTouchEvent", type="touchEnd", touchPoints=[])
 
 
 @contextlib.contextmanager
