@@ -1,5 +1,5 @@
 #!/usr/bin/env -S python3 -B
-"""Plays with a pen, which a page test hasn't got."""
+"""Plays with a pen, and with a right click at a chosen point, which a page test hasn't got."""
 import random
 
 from support.checks import run_checks
@@ -19,7 +19,7 @@ HOLD_THE_CLOCK = """
 """
 
 APPLE, HEART = (350, 450), (434, 326)
-SLIDERS = ["[aria-label=Line]", "[aria-label=Speed]"]
+LINE, SPEED = SLIDERS = ["[aria-label=Line]", "[aria-label=Speed]"]
 
 dice = random.Random(1)
 
@@ -98,6 +98,13 @@ def a_pen_that_slid_off_a_slider_does_not_pull_its_knob_from_the_air():
             assert look() == before, f"{before} became {look()}"
 
 
+def a_pen_drags_a_knob_a_pixel_at_a_time_to_the_end_of_its_slider():
+    # The speed of 57 is this share of the way from 20 to 100.
+    knob, end = tab.place_on(SPEED, 37 / 80), tab.place_on(SPEED, 0)
+    tab.pen.stroke(*({**knob, "x": x} for x in range(round(knob["x"]), round(end["x"]) - 1, -1)))
+    assert look() == "Ana's turn, 14 right, 20", look()
+
+
 def a_pen_from_before_a_turn_neither_aims_nor_rolls_in_it():
     for selector in ["#alley", *SLIDERS, "#roll"]:
         begin_game()
@@ -123,6 +130,17 @@ def a_pen_on_roll_rolls_at_the_dots_that_a_resting_mouse_has_borrowed():
     assert look() == "Ana has rolled, center, 34", look()
 
 
+def a_right_click_on_the_apple_rolls_nothing_and_keeps_no_aim():
+    tab.load_afresh(sound=False)
+    tab.mouse.hover(in_picture(*APPLE))
+    for event in ["mousePressed", "mouseReleased"]:
+        tab.mouse.send(event, in_picture(*APPLE), button="right", clickCount=1)
+    assert look() == "center, 34", look()
+    tab.mouse.hover(tab.place_on("h1"))
+    assert look() == "14 right, 57", look()
+    assert texts(".prompt")[0].startswith("You go first"), texts(".prompt")
+
+
 def in_a_new_game(check):
     begin_game()
     check()
@@ -133,8 +151,10 @@ CHECKS = [
     a_pen_in_the_air_changes_nothing_whatever_it_last_touched,
     a_pen_that_slid_off_a_slider_does_not_pull_its_knob_from_the_air,
     a_pen_aims_where_it_touches_and_rolls_by_roll,
+    a_pen_drags_a_knob_a_pixel_at_a_time_to_the_end_of_its_slider,
     a_pen_from_before_a_turn_neither_aims_nor_rolls_in_it,
     a_pen_on_roll_rolls_at_the_dots_that_a_resting_mouse_has_borrowed,
+    a_right_click_on_the_apple_rolls_nothing_and_keeps_no_aim,
 ]
 
 with open_alley(HOLD_THE_CLOCK) as tab:

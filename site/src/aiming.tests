@@ -1,8 +1,9 @@
 // Where a press on the board leaves the aim, and when it rolls.
-import test_tabs { wait }
+import test_tabs { css, wait }
 import ./helpers {
-  aim, alley, click_without_moving, is_holding_ball, miss_until_turn_of, odds, open_alley,
-  open_with, point_at, shirts, sign, slide_to, tags, turn,
+  agree_to_leave, aim, alley, click_without_moving, is_holding_ball, mina, miss_until_turn_of, odds,
+  open_alley, open_with, point_at, records, roll_at, shirts, sign, slide_to, start_with, tags, theo,
+  turn,
 }
 import ./rules/samples { four_friends }
 
@@ -61,4 +62,37 @@ test "passing over the board loses no aim, and Space still rolls where the mouse
   expect turn(tab) == "Ben's turn" and aim(tab) == ["14 right", "57"]
   miss_until_turn_of(tab, "Ana")
   expect aim(tab) == ["center", "34"]
+}
+
+test "the solo player has one aim against all rivals, and a friend called You has another" {
+  tab = open_alley()
+  slide_to(tab, 0, 92)
+  tab.click("Big kids")
+  expect aim(tab) == ["center", "92"]
+  start_with(tab, ["Ana", "You", mina, theo])
+  roll_at(tab, 0, 34)
+  wait(3s)
+  expect turn(tab) == "You's turn" and aim(tab) == ["14 right", "57"]
+  tab.type("Line", "-20")
+  expect aim(tab) == ["20 left", "57"]
+  tab.click("Classmates")
+  agree_to_leave(tab)
+  expect aim(tab) == ["center", "92"] and records(tab) == ["No games against them yet."]
+}
+
+test "a click on the board sets the aim in a game that waits for Carry on, and rolls nothing" {
+  tab = open_alley()
+  tab.click("Roll")
+  wait(9s)
+  tab.reload()
+  point_at(tab, :apple)
+  click_without_moving(tab)
+  tab.hover(css("h1"))
+  expect is_holding_ball(tab) and sign(tab) == "Round 2 of 9 · Paused until you carry on"
+  expect aim(tab) == ["center", "34"]
+  tab.press("space")
+  expect is_holding_ball(tab) and sign(tab) == "Round 2 of 9 · Roll when you like"
+  tab.press("space")
+  wait(2500ms)
+  expect tab.count(css(".scoreboard .seat-1 .rolled.of-apple:nth-child(2)")) == 1
 }

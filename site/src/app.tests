@@ -1,7 +1,7 @@
 import test_tabs { BrowserTab, css, wait }
 import ./helpers {
-  agree_to_leave, alley, fill_places, is_holding_ball, leave_game, mina, names, numbers, open_alley,
-  open_with, opening_prices, play_out, roll_at, shirts, sign, slide_to, tags, theo,
+  agree_to_leave, aim, alley, fill_places, is_holding_ball, leave_game, mina, names, numbers,
+  open_alley, open_with, opening_prices, play_out, roll_at, shirts, sign, slide_to, tags, theo,
 }
 import ./rules/basket { Basket }
 import ./rules/children { Lineup }
@@ -269,4 +269,13 @@ test "no run of clicks and keys breaks the page, or the total of its prices" {
     wait(2s)
     expect tags(tab).sum() == 200
   }
+}
+
+test "the arrows don't aim behind the help, and do once it's closed" {
+  tab = open_alley()
+  tab.click("How to play")
+  for _ in 0..2 { tab.press("left") }
+  expect aim(tab) == ["14 right", "57"]
+  for key in ["escape", "left"] { tab.press(key) }
+  expect aim(tab) == ["12 right", "57"]
 }

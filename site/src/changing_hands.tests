@@ -1,8 +1,9 @@
 // Friends who change a hand in the scores.
 import test_tabs { BrowserTab, css, role, wait }
 import ./helpers {
-  aim, alley, average, change_hand, click_without_moving, hands, leave_game, names, odds,
-  open_alley, open_touch_screen, open_with, records, roll_at, shirts, start_with, tags, turn,
+  aim, alley, average, change_hand, click_without_moving, hands, leave_game, miss_until_turn_of,
+  names, odds, open_alley, open_touch_screen, open_with, records, roll_at, shirts, start_with, tags,
+  turn,
 }
 import ./rules/samples { four_friends, mixed_hands, two_friends }
 
@@ -168,4 +169,23 @@ test "a ball that's been rolled keeps its dots and odds until the next turn" {
   expect turn(tab) == "Ben has rolled" and sight(tab) == before
   wait(3s)
   expect turn(tab) == "Ben's turn" and odds(tab)[0].starts_with("100% for")
+}
+
+test "hands that change with a ball on its way outlast a reload, which keeps the ball but no aim" {
+  set_time_limit(120s)
+  tab = open_with(four_friends())
+  roll_at(tab, 0, 34)
+  wait(500ms)
+  change_hand(tab, "Ben", "wild")
+  change_hand(tab, "Ana", "very wild")
+  expect turn(tab) == "Ana has rolled"
+  tab.reload()
+  expect hands(tab) == ["very wild", "wild", "sharp", "sharp"]
+  tab.click("Carry on")
+  wait(3s)
+  expect shirts(tab) == [10, 0, 0, 0] and turn(tab) == "Ben's turn"
+  expect odds(tab)[0] == "52% for 15 in the Heart"
+
+  miss_until_turn_of(tab, "Ana")
+  expect aim(tab) == ["14 right", "57"] and odds(tab)[0] == "38% for 15 in the Heart"
 }

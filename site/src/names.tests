@@ -1,8 +1,6 @@
 // Names show as they were typed, and fit.
 import test_tabs { BoundingBox, BrowserTab, css }
-import ./helpers {
-  alley, fill_places, names, open_alley, open_touch_screen, open_with, play_out, start_with,
-}
+import ./helpers { alley, fill_places, names, open_alley, open_touch_screen, open_with, play_out, start_with }
 import ./rules/children { Child, by_seat }
 import ./rules/samples { friends }
 

@@ -1,7 +1,7 @@
 // What the page saved before friends could play. The figures here are those that it gave then.
 import test_tabs { css, wait }
 import ./helpers {
-  is_holding_ball, names, open_alley, play_out, records, roll_at, shirts, sign, tags,
+  hands, is_holding_ball, names, odds, open_alley, play_out, records, roll_at, shirts, sign, tags,
 }
 import ./rules/basket { Basket }
 import ./rules/diary { Diary }
@@ -87,4 +87,24 @@ test "and one whose names still pass comes back as they were typed" with test_ta
   expect tab.is_visible("Carry on")
   tab.click("Friends")
   expect tab.value("Name in place 2") == "Işık"
+}
+
+const with_very_wild_hands = [
+  `{"lineup":{"friends":[{"person":["Ana","sharp"]},{"person":["Ben","anywhere"]},`,
+  `{"rival":"mina"},{"rival":"theo"}]},"steps":[{"roll":[{"line":0,"speed":34},7]},`,
+  `{"lull":500},{"change":[0,"anywhere"]},"mark"]}`,
+].join("")
+
+test "a very wild hand is read from the word anywhere, and is saved as it again" with test_tabs {
+  tab = open_alley()
+  tab.store(:local, "game", with_very_wild_hands, is_heard: false)
+  tab.reload()
+  expect sign(tab) == "Round 1 of 9 · Paused until you carry on"
+  expect hands(tab) == ["very wild", "very wild", "fair", "shaky"]
+  tab.click("Carry on")
+  wait(2s)
+  expect shirts(tab) == [10, 0, 0, 0] and odds(tab)[0] == "38% for 15 in the Heart"
+  saved = tab.stored(:local, "game") else panic("the game was saved")
+  expect saved != with_very_wild_hands
+  expect saved.contains(`["Ben","anywhere"]`) and saved.contains(`{"change":[0,"anywhere"]}`)
 }

@@ -1,8 +1,5 @@
 import test_tabs { BrowserTab, css, role, wait }
-import ../helpers {
-  average, balls_landed, change_hand, hands, is_holding_ball, numbers, open_alley, open_with,
-  play_out, records, roll_at, shirts, sign, tags, turn,
-}
+import ../helpers { average, balls_landed, change_hand, hands, is_holding_ball, numbers, open_alley, open_with, play_out, records, roll_at, shirts, sign, tags, turn }
 import ../rules/basket { Basket }
 import ../rules/diary { Diary }
 import ../rules/prices { Prices }

@@ -106,10 +106,13 @@ test "the sliders follow the mouse, even one that has the focus" {
   expect tab.value("Line") == "-28" and tab.value("Speed") == "37"
 }
 
-test "the other mouse button rolls nothing" {
+test "the right mouse button rolls nothing and keeps no aim, even with the dots at the pointer" {
   tab = open_alley()
+  if each(false, true) { tab.hover(alley) }
   tab.right_click(alley)
   expect aim(tab) == ["center", "41"] and is_holding_ball(tab)
+  tab.hover(css("h1"))
+  expect aim(tab) == ["14 right", "57"]
 }
 
 test "a finger aims, and leaves the rolling to the button" {
