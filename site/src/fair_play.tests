@@ -26,7 +26,7 @@ data Follower { tab: BrowserTab, game: Game, page_clock: Int = 0 }
 fn follow_game(tab: BrowserTab, lineup: Lineup) -> Game {
   var follower = Follower { tab, game: Game(lineup) }
   while not follower.game.is_over() {
-    if follower.game.hands[player] is :holding { follower.roll_for_player() }
+    if follower.game.ball_states[player] is :held { follower.roll_for_player() }
     _ = follower.game.advance(frame)
     follower.roll_for_rival()
   }
@@ -49,14 +49,14 @@ fn Follower.roll_for_player(edit self) {
 fn Follower.roll_for_rival(edit self) {
   var trial = copy @game
   trial.roll_for_rival(0)
-  seat = rival_seats.first_where(rival => trial.hands[rival] != @game.hands[rival]) else return
+  seat = rival_seats.first_where(rival => trial.ball_states[rival] != @game.ball_states[rival]) else return
   luck = @watch(trial, seat)
   @game.roll_for_rival(luck)
 }
 
 // Which slip the page gave to the ball that this child has just rolled in a trial.
 fn Follower.watch(edit self, trial: Game, seat: Seat) -> Luck {
-  :rolled(ball) = trial.hands[seat] else panic("the child has rolled")
+  :rolled(ball) = trial.ball_states[seat] else panic("the child has rolled")
   @run_page_to(ball.released_at + time_to_touchdown)
   place = place_of_ball(@tab, seat)
   dots = ball.wobble.throws(ball.aim).map(throw => on_screen(throw.touchdown()))

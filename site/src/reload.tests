@@ -40,7 +40,7 @@ fn state_of_play(tab: BrowserTab) -> List<Text> {
   tab.texts(css(".tag, .kid, .scoreboard li, .line")) + records(tab) + arrows + chart + [round]
 }
 
-// Where each child's latest ball is drawn, be it in their hand or on its way.
+// Where each child's latest ball is drawn, be it held or on its way.
 fn balls(tab: BrowserTab) -> List<Text> {
   List.filled_by(4, seat => {
     ball = css(".ball.seat-{seat}")

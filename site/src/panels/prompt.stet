@@ -7,13 +7,13 @@ fn prompt(game: Game, is_waiting: Bool) -> Text {
   if game.is_over() { return "That was the last ball" }
   with_friends = game.lineup.has_friends()
   if not (game.has_started() or with_friends) { return "You go first. Aim at a basket, and roll!" }
-  news = match game.hands[game.player()] {
+  news = match game.ball_states[game.player()] {
     _ if is_waiting => "Paused until you carry on"
-    :holding if with_friends => "{game.child(game.player()).name()}'s turn"
+    :held if with_friends => "{game.child(game.player()).name()}'s turn"
     :rolled(_) if with_friends => "Wait for the ball to land"
-    :holding => "Roll when you like"
+    :held => "Roll when you like"
     :rolled(_) => "Your prices are locked in"
-    :empty => "Watch where the stickers go"
+    :landed => "Watch where the stickers go"
   }
 
   "Round {game.round} of {round_count} · {news}"

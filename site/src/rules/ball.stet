@@ -1,4 +1,4 @@
-// A ball that has left a child's hand. Everything about it is settled at that moment.
+// A ball that a child has rolled. Everything about it is settled at that moment.
 import ./basket { Basket }
 import ./children { Seat }
 import ./flight { Throw }

@@ -84,7 +84,7 @@ pub fn Diary.change_wobble(edit self, seat: Seat, wobble: Wobble) {
 // Plays a frame, in which a rival who is due rolls with this luck. Returns whether a ball was
 // released or counted.
 pub fn Diary.advance(edit self, length: Frame, luck: Luck) -> Bool {
-  claim result == (@game.hands != old @game.hands or @game.landed != old @game.landed)
+  claim result == (@game.ball_states != old @game.ball_states or @game.landed != old @game.landed)
   claim after_step(old @game, :frame(length, luck)) == @game
 
   if @game.advance(length) is none and not is_rival_due(@game) {

@@ -45,7 +45,7 @@ test "a game is read from the steps that were saved" {
   steps = `,{"lull":1700},{"frame":[100,7]},{"lull":599},{"frame":[1,9]}`
   game = game_of(first_roll + steps) else panic("these steps keep the rules")
   expect game.lineup == :big_kids and game.clock == 2400 and game.score(player) == 10
-  expect game.landed[0].aim == at_apple and game.hands[0] is :rolled(ball) and ball.luck == 9
+  expect game.landed[0].aim == at_apple and game.ball_states[0] is :rolled(ball) and ball.luck == 9
 }
 
 test "steps that break a rule make no game" {

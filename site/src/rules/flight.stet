@@ -19,7 +19,7 @@ const first_bounce = 84.0
 const liveliness = 0.5
 const most_bounces = 3
 
-// How the ball really left the hand, wobble and all. A line below 0 is left of center.
+// How the ball was really thrown, slip and all. A line below 0 is left of center.
 pub data Throw { line: Int, speed: Int }
 
 // The ball bounces on each of the `rims` in turn, and then drops at `end`.

@@ -14,13 +14,14 @@ pub const round_count = 9
 // second sees what the first did, and the third goes while the second's ball is in the air.
 const release_times = [2400, 4800, 6000]
 
-pub type Hand = holding | rolled(Ball) | empty
+// Where a child's ball for this round is.
+pub type BallState = held | rolled(Ball) | landed
 
 // Times are in milliseconds. `landed` has the balls in the order that they came to rest.
 pub type Game {
   pub readonly lineup: Lineup,
   pub readonly prices: Prices = Prices(),
-  pub readonly hands: [Hand; 4] = [:holding, :holding, :holding, :holding],
+  pub readonly ball_states: [BallState; 4] = [:held, :held, :held, :held],
   pub readonly landed: List<Ball> = [],
   pub readonly round: Int = 1,
   pub readonly clock: Int = 0,
@@ -28,7 +29,7 @@ pub type Game {
 }
   claim 1 <= @round <= round_count == 9
   claim every seat: Seat {
-    if @hands[seat] is :rolled(ball) { ball.seat == seat and is_fairly_aimed(ball, @lineup) }
+    if @ball_states[seat] is :rolled(ball) { ball.seat == seat and is_fairly_aimed(ball, @lineup) }
   }
 
   claim every ball in @landed { is_fairly_aimed(ball, @lineup) }
@@ -38,17 +39,17 @@ pub type Game {
 
   // Everyone gets exactly one ball in each round.
   claim every seat: Seat {
-    @landed.count(ball => ball.seat == seat) == @round - 1 + Int(@hands[seat] is :empty)
+    @landed.count(ball => ball.seat == seat) == @round - 1 + Int(@ball_states[seat] is :landed)
   }
 
   // The next round begins as soon as all four balls have been counted.
-  claim @round == round_count or any seat: Seat { @hands[seat] is not :empty }
+  claim @round == round_count or any seat: Seat { @ball_states[seat] is not :landed }
 
   // No person has let go of a ball unless all those who go before them have landed theirs.
   claim every seat: Seat {
     every earlier: Seat {
-      if @lineup.goes_before(earlier, seat, @round) and @hands[seat] is not :holding {
-        @hands[earlier] is :empty
+      if @lineup.goes_before(earlier, seat, @round) and @ball_states[seat] is not :held {
+        @ball_states[earlier] is :landed
       }
     }
   }
@@ -57,17 +58,17 @@ pub type Game {
   claim every seat: Seat {
     every other in 0..seat {
       not (@lineup.is_person(seat)
-        and @hands[seat] is :rolled(_)
+        and @ball_states[seat] is :rolled(_)
         and @lineup.is_person(other)
-        and @hands[other] is :rolled(_))
+        and @ball_states[other] is :rolled(_))
     }
   }
 
   // Nothing happens before a person's first roll.
   claim 0 <= @round_began <= @clock
   claim if @round == 1
-      and every seat: Seat { not @lineup.is_person(seat) or @hands[seat] is :holding } {
-        @clock == 0 and every seat: Seat { @hands[seat] is :holding }
+      and every seat: Seat { not @lineup.is_person(seat) or @ball_states[seat] is :held } {
+        @clock == 0 and every seat: Seat { @ball_states[seat] is :held }
       }
 
   // Balls count in the order that they come to rest, and none counts before it has.
@@ -79,7 +80,7 @@ pub type Game {
 
   claim every counted in @landed {
     counted.time_of_rest() <= @clock and every seat: Seat {
-      if @hands[seat] is :rolled(ball) { counted.time_of_rest() <= ball.time_of_rest() }
+      if @ball_states[seat] is :rolled(ball) { counted.time_of_rest() <= ball.time_of_rest() }
     }
   }
 
@@ -87,8 +88,8 @@ pub type Game {
   // that its owner has then.
   claim every pub method {
     every seat: Seat {
-      if @hands[seat] is :rolled(ball) and old @hands[seat] != :rolled(ball) {
-        old @hands[seat] is :holding
+      if @ball_states[seat] is :rolled(ball) and old @ball_states[seat] != :rolled(ball) {
+        old @ball_states[seat] is :held
           and ball.prices == old @prices == @prices
           and ball.wobble == (old self).child(seat).wobble()
           and ball.released_at == @clock
@@ -99,7 +100,9 @@ pub type Game {
   // Whichever method lets go of a person's ball, it was that person's turn.
   claim every pub method {
     every seat: Seat {
-      if @lineup.is_person(seat) and old @hands[seat] is :holding and @hands[seat] is not :holding {
+      if @lineup.is_person(seat)
+          and old @ball_states[seat] is :held
+          and @ball_states[seat] is not :held {
         (old self).turn() == seat
       }
     }
@@ -108,8 +111,8 @@ pub type Game {
   // A ball can't be taken back or changed. It stays on its way until it's counted.
   claim every pub method {
     every seat: Seat {
-      if old @hands[seat] is :rolled(ball) {
-        @hands[seat] == :rolled(ball) or @landed == old @landed + [ball]
+      if old @ball_states[seat] is :rolled(ball) {
+        @ball_states[seat] == :rolled(ball) or @landed == old @landed + [ball]
       }
     }
   }
@@ -117,7 +120,7 @@ pub type Game {
   // Only a ball that was on its way is counted, and it then stays counted.
   claim every pub method {
     @landed == old @landed or any seat: Seat {
-      old @hands[seat] is :rolled(ball) and @landed == old @landed + [ball]
+      old @ball_states[seat] is :rolled(ball) and @landed == old @landed + [ball]
     }
   }
 
@@ -137,7 +140,7 @@ spec fn is_fairly_aimed(ball: Ball, lineup: Lineup) -> Bool {
 
 pub fn Game.new(lineup: Lineup) -> Game {
   claim result.lineup == lineup and result.prices == Prices() and result.landed.is_empty()
-  claim result.hands.all(hand => hand is :holding)
+  claim result.ball_states.all(state => state is :held)
 
   Game { lineup }
 }
@@ -154,21 +157,21 @@ pub fn Game.score(self, seat: Seat) -> Int {
 pub fn Game.has_started(self) -> Bool {
   claim result == any seat: Seat {
     @lineup.is_person(seat)
-      and (@hands[seat] is :rolled(_) or @landed.any(ball => ball.seat == seat))
+      and (@ball_states[seat] is :rolled(_) or @landed.any(ball => ball.seat == seat))
   }
 
-  @round > 1 or @hands.any(hand => hand is not :holding)
+  @round > 1 or @ball_states.any(state => state is not :held)
 }
 
 pub fn Game.is_over(self) -> Bool {
   claim result == every seat: Seat { @landed.count(ball => ball.seat == seat) == 9 }
 
-  @round == round_count and is_round_done(@hands)
+  @round == round_count and is_round_done(@ball_states)
 }
 
 pub fn Game.is_under_way(self) -> Bool { @has_started() and not @is_over() }
 
-fn is_round_done(hands: [Hand]) -> Bool { hands.all(hand => hand is :empty) }
+fn is_round_done(states: [BallState]) -> Bool { states.all(state => state is :landed) }
 
 // The person who may roll now. There's none between turns.
 pub fn Game.turn(self) -> Seat? {
@@ -176,8 +179,8 @@ pub fn Game.turn(self) -> Seat? {
 
   // Nobody is kept waiting, unless a person's ball is on its way or they've all rolled.
   claim (result is none)
-    == (@lineup.people().any(seat => @hands[seat] is :rolled(_))
-      or @lineup.people().all(seat => @hands[seat] is :empty))
+    == (@lineup.people().any(seat => @ball_states[seat] is :rolled(_))
+      or @lineup.people().all(seat => @ball_states[seat] is :landed))
 
   proof one_goes_first(@lineup, @round)
   seats.first_where(seat => @has_turn(seat))
@@ -185,8 +188,8 @@ pub fn Game.turn(self) -> Seat? {
 
 // A person's turn comes once those who go before them have landed their balls.
 fn Game.has_turn(self, seat: Seat) -> Bool {
-  @lineup.is_person(seat) and @hands[seat] is :holding and seats.all(other => {
-    @hands[other] is :empty or not @lineup.goes_before(other, seat, @round)
+  @lineup.is_person(seat) and @ball_states[seat] is :held and seats.all(other => {
+    @ball_states[other] is :landed or not @lineup.goes_before(other, seat, @round)
   })
 }
 
@@ -194,7 +197,7 @@ fn Game.has_turn(self, seat: Seat) -> Bool {
 pub fn Game.player(self) -> Seat {
   if @turn() is some(seat) { return seat }
   @lineup.people()
-      .filter(seat => @hands[seat] is not :holding)
+      .filter(seat => @ball_states[seat] is not :held)
       .max_by(seat => @lineup.position(seat, @round))
     else panic("if it's nobody's turn, somebody has rolled")
 }
@@ -203,10 +206,10 @@ pub fn Game.player(self) -> Seat {
 // turns, it's that of the ball that was rolled last, though its owner may have another by now.
 pub fn Game.wobble_on_show(self) -> Wobble {
   seat = @player()
-  match @hands[seat] {
-    :holding => @child(seat).wobble()
+  match @ball_states[seat] {
+    :held => @child(seat).wobble()
     :rolled(ball) => ball.wobble
-    :empty =>
+    :landed =>
       @landed.last_where(ball => ball.seat == seat)?.wobble else panic("their ball has landed")
   }
 }
@@ -215,7 +218,7 @@ pub fn Game.wobble_on_show(self) -> Wobble {
 // show are its own.
 pub proof fn what_shows_is_what_rolls(game: Game, aim: Aim, luck: Luck) {
   claim if game.turn() is some(seat) {
-    after_roll(game, aim, luck).hands[seat] is :rolled(ball)
+    after_roll(game, aim, luck).ball_states[seat] is :rolled(ball)
       and ball.wobble == game.wobble_on_show()
       and ball.throw() == game.wobble_on_show().throws(aim)[luck]
       and ball.prices == game.prices
@@ -237,7 +240,7 @@ pub fn Game.roll_for_player(edit self, aim: Aim, luck: Luck) {
   }
 
   claim every seat: Seat {
-    (old self).turn() == seat or @hands[seat] == old @hands[seat]
+    (old self).turn() == seat or @ball_states[seat] == old @ball_states[seat]
   }
 
   claim @prices == old @prices and @landed == old @landed
@@ -280,20 +283,22 @@ pub fn Game.change_wobble(edit self, seat: Seat, wobble: Wobble) {
 pub fn Game.roll_for_rival(edit self, luck: Luck) {
   // Whatever the luck, the aim is the best one for that rival's wobble at the prices on show.
   claim every seat: Seat {
-    if @hands[seat] != old @hands[seat] {
+    if @ball_states[seat] != old @ball_states[seat] {
       aim = best_aim(@child(seat).wobble(), @prices)
       not @lineup.is_person(seat)
-        and old @hands[seat] is :holding
+        and old @ball_states[seat] is :held
         and @has_just_rolled(seat, aim, luck)
         and is_best(aim, @child(seat).wobble(), @prices)
     }
   }
 
-  claim if seats.any(seat => (old self).time_to_roll(seat) == 0) { @hands != old @hands }
+  claim if seats.any(seat => (old self).time_to_roll(seat) == 0) {
+    @ball_states != old @ball_states
+  }
 
   // Nor does the luck decide who rolls. It's the first rival whose time has come, and nobody else.
   claim every seat: Seat {
-    (@hands[seat] != old @hands[seat])
+    (@ball_states[seat] != old @ball_states[seat])
       == ((old self).time_to_roll(seat) == 0
         and every earlier in 0..seat { (old self).time_to_roll(earlier) != 0 })
   }
@@ -307,22 +312,22 @@ pub fn Game.roll_for_rival(edit self, luck: Luck) {
 // How long it is until a rival rolls, if they have a ball. They take turns at going first.
 pub fn Game.time_to_roll(self, seat: Seat) -> Int? {
   // Every rival who has a ball is due to roll it within six seconds of the round's start.
-  claim (result is not none) == (not @lineup.is_person(seat) and @hands[seat] is :holding)
+  claim (result is not none) == (not @lineup.is_person(seat) and @ball_states[seat] is :held)
   claim if result is some(time) { 0 <= time <= max(0, @round_began + 6000 - @clock) }
 
-  if @hands[seat] is not :holding or @lineup.is_person(seat) { return none }
+  if @ball_states[seat] is not :held or @lineup.is_person(seat) { return none }
   max(0, @round_began + release_times[@lineup.position(seat, @round)] - @clock)
 }
 
 // The child's ball has this aim and luck, their own wobble, and the prices that are on show.
 spec fn Game.has_just_rolled(self, seat: Seat, aim: Aim, luck: Luck) -> Bool {
-  @hands[seat] is :rolled(ball)
+  @ball_states[seat] is :rolled(ball)
     and (ball.aim, ball.luck, ball.wobble) == (aim, luck, @child(seat).wobble())
     and ball.prices == @prices
 }
 
 fn Game.release(edit self, seat: Seat, aim: Aim, luck: Luck) {
-  require @hands[seat] is :holding
+  require @ball_states[seat] is :held
   proved require @has_turn(seat)
     or (not @lineup.is_person(seat)
       and @has_started()
@@ -330,38 +335,41 @@ fn Game.release(edit self, seat: Seat, aim: Aim, luck: Luck) {
 
   proof one_goes_first(@lineup, @round)
   wobble = @child(seat).wobble()
-  @hands[seat] = :rolled(Ball { seat, wobble, aim, luck, prices: @prices, released_at: @clock })
+  @ball_states[seat] =
+    :rolled(Ball { seat, wobble, aim, luck, prices: @prices, released_at: @clock })
 }
 
 // Lets time pass. Returns the ball that came to rest, if one did. When two are due, the later waits
 // for the next call.
 pub fn Game.advance(edit self, milliseconds: Size) -> Ball? {
   // A ball is paid for just as it was released, whatever has happened to the prices since.
-  claim if result is some(ball) { old @hands[ball.seat] == :rolled(ball) }
+  claim if result is some(ball) { old @ball_states[ball.seat] == :rolled(ball) }
   claim every seat: Seat {
     @score(seat)
       == (old self).score(seat)
         + (if result is some(ball) and ball.seat == seat { ball.stickers() } else { 0 })
   }
 
-  // Time alone takes no ball out of a child's hand.
+  // Time alone rolls no ball.
   claim every seat: Seat {
-    if old @hands[seat] is :holding { @hands[seat] is :holding }
+    if old @ball_states[seat] is :held { @ball_states[seat] is :held }
   }
 
   claim every seat: Seat {
-    if @hands[seat] is :rolled(ball) { old @hands[seat] == :rolled(ball) }
+    if @ball_states[seat] is :rolled(ball) { old @ball_states[seat] == :rolled(ball) }
   }
 
   // Nothing happens to a ball that's still on its way.
   claim every seat: Seat {
-    if old @hands[seat] is :rolled(ball) { result == ball or @hands[seat] == :rolled(ball) }
+    if old @ball_states[seat] is :rolled(ball) {
+      result == ball or @ball_states[seat] == :rolled(ball)
+    }
   }
 
   // Once the game has started, the clock runs, and a ball is counted whenever one has come to rest.
   claim @clock == old @clock + (if (old self).has_started() { milliseconds } else { 0 })
   claim (result is not none) == any seat: Seat {
-    old @hands[seat] is :rolled(ball) and ball.time_of_rest() <= @clock
+    old @ball_states[seat] is :rolled(ball) and ball.time_of_rest() <= @clock
   }
 
   claim if result is some(ball) { (old self).is_next_to_land(ball) }
@@ -379,7 +387,7 @@ pub fn Game.advance(edit self, milliseconds: Size) -> Ball? {
 }
 
 pub fn Game.balls_on_their_way(self) -> List<Ball> {
-  @hands.filter_map(hand => if hand is :rolled(ball) { ball } else { none })
+  @ball_states.filter_map(state => if state is :rolled(ball) { ball } else { none })
 }
 
 // The balls that came to rest within so many milliseconds.
@@ -394,15 +402,15 @@ pub fn Game.balls_in_sight(self, within: Int) -> List<Ball> {
 
 fn Game.next_to_land(self) -> Ball? {
   claim if result is some(ball) { @is_next_to_land(ball) }
-  claim (result is none) == every seat: Seat { @hands[seat] is not :rolled(_) }
+  claim (result is none) == every seat: Seat { @ball_states[seat] is not :rolled(_) }
 
   @balls_on_their_way().min_by(ball => (ball.lands_at(), ball.seat))
 }
 
 // Of two balls that come to rest in the same millisecond, the one from further left counts first.
 spec fn Game.is_next_to_land(self, ball: Ball) -> Bool {
-  @hands[ball.seat] == :rolled(ball) and every seat: Seat {
-    if @hands[seat] is :rolled(other) {
+  @ball_states[ball.seat] == :rolled(ball) and every seat: Seat {
+    if @ball_states[seat] is :rolled(other) {
       ball.time_of_rest() < other.time_of_rest()
         or (ball.time_of_rest() == other.time_of_rest() and ball.seat <= seat)
     }
@@ -410,15 +418,15 @@ spec fn Game.is_next_to_land(self, ball: Ball) -> Bool {
 }
 
 fn Game.land(edit self, ball: Ball) {
-  require @hands[ball.seat] == :rolled(ball)
+  require @ball_states[ball.seat] == :rolled(ball)
   proved require ball.time_of_rest() <= @clock and @is_next_to_land(ball)
 
   @prices = @prices.after(ball.ending())
-  @hands[ball.seat] = :empty
+  @ball_states[ball.seat] = :landed
   @landed.push(ball)
-  if is_round_done(@hands) and @round < round_count {
+  if is_round_done(@ball_states) and @round < round_count {
     @round += 1
     @round_began = @clock
-    @hands = [:holding, :holding, :holding, :holding]
+    @ball_states = [:held, :held, :held, :held]
   }
 }

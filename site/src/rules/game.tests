@@ -112,7 +112,7 @@ test "a round waits for the player, however long they take" {
   var game = Game(:classmates)
   game.roll_for_player(at_apple, 0)
   pass(edit game, 100_000)
-  expect game.round == 2 and game.landed.size == 7 and game.hands[player] is :holding
+  expect game.round == 2 and game.landed.size == 7 and game.ball_states[player] is :held
 }
 
 test "the rivals take turns at going first" {
@@ -158,7 +158,7 @@ test "a whole game pays what was on show" (lineup: Lineup, turns: [Turn; 9]) {
     frame += 1
     turn = turns[game.round - 1]
     for seat in 0..seat_count {
-      if game.hands[seat] is :holding { shown[seat] = game.prices }
+      if game.ball_states[seat] is :held { shown[seat] = game.prices }
     }
 
     if frame % (Int(turn.delay) + 1) == 0 { game.roll_for_player(turn.aim, turn.luck) }

@@ -85,7 +85,7 @@ test "whoever plays, and whenever they press or change hands, each ball has the 
         if turn is some(seat) {
           rolled += 1
           rolled_with[seat] = hands[seat]
-          expect diary.game.hands[seat] is :rolled(ball) and ball.wobble == hands[seat]
+          expect diary.game.ball_states[seat] is :rolled(ball) and ball.wobble == hands[seat]
         } else {
           expect diary.game == before
         }
@@ -149,5 +149,5 @@ test "a saved change of hand counts from its own step, and not for the ball befo
   changed = text.first_bytes(text.size - 2) + `,{"change":[1,"steady"]}]}`
   game = Diary.read(changed)?.game else panic("Ana may change her hand")
   expect game.child(1) == :person("Ana", :steady)
-  expect game.hands[1] is :rolled(ball) and ball.wobble == :fair
+  expect game.ball_states[1] is :rolled(ball) and ball.wobble == :fair
 }

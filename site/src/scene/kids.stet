@@ -4,7 +4,7 @@ import ../rules/children { Child, Rival, Seat, seat_count }
 import ../rules/game { Game }
 import ./balls { PosedBall }
 import ./layout { moved_to, starting_spot }
-import ./pose { Pose, radius_in_hand }
+import ./pose { Pose, radius_when_held }
 
 // Each is a path that's added to a round head.
 table Hair | path: Str {
@@ -58,7 +58,7 @@ pub view Kids(game: Game) {
   for seat in 0..seat_count {
     stance = stance_of(game, seat)
     if stance == :ready {
-      <PosedBall seat={seat} pose={Pose { ground: starting_spot(seat), radius: radius_in_hand }}/>
+      <PosedBall seat={seat} pose={Pose { ground: starting_spot(seat), radius: radius_when_held }}/>
     }
     <g class="kid seat-{seat}" transform={moved_to(starting_spot(seat))}>
       <Kid seat={seat} child={game.child(seat)} score={game.score(seat)} stance={stance}/>

@@ -4,7 +4,7 @@ import ../rules/flight { Flight }
 import ../rules/point { Point }
 import ./layout { mouth_of, on_screen, starting_spot, takeoff }
 
-pub const radius_in_hand = 17.0
+pub const radius_when_held = 17.0
 const radius_at_lip = 13.0
 const radius_on_board = 10.0
 
@@ -28,7 +28,7 @@ pub fn pose_at(ball: Ball, clock: Int) -> Pose {
 }
 
 fn rolling(from: Point, to: Point, along: F64) -> Pose {
-  Pose { ground: from.toward(to, along), radius: between(radius_in_hand, radius_at_lip, along) }
+  Pose { ground: from.toward(to, along), radius: between(radius_when_held, radius_at_lip, along) }
 }
 
 // The ball looks larger at the top of its arc, where it's nearer to the eye.

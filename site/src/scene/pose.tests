@@ -2,7 +2,7 @@ import ../rules/children { Seat }
 import ../rules/prices { Prices }
 import ../rules/wobble { Aim, Luck, Wobble }
 
-test "a ball goes from the hand to where it's scored without a jump" (
+test "a ball goes from its child to where it's scored without a jump" (
   seat: Seat,
   wobble: Wobble,
   aim: Aim,

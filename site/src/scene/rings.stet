@@ -23,10 +23,10 @@ data Ring { key seat: Seat, pattern: Pattern, target: Point, radius: F64, is_sen
 
 // A rival with a ball follows the best bargain. Once it's rolled, the ring stays where it was sent.
 fn ring_of(game: Game, seat: Seat, plan: Aim) -> Ring? {
-  (aim, is_sent) = match game.hands[seat] {
-    :holding => (plan, false)
+  (aim, is_sent) = match game.ball_states[seat] {
+    :held => (plan, false)
     :rolled(ball) => (ball.aim, true)
-    :empty => return none
+    :landed => return none
   }
 
   radius = game.child(seat).wobble().spread * ring_spreads * step
