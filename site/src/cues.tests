@@ -1,5 +1,5 @@
+import ./rules/hand { Aim }
 import ./rules/samples { at_nothing, ball_at }
-import ./rules/wobble { Aim }
 
 test "each cue is heard once, however the frames fall" (frame: u8) {
   length = Int(frame) + 1

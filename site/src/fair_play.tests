@@ -6,11 +6,11 @@ import ./rules/ball { Ball }
 import ./rules/basket { Basket }
 import ./rules/children { Lineup, Seat, solo_lineups }
 import ./rules/game { Game }
+import ./rules/hand { Luck }
 import ./rules/point { Point }
 import ./rules/prices { Prices }
 import ./rules/samples { player, rival_seats }
 import ./rules/strategy { best_aim }
-import ./rules/wobble { Luck }
 import ./scene/layout { on_screen }
 
 with test_tabs
@@ -49,7 +49,8 @@ fn Follower.roll_for_player(edit self) {
 fn Follower.roll_for_rival(edit self) {
   var trial = copy @game
   trial.roll_for_rival(0)
-  seat = rival_seats.first_where(rival => trial.ball_states[rival] != @game.ball_states[rival]) else return
+  seat = rival_seats.first_where(rival => trial.ball_states[rival] != @game.ball_states[rival])
+    else return
   luck = @watch(trial, seat)
   @game.roll_for_rival(luck)
 }
@@ -59,7 +60,7 @@ fn Follower.watch(edit self, trial: Game, seat: Seat) -> Luck {
   :rolled(ball) = trial.ball_states[seat] else panic("the child has rolled")
   @run_page_to(ball.released_at + time_to_touchdown)
   place = place_of_ball(@tab, seat)
-  dots = ball.wobble.throws(ball.aim).map(throw => on_screen(throw.touchdown()))
+  dots = ball.hand.throws(ball.aim).map(throw => on_screen(throw.touchdown()))
   dots.find_where(dot => (dot - place).length() < 0.1) else panic("the ball is on none of its dots")
 }
 

@@ -4,8 +4,8 @@ import random
 import test_tabs { BrowserTab, css, wait }
 import ./helpers { Spot, aim, open_touch_screen, point_at, sign, touch, turn }
 import ./rules/children { Lineup }
+import ./rules/hand { Aim }
 import ./rules/samples { four_friends }
-import ./rules/wobble { Aim }
 
 with test_tabs
 

@@ -2,7 +2,7 @@
 import json
 import test_tabs { BrowserTab, css, open_blank_tab, open_tab, role, wait }
 import ./rules/children { Lineup }
-import ./rules/wobble { Aim }
+import ./rules/hand { Aim }
 
 pub const opening_prices = [30, 24, 24, 20, 18, 18, 15, 15, 13, 13, 10]
 

@@ -1,6 +1,8 @@
 // Names show as they were typed, and fit.
 import test_tabs { BoundingBox, BrowserTab, css }
-import ./helpers { alley, fill_places, names, open_alley, open_touch_screen, open_with, play_out, start_with }
+import ./helpers {
+  alley, fill_places, names, open_alley, open_touch_screen, open_with, play_out, start_with,
+}
 import ./rules/children { Child, by_seat }
 import ./rules/samples { friends }
 
@@ -62,8 +64,8 @@ test "a wide name leaves its hand whole, and a sideways phone still shows the fo
   set_time_limit(120s)
   wide = ["WWWWWWWWWW", "MWWWWWWWWW", "WMWWWWWWWW", "🐯".repeat(10)]
   lineup = each(
-    friends([:person(wide[0], :anywhere), :person("Ben", :fair), :rival(:mina), :rival(:theo)]),
-    friends(by_seat(seat => Child.person(wide[seat], :anywhere))),
+    friends([:person(wide[0], :very_wild), :person("Ben", :fair), :rival(:mina), :rival(:theo)]),
+    friends(by_seat(seat => Child.person(wide[seat], :very_wild))),
   )
   tab = if each(false, true) { open_touch_screen(lineup) } else { open_with(lineup) }
   for (width, height) in [(390, 844), (1130, 800), (844, 390)] {

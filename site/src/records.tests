@@ -2,7 +2,10 @@ import json
 import random
 import test_tabs { css, wait }
 import unicode
-import ./helpers { agree_to_leave, come_back_with, leave_game, mina, open_alley, open_with, play_out, records, roll_at, shirts, start_with, theo, turn }
+import ./helpers {
+  agree_to_leave, come_back_with, leave_game, mina, open_alley, open_with, play_out, records,
+  roll_at, shirts, start_with, theo, turn,
+}
 import ./rules/children { by_seat }
 import ./rules/record { Record }
 import ./rules/samples { all_sharp, four_friends, two_friends }

@@ -4,8 +4,8 @@ import storage
 import ./records
 import ./rules/children { Lineup, Seat }
 import ./rules/diary { Diary, Frame }
+import ./rules/hand { Aim, Hand, Luck, slip_count }
 import ./rules/party { Party }
-import ./rules/wobble { Aim, Luck, Wobble, slip_count }
 import ./saved_game
 
 live last_chosen = storage.slot("rivals", Lineup.classmates)
@@ -74,19 +74,19 @@ fn remember(lineup: Lineup) {
 }
 
 // Before the first roll there's no game to save, and the remembered set-up has it all.
-pub fn change_hand(seat: Seat, hand: Wobble) {
-  if gives_way() or not @game.can_change_wobble(seat) { return }
-  @diary.change_wobble(seat, hand)
+pub fn change_hand(seat: Seat, hand: Hand) {
+  if gives_way() or not @game.can_change_hand(seat) { return }
+  @diary.change_hand(seat, hand)
   remember(next_lineup_with(seat, hand))
   if @game.has_started() { saved_game.save(@diary) }
 }
 
 // Another tab may have changed the remembered set-up. If this person is still in their place there,
 // the rest of it is kept.
-fn next_lineup_with(seat: Seat, hand: Wobble) -> Lineup {
+fn next_lineup_with(seat: Seat, hand: Hand) -> Lineup {
   next = next_lineup()
   is_there = next.is_friend(seat) and next.child(seat).key() == @game.child(seat).key()
-  if is_there { next.with_wobble(seat, hand) } else { @game.lineup }
+  if is_there { next.with_hand(seat, hand) } else { @game.lineup }
 }
 
 pub fn let_player_roll(aim: Aim) {

@@ -1,7 +1,10 @@
 // What a reload does to a game.
 import random
 import test_tabs { BrowserTab, css, role, wait }
-import ./helpers { alley, balls_landed, is_holding_ball, leave_game, names, open_alley, opening_prices, play_out, records, roll_at, shirts, sign, tags }
+import ./helpers {
+  alley, balls_landed, is_holding_ball, leave_game, names, open_alley, opening_prices, play_out,
+  records, roll_at, shirts, sign, tags,
+}
 import ./rules/basket { Basket }
 import ./rules/children { solo_lineups }
 import ./rules/diary { Diary }

@@ -2,9 +2,9 @@
 import ./cues { cues_between }
 import ./referee
 import ./rules/diary { Frame, longest_frame }
+import ./rules/hand { Aim }
 import ./rules/history { replay }
 import ./rules/standings { rank }
-import ./rules/wobble { Aim }
 import ./sound
 
 // How long the picture goes on moving after a ball has landed, in milliseconds.
@@ -28,7 +28,7 @@ pub live landings = replay(@landed)
 pub live ranking = rank(@landed)
 pub live shows_dots = not referee.game.is_over()
 pub live player = referee.game.player()
-pub live hand = referee.game.wobble_on_show()
+pub live hand = referee.game.hand_on_show()
 pub live has_ball = referee.game.turn() is not none
 pub live can_roll = @has_ball and not referee.is_waiting
 pub live can_aim = @has_ball or not @lineup.has_friends()

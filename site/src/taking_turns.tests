@@ -1,6 +1,9 @@
 // Friends who share the controls.
 import test_tabs { BrowserTab, css, wait }
-import ./helpers { aim, alley, average, drag_to, miss_until_turn_of, names, odds, open_touch_screen, open_with, point_at, roll_at, shirts, sign, slide_to, tags, touch, turn }
+import ./helpers {
+  aim, alley, average, drag_to, miss_until_turn_of, names, odds, open_touch_screen, open_with,
+  point_at, roll_at, shirts, sign, slide_to, tags, touch, turn,
+}
 import ./rules/samples { four_friends, mixed_hands, two_friends }
 
 with test_tabs

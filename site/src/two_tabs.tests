@@ -1,7 +1,10 @@
 // The page, open twice in one browser.
 import random
 import test_tabs { BrowserTab, wait }
-import ./helpers { agree_to_leave, balls_landed, change_hand, hands, names, open_alley, open_with, play_out, records, roll_at, shirts, sign, slide_to, start_with }
+import ./helpers {
+  agree_to_leave, balls_landed, change_hand, hands, names, open_alley, open_with, play_out, records,
+  roll_at, shirts, sign, slide_to, start_with,
+}
 import ./rules/samples { two_friends }
 
 with test_tabs

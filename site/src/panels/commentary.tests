@@ -1,8 +1,8 @@
 import test_tabs { css, wait }
 import ../helpers { open_alley, roll_at }
+import ../rules/hand { Aim }
 import ../rules/history { replay }
 import ../rules/samples { at_apple, at_star, ball_at }
-import ../rules/wobble { Aim }
 
 test "a ball that was beaten to its basket says what it was paid, and why" {
   landings = replay([ball_at(at_star), ball_at(at_star)])

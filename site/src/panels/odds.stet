@@ -1,9 +1,9 @@
 // What the player's aim is likely to win.
+import ../rules/hand { Aim, Hand, on_average }
 import ../rules/prices { Prices }
-import ../rules/wobble { Aim, Wobble, on_average }
 import ../scene/sticker { Sticker }
 
-pub view Odds(hand: Wobble, aim: Aim, prices: Prices) {
+pub view Odds(hand: Hand, aim: Aim, prices: Prices) {
   live chances = hand.chances(aim)
   live miss_percent = hand.percent_chance(aim, none)
 

@@ -4,7 +4,7 @@ import extra/data_table { column }
 import widgets/dialog
 import ../rules/children { Lineup }
 import ../rules/standings { Standing }
-import ../rules/verdict { expected_stickers, headline, judgment, only_wobble }
+import ../rules/verdict { expected_stickers, headline, judgment, only_hand }
 import ../scene/sticker { Sticker }
 
 data Result { seat: Int, place: Int, name: Text, stickers: Int, expected: Int, luck: Int }
@@ -49,7 +49,7 @@ view Haul(row: Standing, lineup: Lineup) {
   live child = lineup.child(row.seat)
   live stickers = row.stickers.with_noun("sticker", "stickers")
   live percent = judgment(row.balls)
-  live hands = only_wobble(row.balls).map(hand => "a {hand.label} hand") else "their hands"
+  live hands = only_hand(row.balls).map(hand => "a {hand.label} hand") else "their hands"
 
   <section class="haul seat-{row.seat}">
     <div class="album" aria-hidden="true">

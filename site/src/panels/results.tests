@@ -1,5 +1,8 @@
 import test_tabs { BrowserTab, css, role, wait }
-import ../helpers { average, balls_landed, change_hand, hands, is_holding_ball, numbers, open_alley, open_with, play_out, records, roll_at, shirts, sign, tags, turn }
+import ../helpers {
+  average, balls_landed, change_hand, hands, is_holding_ball, numbers, open_alley, open_with,
+  play_out, records, roll_at, shirts, sign, tags, turn,
+}
 import ../rules/basket { Basket }
 import ../rules/diary { Diary }
 import ../rules/prices { Prices }
@@ -102,13 +105,13 @@ test "friends who share first place are both named, and each person sees their o
 test "a friend's aims are judged against the best for their own hand, and a rival's aren't shown" {
   set_time_limit(120s)
   tab = open_with(friends([
-    :person("Ana", :sharp), :rival(:pip), :person("Ben", :anywhere), :person("Cy", :fair),
+    :person("Ana", :sharp), :rival(:pip), :person("Ben", :very_wild), :person("Cy", :fair),
   ]))
   while not tab.is_visible("Play again") {
     // Once Pip's ball has landed, the prices stand still for the turn.
     wait(6s)
     if turn(tab) == "Ben's turn" {
-      best = best_aim(:anywhere, prices_shown(tab))
+      best = best_aim(:very_wild, prices_shown(tab))
       roll_at(tab, best.line, best.speed)
     } else if turn(tab).ends_with("'s turn") {
       roll_at(tab, -50, 100)

@@ -4,8 +4,8 @@ import widgets/menus
 import ../referee
 import ../rules/children { Child, Lineup, Seat }
 import ../rules/game { round_count }
+import ../rules/hand { Hand }
 import ../rules/standings { Standing }
-import ../rules/wobble { Wobble }
 
 pub view Scoreboard(rows: [Standing], lineup: Lineup) {
   <ol class="scoreboard" aria-label="Scores">
@@ -15,14 +15,14 @@ pub view Scoreboard(rows: [Standing], lineup: Lineup) {
 
 view Row(row: Standing, child: Child) {
   // The game changes on every frame, and this hardly ever does.
-  live is_changeable = referee.game.can_change_wobble(row.seat)
+  live is_changeable = referee.game.can_change_hand(row.seat)
 
   <li class="seat-{row.seat}">
     <strong class="who named">{child.name()}</strong>
     if @is_changeable {
       <HandPicker seat={row.seat} child={child}/>
     } else {
-      <small class="hand">"{child.wobble().label} aim"</small>
+      <small class="hand">"{child.hand().label} aim"</small>
     }
     <strong class="total">"{row.stickers}"</strong>
     <div class="balls">
@@ -42,7 +42,7 @@ view HandPicker(seat: Seat, child: Child) {
   // anything else could scroll the button away.
   fn focus_box() { Window.focus("picker-{seat}") }
 
-  fn choose(hand: Wobble, picked_with: menus.PickedWith) {
+  fn choose(hand: Hand, picked_with: menus.PickedWith) {
     referee.change_hand(seat, hand)
     if picked_with == :pointer { focus_box() }
   }
@@ -61,10 +61,10 @@ view HandPicker(seat: Seat, child: Child) {
       on.mousedown.prevent={focus_box()}
     >
       view label() {
-        <span>{child.wobble().label}<span class="word">" aim"</span></span>
+        <span>{child.hand().label}<span class="word">" aim"</span></span>
       }
-      for hand in Wobble.all {
-        <menus.Option selected={hand == child.wobble()} on.click={choose(hand, value)}>
+      for hand in Hand.all {
+        <menus.Option selected={hand == child.hand()} on.click={choose(hand, value)}>
           {hand.label}
         </menus.Option>
       }

@@ -2,11 +2,11 @@
 import unicode
 import widgets/dialog
 import ../rules/children { Child, Rival, Seat, by_seat, seats }
+import ../rules/hand { Hand }
 import ../rules/party { Party, Problem, longest_name, problem_with }
-import ../rules/wobble { Wobble }
 
 // A place keeps what was typed in it while it holds a rival.
-data Place { rival: Rival? = none, name: Text = "", hand: Wobble = :fair }
+data Place { rival: Rival? = none, name: Text = "", hand: Hand = :fair }
 
 fn place_of(child: Child) -> Place {
   match child {
@@ -75,7 +75,7 @@ view PlaceFields(seat: Seat, edit place: Place) {
       >
         <option value="person">"A person"</option>
         for rival in Rival.all {
-          <option value={rival.name}>"{rival.label} ({rival.wobble.label})"</option>
+          <option value={rival.name}>"{rival.label} ({rival.hand.label})"</option>
         }
       </select>
     </label>
@@ -93,7 +93,7 @@ view PlaceFields(seat: Seat, edit place: Place) {
       <label>
         "Hand"
         <select aria-label="Hand in place {@number}" value={edit @place.hand}>
-          for hand in Wobble.all { <option value={hand.name}>{hand.label}</option> }
+          for hand in Hand.all { <option value={hand.name}>{hand.label}</option> }
         </select>
       </label>
     }

@@ -1,5 +1,8 @@
 import test_tabs { BrowserTab, css, role, wait }
-import ../helpers { agree_to_leave, aim, fill_places, leave_game, mina, names, open_alley, play_out, records, roll_at, shirts, start_with, theo, turn }
+import ../helpers {
+  agree_to_leave, aim, fill_places, leave_game, mina, names, open_alley, play_out, records, roll_at,
+  shirts, start_with, theo, turn,
+}
 
 with test_tabs
 

@@ -1,8 +1,8 @@
 // Who is playing, where they stand, and in what order they roll.
 import json { Json }
+import ./hand { Hand }
 import ./names { key_of }
 import ./party { Party }
-import ./wobble { Wobble }
 
 // The places at the foot of the ramp, from left to right.
 pub const seat_count = 4
@@ -11,8 +11,8 @@ pub const seats: [Seat; 4] = [0, 1, 2, 3]
 
 pub fn by_seat<T: Owned>(make: fn(Seat) -> T) -> [T; 4] { [make(0), make(1), make(2), make(3)] }
 
-pub table Rival | label: Str | wobble: Wobble {
-  pip           | "Pip"      | :anywhere
+pub table Rival | label: Str | hand: Hand {
+  pip           | "Pip"      | :very_wild
   lulu          | "Lulu"     | :wild
   otto          | "Otto"     | :shaky
   mina          | "Mina"     | :fair
@@ -25,7 +25,7 @@ pub table Rival | label: Str | wobble: Wobble {
 
 pub Rival is Json
 
-pub type Child = person(name: Text, wobble: Wobble) | rival(Rival)
+pub type Child = person(name: Text, hand: Hand) | rival(Rival)
 pub Child is Json
 
 pub fn Child.name(self) -> Text {
@@ -37,10 +37,10 @@ pub fn Child.name(self) -> Text {
 
 pub fn Child.key(self) -> Text { key_of(@name()) }
 
-pub fn Child.wobble(self) -> Wobble {
+pub fn Child.hand(self) -> Hand {
   match self {
-    :person(_, wobble) => wobble
-    :rival(rival) => rival.wobble
+    :person(_, hand) => hand
+    :rival(rival) => rival.hand
   }
 }
 
@@ -88,11 +88,11 @@ pub fn Lineup.is_friend(self, seat: Seat) -> Bool { @has_friends() and @is_perso
 pub fn Lineup.people(self) -> List<Seat> { seats.filter(seat => @is_person(seat)) }
 pub fn Lineup.rivals(self) -> List<Seat> { seats.filter(seat => not @is_person(seat)) }
 
-// The same children, but that the friend in this seat has another wobble.
-pub fn Lineup.with_wobble(self, seat: Seat, wobble: Wobble) -> Lineup {
+// The same children, but that the friend in this seat has another hand.
+pub fn Lineup.with_hand(self, seat: Seat, hand: Hand) -> Lineup {
   require @is_friend(seat)
   claim never panics
-  claim result.has_friends() and result.child(seat) == :person(@child(seat).name(), wobble)
+  claim result.has_friends() and result.child(seat) == :person(@child(seat).name(), hand)
   claim every other: Seat { other == seat or result.child(other) == @child(other) }
 
   // Everyone has the same turns as before, and the same record.
@@ -105,7 +105,7 @@ pub fn Lineup.with_wobble(self, seat: Seat, wobble: Wobble) -> Lineup {
   }
 
   children = by_seat(other => {
-    if other == seat { Child.person(@child(seat).name(), wobble) } else { @child(other) }
+    if other == seat { Child.person(@child(seat).name(), hand) } else { @child(other) }
   })
 
   // The names are as they were, so these four can still play.

@@ -3,7 +3,7 @@
 import json { Json }
 import ./children { Lineup, Seat, seats }
 import ./game { Game }
-import ./wobble { Aim, Luck, Wobble }
+import ./hand { Aim, Hand, Luck }
 
 // The clock moves by frames, which count for at most this many milliseconds.
 pub const longest_frame = 100
@@ -11,13 +11,13 @@ pub type Frame = Int where 0 <= it <= longest_frame
 
 // A roll is made by the person whose turn it is. In a frame, a ball may be counted and a rival may
 // roll. A lull stands for a run of frames in which neither happened. A mark does nothing to the
-// game. A change gives a friend another wobble.
+// game. A change gives a friend another hand.
 type Step =
   | roll(aim: Aim, luck: Luck)
   | frame(length: Frame, luck: Luck)
   | lull(length: u32)
   | mark
-  | change(seat: Seat, wobble: Wobble)
+  | change(seat: Seat, hand: Hand)
 
 Step is Json
 
@@ -46,9 +46,9 @@ fn after_step(take game: Game, step: Step) -> Game? {
     }
     :lull(length) => if game.advance(length) is not none or is_rival_due(game) { return none }
     :mark => {}
-    :change(seat, wobble) => {
-      if not game.can_change_wobble(seat) { return none }
-      game.change_wobble(seat, wobble)
+    :change(seat, hand) => {
+      if not game.can_change_hand(seat) { return none }
+      game.change_hand(seat, hand)
     }
   }
 
@@ -73,12 +73,12 @@ pub fn Diary.roll(edit self, aim: Aim, luck: Luck) {
   @steps.push(:roll(aim, luck))
 }
 
-pub fn Diary.change_wobble(edit self, seat: Seat, wobble: Wobble) {
-  claim @game == (after_step(old @game, :change(seat, wobble)) else old @game)
+pub fn Diary.change_hand(edit self, seat: Seat, hand: Hand) {
+  claim @game == (after_step(old @game, :change(seat, hand)) else old @game)
 
-  if not @game.can_change_wobble(seat) { return }
-  @game.change_wobble(seat, wobble)
-  @steps.push(:change(seat, wobble))
+  if not @game.can_change_hand(seat) { return }
+  @game.change_hand(seat, hand)
+  @steps.push(:change(seat, hand))
 }
 
 // Plays a frame, in which a rival who is due rolls with this luck. Returns whether a ball was

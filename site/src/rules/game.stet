@@ -2,11 +2,11 @@
 // and people one after another, at any time, so several balls can be on their way at once.
 import ./ball { Ball }
 import ./children { Child, Lineup, Seat, one_goes_first, seat_count, seats }
+import ./hand { Aim, Hand, Luck }
 import ./history { prices_after }
 import ./prices { Prices }
 import ./standings
 import ./strategy { best_aim, is_best }
-import ./wobble { Aim, Luck, Wobble }
 
 pub const round_count = 9
 
@@ -84,14 +84,14 @@ pub type Game {
     }
   }
 
-  // Whichever method lets go of a ball, that ball has the prices that are on show, and the wobble
+  // Whichever method lets go of a ball, that ball has the prices that are on show, and the hand
   // that its owner has then.
   claim every pub method {
     every seat: Seat {
       if @ball_states[seat] is :rolled(ball) and old @ball_states[seat] != :rolled(ball) {
         old @ball_states[seat] is :held
           and ball.prices == old @prices == @prices
-          and ball.wobble == (old self).child(seat).wobble()
+          and ball.hand == (old self).child(seat).hand()
           and ball.released_at == @clock
       }
     }
@@ -124,18 +124,18 @@ pub type Game {
     }
   }
 
-  claim every pub method except [change_wobble] { @lineup == old @lineup }
+  claim every pub method except [change_hand] { @lineup == old @lineup }
   claim every pub method { @clock >= old @clock }
   claim every pub method {
     @round_began == if @round == old @round { old @round_began } else { @clock }
   }
 
-// The ball has its owner's wobble, unless they're a friend, who may since have changed theirs. A
-// rival's has the best aim for that wobble at the ball's prices, which is the same aim whatever the
+// The ball has its owner's hand, unless they're a friend, who may since have changed theirs. A
+// rival's has the best aim for that hand at the ball's prices, which is the same aim whatever the
 // slip.
 spec fn is_fairly_aimed(ball: Ball, lineup: Lineup) -> Bool {
-  (lineup.is_friend(ball.seat) or ball.wobble == lineup.child(ball.seat).wobble())
-    and (lineup.is_person(ball.seat) or ball.aim == best_aim(ball.wobble, ball.prices))
+  (lineup.is_friend(ball.seat) or ball.hand == lineup.child(ball.seat).hand())
+    and (lineup.is_person(ball.seat) or ball.aim == best_aim(ball.hand, ball.prices))
 }
 
 pub fn Game.new(lineup: Lineup) -> Game {
@@ -202,15 +202,15 @@ pub fn Game.player(self) -> Seat {
     else panic("if it's nobody's turn, somebody has rolled")
 }
 
-// The wobble whose dots and odds are on show. On a turn, it's that of the ball to come. Between
+// The hand whose dots and odds are on show. On a turn, it's that of the ball to come. Between
 // turns, it's that of the ball that was rolled last, though its owner may have another by now.
-pub fn Game.wobble_on_show(self) -> Wobble {
+pub fn Game.hand_on_show(self) -> Hand {
   seat = @player()
   match @ball_states[seat] {
-    :held => @child(seat).wobble()
-    :rolled(ball) => ball.wobble
+    :held => @child(seat).hand()
+    :rolled(ball) => ball.hand
     :landed =>
-      @landed.last_where(ball => ball.seat == seat)?.wobble else panic("their ball has landed")
+      @landed.last_where(ball => ball.seat == seat)?.hand else panic("their ball has landed")
   }
 }
 
@@ -219,8 +219,8 @@ pub fn Game.wobble_on_show(self) -> Wobble {
 pub proof fn what_shows_is_what_rolls(game: Game, aim: Aim, luck: Luck) {
   claim if game.turn() is some(seat) {
     after_roll(game, aim, luck).ball_states[seat] is :rolled(ball)
-      and ball.wobble == game.wobble_on_show()
-      and ball.throw() == game.wobble_on_show().throws(aim)[luck]
+      and ball.hand == game.hand_on_show()
+      and ball.throw() == game.hand_on_show().throws(aim)[luck]
       and ball.prices == game.prices
   }
 }
@@ -248,17 +248,15 @@ pub fn Game.roll_for_player(edit self, aim: Aim, luck: Luck) {
   if @turn() is some(seat) { @release(seat, aim, luck) }
 }
 
-pub fn Game.can_change_wobble(self, seat: Seat) -> Bool {
-  @lineup.is_friend(seat) and not @is_over()
-}
+pub fn Game.can_change_hand(self, seat: Seat) -> Bool { @lineup.is_friend(seat) and not @is_over() }
 
-// Gives a friend another wobble, for the balls that they've yet to roll. It does nothing for anyone
+// Gives a friend another hand, for the balls that they've yet to roll. It does nothing for anyone
 // else, or once the game is over.
-pub fn Game.change_wobble(edit self, seat: Seat, wobble: Wobble) {
+pub fn Game.change_hand(edit self, seat: Seat, hand: Hand) {
   claim if old @lineup is :friends(party)
       and party[seat] is :person(name, _)
       and not (old self).is_over() {
-    @lineup is :friends(_) and @child(seat) == :person(name, wobble)
+    @lineup is :friends(_) and @child(seat) == :person(name, hand)
   } else {
     identical(self, old self)
   }
@@ -276,19 +274,19 @@ pub fn Game.change_wobble(edit self, seat: Seat, wobble: Wobble) {
     }
   }
 
-  if @can_change_wobble(seat) { @lineup = @lineup.with_wobble(seat, wobble) }
+  if @can_change_hand(seat) { @lineup = @lineup.with_hand(seat, hand) }
 }
 
 // Lets a rival roll, if one's time has come.
 pub fn Game.roll_for_rival(edit self, luck: Luck) {
-  // Whatever the luck, the aim is the best one for that rival's wobble at the prices on show.
+  // Whatever the luck, the aim is the best one for that rival's hand at the prices on show.
   claim every seat: Seat {
     if @ball_states[seat] != old @ball_states[seat] {
-      aim = best_aim(@child(seat).wobble(), @prices)
+      aim = best_aim(@child(seat).hand(), @prices)
       not @lineup.is_person(seat)
         and old @ball_states[seat] is :held
         and @has_just_rolled(seat, aim, luck)
-        and is_best(aim, @child(seat).wobble(), @prices)
+        and is_best(aim, @child(seat).hand(), @prices)
     }
   }
 
@@ -306,7 +304,7 @@ pub fn Game.roll_for_rival(edit self, luck: Luck) {
   claim @prices == old @prices and @landed == old @landed
 
   seat = seats.first_where(rival => @time_to_roll(rival) == 0) else return
-  @release(seat, best_aim(@child(seat).wobble(), @prices), luck)
+  @release(seat, best_aim(@child(seat).hand(), @prices), luck)
 }
 
 // How long it is until a rival rolls, if they have a ball. They take turns at going first.
@@ -319,10 +317,10 @@ pub fn Game.time_to_roll(self, seat: Seat) -> Int? {
   max(0, @round_began + release_times[@lineup.position(seat, @round)] - @clock)
 }
 
-// The child's ball has this aim and luck, their own wobble, and the prices that are on show.
+// The child's ball has this aim and luck, their own hand, and the prices that are on show.
 spec fn Game.has_just_rolled(self, seat: Seat, aim: Aim, luck: Luck) -> Bool {
   @ball_states[seat] is :rolled(ball)
-    and (ball.aim, ball.luck, ball.wobble) == (aim, luck, @child(seat).wobble())
+    and (ball.aim, ball.luck, ball.hand) == (aim, luck, @child(seat).hand())
     and ball.prices == @prices
 }
 
@@ -331,12 +329,11 @@ fn Game.release(edit self, seat: Seat, aim: Aim, luck: Luck) {
   proved require @has_turn(seat)
     or (not @lineup.is_person(seat)
       and @has_started()
-      and aim == best_aim(@child(seat).wobble(), @prices))
+      and aim == best_aim(@child(seat).hand(), @prices))
 
   proof one_goes_first(@lineup, @round)
-  wobble = @child(seat).wobble()
-  @ball_states[seat] =
-    :rolled(Ball { seat, wobble, aim, luck, prices: @prices, released_at: @clock })
+  hand = @child(seat).hand()
+  @ball_states[seat] = :rolled(Ball { seat, hand, aim, luck, prices: @prices, released_at: @clock })
 }
 
 // Lets time pass. Returns the ball that came to rest, if one did. When two are due, the later waits

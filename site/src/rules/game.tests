@@ -140,10 +140,10 @@ test "in every round, the rivals roll 2.4, 4.8 and 6 seconds after it begins" {
   expect game.is_over()
 }
 
-test "every solo lineup has the player in the player's seat, and rivals of three different wobbles" {
+test "every solo lineup has the player in the player's seat, and rivals of three different hands" {
   for lineup in solo_lineups {
     expect lineup.people() == [player] and lineup.child(player) == :person("You", :fair)
-    expect Set.of(rival_seats.map(seat => lineup.child(seat).wobble())).size == 3
+    expect Set.of(rival_seats.map(seat => lineup.child(seat).hand())).size == 3
   }
 }
 

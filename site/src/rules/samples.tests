@@ -1,9 +1,9 @@
 import ./ball { Ball }
 import ./children { Child, Lineup, Seat, by_seat }
 import ./game { Game }
+import ./hand { Aim }
 import ./party { Party }
 import ./prices { Prices }
-import ./wobble { Aim }
 
 // Where everyone stands when there's one player.
 pub const player: Seat = 1
@@ -25,7 +25,7 @@ pub fn four_friends() -> Lineup { all_sharp(["Ana", "Ben", "Cy", "Di"]) }
 
 pub fn mixed_hands() -> Lineup {
   friends([
-    :person("Ana", :sharp), :person("Ben", :anywhere), :person("Cy", :fair), :person("Di", :fair),
+    :person("Ana", :sharp), :person("Ben", :very_wild), :person("Cy", :fair), :person("Di", :fair),
   ])
 }
 
@@ -43,5 +43,5 @@ pub fn pass(edit game: Game, milliseconds: Int) {
 
 // The player's ball, with the smallest slip there is.
 pub fn ball_at(aim: Aim, prices: Prices = Prices()) -> Ball {
-  Ball { seat: 1, wobble: :fair, aim, luck: 0, prices, released_at: 0 }
+  Ball { seat: 1, hand: :fair, aim, luck: 0, prices, released_at: 0 }
 }

@@ -1,5 +1,5 @@
+import ./hand { Aim }
 import ./samples { at_apple, at_nothing, at_star, ball_at }
-import ./wobble { Aim }
 
 fn rolled(seat: Seat, aim: Aim) -> Ball { Ball { ..ball_at(aim), seat } }
 

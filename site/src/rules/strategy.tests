@@ -1,10 +1,10 @@
 import ./basket { Basket }
 
-fn target(wobble: Wobble, prices: Prices) -> Basket? { best_aim(wobble, prices).exactly().ending() }
+fn target(hand: Hand, prices: Prices) -> Basket? { best_aim(hand, prices).exactly().ending() }
 
 test "at the same prices, a sharp hand goes for a small basket and a wild one doesn't" {
   expect target(:sharp, Prices()) == :crown
-  expect target(:anywhere, Prices()) != :crown
+  expect target(:very_wild, Prices()) != :crown
 }
 
 test "a rival gives up on a basket once its price has dropped" {

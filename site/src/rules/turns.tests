@@ -3,8 +3,8 @@ import ./basket { Basket }
 import ./children { Child, Lineup, Rival, Seat, by_seat, seats }
 import ./diary { Diary }
 import ./game { Game }
+import ./hand { Aim, Hand, Luck }
 import ./samples { at_apple, at_nothing, four_friends, friends, pass, two_friends }
-import ./wobble { Aim, Luck, Wobble }
 
 test "four sharp friends who all roll at the Apple take turns, each round beginning one further right" {
   var game = Game(four_friends())
@@ -37,7 +37,7 @@ test "two rivals roll at their times once Ana has, and the round waits for Ben" 
 }
 
 // Each way of seating two to four people, with any hands.
-data Seating { choice: u8, hands: [Wobble; 4], first_rival: u8 }
+data Seating { choice: u8, hands: [Hand; 4], first_rival: u8 }
 
 fn Seating.lineup(self) -> Lineup {
   places = ["PP..", "P.P.", "P..P", ".PP.", ".P.P", "..PP", "PPP.", "PP.P", "P.PP", ".PPP", "PPPP"]
@@ -52,7 +52,7 @@ fn Seating.lineup(self) -> Lineup {
 
 data Press { delay: u8, aim: Aim, luck: Luck }
 
-data Change { seat: Seat, hand: Wobble }
+data Change { seat: Seat, hand: Hand }
 
 // The test keeps its own queue of people, its own list of their hands, and its own timetable for
 // the rivals.
@@ -64,7 +64,7 @@ test "whoever plays, and whenever they press or change hands, each ball has the 
   set_time_limit(120s)
   lineup = seating.lineup()
   var people = lineup.people(), rivals = lineup.rivals(), diary = Diary(lineup), frames = 0
-  var hands = by_seat(seat => lineup.child(seat).wobble()), rolled_with = copy hands
+  var hands = by_seat(seat => lineup.child(seat).hand()), rolled_with = copy hands
   for press in presses {
     (began, round) = (diary.game.clock, diary.game.round)
     var rolled = 0
@@ -72,7 +72,7 @@ test "whoever plays, and whenever they press or change hands, each ball has the 
       frames += 1
       if frames % 7 == 0 and not changes.is_empty() {
         change = changes[frames / 7 % changes.size]
-        diary.change_wobble(change.seat, change.hand)
+        diary.change_hand(change.seat, change.hand)
         if people.has(change.seat) { hands[change.seat] = change.hand }
       }
 
@@ -85,7 +85,7 @@ test "whoever plays, and whenever they press or change hands, each ball has the 
         if turn is some(seat) {
           rolled += 1
           rolled_with[seat] = hands[seat]
-          expect diary.game.ball_states[seat] is :rolled(ball) and ball.wobble == hands[seat]
+          expect diary.game.ball_states[seat] is :rolled(ball) and ball.hand == hands[seat]
         } else {
           expect diary.game == before
         }
@@ -95,7 +95,7 @@ test "whoever plays, and whenever they press or change hands, each ball has the 
     }
 
     balls = diary.game.landed[4 * round - 4..]
-    expect balls.all(ball => ball.wobble == rolled_with[ball.seat])
+    expect balls.all(ball => ball.hand == rolled_with[ball.seat])
     expect balls
         .filter(ball => rivals.has(ball.seat))
         .map(ball => (ball.seat, ball.released_at - began))
@@ -133,7 +133,7 @@ test "no hand changes for a rival, for someone who plays alone, or once the game
   }
 
   before = diary
-  diary.change_wobble(seat, :steady)
+  diary.change_hand(seat, :steady)
   expect diary == before
 
   // Nor can a saved game say that one did.
@@ -149,5 +149,5 @@ test "a saved change of hand counts from its own step, and not for the ball befo
   changed = text.first_bytes(text.size - 2) + `,{"change":[1,"steady"]}]}`
   game = Diary.read(changed)?.game else panic("Ana may change her hand")
   expect game.child(1) == :person("Ana", :steady)
-  expect game.ball_states[1] is :rolled(ball) and ball.wobble == :fair
+  expect game.ball_states[1] is :rolled(ball) and ball.hand == :fair
 }

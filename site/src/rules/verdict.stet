@@ -1,9 +1,9 @@
 // What to make of a finished game: who won, and how much of it was luck.
 import ./ball { Ball }
 import ./children { Lineup }
+import ./hand { Hand, on_average }
 import ./standings { Standing }
 import ./strategy { best_aim }
-import ./wobble { Wobble, on_average }
 
 pub fn headline(rows: [Standing], lineup: Lineup) -> Text {
   winners = rows.filter(row => row.place == 1)
@@ -18,7 +18,7 @@ pub fn headline(rows: [Standing], lineup: Lineup) -> Text {
 }
 
 fn worth_as_aimed(balls: [Ball]) -> Int {
-  balls.sum(ball => ball.wobble.worth(ball.aim, ball.prices))
+  balls.sum(ball => ball.hand.worth(ball.aim, ball.prices))
 }
 
 // What these balls would win on average as they were aimed, to the nearest sticker.
@@ -29,16 +29,16 @@ pub fn expected_stickers(balls: [Ball]) -> Int {
 // How the aims compare with the best that there were at the same moments, as a percentage. It's
 // rounded down, so that 100 means that none could have been better.
 pub fn judgment(balls: [Ball]) -> Int {
-  best = balls.sum(ball => ball.wobble.worth(best_aim(ball.wobble, ball.prices), ball.prices))
+  best = balls.sum(ball => ball.hand.worth(best_aim(ball.hand, ball.prices), ball.prices))
   if best == 0 { 100 } else { worth_as_aimed(balls) * 100 / best }
 }
 
-// The wobble that all these balls were rolled with, if there was just the one.
-pub fn only_wobble(balls: [Ball]) -> Wobble? {
-  claim every wobble: Wobble {
-    (result == wobble) == (balls.size > 0 and every ball in balls { ball.wobble == wobble })
+// The hand that all these balls were rolled with, if there was just the one.
+pub fn only_hand(balls: [Ball]) -> Hand? {
+  claim every hand: Hand {
+    (result == hand) == (balls.size > 0 and every ball in balls { ball.hand == hand })
   }
 
-  first = (try balls.first()).wobble
-  if balls.all(ball => ball.wobble == first) { first } else { none }
+  first = (try balls.first()).hand
+  if balls.all(ball => ball.hand == first) { first } else { none }
 }

@@ -27,10 +27,8 @@ test "one perfect aim and one at nothing are worth half of the best" {
 }
 
 test "each ball is judged against the best for the hand that rolled it" {
-  balls = [Wobble.sharp, Wobble.anywhere].map(wobble => Ball {
-    ..ball_at(best_aim(wobble, Prices())),
-    wobble,
-  })
+  balls =
+    [Hand.sharp, Hand.very_wild].map(hand => Ball { ..ball_at(best_aim(hand, Prices())), hand })
 
   expect judgment(balls) == 100
 }

@@ -2,8 +2,8 @@
 import ../presses
 import ../referee
 import ../rules/flight { Throw }
+import ../rules/hand { Aim }
 import ../rules/point { Point }
-import ../rules/wobble { Aim }
 import ../session
 import ./balls { Balls }
 import ./baskets { Baskets, PriceTags }

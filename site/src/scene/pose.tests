@@ -1,14 +1,14 @@
 import ../rules/children { Seat }
+import ../rules/hand { Aim, Hand, Luck }
 import ../rules/prices { Prices }
-import ../rules/wobble { Aim, Luck, Wobble }
 
 test "a ball goes from its child to where it's scored without a jump" (
   seat: Seat,
-  wobble: Wobble,
+  hand: Hand,
   aim: Aim,
   luck: Luck,
 ) {
-  ball = Ball { seat, wobble, aim, luck, prices: Prices(), released_at: 500 }
+  ball = Ball { seat, hand, aim, luck, prices: Prices(), released_at: 500 }
   var last = starting_spot(seat)
   for clock in 500..ball.lands_at() + 1400 by 10 {
     pose = pose_at(ball, clock)

@@ -3,15 +3,15 @@ import ../referee
 import ../rules/children { Seat }
 import ../rules/flight { step }
 import ../rules/game { Game }
+import ../rules/hand { Aim }
 import ../rules/point { Point }
 import ../rules/strategy { best_aim }
-import ../rules/wobble { Aim }
 import ../session
 import ./layout { lean, moved_to, on_board, starting_spot }
 import ./sights { target_of }
 import ./tag_places { touches_tag }
 
-// A circle of this many spreads holds about half of a wobble's slips.
+// A circle of this many spreads holds about half of a hand's slips.
 const ring_spreads = 1.18
 const badge_radius = 14.0
 
@@ -29,7 +29,7 @@ fn ring_of(game: Game, seat: Seat, plan: Aim) -> Ring? {
     :landed => return none
   }
 
-  radius = game.child(seat).wobble().spread * ring_spreads * step
+  radius = game.child(seat).hand().spread * ring_spreads * step
   pattern = Pattern.all[game.lineup.rivals().count(other => other < seat)]
   Ring { seat, pattern, target: target_of(aim), radius, is_sent }
 }
@@ -77,7 +77,7 @@ fn place_badges(rings: [Ring], tags: [Point], dots: [Point]) -> List<Badge> {
 
 pub view RivalSights(tags: [Point], dots: [Point]) {
   live plans = session.lineup.rivals()
-    .map(seat => (seat, best_aim(session.lineup.child(seat).wobble(), session.prices)))
+    .map(seat => (seat, best_aim(session.lineup.child(seat).hand(), session.prices)))
   live rings = @plans.filter_map(((seat, plan)) => ring_of(referee.game, seat, plan))
   live badges = place_badges(@rings, tags, dots)
 

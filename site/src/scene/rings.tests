@@ -1,13 +1,13 @@
 import test_tabs { css, wait }
 import ../helpers { open_alley, open_with }
 import ../rules/children { solo_lineups }
+import ../rules/hand { Hand }
 import ../rules/samples { friends }
-import ../rules/wobble { Wobble }
 import ./sights { marks_of }
 import ./tag_places { place_tags }
 
 test "wherever everyone aims, no badge is hidden by a tag or by another badge" (
-  hand: Wobble,
+  hand: Hand,
   aim: Aim,
   plans: [Aim; 3],
   all_aim_alike: Bool,

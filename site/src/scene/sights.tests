@@ -3,7 +3,7 @@ import ../helpers { average, leave_game, odds, open_alley, roll_at, slide_to, ta
 import ../rules/basket { Basket }
 import ../rules/children { Lineup, solo_lineups }
 import ../rules/flight { Throw }
-import ../rules/wobble { Wobble }
+import ../rules/hand { Hand }
 import ./layout { on_board }
 
 with test_tabs
@@ -42,7 +42,7 @@ test "there's a dot for each of your own slips, in the color of the basket that 
   // This is just outside the Apple's rim, which bounces some balls in, some out and some to the
   // Sun.
   slide_to(tab, 11, 34)
-  throws = Wobble.fair.throws(Aim { line: 11, speed: 34 })
+  throws = Hand.fair.throws(Aim { line: 11, speed: 34 })
   expect throws.any(throw => throw.fly().basket == :sun and not throw.fly().rims.is_empty())
   expect tab.count(css(".dot")) == 50
   for i, throw in throws {
@@ -65,7 +65,7 @@ test "the average follows the prices" {
   expect odds(tab)[0] == "{2 * tab.count(css(".dot.of-apple"))}% for 5 in the Apple"
 }
 
-test "a rival's ring is as wide as their wobble" {
+test "a rival's ring is wider the wilder their hand" {
   tab = open_alley()
   for (seat, radius) in [(0, 28.3), (2, 35.4), (3, 43.9)] {
     expect number(tab, ".rival.seat-{seat} .ring", "rx").is_near(radius, 0.1)
@@ -110,29 +110,29 @@ fn aim_of_ring(tab: BrowserTab, selector: Str) -> Aim {
 }
 
 // What an aim wins over all fifty slips, going by the tags alone.
-fn winnings(wobble: Wobble, aim: Aim, shown: [Int]) -> Int {
-  wobble.throws(aim).sum(throw => throw.ending().map(basket => shown[Int(basket)]) else 0)
+fn winnings(hand: Hand, aim: Aim, shown: [Int]) -> Int {
+  hand.throws(aim).sum(throw => throw.ending().map(basket => shown[Int(basket)]) else 0)
 }
 
-fn highest_winnings(wobble: Wobble, shown: [Int]) -> Int {
+fn highest_winnings(hand: Hand, shown: [Int]) -> Int {
   var highest = 0
   for line in -50..=50 {
     for speed in 20..=100 {
-      highest = max(highest, winnings(wobble, Aim { line, speed }, shown))
+      highest = max(highest, winnings(hand, Aim { line, speed }, shown))
     }
   }
 
   highest
 }
 
-// The rivals' wobbles, from left to right.
-table wobbles_in(lineup: Lineup) -> [Wobble; 3] {
-  :little_ones => [:anywhere, :wild, :shaky]
+// The rivals' hands, from left to right.
+table hands_in(lineup: Lineup) -> [Hand; 3] {
+  :little_ones => [:very_wild, :wild, :shaky]
   :classmates  => [:fair, :shaky, :wild]
   else         => [:steady, :sharp, :fair]
 }
 
-test "each waiting rival's ring is on an aim that's best for their own wobble, at the tags on show" {
+test "each waiting rival's ring is on an aim that's best for their own hand, at the tags on show" {
   set_time_limit(120s)
   for lineup in solo_lineups {
     tab = open_alley(browser: lineup.label())
@@ -149,9 +149,9 @@ test "each waiting rival's ring is on an aim that's best for their own wobble, a
 fn expect_rings_on_best_aims(tab: BrowserTab, lineup: Lineup) {
   shown = tags(tab)
   for i, seat in [0, 2, 3] {
-    wobble = wobbles_in(lineup)[i]
+    hand = hands_in(lineup)[i]
     aim = aim_of_ring(tab, ".rival.seat-{seat}:not(.sent)")
-    expect winnings(wobble, aim, shown) == highest_winnings(wobble, shown)
+    expect winnings(hand, aim, shown) == highest_winnings(hand, shown)
   }
 }
 

@@ -1,4 +1,4 @@
-import ../rules/wobble { Aim, Wobble }
+import ../rules/hand { Aim, Hand }
 import ./sights { dots_of, marks_of }
 
 // These are the sizes that baskets.stet and sights.stet draw, and not those that place the tags.
@@ -17,15 +17,15 @@ fn gap_to_rim(place: Point, basket: Basket) -> F64 {
 }
 
 // The wilder a hand, the more of the board its dots cover.
-table longest_cord(hand: Wobble) -> F64 {
-  :anywhere => 160.0
-  :wild     => 96.0
-  else      => 80.0
+table longest_cord(hand: Hand) -> F64 {
+  :very_wild => 160.0
+  :wild      => 96.0
+  else       => 80.0
 }
 
 test "with any hand and aim, each tag is near its basket, and clear of the dots, the cross and the other tags" {
   set_time_limit(120s)
-  hand = Wobble.all[each(0..6)]
+  hand = Hand.all[each(0..6)]
   for line in -50..=50 {
     for speed in 20..=100 {
       dots = dots_of(hand, Aim { line, speed })

@@ -1,4 +1,4 @@
-// How a hand spoils an aim. A wobble is a list of fifty slips, all equally likely, so the odds of
+// How much a child wobbles. A hand is a list of fifty slips, all equally likely, so the odds of
 // any aim can be counted exactly, and drawn as fifty dots.
 import json { Json }
 import math { pi }
@@ -19,22 +19,22 @@ pub Aim is Json
 pub type Luck = Int where 0 <= it < slip_count
 
 // The spread is the standard deviation of a slip, in steps of line or speed.
-pub table Wobble | label: Str  | spread: F64 {
-  sharp          | "sharp"     | 2.6
-  steady         | "steady"    | 3.3
-  fair           | "fair"      | 4.0
-  shaky          | "shaky"     | 5.0
-  wild           | "wild"      | 6.2
-  anywhere       | "very wild" | 7.6
+pub table Hand | label: Str  | spread: F64 {
+  sharp        | "sharp"     | 2.6
+  steady       | "steady"    | 3.3
+  fair         | "fair"      | 4.0
+  shaky        | "shaky"     | 5.0
+  wild         | "wild"      | 6.2
+  very_wild    | "very wild" | 7.6
 }
 
-pub Wobble is Json
+// Browsers already hold games and set-ups in which a very wild hand is "anywhere".
+pub Hand is Json { very_wild as "anywhere" }
 
 data Slip { line: i8, speed: i8 }
 
-const slips: List<List<Slip>> = Wobble.all.map(wobble => {
-  List.filled_by(slip_count, luck => slip(wobble.spread, luck))
-})
+const slips: List<List<Slip>> =
+  Hand.all.map(hand => { List.filled_by(slip_count, luck => slip(hand.spread, luck)) })
 
 // The slips wind outward like a sunflower's seeds, and thin out as a bell curve does. They come in
 // opposite pairs, so that no hand pulls to one side.
@@ -60,27 +60,27 @@ pub fn Aim.nearest(line: Int, speed: Int) -> Aim {
 // The throw that a perfect hand would make.
 pub fn Aim.exactly(self) -> Throw { Throw { line: @line, speed: @speed } }
 
-pub fn Wobble.throw(self, aim: Aim, luck: Luck) -> Throw {
+pub fn Hand.throw(self, aim: Aim, luck: Luck) -> Throw {
   error = slips[Int(self)][luck]
   Throw { line: aim.line + error.line, speed: aim.speed + error.speed }
 }
 
 // Every throw that could come of an aim.
-pub fn Wobble.throws(self, aim: Aim) -> List<Throw> {
+pub fn Hand.throws(self, aim: Aim) -> List<Throw> {
   claim result.size == 50 and every luck: Luck { result[luck] == @throw(aim, luck) }
 
   List.filled_by(slip_count, luck => @throw(aim, luck))
 }
 
 // The chance that an aim ends in this basket, or in none.
-pub fn Wobble.percent_chance(self, aim: Aim, ending: Basket?) -> Int {
+pub fn Hand.percent_chance(self, aim: Aim, ending: Basket?) -> Int {
   claim result == 2 * range_list(0, 50).count(luck => @throw(aim, luck).ending() == ending)
 
   @throws(aim).count(throw => throw.ending() == ending) * 100 / slip_count
 }
 
 // The baskets that an aim might end in, likeliest first, each with its chance in percent.
-pub fn Wobble.chances(self, aim: Aim) -> List<(Basket, Int)> {
+pub fn Hand.chances(self, aim: Aim) -> List<(Basket, Int)> {
   Basket.all
     .map(basket => (basket, @percent_chance(aim, basket)))
     .filter(((_, percent)) => percent > 0)
@@ -89,7 +89,7 @@ pub fn Wobble.chances(self, aim: Aim) -> List<(Basket, Int)> {
 
 // What an aim would win if it were rolled once with each slip. That's fifty times its expected
 // winnings, and is a whole number, so two aims can be compared exactly.
-pub fn Wobble.worth(self, aim: Aim, prices: Prices) -> Int {
+pub fn Hand.worth(self, aim: Aim, prices: Prices) -> Int {
   claim result == range_list(0, slip_count).sum(luck => prices.payout(@throw(aim, luck).ending()))
 
   var stickers = 0
