@@ -6,7 +6,7 @@ import ./rules/ball { Ball }
 import ./rules/basket { Basket }
 import ./rules/children { Lineup, Seat, solo_lineups }
 import ./rules/game { Game }
-import ./rules/hand { Luck }
+import ./rules/hand { Slip }
 import ./rules/point { Point }
 import ./rules/prices { Prices }
 import ./rules/samples { player, rival_seats }
@@ -42,8 +42,8 @@ fn Follower.roll_for_player(edit self) {
   roll_at(@tab, aim.line, aim.speed)
   var trial = copy @game
   trial.roll_for_player(aim, 0)
-  luck = @watch(trial, player)
-  @game.roll_for_player(aim, luck)
+  slip = @watch(trial, player)
+  @game.roll_for_player(aim, slip)
 }
 
 fn Follower.roll_for_rival(edit self) {
@@ -51,12 +51,12 @@ fn Follower.roll_for_rival(edit self) {
   trial.roll_for_rival(0)
   seat = rival_seats.first_where(rival => trial.ball_states[rival] != @game.ball_states[rival])
     else return
-  luck = @watch(trial, seat)
-  @game.roll_for_rival(luck)
+  slip = @watch(trial, seat)
+  @game.roll_for_rival(slip)
 }
 
 // Which slip the page gave to the ball that this child has just rolled in a trial.
-fn Follower.watch(edit self, trial: Game, seat: Seat) -> Luck {
+fn Follower.watch(edit self, trial: Game, seat: Seat) -> Slip {
   :rolled(ball) = trial.ball_states[seat] else panic("the child has rolled")
   @run_page_to(ball.released_at + time_to_touchdown)
   place = place_of_ball(@tab, seat)
@@ -82,7 +82,7 @@ fn place_of_ball(tab: BrowserTab, seat: Seat) -> Point {
 // Allows three and a half standard errors. One even draw from 0 to 49 has a deviation of 14.4.
 fn has_even_slips(balls: [Ball]) -> Bool {
   count = F64(balls.size)
-  (F64(balls.sum(ball => Int(ball.luck))) / count).is_near(24.5, 3.5 * 14.4 / count.sqrt())
+  (F64(balls.sum(ball => Int(ball.slip))) / count).is_near(24.5, 3.5 * 14.4 / count.sqrt())
 }
 
 test "the page plays the game that the rules do, and pays for where each ball is seen to go" {
@@ -107,7 +107,7 @@ test "the chart, the green arrows and the expected scores are those of the game 
   for seat in 0..4 {
     won_with_every_slip = game.landed
       .filter(ball => ball.seat == seat)
-      .sum(ball => List.filled_by(50, luck => Ball { ..ball, luck }.stickers()).sum())
+      .sum(ball => List.filled_by(50, slip => Ball { ..ball, slip }.stickers()).sum())
     expect numbers(tab, ".results tr:has(.seat-{seat}) td:nth-child(3)")
       == [(won_with_every_slip + 25) / 50]
   }
@@ -145,7 +145,7 @@ test "every child wobbles, and gets large slips as often as small ones" {
     own = balls.filter(ball => ball.seat == seat)
 
     // These 72 even draws give 38 different slips, with a standard deviation of 2.2.
-    expect own.size == 72 and Set.of(own.map(ball => ball.luck)).size >= 30
+    expect own.size == 72 and Set.of(own.map(ball => ball.slip)).size >= 30
     expect has_even_slips(own)
   }
 

@@ -1,10 +1,10 @@
-// The game that's being played, and the only place where luck is drawn. No other file can change
+// The game that's being played, and the only place where a slip is drawn. No other file can change
 // the game, so none can put an earlier one back, to try a ball again after seeing its slip.
 import storage
 import ./records
 import ./rules/children { Lineup, Seat }
 import ./rules/diary { Diary, Frame }
-import ./rules/hand { Aim, Hand, Luck, slip_count }
+import ./rules/hand { Aim, Hand, Slip, slip_count }
 import ./rules/party { Party }
 import ./saved_game
 
@@ -102,18 +102,18 @@ pub fn advance(length: Frame) {
 
 fn draw_and_roll(aim: Aim) {
   // The player takes the one slip that's drawn.
-  claim draw_luck.calls.size == 1 and Diary.roll.calls.size == 1
-  claim before Diary.roll(_, _, luck) { draw_luck returned luck }
+  claim draw_slip.calls.size == 1 and Diary.roll.calls.size == 1
+  claim before Diary.roll(_, _, slip) { draw_slip returned slip }
 
-  @diary.roll(aim, draw_luck())
+  @diary.roll(aim, draw_slip())
 }
 
 fn draw_and_advance(length: Frame) -> Bool {
   // So does a rival.
-  claim draw_luck.calls.size == 1 and Diary.advance.calls.size == 1
-  claim before Diary.advance(_, _, luck) { draw_luck returned luck }
+  claim draw_slip.calls.size == 1 and Diary.advance.calls.size == 1
+  claim before Diary.advance(_, _, slip) { draw_slip returned slip }
 
-  @diary.advance(length, draw_luck())
+  @diary.advance(length, draw_slip())
 }
 
 // Follows each release and landing. A game is counted only once its saved copy has gone, so that it
@@ -123,7 +123,7 @@ fn keep() {
   if saved_game.remove() { records.add_game(@game.lineup, @game.landed) }
 }
 
-fn draw_luck() -> Luck {
+fn draw_slip() -> Slip {
   // The slip is one draw among all fifty, just as it came.
   claim Random.below.calls.size == 1 and Random.below(50) returned result
 

@@ -51,7 +51,7 @@ fn balls(tab: BrowserTab) -> List<Text> {
   })
 }
 
-// The clock may slip back, so this plays on until the balls are where they were.
+// The clock may go back, so this plays on until the balls are where they were.
 fn reload_and_catch_up(tab: BrowserTab) {
   (state, places) = (state_of_play(tab), balls(tab))
   tab.reload()

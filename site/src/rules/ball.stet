@@ -2,7 +2,7 @@
 import ./basket { Basket }
 import ./children { Seat }
 import ./flight { Throw }
-import ./hand { Aim, Hand, Luck }
+import ./hand { Aim, Hand, Slip }
 import ./prices { Prices }
 
 // How long each part of a ball's journey takes, in milliseconds.
@@ -12,12 +12,12 @@ pub const bounce_time = 330
 pub const drop_time = 160
 
 // The prices are those that were on show at the release.
-pub data Ball { seat: Seat, hand: Hand, aim: Aim, luck: Luck, prices: Prices, released_at: Int }
+pub data Ball { seat: Seat, hand: Hand, aim: Aim, slip: Slip, prices: Prices, released_at: Int }
 
-pub fn Ball.throw(self) -> Throw { @hand.throw(@aim, @luck) }
+pub fn Ball.throw(self) -> Throw { @hand.throw(@aim, @slip) }
 
 pub fn Ball.ending(self) -> Basket? {
-  claim result == @hand.throw(@aim, @luck).ending()
+  claim result == @hand.throw(@aim, @slip).ending()
 
   @throw().ending()
 }
@@ -31,7 +31,7 @@ pub fn Ball.stickers(self) -> Int {
 // The worth that a rival goes by is what their ball would really be paid, over all fifty slips.
 pub proof fn worth_is_what_is_paid(ball: Ball) {
   claim ball.hand.worth(ball.aim, ball.prices)
-    == range_list(0, 50).sum(luck => Ball { ..ball, luck }.stickers())
+    == range_list(0, 50).sum(slip => Ball { ..ball, slip }.stickers())
 }
 
 pub fn Ball.lands_at(self) -> Int {

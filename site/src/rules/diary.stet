@@ -3,7 +3,7 @@
 import json { Json }
 import ./children { Lineup, Seat, seats }
 import ./game { Game }
-import ./hand { Aim, Hand, Luck }
+import ./hand { Aim, Hand, Slip }
 
 // The clock moves by frames, which count for at most this many milliseconds.
 pub const longest_frame = 100
@@ -13,8 +13,8 @@ pub type Frame = Int where 0 <= it <= longest_frame
 // roll. A lull stands for a run of frames in which neither happened. A mark does nothing to the
 // game. A change gives a friend another hand.
 type Step =
-  | roll(aim: Aim, luck: Luck)
-  | frame(length: Frame, luck: Luck)
+  | roll(aim: Aim, slip: Slip)
+  | frame(length: Frame, slip: Slip)
   | lull(length: u32)
   | mark
   | change(seat: Seat, hand: Hand)
@@ -36,13 +36,13 @@ spec fn game_after(lineup: Lineup, steps: [Step]) -> Game? {
 // This is none if the step breaks a rule.
 fn after_step(take game: Game, step: Step) -> Game? {
   match step {
-    :roll(aim, luck) => {
+    :roll(aim, slip) => {
       if game.turn() is none { return none }
-      game.roll_for_player(aim, luck)
+      game.roll_for_player(aim, slip)
     }
-    :frame(length, luck) => {
+    :frame(length, slip) => {
       _ = game.advance(length)
-      game.roll_for_rival(luck)
+      game.roll_for_rival(slip)
     }
     :lull(length) => if game.advance(length) is not none or is_rival_due(game) { return none }
     :mark => {}
@@ -64,13 +64,13 @@ pub fn Diary.new(lineup: Lineup) -> Diary {
 }
 
 // Between turns, this does nothing.
-pub fn Diary.roll(edit self, aim: Aim, luck: Luck) {
-  claim before Game.roll_for_player(_, its_aim, its_luck) { its_aim == aim and its_luck == luck }
+pub fn Diary.roll(edit self, aim: Aim, slip: Slip) {
+  claim before Game.roll_for_player(_, its_aim, its_slip) { its_aim == aim and its_slip == slip }
   claim Game.roll_for_player.calls.size == Int((old @game).turn() is not none)
 
   if @game.turn() is none { return }
-  @game.roll_for_player(aim, luck)
-  @steps.push(:roll(aim, luck))
+  @game.roll_for_player(aim, slip)
+  @steps.push(:roll(aim, slip))
 }
 
 pub fn Diary.change_hand(edit self, seat: Seat, hand: Hand) {
@@ -81,19 +81,19 @@ pub fn Diary.change_hand(edit self, seat: Seat, hand: Hand) {
   @steps.push(:change(seat, hand))
 }
 
-// Plays a frame, in which a rival who is due rolls with this luck. Returns whether a ball was
+// Plays a frame, in which a rival who is due rolls with this slip. Returns whether a ball was
 // released or counted.
-pub fn Diary.advance(edit self, length: Frame, luck: Luck) -> Bool {
+pub fn Diary.advance(edit self, length: Frame, slip: Slip) -> Bool {
   claim result == (@game.ball_states != old @game.ball_states or @game.landed != old @game.landed)
-  claim after_step(old @game, :frame(length, luck)) == @game
+  claim after_step(old @game, :frame(length, slip)) == @game
 
   if @game.advance(length) is none and not is_rival_due(@game) {
     add_lull(edit @steps, length)
     return false
   }
 
-  @game.roll_for_rival(luck)
-  @steps.push(:frame(length, luck))
+  @game.roll_for_rival(slip)
+  @steps.push(:frame(length, slip))
   true
 }
 

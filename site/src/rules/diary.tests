@@ -1,6 +1,6 @@
 import ./samples { at_apple, at_nothing, player }
 
-data Turn { delay: u8, aim: Aim, luck: Luck, frame: Frame }
+data Turn { delay: u8, aim: Aim, slip: Slip, frame: Frame }
 
 test "a game that's read back at any moment is the game that was played straight through" (
   lineup: Lineup,
@@ -13,8 +13,8 @@ test "a game that's read back at any moment is the game that was played straight
     frames += 1
     turn = turns[straight.round - 1]
     if frames % (Int(turn.delay) + 1) == 0 {
-      straight.roll_for_player(turn.aim, turn.luck)
-      diary.roll(turn.aim, turn.luck)
+      straight.roll_for_player(turn.aim, turn.slip)
+      diary.roll(turn.aim, turn.slip)
     }
 
     length = if frames % 2 == 0 { turn.frame } else { longest_frame }
@@ -45,7 +45,7 @@ test "a game is read from the steps that were saved" {
   steps = `,{"lull":1700},{"frame":[100,7]},{"lull":599},{"frame":[1,9]}`
   game = game_of(first_roll + steps) else panic("these steps keep the rules")
   expect game.lineup == :big_kids and game.clock == 2400 and game.score(player) == 10
-  expect game.landed[0].aim == at_apple and game.ball_states[0] is :rolled(ball) and ball.luck == 9
+  expect game.landed[0].aim == at_apple and game.ball_states[0] is :rolled(ball) and ball.slip == 9
 }
 
 test "steps that break a rule make no game" {

@@ -2,7 +2,7 @@
 // and people one after another, at any time, so several balls can be on their way at once.
 import ./ball { Ball }
 import ./children { Child, Lineup, Seat, one_goes_first, seat_count, seats }
-import ./hand { Aim, Hand, Luck }
+import ./hand { Aim, Hand, Slip }
 import ./history { prices_after }
 import ./prices { Prices }
 import ./standings
@@ -216,25 +216,25 @@ pub fn Game.hand_on_show(self) -> Hand {
 
 // On a person's turn, the ball that they'd roll ends as the dot of its slip does, and the odds on
 // show are its own.
-pub proof fn what_shows_is_what_rolls(game: Game, aim: Aim, luck: Luck) {
+pub proof fn what_shows_is_what_rolls(game: Game, aim: Aim, slip: Slip) {
   claim if game.turn() is some(seat) {
-    after_roll(game, aim, luck).ball_states[seat] is :rolled(ball)
+    after_roll(game, aim, slip).ball_states[seat] is :rolled(ball)
       and ball.hand == game.hand_on_show()
-      and ball.throw() == game.hand_on_show().throws(aim)[luck]
+      and ball.throw() == game.hand_on_show().throws(aim)[slip]
       and ball.prices == game.prices
   }
 }
 
-spec fn after_roll(game: Game, aim: Aim, luck: Luck) -> Game {
+spec fn after_roll(game: Game, aim: Aim, slip: Slip) -> Game {
   var after = game
-  after.roll_for_player(aim, luck)
+  after.roll_for_player(aim, slip)
   after
 }
 
 // Rolls for the person whose turn it is. Between turns it does nothing.
-pub fn Game.roll_for_player(edit self, aim: Aim, luck: Luck) {
+pub fn Game.roll_for_player(edit self, aim: Aim, slip: Slip) {
   claim if (old self).turn() is some(seat) {
-    @has_just_rolled(seat, aim, luck)
+    @has_just_rolled(seat, aim, slip)
   } else {
     identical(self, old self)
   }
@@ -245,7 +245,7 @@ pub fn Game.roll_for_player(edit self, aim: Aim, luck: Luck) {
 
   claim @prices == old @prices and @landed == old @landed
 
-  if @turn() is some(seat) { @release(seat, aim, luck) }
+  if @turn() is some(seat) { @release(seat, aim, slip) }
 }
 
 pub fn Game.can_change_hand(self, seat: Seat) -> Bool { @lineup.is_friend(seat) and not @is_over() }
@@ -278,14 +278,14 @@ pub fn Game.change_hand(edit self, seat: Seat, hand: Hand) {
 }
 
 // Lets a rival roll, if one's time has come.
-pub fn Game.roll_for_rival(edit self, luck: Luck) {
-  // Whatever the luck, the aim is the best one for that rival's hand at the prices on show.
+pub fn Game.roll_for_rival(edit self, slip: Slip) {
+  // Whatever the slip, the aim is the best one for that rival's hand at the prices on show.
   claim every seat: Seat {
     if @ball_states[seat] != old @ball_states[seat] {
       aim = best_aim(@child(seat).hand(), @prices)
       not @lineup.is_person(seat)
         and old @ball_states[seat] is :held
-        and @has_just_rolled(seat, aim, luck)
+        and @has_just_rolled(seat, aim, slip)
         and is_best(aim, @child(seat).hand(), @prices)
     }
   }
@@ -294,7 +294,7 @@ pub fn Game.roll_for_rival(edit self, luck: Luck) {
     @ball_states != old @ball_states
   }
 
-  // Nor does the luck decide who rolls. It's the first rival whose time has come, and nobody else.
+  // Nor does the slip decide who rolls. It's the first rival whose time has come, and nobody else.
   claim every seat: Seat {
     (@ball_states[seat] != old @ball_states[seat])
       == ((old self).time_to_roll(seat) == 0
@@ -304,7 +304,7 @@ pub fn Game.roll_for_rival(edit self, luck: Luck) {
   claim @prices == old @prices and @landed == old @landed
 
   seat = seats.first_where(rival => @time_to_roll(rival) == 0) else return
-  @release(seat, best_aim(@child(seat).hand(), @prices), luck)
+  @release(seat, best_aim(@child(seat).hand(), @prices), slip)
 }
 
 // How long it is until a rival rolls, if they have a ball. They take turns at going first.
@@ -317,14 +317,14 @@ pub fn Game.time_to_roll(self, seat: Seat) -> Int? {
   max(0, @round_began + release_times[@lineup.position(seat, @round)] - @clock)
 }
 
-// The child's ball has this aim and luck, their own hand, and the prices that are on show.
-spec fn Game.has_just_rolled(self, seat: Seat, aim: Aim, luck: Luck) -> Bool {
+// The child's ball has this aim and slip, their own hand, and the prices that are on show.
+spec fn Game.has_just_rolled(self, seat: Seat, aim: Aim, slip: Slip) -> Bool {
   @ball_states[seat] is :rolled(ball)
-    and (ball.aim, ball.luck, ball.hand) == (aim, luck, @child(seat).hand())
+    and (ball.aim, ball.slip, ball.hand) == (aim, slip, @child(seat).hand())
     and ball.prices == @prices
 }
 
-fn Game.release(edit self, seat: Seat, aim: Aim, luck: Luck) {
+fn Game.release(edit self, seat: Seat, aim: Aim, slip: Slip) {
   require @ball_states[seat] is :held
   proved require @has_turn(seat)
     or (not @lineup.is_person(seat)
@@ -333,7 +333,7 @@ fn Game.release(edit self, seat: Seat, aim: Aim, luck: Luck) {
 
   proof one_goes_first(@lineup, @round)
   hand = @child(seat).hand()
-  @ball_states[seat] = :rolled(Ball { seat, hand, aim, luck, prices: @prices, released_at: @clock })
+  @ball_states[seat] = :rolled(Ball { seat, hand, aim, slip, prices: @prices, released_at: @clock })
 }
 
 // Lets time pass. Returns the ball that came to rest, if one did. When two are due, the later waits

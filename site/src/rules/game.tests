@@ -147,7 +147,7 @@ test "every solo lineup has the player in the player's seat, and rivals of three
   }
 }
 
-data Turn { delay: u8, aim: Aim, luck: Luck }
+data Turn { delay: u8, aim: Aim, slip: Slip }
 
 // The test keeps its own books: it notes the prices when it sees a ball leave, and pays from those.
 test "a whole game pays what was on show" (lineup: Lineup, turns: [Turn; 9]) {
@@ -161,8 +161,8 @@ test "a whole game pays what was on show" (lineup: Lineup, turns: [Turn; 9]) {
       if game.ball_states[seat] is :held { shown[seat] = game.prices }
     }
 
-    if frame % (Int(turn.delay) + 1) == 0 { game.roll_for_player(turn.aim, turn.luck) }
-    game.roll_for_rival((turn.luck + frame) % 50)
+    if frame % (Int(turn.delay) + 1) == 0 { game.roll_for_player(turn.aim, turn.slip) }
+    game.roll_for_rival((turn.slip + frame) % 50)
     if game.advance(100) is some(ball) and ball.throw().fly().basket is some(basket) {
       scores[ball.seat] += shown[ball.seat].of(basket)
     }

@@ -15,8 +15,8 @@ test "the slips are as spread out as their hand says" {
   }
 }
 
-test "a slip is the same wherever the aim is" (hand: Hand, aim: Aim, luck: Luck) {
-  (throw, from_middle) = (hand.throw(aim, luck), hand.throw(middle, luck))
+test "a slip is the same wherever the aim is" (hand: Hand, aim: Aim, slip: Slip) {
+  (throw, from_middle) = (hand.throw(aim, slip), hand.throw(middle, slip))
   expect throw.line - aim.line == from_middle.line
   expect throw.speed - aim.speed == from_middle.speed - 60
 }

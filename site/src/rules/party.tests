@@ -67,12 +67,12 @@ const unseen: List<Text> = [
 
 fn pick(choices: [Text], number: u8) -> Text { choices[Int(number) % choices.size] }
 
-// How a letter is typed, and anything that slips in after it unseen.
-data Typing { way: u8, slip: u8? }
+// How a letter is typed, and anything that strays in after it unseen.
+data Typing { way: u8, stray: u8? }
 
 fn typed(letter: u8, typing: Typing) -> Text {
   pick(spellings[Int(letter) % spellings.size], typing.way)
-    + (typing.slip.map(number => pick(unseen, number)) else "")
+    + (typing.stray.map(number => pick(unseen, number)) else "")
 }
 
 test "two names are the same if they have the same letters, however they're typed" (

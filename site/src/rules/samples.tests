@@ -43,5 +43,5 @@ pub fn pass(edit game: Game, milliseconds: Int) {
 
 // The player's ball, with the smallest slip there is.
 pub fn ball_at(aim: Aim, prices: Prices = Prices()) -> Ball {
-  Ball { seat: 1, hand: :fair, aim, luck: 0, prices, released_at: 0 }
+  Ball { seat: 1, hand: :fair, aim, slip: 0, prices, released_at: 0 }
 }

@@ -3,7 +3,7 @@ import ./basket { Basket }
 import ./children { Child, Lineup, Rival, Seat, by_seat, seats }
 import ./diary { Diary }
 import ./game { Game }
-import ./hand { Aim, Hand, Luck }
+import ./hand { Aim, Hand, Slip }
 import ./samples { at_apple, at_nothing, four_friends, friends, pass, two_friends }
 
 test "four sharp friends who all roll at the Apple take turns, each round beginning one further right" {
@@ -50,7 +50,7 @@ fn Seating.lineup(self) -> Lineup {
   }))
 }
 
-data Press { delay: u8, aim: Aim, luck: Luck }
+data Press { delay: u8, aim: Aim, slip: Slip }
 
 data Change { seat: Seat, hand: Hand }
 
@@ -81,7 +81,7 @@ test "whoever plays, and whenever they press or change hands, each ball has the 
       expect diary.game.turn() == turn
       if frames % (Int(press.delay) % 40 + 1) == 0 {
         before = diary.game
-        diary.roll(press.aim, press.luck)
+        diary.roll(press.aim, press.slip)
         if turn is some(seat) {
           rolled += 1
           rolled_with[seat] = hands[seat]

@@ -17,7 +17,7 @@ expect headline_when_hit_by([], four_friends()) == "Ana and Ben and Cy and Di ti
 test "the expected stickers go by the aim, and not by how the ball fell" {
   // This aim has a 60% chance of 20, and a 4% chance of 15.
   expect expected_stickers([ball_at(at_star)]) == 13
-  expect expected_stickers(List.filled(5, Ball { ..ball_at(at_star), luck: 49 })) == 63
+  expect expected_stickers(List.filled(5, Ball { ..ball_at(at_star), slip: 49 })) == 63
 }
 
 test "one perfect aim and one at nothing are worth half of the best" {

@@ -1,14 +1,14 @@
 import ../rules/children { Seat }
-import ../rules/hand { Aim, Hand, Luck }
+import ../rules/hand { Aim, Hand, Slip }
 import ../rules/prices { Prices }
 
 test "a ball goes from its child to where it's scored without a jump" (
   seat: Seat,
   hand: Hand,
   aim: Aim,
-  luck: Luck,
+  slip: Slip,
 ) {
-  ball = Ball { seat, hand, aim, luck, prices: Prices(), released_at: 500 }
+  ball = Ball { seat, hand, aim, slip, prices: Prices(), released_at: 500 }
   var last = starting_spot(seat)
   for clock in 500..ball.lands_at() + 1400 by 10 {
     pose = pose_at(ball, clock)

@@ -50,8 +50,8 @@ pub view PlayerSight(hand: Hand, aim: Aim, is_ready: Bool) {
     <g transform={moved_to(target_of(aim))}>
       <path class="cross" d="M {-@arm} 0 H {@arm} M 0 {-@arm} V {@arm}"/>
     </g>
-    for luck, throw in hand.throws(aim) key luck {
-      place = @dots[luck]
+    for slip, throw in hand.throws(aim) key slip {
+      place = @dots[slip]
       <circle class="dot of-{throw.ending()?.name else "none"}" cx={place.x} cy={place.y} r="3.3"/>
     }
   </svg>

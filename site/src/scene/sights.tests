@@ -160,7 +160,7 @@ test "a ring stays where its ball was sent, though that's no longer the best aim
   tab = open_alley()
 
   // Juno rolls at 6 s, and Theo's ball comes to rest while hers is on its way. Whether that changes
-  // her best aim is a matter of luck, so this has several tries.
+  // her best aim is a matter of chance, so this has several tries.
   var has_changed = false
   for _ in 0..20 {
     roll_at(tab, -50, 100)
