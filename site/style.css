@@ -42,7 +42,7 @@ html { background: #1c1533; }
 .of-sun { --color: #ffb13d; }
 .of-apple { --color: #ff6464; }
 
-/* So does each seat. The second is the player's. */
+/* So does each seat. A solo player has the second. */
 .seat-0 { --color: #ff8f9c; }
 .seat-1 { --color: var(--gold); }
 .seat-2 { --color: #74c7ff; }

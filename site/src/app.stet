@@ -21,7 +21,7 @@ import ./rules/party { Party }
 import ./rules/prices { total }
 import ./saved_game
 import ./scene/alley { Alley }
-import ./scene/sights { PlayerSight, room_for_dots }
+import ./scene/sights { PersonSight, room_for_dots }
 import ./session
 import ./sound
 
@@ -30,14 +30,14 @@ claim never uses Diary.roll except [referee.draw_and_roll]
 claim never uses Diary.advance except [referee.draw_and_advance]
 
 // Otherwise, a ball is only rolled again with its saved slip, as a saved game is read.
-claim never uses Game.roll_for_player except [Diary.roll, Diary.read]
+claim never uses Game.roll_for_person except [Diary.roll, Diary.read]
 claim never uses Game.roll_for_rival except [Diary.advance, Diary.read]
 
 // Only the referee saves a game, so no other file can put back an earlier one that way.
 claim never uses saved_game.save except [
   referee.carry_on,
   referee.change_hand,
-  referee.let_player_roll,
+  referee.let_person_roll,
   referee.advance,
 ]
 
@@ -123,7 +123,7 @@ view Page() {
       <Alley/>
       <Prompt/>
       if session.shows_dots {
-        <PlayerSight hand={session.hand} aim={session.aim} is_ready={session.has_ball}/>
+        <PersonSight hand={session.hand} aim={session.aim} is_ready={session.has_ball}/>
       }
     </div>
     <div class="column playing">

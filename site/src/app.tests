@@ -28,7 +28,7 @@ test "each tag hangs just under its own basket, while the dots are elsewhere" {
   }
 }
 
-test "the rivals wait for the player's first roll" {
+test "the rivals wait for the solo player's first roll" {
   tab = open_alley()
   wait(20s)
   expect names(tab) == ["Mina", "You", "Theo", "Juno"]

@@ -9,7 +9,7 @@ import ./rules/game { Game }
 import ./rules/hand { Slip }
 import ./rules/point { Point }
 import ./rules/prices { Prices }
-import ./rules/samples { player, rival_seats }
+import ./rules/samples { rival_seats, solo_seat }
 import ./rules/strategy { best_aim }
 import ./scene/layout { on_screen }
 
@@ -22,11 +22,11 @@ const time_to_touchdown = 1600
 // The page runs ahead of the test's game, by as much as it takes to see a ball come down.
 data Follower { tab: BrowserTab, game: Game, page_clock: Int = 0 }
 
-// The player rolls as soon as each round begins, with the best aim that there is.
+// The solo player rolls as soon as each round begins, with the best aim that there is.
 fn follow_game(tab: BrowserTab, lineup: Lineup) -> Game {
   var follower = Follower { tab, game: Game(lineup) }
   while not follower.game.is_over() {
-    if follower.game.ball_states[player] is :held { follower.roll_for_player() }
+    if follower.game.ball_states[solo_seat] is :held { follower.roll_for_person() }
     _ = follower.game.advance(frame)
     follower.roll_for_rival()
   }
@@ -35,15 +35,15 @@ fn follow_game(tab: BrowserTab, lineup: Lineup) -> Game {
   follower.game
 }
 
-fn Follower.roll_for_player(edit self) {
+fn Follower.roll_for_person(edit self) {
   @run_page_to(@game.clock)
   expect tags(@tab) == Basket.all.map(basket => @game.prices.of(basket))
   aim = best_aim(:fair, @game.prices)
   roll_at(@tab, aim.line, aim.speed)
   var trial = copy @game
-  trial.roll_for_player(aim, 0)
-  slip = @watch(trial, player)
-  @game.roll_for_player(aim, slip)
+  trial.roll_for_person(aim, 0)
+  slip = @watch(trial, solo_seat)
+  @game.roll_for_person(aim, slip)
 }
 
 fn Follower.roll_for_rival(edit self) {
@@ -149,21 +149,21 @@ test "every child wobbles, and gets large slips as often as small ones" {
     expect has_even_slips(own)
   }
 
-  expect has_even_slips(balls.filter(ball => ball.seat != player))
+  expect has_even_slips(balls.filter(ball => ball.seat != solo_seat))
 }
 
-test "a player who aims perfectly is told so, and their win is announced and recorded" {
+test "a solo player who aims perfectly is told so, and their win is announced and recorded" {
   set_time_limit(240s)
   tab = open_alley()
   tab.click("Little ones")
   var best = 0
 
-  // Such a player wins about two games in three.
+  // Such a solo player wins about two games in three.
   for played in 1..=10 {
     game = follow_game(tab, :little_ones)
-    best = max(best, game.score(player))
-    expect tab.texts(css(".summary strong")) == ["{game.score(player)} stickers", "100%"]
-    if rival_seats.any(seat => game.score(seat) > game.score(player)) {
+    best = max(best, game.score(solo_seat))
+    expect tab.texts(css(".summary strong")) == ["{game.score(solo_seat)} stickers", "100%"]
+    if rival_seats.any(seat => game.score(seat) > game.score(solo_seat)) {
       tab.click("Play again")
       continue
     }
@@ -175,5 +175,5 @@ test "a player who aims perfectly is told so, and their win is announced and rec
     return
   }
 
-  panic("the player lost ten games in a row")
+  panic("the solo player lost ten games in a row")
 }

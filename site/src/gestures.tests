@@ -113,7 +113,7 @@ test "a ball goes where the dots were, and a click rolls just when they were at 
   expect clicks.size == 4
 }
 
-// Whose aim is on show. It's empty for someone who plays alone.
+// Whose aim is on show. It's empty for a solo player.
 fn aimer(tab: BrowserTab) -> Text { turn(tab).replace("'s turn", "").replace(" has rolled", "") }
 
 test "with the mouse off the board, each person has the last aim that they set" {

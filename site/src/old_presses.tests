@@ -165,7 +165,7 @@ test "nor does a Space that the button takes for itself, as it does with Shift" 
   expect turn(tab) == "Ben's turn"
 }
 
-test "someone who plays alone can aim with whatever they're holding, in any round" {
+test "a solo player can aim with whatever they're holding, in any round" {
   set_time_limit(120s)
   tab = open_touch_screen(:classmates)
   for hold in [

@@ -22,7 +22,7 @@ const in_round_four = [
   `{"lull":2000},{"frame":[100,16]},{"lull":200},{"frame":[100,23]}]}`,
 ].join("")
 
-test "an old game comes back as it was, and the player may roll while a rival's ball is out"
+test "an old game comes back as it was, and the solo player may roll while a rival's ball is out"
     with test_tabs {
   set_time_limit(120s)
   tab = open_alley()

@@ -1,5 +1,5 @@
-// How the player has done against each set of rivals, and each friend in their games together. The
-// browser keeps the two apart, so that no name can reach a set of rivals' record.
+// How the solo player has done against each set of rivals, and each friend in their games together.
+// The browser keeps the two apart, so that no name can reach a set of rivals' record.
 import storage
 import ./rules/ball { Ball }
 import ./rules/children { Lineup, Seat }

@@ -18,7 +18,7 @@ pub live last_party = @last_started.value
 var diary = saved_or_new()
 pub live game = @diary.game
 
-// A game that has come back stands still until the player carries on.
+// A game that has come back stands still until someone carries on.
 pub var is_waiting = @diary.game.has_started()
 
 // This tells a game's turns from the same turns of the game before.
@@ -89,7 +89,7 @@ fn next_lineup_with(seat: Seat, hand: Hand) -> Lineup {
   if is_there { next.with_hand(seat, hand) } else { @game.lineup }
 }
 
-pub fn let_player_roll(aim: Aim) {
+pub fn let_person_roll(aim: Aim) {
   if gives_way() or @is_waiting or @game.turn() is none { return }
   draw_and_roll(aim)
   keep()
@@ -101,7 +101,7 @@ pub fn advance(length: Frame) {
 }
 
 fn draw_and_roll(aim: Aim) {
-  // The player takes the one slip that's drawn.
+  // A person takes the one slip that's drawn.
   claim draw_slip.calls.size == 1 and Diary.roll.calls.size == 1
   claim before Diary.roll(_, _, slip) { draw_slip returned slip }
 

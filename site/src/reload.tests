@@ -12,7 +12,7 @@ import ./rules/samples { at_apple }
 
 with test_tabs
 
-// Where the player's ball is drawn, which depends on its slip.
+// Where the solo player's ball is drawn, which depends on its slip.
 fn place_of_ball(tab: BrowserTab) -> Text? { tab.attribute(css(".ball.seat-1"), "transform") }
 
 test "a ball that's on its way at a reload waits for Carry on, and goes where it was going" {
@@ -122,7 +122,7 @@ test "three reloads in round 5 leave me my ball, and a rival theirs at the price
   expect records(tab)[0].contains(" of 1 game.")
 }
 
-// The player holds their second ball, and no rival has rolled theirs.
+// The solo player holds their second ball, and no rival has rolled theirs.
 fn reloaded_in_second_round() -> BrowserTab {
   tab = open_alley()
   roll_at(tab, 0, 34)

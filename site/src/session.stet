@@ -12,7 +12,7 @@ pub const afterglow = 1400
 
 const first_aim = Aim { line: 14, speed: 57 }
 
-// A friend's aim is kept under their name. Someone who plays alone has the empty one.
+// A friend's aim is kept under their name. A solo player has the empty one.
 var aims = Map<Text, Aim>()
 
 // A mouse that's over the board only borrows someone's dots. This is whose, and where it has them.
@@ -27,13 +27,13 @@ pub live lineup = referee.game.lineup
 pub live landings = replay(@landed)
 pub live ranking = rank(@landed)
 pub live shows_dots = not referee.game.is_over()
-pub live player = referee.game.player()
+pub live person = referee.game.person_on_show()
 pub live hand = referee.game.hand_on_show()
 pub live has_ball = referee.game.turn() is not none
 pub live can_roll = @has_ball and not referee.is_waiting
 pub live can_aim = @has_ball or not @lineup.has_friends()
 
-live aimer = if @lineup.has_friends() { @lineup.child(@player).key() } else { "" }
+live aimer = if @lineup.has_friends() { @lineup.child(@person).key() } else { "" }
 live kept_aim = @aims.get(@aimer) else first_aim
 pub live aim = if @pointed is some((whose, there)) and whose == @aimer { there } else { @kept_aim }
 
@@ -83,7 +83,7 @@ pub fn point_at(aim: Aim?) {
 pub fn roll() {
   sound.wake()
   if @can_roll { keep_aim() }
-  referee.let_player_roll(@aim)
+  referee.let_person_roll(@aim)
 }
 
 // The button that rolls, and its key, also carry on with a game that has come back, and bring back

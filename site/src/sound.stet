@@ -47,24 +47,24 @@ task cut_off_when_silent {
   }
 }
 
-pub action play(cue: Cue, is_players: Bool) {
+pub action play(cue: Cue, is_by_person: Bool) {
   overlap if running
 
-  if cue == :roll and is_players and wake.running {
+  if cue == :roll and is_by_person and wake.running {
     await race(() => { await until not wake.running }, () => sleep(time_to_wake))
   }
 
-  play_now(cue, is_players)
+  play_now(cue, is_by_person)
 }
 
-fn play_now(cue: Cue, is_players: Bool) {
+fn play_now(cue: Cue, is_by_person: Bool) {
   claim if not old @is_on.value { tone never called }
 
   // A tone that's begun while the audio is suspended would play late.
   claim before tone { last is_awake returned true }
 
   if not (@is_on.value and is_awake()) { return }
-  volume = if is_players { 0.2 } else { 0.08 }
+  volume = if is_by_person { 0.2 } else { 0.08 }
   match cue {
     :roll => tone(90.0, 190.0, 0.75, volume)
     :rim => tone(620.0, 300.0, 0.08, volume * 1.4)

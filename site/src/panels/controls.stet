@@ -67,9 +67,9 @@ pub view Controls() {
 }
 
 view Turn() {
-  live name = session.lineup.child(session.player).name()
+  live name = session.lineup.child(session.person).name()
 
-  <p class="turn named seat-{session.player}">
+  <p class="turn named seat-{session.person}">
     if session.has_ball { "{@name}'s turn" } else { "{@name} has rolled" }
   </p>
 }

@@ -1,4 +1,4 @@
-// What the player's aim is likely to win.
+// What a person's aim is likely to win.
 import ../rules/hand { Aim, Hand, on_average }
 import ../rules/prices { Prices }
 import ../scene/sticker { Sticker }

@@ -65,7 +65,7 @@ test "the results fit a small phone" {
   }
 }
 
-test "a player who aims at nothing comes last, and can close the results, reopen them and go again" {
+test "a solo player who aims at nothing comes last, and can close the results, reopen them and go again" {
   set_time_limit(120s)
   tab = open_alley()
   play_out(tab, -50, 100)

@@ -58,7 +58,7 @@ pub fn Lineup.label(self) -> Str {
   }
 }
 
-// What a person's record is kept under. Someone who plays alone has one for each set of rivals.
+// What a person's record is kept under. A solo player has one for each set of rivals.
 pub fn Lineup.record_key(self, seat: Seat) -> Text {
   match self {
     :little_ones => "little_ones"
@@ -77,7 +77,7 @@ pub fn Lineup.child(self, seat: Seat) -> Child {
   }
 }
 
-// Someone who plays alone stands second from the left.
+// A solo player stands second from the left.
 fn you_among(rivals: [Rival; 3], seat: Seat) -> Child {
   if seat == 1 { :person("You", :fair) } else { :rival(rivals[max(0, seat - 1)]) }
 }

@@ -38,7 +38,7 @@ fn after_step(take game: Game, step: Step) -> Game? {
   match step {
     :roll(aim, slip) => {
       if game.turn() is none { return none }
-      game.roll_for_player(aim, slip)
+      game.roll_for_person(aim, slip)
     }
     :frame(length, slip) => {
       _ = game.advance(length)
@@ -65,11 +65,11 @@ pub fn Diary.new(lineup: Lineup) -> Diary {
 
 // Between turns, this does nothing.
 pub fn Diary.roll(edit self, aim: Aim, slip: Slip) {
-  claim before Game.roll_for_player(_, its_aim, its_slip) { its_aim == aim and its_slip == slip }
-  claim Game.roll_for_player.calls.size == Int((old @game).turn() is not none)
+  claim before Game.roll_for_person(_, its_aim, its_slip) { its_aim == aim and its_slip == slip }
+  claim Game.roll_for_person.calls.size == Int((old @game).turn() is not none)
 
   if @game.turn() is none { return }
-  @game.roll_for_player(aim, slip)
+  @game.roll_for_person(aim, slip)
   @steps.push(:roll(aim, slip))
 }
 

@@ -1,4 +1,4 @@
-import ./samples { at_apple, at_nothing, player }
+import ./samples { at_apple, at_nothing, solo_seat }
 
 data Turn { delay: u8, aim: Aim, slip: Slip, frame: Frame }
 
@@ -13,7 +13,7 @@ test "a game that's read back at any moment is the game that was played straight
     frames += 1
     turn = turns[straight.round - 1]
     if frames % (Int(turn.delay) + 1) == 0 {
-      straight.roll_for_player(turn.aim, turn.slip)
+      straight.roll_for_person(turn.aim, turn.slip)
       diary.roll(turn.aim, turn.slip)
     }
 
@@ -34,7 +34,7 @@ test "a long wait takes no more room than a short one" {
   expect diary.game.clock == 1_000_000 and diary.steps.size < 30
 }
 
-// The player's ball comes to rest at 1,760 ms, and the first rival rolls at 2,400.
+// The solo player's ball comes to rest at 1,760 ms, and the first rival rolls at 2,400.
 const first_roll = `{"roll":[{"line":0,"speed":34},0]}`
 
 fn game_of(steps: Str) -> Game? {
@@ -44,13 +44,13 @@ fn game_of(steps: Str) -> Game? {
 test "a game is read from the steps that were saved" {
   steps = `,{"lull":1700},{"frame":[100,7]},{"lull":599},{"frame":[1,9]}`
   game = game_of(first_roll + steps) else panic("these steps keep the rules")
-  expect game.lineup == :big_kids and game.clock == 2400 and game.score(player) == 10
+  expect game.lineup == :big_kids and game.clock == 2400 and game.score(solo_seat) == 10
   expect game.landed[0].aim == at_apple and game.ball_states[0] is :rolled(ball) and ball.slip == 9
 }
 
 test "steps that break a rule make no game" {
   broken = each(
-    // The player has one ball in a round.
+    // The solo player has one ball in a round.
     first_roll,
     // A ball can't stay in the air past its time, and a rival can't be kept from rolling.
     `{"lull":1760}`,

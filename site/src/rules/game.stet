@@ -194,7 +194,7 @@ fn Game.has_turn(self, seat: Seat) -> Bool {
 }
 
 // The person whose turn it is or, between turns, the one who rolled last.
-pub fn Game.player(self) -> Seat {
+pub fn Game.person_on_show(self) -> Seat {
   if @turn() is some(seat) { return seat }
   @lineup.people()
       .filter(seat => @ball_states[seat] is not :held)
@@ -205,7 +205,7 @@ pub fn Game.player(self) -> Seat {
 // The hand whose dots and odds are on show. On a turn, it's that of the ball to come. Between
 // turns, it's that of the ball that was rolled last, though its owner may have another by now.
 pub fn Game.hand_on_show(self) -> Hand {
-  seat = @player()
+  seat = @person_on_show()
   match @ball_states[seat] {
     :held => @child(seat).hand()
     :rolled(ball) => ball.hand
@@ -227,12 +227,12 @@ pub proof fn what_shows_is_what_rolls(game: Game, aim: Aim, slip: Slip) {
 
 spec fn after_roll(game: Game, aim: Aim, slip: Slip) -> Game {
   var after = game
-  after.roll_for_player(aim, slip)
+  after.roll_for_person(aim, slip)
   after
 }
 
 // Rolls for the person whose turn it is. Between turns it does nothing.
-pub fn Game.roll_for_player(edit self, aim: Aim, slip: Slip) {
+pub fn Game.roll_for_person(edit self, aim: Aim, slip: Slip) {
   claim if (old self).turn() is some(seat) {
     @has_just_rolled(seat, aim, slip)
   } else {

@@ -1,10 +1,10 @@
 import ./basket { Basket }
 import ./children { solo_lineups }
-import ./samples { at_apple, at_nothing, at_star, pass, player, rival_seats }
+import ./samples { at_apple, at_nothing, at_star, pass, rival_seats, solo_seat }
 
 fn rolling_seats(game: Game) -> List<Seat> { game.balls_on_their_way().map(ball => ball.seat) }
 
-test "nobody rolls until the player has" {
+test "nobody rolls until the solo player has" {
   var game = Game(:classmates)
   pass(edit game, 60_000)
   expect game == Game(:classmates)
@@ -12,23 +12,23 @@ test "nobody rolls until the player has" {
 
 test "a hit pays the price, and then halves it" {
   var game = Game(:classmates)
-  game.roll_for_player(at_apple, 0)
+  game.roll_for_person(at_apple, 0)
   pass(edit game, 1750)
-  expect game.score(player) == 0 and game.prices.of(:apple) == 10
+  expect game.score(solo_seat) == 0 and game.prices.of(:apple) == 10
   pass(edit game, 10)
-  expect game.score(player) == 10 and game.prices.of(:apple) == 5
+  expect game.score(solo_seat) == 10 and game.prices.of(:apple) == 5
 }
 
 test "a miss pays nothing and moves nothing" {
   var game = Game(:classmates)
-  game.roll_for_player(at_nothing, 0)
+  game.roll_for_person(at_nothing, 0)
   pass(edit game, 2000)
-  expect game.landed.size == 1 and game.score(player) == 0 and game.prices == Prices()
+  expect game.landed.size == 1 and game.score(solo_seat) == 0 and game.prices == Prices()
 }
 
 test "a ball earns the price at its release, though another lands there first" {
   var game = Game(:classmates)
-  game.roll_for_player(at_nothing, 0)
+  game.roll_for_person(at_nothing, 0)
   pass(edit game, 6000)
 
   // Theo and Juno are both on their way, and Mina has taken the Star's 20.
@@ -36,16 +36,16 @@ test "a ball earns the price at its release, though another lands there first" {
   pass(edit game, 3000)
   while game.time_to_roll(2) is not none { pass(edit game, 10) }
 
-  // Theo goes first in the second round, and the player follows him into the same basket.
+  // Theo goes first in the second round, and the solo player follows him into the same basket.
   [theos] = game.balls_on_their_way() else panic("only Theo has rolled")
   basket = theos.ending() else panic("Theo hits with so small a slip")
   price = game.prices.of(basket)
   pass(edit game, 500)
-  game.roll_for_player(theos.aim, 0)
+  game.roll_for_person(theos.aim, 0)
   pass(edit game, 1300)
-  expect game.prices.of(basket) == (price + 1) / 2 and game.score(player) == 0
+  expect game.prices.of(basket) == (price + 1) / 2 and game.score(solo_seat) == 0
   pass(edit game, 500)
-  expect game.score(player) == price and game.prices.of(basket) == (price + 3) / 4
+  expect game.score(solo_seat) == price and game.prices.of(basket) == (price + 3) / 4
 }
 
 // With the smallest slip, this hits two rims and ends in the Apple, 2,420 ms after its release.
@@ -55,7 +55,7 @@ const in_off_two_rims = Aim { line: 18, speed: 33 }
 fn start_of_fourth_round() -> Game {
   var game = Game(:classmates)
   while game.round < 4 {
-    game.roll_for_player(at_nothing, 0)
+    game.roll_for_person(at_nothing, 0)
     pass(edit game, 10)
   }
 
@@ -70,27 +70,27 @@ test "a ball that rattles around counts after a later one that drops straight in
   var game = start_of_fourth_round()
   before = game.prices
   pass(edit game, 2300)
-  game.roll_for_player(in_off_two_rims, 0)
+  game.roll_for_person(in_off_two_rims, 0)
   pass(edit game, 1850)
-  expect rolling_seats(game) == [0, player] and game.prices == before
+  expect rolling_seats(game) == [0, solo_seat] and game.prices == before
   pass(edit game, 10)
   expect seats_landed_in_fourth_round(game) == [0]
   minas = game.landed[12].ending() else panic("Mina hits with so small a slip")
   pass(edit game, 550)
   expect seats_landed_in_fourth_round(game) == [0]
   pass(edit game, 10)
-  expect seats_landed_in_fourth_round(game) == [0, player]
+  expect seats_landed_in_fourth_round(game) == [0, solo_seat]
   expect game.prices == before.after(minas).after(:apple)
   expect game.prices != before.after(:apple).after(minas)
 }
 
 test "two balls that come to rest in one long frame count in order, or from the left if they tie" {
-  // The player's ball is released first each time, and rests 10 ms before Mina's, with it, or
+  // The solo player's ball is released first each time, and rests 10 ms before Mina's, with it, or
   // after.
   for (delay, order) in [(1730, [1, 0]), (1740, [0, 1]), (1750, [0, 1])] {
     var game = start_of_fourth_round()
     pass(edit game, delay)
-    game.roll_for_player(in_off_two_rims, 0)
+    game.roll_for_person(in_off_two_rims, 0)
     pass(edit game, 4100 - delay)
     expect game.advance(100)?.seat == order[0]
     expect game.advance(0)?.seat == order[1]
@@ -98,31 +98,31 @@ test "two balls that come to rest in one long frame count in order, or from the 
   }
 }
 
-test "the player has one ball in a round" {
+test "the solo player has one ball in a round" {
   var game = Game(:classmates)
-  game.roll_for_player(at_apple, 0)
-  game.roll_for_player(at_star, 0)
+  game.roll_for_person(at_apple, 0)
+  game.roll_for_person(at_star, 0)
   pass(edit game, 2000)
-  game.roll_for_player(at_star, 0)
+  game.roll_for_person(at_star, 0)
   pass(edit game, 2000)
-  expect game.score(player) == 10
+  expect game.score(solo_seat) == 10
 }
 
-test "a round waits for the player, however long they take" {
+test "a round waits for the solo player, however long they take" {
   var game = Game(:classmates)
-  game.roll_for_player(at_apple, 0)
+  game.roll_for_person(at_apple, 0)
   pass(edit game, 100_000)
-  expect game.round == 2 and game.landed.size == 7 and game.ball_states[player] is :held
+  expect game.round == 2 and game.landed.size == 7 and game.ball_states[solo_seat] is :held
 }
 
 test "the rivals take turns at going first" {
   var game = Game(:classmates)
   while game.round < 5 {
-    game.roll_for_player(at_nothing, 0)
+    game.roll_for_person(at_nothing, 0)
     pass(edit game, 10)
   }
 
-  order = game.landed.map(ball => ball.seat).filter(seat => seat != player)
+  order = game.landed.map(ball => ball.seat).filter(seat => seat != solo_seat)
   expect order == [0, 2, 3, 2, 3, 0, 3, 0, 2, 0, 2, 3]
 }
 
@@ -131,7 +131,7 @@ test "in every round, the rivals roll 2.4, 4.8 and 6 seconds after it begins" {
   for round in 1..=9 {
     began = game.clock
     expect game.round == round and not game.is_over()
-    game.roll_for_player(at_nothing, 0)
+    game.roll_for_person(at_nothing, 0)
     while game.landed.size < 4 * round { pass(edit game, 10) }
     expect game.landed[4 * round - 4..].map(ball => ball.released_at - began)
       == [0, 2400, 4800, 6000]
@@ -140,9 +140,9 @@ test "in every round, the rivals roll 2.4, 4.8 and 6 seconds after it begins" {
   expect game.is_over()
 }
 
-test "every solo lineup has the player in the player's seat, and rivals of three different hands" {
+test "every solo lineup has the solo player second from the left, and rivals of three different hands" {
   for lineup in solo_lineups {
-    expect lineup.people() == [player] and lineup.child(player) == :person("You", :fair)
+    expect lineup.people() == [solo_seat] and lineup.child(solo_seat) == :person("You", :fair)
     expect Set.of(rival_seats.map(seat => lineup.child(seat).hand())).size == 3
   }
 }
@@ -161,7 +161,7 @@ test "a whole game pays what was on show" (lineup: Lineup, turns: [Turn; 9]) {
       if game.ball_states[seat] is :held { shown[seat] = game.prices }
     }
 
-    if frame % (Int(turn.delay) + 1) == 0 { game.roll_for_player(turn.aim, turn.slip) }
+    if frame % (Int(turn.delay) + 1) == 0 { game.roll_for_person(turn.aim, turn.slip) }
     game.roll_for_rival((turn.slip + frame) % 50)
     if game.advance(100) is some(ball) and ball.throw().fly().basket is some(basket) {
       scores[ball.seat] += shown[ball.seat].of(basket)

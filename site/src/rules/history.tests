@@ -11,7 +11,7 @@ test "a landing lists the baskets that gained" {
 test "a replay has the prices that the game had" {
   var game = Game(:big_kids)
   while not game.is_over() {
-    game.roll_for_player(at_star, 7)
+    game.roll_for_person(at_star, 7)
     pass(edit game, 500)
     expect (replay(game.landed).last()?.after else Prices()) == game.prices
   }

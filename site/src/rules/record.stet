@@ -1,4 +1,4 @@
-// How someone has done: a friend in all their games, or the player against one set of rivals.
+// How someone has done: a friend in all their games, or the solo player against one set of rivals.
 import json { Json }
 import maps
 import ./ball { Ball }

@@ -5,8 +5,8 @@ import ./hand { Aim }
 import ./party { Party }
 import ./prices { Prices }
 
-// Where everyone stands when there's one player.
-pub const player: Seat = 1
+// Where everyone stands in a solo game.
+pub const solo_seat: Seat = 1
 pub const rival_seats: [Seat; 3] = [0, 2, 3]
 
 pub const at_apple = Aim { line: 0, speed: 34 }
@@ -41,7 +41,7 @@ pub fn pass(edit game: Game, milliseconds: Int) {
   }
 }
 
-// The player's ball, with the smallest slip there is.
+// The solo player's ball, with the smallest slip there is.
 pub fn ball_at(aim: Aim, prices: Prices = Prices()) -> Ball {
   Ball { seat: 1, hand: :fair, aim, slip: 0, prices, released_at: 0 }
 }

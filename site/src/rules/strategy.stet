@@ -3,7 +3,7 @@ import ./flight { highest_speed, lowest_speed, widest_line }
 import ./hand { Aim, Hand }
 import ./prices { Prices }
 
-// Tries every aim that a player could set. That includes those between two baskets, or at a rim,
+// Tries every aim that a person could set. That includes those between two baskets, or at a rim,
 // which can be worth more than the middle of any one basket.
 pub fn best_aim(hand: Hand, prices: Prices) -> Aim {
   claim is_best(result, hand, prices)

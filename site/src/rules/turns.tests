@@ -9,7 +9,7 @@ import ./samples { at_apple, at_nothing, four_friends, friends, pass, two_friend
 test "four sharp friends who all roll at the Apple take turns, each round beginning one further right" {
   var game = Game(four_friends())
   while not game.is_over() {
-    game.roll_for_player(at_apple, 49)
+    game.roll_for_person(at_apple, 49)
     pass(edit game, 100)
   }
 
@@ -25,12 +25,12 @@ test "two rivals roll at their times once Ana has, and the round waits for Ben" 
   var game = Game(two_friends())
   pass(edit game, 60_000)
   expect game == Game(two_friends()) and game.turn() == 1
-  game.roll_for_player(at_nothing, 0)
+  game.roll_for_person(at_nothing, 0)
   pass(edit game, 60_000)
   expect game.landed.map(ball => (ball.seat, ball.released_at)) == [(1, 0), (0, 2400), (2, 4800)]
   expect game.round == 1 and game.turn() == 3
 
-  game.roll_for_player(at_nothing, 0)
+  game.roll_for_person(at_nothing, 0)
   pass(edit game, 1760)
   expect game.round == 2 and game.turn() == 3
   expect game.time_to_roll(2) == 2400 and game.time_to_roll(0) == 4800
@@ -122,7 +122,7 @@ test "a saved game is dropped if its set-up breaks a rule, or if someone rolls b
   expect Diary.read(text) == diary and Diary.read(text.replace(good, bad)) is none
 }
 
-test "no hand changes for a rival, for someone who plays alone, or once the game is over" {
+test "no hand changes for a rival, for a solo player, or once the game is over" {
   (lineup, seat, is_over) =
     each((two_friends(), 0, false), (Lineup.classmates, 1, false), (two_friends(), 1, true))
   var diary = Diary(lineup)

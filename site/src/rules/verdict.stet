@@ -8,7 +8,7 @@ import ./strategy { best_aim }
 pub fn headline(rows: [Standing], lineup: Lineup) -> Text {
   winners = rows.filter(row => row.place == 1)
 
-  // Everyone is named, but for someone who plays alone.
+  // Everyone is named, but for the solo player.
   names = winners
     .filter(row => lineup.has_friends() or not lineup.is_person(row.seat))
     .map(row => lineup.child(row.seat).name())

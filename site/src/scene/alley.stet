@@ -1,4 +1,4 @@
-// The picture, from back to front. The sign and the player's dots lie over it.
+// The picture, from back to front. The sign and a person's dots lie over it.
 import ../presses
 import ../referee
 import ../rules/flight { Throw }
@@ -99,7 +99,7 @@ pub view Alley() {
       <Awning/>
       if not referee.game.is_over() {
         <RivalSights tags={@tags} dots={@marks}/>
-        if session.has_ball { <Arrow seat={session.player} aim={session.aim}/> }
+        if session.has_ball { <Arrow seat={session.person} aim={session.aim}/> }
       }
       <Payouts landings={session.landings} clock={referee.game.clock} tags={@tags}/>
       <PriceTags prices={session.prices} places={@tags}/>

@@ -46,7 +46,7 @@ test "a press that's dragged across the board rolls where it's let go, though a 
   expect aim(tab) == ["center", "34"] and not is_holding_ball(tab)
 }
 
-test "a player who keeps clicking on the board rolls as soon as the next round begins" {
+test "a solo player who keeps clicking on the board rolls as soon as the next round begins" {
   set_time_limit(120s)
   tab = open_alley()
   tab.click(alley)

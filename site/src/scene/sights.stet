@@ -7,7 +7,7 @@ import ./layout { height, moved_to, on_screen, starting_spot, takeoff, width }
 
 pub fn target_of(aim: Aim) -> Point { on_screen(aim.exactly().touchdown()) }
 
-// Where the player's ball could come down.
+// Where a person's ball could come down.
 pub fn dots_of(hand: Hand, aim: Aim) -> List<Point> {
   hand.throws(aim).map(throw => on_screen(throw.touchdown()))
 }
@@ -40,7 +40,7 @@ fn reach(hand: Hand) -> Int {
 // There's a dot wherever the ball could come down, in the color of the basket that it would end in.
 // They have a picture of their own, to lie over the alley and its sign, and to spill past its
 // edges.
-pub view PlayerSight(hand: Hand, aim: Aim, is_ready: Bool) {
+pub view PersonSight(hand: Hand, aim: Aim, is_ready: Bool) {
   live dots = dots_of(hand, aim)
   live arm = cross_arm(hand)
 

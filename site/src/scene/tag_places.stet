@@ -1,4 +1,4 @@
-// Where the price tags hang. One that the player's dots would touch steps aside, so both can be
+// Where the price tags hang. One that the dots would touch steps aside, so both can be
 // read.
 import ../rules/basket { Basket }
 import ../rules/point { Point }
