@@ -10,15 +10,15 @@ import ./panels/price_chart { PriceChart }
 import ./panels/prompt { Prompt }
 import ./panels/results { Results }
 import ./panels/scoreboard { Scoreboard }
-import ./panels/set_up { SetUp }
+import ./panels/set_up_form { SetUpForm }
 import ./presses
 import ./records
 import ./referee
 import ./rules/children { Lineup }
 import ./rules/diary { Diary }
 import ./rules/game { Game }
-import ./rules/party { Party }
 import ./rules/prices { total }
+import ./rules/set_up { SetUp }
 import ./saved_game
 import ./scene/alley { Alley }
 import ./scene/sights { PersonSight, room_for_dots }
@@ -57,7 +57,7 @@ claim never uses records.add_game except [referee.keep]
 claim never uses records.add_left_game except [referee.start]
 
 var shows_help = false
-var shows_set_up = false
+var shows_form = false
 
 action start_over(lineup: Lineup) {
   skip if running
@@ -92,14 +92,14 @@ fn close_help() {
   return_to_game()
 }
 
-fn open_set_up() {
-  @shows_set_up = true
+fn open_form() {
+  @shows_form = true
   session.pause()
 }
 
-fn close_set_up(party: Party?) {
-  @shows_set_up = false
-  if party is some(chosen) { start_over(:friends(chosen)) } else { return_to_game() }
+fn close_form(set_up: SetUp?) {
+  @shows_form = false
+  if set_up is some(chosen) { start_over(:friends(chosen)) } else { return_to_game() }
 }
 
 // With the focus on Roll, the next Space rolls, and doesn't press the last button again.
@@ -138,7 +138,7 @@ view Page() {
     </div>
     <div class="column scoring">
       <section class="panel" aria-label="Scores">
-        <Lineups chosen={session.lineup} on.choose={start_over(value)} on.friends={open_set_up()}/>
+        <Lineups chosen={session.lineup} on.choose={start_over(value)} on.friends={open_form()}/>
         <Scoreboard rows={session.ranking} lineup={session.lineup}/>
         <records.Summary lineup={session.lineup}/>
       </section>
@@ -156,11 +156,11 @@ view Page() {
       />
     }
     if @shows_help { <Help on.close={close_help()}/> }
-    if @shows_set_up {
-      <SetUp
-        last={referee.last_party}
-        on.start={close_set_up(value)}
-        on.cancel={close_set_up(none)}
+    if @shows_form {
+      <SetUpForm
+        last={referee.last_set_up}
+        on.start={close_form(value)}
+        on.cancel={close_form(none)}
       />
     }
     <dialog.ConfirmDialog/>

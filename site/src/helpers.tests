@@ -115,7 +115,7 @@ pub fn change_hand(tab: BrowserTab, name: Str, hand: Str) {
   tab.click(role(:option, hand))
 }
 
-// The hands in the scores, by place from left to right.
+// The hands in the scores, by seat from left to right.
 pub fn hands(tab: BrowserTab) -> List<Text> {
   List.filled_by(4, seat => tab.texts(css(".seat-{seat} .hand")).join("").replace(" aim", ""))
 }

@@ -61,14 +61,14 @@ test "an old game plays to the very end that it would have had" {
 }
 
 test "a game and a set-up whose names are now refused are dropped uncounted" with test_tabs {
-  party =
+  set_up =
     `[{"person":["İpek","fair"]},{"person":["ipek","fair"]},{"rival":"mina"},{"rival":"theo"}]`
-  game = `{"lineup":{"friends":` + party + `},"steps":[{"roll":[{"line":0,"speed":34},0]}]}`
+  game = `{"lineup":{"friends":` + set_up + `},"steps":[{"roll":[{"line":0,"speed":34},0]}]}`
   expect Diary.read(game.replace("ipek", "Ben")) is not none
   tab = open_alley()
   tab.store(:local, "game", game, is_heard: false)
-  tab.store(:local, "rivals", `{"friends":` + party + "}", is_heard: false)
-  tab.store(:local, "friends", party, is_heard: false)
+  tab.store(:local, "rivals", `{"friends":` + set_up + "}", is_heard: false)
+  tab.store(:local, "friends", set_up, is_heard: false)
   tab.reload()
   expect names(tab) == ["Mina", "You", "Theo", "Juno"] and is_holding_ball(tab)
   roll_at(tab, 0, 34)
@@ -76,12 +76,12 @@ test "a game and a set-up whose names are now refused are dropped uncounted" wit
 }
 
 test "and one whose names still pass comes back as they were typed" with test_tabs {
-  party =
+  set_up =
     `[{"person":["İpek","fair"]},{"person":["Işık","wild"]},{"rival":"mina"},{"rival":"theo"}]`
   tab = open_alley()
-  game = `{"lineup":{"friends":` + party + `},"steps":[{"roll":[{"line":0,"speed":34},0]}]}`
+  game = `{"lineup":{"friends":` + set_up + `},"steps":[{"roll":[{"line":0,"speed":34},0]}]}`
   tab.store(:local, "game", game, is_heard: false)
-  tab.store(:local, "friends", party, is_heard: false)
+  tab.store(:local, "friends", set_up, is_heard: false)
   tab.reload()
   expect names(tab) == ["İpek", "Işık", "Mina", "Theo"]
   expect tab.is_visible("Carry on")

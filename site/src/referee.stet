@@ -5,15 +5,16 @@ import ./records
 import ./rules/children { Lineup, Seat }
 import ./rules/diary { Diary, Frame }
 import ./rules/hand { Aim, Hand, Slip, slip_count }
-import ./rules/party { Party }
+import ./rules/set_up { SetUp }
 import ./saved_game
 
+// The key dates from when a lineup could only be a set of rivals, and browsers have it saved.
 live last_chosen = storage.slot("rivals", Lineup.classmates)
 
 // The last set-up that was started or had a hand changed, which is kept while other rivals are
-// chosen.
-live last_started = storage.slot<Party?>("friends", none)
-pub live last_party = @last_started.value
+// chosen. Its key is the one that browsers have it saved under.
+live last_started = storage.slot<SetUp?>("friends", none)
+pub live last_set_up = @last_started.value
 
 var diary = saved_or_new()
 pub live game = @diary.game
@@ -54,8 +55,8 @@ pub fn carry_on() {
 // Who plays after New game or Play again. Another tab may have started a later set-up than this
 // one.
 pub fn next_lineup() -> Lineup {
-  if @game.lineup.has_friends() and @last_party is some(party) {
-    :friends(party)
+  if @game.lineup.has_friends() and @last_set_up is some(set_up) {
+    :friends(set_up)
   } else {
     @game.lineup
   }
@@ -70,7 +71,7 @@ pub fn start(lineup: Lineup) {
 
 fn remember(lineup: Lineup) {
   @last_chosen.set(lineup)
-  if lineup is :friends(party) { @last_started.set(party) }
+  if lineup is :friends(set_up) { @last_started.set(set_up) }
 }
 
 // Before the first roll there's no game to save, and the remembered set-up has it all.
@@ -81,7 +82,7 @@ pub fn change_hand(seat: Seat, hand: Hand) {
   if @game.has_started() { saved_game.save(@diary) }
 }
 
-// Another tab may have changed the remembered set-up. If this person is still in their place there,
+// Another tab may have changed the remembered set-up. If this person is still in their seat there,
 // the rest of it is kept.
 fn next_lineup_with(seat: Seat, hand: Hand) -> Lineup {
   next = next_lineup()

@@ -2,9 +2,9 @@
 import json { Json }
 import ./hand { Hand }
 import ./names { key_of }
-import ./party { Party }
+import ./set_up { SetUp }
 
-// The places at the foot of the ramp, from left to right.
+// Where the children stand at the foot of the ramp, from left to right.
 pub const seat_count = 4
 pub type Seat = Int where 0 <= it < seat_count
 pub const seats: [Seat; 4] = [0, 1, 2, 3]
@@ -44,7 +44,7 @@ pub fn Child.hand(self) -> Hand {
   }
 }
 
-pub type Lineup = little_ones | classmates | big_kids | friends(Party)
+pub type Lineup = little_ones | classmates | big_kids | friends(SetUp)
 pub Lineup is Json
 
 pub const solo_lineups: List<Lineup> = [:little_ones, :classmates, :big_kids]
@@ -64,7 +64,7 @@ pub fn Lineup.record_key(self, seat: Seat) -> Text {
     :little_ones => "little_ones"
     :classmates => "classmates"
     :big_kids => "big_kids"
-    :friends(party) => party[seat].key()
+    :friends(set_up) => set_up[seat].key()
   }
 }
 
@@ -73,7 +73,7 @@ pub fn Lineup.child(self, seat: Seat) -> Child {
     :little_ones => you_among([:pip, :lulu, :otto], seat)
     :classmates => you_among([:mina, :theo, :juno], seat)
     :big_kids => you_among([:kofi, :zara, :ines], seat)
-    :friends(party) => party[seat]
+    :friends(set_up) => set_up[seat]
   }
 }
 
@@ -109,7 +109,7 @@ pub fn Lineup.with_hand(self, seat: Seat, hand: Hand) -> Lineup {
   })
 
   // The names are as they were, so these four can still play.
-  prove party.problem_with(children) is none
+  prove set_up.problem_with(children) is none
   :friends(children)
 }
 

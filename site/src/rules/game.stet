@@ -253,8 +253,8 @@ pub fn Game.can_change_hand(self, seat: Seat) -> Bool { @lineup.is_friend(seat) 
 // Gives a friend another hand, for the balls that they've yet to roll. It does nothing for anyone
 // else, or once the game is over.
 pub fn Game.change_hand(edit self, seat: Seat, hand: Hand) {
-  claim if old @lineup is :friends(party)
-      and party[seat] is :person(name, _)
+  claim if old @lineup is :friends(set_up)
+      and set_up[seat] is :person(name, _)
       and not (old self).is_over() {
     @lineup is :friends(_) and @child(seat) == :person(name, hand)
   } else {

@@ -2,8 +2,8 @@ import ./ball { Ball }
 import ./children { Child, Lineup, Seat, by_seat }
 import ./game { Game }
 import ./hand { Aim }
-import ./party { Party }
 import ./prices { Prices }
+import ./set_up { SetUp }
 
 // Where everyone stands in a solo game.
 pub const solo_seat: Seat = 1
@@ -14,7 +14,7 @@ pub const at_star = Aim { line: 0, speed: 74 }
 pub const at_nothing = Aim { line: -50, speed: 100 }
 
 pub fn friends(children: [Child; 4]) -> Lineup {
-  :friends(Party.of(children) else panic("these four can play"))
+  :friends(SetUp.of(children) else panic("these four can play"))
 }
 
 pub fn all_sharp(names: [Str; 4]) -> Lineup {

@@ -28,7 +28,7 @@ table rivals_looks(rival: Rival) -> (Hair, Literal, Literal) {
   :ines => (:bunches, "#5c3018", "#e8b284")
 }
 
-// People wear caps, and look as their places do.
+// People wear caps, and have the looks of their seats.
 table persons_looks(seat: Seat) -> (Hair, Literal, Literal) {
   0    => (:short, "#231a1c", "#8d5532")
   1    => (:short, "#5b3620", "#e0a370")

@@ -4,8 +4,8 @@ import ./children { Child, Seat, seats }
 
 pub const longest_name = 10
 
-// The four places, from left to right.
-pub type Party = [Child; 4] where problem_with(it) is none
+// The four seats, from left to right.
+pub type SetUp = [Child; 4] where problem_with(it) is none
 
 pub type Problem = too_few_people | no_name(Seat) | long_name(Seat) | shared_name(Seat, Seat)
 

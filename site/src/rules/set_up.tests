@@ -28,7 +28,7 @@ test "a name has 1 to 10 characters, once the spaces at its ends are dropped" {
   }
 }
 
-test "no two places share a name, whatever its capitals" {
+test "no two seats share a name, whatever its capitals" {
   expect problem_with_names("Ana", " ana ") == :shared_name(0, 1)
   expect problem_with_names("Zoë", "ZOE\u{308}") == :shared_name(0, 1)
   expect problem_with_names("Zoë", "Zoe") is none

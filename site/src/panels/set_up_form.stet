@@ -1,9 +1,9 @@
-// The form on which friends take their places.
+// The form on which friends take their seats. On the page, each is called a place.
 import unicode
 import widgets/dialog
 import ../rules/children { Child, Rival, Seat, by_seat, seats }
 import ../rules/hand { Hand }
-import ../rules/party { Party, Problem, longest_name, problem_with }
+import ../rules/set_up { Problem, SetUp, longest_name, problem_with }
 
 // A place keeps what was typed in it while it holds a rival.
 data Place { rival: Rival? = none, name: Text = "", hand: Hand = :fair }
@@ -19,8 +19,8 @@ fn Place.child(self) -> Child {
   if @rival is some(rival) { :rival(rival) } else { :person(unicode.trim(@name), @hand) }
 }
 
-fn first_places(last: Party?) -> [Place; 4] {
-  if last is some(party) { return by_seat(seat => place_of(party[seat])) }
+fn first_places(last: SetUp?) -> [Place; 4] {
+  if last is some(set_up) { return by_seat(seat => place_of(set_up[seat])) }
   [Place {}, Place {}, Place { rival: :mina }, Place { rival: :theo }]
 }
 
@@ -34,13 +34,13 @@ fn explain(problem: Problem, children: [Child; 4]) -> Text {
   }
 }
 
-pub view SetUp(last: Party?, on.start: Party, on.cancel) {
+pub view SetUpForm(last: SetUp?, on.start: SetUp, on.cancel) {
   var places = first_places(last)
   var has_tried = false
   live children = by_seat(seat => @places[seat].child())
 
   fn start() {
-    if Party.of(@children) is some(party) { on.start(party) } else { @has_tried = true }
+    if SetUp.of(@children) is some(set_up) { on.start(set_up) } else { @has_tried = true }
   }
 
   <dialog.Dialog class="set-up" aria-label="Play with friends" on.close={on.cancel()}>

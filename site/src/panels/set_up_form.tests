@@ -101,7 +101,7 @@ test "the last set-up that was started fills the form, even after other rivals a
   expect names(tab) == ["Ana", "Theo", "Ben", "Cy"]
 }
 
-test "Play again has the same friends, and an aim goes with its name and not its place" {
+test "Play again has the same friends, and an aim goes with its name and not its seat" {
   set_time_limit(120s)
   tab = open_alley()
   start_with(tab, ["Ana", "Ben", mina, theo])
