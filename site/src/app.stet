@@ -118,18 +118,18 @@ view Page() {
     <div
       class="stage"
       class.still={referee.is_waiting}
-      style.margin-inline="{room_for_dots(session.lineup, session.hand)}%"
+      style.margin-inline="{room_for_dots(session.lineup, session.hand_on_show)}%"
     >
       <Alley/>
       <Prompt/>
       if session.shows_dots {
-        <PersonSight hand={session.hand} aim={session.aim} is_ready={session.has_ball}/>
+        <PersonSight hand={session.hand_on_show} aim={session.aim} is_ready={session.has_ball}/>
       }
     </div>
     <div class="column playing">
       <section class="panel" aria-label="Your roll">
         <Controls/>
-        <Odds hand={session.hand} aim={session.aim} prices={session.prices}/>
+        <Odds hand={session.hand_on_show} aim={session.aim} prices={session.prices}/>
       </section>
       <section class="panel">
         <h2>"Latest balls"</h2>

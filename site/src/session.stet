@@ -1,14 +1,12 @@
 // The clock that runs the game, each person's aim, and what the page shows of them.
 import ./cues { cues_between }
+import ./on_show
 import ./referee
 import ./rules/diary { Frame, longest_frame }
 import ./rules/hand { Aim }
 import ./rules/history { replay }
 import ./rules/standings { rank }
 import ./sound
-
-// How long the picture goes on moving after a ball has landed, in milliseconds.
-pub const afterglow = 1400
 
 const first_aim = Aim { line: 14, speed: 57 }
 
@@ -27,17 +25,19 @@ pub live lineup = referee.game.lineup
 pub live landings = replay(@landed)
 pub live ranking = rank(@landed)
 pub live shows_dots = not referee.game.is_over()
-pub live person = referee.game.person_on_show()
-pub live hand = referee.game.hand_on_show()
+pub live person_on_show = on_show.person_on_show(referee.game)
+pub live hand_on_show = on_show.hand_on_show(referee.game)
 pub live has_ball = referee.game.turn() is not none
 pub live can_roll = @has_ball and not referee.is_waiting
 pub live can_aim = @has_ball or not @lineup.has_friends()
 
-live aimer = if @lineup.has_friends() { @lineup.child(@person).key() } else { "" }
+live aimer = if @lineup.has_friends() { @lineup.child(@person_on_show).key() } else { "" }
 live kept_aim = @aims.get(@aimer) else first_aim
 pub live aim = if @pointed is some((whose, there)) and whose == @aimer { there } else { @kept_aim }
 
-pub live is_finished = referee.game.is_over() and referee.game.lately_landed(afterglow).is_empty()
+pub live is_finished =
+  referee.game.is_over() and on_show.lately_landed(referee.game, on_show.afterglow).is_empty()
+
 pub live shows_results = @is_finished and not @has_closed_results
 
 task keep_time {
@@ -60,7 +60,7 @@ fn play_for(milliseconds: Frame) {
 }
 
 fn make_sounds(from: Int, to: Int) {
-  for ball in referee.game.balls_in_sight(afterglow) {
+  for ball in on_show.balls_in_sight(referee.game) {
     for cue in cues_between(ball, from, to) { sound.play(cue, @lineup.is_person(ball.seat)) }
   }
 }

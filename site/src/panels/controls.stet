@@ -67,9 +67,9 @@ pub view Controls() {
 }
 
 view Turn() {
-  live name = session.lineup.child(session.person).name()
+  live name = session.lineup.child(session.person_on_show).name()
 
-  <p class="turn named seat-{session.person}">
+  <p class="turn named seat-{session.person_on_show}">
     if session.has_ball { "{@name}'s turn" } else { "{@name} has rolled" }
   </p>
 }

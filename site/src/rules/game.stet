@@ -193,44 +193,6 @@ fn Game.has_turn(self, seat: Seat) -> Bool {
   })
 }
 
-// The person whose turn it is or, between turns, the one who rolled last.
-pub fn Game.person_on_show(self) -> Seat {
-  if @turn() is some(seat) { return seat }
-  @lineup.people()
-      .filter(seat => @ball_states[seat] is not :held)
-      .max_by(seat => @lineup.position(seat, @round))
-    else panic("if it's nobody's turn, somebody has rolled")
-}
-
-// The hand whose dots and odds are on show. On a turn, it's that of the ball to come. Between
-// turns, it's that of the ball that was rolled last, though its owner may have another by now.
-pub fn Game.hand_on_show(self) -> Hand {
-  seat = @person_on_show()
-  match @ball_states[seat] {
-    :held => @child(seat).hand()
-    :rolled(ball) => ball.hand
-    :landed =>
-      @landed.last_where(ball => ball.seat == seat)?.hand else panic("their ball has landed")
-  }
-}
-
-// On a person's turn, the ball that they'd roll ends as the dot of its slip does, and the odds on
-// show are its own.
-pub proof fn what_shows_is_what_rolls(game: Game, aim: Aim, slip: Slip) {
-  claim if game.turn() is some(seat) {
-    after_roll(game, aim, slip).ball_states[seat] is :rolled(ball)
-      and ball.hand == game.hand_on_show()
-      and ball.throw() == game.hand_on_show().throws(aim)[slip]
-      and ball.prices == game.prices
-  }
-}
-
-spec fn after_roll(game: Game, aim: Aim, slip: Slip) -> Game {
-  var after = game
-  after.roll_for_person(aim, slip)
-  after
-}
-
 // Rolls for the person whose turn it is. Between turns it does nothing.
 pub fn Game.roll_for_person(edit self, aim: Aim, slip: Slip) {
   claim if (old self).turn() is some(seat) {
@@ -385,16 +347,6 @@ pub fn Game.advance(edit self, milliseconds: Size) -> Ball? {
 
 pub fn Game.balls_on_their_way(self) -> List<Ball> {
   @ball_states.filter_map(state => if state is :rolled(ball) { ball } else { none })
-}
-
-// The balls that came to rest within so many milliseconds.
-pub fn Game.lately_landed(self, within: Int) -> List<Ball> {
-  @landed[max(0, @landed.size - seat_count)..].filter(ball => @clock - ball.lands_at() < within)
-}
-
-// The balls that are on their way, and those that came to rest within so many milliseconds.
-pub fn Game.balls_in_sight(self, within: Int) -> List<Ball> {
-  @balls_on_their_way() + @lately_landed(within)
 }
 
 fn Game.next_to_land(self) -> Ball? {

@@ -1,4 +1,5 @@
 // The picture, from back to front. The sign and a person's dots lie over it.
+import ../on_show { balls_in_sight }
 import ../presses
 import ../referee
 import ../rules/flight { Throw }
@@ -45,8 +46,8 @@ fn click_at(event: PointerEvent) -> Click? {
 }
 
 pub view Alley() {
-  live balls = referee.game.balls_in_sight(session.afterglow)
-  live marks = if session.shows_dots { marks_of(session.hand, session.aim) } else { [] }
+  live balls = balls_in_sight(referee.game)
+  live marks = if session.shows_dots { marks_of(session.hand_on_show, session.aim) } else { [] }
   live tags = place_tags(@marks)
 
   // A mouse rolls if the dots are at it both as it's pressed and as it's let go.
@@ -99,7 +100,7 @@ pub view Alley() {
       <Awning/>
       if not referee.game.is_over() {
         <RivalSights tags={@tags} dots={@marks}/>
-        if session.has_ball { <Arrow seat={session.person} aim={session.aim}/> }
+        if session.has_ball { <Arrow seat={session.person_on_show} aim={session.aim}/> }
       }
       <Payouts landings={session.landings} clock={referee.game.clock} tags={@tags}/>
       <PriceTags prices={session.prices} places={@tags}/>

@@ -1,5 +1,6 @@
 // The four children, seen from behind, with their names and scores on their shirts.
 import unicode
+import ../on_show { lately_landed }
 import ../rules/children { Child, Rival, Seat, seat_count }
 import ../rules/game { Game }
 import ./balls { PosedBall }
@@ -47,7 +48,7 @@ table arms(stance: Stance) -> Str {
 // A person lifts their ball only when it's their turn.
 fn stance_of(game: Game, seat: Seat) -> Stance {
   if game.turn() == seat or game.time_to_roll(seat) is not none { return :ready }
-  has_scored = game.lately_landed(900).any(ball => ball.seat == seat and ball.ending() is not none)
+  has_scored = lately_landed(game, 900).any(ball => ball.seat == seat and ball.ending() is not none)
   if has_scored { :cheering } else { :watching }
 }
 

@@ -1,8 +1,8 @@
 // What a landing sets off: the winnings float up, and stickers fly to the baskets that gain.
+import ../on_show { afterglow }
 import ../rules/basket { Basket }
 import ../rules/history { Landing }
 import ../rules/point { Point }
-import ../session { afterglow }
 import ./layout { mouth_of, moved_to, on_screen }
 import ./pose { arc, part }
 
