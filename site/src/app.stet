@@ -8,6 +8,7 @@ import ./panels/lineups { Lineups }
 import ./panels/odds { Odds }
 import ./panels/price_chart { PriceChart }
 import ./panels/prompt { Prompt }
+import ./panels/record_summary { RecordSummary }
 import ./panels/results { Results }
 import ./panels/scoreboard { Scoreboard }
 import ./panels/set_up_form { SetUpForm }
@@ -46,14 +47,14 @@ claim never uses saved_game.remove except [referee.start, referee.keep, saved_ga
 claim never uses Storage.set except [
   saved_game.save,
   saved_game.remove,
-  records.add_game,
+  records.add_finished_game,
   records.add_left_game,
   referee.remember,
   sound.Switch,
 ]
 
 // Nor can another file count a game.
-claim never uses records.add_game except [referee.keep]
+claim never uses records.add_finished_game except [referee.keep]
 claim never uses records.add_left_game except [referee.start]
 
 var shows_help = false
@@ -140,7 +141,7 @@ view Page() {
       <section class="panel" aria-label="Scores">
         <Lineups chosen={session.lineup} on.choose={start_over(value)} on.friends={open_form()}/>
         <Scoreboard rows={session.ranking} lineup={session.lineup}/>
-        <records.Summary lineup={session.lineup}/>
+        <RecordSummary lineup={session.lineup}/>
       </section>
       <section class="panel">
         <h2>"Always {total} stickers"</h2>

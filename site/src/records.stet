@@ -1,54 +1,36 @@
-// How the solo player has done against each set of rivals, and each friend in their games together.
-// The browser keeps the two apart, so that no name can reach a set of rivals' record.
+// How a solo player has done against each set of rivals, and each friend in their games together.
+// The browser keeps the two kinds apart, so that no name can reach a set of rivals' record.
 import storage
 import ./rules/ball { Ball }
 import ./rules/children { Lineup, Seat }
-import ./rules/record { Record, count_game, friend_record }
+import ./rules/record { Outcome, Record, count_game, friend_record }
 
-live alone = storage.slot("records", Map<Text, Record>())
-live together = storage.slot("people", Map<Text, Record>())
+pub type Kind = solo | friend
 
-pub fn add_game(lineup: Lineup, landed: [Ball]) { count(lineup, landed) }
-pub fn add_left_game(lineup: Lineup) { count(lineup, none) }
+// Browsers already hold records under these keys. The first dates from before friends could play.
+live solo_records = storage.slot("records", Map<Text, Record>())
+live friend_records = storage.slot("people", Map<Text, Record>())
 
-fn count(lineup: Lineup, landed: [Ball]?) {
-  if lineup.has_friends() {
-    @together.change(records => count_game(edit records, lineup, landed))
-  } else {
-    @alone.change(records => count_game(edit records, lineup, landed))
+// The kind of record that the people in a lineup have.
+pub fn kind_in(lineup: Lineup) -> Kind {
+  if lineup.has_friends() { :friend } else { :solo }
+}
+
+// These are two functions, so that the claims in app.stet can say who may call each.
+pub fn add_finished_game(lineup: Lineup, landed: [Ball]) { count(lineup, :finished(landed)) }
+pub fn add_left_game(lineup: Lineup) { count(lineup, :left) }
+
+fn count(lineup: Lineup, outcome: Outcome) {
+  match kind_in(lineup) {
+    :solo => @solo_records.change(records => count_game(edit records, lineup, outcome))
+    :friend => @friend_records.change(records => count_game(edit records, lineup, outcome))
   }
 }
 
-fn record_of(lineup: Lineup, seat: Seat) -> Record {
+pub fn record_of(lineup: Lineup, seat: Seat) -> Record {
   key = lineup.record_key(seat)
-  if lineup.has_friends() { return friend_record(@together.value, key) }
-  @alone.value.get(key) else Record {}
-}
-
-fn wins(tally: Record) -> Text { "{tally.won} of {tally.played.with_noun("game", "games")}" }
-
-fn about_you(tally: Record) -> Text {
-  if tally.played == 0 { return "No games against them yet." }
-  "You've won {wins(tally)}." + (if tally.best == 0 { "" } else { " Your best is {tally.best}." })
-}
-
-fn about_friend(name: Str, tally: Record) -> Text {
-  if tally.played == 0 { return "{name} has no games yet." }
-  "{name} has won {wins(tally)}"
-    + (if tally.best == 0 { "." } else { ", with a best of {tally.best}." })
-}
-
-pub view Summary(lineup: Lineup) {
-  <div class="stack" style.gap="0.2rem">
-    for seat in lineup.people() {
-      tally = record_of(lineup, seat)
-      <small class="record named muted">
-        if lineup.has_friends() {
-          {about_friend(lineup.child(seat).name(), tally)}
-        } else {
-          {about_you(tally)}
-        }
-      </small>
-    }
-  </div>
+  match kind_in(lineup) {
+    :solo => @solo_records.value.get(key) else Record {}
+    :friend => friend_record(@friend_records.value, key)
+  }
 }

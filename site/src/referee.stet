@@ -121,7 +121,7 @@ fn draw_and_advance(length: Frame) -> Bool {
 // can't come back to be counted again.
 fn keep() {
   if not @game.is_over() { return saved_game.save(@diary) }
-  if saved_game.remove() { records.add_game(@game.lineup, @game.landed) }
+  if saved_game.remove() { records.add_finished_game(@game.lineup, @game.landed) }
 }
 
 fn draw_slip() -> Slip {

@@ -57,13 +57,16 @@ pub fn friend_record(records: Map<Text, Record>, key: Str) -> Record {
 // A count that can go no higher stays there, as it does in `add`.
 fn nearest_int(count: i128) -> Int { Int(count.clamp(Int.min_value(), Int.max_value())) }
 
-// Counts a game for each person in it. It was finished with these balls, or else it was left.
-pub fn count_game(edit records: Map<Text, Record>, lineup: Lineup, landed: [Ball]?) {
+// How a game came to an end.
+pub type Outcome = finished(landed: [Ball]) | left
+
+// Counts a game for each person in it.
+pub fn count_game(edit records: Map<Text, Record>, lineup: Lineup, outcome: Outcome) {
   // Each person's record gains this one game.
   claim every seat: Seat {
     if lineup.is_person(seat) {
       key = lineup.record_key(seat)
-      records.get(key) == with_game((old records).get(key) else Record {}, seat, landed)
+      records.get(key) == with_game((old records).get(key) else Record {}, seat, outcome)
     }
   }
 
@@ -79,7 +82,7 @@ pub fn count_game(edit records: Map<Text, Record>, lineup: Lineup, landed: [Ball
         key = lineup.record_key(other)
         before = (old records).get(key)
         if other < seat {
-          records.get(key) == with_game(before else Record {}, other, landed)
+          records.get(key) == with_game(before else Record {}, other, outcome)
         } else {
           records.get(key) == before
         }
@@ -88,13 +91,16 @@ pub fn count_game(edit records: Map<Text, Record>, lineup: Lineup, landed: [Ball
 
     if not lineup.is_person(seat) { continue }
     edit record = records.get_or_insert(lineup.record_key(seat), Record {})
-    if landed is some(balls) { record.add(standing(balls, seat)) } else { record.add_left_game() }
+    match outcome {
+      :finished(landed) => record.add(standing(landed, seat))
+      :left => record.add_left_game()
+    }
   }
 }
 
-spec fn with_game(before: Record, seat: Seat, landed: [Ball]?) -> Record {
+spec fn with_game(before: Record, seat: Seat, outcome: Outcome) -> Record {
   played = min(before.played + 1, Int.max_value())
-  balls = landed else return Record { ..before, played }
+  :finished(balls) = outcome else return Record { ..before, played }
   is_win = every other: Seat { score(balls, other) <= score(balls, seat) }
   Record {
     played,
