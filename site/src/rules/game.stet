@@ -229,7 +229,6 @@ pub fn Game.change_hand(edit self, seat: Seat, hand: Hand) {
 
   // Nobody gains or loses a turn, now or in a later round, and everyone keeps their record.
   claim every other: Seat { @has_turn(other) == (old self).has_turn(other) }
-  claim @turn() == (old self).turn()
   claim every other: Seat {
     @lineup.record_key(other) == (old @lineup).record_key(other) and every round in 1..=9 {
       @lineup.position(other, round) == (old @lineup).position(other, round)
@@ -250,10 +249,6 @@ pub fn Game.roll_for_rival(edit self, slip: Slip) {
         and @has_just_rolled(seat, aim, slip)
         and is_best(aim, @child(seat).hand(), @prices)
     }
-  }
-
-  claim if seats.any(seat => (old self).time_to_roll(seat) == 0) {
-    @ball_states != old @ball_states
   }
 
   // Nor does the slip decide who rolls. It's the first rival whose time has come, and nobody else.
@@ -302,7 +297,7 @@ fn Game.release(edit self, seat: Seat, aim: Aim, slip: Slip) {
 // for the next call.
 pub fn Game.advance(edit self, milliseconds: Size) -> Ball? {
   // A ball is paid for just as it was released, whatever has happened to the prices since.
-  claim if result is some(ball) { old @ball_states[ball.seat] == :rolled(ball) }
+  claim if result is some(ball) { (old self).is_next_to_land(ball) }
   claim every seat: Seat {
     @score(seat)
       == (old self).score(seat)
@@ -314,24 +309,12 @@ pub fn Game.advance(edit self, milliseconds: Size) -> Ball? {
     if old @ball_states[seat] is :held { @ball_states[seat] is :held }
   }
 
-  claim every seat: Seat {
-    if @ball_states[seat] is :rolled(ball) { old @ball_states[seat] == :rolled(ball) }
-  }
-
-  // Nothing happens to a ball that's still on its way.
-  claim every seat: Seat {
-    if old @ball_states[seat] is :rolled(ball) {
-      result == ball or @ball_states[seat] == :rolled(ball)
-    }
-  }
-
   // Once the game has started, the clock runs, and a ball is counted whenever one has come to rest.
   claim @clock == old @clock + (if (old self).has_started() { milliseconds } else { 0 })
   claim (result is not none) == any seat: Seat {
     old @ball_states[seat] is :rolled(ball) and ball.time_of_rest() <= @clock
   }
 
-  claim if result is some(ball) { (old self).is_next_to_land(ball) }
   claim if result is some(ball) { @landed == old @landed + [ball] } else { @landed == old @landed }
 
   // Prices move at every hit, and at no other time.

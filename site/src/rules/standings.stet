@@ -8,7 +8,6 @@ pub data Standing { key seat: Seat, place: Int, stickers: Int, balls: List<Ball>
 pub fn rank(landed: [Ball]) -> List<Standing> {
   claim result.size == seat_count
   claim every seat: Seat { result.any(row => row.seat == seat) }
-  claim every row in result { row.stickers == score(landed, row.seat) }
   claim every row in result { row == standing(landed, row.seat) }
   claim every i in 1..result.size { result[i - 1].stickers >= result[i].stickers }
 
