@@ -1,5 +1,7 @@
 import icons { Icon }
 import widgets/dialog
+import ./clock
+import ./input/aims
 import ./keys
 import ./panels/commentary { Commentary }
 import ./panels/controls { Controls }
@@ -74,7 +76,7 @@ action start_over(lineup: Lineup) {
 
 fn may_leave_game() -> Bool {
   if not referee.game.is_under_way() { return true }
-  session.pause()
+  clock.pause()
   await dialog.confirm(
     "Leave this game?",
     detail: "It will count as a loss.",
@@ -85,7 +87,7 @@ fn may_leave_game() -> Bool {
 
 fn open_help() {
   @shows_help = true
-  session.pause()
+  clock.pause()
 }
 
 fn close_help() {
@@ -95,7 +97,7 @@ fn close_help() {
 
 fn open_form() {
   @shows_form = true
-  session.pause()
+  clock.pause()
 }
 
 fn close_form(set_up: SetUp?) {
@@ -105,7 +107,7 @@ fn close_form(set_up: SetUp?) {
 
 // With the focus on Roll, the next Space rolls, and doesn't press the last button again.
 fn return_to_game() {
-  session.resume()
+  clock.resume()
   Window.focus("roll")
 }
 
@@ -124,13 +126,13 @@ view Page() {
       <Alley/>
       <Prompt/>
       if session.shows_dots {
-        <PersonSight hand={session.hand_on_show} aim={session.aim} is_ready={session.has_ball}/>
+        <PersonSight hand={session.hand_on_show} aim={aims.current} is_ready={session.has_ball}/>
       }
     </div>
     <div class="column playing">
       <section class="panel" aria-label="Your roll">
         <Controls/>
-        <Odds hand={session.hand_on_show} aim={session.aim} prices={session.prices}/>
+        <Odds hand={session.hand_on_show} aim={aims.current} prices={session.prices}/>
       </section>
       <section class="panel">
         <h2>"Latest balls"</h2>

@@ -1,5 +1,6 @@
 // Playing from the keyboard.
 import widgets/shortcuts { Command }
+import ./input/aims
 import ./presses
 import ./session
 
@@ -22,12 +23,12 @@ pub fn press(event: KeyEvent) {
   is_old = presses.is_old(presses.of_key(event))
   move = @listener.press(event, commands) else return
   if is_old { return }
-  (line, speed) = (session.aim.line, session.aim.speed)
+  (line, speed) = (aims.current.line, aims.current.speed)
   match move {
-    :left => session.set_aim(line - stride, speed)
-    :right => session.set_aim(line + stride, speed)
-    :faster => session.set_aim(line, speed + stride)
-    :slower => session.set_aim(line, speed - stride)
+    :left => aims.set(line - stride, speed)
+    :right => aims.set(line + stride, speed)
+    :faster => aims.set(line, speed + stride)
+    :slower => aims.set(line, speed - stride)
 
     // A key that's still held from the last round mustn't throw away this round's ball.
     :roll => if not event.repeat { session.press_main_button() }

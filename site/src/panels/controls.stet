@@ -1,4 +1,5 @@
 // The sliders for line and speed, and the button that rolls.
+import ../input/aims
 import ../presses
 import ../referee
 import ../rules/flight { highest_speed, lowest_speed, widest_line }
@@ -9,7 +10,7 @@ fn describe_line(line: Int) -> Text {
 }
 
 pub view Controls() {
-  live aim = session.aim
+  live aim = aims.current
 
   // Not every browser says which pointer made a click.
   var pointer_on_roll = 0
@@ -22,7 +23,7 @@ pub view Controls() {
       high={widest_line}
       setting={@aim.line}
       words={describe_line(@aim.line)}
-      on.slide={session.set_aim(value, session.aim.speed)}
+      on.slide={aims.set(value, aims.current.speed)}
     />
     <Slider
       label="Speed"
@@ -30,7 +31,7 @@ pub view Controls() {
       high={highest_speed}
       setting={@aim.speed}
       words="{@aim.speed}"
-      on.slide={session.set_aim(session.aim.line, value)}
+      on.slide={aims.set(aims.current.line, value)}
     />
 
     // A disabled button would lose the keyboard's focus after every roll. Carry on is a button of
@@ -45,7 +46,7 @@ pub view Controls() {
         @pointer_on_roll = event.id
 
         // A pen can take the mouse off the board, and the dots mustn't jump back during its press.
-        if session.can_roll { session.keep_aim() }
+        if session.can_roll { aims.keep() }
       }
       on.pointerup={@pointer_on_roll = event.id}
       on.keyup={if presses.is_old(:key(event.key)) { event.prevent_default() }}
@@ -97,7 +98,7 @@ view Slider(label: Str, low: Int, high: Int, setting: Int, words: Str, on.slide:
       type="range"
       aria-label={label}
       aria-valuetext={words}
-      aria-disabled={not session.can_aim}
+      aria-disabled={not aims.can_aim}
       min={low}
       max={high}
       value={setting}

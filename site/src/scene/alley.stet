@@ -1,4 +1,5 @@
 // The picture, from back to front. The sign and a person's dots lie over it.
+import ../input/aims
 import ../on_show { balls_in_sight }
 import ../presses
 import ../referee
@@ -30,8 +31,8 @@ fn is_old(event: PointerEvent) -> Bool { presses.is_old(:pointer(event.id)) }
 
 // A finger or a pen sets the aim, where a mouse only points.
 fn aim_at(event: PointerEvent) {
-  if is_mouse(event) { return session.point_at(aim_under(event)) }
-  if aim_under(event) is some(aim) { session.set_aim(aim.line, aim.speed) }
+  if is_mouse(event) { return aims.point(aim_under(event)) }
+  if aim_under(event) is some(aim) { aims.set(aim.line, aim.speed) }
 }
 
 fn follow(event: PointerEvent) {
@@ -42,12 +43,12 @@ fn follow(event: PointerEvent) {
 // A finger or a pen hides the dots, so only a mouse clicks.
 fn click_at(event: PointerEvent) -> Click? {
   if not is_mouse(event) { return none }
-  if (try aim_under(event)) == session.aim { :rolls } else { :aims }
+  if (try aim_under(event)) == aims.current { :rolls } else { :aims }
 }
 
 pub view Alley() {
   live balls = balls_in_sight(referee.game)
-  live marks = if session.shows_dots { marks_of(session.hand_on_show, session.aim) } else { [] }
+  live marks = if session.shows_dots { marks_of(session.hand_on_show, aims.current) } else { [] }
   live tags = place_tags(@marks)
 
   // A mouse rolls if the dots are at it both as it's pressed and as it's let go.
@@ -76,7 +77,7 @@ pub view Alley() {
   <div
     role="presentation"
     on.click={
-      if @released is not none { session.keep_aim() }
+      if @released is not none { aims.keep() }
       if @released == :rolls { session.roll() }
       @released = none
     }
@@ -90,7 +91,7 @@ pub view Alley() {
       on.pointermove={follow(event)}
       on.pointerdown={press(event)}
       on.pointerup={release(event)}
-      on.pointerleave={if is_mouse(event) { session.point_at(none) }}
+      on.pointerleave={if is_mouse(event) { aims.point(none) }}
       on.pointercancel={if is_mouse(event) { @pressed = none }}
     >
       <Backdrop/>
@@ -100,7 +101,9 @@ pub view Alley() {
       <Awning/>
       if not referee.game.is_over() {
         <RivalSights tags={@tags} dots={@marks}/>
-        if session.has_ball { <Arrow seat={session.person_on_show} aim={session.aim}/> }
+        if session.has_ball {
+          <Arrow seat={session.person_on_show} aim={aims.current}/>
+        }
       }
       <Payouts landings={session.landings} clock={referee.game.clock} tags={@tags}/>
       <PriceTags prices={session.prices} places={@tags}/>
