@@ -2,7 +2,8 @@ import icons { Icon }
 import widgets/dialog
 import ./clock
 import ./input/aims
-import ./keys
+import ./input/old_presses
+import ./input/presses
 import ./panels/commentary { Commentary }
 import ./panels/controls { Controls }
 import ./panels/help { Help }
@@ -14,7 +15,6 @@ import ./panels/record_summary { RecordSummary }
 import ./panels/results { Results }
 import ./panels/scoreboard { Scoreboard }
 import ./panels/set_up_form { SetUpForm }
-import ./presses
 import ./records
 import ./referee
 import ./rules/children { Lineup }
@@ -114,8 +114,8 @@ fn return_to_game() {
 view Page() {
   <main
     class="fair dark"
-    on.keydown={keys.press(event)}
-    on.pointerdown={presses.begin(:pointer(event.id))}
+    on.keydown={presses.press_key(event)}
+    on.pointerdown={old_presses.note_pointer(event)}
   >
     <Masthead/>
     <div
@@ -171,7 +171,7 @@ view Page() {
 }
 
 view Masthead() {
-  <header on.keydown={keys.keep_space(event)}>
+  <header on.keydown={presses.keep_space(event)}>
     <h1>"The " <em>"Falling Prices"</em> " Alley"</h1>
     <p>
       "Every hit halves a prize, so the best basket keeps moving. Win the most stickers with nine balls."

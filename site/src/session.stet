@@ -1,10 +1,8 @@
 // What the page shows of the game in play.
-import ./input/aims
 import ./on_show
 import ./referee
 import ./rules/history { replay }
 import ./rules/standings { rank }
-import ./sound
 
 // The game changes on every frame, and these change far less often.
 pub live prices = referee.game.prices
@@ -28,23 +26,3 @@ pub fn close_results() { @has_closed_results = true }
 
 // The results then show if the game is finished, or else as soon as it is.
 pub fn allow_results() { @has_closed_results = false }
-
-pub fn roll() {
-  sound.wake()
-  if @can_roll { aims.keep() }
-  referee.let_person_roll(aims.current)
-}
-
-// The button that rolls, and its key, also carry on with a game that has come back, and bring back
-// the results once there are no more balls.
-pub fn press_main_button() {
-  if referee.is_waiting {
-    sound.wake()
-    referee.carry_on()
-    Window.focus("roll")
-  } else if @is_finished {
-    allow_results()
-  } else {
-    roll()
-  }
-}

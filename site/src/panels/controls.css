@@ -1,8 +1,2 @@
 .controls { display: grid; gap: 0.5rem; }
-label { grid-template-columns: 3rem 1fr 3.8rem; align-items: center; }
-label > * { grid-column: auto; }
-input { width: 100%; min-width: 0; }
-.setting { text-align: end; font-variant-numeric: tabular-nums; color: var(--muted-foreground); white-space: nowrap; }
-button { height: 3rem; font-size: 1.2rem; font-weight: 800; }
-[aria-disabled="true"] { opacity: 0.4; }
 .turn { margin: 0; font-weight: 700; color: var(--color); }

@@ -1,6 +1,6 @@
 import widgets/dialog
 import widgets/shortcuts
-import ../keys
+import ../input/presses
 import ../rules/prices { total }
 
 pub view Help(on.close) {
@@ -36,7 +36,7 @@ pub view Help(on.close) {
     </dl>
     <details>
       <summary>"Keys"</summary>
-      <shortcuts.Sheet commands={keys.commands}/>
+      <shortcuts.Sheet commands={presses.keys}/>
     </details>
     <footer><button class="primary" on.click={on.close()}>"Got it"</button></footer>
   </dialog.Dialog>

@@ -1,4 +1,4 @@
-import ../keys
+import ../input/presses
 import ../rules/children { Lineup, solo_lineups }
 
 pub view Lineups(chosen: Lineup, on.choose: Lineup, on.friends) {
@@ -8,7 +8,7 @@ pub view Lineups(chosen: Lineup, on.choose: Lineup, on.friends) {
     role="group"
     aria-label="Rivals"
     on.mousedown={event.prevent_default()}
-    on.keydown={keys.keep_space(event)}
+    on.keydown={presses.keep_space(event)}
   >
     for lineup in solo_lineups key lineup.label() {
       <button aria-pressed={lineup == chosen} on.click={if lineup != chosen { on.choose(lineup) }}>

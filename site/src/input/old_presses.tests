@@ -1,7 +1,9 @@
 // Fingers, buttons and keys that are still down when a friend's turn begins.
 import test_tabs { BrowserTab, css, wait }
-import ./helpers { aim, alley, drag_to, open_touch_screen, open_with, roll_at, shirts, touch, turn }
-import ./rules/samples { four_friends }
+import ../helpers {
+  aim, alley, drag_to, open_touch_screen, open_with, roll_at, shirts, touch, turn,
+}
+import ../rules/samples { four_friends }
 
 with test_tabs
 
