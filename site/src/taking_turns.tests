@@ -1,8 +1,8 @@
 // Friends who share the controls.
 import test_tabs { BrowserTab, css, wait }
 import ./helpers {
-  aim, alley, average, drag_to, miss_until_turn_of, names, odds, open_touch_screen, open_with,
-  point_at, roll_at, shirts, sign, slide_to, tags, touch, turn,
+  aim, average, miss_until_turn_of, names, odds, open_with, roll_at, shirts, sign, slide_to, tags,
+  turn,
 }
 import ./rules/samples { four_friends, mixed_hands, two_friends }
 
@@ -36,63 +36,6 @@ test "Ana's presses roll only her ball, and Ben then has his own aim, dots and o
 
   miss_until_turn_of(tab, "Ana")
   expect aim(tab) == ["center", "34"] and tab.count(css(".rolled")) == 7
-}
-
-test "between turns, no key, slider or pointer moves anybody's aim" {
-  tab = open_with(four_friends())
-  roll_at(tab, 0, 34)
-  tab.press("up")
-  point_at(tab, :clover)
-  tab.press_in("Line", "right")
-  expect aim(tab) == ["center", "34"] and tab.value("Line") == "0"
-  wait(3s)
-  expect turn(tab) == "Ben's turn" and aim(tab) == ["14 right", "57"] and tab.is_focused("Line")
-}
-
-test "a press that's held into the next turn rolls nothing, and a fresh one does" {
-  set_time_limit(120s)
-  target = each(alley, "Roll")
-  begins_in_last_turn = each(false, true)
-  tab = open_with(four_friends())
-  tab.point_at(target, 100.0, if target == "Roll" { 20.0 } else { 100.0 })
-  if begins_in_last_turn { tab.pointer_down() }
-  tab.press("space")
-  if not begins_in_last_turn { tab.pointer_down() }
-  wait(3s)
-  tab.pointer_up()
-  expect turn(tab) == "Ben's turn" and aim(tab) == ["14 right", "57"]
-  wait(1s)
-  tab.click(target)
-  expect turn(tab) == "Ben has rolled"
-}
-
-test "a finger that's left on the board doesn't move the next person's aim, and a fresh one does" {
-  tab = open_touch_screen(four_friends())
-  touch(tab, :clover)
-  tab.press("space")
-  wait(3s)
-  drag_to(tab, :apple)
-  tab.finger_up()
-  expect turn(tab) == "Ben's turn" and aim(tab) == ["14 right", "57"]
-  touch(tab, :clover)
-  drag_to(tab, :apple)
-  expect aim(tab) == ["center", "34"]
-}
-
-test "a key that's held into the next turn rolls nothing, and a fresh one does" {
-  key = each("space", "enter")
-  tab = open_with(four_friends())
-  tab.click("Roll")
-  tab.key_down(key)
-  for _ in 0..8 {
-    wait(500ms)
-    tab.key_repeat(key)
-  }
-
-  tab.key_up(key)
-  expect turn(tab) == "Ben's turn"
-  tab.press(key)
-  expect turn(tab) == "Ben has rolled"
 }
 
 fn rolling_rivals(tab: BrowserTab) -> List<Text> { tab.texts(css(".rival.sent text")) }

@@ -1,7 +1,8 @@
-// Fingers, buttons and keys that are still down when a friend's turn begins.
+// Fingers, buttons and keys that are still down when a turn begins. test/pen.py has the pens.
 import test_tabs { BrowserTab, css, wait }
 import ../helpers {
-  aim, alley, drag_to, open_touch_screen, open_with, roll_at, shirts, touch, turn,
+  aim, alley, drag_to, is_holding_ball, open_alley, open_touch_screen, open_with, roll_at, shirts,
+  touch, turn,
 }
 import ../rules/samples { four_friends }
 
@@ -34,7 +35,7 @@ test "a slider that's held from between turns doesn't move Ben's aim" {
   expect turn(tab) == "Ben's turn" and aim(tab) == ["14 right", "57"] and tab.value("Line") == "14"
 }
 
-test "nor does an arrow key that's held, and a new press of it does" {
+test "an arrow key that's held from between turns doesn't move Ben's aim, and a new press does" {
   tab = open_with(four_friends())
   roll_at(tab, 0, 34)
   tab.focus(each("Roll", "Line"))
@@ -158,7 +159,8 @@ test "nothing that went down before a turn aims or rolls in it, and new presses 
   }
 }
 
-test "nor does a Space that the button takes for itself, as it does with Shift" {
+// With Shift, the button takes the Space for itself.
+test "Shift and Space, held on Roll from between turns, don't roll Ben's ball" {
   tab = open_touch_screen(four_friends())
   roll_at(tab, 0, 34)
   for key in ["shift", "space"] { tab.key_down(key) }
@@ -185,4 +187,65 @@ test "a solo player can aim with whatever they're holding, in any round" {
     expect (hold, aim(tab) != before) == (hold, true)
     hold.lift(tab)
   }
+}
+
+test "a solo player's Space that's pressed again, or held into the next round, rolls no more balls" {
+  tab = open_alley()
+  tab.press("space")
+  tab.key_down("space")
+  for _ in 0..12 {
+    wait(1s)
+    tab.key_repeat("space")
+  }
+
+  expect is_holding_ball(tab)
+  tab.key_up("space")
+  tab.press("space")
+  expect not is_holding_ball(tab)
+}
+
+test "a press that's held into the next turn rolls nothing, and a fresh one does" {
+  set_time_limit(120s)
+  target = each(alley, "Roll")
+  begins_in_last_turn = each(false, true)
+  tab = open_with(four_friends())
+  tab.point_at(target, 100.0, if target == "Roll" { 20.0 } else { 100.0 })
+  if begins_in_last_turn { tab.pointer_down() }
+  tab.press("space")
+  if not begins_in_last_turn { tab.pointer_down() }
+  wait(3s)
+  tab.pointer_up()
+  expect turn(tab) == "Ben's turn" and aim(tab) == ["14 right", "57"]
+  wait(1s)
+  tab.click(target)
+  expect turn(tab) == "Ben has rolled"
+}
+
+test "a finger that's left on the board doesn't move the next person's aim, and a fresh one does" {
+  tab = open_touch_screen(four_friends())
+  touch(tab, :clover)
+  tab.press("space")
+  wait(3s)
+  drag_to(tab, :apple)
+  tab.finger_up()
+  expect turn(tab) == "Ben's turn" and aim(tab) == ["14 right", "57"]
+  touch(tab, :clover)
+  drag_to(tab, :apple)
+  expect aim(tab) == ["center", "34"]
+}
+
+test "a key that's held into the next turn rolls nothing, and a fresh one does" {
+  key = each("space", "enter")
+  tab = open_with(four_friends())
+  tab.click("Roll")
+  tab.key_down(key)
+  for _ in 0..8 {
+    wait(500ms)
+    tab.key_repeat(key)
+  }
+
+  tab.key_up(key)
+  expect turn(tab) == "Ben's turn"
+  tab.press(key)
+  expect turn(tab) == "Ben has rolled"
 }

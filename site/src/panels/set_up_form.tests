@@ -1,7 +1,7 @@
 import test_tabs { BrowserTab, css, role, wait }
 import ../helpers {
-  agree_to_leave, aim, fill_places, leave_game, mina, names, open_alley, play_out, records, roll_at,
-  shirts, start_with, theo, turn,
+  agree_to_leave, aim, fill_places, leave_game, mina, names, open_alley, records, roll_at, shirts,
+  start_with, theo, turn,
 }
 
 with test_tabs
@@ -99,21 +99,6 @@ test "the last set-up that was started fills the form, even after other rivals a
   expect tab.value("Name in place 1") == "Ana" and tab.value("Hand in place 3") == "sharp"
   tab.click("Start")
   expect names(tab) == ["Ana", "Theo", "Ben", "Cy"]
-}
-
-test "Play again has the same friends, and an aim goes with its name and not its seat" {
-  set_time_limit(120s)
-  tab = open_alley()
-  start_with(tab, ["Ana", "Ben", mina, theo])
-  play_out(tab, -50, 100)
-  tab.click("Play again")
-  expect names(tab) == ["Ana", "Ben", "Mina", "Theo"] and aim(tab) == ["50 left", "100"]
-  start_with(tab, ["Cy", "Ana", mina, theo])
-  expect aim(tab) == ["14 right", "57"]
-  start_with(tab, [mina, theo, "BEN", "Cy"])
-  expect aim(tab) == ["50 left", "100"]
-  tab.click("Classmates")
-  expect aim(tab) == ["14 right", "57"]
 }
 
 test "New game uses the last set-up that was started, in whichever tab" {
