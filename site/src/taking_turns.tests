@@ -1,8 +1,8 @@
-// Friends who share the controls.
+// Who rolls when, as the page shows it.
 import test_tabs { BrowserTab, css, wait }
 import ./helpers {
-  aim, average, miss_until_turn_of, names, odds, open_with, roll_at, shirts, sign, slide_to, tags,
-  turn,
+  aim, average, miss_until_turn_of, names, odds, open_alley, open_with, roll_at, shirts, sign,
+  slide_to, tags, turn,
 }
 import ./rules/samples { four_friends, mixed_hands, two_friends }
 
@@ -86,4 +86,11 @@ test "a game comes back with its names, hands and turn, and nobody rolls until B
   expect shirts(tab) == [10, 5, 0, 0] and turn(tab) == "Cy's turn"
   tab.reload()
   expect turn(tab) == "Cy's turn" and tab.is_visible("Carry on")
+}
+
+test "the rivals wait for the solo player's first roll" {
+  tab = open_alley()
+  wait(20s)
+  expect names(tab) == ["Mina", "You", "Theo", "Juno"]
+  expect shirts(tab) == [0, 0, 0, 0] and tab.count(css(".kid .ready")) == 4
 }

@@ -54,17 +54,6 @@ test "the same aim sometimes hits and sometimes misses, and was expected to win 
   expect F64(expected).is_near(promised, 0.95)
 }
 
-test "the results fit a small phone" {
-  set_time_limit(120s)
-  tab = open_alley()
-  tab.resize(360, 740)
-  play_out(tab, 0, 74)
-  dialog = tab.bounding_box(css(".results"))
-  for cell in tab.bounding_boxes(css(".results td, .album div")) {
-    expect cell.x + cell.width <= dialog.x + dialog.width - 10.0
-  }
-}
-
 test "a solo player who aims at nothing comes last, and can close the results, reopen them and go again" {
   set_time_limit(120s)
   tab = open_alley()

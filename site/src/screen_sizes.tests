@@ -1,12 +1,81 @@
-// Names show as they were typed, and fit.
-import test_tabs { BoundingBox, BrowserTab, css }
+// What fits on small screens, and stays in view, whatever the names.
+import test_tabs { BoundingBox, BrowserTab, css, wait }
 import ./helpers {
-  alley, fill_places, names, open_alley, open_touch_screen, open_with, play_out, start_with,
+  agree_to_leave, alley, fill_places, mina, names, open_alley, open_touch_screen, open_with,
+  play_out, start_with, theo,
 }
-import ./rules/children { Child, by_seat }
-import ./rules/samples { friends }
+import ./rules/children { Child, Lineup, by_seat }
+import ./rules/samples { all_sharp, friends }
 
 with test_tabs
+
+test "the page fits a phone, with the picture and the Roll button on its first screen" {
+  tab = open_alley()
+  for (width, height) in [(360, 740), (820, 1100), (1024, 700)] {
+    tab.resize(width, height)
+    expect not tab.overflows_horizontally(css("html"))
+    for part in [tab.bounding_box("Roll"), tab.bounding_box(alley)] {
+      expect part.y + part.height <= F64(height)
+    }
+  }
+}
+
+test "a phone that's held sideways shows the picture, the four scores and Roll without scrolling" {
+  set_time_limit(120s)
+  long_names = all_sharp(["WWWWWWWWWW", "MWWWWWWWWW", "WMWWWWWWWW", "WWMWWWWWWW"])
+  tab = open_with(each(Lineup.classmates, long_names))
+  tab.resize(844, 390)
+  parts = tab.bounding_boxes(css("#alley, #roll, .kid .score, .scoreboard li"))
+  expect parts.size == 10 and not tab.overflows_horizontally(css("html"))
+  for part in parts { expect part.y >= 0.0 and part.y + part.height <= 390.0 }
+  expect not tab.bounding_box(css(".prompt")).overlaps(tab.bounding_box(css(".tag.of-apple")))
+}
+
+fn scroll_to_scores(tab: BrowserTab) {
+  tab.scroll_by(css("html"), 0.0, 900.0)
+  wait(1s)
+  expect tab.bounding_box(alley).y < -400.0
+}
+
+fn expect_alley_in_view(tab: BrowserTab) {
+  for part in tab.bounding_boxes(css("#alley, #roll")) {
+    expect part.y >= 0.0 and part.y + part.height <= 844.0
+  }
+}
+
+test "a new game brings the alley into view on an upright phone, and Keep playing doesn't" {
+  set_time_limit(120s)
+  tab = open_alley()
+  tab.resize(390, 844)
+  scroll_to_scores(tab)
+  fill_places(tab, ["WWWWWWWWWW", "Ben", mina, theo])
+  tab.type("Hand in place 1", "very wild")
+  tab.click("Start")
+  expect_alley_in_view(tab)
+  scroll_to_scores(tab)
+  tab.click("Big kids")
+  expect_alley_in_view(tab)
+
+  tab.press("space")
+  scroll_to_scores(tab)
+  tab.click("Classmates")
+  tab.click("Keep playing")
+  expect tab.bounding_box(alley).y < 0.0
+  tab.click("Classmates")
+  agree_to_leave(tab)
+  expect_alley_in_view(tab)
+}
+
+test "the results fit a small phone" {
+  set_time_limit(120s)
+  tab = open_alley()
+  tab.resize(360, 740)
+  play_out(tab, 0, 74)
+  dialog = tab.bounding_box(css(".results"))
+  for cell in tab.bounding_boxes(css(".results td, .album div")) {
+    expect cell.x + cell.width <= dialog.x + dialog.width - 10.0
+  }
+}
 
 fn is_within(inner: BoundingBox, outer: BoundingBox) -> Bool {
   outer.x - 0.5 <= inner.x and inner.x + inner.width <= outer.x + outer.width + 0.5
