@@ -124,6 +124,10 @@ pub fn numbers(tab: BrowserTab, selector: Str) -> List<Int> {
   tab.texts(css(selector)).map(text => text.to_int() else panic("{text} isn't a number"))
 }
 
+pub fn number_in(tab: BrowserTab, selector: Str, attribute: Str) -> F64 {
+  tab.attribute(css(selector), attribute)?.to_float() else panic("{selector} has no {attribute}")
+}
+
 // The prices from the Crown to the Apple, and the scores from left to right.
 pub fn tags(tab: BrowserTab) -> List<Int> { numbers(tab, ".tag text") }
 pub fn shirts(tab: BrowserTab) -> List<Int> { numbers(tab, ".kid .score") }
