@@ -68,7 +68,7 @@ test "only friends' hands can be changed, each to any of the six" {
   expect tab.count(css(".scoreboard button")) == 0
 }
 
-test "after a choice by mouse Space rolls, wherever the focus was" {
+test "after a hand is chosen by mouse Space rolls, wherever the focus was" {
   set_time_limit(120s)
   tab = open_with(four_friends())
   tab.focus(each("Roll", "Big kids", "Di's hand"))
@@ -79,7 +79,7 @@ test "after a choice by mouse Space rolls, wherever the focus was" {
   expect turn(tab) == "Ana has rolled"
 }
 
-test "a click on the alley that closes the list neither aims nor rolls, and Space then rolls" {
+test "a click on the alley that closes the list of hands neither aims nor rolls, and Space then rolls" {
   tab = open_with(four_friends())
   tab.click("Ben's hand")
   wait(1s)

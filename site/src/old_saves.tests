@@ -1,4 +1,4 @@
-// What the page saved before friends could play. The figures here are those that it gave then.
+// Games and set-ups as earlier versions of the page saved them. records.tests has their records.
 import test_tabs { css, wait }
 import ./helpers {
   hands, is_holding_ball, names, odds, open_alley, play_out, records, roll_at, shirts, sign, tags,
@@ -7,6 +7,8 @@ import ./rules/basket { Basket }
 import ./rules/diary { Diary }
 import ./rules/samples { at_star }
 
+// This is from before friends could play. The figures in its tests are those that the page gave
+// then.
 const in_round_four = [
   `{"lineup":"big_kids","steps":[{"roll":[{"line":0,"speed":74},0]},{"lull":1700},`,
   `{"frame":[100,36]},{"lull":500},{"frame":[100,41]},{"lull":1700},{"frame":[100,11]},`,
@@ -22,7 +24,7 @@ const in_round_four = [
   `{"lull":2000},{"frame":[100,16]},{"lull":200},{"frame":[100,23]}]}`,
 ].join("")
 
-test "an old game comes back as it was, and the solo player may roll while a rival's ball is out"
+test "a game from before friends comes back as it was, and takes a roll while a rival's ball is out"
     with test_tabs {
   set_time_limit(120s)
   tab = open_alley()
@@ -45,7 +47,7 @@ test "an old game comes back as it was, and the solo player may roll while a riv
   expect records(tab) == ["You've won 2 of 6 games. Your best is 300."]
 }
 
-test "an old game plays to the very end that it would have had" {
+test "a game from before friends plays to the very end that it would have had" {
   var diary = Diary.read(in_round_four) else panic("the old game keeps the rules")
   var frames = 0
   while not diary.game.is_over() {
@@ -60,7 +62,7 @@ test "an old game plays to the very end that it would have had" {
     == [13, 17, 13, 1, 40, 40, 22, 15, 11, 10, 18]
 }
 
-test "a game and a set-up whose names are now refused are dropped uncounted" with test_tabs {
+test "a saved game and set-up whose names are now refused are dropped uncounted" with test_tabs {
   set_up =
     `[{"person":["İpek","fair"]},{"person":["ipek","fair"]},{"rival":"mina"},{"rival":"theo"}]`
   game = `{"lineup":{"friends":` + set_up + `},"steps":[{"roll":[{"line":0,"speed":34},0]}]}`
@@ -75,7 +77,8 @@ test "a game and a set-up whose names are now refused are dropped uncounted" wit
   expect not is_holding_ball(tab) and tab.stored(:local, "people") is none
 }
 
-test "and one whose names still pass comes back as they were typed" with test_tabs {
+test "a saved game and set-up whose names still pass come back with them as they were typed"
+    with test_tabs {
   set_up =
     `[{"person":["İpek","fair"]},{"person":["Işık","wild"]},{"rival":"mina"},{"rival":"theo"}]`
   tab = open_alley()

@@ -71,14 +71,14 @@ test "a finished game isn't counted again when the next one begins" {
   expect records(tab) == ["You've won 0 of 1 game."]
 }
 
-test "the game still opens if what was saved can't be read" {
+test "the game still opens if the saved records can't be read" {
   tab = open_alley()
   tab.store(:local, "records", "nonsense")
   tab.reload()
   expect records(tab) == [no_games]
 }
 
-test "a game still ends with its results if it can't be saved" {
+test "a game still ends with its results if its record can't be saved" {
   set_time_limit(120s)
   tab = open_alley()
   tab.set_storage_full(true)
@@ -96,11 +96,11 @@ test "a game still ends with its results if the saved count can go no higher" {
   expect records(tab) == ["You've won 2 of 9,223,372,036,854,775,807 games. Your best is 250."]
 }
 
-test "each friend's record follows their name, and the three old records never change" {
+test "each friend's record follows their name, and the solo records never change" {
   set_time_limit(120s)
-  old_records = `{"classmates":{"played":5,"won":2,"best":140}}`
+  solo_before = `{"classmates":{"played":5,"won":2,"best":140}}`
   tab = open_with(four_friends())
-  tab.store(:local, "records", old_records)
+  tab.store(:local, "records", solo_before)
   expect records(tab)[0] == "Ana has no games yet."
   play_out(tab, 0, 34)
   tab.click("Back to the alley")
@@ -130,7 +130,7 @@ test "each friend's record follows their name, and the three old records never c
 
   come_back_with(tab, four_friends())
   expect records(tab)[2] == "Cy has won 0 of 1 game, with a best of 11."
-  expect tab.stored(:local, "records") == old_records
+  expect tab.stored(:local, "records") == solo_before
 }
 
 test "rivals get no record, and a friend who's beaten by one gets no win" {
@@ -162,7 +162,7 @@ test "İpek and ipek have one record" {
   expect records(tab) == ["ipek has won 0 of 1 game.", "BEN has won 0 of 1 game."]
 }
 
-test "the two records that were once saved for her are added up, and her next game counts once" {
+test "records that were saved apart for İpek and ipek are added up, and the next game counts once" {
   tab = open_alley()
   tab.store(
     :local,

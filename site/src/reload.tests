@@ -1,14 +1,14 @@
 // What a reload does to a game.
 import random
-import test_tabs { BrowserTab, css, role, wait }
+import test_tabs { BrowserTab, css, wait }
 import ./helpers {
-  alley, balls_landed, is_holding_ball, leave_game, names, open_alley, opening_prices, play_out,
-  records, roll_at, shirts, sign, tags,
+  alley, balls_landed, is_holding_ball, leave_game, names, open_alley, open_with, opening_prices,
+  play_out, records, roll_at, shirts, sign, tags, turn,
 }
 import ./rules/basket { Basket }
 import ./rules/children { solo_lineups }
 import ./rules/diary { Diary }
-import ./rules/samples { at_apple }
+import ./rules/samples { at_apple, four_friends }
 
 with test_tabs
 
@@ -91,7 +91,7 @@ test "no reload changes a game, whenever it comes, and the game is counted once"
   expect records(tab) == ["You've won {wins} of 1 game. Your best is {score}."]
 }
 
-test "three reloads in round 5 leave me my ball, and a rival theirs at the price of its release" {
+test "three reloads in round 5 leave the solo player their ball, and a rival's at its release price" {
   set_time_limit(120s)
   tab = open_alley()
   while not sign(tab).contains("Round 5") {
@@ -175,45 +175,6 @@ test "a game that came back can be left, and is then counted once and doesn't co
   expect records(tab) == ["You've won 0 of 1 game."]
 }
 
-fn finished_game() -> Text {
-  var diary = Diary(:classmates)
-  while not diary.game.is_over() {
-    diary.roll(at_apple, 0)
-    _ = diary.advance(100, 0)
-  }
-
-  diary.write()
-}
-
-test "a saved game that's cut off, breaks a rule or is over is dropped uncounted" {
-  tab = open_alley()
-  tab.store(:local, "records", `{"classmates":{"played":5,"won":2,"best":140}}`)
-  roll_at(tab, 0, 34)
-  wait(3s)
-  text = tab.stored(:local, "game") else panic("the game was saved")
-  second_ball = `{"roll":[{"line":0,"speed":34},0]},{"roll"`
-  spoiled =
-    each(text.first_bytes(text.size / 2), text.replace(`{"roll"`, second_ball), finished_game())
-  tab.store(:local, "game", spoiled, is_heard: false)
-  tab.reload()
-  expect tags(tab) == opening_prices and tab.is_visible("Roll") and tab.count(role(:alert)) == 0
-  expect records(tab) == ["You've won 2 of 5 games. Your best is 140."]
-  roll_at(tab, 0, 34)
-  tab.reload()
-  expect tab.is_visible("Carry on")
-}
-
-test "once the browser refuses to save, the game plays on, and an older copy never comes back" {
-  tab = open_alley()
-  roll_at(tab, 0, 34)
-  tab.set_storage_full(true)
-  wait(9s)
-  expect tab.count(css(".line")) == 4
-  tab.set_storage_full(false)
-  tab.reload()
-  expect tab.is_visible("Roll") and tab.count(css(".kid .ready")) == 4
-}
-
 test "saving takes up again when the browser has room" {
   tab = open_alley()
   tab.set_storage_full(true)
@@ -248,4 +209,28 @@ test "a reload between the last ball and the results counts the game once" {
     expect sign(tab) == "You go first. Aim at a basket, and roll!"
     expect records(tab) == ["You've won 0 of 1 game."]
   }
+}
+
+test "a game comes back with its names, hands and turn, and nobody rolls until Ben's ball has landed" {
+  tab = open_with(four_friends())
+  roll_at(tab, 0, 34)
+  wait(3s)
+  roll_at(tab, 0, 34)
+  wait(500ms)
+  tab.reload()
+  expect sign(tab) == "Round 1 of 9 · Paused until you carry on"
+  expect names(tab) == ["Ana", "Ben", "Cy", "Di"] and shirts(tab) == [10, 0, 0, 0]
+  expect tab.texts(css(".hand")) == List.filled(4, "sharp aim")
+
+  tab.click("Carry on")
+  for _ in 0..3 {
+    wait(500ms)
+    tab.press("space")
+    expect turn(tab) == "Ben has rolled"
+  }
+
+  wait(5s)
+  expect shirts(tab) == [10, 5, 0, 0] and turn(tab) == "Cy's turn"
+  tab.reload()
+  expect turn(tab) == "Cy's turn" and tab.is_visible("Carry on")
 }

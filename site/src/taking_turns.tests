@@ -64,30 +64,6 @@ fn expect_rivals_to_roll(tab: BrowserTab, first: Str, second: Str) {
   }
 }
 
-test "a game comes back with its names, hands and turn, and nobody rolls until Ben's ball has landed" {
-  tab = open_with(four_friends())
-  roll_at(tab, 0, 34)
-  wait(3s)
-  roll_at(tab, 0, 34)
-  wait(500ms)
-  tab.reload()
-  expect sign(tab) == "Round 1 of 9 · Paused until you carry on"
-  expect names(tab) == ["Ana", "Ben", "Cy", "Di"] and shirts(tab) == [10, 0, 0, 0]
-  expect tab.texts(css(".hand")) == List.filled(4, "sharp aim")
-
-  tab.click("Carry on")
-  for _ in 0..3 {
-    wait(500ms)
-    tab.press("space")
-    expect turn(tab) == "Ben has rolled"
-  }
-
-  wait(5s)
-  expect shirts(tab) == [10, 5, 0, 0] and turn(tab) == "Cy's turn"
-  tab.reload()
-  expect turn(tab) == "Cy's turn" and tab.is_visible("Carry on")
-}
-
 test "the rivals wait for the solo player's first roll" {
   tab = open_alley()
   wait(20s)

@@ -27,7 +27,7 @@ test "the sliders follow the mouse, even one that has the focus" {
   expect tab.value("Line") == "-28" and tab.value("Speed") == "37"
 }
 
-test "passing over the board loses no aim, and Space still rolls where the mouse points" {
+test "a mouse that passes over the board loses no aim, and Space still rolls where it points" {
   set_time_limit(120s)
   tab = open_with(four_friends())
   tab.resize(1280, 800)

@@ -43,7 +43,7 @@ test "the form says what's wrong, and doesn't start" {
   }
 }
 
-test "typing never aims or rolls, and nor does the Enter that starts the game" {
+test "typing in the form never aims or rolls, and nor does the Enter that starts the game" {
   tab = open_alley()
   fill_places(tab, ["Mary Jo", "<b>Al</b>", mina, theo])
   for key in ["space", "left", "up"] { tab.press_in("Name in place 1", key) }

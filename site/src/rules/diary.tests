@@ -1,4 +1,4 @@
-import ./samples { at_apple, at_nothing, solo_seat }
+import ./samples { at_apple, at_nothing, solo_seat, two_friends }
 
 data Turn { delay: u8, aim: Aim, slip: Slip, frame: Frame }
 
@@ -27,7 +27,7 @@ test "a game that's read back at any moment is the game that was played straight
   expect Diary.read(diary.write())?.game == straight
 }
 
-test "a long wait takes no more room than a short one" {
+test "a long wait takes no more room in a saved game than a short one" {
   var diary = Diary(:classmates)
   diary.roll(at_nothing, 0)
   for _ in 0..10_000 { _ = diary.advance(100, 0) }
@@ -68,10 +68,35 @@ test "steps that break a rule make no game" {
 
 expect game_of(first_roll.replace("34", "101")) is none
 
-test "a text that's cut off anywhere makes no game" {
+test "a saved text that's cut off anywhere makes no game" {
   var diary = Diary(:little_ones)
   diary.roll(at_apple, 3)
   for _ in 0..30 { _ = diary.advance(100, 0) }
   text = diary.write()
   for size in 0..text.size { expect Diary.read(text.first_bytes(size)) is none }
+}
+
+test "a saved game is dropped if its set-up breaks a rule, or if someone rolls between turns" {
+  var diary = Diary(two_friends())
+  diary.roll(at_apple, 0)
+  text = diary.write()
+  (good, bad) = each(
+    (`"Ben"`, `"ANA"`),
+    (`"Ben"`, `" "`),
+    (`"Ben"`, `"Christopher"`),
+    (`"pip"`, `"zara"`),
+    (`{"person":["Ben","wild"]}`, `{"rival":"theo"}`),
+    (`{"roll"`, `{"roll":[{"line":0,"speed":34},0]},{"roll"`),
+  )
+  expect Diary.read(text) == diary and Diary.read(text.replace(good, bad)) is none
+}
+
+test "a saved change of hand counts from its own step, and not for the ball before it" {
+  var diary = Diary(two_friends())
+  diary.roll(at_apple, 0)
+  text = diary.write()
+  changed = text.first_bytes(text.size - 2) + `,{"change":[1,"steady"]}]}`
+  game = Diary.read(changed)?.game else panic("Ana may change her hand")
+  expect game.child(1) == :person("Ana", :steady)
+  expect game.ball_states[1] is :rolled(ball) and ball.hand == :fair
 }

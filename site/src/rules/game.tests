@@ -140,13 +140,6 @@ test "in every round, the rivals roll 2.4, 4.8 and 6 seconds after it begins" {
   expect game.is_over()
 }
 
-test "every solo lineup has the solo player second from the left, and rivals of three different hands" {
-  for lineup in solo_lineups {
-    expect lineup.people() == [solo_seat] and lineup.child(solo_seat) == :person("You", :fair)
-    expect Set.of(rival_seats.map(seat => lineup.child(seat).hand())).size == 3
-  }
-}
-
 data Turn { delay: u8, aim: Aim, slip: Slip }
 
 // The test keeps its own books: it notes the prices when it sees a ball leave, and pays from those.

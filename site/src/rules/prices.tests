@@ -27,7 +27,7 @@ test "five hits take the Apple down to 1, and the fifth moves no price" {
   expect listed(prices.after(:apple)) == listed(prices)
 }
 
-test "a miss pays nothing" {
+test "the payout is nothing for a miss, and the basket's price for a hit" {
   expect Prices().payout(none) == 0
   expect Prices().payout(:star) == 20
 }

@@ -117,7 +117,7 @@ test "only a first place is a win, and the best score needn't be a winning one" 
   expect record == Record { played: 3, won: 1, best: 210 }
 }
 
-test "parts that add up to more than a count can hold stay at the most" {
+test "a friend's records that add up to more than a count can hold stay at the most" {
   var records = Map<Text, Record>()
   records["ali"] = Record { played: Int.max_value(), won: 1, best: 9 }
   records["alı"] = Record { played: 2, won: 2, best: 7 }

@@ -3,7 +3,7 @@ import ./children { Child, Lineup, Seat, by_seat }
 import ./game { Game }
 import ./hand { Aim }
 import ./prices { Prices }
-import ./set_up { SetUp }
+import ./set_up { Problem, SetUp, problem_with }
 
 // Where everyone stands in a solo game.
 pub const solo_seat: Seat = 1
@@ -44,4 +44,11 @@ pub fn pass(edit game: Game, milliseconds: Int) {
 // The solo player's ball, with the smallest slip there is.
 pub fn ball_at(aim: Aim, prices: Prices = Prices()) -> Ball {
   Ball { seat: 1, hand: :fair, aim, slip: 0, prices, released_at: 0 }
+}
+
+pub fn person(name: Str) -> Child { :person(name, :fair) }
+
+// These two people stand to the left of Mina and Theo.
+pub fn problem_with_names(first: Str, second: Str) -> Problem? {
+  problem_with([person(first), person(second), :rival(:mina), :rival(:theo)])
 }

@@ -21,7 +21,7 @@ test "four sharp friends who all roll at the Apple take turns, each round beginn
     == [35, 27, 25, 20, 18, 18, 15, 15, 13, 13, 1]
 }
 
-test "two rivals roll at their times once Ana has, and the round waits for Ben" {
+test "two rivals roll at their times once Ana has rolled, and the round waits for Ben" {
   var game = Game(two_friends())
   pass(edit game, 60_000)
   expect game == Game(two_friends()) and game.turn() == 1
@@ -107,21 +107,6 @@ test "whoever plays, and whenever they press or change hands, each ball has the 
   expect diary.game.is_over() and Diary.read(diary.write()) == diary
 }
 
-test "a saved game is dropped if its set-up breaks a rule, or if someone rolls between turns" {
-  var diary = Diary(two_friends())
-  diary.roll(at_apple, 0)
-  text = diary.write()
-  (good, bad) = each(
-    (`"Ben"`, `"ANA"`),
-    (`"Ben"`, `" "`),
-    (`"Ben"`, `"Christopher"`),
-    (`"pip"`, `"zara"`),
-    (`{"person":["Ben","wild"]}`, `{"rival":"theo"}`),
-    (`{"roll"`, `{"roll":[{"line":0,"speed":34},0]},{"roll"`),
-  )
-  expect Diary.read(text) == diary and Diary.read(text.replace(good, bad)) is none
-}
-
 test "no hand changes for a rival, for a solo player, or once the game is over" {
   (lineup, seat, is_over) =
     each((two_friends(), 0, false), (Lineup.classmates, 1, false), (two_friends(), 1, true))
@@ -140,14 +125,4 @@ test "no hand changes for a rival, for a solo player, or once the game is over" 
   text = diary.write()
   forged = text.first_bytes(text.size - 2) + `,{"change":[` + "{seat}" + `,"steady"]}]}`
   expect Diary.read(text) == diary and Diary.read(forged) is none
-}
-
-test "a saved change of hand counts from its own step, and not for the ball before it" {
-  var diary = Diary(two_friends())
-  diary.roll(at_apple, 0)
-  text = diary.write()
-  changed = text.first_bytes(text.size - 2) + `,{"change":[1,"steady"]}]}`
-  game = Diary.read(changed)?.game else panic("Ana may change her hand")
-  expect game.child(1) == :person("Ana", :steady)
-  expect game.ball_states[1] is :rolled(ball) and ball.hand == :fair
 }
