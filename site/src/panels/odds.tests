@@ -28,3 +28,9 @@ test "the average follows the prices" {
   wait(2200ms)
   expect odds(tab)[0] == "{2 * tab.count(css(".dot.of-apple"))}% for 5 in the Apple"
 }
+
+test "an aim at the Apple has the odds that README.md's example gives" {
+  tab = open_alley()
+  slide_to(tab, 0, 34)
+  expect odds(tab) == ["96% for 10 in the Apple", "4% miss"] and average(tab) == "9.6"
+}
