@@ -64,13 +64,14 @@ BASKETS = [(0, 85), (0, 92), (0, 74), (-22, 80), (22, 74), (38, 61), (-38, 55), 
 WINDOWS = [(1280, 800, 2, EDGES + BASKETS), (1100, 1000, 2, EDGES), (700, 1200, 2, EDGES), (360, 740, 4, EDGES), (844, 390, 4, EDGES)]
 
 # A friend may have any hand. The widest dots need more room, and the tightest crowd the cross.
-ALONE = "classmates"
+# A very wild hand is saved as "anywhere".
+SOLO = "classmates"
 WILD, SHARP = (
     {"friends": [{"person": ["Ana", hand]}, {"person": ["Ben", "fair"]}, {"rival": "mina"}, {"rival": "theo"}]}
     for hand in ["anywhere", "sharp"]
 )
 GAMES = [
-    (ALONE, WINDOWS),
+    (SOLO, WINDOWS),
     (WILD, [(1280, 800, 2, EDGES + BASKETS[:3]), (1100, 1000, 2, EDGES), (360, 740, 4, EDGES), (844, 390, 4, EDGES)]),
     (SHARP, [(1280, 800, 2, BASKETS[:3]), (360, 740, 4, BASKETS[:3])]),
 ]
@@ -87,7 +88,7 @@ def the_dots_and_the_cross_show(line, speed):
 def checks():
     for lineup, windows in GAMES:
         tab.load_afresh(rivals=lineup)
-        assert tab.run("document.querySelector('.kid .name').textContent") == ("Mina" if lineup == ALONE else "Ana")
+        assert tab.run("document.querySelector('.kid .name').textContent") == ("Mina" if lineup == SOLO else "Ana")
         for width, height, pixel_ratio, aims in windows:
             tab.resize(width, height, pixel_ratio)
             for line, speed in aims:

@@ -19,7 +19,8 @@ HOLD_THE_CLOCK = """
 """
 
 APPLE, HEART = (350, 450), (434, 326)
-LINE, SPEED = SLIDERS = ["[aria-label=Line]", "[aria-label=Speed]"]
+SPEED = "[aria-label=Speed]"
+SLIDERS = ["[aria-label=Line]", SPEED]
 
 dice = random.Random(1)
 
